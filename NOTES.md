@@ -1,0 +1,13 @@
+# Notes
+
+## Open questions about the spec
+- **What is named when each goal fact can be reached, but not all at once?** No single fact is unreachable then, so the answer is a separate outcome, `:conflict`, with facts that can't hold together.
+- **What does the budget count?** States that the search visits, and not time, so that the same call always gives the same answer.
+- **Does "facts of any type" include floats?** No. Facts are compared and hashed, so they can be of any type that can be a Map's key.
+
+## Rules that must always hold
+1. Every action in my plan can run when its turn comes, and my goal holds at the end.
+2. The cheapest mode never uses an estimate that overstates the remaining cost, so no plan costs less than the one it gives me.
+3. I'm never told that my goal is impossible when there's a plan for it, however small my budget.
+4. A fact that's named as unreachable can never hold, and facts that are named as a conflict can never hold together.
+5. The search never visits more states than my budget allows, and with enough budget it always gives an answer.
