@@ -1,0 +1,79 @@
+// What an action is, and what it means for a sequence of them to reach a goal.
+
+// Something that can be done once all the facts in `requires` hold. It takes away `removes` and
+// then makes `adds` hold, so a fact that's in both lists holds afterward.
+pub data Action<Name: Copy + Owned, Fact: Key + Copy + Owned> {
+  name: Name,
+  requires: List<Fact> = [],
+  adds: List<Fact> = [],
+  removes: List<Fact> = [],
+  cost: u32 = 1,
+}
+
+pub fn Action.can_run(self, world: Set<Fact>) -> Bool {
+  claim result == every fact in @requires { world.has(fact) }
+
+  @requires.all(fact => world.has(fact))
+}
+
+// Makes the action's changes to the world, whether or not it can run there.
+pub fn Action.apply(self, edit world: Set<Fact>) {
+  claim every fact: Fact {
+    world.has(fact) == (@adds.has(fact) or ((old world).has(fact) and not @removes.has(fact)))
+  }
+
+  for fact in @removes { world.swap_remove(fact) }
+  for fact in @adds { world.add(fact) }
+}
+
+// Returns true if each step can run when its turn comes, and the goal holds after the last one.
+pub fn reaches<Name: Copy + Owned, Fact: Key + Copy + Owned>(
+  steps: [Action<Name, Fact>],
+  start: [Fact],
+  goal: [Fact],
+) -> Bool {
+  claim result == is_plan(steps, start, goal)
+
+  var world = Set.of(start)
+  for turn, step in steps {
+    invariant every fact: Fact { world.has(fact) == holds_after(steps, turn, start, fact) }
+    invariant every earlier in 0..turn {
+      all_hold_after(steps, earlier, start, steps[earlier].requires)
+    }
+
+    if not step.can_run(world) { return false }
+    step.apply(edit world)
+  }
+
+  goal.all(fact => world.has(fact))
+}
+
+pub spec fn is_plan<Name: Copy + Owned, Fact: Key + Copy + Owned>(
+  steps: [Action<Name, Fact>],
+  start: [Fact],
+  goal: [Fact],
+) -> Bool {
+  (every turn, step in steps { all_hold_after(steps, turn, start, step.requires) })
+    and all_hold_after(steps, steps.size, start, goal)
+}
+
+pub spec fn all_hold_after<Name: Copy + Owned, Fact: Key + Copy + Owned>(
+  steps: [Action<Name, Fact>],
+  count: Int,
+  start: [Fact],
+  facts: [Fact],
+) -> Bool {
+  every fact in facts { holds_after(steps, count, start, fact) }
+}
+
+// Whether a fact holds after the first `count` steps.
+pub spec fn holds_after<Name: Copy + Owned, Fact: Key + Copy + Owned>(
+  steps: [Action<Name, Fact>],
+  count: Int,
+  start: [Fact],
+  fact: Fact,
+) -> Bool {
+  if not 0 < count <= steps.size { return start.has(fact) }
+  last = steps[count - 1]
+  last.adds.has(fact) or (holds_after(steps, count - 1, start, fact) and not last.removes.has(fact))
+}
