@@ -1,0 +1,30 @@
+fn camp() -> Catalog<Text, Text> {
+  Catalog<Text, Text>.new([
+    Action { name: "chop", requires: ["axe"], adds: ["wood", "blisters"], cost: 4 },
+    Action { name: "whistle", adds: ["tune"] },
+    Action { name: "burn", requires: ["wood"], adds: ["fire"], removes: ["wood"] },
+  ])
+}
+
+test "a task has only the actions and facts that can matter to its goal" {
+  task = camp().task(Set(), ["fire"])
+  expect task.operators.map(operator => operator.action) == [0, 2]
+  expect task.fact_count() == 3
+}
+
+test "a fact that holds from the start is left out, unless something removes it" {
+  expect camp().task(Set<Text>.of(["axe"]), ["fire"]).fact_count() == 2
+  expect camp().task(Set<Text>.of(["axe", "wood"]), ["fire"]).fact_count() == 2
+  expect camp().task(Set<Text>.of(["fire"]), ["fire"]).operators.is_empty()
+}
+
+test "operators do what their actions do" {
+  task = camp().task(Set<Text>.of(["axe"]), ["fire"])
+  [chop, burn] = task.operators else panic("there are two")
+  var state = copy task.start
+  expect chop.cost == 4 and chop.can_run(state) and not burn.can_run(state)
+  chop.apply(edit state)
+  expect burn.can_run(state) and not task.is_goal(state)
+  burn.apply(edit state)
+  expect task.is_goal(state) and not burn.can_run(state)
+}
