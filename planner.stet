@@ -3,5 +3,71 @@
 pub module
 
 import ./engine/actions
+import ./engine/catalog { Catalog }
+import ./engine/search
 
+// The number of states that a call may visit, unless it's given another.
+pub const default_budget: Size = 100_000
+
+// `Name` is whatever tells the user which action this is, such as a Text or a case of a variant.
+// `Fact` is any type that can be a Map's key.
 pub type Action<Name: Copy + Owned, Fact: Key + Copy + Owned> = actions.Action<Name, Fact>
+
+// `:quick` settles for any plan, and `:cheapest` finds one with the least total cost.
+pub type Mode = search.Mode
+
+pub type Outcome<Name: Copy + Owned, Fact: Key + Copy + Owned> =
+  | found(Plan<Name, Fact>)
+  | conflict(List<Fact>)  // These goal facts can never all hold at once.
+  | out_of_budget         // There may or may not be a plan.
+
+pub data Plan<Name: Copy + Owned, Fact: Key + Copy + Owned> {
+  steps: List<Action<Name, Fact>>,
+  cost: Int,
+  budget_used: Size,
+}
+
+// A set of actions, indexed for planning. Make it once, and ask it for any number of plans.
+pub type Planner<Name: Copy + Owned, Fact: Key + Copy + Owned> { catalog: Catalog<Name, Fact> }
+
+pub fn Planner.new(take actions: List<Action<Name, Fact>>) -> Planner<Name, Fact> {
+  Planner { catalog: Catalog(actions) }
+}
+
+// Looks for steps that make every fact in `goal` hold, from a world in which just the facts in
+// `start` do. It visits at most `budget` states besides the start.
+pub fn Planner.plan(
+  self,
+  start: [Fact],
+  goal: [Fact],
+  mode: Mode,
+  budget: Size = default_budget,
+) -> Outcome<Name, Fact> {
+  claim if result is :found(plan) { actions.is_plan(plan.steps, start, goal) }
+  claim if result is :found(plan) { plan.cost == plan.steps.sum(step => Int(step.cost)) }
+
+  task = @catalog.task(Set.of(start), goal)
+  var budget_left = budget
+  match search.run(task, mode, edit budget_left) {
+    :found(operators) => {
+      steps = operators.map(number => @catalog.actions[task.operators[number].action])
+      if not reaches(steps, start, goal) { panic("the search found steps that aren't a plan") }
+      cost = steps.sum(step => Int(step.cost))
+      :found(Plan { steps, cost, budget_used: budget - budget_left })
+    }
+    :impossible => :conflict(copy goal)
+    :out_of_budget => :out_of_budget
+  }
+}
+
+// Returns true if each step can run when its turn comes, and the goal holds after the last one.
+// When the world has changed, this tells whether what's left of a plan still works.
+pub fn reaches<Name: Copy + Owned, Fact: Key + Copy + Owned>(
+  steps: [Action<Name, Fact>],
+  start: [Fact],
+  goal: [Fact],
+) -> Bool {
+  claim result == actions.is_plan(steps, start, goal)
+
+  actions.reaches(steps, start, goal)
+}

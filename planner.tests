@@ -1,0 +1,39 @@
+fn camp() -> Planner<Text, Text> {
+  Planner<Text, Text>.new([
+    Action { name: "buy wood", requires: ["coin"], adds: ["wood"], removes: ["coin"], cost: 9 },
+    Action { name: "fetch axe", adds: ["axe"], cost: 2 },
+    Action { name: "chop", requires: ["axe"], adds: ["wood"], cost: 3 },
+    Action { name: "burn", requires: ["wood"], adds: ["fire"], removes: ["wood"] },
+  ])
+}
+
+fn names(outcome: Outcome<Text, Text>) -> Text {
+  :found(plan) = outcome else return "no plan"
+  plan.steps.map(step => step.name).join(", ")
+}
+
+test "the cheapest plan needn't be the shortest" {
+  outcome = camp().plan(["coin"], ["fire"], :cheapest)
+  expect names(outcome) == "fetch axe, chop, burn"
+  expect outcome is :found(plan) and plan.cost == 6
+}
+
+test "an action can be used more than once" {
+  expect names(camp().plan(["axe"], ["fire", "wood"], :cheapest)) == "chop, burn, chop"
+}
+
+test "a goal that's empty or already holds takes no steps and no budget" {
+  mode = each(Mode.all)
+  expect camp().plan([], [], mode, 0) == :found(Plan { steps: [], cost: 0, budget_used: 0 })
+  expect names(camp().plan(["wood"], ["wood"], mode, 0)) == ""
+}
+
+test "running out of budget is an outcome of its own" {
+  expect camp().plan([], ["fire"], each(Mode.all), each(0..3)) is :out_of_budget
+}
+
+test "what's left of a plan can be checked against a changed world" {
+  :found(plan) = camp().plan([], ["fire"], :cheapest) else panic("there's a plan")
+  expect reaches(plan.steps[1..], ["axe"], ["fire"])
+  expect not reaches(plan.steps[1..], [], ["fire"])
+}
