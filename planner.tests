@@ -37,3 +37,7 @@ test "what's left of a plan can be checked against a changed world" {
   expect reaches(plan.steps[1..], ["axe"], ["fire"])
   expect not reaches(plan.steps[1..], [], ["fire"])
 }
+
+test "the quick mode still prefers cheap ways to a fact" {
+  expect names(camp().plan(["coin"], ["fire"], :quick)) == "fetch axe, chop, burn"
+}

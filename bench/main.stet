@@ -1,0 +1,26 @@
+// Times both modes on large problems. Build it with optimizations first.
+import planner { Mode, Planner }
+import ./puzzles { Puzzle }
+
+fn time(puzzle: Puzzle, mode: Mode) {
+  began = Clock.monotonic()
+  outcome = Planner(puzzle.actions).plan(puzzle.start, puzzle.goal, mode)
+  took = Clock.monotonic() - began
+  answer = match outcome {
+    :found(plan) => "{plan.steps.size} steps, cost {plan.cost}, {plan.budget_used} states"
+    :out_of_budget => "out of budget"
+    else => panic("every puzzle has a plan")
+  }
+
+  Console.print(
+    "{mode.name.pad_end(9)}{puzzle.title}, {puzzle.actions.size} actions: {answer}, {took.ms()} ms"
+  )
+}
+
+fn main() {
+  time(puzzles.gripper(100), :quick)
+  time(puzzles.blocks(40, 1), :quick)
+  time(puzzles.deliveries(200, 1), :quick)
+  time(puzzles.grid(100), :quick)
+  time(puzzles.installs(2000, 1), :quick)
+}

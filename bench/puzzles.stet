@@ -1,0 +1,118 @@
+// Well-known planning problems of any size, for the tests and the benchmark.
+import planner { Action }
+import random
+
+pub data Puzzle {
+  title: Text,
+  actions: List<Action<Text, Text>> = [],
+  start: List<Text> = [],
+  goal: List<Text> = [],
+}
+
+// Adds an action that keeps some of the facts that it requires, and uses up the rest.
+fn Puzzle.allow(edit self, keeps: List<Text>, spends: List<Text>, adds: List<Text>, cost: u32 = 1) {
+  @actions.push(Action { name: adds[0], requires: keeps + spends, adds, removes: spends, cost })
+}
+
+// A robot with two hands carries balls to the next room. An even number takes 3 * balls - 1 steps.
+pub fn gripper(balls: Size) -> Puzzle {
+  var puzzle = Puzzle { title: "gripper, {balls} balls", start: ["robot a", "free l", "free r"] }
+  puzzle.allow([], ["robot a"], ["robot b"])
+  puzzle.allow([], ["robot b"], ["robot a"])
+  for ball in 0..balls {
+    puzzle.start.push("{ball} in a")
+    puzzle.goal.push("{ball} in b")
+    for room in ["a", "b"] {
+      for hand in ["l", "r"] {
+        puzzle.allow(["robot {room}"], ["{ball} in {room}", "free {hand}"], ["{ball} in {hand}"])
+        puzzle.allow(["robot {room}"], ["{ball} in {hand}"], ["{ball} in {room}", "free {hand}"])
+      }
+    }
+  }
+
+  puzzle
+}
+
+// One hand restacks a shuffled tower of blocks in order.
+pub fn blocks(count: Size, seed: u64) -> Puzzle {
+  var rng = random.new(seed), tower = List.filled_by(count, block => block)
+  rng.shuffle(edit tower)
+  var puzzle = Puzzle {
+    title: "blocks, {count} high",
+    start: ["free", "{tower[0]} on table", "clear {tower[count - 1]}"],
+  }
+
+  for level in 1..count {
+    puzzle.start.push("{tower[level]} on {tower[level - 1]}")
+    puzzle.goal.push("{level} on {level - 1}")
+  }
+
+  for a in 0..count {
+    puzzle.allow([], ["{a} on table", "clear {a}", "free"], ["holding {a}"])
+    puzzle.allow([], ["holding {a}"], ["{a} on table", "clear {a}", "free"])
+    for b in 0..count {
+      if a == b { continue }
+      puzzle.allow([], ["{a} on {b}", "clear {a}", "free"], ["holding {a}", "clear {b}"])
+      puzzle.allow([], ["holding {a}", "clear {b}"], ["{a} on {b}", "clear {a}", "free"])
+    }
+  }
+
+  puzzle
+}
+
+// Two vans deliver parcels around a ring of eight towns, on roads of different lengths.
+pub fn deliveries(parcels: Size, seed: u64) -> Puzzle {
+  var rng = random.new(seed)
+  var puzzle = Puzzle { title: "deliveries, {parcels} parcels", start: ["red at 0", "blue at 4"] }
+  for parcel in 0..parcels {
+    puzzle.start.push("{parcel} at {rng.below(8)}")
+    puzzle.goal.push("{parcel} at {rng.below(8)}")
+  }
+
+  for town in 0..8 {
+    next = (town + 1) % 8
+    length = u32(2 + rng.below(8))
+    for van in ["red", "blue"] {
+      puzzle.allow([], ["{van} at {town}"], ["{van} at {next}"], length)
+      puzzle.allow([], ["{van} at {next}"], ["{van} at {town}"], length)
+      for parcel in 0..parcels {
+        puzzle.allow(["{van} at {town}"], ["{parcel} at {town}"], ["{parcel} in {van}"])
+        puzzle.allow(["{van} at {town}"], ["{parcel} in {van}"], ["{parcel} at {town}"])
+      }
+    }
+  }
+
+  puzzle
+}
+
+// A walk between opposite corners of a square, which takes 2 * (side - 1) steps.
+pub fn grid(side: Size) -> Puzzle {
+  var puzzle = Puzzle {
+    title: "grid, {side} by {side}",
+    start: ["0,0"],
+    goal: ["{side - 1},{side - 1}"],
+  }
+
+  for a in 0..side {
+    for b in 1..side {
+      puzzle.allow([], ["{a},{b - 1}"], ["{a},{b}"])
+      puzzle.allow([], ["{a},{b}"], ["{a},{b - 1}"])
+      puzzle.allow([], ["{b - 1},{a}"], ["{b},{a}"])
+      puzzle.allow([], ["{b},{a}"], ["{b - 1},{a}"])
+    }
+  }
+
+  puzzle
+}
+
+// Every package has to be installed, each after up to three others. That takes a step for each.
+pub fn installs(packages: Size, cost: u32) -> Puzzle {
+  var rng = random.new(1), puzzle = Puzzle { title: "installs, {packages} packages" }
+  for package in 0..packages {
+    needs = List.filled_by(min(package, rng.below(4)), _ => "{rng.below(package)}")
+    puzzle.allow(needs, [], ["{package}"], cost)
+    puzzle.goal.push("{package}")
+  }
+
+  puzzle
+}

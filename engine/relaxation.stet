@@ -1,0 +1,88 @@
+// Works out how far each fact is from a state, pretending that nothing is ever removed. Both modes
+// make their estimates from these distances.
+import ./states
+import ./task { Task }
+
+const unreached = Int.max_value()
+
+// Sums can double with each action in a chain, so they stop here. They only rank ways to a fact,
+// and the cheapest mode doesn't use them.
+const farthest = 1 << 61
+
+// How far off an operator is: as far as its farthest precondition, or as all of them added up.
+pub type Combine = farthest | sum
+
+// Its lists are kept from one state to the next, only to save allocating them.
+pub type Relaxation {
+  combine: Combine,
+  pub readonly distances: List<Int>,
+  pub readonly supporters: List<Size>,  // For each fact, the operator that got there most cheaply.
+  unmet: List<u32>,  // For each operator, how many of its preconditions haven't been reached.
+  queue: Heap<Reached>,
+}
+
+data Reached { distance: Int, fact: Size }
+
+fn is_nearer(a: Reached, b: Reached) -> Bool { a.distance < b.distance }
+
+pub fn Relaxation.new(task: Task, combine: Combine) -> Relaxation {
+  Relaxation {
+    combine,
+    distances: List.filled(task.fact_count(), unreached),
+    supporters: List.filled(task.fact_count(), Size(0)),
+    unmet: List.filled(task.operators.size, u32(0)),
+    queue: Heap(),
+  }
+}
+
+// Finds each fact's distance, by Dijkstra's algorithm with these costs for the operators. Returns
+// false if the goal is out of reach even so, which makes the state a dead end.
+pub fn Relaxation.explore(edit self, task: Task, state: [u64], costs: [Int]) -> Bool {
+  for fact, edit distance in @distances {
+    distance = if states.holds(state, fact) { 0 } else { unreached }
+  }
+
+  for number, operator in task.operators {
+    @unmet[number] = u32(operator.requires.size)
+    if operator.requires.is_empty() { @fire(task, number, costs) }
+  }
+
+  for fact in 0..task.fact_count() {
+    if states.holds(state, fact) { @settle(task, fact, costs) }
+  }
+
+  while @queue.pop(is_nearer) is some(next) {
+    if next.distance == @distances[next.fact] { @settle(task, next.fact, costs) }
+  }
+
+  task.goal.all(fact => @distances[fact] != unreached)
+}
+
+// Fires the operators that were only waiting for this fact.
+fn Relaxation.settle(edit self, task: Task, fact: Size, costs: [Int]) {
+  for number in task.users[fact] {
+    @unmet[number] -= 1
+    if @unmet[number] == 0 { @fire(task, number, costs) }
+  }
+}
+
+// Offers each fact that an operator adds a way through that operator.
+fn Relaxation.fire(edit self, task: Task, number: Size, costs: [Int]) {
+  operator = task.operators[number]
+  var distance = 0
+  for fact in operator.requires {
+    distance = match @combine {
+      :farthest => max(distance, @distances[fact])
+      :sum => min(distance + @distances[fact], farthest)
+    }
+  }
+
+  distance += costs[number]
+  for fact in operator.adds {
+    if distance < @distances[fact] {
+      @distances[fact] = distance
+      @supporters[fact] = number
+      @queue.push(Reached { distance, fact }, is_nearer)
+    }
+  }
+}

@@ -1,0 +1,44 @@
+// The quick mode's estimate: the length of a plan that would work if nothing were ever removed, as
+// in Hoffmann and Nebel's planner FF. It may be too high or too low.
+import ./relaxation { Relaxation }
+import ./states
+import ./task { Task }
+
+pub type RelaxedPlan {
+  relaxation: Relaxation,
+  costs: List<Int>,
+  is_chosen: List<Bool>,
+  needed: List<Size>,
+}
+
+pub fn RelaxedPlan.new(task: Task) -> RelaxedPlan {
+  RelaxedPlan {
+    relaxation: Relaxation(task, :sum),
+    // Cheap ways are preferred, and the extra 1 prefers short ones among those that are free.
+    costs: task.operators.map(operator => Int(operator.cost) + 1),
+    is_chosen: List.filled(task.operators.size, false),
+    needed: [],
+  }
+}
+
+// Returns the number of steps in a relaxed plan from this state, or none if it's a dead end.
+pub fn RelaxedPlan.estimate(edit self, task: Task, state: [u64]) -> Int? {
+  if not @relaxation.explore(task, state, @costs) { return none }
+
+  var length = 0
+  @is_chosen.fill(false)
+  @needed.extend(task.goal)
+  while @needed.pop() is some(fact) {
+    if states.holds(state, fact) { continue }
+    supporter = @relaxation.supporters[fact]
+    if @is_chosen[supporter] { continue }
+    @is_chosen[supporter] = true
+    length += 1
+    @needed.extend(task.operators[supporter].requires)
+  }
+
+  length
+}
+
+// Whether the last estimate's plan uses this operator, which makes it worth trying early.
+pub fn RelaxedPlan.favors(self, operator: Size) -> Bool { @is_chosen[operator] }

@@ -1,0 +1,36 @@
+import ./actions { Action }
+import ./catalog { Catalog }
+
+fn estimate(actions: List<Action<Text, Text>>, start: List<Text>, goal: List<Text>) -> Int? {
+  task = Catalog(actions).task(Set.of(start), goal)
+  var plan = RelaxedPlan(task)
+  plan.estimate(task, task.start)
+}
+
+fn shop() -> List<Action<Text, Text>> {
+  [
+    Action { name: "earn", requires: ["job"], adds: ["coin"] },
+    Action { name: "buy tea", requires: ["coin"], adds: ["tea"], removes: ["coin"] },
+    Action { name: "buy bun", requires: ["coin"], adds: ["bun"], removes: ["coin"] },
+  ]
+}
+
+test "nothing is removed, and a step that serves two goals counts once" {
+  expect estimate(shop(), ["coin"], ["tea", "bun"]) == 2
+  expect estimate(shop(), ["job"], ["tea", "bun"]) == 3
+}
+
+test "a state is a dead end if a goal fact is out of reach" {
+  expect estimate(shop(), ["tea"], ["tea", "bun"]) is none
+}
+
+test "sums that double 200 times don't overflow" {
+  actions = List.filled_by(200, level => Action<Text, Text> {
+    name: "climb",
+    requires: ["left {level}", "right {level}"],
+    adds: ["left {level + 1}", "right {level + 1}"],
+    cost: 0xffff_ffff,
+  })
+
+  expect estimate(actions, ["left 0", "right 0"], ["left 200"]) == 200
+}
