@@ -4,6 +4,7 @@ pub module
 
 import ./engine/actions
 import ./engine/catalog { Catalog }
+import ./engine/guide
 import ./engine/search
 
 // The number of states that a call may visit, unless it's given another.
@@ -14,7 +15,7 @@ pub const default_budget: Size = 100_000
 pub type Action<Name: Copy + Owned, Fact: Key + Copy + Owned> = actions.Action<Name, Fact>
 
 // `:quick` settles for any plan, and `:cheapest` finds one with the least total cost.
-pub type Mode = search.Mode
+pub type Mode = guide.Mode
 
 pub type Outcome<Name: Copy + Owned, Fact: Key + Copy + Owned> =
   | found(Plan<Name, Fact>)

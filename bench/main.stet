@@ -19,8 +19,13 @@ fn time(puzzle: Puzzle, mode: Mode) {
 
 fn main() {
   time(puzzles.gripper(100), :quick)
-  time(puzzles.blocks(40, 1), :quick)
+  time(puzzles.blocks(20, 1), :quick)
   time(puzzles.deliveries(200, 1), :quick)
   time(puzzles.grid(100), :quick)
   time(puzzles.installs(2000, 1), :quick)
+  time(puzzles.gripper(10), :cheapest)
+  time(puzzles.blocks(8, 1), :cheapest)
+  time(puzzles.deliveries(5, 1), :cheapest)
+  time(puzzles.grid(100), :cheapest)
+  time(puzzles.installs(1000, 1), :cheapest)
 }

@@ -58,6 +58,20 @@ pub fn Relaxation.explore(edit self, task: Task, state: [u64], costs: [Int]) -> 
   task.goal.all(fact => @distances[fact] != unreached)
 }
 
+// Brings the distances up to date after these operators got cheaper.
+pub fn Relaxation.update(edit self, task: Task, cheaper: [Size], costs: [Int]) {
+  for number in cheaper {
+    if @unmet[number] == 0 { @fire(task, number, costs) }
+  }
+
+  while @queue.pop(is_nearer) is some(next) {
+    if next.distance != @distances[next.fact] { continue }
+    for number in task.users[next.fact] {
+      if @unmet[number] == 0 { @fire(task, number, costs) }
+    }
+  }
+}
+
 // Fires the operators that were only waiting for this fact.
 fn Relaxation.settle(edit self, task: Task, fact: Size, costs: [Int]) {
   for number in task.users[fact] {

@@ -2,7 +2,7 @@
 //
 // It tries one operator at a time, and not all of a state's at once. So if the first leads
 // somewhere better, the states that the others lead to are never made or estimated.
-import ./relaxed_plan { RelaxedPlan }
+import ./guide { Guide, Mode }
 import ./states { State }
 import ./task { Task }
 
@@ -10,9 +10,6 @@ import ./task { Task }
 // this many steps farther off. They seldom help, and on the benchmark's towers of blocks this
 // visits 15 to 100 times fewer states.
 const delay = 10
-
-// The quick mode settles for any plan, and the cheapest finds one with the least total cost.
-pub type Mode = quick | cheapest
 
 // A plan is given as the numbers of its operators.
 pub type Ending = found(List<Size>) | impossible | out_of_budget
@@ -30,14 +27,14 @@ data Node {
 data Step { from: Size, operator: Size }
 
 // A node that's waiting in the queue, by its position among the nodes.
-data Entry { priority: Int, estimate: Int, node: Size }
+data Entry { node: Size, priority: Int, tiebreak: (Int, Int) }
 
-type Search { mode: Mode, guide: RelaxedPlan, nodes: Map<State, Node>, queue: Heap<Entry> }
+type Search { mode: Mode, guide: Guide, nodes: Map<State, Node>, queue: Heap<Entry> }
 
 // Searches for a plan, and takes one from the budget each time that it visits a state other than
 // the start. A state is only visited again if the cheapest mode finds a cheaper way to it.
 pub fn run(task: Task, mode: Mode, edit budget: Size) -> Ending {
-  var search = Search { mode, guide: RelaxedPlan(task), nodes: Map(), queue: Heap() }
+  var search = Search { mode, guide: Guide(task, mode), nodes: Map(), queue: Heap() }
   var state = copy task.start
   search.visit(task, state, 0, none)
   while search.queue.peek() is some(entry) {
@@ -78,8 +75,8 @@ fn Search.is_worth_a_visit(self, state: State, cost: Int) -> Bool {
 // Records a way to a state, and queues the state.
 fn Search.visit(edit self, task: Task, state: State, cost: Int, last_step: Step?) {
   position = @nodes.position(state) else {
-    estimate = if @mode == :quick { @guide.estimate(task, state) } else { 0 }
-    (favored, others) = if estimate is none { ([], []) } else { runnable(task, state, @guide) }
+    estimate = @guide.estimate(task, state)
+    (favored, others) = if estimate is none { ([], []) } else { @guide.choices(task, state) }
     @nodes[state] = Node {
       cost,
       last_step,
@@ -96,28 +93,21 @@ fn Search.visit(edit self, task: Task, state: State, cost: Int, last_step: Step?
   node.last_step = last_step
   node.tried = 0
   estimate = node.estimate else return
-  priority = match @mode {
-    :quick => estimate
-    :cheapest => cost + estimate
+  entry = match @mode {
+    // Taking the oldest of equals keeps plans short.
+    :quick => Entry { node: position, priority: estimate, tiebreak: (0, position) }
+    // Taking the oldest here would try the actions that cost nothing in every combination.
+    :cheapest => Entry {
+      node: position,
+      priority: cost + estimate,
+      tiebreak: (estimate, -position),
+    }
   }
 
-  @queue.push(Entry { priority, estimate, node: position }, goes_before)
+  @queue.push(entry, goes_before)
 }
 
-// Lists the operators that can run in a state, as those that its estimate favored and the rest.
-fn runnable(task: Task, state: State, guide: RelaxedPlan) -> (List<Size>, List<Size>) {
-  var favored = List<Size>(), others = List<Size>()
-  for number, operator in task.operators {
-    if not operator.can_run(state) { continue }
-    if guide.favors(number) { favored.push(number) } else { others.push(number) }
-  }
-
-  (favored, others)
-}
-
-fn goes_before(a: Entry, b: Entry) -> Bool {
-  (a.priority, a.estimate, a.node) < (b.priority, b.estimate, b.node)
-}
+fn goes_before(a: Entry, b: Entry) -> Bool { (a.priority, a.tiebreak) < (b.priority, b.tiebreak) }
 
 fn Search.path_to(self, node: Size) -> List<Size> {
   var path = List<Size>(), at = node

@@ -1,5 +1,5 @@
 // A search without good estimates would need far more states than these budgets allow.
-import planner { Mode, Planner, Plan }
+import planner { Mode, Planner, Plan, reaches }
 import /bench/puzzles { Puzzle }
 
 fn solve(puzzle: Puzzle, mode: Mode, budget: Size) -> Plan<Text, Text> {
@@ -9,12 +9,17 @@ fn solve(puzzle: Puzzle, mode: Mode, budget: Size) -> Plan<Text, Text> {
 }
 
 test "the quick mode solves large puzzles in few states" {
-  _ = solve(puzzles.gripper(20), :quick, 400)
-  _ = solve(puzzles.blocks(12, 2), :quick, 400)
-  _ = solve(puzzles.deliveries(20, 1), :quick, 400)
+  puzzle = each(puzzles.gripper(20), puzzles.blocks(12, 2), puzzles.deliveries(20, 1))
+  expect reaches(solve(puzzle, :quick, 400).steps, puzzle.start, puzzle.goal)
 }
 
-test "the quick mode goes straight to a goal that nothing gets in the way of" {
-  expect solve(puzzles.grid(20), :quick, 38).cost == 38
-  expect solve(puzzles.installs(200, each(0, 1)), :quick, 200).steps.size == 200
+test "both modes go straight to a goal that nothing gets in the way of" {
+  mode = each(Mode.all)
+  expect solve(puzzles.grid(20), mode, 38).cost == 38
+  expect solve(puzzles.installs(200, each(0, 1)), mode, 200).steps.size == 200
+}
+
+test "the cheapest mode finds the known best for the gripper" {
+  balls = each(2, 4, 6)
+  expect solve(puzzles.gripper(balls), :cheapest, 2000).cost == 3 * balls - 1
 }

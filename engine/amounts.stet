@@ -1,0 +1,20 @@
+// An amount for each number below some size. Most are zero, so it lists the others, and can visit
+// or clear them without looking at the rest.
+
+pub type Amounts { pub readonly of: List<Size>, pub readonly nonzero: List<Size> }
+
+pub fn Amounts.new(size: Size) -> Amounts {
+  Amounts { of: List.filled(size, Size(0)), nonzero: [] }
+}
+
+// Makes an amount at least this large, and returns true if it wasn't already.
+pub fn Amounts.raise(edit self, number: Size, amount: Int) -> ignorable Bool {
+  if amount <= @of[number] { return false }
+  if @of[number] == 0 { @nonzero.push(number) }
+  @of[number] = amount
+  true
+}
+
+pub fn Amounts.clear(edit self) {
+  while @nonzero.pop() is some(number) { @of[number] = 0 }
+}

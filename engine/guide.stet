@@ -1,0 +1,43 @@
+// The estimate that guides each mode.
+import ./lower_bound { LowerBound }
+import ./relaxed_plan { RelaxedPlan }
+import ./task { Task }
+
+// The quick mode settles for any plan, and the cheapest finds one with the least total cost.
+pub type Mode = quick | cheapest
+
+pub type Guide = quick(RelaxedPlan) | cheapest(LowerBound)
+
+pub fn Guide.new(task: Task, mode: Mode) -> Guide {
+  match mode {
+    :quick => :quick(RelaxedPlan(task))
+    :cheapest => :cheapest(LowerBound(task))
+  }
+}
+
+// Returns how far the goal seems from a state, or none if there's no plan from there.
+pub fn Guide.estimate(edit self, task: Task, state: [u64]) -> Int? {
+  match edit self {
+    :quick(plan) => plan.estimate(task, state)
+    :cheapest(bound) => bound.estimate(task, state)
+  }
+}
+
+// Lists the operators that can run in the state that was last estimated: first those that the
+// estimate favored, and then the others.
+pub fn Guide.choices(self, task: Task, state: [u64]) -> (List<Size>, List<Size>) {
+  var favored = List<Size>(), others = List<Size>()
+  for number, operator in task.operators {
+    if not operator.can_run(state) { continue }
+    if @favors(number) { favored.push(number) } else { others.push(number) }
+  }
+
+  (favored, others)
+}
+
+fn Guide.favors(self, operator: Size) -> Bool {
+  match self {
+    :quick(plan) => plan.favors(operator)
+    :cheapest(bound) => bound.favors(operator)
+  }
+}
