@@ -3,6 +3,7 @@
 pub module
 
 import ./engine/actions
+import ./engine/blame
 import ./engine/catalog { Catalog }
 import ./engine/guide
 import ./engine/search
@@ -19,8 +20,9 @@ pub type Mode = guide.Mode
 
 pub type Outcome<Name: Copy + Owned, Fact: Key + Copy + Owned> =
   | found(Plan<Name, Fact>)
-  | conflict(List<Fact>)  // These goal facts can never all hold at once.
-  | out_of_budget         // There may or may not be a plan.
+  | unreachable(List<Fact>)  // Each of these goal facts can never hold.
+  | conflict(List<Fact>)     // These goal facts can never all hold at once.
+  | out_of_budget            // There may or may not be a plan.
 
 pub data Plan<Name: Copy + Owned, Fact: Key + Copy + Owned> {
   steps: List<Action<Name, Fact>>,
@@ -36,7 +38,8 @@ pub fn Planner.new(take actions: List<Action<Name, Fact>>) -> Planner<Name, Fact
 }
 
 // Looks for steps that make every fact in `goal` hold, from a world in which just the facts in
-// `start` do. It visits at most `budget` states besides the start.
+// `start` do. It visits at most `budget` states besides the start. If the goal turns out to be
+// impossible, what's left of the budget goes to finding which of its facts are to blame.
 pub fn Planner.plan(
   self,
   start: [Fact],
@@ -47,7 +50,8 @@ pub fn Planner.plan(
   claim if result is :found(plan) { actions.is_plan(plan.steps, start, goal) }
   claim if result is :found(plan) { plan.cost == plan.steps.sum(step => Int(step.cost)) }
 
-  task = @catalog.task(Set.of(start), goal)
+  world = Set.of(start)
+  task = @catalog.task(world, goal)
   var budget_left = budget
   match search.run(task, mode, edit budget_left) {
     :found(operators) => {
@@ -56,9 +60,20 @@ pub fn Planner.plan(
       cost = steps.sum(step => Int(step.cost))
       :found(Plan { steps, cost, budget_used: budget - budget_left })
     }
-    :impossible => :conflict(copy goal)
+    :impossible => @explain(world, goal, budget_left)
     :out_of_budget => :out_of_budget
   }
+}
+
+// Says why a goal that has been shown to be impossible is so.
+fn Planner.explain(self, start: Set<Fact>, goal: [Fact], budget: Size) -> Outcome<Name, Fact> {
+  facts = Set.of(goal).into_list()
+  if facts.size == 1 { return :unreachable(facts) }
+
+  var budget_left = budget
+  unreachable = blame.unreachable(@catalog, start, facts, edit budget_left)
+  if not unreachable.is_empty() { return :unreachable(unreachable) }
+  :conflict(blame.narrow_conflict(@catalog, start, facts, edit budget_left))
 }
 
 // Returns true if each step can run when its turn comes, and the goal holds after the last one.

@@ -41,3 +41,38 @@ test "what's left of a plan can be checked against a changed world" {
 test "the quick mode still prefers cheap ways to a fact" {
   expect names(camp().plan(["coin"], ["fire"], :quick)) == "fetch axe, chop, burn"
 }
+
+// There's one coin, and a picnic takes both things that it can buy.
+fn shop() -> Planner<Text, Text> {
+  Planner<Text, Text>.new([
+    Action { name: "buy tea", requires: ["coin"], adds: ["tea"], removes: ["coin"] },
+    Action { name: "buy bun", requires: ["coin"], adds: ["bun"], removes: ["coin"] },
+    Action { name: "lay out", requires: ["tea", "bun"], adds: ["picnic"] },
+    Action { name: "smile", adds: ["cheer"] },
+  ])
+}
+
+test "facts that nothing leads to are named once each, even with no budget" {
+  outcome = shop().plan(["coin"], ["cake", "tea", "jam", "cake"], each(Mode.all), 0)
+  expect outcome == :unreachable(["cake", "jam"])
+}
+
+test "a fact that's only out of reach because of what's removed is named too" {
+  expect shop().plan(["coin"], ["tea", "picnic"], each(Mode.all)) == :unreachable(["picnic"])
+  expect shop().plan(["coin"], ["cake", "picnic"], :quick) == :unreachable(["cake", "picnic"])
+}
+
+test "a conflict names just the facts that exclude each other" {
+  expect shop().plan(["coin"], ["tea", "cheer", "bun"], each(Mode.all)) == :conflict(["tea", "bun"])
+}
+
+test "a goal isn't called impossible until the search has shown it" {
+  mode = each(Mode.all)
+  expect shop().plan(["coin"], ["picnic"], mode, 1) is :out_of_budget
+  expect shop().plan(["coin"], ["picnic"], mode, 2) == :unreachable(["picnic"])
+}
+
+test "with no actions, only what holds at the start can be reached" {
+  idle = Planner<Text, Text>.new([])
+  expect idle.plan(["tea"], ["tea", "bun"], each(Mode.all)) == :unreachable(["bun"])
+}

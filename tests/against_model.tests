@@ -1,15 +1,26 @@
 import planner { Mode, Planner }
 import ./model { Problem }
 
+fn can_hold(costs: Map<u64, Int>, facts: [Int]) -> Bool {
+  model.least_cost(costs, facts) is not none
+}
+
 fn expect_the_models_answer(problem: Problem, mode: Mode) {
-  least_cost = model.least_cost(model.least_costs(problem), problem.goal)
+  costs = model.least_costs(problem)
+  unreachable = Set.of(problem.goal).keys().filter(fact => not can_hold(costs, [fact]))
   match Planner(problem.actions).plan(problem.start, problem.goal, mode) {
     :found(plan) => {
       expect model.is_plan(problem, plan.steps)
       expect plan.cost == plan.steps.sum(step => Int(step.cost))
-      if mode == :cheapest { expect plan.cost == least_cost }
+      if mode == :cheapest { expect plan.cost == model.least_cost(costs, problem.goal) }
     }
-    :conflict(_) => expect least_cost is none
+    :unreachable(facts) => expect facts == unreachable and not facts.is_empty()
+    :conflict(facts) => {
+      expect unreachable.is_empty() and not can_hold(costs, facts)
+      for fact in facts {
+        expect problem.goal.has(fact) and can_hold(costs, facts.filter(other => other != fact))
+      }
+    }
     :out_of_budget => panic("the default budget is plenty for 256 worlds")
   }
 }
@@ -38,4 +49,43 @@ test "too small a budget gives out_of_budget, and never another answer" {
       }
     }
   }
+}
+
+test "whatever the budget, the facts that are blamed really can't hold" {
+  for seed in 0..1000 {
+    problem = model.random_problem(u64(seed))
+    costs = model.least_costs(problem)
+    planner = Planner(problem.actions)
+    for mode in Mode.all {
+      for budget in 0..12 {
+        match planner.plan(problem.start, problem.goal, mode, budget) {
+          :found(plan) => expect model.is_plan(problem, plan.steps) and plan.budget_used <= budget
+          :unreachable(facts) => {
+            expect not facts.is_empty()
+            expect facts.all(fact => problem.goal.has(fact) and not can_hold(costs, [fact]))
+          }
+          :conflict(facts) => {
+            expect facts.size >= 2 and facts.all(fact => problem.goal.has(fact))
+            expect not can_hold(costs, facts)
+          }
+          :out_of_budget => {}
+        }
+      }
+    }
+  }
+}
+
+test "the random problems include plenty of each outcome" {
+  var long_plans = 0, unreachable = 0, conflicts = 0
+  for seed in 0..1000 {
+    problem = model.random_problem(u64(seed))
+    match Planner(problem.actions).plan(problem.start, problem.goal, :cheapest) {
+      :found(plan) => long_plans += Int(plan.steps.size >= 4)
+      :unreachable(_) => unreachable += 1
+      :conflict(_) => conflicts += 1
+      :out_of_budget => {}
+    }
+  }
+
+  expect long_plans >= 50 and unreachable >= 50 and conflicts >= 50
 }

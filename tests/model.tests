@@ -17,12 +17,14 @@ pub fn random_problem(seed: u64) -> Problem {
   var rng = random.new(seed), actions = List<Action<Int, Int>>()
   fact_count = 3 + rng.below(6)
   costs: [u32; 8] = [0, 1, 1, 2, 3, 5, 9, 0xffff_ffff]
-  for name in 0..rng.below(3 * fact_count) {
+  for name in 0..fact_count + rng.below(2 * fact_count) {
+    requires = some_facts(edit rng, fact_count, 0, 2)
+    spends = if rng.below(2) == 0 { requires } else { [] }
     actions.push(Action {
       name,
-      requires: some_facts(edit rng, fact_count, 0, 2),
+      requires,
       adds: some_facts(edit rng, fact_count, 1, 2),
-      removes: some_facts(edit rng, fact_count, 0, 3),
+      removes: spends + some_facts(edit rng, fact_count, 0, 4),
       cost: costs[rng.below(costs.size)],
     })
   }

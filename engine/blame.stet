@@ -1,0 +1,45 @@
+// Finds which facts make an impossible goal so, by searching for parts of it. A search that runs
+// out of budget shows nothing, so it can make an answer less exact, but never wrong.
+import ./catalog { Catalog }
+import ./search
+
+// Returns the facts that can't be reached even as a goal of their own.
+pub fn unreachable<Name: Copy + Owned, Fact: Key + Copy + Owned>(
+  catalog: Catalog<Name, Fact>,
+  start: Set<Fact>,
+  facts: [Fact],
+  edit budget: Size,
+) -> List<Fact> {
+  var found = List<Fact>()
+  for fact in facts {
+    if is_impossible(catalog, start, [fact], edit budget) { found.push(fact) }
+  }
+
+  found
+}
+
+// Takes facts that can't all hold at once, and leaves out each one without which the rest still
+// can't.
+pub fn narrow_conflict<Name: Copy + Owned, Fact: Key + Copy + Owned>(
+  catalog: Catalog<Name, Fact>,
+  start: Set<Fact>,
+  facts: [Fact],
+  edit budget: Size,
+) -> List<Fact> {
+  var conflict = copy facts
+  for fact in facts {
+    rest = conflict.filter(other => other != fact)
+    if is_impossible(catalog, start, rest, edit budget) { conflict = rest }
+  }
+
+  conflict
+}
+
+fn is_impossible<Name: Copy + Owned, Fact: Key + Copy + Owned>(
+  catalog: Catalog<Name, Fact>,
+  start: Set<Fact>,
+  goal: [Fact],
+  edit budget: Size,
+) -> Bool {
+  search.run(catalog.task(start, goal), :quick, edit budget) is :impossible
+}
