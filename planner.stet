@@ -5,6 +5,7 @@ pub module
 import ./engine/actions
 import ./engine/blame
 import ./engine/catalog { Catalog }
+import ./engine/detours
 import ./engine/guide
 import ./engine/search
 
@@ -55,7 +56,8 @@ pub fn Planner.plan(
   var budget_left = budget
   match search.run(task, mode, edit budget_left) {
     :found(operators) => {
-      steps = operators.map(number => @catalog.actions[task.operators[number].action])
+      steps = detours.remove(task, operators)
+        .map(number => @catalog.actions[task.operators[number].action])
       if not reaches(steps, start, goal) { panic("the search found steps that aren't a plan") }
       cost = steps.sum(step => Int(step.cost))
       :found(Plan { steps, cost, budget_used: budget - budget_left })

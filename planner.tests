@@ -76,3 +76,15 @@ test "with no actions, only what holds at the start can be reached" {
   idle = Planner<Text, Text>.new([])
   expect idle.plan(["tea"], ["tea", "bun"], each(Mode.all)) == :unreachable(["bun"])
 }
+
+test "a plan has no pointless steps, even if they're free" {
+  errands = Planner<Text, Text>.new([
+    Action { name: "go out", requires: ["home"], adds: ["out"], removes: ["home"], cost: 0 },
+    Action { name: "pick up flint", requires: ["out"], adds: ["flint"], cost: 0 },
+    Action { name: "come back", requires: ["out"], adds: ["home"], removes: ["out"], cost: 0 },
+    Action { name: "strike flint", requires: ["home", "flint"], adds: ["fire"], cost: 5 },
+    Action { name: "light match", requires: ["home"], adds: ["fire"], cost: 0 },
+  ])
+
+  expect names(errands.plan(["home"], ["fire"], each(Mode.all))) == "light match"
+}
