@@ -19,6 +19,7 @@ pub type Task {
   pub readonly adders: List<List<Size>>,
   pub readonly users: List<List<Size>>,
 }
+  claim lists_adders(@adders, @operators, @operators.size)
 
 pub fn Task.new(
   fact_count: Size,
@@ -26,9 +27,21 @@ pub fn Task.new(
   take start: State,
   take goal: List<Size>,
 ) -> Task {
+  claim result.operators == old operators and result.start == old start and result.goal == old goal
+
   var adders = List.filled(fact_count, List<Size>()), users = List.filled(fact_count, List<Size>())
   for number, operator in operators {
-    for fact in operator.adds { adders[fact].push(number) }
+    invariant lists_adders(adders, operators, number)
+
+    for at, fact in operator.adds {
+      invariant lists_adders(adders, operators, number)
+      invariant every done in operator.adds[..at] {
+        done < adders.size and adders[done].has(number)
+      }
+
+      adders[fact].push(number)
+    }
+
     for fact in operator.requires { users[fact].push(number) }
   }
 
@@ -37,11 +50,88 @@ pub fn Task.new(
 
 pub fn Task.fact_count(self) -> Size { @adders.size }
 
-pub fn Task.is_goal(self, state: [u64]) -> Bool { states.all_hold(state, @goal) }
+pub fn Task.is_goal(self, state: [u64]) -> Bool {
+  claim result == has_all(state, @goal)
 
-pub fn Operator.can_run(self, state: [u64]) -> Bool { states.all_hold(state, @requires) }
+  @goal.all(fact => states.holds(state, fact))
+}
+
+pub fn Operator.can_run(self, state: [u64]) -> Bool {
+  claim result == has_all(state, @requires)
+
+  @requires.all(fact => states.holds(state, fact))
+}
 
 pub fn Operator.apply(self, edit state: State) {
-  for fact in @removes { states.remove(edit state, fact) }
-  for fact in @adds { states.add(edit state, fact) }
+  claim state == @after(old state)
+
+  for at, fact in @removes {
+    invariant state == states.with_facts(old state, @removes[..at], false)
+
+    states.remove(edit state, fact)
+  }
+
+  spec between = state
+  for at, fact in @adds {
+    invariant state == states.with_facts(between, @adds[..at], true)
+
+    states.add(edit state, fact)
+  }
+}
+
+// The claims in the other modules are written in these terms.
+
+pub spec fn has_all(state: [u64], facts: [Size]) -> Bool {
+  every fact in facts { states.has(state, fact) }
+}
+
+pub spec fn Operator.after(self, state: [u64]) -> [u64] {
+  opaque
+
+  claim result.size == state.size
+  claim every fact: Size {
+    states.has(result, fact)
+      == ((@adds.has(fact) and fact < 64 * state.size)
+        or (states.has(state, fact) and not @removes.has(fact)))
+  }
+
+  states.with_facts(states.with_facts(state, @removes, false), @adds, true)
+}
+
+// Whether these operators can run in turn from a state, and end at the goal.
+pub spec fn Task.is_plan(self, state: [u64], steps: [Size]) -> Bool {
+  first = steps.first() else return has_all(state, @goal)
+  first < @operators.size
+    and has_all(state, @operators[first].requires)
+    and @is_plan(@operators[first].after(state), steps[1..])
+}
+
+pub spec fn Task.cost_of(self, steps: [Size]) -> Int { steps.sum(step => @step_cost(step)) }
+
+pub spec fn Task.step_cost(self, step: Size) -> Int {
+  if step < @operators.size { @operators[step].cost } else { 0 }
+}
+
+pub spec fn Task.is_dead_end(self, state: [u64]) -> Bool {
+  opaque
+
+  every steps: List<Size> { not @is_plan(state, steps) }
+}
+
+// Whether every plan from a state costs at least this much.
+pub spec fn Task.is_lower_bound(self, state: [u64], bound: Int) -> Bool {
+  opaque
+
+  every steps: List<Size> {
+    if @is_plan(state, steps) { bound <= @cost_of(steps) }
+  }
+}
+
+// Whether each of the first `count` operators is listed under every fact that it adds.
+pub spec fn lists_adders(adders: [List<Size>], operators: [Operator], count: Int) -> Bool {
+  every number, operator in operators {
+    if number < count {
+      every fact in operator.adds { fact < adders.size and adders[fact].has(number) }
+    }
+  }
 }
