@@ -1,7 +1,7 @@
 // Works out how far each fact is from a state, pretending that nothing is ever removed. Both modes
 // make their estimates from these distances.
 import ./states
-import ./task { Task }
+import ./task { Route, Task }
 
 const unreached = Int.max_value()
 
@@ -38,6 +38,8 @@ pub fn Relaxation.new(task: Task, combine: Combine) -> Relaxation {
 // Finds each fact's distance, by Dijkstra's algorithm with these costs for the operators. Returns
 // false if the goal is out of reach even so, which makes the state a dead end.
 pub fn Relaxation.explore(edit self, task: Task, state: [u64], costs: [Int]) -> Bool {
+  claim result or task.is_dead_end(state)
+
   for fact, edit distance in @distances {
     distance = if states.holds(state, fact) { 0 } else { unreached }
   }
@@ -55,7 +57,32 @@ pub fn Relaxation.explore(edit self, task: Task, state: [u64], costs: [Int]) -> 
     if next.distance == @distances[next.fact] { @settle(task, next.fact, costs) }
   }
 
-  task.goal.all(fact => @distances[fact] != unreached)
+  if task.goal.all(fact => @distances[fact] != unreached) { return true }
+  if not @is_complete(task, state) { panic("a fact was missed, so this may not be a dead end") }
+  prove task.is_dead_end(state) by {
+    prove every route: Route { not task.is_plan(state, route.steps) } by {
+      plans_stay_in_reach(task, @distances, state, route.steps)
+    }
+  }
+
+  false
+}
+
+// A wrong dead end could make a possible goal look impossible, so each one is checked. No fact that
+// wasn't reached may hold already, or be added by an operator whose preconditions were.
+fn Relaxation.is_complete(self, task: Task, state: [u64]) -> Bool {
+  claim if result {
+    is_in_reach(@distances, state) and is_closed(task, @distances)
+  }
+
+  for fact, distance in @distances {
+    if distance == unreached and states.holds(state, fact) { return false }
+  }
+
+  task.operators.all(operator => {
+    operator.requires.any(fact => @distances[fact] == unreached)
+      or operator.adds.all(fact => @distances[fact] != unreached)
+  })
 }
 
 // Brings the distances up to date after these operators got cheaper.
@@ -98,5 +125,35 @@ fn Relaxation.fire(edit self, task: Task, number: Size, costs: [Int]) {
       @supporters[fact] = number
       @queue.push(Reached { distance, fact }, is_nearer)
     }
+  }
+}
+
+spec fn is_unreached(distances: [Int], fact: Size) -> Bool {
+  fact < distances.size and distances[fact] == unreached
+}
+
+spec fn is_in_reach(distances: [Int], state: [u64]) -> Bool {
+  every fact: Size {
+    not (states.has(state, fact) and is_unreached(distances, fact))
+  }
+}
+
+spec fn is_closed(task: Task, distances: [Int]) -> Bool {
+  every operator in task.operators {
+    (any fact in operator.requires { is_unreached(distances, fact) })
+      or every fact in operator.adds { not is_unreached(distances, fact) }
+  }
+}
+
+proof fn plans_stay_in_reach(task: Task, distances: [Int], state: [u64], steps: [Size]) {
+  require is_in_reach(distances, state), is_closed(task, distances)
+  claim if task.is_plan(state, steps) {
+    every fact in task.goal { not is_unreached(distances, fact) }
+  }
+
+  decreases steps.size
+
+  if steps.size > 0 and task.is_plan(state, steps) {
+    plans_stay_in_reach(task, distances, task.operators[steps[0]].after(state), steps[1..])
   }
 }

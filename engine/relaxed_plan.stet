@@ -23,6 +23,8 @@ pub fn RelaxedPlan.new(task: Task) -> RelaxedPlan {
 
 // Returns the number of steps in a relaxed plan from this state, or none if it's a dead end.
 pub fn RelaxedPlan.estimate(edit self, task: Task, state: [u64]) -> Int? {
+  claim if result is none { task.is_dead_end(state) }
+
   if not @relaxation.explore(task, state, @costs) { return none }
 
   var length = 0

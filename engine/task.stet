@@ -112,10 +112,13 @@ pub spec fn Task.step_cost(self, step: Size) -> Int {
   if step < @operators.size { @operators[step].cost } else { 0 }
 }
 
+// Any list of operators, even one that's too long to store.
+pub spec data Route { steps: List<Size> }
+
 pub spec fn Task.is_dead_end(self, state: [u64]) -> Bool {
   opaque
 
-  every steps: List<Size> { not @is_plan(state, steps) }
+  every route: Route { not @is_plan(state, route.steps) }
 }
 
 // Whether every plan from a state costs at least this much.
