@@ -2,6 +2,7 @@
 // or clear them without looking at the rest.
 
 pub type Amounts { pub readonly of: List<Size>, pub readonly nonzero: List<Size> }
+  claim every number, amount in @of { amount == 0 or @nonzero.has(number) }
 
 pub fn Amounts.new(size: Size) -> Amounts {
   Amounts { of: List.filled(size, Size(0)), nonzero: [] }
@@ -9,6 +10,9 @@ pub fn Amounts.new(size: Size) -> Amounts {
 
 // Makes an amount at least this large, and returns true if it wasn't already.
 pub fn Amounts.raise(edit self, number: Size, amount: Int) -> ignorable Bool {
+  claim number < @of.size
+  claim @of == (old @of).with_item_at(number, max((old @of)[number], amount))
+
   if amount <= @of[number] { return false }
   if @of[number] == 0 { @nonzero.push(number) }
   @of[number] = amount
@@ -16,5 +20,13 @@ pub fn Amounts.raise(edit self, number: Size, amount: Int) -> ignorable Bool {
 }
 
 pub fn Amounts.clear(edit self) {
-  while @nonzero.pop() is some(number) { @of[number] = 0 }
+  claim every amount in @of { amount == 0 }
+
+  for at, number in @nonzero {
+    invariant every other, amount in @of { amount == 0 or @nonzero[at..].has(other) }
+
+    @of[number] = 0
+  }
+
+  @nonzero.clear()
 }

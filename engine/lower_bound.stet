@@ -6,16 +6,18 @@
 // farthest goal fact, and charges it to the operators that lead there. The next sees only what's
 // left of their costs, so nothing is counted twice. This is Helmert and Domshlak's LM-cut, except
 // that a round covers the whole way to a fact, and not one step of it.
+part proofs/lower_bound
+
 import ./amounts { Amounts }
 import ./relaxation { Relaxation }
 import ./states
-import ./task { Operator, Task }
+import ./task { Operator, Route, Task }
 
 pub type LowerBound {
   relaxation: Relaxation,
-  unspent: List<Int>,  // For each operator, the part of its cost that no round has charged.
-  progress: Amounts,   // For each fact, how much of this round's distance is behind it.
-  charges: Amounts,    // For each operator, the most progress that it can make.
+  unspent: List<Size>,  // For each operator, the part of its cost that no round has charged.
+  progress: Amounts,    // For each fact, how much of this round's distance is behind it.
+  charges: Amounts,     // For each operator, the most progress that it can make.
   queue: Heap<Lead>,
 }
 
@@ -26,7 +28,7 @@ fn is_ahead(a: Lead, b: Lead) -> Bool { a.progress > b.progress }
 pub fn LowerBound.new(task: Task) -> LowerBound {
   LowerBound {
     relaxation: Relaxation(task, :farthest),
-    unspent: List.filled(task.operators.size, 0),
+    unspent: [],
     progress: Amounts(task.fact_count()),
     charges: Amounts(task.operators.size),
     queue: Heap(),
@@ -35,18 +37,28 @@ pub fn LowerBound.new(task: Task) -> LowerBound {
 
 // Returns a cost that no plan from this state can beat, or none if it's a dead end.
 pub fn LowerBound.estimate(edit self, task: Task, state: [u64]) -> Int? {
-  for number, operator in task.operators { @unspent[number] = operator.cost }
+  claim if result is some(bound) { bound >= 0 and task.is_lower_bound(state, bound) }
+  claim if result is none { task.is_dead_end(state) }
+
+  @unspent = task.operators.map(operator => Size(operator.cost))
   if not @relaxation.explore(task, state, @unspent) { return none }
 
   var total = 0
+  proof nothing_is_counted_at_first(task, state, @unspent)
   while @farthest_of(task.goal) is some(target) and @relaxation.distances[target] > 0 {
-    distance = @relaxation.distances[target]
-    @measure_progress(task, target, distance)
+    invariant total >= 0 and is_affordable(task, state, total, @unspent)
+
+    spec unspent = @unspent
+    @measure_progress(task, target, @relaxation.distances[target])
     @charge_operators(task, state)
-    total += distance
+    proof a_round_is_affordable(
+      task, state, total, unspent, @unspent, @progress.of, @charges.of, target,
+    )
+    total += @progress.of[target]
     @relaxation.update(task, @charges.nonzero, @unspent)
   }
 
+  proof affordable_is_a_lower_bound(task, state, total, @unspent)
   total
 }
 
@@ -54,6 +66,8 @@ pub fn LowerBound.estimate(edit self, task: Task, state: [u64]) -> Int? {
 pub fn LowerBound.favors(self, operator: Size) -> Bool { @unspent[operator] == 0 }
 
 fn LowerBound.farthest_of(self, facts: [Size]) -> Size? {
+  claim if result is some(fact) { facts.has(fact) }
+
   facts.max_by(fact => @relaxation.distances[fact])
 }
 
@@ -78,26 +92,54 @@ fn LowerBound.measure_progress(edit self, task: Task, target: Size, distance: In
 // Takes from each operator's cost the most progress that it can make. A plan starts with none, and
 // ends with the round's whole distance, so its steps are charged at least that much.
 fn LowerBound.charge_operators(edit self, task: Task, state: [u64]) {
+  claim progress_is_at_most(@progress.of, state, 0)
+  claim charges_cover_progress(task, @progress.of, @charges.of)
+  claim every number: Size {
+    at(@unspent, number) + at(@charges.of, number) <= at(old @unspent, number)
+  }
+
   @charges.clear()
-  for fact in @progress.nonzero {
+  for done, fact in @progress.nonzero {
+    invariant every earlier in @progress.nonzero[..done] { not states.has(state, earlier) }
+    invariant every earlier in @progress.nonzero[..done] {
+      earlier < task.adders.size and every number in task.adders[earlier] {
+        is_charged(task, @progress.of, @charges.of, number, earlier)
+      }
+    }
+
     if states.holds(state, fact) { panic("a fact that already holds was counted as progress") }
-    for number in task.adders[fact] {
+    spec charges = @charges.of
+    for charged, number in task.adders[fact] {
+      invariant every other: Size { at(@charges.of, other) >= at(charges, other) }
+      invariant every other in task.adders[fact][..charged] {
+        is_charged(task, @progress.of, @charges.of, other, fact)
+      }
+
       @charges.raise(number, @progress.of[fact] - @progress_before(task.operators[number]))
     }
   }
 
-  for number in @charges.nonzero {
-    if @charges.of[number] > @unspent[number] {
-      panic("an operator was charged more than it costs")
+  for done, number in @charges.nonzero {
+    invariant every other: Size { at(@unspent, other) <= at(old @unspent, other) }
+    invariant every other in @charges.nonzero[..done] {
+      at(@unspent, other) + at(@charges.of, other) <= at(old @unspent, other)
     }
 
-    @unspent[number] -= @charges.of[number]
+    @unspent[number] = Size.of(@unspent[number] - @charges.of[number])
+      else panic("an operator was charged more than it costs")
   }
 }
 
 // Returns the progress that must have been made before an operator can run.
 fn LowerBound.progress_before(self, operator: Operator) -> Size {
+  claim result == most_progress(@progress.of, operator.requires)
+
   var most: Size = 0
-  for fact in operator.requires { most = max(most, @progress.of[fact]) }
+  for done, fact in operator.requires {
+    invariant most == most_progress(@progress.of, operator.requires[..done])
+
+    most = max(most, @progress.of[fact])
+  }
+
   most
 }

@@ -37,7 +37,7 @@ pub fn Relaxation.new(task: Task, combine: Combine) -> Relaxation {
 
 // Finds each fact's distance, by Dijkstra's algorithm with these costs for the operators. Returns
 // false if the goal is out of reach even so, which makes the state a dead end.
-pub fn Relaxation.explore(edit self, task: Task, state: [u64], costs: [Int]) -> Bool {
+pub fn Relaxation.explore(edit self, task: Task, state: [u64], costs: [Size]) -> Bool {
   claim result or task.is_dead_end(state)
 
   for fact, edit distance in @distances {
@@ -86,7 +86,7 @@ fn Relaxation.is_complete(self, task: Task, state: [u64]) -> Bool {
 }
 
 // Brings the distances up to date after these operators got cheaper.
-pub fn Relaxation.update(edit self, task: Task, cheaper: [Size], costs: [Int]) {
+pub fn Relaxation.update(edit self, task: Task, cheaper: [Size], costs: [Size]) {
   for number in cheaper {
     if @unmet[number] == 0 { @fire(task, number, costs) }
   }
@@ -100,7 +100,7 @@ pub fn Relaxation.update(edit self, task: Task, cheaper: [Size], costs: [Int]) {
 }
 
 // Fires the operators that were only waiting for this fact.
-fn Relaxation.settle(edit self, task: Task, fact: Size, costs: [Int]) {
+fn Relaxation.settle(edit self, task: Task, fact: Size, costs: [Size]) {
   for number in task.users[fact] {
     @unmet[number] -= 1
     if @unmet[number] == 0 { @fire(task, number, costs) }
@@ -108,7 +108,7 @@ fn Relaxation.settle(edit self, task: Task, fact: Size, costs: [Int]) {
 }
 
 // Offers each fact that an operator adds a way through that operator.
-fn Relaxation.fire(edit self, task: Task, number: Size, costs: [Int]) {
+fn Relaxation.fire(edit self, task: Task, number: Size, costs: [Size]) {
   operator = task.operators[number]
   var distance = 0
   for fact in operator.requires {

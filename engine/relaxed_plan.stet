@@ -6,7 +6,7 @@ import ./task { Task }
 
 pub type RelaxedPlan {
   relaxation: Relaxation,
-  costs: List<Int>,
+  costs: List<Size>,
   is_chosen: List<Bool>,
   needed: List<Size>,
 }
@@ -15,7 +15,7 @@ pub fn RelaxedPlan.new(task: Task) -> RelaxedPlan {
   RelaxedPlan {
     relaxation: Relaxation(task, :sum),
     // Cheap ways are preferred, and the extra 1 prefers short ones among those that are free.
-    costs: task.operators.map(operator => Int(operator.cost) + 1),
+    costs: task.operators.map(operator => Size(Int(operator.cost) + 1)),
     is_chosen: List.filled(task.operators.size, false),
     needed: [],
   }
