@@ -1,7 +1,7 @@
 // The estimate that guides each mode.
 import ./lower_bound { LowerBound }
 import ./relaxed_plan { RelaxedPlan }
-import ./task { Task }
+import ./task { Task, has_all }
 
 // The quick mode settles for any plan, and the cheapest finds one with the least total cost.
 pub type Mode = quick | cheapest
@@ -9,6 +9,8 @@ pub type Mode = quick | cheapest
 pub type Guide = quick(RelaxedPlan) | cheapest(LowerBound)
 
 pub fn Guide.new(task: Task, mode: Mode) -> Guide {
+  claim (result is :cheapest(_)) == (mode == :cheapest)
+
   match mode {
     :quick => :quick(RelaxedPlan(task))
     :cheapest => :cheapest(LowerBound(task))
@@ -17,6 +19,12 @@ pub fn Guide.new(task: Task, mode: Mode) -> Guide {
 
 // Returns how far the goal seems from a state, or none if there's no plan from there.
 pub fn Guide.estimate(edit self, task: Task, state: [u64]) -> Int? {
+  claim (self is :cheapest(_)) == (old self is :cheapest(_))
+  claim if result is none { task.is_dead_end(state) }
+  claim if self is :cheapest(_) and result is some(bound) {
+    bound >= 0 and task.is_lower_bound(state, bound)
+  }
+
   match edit self {
     :quick(plan) => plan.estimate(task, state)
     :cheapest(bound) => bound.estimate(task, state)
@@ -26,6 +34,10 @@ pub fn Guide.estimate(edit self, task: Task, state: [u64]) -> Int? {
 // Lists the operators that can run in the state that was last estimated: first those that the
 // estimate favored, and then the others.
 pub fn Guide.choices(self, task: Task, state: [u64]) -> (List<Size>, List<Size>) {
+  claim every number, operator in task.operators {
+    if has_all(state, operator.requires) { result.0.has(number) or result.1.has(number) }
+  }
+
   var favored = List<Size>(), others = List<Size>()
   for number, operator in task.operators {
     if not operator.can_run(state) { continue }

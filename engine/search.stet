@@ -2,9 +2,11 @@
 //
 // It tries one operator at a time, and not all of a state's at once. So if the first leads
 // somewhere better, the states that the others lead to are never made or estimated.
+part proofs/search
+
 import ./guide { Guide, Mode }
 import ./states { State }
-import ./task { Task }
+import ./task { Route, Task, has_all }
 
 // Once the quick mode has tried a state's favored operators, the rest wait as if the state were
 // this many steps farther off. They seldom help, and on the benchmark's towers of blocks this
@@ -16,12 +18,12 @@ pub type Ending = found(List<Size>) | impossible | out_of_budget
 
 // What's known of a state that has been visited.
 data Node {
-  cost: Int,              // The cost of the best way here so far.
-  last_step: Step?,       // How that way ends, or none at the start.
-  estimate: Int?,         // How far the goal seems, or none at a dead end.
-  operators: List<Size>,  // Those that can run here, in the order to try them.
-  favored: Size,          // How many of them, at the front, the estimate favored.
-  tried: Size = 0,
+  estimate: Int?,           // How far the goal seems, or none at a dead end.
+  operators: List<Size>,    // Those that can run here, in the order to try them.
+  favored: Size,            // How many of them, at the front, the estimate favored.
+  tried: Size = 0,          // How many have been tried since the last visit.
+  cost: Int = 0,            // The cost of the best way here so far.
+  last_step: Step? = none,  // How that way ends, or none at the start.
 }
 
 data Step { from: Size, operator: Size }
@@ -34,26 +36,27 @@ type Search { mode: Mode, guide: Guide, nodes: Map<State, Node>, queue: Heap<Ent
 // Searches for a plan, and takes one from the budget each time that it visits a state other than
 // the start. A state is only visited again if the cheapest mode finds a cheaper way to it.
 pub fn run(task: Task, mode: Mode, edit budget: Size) -> Ending {
+  claim if result is :impossible { task.is_dead_end(task.start) }
+  claim if result is :found(steps) and mode == :cheapest {
+    task.is_lower_bound(task.start, task.cost_of(steps))
+  }
+
+  claim budget <= old budget and (budget == 0 or result is not :out_of_budget)
+
   var search = Search { mode, guide: Guide(task, mode), nodes: Map(), queue: Heap() }
   var state = copy task.start
   search.visit(task, state, 0, none)
   while search.queue.peek() is some(entry) {
+    invariant search.mode == mode and search.is_sound(task, none) and search.covers(task.start, 0)
+
     from = entry.node
-    if task.is_goal(search.nodes.key_at(from)) { return :found(search.path_to(from)) }
-
-    edit node = search.nodes.value_at(from)
-    if node.tried == node.operators.size {
-      search.queue.pop(goes_before)
-      continue
+    if task.is_goal(search.nodes.key_at(from)) {
+      proof no_plan_is_cheaper(search, task)
+      return :found(search.path_to(task, from))
     }
 
-    operator = node.operators[node.tried]
-    node.tried += 1
-    cost = node.cost + task.operators[operator].cost
-    if mode == :quick and node.tried == node.favored {
-      search.queue.replace_first(Entry { ..entry, priority: entry.priority + delay }, goes_before)
-    }
-
+    operator = search.next_operator(task, entry) else continue
+    cost = search.nodes.value_at(from).cost + task.operators[operator].cost
     state.clear()
     state.extend(search.nodes.key_at(from))
     task.operators[operator].apply(edit state)
@@ -64,27 +67,51 @@ pub fn run(task: Task, mode: Mode, edit budget: Size) -> Ending {
     search.visit(task, state, cost, Step { from, operator })
   }
 
+  proof there_is_no_plan(search, task)
   :impossible
 }
 
+// Returns the next operator to try at the front of the queue. If none is left, it drops that entry.
+fn Search.next_operator(edit self, task: Task, entry: Entry) -> Size? {
+  proved require @is_sound(task, none) and @queue.size > 0 and entry == @queue.items()[0]
+  proved require entry.node < @nodes.size and not has_all(@nodes.key_at(entry.node), task.goal)
+  claim @mode == old @mode and @nodes.size == old @nodes.size and @covers_all_of(old self)
+  claim if result is some(operator) {
+    @is_sound(task, Step { from: entry.node, operator })
+  } else {
+    @is_sound(task, none)
+  }
+
+  edit node = @nodes.value_at(entry.node)
+  if node.tried == node.operators.size {
+    @queue.pop(goes_before)
+    return none
+  }
+
+  node.tried += 1
+  if @mode == :quick and node.tried == node.favored {
+    @queue.replace_first(Entry { ..entry, priority: entry.priority + delay }, goes_before)
+  }
+
+  node.operators[node.tried - 1]
+}
+
 fn Search.is_worth_a_visit(self, state: State, cost: Int) -> Bool {
+  claim result == not @covers(state, cost)
+
   known = @nodes.get(state) else return true
   @mode == :cheapest and known.estimate is not none and cost < known.cost
 }
 
-// Records a way to a state, and queues the state.
+// Records a way to a state, and queues the state unless it's a dead end.
 fn Search.visit(edit self, task: Task, state: State, cost: Int, last_step: Step?) {
-  position = @nodes.position(state) else {
-    estimate = @guide.estimate(task, state)
-    (favored, others) = if estimate is none { ([], []) } else { @guide.choices(task, state) }
-    @nodes[state] = Node {
-      cost,
-      last_step,
-      estimate,
-      favored: favored.size,
-      operators: favored + others,
-    }
+  proved require @is_sound(task, last_step) and not @covers(state, cost) and cost >= 0
+  proved require if last_step is some(step) { @leads_to(task, step, state, cost) }
+  claim @mode == old @mode and @is_sound(task, none)
+  claim @covers(state, cost) and @covers_all_of(old self)
 
+  position = @nodes.position(state) else {
+    @nodes[state] = new_node(task, edit @guide, state)
     @nodes.size - 1
   }
 
@@ -93,25 +120,38 @@ fn Search.visit(edit self, task: Task, state: State, cost: Int, last_step: Step?
   node.last_step = last_step
   node.tried = 0
   estimate = node.estimate else return
-  entry = match @mode {
-    // Taking the oldest of equals keeps plans short.
-    :quick => Entry { node: position, priority: estimate, tiebreak: (0, position) }
-    // Taking the oldest here would try the actions that cost nothing in every combination.
-    :cheapest => Entry {
-      node: position,
-      priority: cost + estimate,
-      tiebreak: (estimate, -position),
-    }
-  }
+  @queue.push(entry_for(@mode, position, cost, estimate), goes_before)
+}
 
-  @queue.push(entry, goes_before)
+fn new_node(task: Task, edit guide: Guide, state: State) -> Node {
+  claim (guide is :cheapest(_)) == (old guide is :cheapest(_))
+  claim result.describes(task, guide is :cheapest(_), state)
+
+  estimate = guide.estimate(task, state)
+  (favored, others) = if estimate is none { ([], []) } else { guide.choices(task, state) }
+  Node { estimate, favored: favored.size, operators: favored + others }
+}
+
+fn entry_for(mode: Mode, node: Size, cost: Int, estimate: Int) -> Entry {
+  match mode {
+    // Taking the oldest of equals keeps plans short.
+    :quick => Entry { node, priority: estimate, tiebreak: (0, node) }
+    // Taking the oldest here would try the actions that cost nothing in every combination.
+    :cheapest => Entry { node, priority: cost + estimate, tiebreak: (estimate, -node) }
+  }
 }
 
 fn goes_before(a: Entry, b: Entry) -> Bool { (a.priority, a.tiebreak) < (b.priority, b.tiebreak) }
 
-fn Search.path_to(self, node: Size) -> List<Size> {
+fn Search.path_to(self, task: Task, node: Size) -> List<Size> {
+  proved require @costs_add_up(task) and node < @nodes.size
+  claim task.cost_of(result) <= @nodes.value_at(node).cost
+
   var path = List<Size>(), at = node
   while @nodes.value_at(at).last_step is some(step) {
+    invariant at < @nodes.size
+      and task.cost_of(path) + @nodes.value_at(at).cost <= @nodes.value_at(node).cost
+
     path.push(step.operator)
     at = step.from
   }

@@ -125,8 +125,8 @@ pub spec fn Task.is_dead_end(self, state: [u64]) -> Bool {
 pub spec fn Task.is_lower_bound(self, state: [u64], bound: Int) -> Bool {
   opaque
 
-  every steps: List<Size> {
-    if @is_plan(state, steps) { bound <= @cost_of(steps) }
+  every route: Route {
+    if @is_plan(state, route.steps) { bound <= @cost_of(route.steps) }
   }
 }
 

@@ -1,0 +1,157 @@
+// Why the search misses no plan, and why its first plan in the cheapest mode is a cheapest one.
+// Follow any plan from the start. Each step that the search has tried leads to a state that it has
+// visited at no greater cost, and the first that it hasn't tried is waiting in the queue.
+part of search
+
+// What holds between steps. `pending` is a step that's marked as tried, but hasn't been followed
+// yet.
+spec fn Search.is_sound(self, task: Task, pending: Step?) -> Bool {
+  (@guide is :cheapest(_)) == (@mode == :cheapest)
+    and @nodes_describe_states(task)
+    and @costs_add_up(task)
+    and @tried_steps_are_covered(task, pending)
+    and @unfinished_nodes_are_queued(task)
+    and @entries_match_nodes()
+    and is_heap(@queue.items(), goes_before)
+}
+
+spec fn Search.nodes_describe_states(self, task: Task) -> Bool {
+  every at in 0..@nodes.size {
+    @nodes.value_at(at).describes(task, @mode == :cheapest, @nodes.key_at(at))
+  }
+}
+
+spec fn Node.describes(self, task: Task, is_cheapest: Bool, state: [u64]) -> Bool {
+  estimate = @estimate else return task.is_dead_end(state)
+  (not is_cheapest or (estimate >= 0 and task.is_lower_bound(state, estimate)))
+    and lists_choices(task, state, @operators)
+}
+
+spec fn lists_choices(task: Task, state: [u64], choices: [Size]) -> Bool {
+  opaque
+
+  every number, operator in task.operators {
+    if has_all(state, operator.requires) { choices.has(number) }
+  }
+}
+
+// Whether no node's cost is less than that of the steps that lead to it.
+spec fn Search.costs_add_up(self, task: Task) -> Bool {
+  every at in 0..@nodes.size {
+    node = @nodes.value_at(at)
+    node.cost >= 0
+      and if node.last_step is some(step) {
+        step.from < @nodes.size
+          and @nodes.value_at(step.from).cost + task.step_cost(step.operator) <= node.cost
+      }
+  }
+}
+
+spec fn Search.tried_steps_are_covered(self, task: Task, pending: Step?) -> Bool {
+  every at in 0..@nodes.size {
+    node = @nodes.value_at(at)
+    every turn, operator in node.operators {
+      if turn < node.tried
+          and not (pending is some(step) and step.from == at and step.operator == operator) {
+        operator < task.operators.size
+          and @covers(
+            task.operators[operator].after(@nodes.key_at(at)),
+            node.cost + task.step_cost(operator),
+          )
+      }
+    }
+  }
+}
+
+// A node at the goal is never finished, since the search ends when it comes to the front.
+spec fn Search.unfinished_nodes_are_queued(self, task: Task) -> Bool {
+  every at in 0..@nodes.size {
+    node = @nodes.value_at(at)
+    if node.estimate is some(estimate)
+        and (node.tried < node.operators.size or has_all(@nodes.key_at(at), task.goal)) {
+      any entry in @queue.items() {
+        entry.node == at and (@mode == :quick or entry.priority <= node.cost + estimate)
+      }
+    }
+  }
+}
+
+spec fn Search.entries_match_nodes(self) -> Bool {
+  every entry in @queue.items() {
+    entry.node < @nodes.size
+      and (@mode == :quick or @nodes.value_at(entry.node).cost <= entry.priority)
+  }
+}
+
+// Whether getting to a state at this cost would tell the search nothing new.
+spec fn Search.covers(self, state: [u64], cost: Int) -> Bool {
+  @nodes.get(state) is some(node)
+    and (@mode == :quick or node.estimate is none or node.cost <= cost)
+}
+
+spec fn Search.covers_all_of(self, earlier: Search) -> Bool {
+  every at in 0..earlier.nodes.size {
+    at < @nodes.size
+      and @nodes.key_at(at) == earlier.nodes.key_at(at)
+      and @nodes.value_at(at).cost <= earlier.nodes.value_at(at).cost
+      and @nodes.value_at(at).estimate == earlier.nodes.value_at(at).estimate
+  }
+}
+
+spec fn Search.leads_to(self, task: Task, step: Step, state: [u64], cost: Int) -> Bool {
+  step.from < @nodes.size
+    and step.operator < task.operators.size
+    and state == task.operators[step.operator].after(@nodes.key_at(step.from))
+    and cost == @nodes.value_at(step.from).cost + task.step_cost(step.operator)
+}
+
+proof fn every_plan_is_queued(search: Search, task: Task, state: [u64], cost: Int, steps: [Size]) {
+  require search.is_sound(task, none), search.covers(state, cost), task.is_plan(state, steps)
+  claim any entry in search.queue.items() {
+    search.mode == :quick or entry.priority <= cost + task.cost_of(steps)
+  }
+
+  decreases steps.size
+
+  spec route = Route { steps }
+  prove task.is_plan(state, route.steps)
+  if search.nodes.position(state) is some(at) {
+    node = search.nodes.value_at(at)
+    prove search.nodes.key_at(at) == state
+    prove node.describes(task, search.mode == :cheapest, state)
+    prove node.estimate is some(estimate)
+      and (search.mode == :quick or estimate <= task.cost_of(steps))
+    if steps.first() is some(first) and node.tried >= node.operators.size {
+      prove node.operators.has(first)
+      next = task.operators[first].after(state)
+      every_plan_is_queued(search, task, next, cost + task.step_cost(first), steps[1..])
+    }
+  }
+}
+
+proof fn there_is_no_plan(search: Search, task: Task) {
+  require search.is_sound(task, none), search.covers(task.start, 0), search.queue.size == 0
+  claim task.is_dead_end(task.start)
+
+  prove every route: Route {
+    if task.is_plan(task.start, route.steps) { false }
+  } by {
+    every_plan_is_queued(search, task, task.start, 0, route.steps)
+  }
+}
+
+proof fn no_plan_is_cheaper(search: Search, task: Task) {
+  require search.is_sound(task, none), search.covers(task.start, 0), search.queue.size > 0
+  claim if search.mode == :cheapest {
+    task.is_lower_bound(task.start, search.queue.items()[0].priority)
+  }
+
+  prove every entry in search.queue.items() { search.queue.items()[0].priority <= entry.priority }
+  prove every route: Route {
+    if search.mode == :cheapest and task.is_plan(task.start, route.steps) {
+      search.queue.items()[0].priority <= task.cost_of(route.steps)
+    }
+  } by {
+    every_plan_is_queued(search, task, task.start, 0, route.steps)
+  }
+}
