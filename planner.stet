@@ -48,7 +48,7 @@ pub fn Planner.plan(
   mode: Mode,
   budget: Size = default_budget,
 ) -> Outcome<Name, Fact> {
-  claim if result is :found(plan) { actions.is_plan(plan.steps, start, goal) }
+  claim if result is :found(plan) { actions.is_plan(plan.steps, Set.of(start), goal) }
   claim if result is :found(plan) { plan.cost == plan.steps.sum(step => Int(step.cost)) }
 
   world = Set.of(start)
@@ -85,7 +85,7 @@ pub fn reaches<Name: Copy + Owned, Fact: Key + Copy + Owned>(
   start: [Fact],
   goal: [Fact],
 ) -> Bool {
-  claim result == actions.is_plan(steps, start, goal)
+  claim result == actions.is_plan(steps, Set.of(start), goal)
 
   actions.reaches(steps, start, goal)
 }

@@ -32,13 +32,16 @@ pub fn reaches<Name: Copy + Owned, Fact: Key + Copy + Owned>(
   start: [Fact],
   goal: [Fact],
 ) -> Bool {
-  claim result == is_plan(steps, start, goal)
+  claim result == is_plan(steps, Set.of(start), goal)
 
   var world = Set.of(start)
   for turn, step in steps {
-    invariant every fact: Fact { world.has(fact) == holds_after(steps, turn, start, fact) }
+    invariant every fact: Fact {
+      world.has(fact) == holds_after(steps, turn, Set.of(start), fact)
+    }
+
     invariant every earlier in 0..turn {
-      all_hold_after(steps, earlier, start, steps[earlier].requires)
+      all_hold_after(steps, earlier, Set.of(start), steps[earlier].requires)
     }
 
     if not step.can_run(world) { return false }
@@ -48,9 +51,53 @@ pub fn reaches<Name: Copy + Owned, Fact: Key + Copy + Owned>(
   goal.all(fact => world.has(fact))
 }
 
+// The package's claims are written in these terms.
+
+// Whether no sequence of these actions reaches the goal.
+pub spec fn is_impossible<Name: Copy + Owned, Fact: Key + Copy + Owned>(
+  actions: [Action<Name, Fact>],
+  start: Set<Fact>,
+  goal: [Fact],
+) -> Bool {
+  opaque
+
+  every steps: List<Action<Name, Fact>> {
+    not (are_from(steps, actions) and is_plan(steps, start, goal))
+  }
+}
+
+// Whether every sequence of these actions that reaches the goal costs at least this much.
+pub spec fn is_lower_bound<Name: Copy + Owned, Fact: Key + Copy + Owned>(
+  actions: [Action<Name, Fact>],
+  start: Set<Fact>,
+  goal: [Fact],
+  bound: Int,
+) -> Bool {
+  opaque
+
+  every steps: List<Action<Name, Fact>> {
+    if are_from(steps, actions) and is_plan(steps, start, goal) { bound <= cost_of(steps) }
+  }
+}
+
+pub spec fn are_from<Name: Copy + Owned, Fact: Key + Copy + Owned>(
+  steps: [Action<Name, Fact>],
+  actions: [Action<Name, Fact>],
+) -> Bool {
+  every step in steps {
+    any action in actions { identical(action, step) }
+  }
+}
+
+pub spec fn cost_of<Name: Copy + Owned, Fact: Key + Copy + Owned>(
+  steps: [Action<Name, Fact>],
+) -> Int {
+  steps.sum(step => Int(step.cost))
+}
+
 pub spec fn is_plan<Name: Copy + Owned, Fact: Key + Copy + Owned>(
   steps: [Action<Name, Fact>],
-  start: [Fact],
+  start: Set<Fact>,
   goal: [Fact],
 ) -> Bool {
   (every turn, step in steps { all_hold_after(steps, turn, start, step.requires) })
@@ -60,7 +107,7 @@ pub spec fn is_plan<Name: Copy + Owned, Fact: Key + Copy + Owned>(
 pub spec fn all_hold_after<Name: Copy + Owned, Fact: Key + Copy + Owned>(
   steps: [Action<Name, Fact>],
   count: Int,
-  start: [Fact],
+  start: Set<Fact>,
   facts: [Fact],
 ) -> Bool {
   every fact in facts { holds_after(steps, count, start, fact) }
@@ -70,7 +117,7 @@ pub spec fn all_hold_after<Name: Copy + Owned, Fact: Key + Copy + Owned>(
 pub spec fn holds_after<Name: Copy + Owned, Fact: Key + Copy + Owned>(
   steps: [Action<Name, Fact>],
   count: Int,
-  start: [Fact],
+  start: Set<Fact>,
   fact: Fact,
 ) -> Bool {
   if not 0 < count <= steps.size { return start.has(fact) }

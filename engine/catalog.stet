@@ -1,8 +1,10 @@
 // Turns the user's actions, a start and a goal into a numbered task. What can't matter to that goal
 // is left out, since each fact that's kept may double the number of states to search.
-import ./actions { Action }
+part proofs/catalog
+
+import ./actions { Action, are_from, cost_of, holds_after, is_impossible, is_lower_bound, is_plan }
 import ./states
-import ./task { Operator, Task }
+import ./task { Operator, Route, Task, has_all }
 
 // The user's actions, indexed once so that each task takes time only for the part that it needs.
 pub type Catalog<Name: Copy + Owned, Fact: Key + Copy + Owned> {
@@ -10,11 +12,24 @@ pub type Catalog<Name: Copy + Owned, Fact: Key + Copy + Owned> {
   adders: Map<Fact, List<Size>>,
   removable: Set<Fact>,
 }
+  claim lists_adders(@adders, @actions, @actions.size)
 
 pub fn Catalog.new(take actions: List<Action<Name, Fact>>) -> Catalog<Name, Fact> {
+  claim identical(result.actions, old actions)
+
   var adders = Map<Fact, List<Size>>(), removable = Set<Fact>()
   for position, action in actions {
-    for fact in action.adds { adders.get_or_insert(fact, []).push(position) }
+    invariant lists_adders(adders, actions, position)
+
+    for at, fact in action.adds {
+      invariant lists_adders(adders, actions, position)
+      invariant every done in action.adds[..at] {
+        adders.get(done) is some(list) and list.has(position)
+      }
+
+      adders.get_or_insert(fact, []).push(position)
+    }
+
     removable.extend(action.removes)
   }
 
@@ -22,35 +37,59 @@ pub fn Catalog.new(take actions: List<Action<Name, Fact>>) -> Catalog<Name, Fact
 }
 
 pub fn Catalog.task(self, start: Set<Fact>, goal: [Fact]) -> Task {
-  (facts, positions) = @relevant_to(start, goal)
-  operators = positions.map(position => {
-    action = @actions[position]
-    Operator {
-      action: position,
-      requires: numbers_of(action.requires, facts),
-      adds: numbers_of(action.adds, facts),
-      removes: numbers_of(action.removes, facts),
-      cost: action.cost,
-    }
-  })
-
-  var state = states.empty(facts.size)
-  for number in 0..facts.size {
-    if start.has(facts.key_at(number)) { states.add(edit state, number) }
+  // Nothing that's left out could have made a plan possible, or cheaper.
+  claim if result.is_dead_end(result.start) { is_impossible(@actions, start, goal) }
+  claim every bound: Int {
+    if result.is_lower_bound(result.start, bound) { is_lower_bound(@actions, start, goal, bound) }
   }
 
-  Task(facts.size, operators, state, numbers_of(goal, facts))
+  claim every operator in result.operators {
+    operator.action < @actions.size and operator.cost == @actions[operator.action].cost
+  }
+
+  (facts, positions) = @relevant_to(start, goal)
+  operators = positions.map(position => @operator(position, facts))
+  task = Task(facts.size, operators, state_of(start, facts), numbers_of(goal, facts))
+  prove every at, position in positions { task.operators[at].action == position }
+  prove mirrors(task, @actions, facts, goal)
+  proof bounds_carry_over(task, @actions, facts, start, goal)
+  task
+}
+
+fn Catalog.operator(self, position: Size, kept: Set<Fact>) -> Operator {
+  claim result.action == position
+    and position < @actions.size
+    and stands_for(result, @actions[position], kept)
+
+  action = @actions[position]
+  Operator {
+    action: position,
+    requires: numbers_of(action.requires, kept),
+    adds: numbers_of(action.adds, kept),
+    removes: numbers_of(action.removes, kept),
+    cost: action.cost,
+  }
 }
 
 // Works back from the goal, and returns the facts that may have to be brought about, with the
 // positions of the actions that add them. No other action can help, as nothing requires a fact to
 // be absent.
 fn Catalog.relevant_to(self, start: Set<Fact>, goal: [Fact]) -> (Set<Fact>, List<Size>) {
+  claim has_adders(result.1, @actions, result.0, result.0.size)
+
   var facts = Set<Fact>(), positions = Set<Size>(), done = 0
   @add_changeable(edit facts, goal, start)
   while done < facts.size {
+    invariant 0 <= done <= facts.size and has_adders(positions.keys(), @actions, facts, done)
+
+    spec fact = facts.key_at(done)
     if @adders.get(facts.key_at(done)) is some(adders) {
-      for position in adders {
+      for at, position in adders {
+        invariant done < facts.size
+          and facts.key_at(done) == fact
+          and has_adders(positions.keys(), @actions, facts, done)
+        invariant every earlier in adders[..at] { positions.has(earlier) }
+
         if positions.add(position) {
           @add_changeable(edit facts, @actions[position].requires, start)
         }
@@ -66,6 +105,9 @@ fn Catalog.relevant_to(self, start: Set<Fact>, goal: [Fact]) -> (Set<Fact>, List
 
 // Adds the needed facts, apart from those that hold at the start and that nothing removes.
 fn Catalog.add_changeable(self, edit facts: Set<Fact>, needed: [Fact], start: Set<Fact>) {
+  claim facts.size >= old facts.size
+  claim every number in 0..old facts.size { facts.key_at(number) == (old facts).key_at(number) }
+
   for fact in needed {
     if @removable.has(fact) or not start.has(fact) { facts.add(fact) }
   }
@@ -73,10 +115,33 @@ fn Catalog.add_changeable(self, edit facts: Set<Fact>, needed: [Fact], start: Se
 
 // A fact's number is its position among those that were kept. The others are dropped.
 fn numbers_of<Fact: Key + Copy + Owned>(facts: [Fact], kept: Set<Fact>) -> List<Size> {
+  claim are_numbers_of(result, facts, kept)
+
   var numbers = List<Size>()
-  for fact in facts {
+  for at, fact in facts {
+    invariant are_numbers_of(numbers, facts[..at], kept)
+
     if kept.position(fact) is some(number) { numbers.push(number) }
   }
 
   numbers
+}
+
+fn state_of<Fact: Key + Copy + Owned>(world: Set<Fact>, kept: Set<Fact>) -> states.State {
+  claim kept.size <= 64 * result.size
+  claim every number in 0..kept.size {
+    if world.has(kept.key_at(number)) { states.has(result, number) }
+  }
+
+  var state = states.empty(kept.size)
+  for number in 0..kept.size {
+    invariant kept.size <= 64 * state.size
+    invariant every done in 0..number {
+      if world.has(kept.key_at(done)) { states.has(state, done) }
+    }
+
+    if world.has(kept.key_at(number)) { states.add(edit state, number) }
+  }
+
+  state
 }

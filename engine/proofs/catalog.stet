@@ -1,0 +1,181 @@
+// Why a task has a plan whenever the user's problem does, at no greater cost. Take the user's plan,
+// and skip the actions that were left out. They add no fact that was kept, so each kept fact that
+// holds in the user's world also holds in the task's state.
+part of catalog
+
+// Whether each of the first `count` actions is listed under every fact that it adds.
+spec fn lists_adders<Name: Copy + Owned, Fact: Key + Copy + Owned>(
+  adders: Map<Fact, List<Size>>,
+  actions: [Action<Name, Fact>],
+  count: Int,
+) -> Bool {
+  every position, action in actions {
+    if position < count {
+      every fact in action.adds { adders.get(fact) is some(list) and list.has(position) }
+    }
+  }
+}
+
+// Whether the positions include each action that adds one of the first `count` facts.
+spec fn has_adders<Name: Copy + Owned, Fact: Key + Copy + Owned>(
+  positions: [Size],
+  actions: [Action<Name, Fact>],
+  kept: Set<Fact>,
+  count: Int,
+) -> Bool {
+  every position, action in actions {
+    every number in 0..kept.size {
+      if number < count and action.adds.has(kept.key_at(number)) { positions.has(position) }
+    }
+  }
+}
+
+spec fn are_numbers_of<Fact: Key + Copy + Owned>(
+  numbers: [Size],
+  facts: [Fact],
+  kept: Set<Fact>,
+) -> Bool {
+  (every number in numbers { number < kept.size and facts.has(kept.key_at(number)) })
+    and every number in 0..kept.size {
+      if facts.has(kept.key_at(number)) { numbers.has(number) }
+    }
+}
+
+spec fn stands_for<Name: Copy + Owned, Fact: Key + Copy + Owned>(
+  operator: Operator,
+  action: Action<Name, Fact>,
+  kept: Set<Fact>,
+) -> Bool {
+  operator.cost == action.cost
+    and are_numbers_of(operator.requires, action.requires, kept)
+    and are_numbers_of(operator.adds, action.adds, kept)
+    and are_numbers_of(operator.removes, action.removes, kept)
+}
+
+spec fn mirrors<Name: Copy + Owned, Fact: Key + Copy + Owned>(
+  task: Task,
+  actions: [Action<Name, Fact>],
+  kept: Set<Fact>,
+  goal: [Fact],
+) -> Bool {
+  are_numbers_of(task.goal, goal, kept)
+    and (every operator in task.operators {
+      operator.action < actions.size and stands_for(operator, actions[operator.action], kept)
+    })
+    and has_adders(task.operators.map(operator => operator.action), actions, kept, kept.size)
+}
+
+// Whether a state has every kept fact that holds after the first `count` steps.
+spec fn keeps_up<Name: Copy + Owned, Fact: Key + Copy + Owned>(
+  state: [u64],
+  kept: Set<Fact>,
+  steps: [Action<Name, Fact>],
+  count: Int,
+  start: Set<Fact>,
+) -> Bool {
+  kept.size <= 64 * state.size and every number in 0..kept.size {
+    if holds_after(steps, count, start, kept.key_at(number)) { states.has(state, number) }
+  }
+}
+
+proof fn bounds_carry_over<Name: Copy + Owned, Fact: Key + Copy + Owned>(
+  task: Task,
+  actions: [Action<Name, Fact>],
+  kept: Set<Fact>,
+  start: Set<Fact>,
+  goal: [Fact],
+) {
+  require mirrors(task, actions, kept, goal), kept.size <= 64 * task.start.size
+  require every number in 0..kept.size {
+    if start.has(kept.key_at(number)) { states.has(task.start, number) }
+  }
+
+  claim if task.is_dead_end(task.start) { is_impossible(actions, start, goal) }
+  claim every bound: Int {
+    if task.is_lower_bound(task.start, bound) { is_lower_bound(actions, start, goal, bound) }
+  }
+
+  prove every steps: List<Action<Name, Fact>> {
+    if are_from(steps, actions) and is_plan(steps, start, goal) { not task.is_dead_end(task.start) }
+  } by {
+    the_rest_is_bounded(task, actions, kept, start, goal, steps, 0, task.start, cost_of(steps) + 1)
+  }
+
+  prove every bound: Int {
+    if task.is_lower_bound(task.start, bound) { is_lower_bound(actions, start, goal, bound) }
+  } by {
+    prove every steps: List<Action<Name, Fact>> {
+      if are_from(steps, actions) and is_plan(steps, start, goal) { bound <= cost_of(steps) }
+    } by {
+      the_rest_is_bounded(task, actions, kept, start, goal, steps, 0, task.start, bound)
+    }
+  }
+}
+
+proof fn the_rest_is_bounded<Name: Copy + Owned, Fact: Key + Copy + Owned>(
+  task: Task,
+  actions: [Action<Name, Fact>],
+  kept: Set<Fact>,
+  start: Set<Fact>,
+  goal: [Fact],
+  steps: [Action<Name, Fact>],
+  turn: Int,
+  state: [u64],
+  bound: Int,
+) {
+  require mirrors(task, actions, kept, goal), are_from(steps, actions), is_plan(steps, start, goal)
+  require 0 <= turn <= steps.size, keeps_up(state, kept, steps, turn, start)
+  claim if task.is_lower_bound(state, bound) { bound <= cost_of(steps[turn..]) }
+  decreases steps.size - turn
+
+  if turn == steps.size {
+    spec stay = Route { steps: [] }
+    prove task.is_plan(state, stay.steps) and task.cost_of(stay.steps) == 0
+    return
+  }
+
+  step = steps[turn]
+  prove cost_of(steps[turn..]) == step.cost + cost_of(steps[turn + 1..])
+  if task.operators.find_where(operator => identical(actions[operator.action], step))
+      is some(number) {
+    operator = task.operators[number]
+    prove stands_for(operator, step, kept)
+    prove has_all(state, operator.requires)
+    prove keeps_up(operator.after(state), kept, steps, turn + 1, start)
+    a_step_lowers_a_bound(task, state, bound, number)
+    the_rest_is_bounded(
+      task,
+      actions,
+      kept,
+      start,
+      goal,
+      steps,
+      turn + 1,
+      operator.after(state),
+      bound - step.cost,
+    )
+  } else {
+    prove every number in 0..kept.size { not step.adds.has(kept.key_at(number)) }
+    the_rest_is_bounded(task, actions, kept, start, goal, steps, turn + 1, state, bound)
+  }
+}
+
+proof fn a_step_lowers_a_bound(task: Task, state: [u64], bound: Int, number: Size) {
+  require number < task.operators.size, has_all(state, task.operators[number].requires)
+
+  spec next = task.operators[number].after(state)
+  claim if task.is_lower_bound(state, bound) {
+    task.is_lower_bound(next, bound - task.step_cost(number))
+  }
+
+  prove every route: Route {
+    if task.is_lower_bound(state, bound) and task.is_plan(next, route.steps) {
+      bound - task.step_cost(number) <= task.cost_of(route.steps)
+    }
+  } by {
+    spec longer = Route { steps: [number] + route.steps }
+    prove longer.steps[1..] == route.steps
+    prove task.is_plan(state, longer.steps)
+    prove task.cost_of(longer.steps) == task.step_cost(number) + task.cost_of(route.steps)
+  }
+}
