@@ -2,12 +2,13 @@
 
 pub module
 
-import ./engine/actions
+import ./engine/actions { are_from, cost_of, is_impossible, is_lower_bound, is_plan }
 import ./engine/blame
 import ./engine/catalog { Catalog }
 import ./engine/detours
 import ./engine/guide
 import ./engine/search
+import ./engine/task { Task }
 
 // The number of states that a call may visit, unless it's given another.
 pub const default_budget: Size = 100_000
@@ -35,8 +36,12 @@ pub data Plan<Name: Copy + Owned, Fact: Key + Copy + Owned> {
 pub type Planner<Name: Copy + Owned, Fact: Key + Copy + Owned> { catalog: Catalog<Name, Fact> }
 
 pub fn Planner.new(take actions: List<Action<Name, Fact>>) -> Planner<Name, Fact> {
+  claim identical(result.actions(), old actions)
+
   Planner { catalog: Catalog(actions) }
 }
+
+pub fn Planner.actions(self) -> [Action<Name, Fact>] { @catalog.actions }
 
 // Looks for steps that make every fact in `goal` hold, from a world in which just the facts in
 // `start` do. It visits at most `budget` states besides the start. If the goal turns out to be
@@ -48,18 +53,32 @@ pub fn Planner.plan(
   mode: Mode,
   budget: Size = default_budget,
 ) -> Outcome<Name, Fact> {
-  claim if result is :found(plan) { actions.is_plan(plan.steps, Set.of(start), goal) }
-  claim if result is :found(plan) { plan.cost == plan.steps.sum(step => Int(step.cost)) }
+  claim if result is :found(plan) {
+    are_from(plan.steps, @actions())
+      and is_plan(plan.steps, Set.of(start), goal)
+      and plan.cost == cost_of(plan.steps)
+  }
+
+  claim if result is :found(plan) and mode == :cheapest {
+    is_lower_bound(@actions(), Set.of(start), goal, plan.cost)
+  }
+
+  // Whatever the budget, these two outcomes mean that there's no plan, and blame the right facts.
+  claim if result is :unreachable(_) | :conflict(_) {
+    is_impossible(@actions(), Set.of(start), goal)
+  }
+
+  claim @blames_truly(result, Set.of(start), goal)
 
   world = Set.of(start)
   task = @catalog.task(world, goal)
   var budget_left = budget
   match search.run(task, mode, edit budget_left) {
     :found(operators) => {
-      steps = detours.remove(task, operators)
-        .map(number => @catalog.actions[task.operators[number].action])
+      steps = @actions_for(task, detours.remove(task, operators))
       if not reaches(steps, start, goal) { panic("the search found steps that aren't a plan") }
       cost = steps.sum(step => Int(step.cost))
+      prove if mode == :cheapest { task.is_lower_bound(task.start, cost) }
       :found(Plan { steps, cost, budget_used: budget - budget_left })
     }
     :impossible => @explain(world, goal, budget_left)
@@ -67,15 +86,49 @@ pub fn Planner.plan(
   }
 }
 
+fn Planner.actions_for(self, task: Task, operators: [Size]) -> List<Action<Name, Fact>> {
+  proved require every operator in task.operators {
+    operator.action < @actions().size and operator.cost == @actions()[operator.action].cost
+  }
+
+  claim are_from(result, @actions()) and cost_of(result) == task.cost_of(operators)
+
+  operators.map(number => @catalog.actions[task.operators[number].action])
+}
+
 // Says why a goal that has been shown to be impossible is so.
 fn Planner.explain(self, start: Set<Fact>, goal: [Fact], budget: Size) -> Outcome<Name, Fact> {
+  proved require is_impossible(@actions(), start, goal)
+  claim result is :unreachable(_) | :conflict(_) and @blames_truly(result, start, goal)
+
   facts = Set.of(goal).into_list()
-  if facts.size == 1 { return :unreachable(facts) }
+  prove every fact in goal { facts.has(fact) }
+  prove every fact in facts { goal.has(fact) }
+  prove is_impossible(@actions(), start, facts)
+  if facts.size == 1 {
+    prove facts == [facts[0]]
+    return :unreachable(facts)
+  }
 
   var budget_left = budget
   unreachable = blame.unreachable(@catalog, start, facts, edit budget_left)
   if not unreachable.is_empty() { return :unreachable(unreachable) }
   :conflict(blame.narrow_conflict(@catalog, start, facts, edit budget_left))
+}
+
+spec fn Planner.blames_truly(
+  self,
+  outcome: Outcome<Name, Fact>,
+  start: Set<Fact>,
+  goal: [Fact],
+) -> Bool {
+  match outcome {
+    :unreachable(facts) => facts.size > 0
+      and every fact in facts { goal.has(fact) and is_impossible(@actions(), start, [fact]) }
+    :conflict(facts) => is_impossible(@actions(), start, facts)
+      and every fact in facts { goal.has(fact) }
+    :found(_) | :out_of_budget => true
+  }
 }
 
 // Returns true if each step can run when its turn comes, and the goal holds after the last one.
@@ -85,7 +138,7 @@ pub fn reaches<Name: Copy + Owned, Fact: Key + Copy + Owned>(
   start: [Fact],
   goal: [Fact],
 ) -> Bool {
-  claim result == actions.is_plan(steps, Set.of(start), goal)
+  claim result == is_plan(steps, Set.of(start), goal)
 
   actions.reaches(steps, start, goal)
 }

@@ -1,5 +1,6 @@
 // Finds which facts make an impossible goal so, by searching for parts of it. A search that runs
 // out of budget shows nothing, so it can make an answer less exact, but never wrong.
+import ./actions { is_impossible }
 import ./catalog { Catalog }
 import ./search
 
@@ -10,9 +11,13 @@ pub fn unreachable<Name: Copy + Owned, Fact: Key + Copy + Owned>(
   facts: [Fact],
   edit budget: Size,
 ) -> List<Fact> {
+  claim every fact in result {
+    facts.has(fact) and is_impossible(catalog.actions, start, [fact])
+  }
+
   var found = List<Fact>()
   for fact in facts {
-    if is_impossible(catalog, start, [fact], edit budget) { found.push(fact) }
+    if rules_out(catalog, start, [fact], edit budget) { found.push(fact) }
   }
 
   found
@@ -26,20 +31,27 @@ pub fn narrow_conflict<Name: Copy + Owned, Fact: Key + Copy + Owned>(
   facts: [Fact],
   edit budget: Size,
 ) -> List<Fact> {
+  claim every fact in result { facts.has(fact) }
+  claim if is_impossible(catalog.actions, start, facts) {
+    is_impossible(catalog.actions, start, result)
+  }
+
   var conflict = copy facts
   for fact in facts {
     rest = conflict.filter(other => other != fact)
-    if is_impossible(catalog, start, rest, edit budget) { conflict = rest }
+    if rules_out(catalog, start, rest, edit budget) { conflict = rest }
   }
 
   conflict
 }
 
-fn is_impossible<Name: Copy + Owned, Fact: Key + Copy + Owned>(
+fn rules_out<Name: Copy + Owned, Fact: Key + Copy + Owned>(
   catalog: Catalog<Name, Fact>,
   start: Set<Fact>,
   goal: [Fact],
   edit budget: Size,
 ) -> Bool {
+  claim if result { is_impossible(catalog.actions, start, goal) }
+
   search.run(catalog.task(start, goal), :quick, edit budget) is :impossible
 }

@@ -5,8 +5,12 @@ import ./task { Task }
 
 // Tries to do without each step in turn, along with the later ones that then can't run.
 pub fn remove(task: Task, take plan: List<Size>) -> List<Size> {
+  claim task.cost_of(result) <= task.cost_of(old plan)
+
   var steps = plan, state = copy task.start, done = 0
   while done < steps.size {
+    invariant task.cost_of(steps) <= task.cost_of(old plan)
+
     if what_still_runs(task, state, steps[done + 1..]) is some(rest) {
       steps.truncate(done)
       steps.append(rest)
@@ -21,8 +25,12 @@ pub fn remove(task: Task, take plan: List<Size>) -> List<Size> {
 
 // Returns the steps that can run when their turn comes, if those are enough to reach the goal.
 fn what_still_runs(task: Task, start: State, steps: [Size]) -> List<Size>? {
+  claim if result is some(rest) { task.cost_of(rest) <= task.cost_of(steps) }
+
   var state = copy start, kept = List<Size>()
-  for step in steps {
+  for at, step in steps {
+    invariant task.cost_of(kept) <= task.cost_of(steps[..at])
+
     if not task.operators[step].can_run(state) { continue }
     task.operators[step].apply(edit state)
     kept.push(step)
