@@ -88,3 +88,33 @@ test "a plan has no pointless steps, even if they're free" {
 
   expect names(errands.plan(["home"], ["fire"], each(Mode.all))) == "light match"
 }
+
+// Forty installs that have nothing to do with each other, or with the shop. Each needs a download.
+fn shop_with_installs() -> (Planner<Text, Text>, List<Text>) {
+  var actions = copy shop().actions(), installed = List<Text>()
+  for n in 0..40 {
+    actions.push(Action { name: "download {n}", adds: ["file {n}"] })
+    actions.push(Action { name: "install {n}", requires: ["file {n}"], adds: ["app {n}"] })
+    installed.push("app {n}")
+  }
+
+  actions.push(Action { name: "earn", requires: ["job"], adds: ["coin"] })
+  (Planner(actions), installed)
+}
+
+test "steps that don't affect each other aren't tried in every order" {
+  mode = each(Mode.all)
+  (setup, installed) = shop_with_installs()
+  expect setup.plan(["coin", "job"], installed + ["picnic"], mode, 100) is :found(plan)
+    and plan.cost == 84
+  expect setup.plan(["coin"], installed + ["picnic"], mode, 200) == :unreachable(["picnic"])
+}
+
+test "a step that every plan needs still waits, if doing it early would waste it" {
+  chores = Planner<Text, Text>.new([
+    Action { name: "mop", adds: ["clean"] },
+    Action { name: "paint", adds: ["painted"], removes: ["clean"] },
+  ])
+
+  expect names(chores.plan([], ["clean", "painted"], each(Mode.all))) == "paint, mop"
+}

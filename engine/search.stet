@@ -4,6 +4,7 @@
 // somewhere better, the states that the others lead to are never made or estimated.
 part proofs/search
 
+import ./forced { forced_step, is_forced }
 import ./guide { Guide, Mode }
 import ./states { State }
 import ./task { Route, Task, has_all }
@@ -19,7 +20,7 @@ pub type Ending = found(List<Size>) | impossible | out_of_budget
 // What's known of a state that has been visited.
 data Node {
   estimate: Int?,           // How far the goal seems, or none at a dead end.
-  operators: List<Size>,    // Those that can run here, in the order to try them.
+  operators: List<Size>,    // Those that are worth trying here, in order.
   favored: Size,            // How many of them, at the front, the estimate favored.
   tried: Size = 0,          // How many have been tried since the last visit.
   cost: Int = 0,            // The cost of the best way here so far.
@@ -128,7 +129,12 @@ fn new_node(task: Task, edit guide: Guide, state: State) -> Node {
   claim result.describes(task, guide is :cheapest(_), state)
 
   estimate = guide.estimate(task, state)
-  (favored, others) = if estimate is none { ([], []) } else { guide.choices(task, state) }
+    else return Node { estimate: none, operators: [], favored: 0 }
+  if forced_step(task, state) is some(step) {
+    return Node { estimate, operators: [step], favored: 1 }
+  }
+
+  (favored, others) = guide.choices(task, state)
   Node { estimate, favored: favored.size, operators: favored + others }
 }
 

@@ -18,7 +18,10 @@ pub type Task {
   // For each fact, the operators that add it, and those that require it.
   pub readonly adders: List<List<Size>>,
   pub readonly users: List<List<Size>>,
+  // For each fact, whether no operator removes it.
+  pub readonly is_lasting: List<Bool>,
 }
+  claim every operator in @operators { none_lasts(@is_lasting, operator.removes) }
   claim lists_adders(@adders, @operators, @operators.size)
 
 pub fn Task.new(
@@ -45,7 +48,19 @@ pub fn Task.new(
     for fact in operator.requires { users[fact].push(number) }
   }
 
-  Task { operators, start, goal, adders, users }
+  is_lasting = find_lasting(fact_count, operators)
+  Task { operators, start, goal, adders, users, is_lasting }
+}
+
+fn find_lasting(fact_count: Size, operators: [Operator]) -> List<Bool> {
+  claim every operator in operators { none_lasts(result, operator.removes) }
+
+  var is_lasting = List.filled(fact_count, true)
+  for operator in operators {
+    for fact in operator.removes { is_lasting[fact] = false }
+  }
+
+  is_lasting
 }
 
 pub fn Task.fact_count(self) -> Size { @adders.size }
@@ -137,4 +152,8 @@ pub spec fn lists_adders(adders: [List<Size>], operators: [Operator], count: Int
       every fact in operator.adds { fact < adders.size and adders[fact].has(number) }
     }
   }
+}
+
+pub spec fn none_lasts(is_lasting: [Bool], facts: [Size]) -> Bool {
+  every fact in facts { fact < is_lasting.size and not is_lasting[fact] }
 }

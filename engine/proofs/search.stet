@@ -24,7 +24,8 @@ spec fn Search.nodes_describe_states(self, task: Task) -> Bool {
 spec fn Node.describes(self, task: Task, is_cheapest: Bool, state: [u64]) -> Bool {
   estimate = @estimate else return task.is_dead_end(state)
   (not is_cheapest or (estimate >= 0 and task.is_lower_bound(state, estimate)))
-    and lists_choices(task, state, @operators)
+    and (lists_choices(task, state, @operators)
+      or (@operators.size == 1 and is_forced(task, state, @operators[0])))
 }
 
 spec fn lists_choices(task: Task, state: [u64], choices: [Size]) -> Bool {
@@ -122,9 +123,12 @@ proof fn every_plan_is_queued(search: Search, task: Task, state: [u64], cost: In
     prove node.estimate is some(estimate)
       and (search.mode == :quick or estimate <= task.cost_of(steps))
     if steps.first() is some(first) and node.tried >= node.operators.size {
-      prove node.operators.has(first)
-      next = task.operators[first].after(state)
-      every_plan_is_queued(search, task, next, cost + task.step_cost(first), steps[1..])
+      is_free = lists_choices(task, state, node.operators)
+      step = if is_free { first } else { node.operators[0] }
+      rest = if is_free { steps[1..] } else { forced.rest_after(task, state, step, route) }
+      prove node.operators.has(step)
+      next = task.operators[step].after(state)
+      every_plan_is_queued(search, task, next, cost + task.step_cost(step), rest)
     }
   }
 }

@@ -1,0 +1,40 @@
+// Finds a step that can be taken without trying any other. A setup tool has many steps that don't
+// affect each other, and this saves searching through every order of them.
+part proofs/forced
+
+import ./states
+import ./task { Route, Task, has_all }
+
+// Returns the first operator that can run now, that every plan has to use, and that's never worse
+// for being done early.
+pub fn forced_step(task: Task, state: [u64]) -> Size? {
+  claim if result is some(number) { is_forced(task, state, number) }
+
+  var needed = copy task.goal, is_seen = List.filled(task.operators.size, false)
+  var first: Size? = none
+  proof the_goal_is_needed(task, state)
+  while needed.pop() is some(fact) {
+    invariant every other in needed { is_needed(task, state, other) }
+    invariant if first is some(number) { is_forced(task, state, number) }
+
+    if states.holds(state, fact) { continue }
+    [number] = task.adders[fact] else continue
+    if replace(edit is_seen[number], true) { continue }
+
+    proof an_only_adder_is_used(task, state, fact, number)
+    operator = task.operators[number]
+    if not operator.can_run(state) {
+      needed.extend(operator.requires)
+    } else if operator.removes.is_empty() and operator.adds.all(added => task.is_lasting[added]) {
+      first = min(first else number, number)
+    }
+  }
+
+  first
+}
+
+pub spec fn is_forced(task: Task, state: [u64], number: Size) -> Bool {
+  is_harmless(task, number)
+    and has_all(state, task.operators[number].requires)
+    and is_used(task, state, number)
+}
