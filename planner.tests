@@ -118,3 +118,9 @@ test "a step that every plan needs still waits, if doing it early would waste it
 
   expect names(chores.plan([], ["clean", "painted"], each(Mode.all))) == "paint, mop"
 }
+
+test "two facts that conflict are found among many, on a small budget" {
+  (setup, installed) = shop_with_installs()
+  goal = installed[..10] + ["tea"] + installed[10..] + ["bun"]
+  expect setup.plan(["coin"], goal, each(Mode.all), 600) == :conflict(["tea", "bun"])
+}

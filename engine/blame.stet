@@ -36,10 +36,15 @@ pub fn narrow_conflict<Name: Copy + Owned, Fact: Key + Copy + Owned>(
     is_impossible(catalog.actions, start, result)
   }
 
-  var conflict = copy facts
-  for fact in facts {
-    rest = conflict.filter(other => other != fact)
-    if rules_out(catalog, start, rest, edit budget) { conflict = rest }
+  // Large groups go first, so that a few culprits among many facts take only a few searches.
+  var conflict = copy facts, group_size = facts.size
+  while group_size > 1 {
+    group_size = group_size.ceil_div(2)
+    before = copy conflict
+    for group in before.chunks(group_size) {
+      rest = conflict.filter(fact => not group.has(fact))
+      if rules_out(catalog, start, rest, edit budget) { conflict = rest }
+    }
   }
 
   conflict
