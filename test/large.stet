@@ -1,0 +1,47 @@
+// Runs large problems through a built program, and one that uses up the whole default budget.
+import planner { Action, Mode, Planner }
+import /bench/puzzles
+
+fn check(is_right: Bool, what: Str) {
+  if not is_right { panic("wrong answer for {what}") }
+}
+
+// Only 39 of these million actions matter.
+fn check_a_huge_catalog(mode: Mode) {
+  actions =
+    List.filled_by(1_000_000, n => Action<Int, Int> { name: n, requires: [n / 2], adds: [n] })
+  outcome = Planner(actions).plan([0], [999_999, 777_777], mode)
+  check(outcome is :found(plan) and plan.cost == 39, "the huge catalog")
+}
+
+fn check_a_long_setup(mode: Mode) {
+  setup = puzzles.installs(1000, 1)
+  servers: List<Action<Text, Text>> = [
+    Action { name: "proxy", requires: ["port"], adds: ["proxy"], removes: ["port"] },
+    Action { name: "wiki", requires: ["port"], adds: ["wiki"], removes: ["port"] },
+  ]
+
+  installer = Planner(setup.actions + servers)
+  one = installer.plan(["port"], setup.goal + ["wiki"], mode)
+  check(one is :found(plan) and plan.cost == 1001, "one server")
+  both = installer.plan(["port"], setup.goal + ["proxy", "wiki"], mode)
+  check(both == :conflict(["proxy", "wiki"]), "two servers on one port")
+  neither = installer.plan([], setup.goal + ["proxy", "wiki"], mode)
+  check(neither == :unreachable(["proxy", "wiki"]), "no port")
+}
+
+// There's a plan, but showing that one is the cheapest takes far more states than the default.
+fn check_a_spent_budget() {
+  puzzle = puzzles.gripper(20)
+  outcome = Planner(puzzle.actions).plan(puzzle.start, puzzle.goal, :cheapest)
+  check(outcome is :out_of_budget, puzzle.title)
+}
+
+fn main() {
+  for mode in Mode.all {
+    check_a_huge_catalog(mode)
+    check_a_long_setup(mode)
+  }
+
+  check_a_spent_budget()
+}
