@@ -11,3 +11,14 @@
 3. I'm never told that my goal is impossible when there's a plan for it, however small my budget.
 4. A fact that's named as unreachable can never hold, and facts that are named as a conflict can never hold together.
 5. The search never visits more states than my budget allows, and with enough budget it always gives an answer.
+
+## Other rules
+- A fact that an action both removes and adds holds afterward.
+- Nothing can require a fact to be absent. Declare its opposite as a fact, such as `door_closed`.
+- An action can be used any number of times. Two actions may share a name, and a list may repeat a fact.
+- A goal that's empty or already holds gets a plan with no steps.
+- The start state takes nothing from the budget. So even a budget of 0 names the goal facts that would be out of reach if nothing were ever removed.
+- A state counts against the budget again each time that the cheapest mode finds a cheaper way to it.
+- Blamed facts come in the goal's order, once each. If there are several conflicts, one is named. If some facts are unreachable, conflicts among the rest aren't looked for.
+- The quick mode leans toward cheap actions, but its plan may cost any amount more than the cheapest.
+- The same call always gives the same answer, but which of two equally cheap plans it picks isn't promised.

@@ -1,2 +1,68 @@
 # planner
-Finds a sequence of actions that reaches a goal, from each action's declared preconditions and effects.
+Finds a sequence of actions that reaches a goal, for a game character or a setup tool that knows what it wants and what it can do. You say what each action requires, adds and removes, and what it costs. The planner works out the order, and gets its guidance from those descriptions, so you write no heuristic.
+
+Add it to a program with `stet add DIR me/planner`, where DIR is this folder.
+
+```stet
+import me/planner { Action, Planner }
+
+fn main() {
+  camp = Planner<Text, Text>.new([
+    Action { name: "buy wood", requires: ["coin"], adds: ["wood"], removes: ["coin"], cost: 9 },
+    Action { name: "fetch axe", adds: ["axe"], cost: 2 },
+    Action { name: "chop", requires: ["axe"], adds: ["wood"], cost: 3 },
+    Action { name: "burn", requires: ["wood"], adds: ["fire"], removes: ["wood"] },
+  ])
+
+  match camp.plan(["coin"], ["fire"], :cheapest) {
+    :found(plan) => for step in plan.steps { Console.print(step.name) }
+    :unreachable(facts) => Console.print("nothing leads to {facts}")
+    :conflict(facts) => Console.print("can't have all of {facts}")
+    :out_of_budget => Console.print("don't know yet, so try a larger budget")
+  }
+}
+```
+This prints `fetch axe`, `chop` and `burn`. demo/main.stet is a longer example, with variants for its facts and names, that replans when the world changes.
+
+## Calls
+A `Planner<Name, Fact>` takes facts of any type that can be a Map's key, and names of any type that can be copied and doesn't borrow. A fact that isn't listed doesn't hold. A cost is a `u32`, which is 1 by default and may be 0.
+
+| Call | What it does |
+|-|-|
+| `Planner(actions)` | Indexes the actions. Make one, and ask it for any number of plans. `actions()` gives them back. |
+| `planner.plan(start, goal, mode, budget)` | Looks for a plan. `:quick` settles for any, and `:cheapest` finds one with the least total cost. `budget` is how many states it may visit, and is 100,000 if it's left out. |
+| `reaches(steps, start, goal)` | Says whether some steps, such as the rest of a plan, work from a given world. |
+| `action.can_run(world)`, `action.apply(edit world)` | Tests an action, or makes its changes, on a Set of facts. |
+
+| Outcome | What it means |
+|-|-|
+| `:found(plan)` | `plan.steps` are the actions in order, `plan.cost` is their total, and `plan.budget_used` helps you choose a budget. |
+| `:unreachable(facts)` | There's no plan, and each of these goal facts can never hold. |
+| `:conflict(facts)` | There's no plan, since these goal facts can never all hold at once. |
+| `:out_of_budget` | There may or may not be a plan. |
+
+Once a goal is known to be impossible, the rest of the budget goes to finding which facts are to blame. With enough, every unreachable fact is named, and a conflict has no fact that could be left out. With less, some unreachable facts may be missed, and a conflict may have too many.
+
+## How it searches, and how fast
+It drops the actions that can't matter to the goal, and estimates distances by pretending that nothing is ever removed. The quick mode follows the length of such a plan. The cheapest runs A* on a lower bound that counts no cost twice. Last, it takes detours out of the plan.
+
+| Problem, from bench/main.stet | Actions | Mode | Steps | States | Time |
+|-|-:|-|-:|-:|-:|
+| Restacking 20 blocks | 800 | quick | 92 | 1,429 | 35 ms |
+| Delivering 200 parcels | 6,432 | quick | 380 | 1,350 | 0.3 s |
+| Restacking 8 blocks | 128 | cheapest | 28 | 18,968 | 0.2 s |
+| Installing 1,000 packages | 1,000 | cheapest | 1,000 | 1,000 | 0.35 s |
+| Crossing a 100 by 100 grid | 39,600 | cheapest | 198 | 198 | 0.9 s |
+
+Where actions undo each other, the cheapest mode's work grows exponentially, as can the work of showing that a goal is impossible. Ten blocks can already outrun the default budget. The budget doesn't limit time directly: a state takes longer when more actions matter, and removing detours grows with the square of the plan's length, to 10 s for 65,000 steps.
+
+## What's proved
+These hold for every call that returns, whatever its budget. The proofs are checked for facts and names that are Ints, Texts and the demo's variants.
+- `:unreachable` and `:conflict` are only returned if no plan exists, so running out of budget is never reported as an impossible goal. The facts that they name are from the goal, and can't hold as the table above says.
+- The cheapest mode's estimate never overstates the remaining cost, and no plan costs less than the one that it returns.
+- A plan's steps are your own actions, and its cost is their total.
+- `reaches` is true exactly when each step's preconditions hold at its turn and the goal holds at the end.
+
+**Checked on every call.** Each plan goes through `reaches` before it's returned. The first two proofs also rest on checks as the search runs: that each dead end really is one, and that the estimate's charges fit within the actions' costs. If a bug failed one of these checks, the call would panic and not give a wrong answer.
+
+**Only tested.** That a call ends without a panic, keeps to its budget, and gives an answer if the budget is enough. That the blame is then as exact as it's said to be above, and that detours are removed. The answers are compared with a brute-force planner's on thousands of small random problems, and the guidance is tried on larger puzzles with tight budgets.

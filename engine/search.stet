@@ -10,8 +10,8 @@ import ./states { State }
 import ./task { Route, Task, has_all }
 
 // Once the quick mode has tried a state's favored operators, the rest wait as if the state were
-// this many steps farther off. They seldom help, and on the benchmark's towers of blocks this
-// visits 15 to 100 times fewer states.
+// this many steps farther off. They seldom help, and on towers of 20 blocks this visits at least
+// 15 times fewer states.
 const delay = 10
 
 // A plan is given as the numbers of its operators.
