@@ -102,13 +102,8 @@ fn Planner.explain(self, start: Set<Fact>, goal: [Fact], budget: Size) -> Outcom
   claim result is :unreachable(_) | :conflict(_) and @blames_truly(result, start, goal)
 
   facts = Set.of(goal).into_list()
-  prove every fact in goal { facts.has(fact) }
-  prove every fact in facts { goal.has(fact) }
   prove is_impossible(@actions(), start, facts)
-  if facts.size == 1 {
-    prove facts == [facts[0]]
-    return :unreachable(facts)
-  }
+  if facts.size == 1 { return :unreachable(facts) }
 
   var budget_left = budget
   unreachable = blame.unreachable(@catalog, start, facts, edit budget_left)

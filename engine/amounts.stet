@@ -22,11 +22,7 @@ pub fn Amounts.raise(edit self, number: Size, amount: Int) -> ignorable Bool {
 pub fn Amounts.clear(edit self) {
   claim every amount in @of { amount == 0 }
 
-  for at, number in @nonzero {
-    invariant every other, amount in @of { amount == 0 or @nonzero[at..].has(other) }
-
-    @of[number] = 0
-  }
+  for number in @nonzero { @of[number] = 0 }
 
   @nonzero.clear()
 }

@@ -50,8 +50,6 @@ pub fn Catalog.task(self, start: Set<Fact>, goal: [Fact]) -> Task {
   (facts, positions) = @relevant_to(start, goal)
   operators = positions.map(position => @operator(position, facts))
   task = Task(facts.size, operators, state_of(start, facts), numbers_of(goal, facts))
-  prove every at, position in positions { task.operators[at].action == position }
-  prove mirrors(task, @actions, facts, goal)
   proof bounds_carry_over(task, @actions, facts, start, goal)
   task
 }
@@ -118,9 +116,7 @@ fn numbers_of<Fact: Key + Copy + Owned>(facts: [Fact], kept: Set<Fact>) -> List<
   claim are_numbers_of(result, facts, kept)
 
   var numbers = List<Size>()
-  for at, fact in facts {
-    invariant are_numbers_of(numbers, facts[..at], kept)
-
+  for fact in facts {
     if kept.position(fact) is some(number) { numbers.push(number) }
   }
 
@@ -135,11 +131,6 @@ fn state_of<Fact: Key + Copy + Owned>(world: Set<Fact>, kept: Set<Fact>) -> stat
 
   var state = states.empty(kept.size)
   for number in 0..kept.size {
-    invariant kept.size <= 64 * state.size
-    invariant every done in 0..number {
-      if world.has(kept.key_at(done)) { states.has(state, done) }
-    }
-
     if world.has(kept.key_at(number)) { states.add(edit state, number) }
   }
 

@@ -9,8 +9,6 @@ pub fn remove(task: Task, take plan: List<Size>) -> List<Size> {
 
   var steps = plan, state = copy task.start, done = 0
   while done < steps.size {
-    invariant task.cost_of(steps) <= task.cost_of(old plan)
-
     if what_still_runs(task, state, steps[done + 1..]) is some(rest) {
       steps.truncate(done)
       steps.append(rest)

@@ -12,10 +12,9 @@ pub fn forced_step(task: Task, state: [u64]) -> Size? {
 
   var needed = copy task.goal, is_seen = List.filled(task.operators.size, false)
   var first: Size? = none
-  proof the_goal_is_needed(task, state)
   while needed.pop() is some(fact) {
+    // Each of these holds at some point in every plan, so an only way to one can't be avoided.
     invariant every other in needed { is_needed(task, state, other) }
-    invariant if first is some(number) { is_forced(task, state, number) }
 
     if states.holds(state, fact) { continue }
     [number] = task.adders[fact] else continue

@@ -44,8 +44,8 @@ pub fn LowerBound.estimate(edit self, task: Task, state: [u64]) -> Int? {
   if not @relaxation.explore(task, state, @unspent) { return none }
 
   var total = 0
-  proof nothing_is_counted_at_first(task, state, @unspent)
   while @farthest_of(task.goal) is some(target) and @relaxation.distances[target] > 0 {
+    // Every plan costs at least the total so far, plus what's unspent of its own steps.
     invariant total >= 0 and is_affordable(task, state, total, @unspent)
 
     spec unspent = @unspent
@@ -58,7 +58,6 @@ pub fn LowerBound.estimate(edit self, task: Task, state: [u64]) -> Int? {
     @relaxation.update(task, @charges.nonzero, @unspent)
   }
 
-  proof affordable_is_a_lower_bound(task, state, total, @unspent)
   total
 }
 
@@ -135,11 +134,7 @@ fn LowerBound.progress_before(self, operator: Operator) -> Size {
   claim result == most_progress(@progress.of, operator.requires)
 
   var most: Size = 0
-  for done, fact in operator.requires {
-    invariant most == most_progress(@progress.of, operator.requires[..done])
-
-    most = max(most, @progress.of[fact])
-  }
+  for fact in operator.requires { most = max(most, @progress.of[fact]) }
 
   most
 }

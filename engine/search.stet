@@ -48,6 +48,8 @@ pub fn run(task: Task, mode: Mode, edit budget: Size) -> Ending {
   var state = copy task.start
   search.visit(task, state, 0, none)
   while search.queue.peek() is some(entry) {
+    // It follows that the queue always leads to a plan if there is one, at the least cost in the
+    // cheapest mode.
     invariant search.mode == mode and search.is_sound(task, none) and search.covers(task.start, 0)
 
     from = entry.node

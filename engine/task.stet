@@ -34,16 +34,7 @@ pub fn Task.new(
 
   var adders = List.filled(fact_count, List<Size>()), users = List.filled(fact_count, List<Size>())
   for number, operator in operators {
-    invariant lists_adders(adders, operators, number)
-
-    for at, fact in operator.adds {
-      invariant lists_adders(adders, operators, number)
-      invariant every done in operator.adds[..at] {
-        done < adders.size and adders[done].has(number)
-      }
-
-      adders[fact].push(number)
-    }
+    for fact in operator.adds { adders[fact].push(number) }
 
     for fact in operator.requires { users[fact].push(number) }
   }

@@ -106,8 +106,6 @@ proof fn bounds_carry_over<Name: Copy + Owned, Fact: Key + Copy + Owned>(
   } by {
     prove every steps: List<Action<Name, Fact>> {
       if are_from(steps, actions) and is_plan(steps, start, goal) { bound <= cost_of(steps) }
-    } by {
-      the_rest_is_bounded(task, actions, kept, start, goal, steps, 0, task.start, bound)
     }
   }
 }

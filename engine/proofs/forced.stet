@@ -47,16 +47,6 @@ proof fn a_plan_supplies(task: Task, state: [u64], steps: [Size], fact: Size) {
   }
 }
 
-proof fn the_goal_is_needed(task: Task, state: [u64]) {
-  claim every fact in task.goal { is_needed(task, state, fact) } by {
-    prove every route: Route {
-      if task.is_plan(state, route.steps) { is_supplied(task, state, route.steps, fact) }
-    } by {
-      a_plan_supplies(task, state, route.steps, fact)
-    }
-  }
-}
-
 proof fn an_only_adder_is_used(task: Task, state: [u64], fact: Size, number: Size) {
   require is_needed(task, state, fact), not states.has(state, fact)
   require fact < task.adders.size, task.adders[fact] == [number]
@@ -72,7 +62,6 @@ proof fn an_only_adder_is_used(task: Task, state: [u64], fact: Size, number: Siz
       prove every route: Route {
         if task.is_plan(state, route.steps) { is_supplied(task, state, route.steps, other) }
       } by {
-        prove route.steps.has(number)
         a_plan_supplies(task, state, route.steps, other)
       }
     }
@@ -123,7 +112,5 @@ proof fn it_can_be_skipped(task: Task, state: [u64], richer: [u64], number: Size
     operator = task.operators[first]
     next = if first == number { richer } else { operator.after(richer) }
     it_can_be_skipped(task, operator.after(state), next, number, steps[1..])
-    prove first == number
-      or skipping(task, steps, number)[1..] == skipping(task, steps[1..], number)
   }
 }

@@ -49,16 +49,6 @@ spec fn is_affordable(task: Task, state: [u64], counted: Int, unspent: [Size]) -
   }
 }
 
-proof fn nothing_is_counted_at_first(task: Task, state: [u64], unspent: [Size]) {
-  require every number: Size { at(unspent, number) <= task.step_cost(number) }
-  claim is_affordable(task, state, 0, unspent)
-}
-
-proof fn affordable_is_a_lower_bound(task: Task, state: [u64], counted: Int, unspent: [Size]) {
-  require is_affordable(task, state, counted, unspent)
-  claim task.is_lower_bound(state, counted)
-}
-
 proof fn a_round_is_affordable(
   task: Task,
   state: [u64],

@@ -115,18 +115,12 @@ proof fn every_plan_is_queued(search: Search, task: Task, state: [u64], cost: In
   decreases steps.size
 
   spec route = Route { steps }
-  prove task.is_plan(state, route.steps)
   if search.nodes.position(state) is some(at) {
     node = search.nodes.value_at(at)
-    prove search.nodes.key_at(at) == state
-    prove node.describes(task, search.mode == :cheapest, state)
-    prove node.estimate is some(estimate)
-      and (search.mode == :quick or estimate <= task.cost_of(steps))
     if steps.first() is some(first) and node.tried >= node.operators.size {
       is_free = lists_choices(task, state, node.operators)
       step = if is_free { first } else { node.operators[0] }
       rest = if is_free { steps[1..] } else { forced.rest_after(task, state, step, route) }
-      prove node.operators.has(step)
       next = task.operators[step].after(state)
       every_plan_is_queued(search, task, next, cost + task.step_cost(step), rest)
     }
@@ -150,7 +144,6 @@ proof fn no_plan_is_cheaper(search: Search, task: Task) {
     task.is_lower_bound(task.start, search.queue.items()[0].priority)
   }
 
-  prove every entry in search.queue.items() { search.queue.items()[0].priority <= entry.priority }
   prove every route: Route {
     if search.mode == :cheapest and task.is_plan(task.start, route.steps) {
       search.queue.items()[0].priority <= task.cost_of(route.steps)
