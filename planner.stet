@@ -70,6 +70,11 @@ pub fn Planner.plan(
 
   claim @blames_truly(result, Set.of(start), goal)
 
+  // The budget covers the whole call, including the searches that find what's to blame.
+  claim search.visits() <= budget
+  claim if result is :found(plan) { search.visits() == plan.budget_used }
+  claim if result is :out_of_budget { search.visits() == budget }
+
   world = Set.of(start)
   task = @catalog.task(world, goal)
   var budget_left = budget
@@ -100,6 +105,7 @@ fn Planner.actions_for(self, task: Task, operators: [Size]) -> List<Action<Name,
 fn Planner.explain(self, start: Set<Fact>, goal: [Fact], budget: Size) -> Outcome<Name, Fact> {
   proved require is_impossible(@actions(), start, goal)
   claim result is :unreachable(_) | :conflict(_) and @blames_truly(result, start, goal)
+  claim search.visits() <= budget
 
   facts = Set.of(goal).into_list()
   prove is_impossible(@actions(), start, facts)

@@ -72,6 +72,23 @@ test "a goal isn't called impossible until the search has shown it" {
   expect shop().plan(["coin"], ["picnic"], mode, 2) == :unreachable(["picnic"])
 }
 
+// It takes 2 states to show that the goal is impossible, 1 to get tea, and 2 to rule out a picnic.
+test "finding an unreachable fact only gets what's left of the budget" {
+  mode = each(Mode.all)
+  goal: List<Text> = ["tea", "picnic"]
+  expect shop().plan(["coin"], goal, mode, each(2..5)) == :conflict(goal)
+  expect shop().plan(["coin"], goal, mode, 5) == :unreachable(["picnic"])
+}
+
+// It takes 3 states to show that the goal is impossible, and 3 to get each fact alone. Narrowing
+// then takes 1 to get a bun, 2 each for cheer with tea and with a bun, and 2 to rule out the pair.
+test "narrowing a conflict only gets what's left of the budget" {
+  mode = each(Mode.all)
+  goal: List<Text> = ["tea", "cheer", "bun"]
+  expect shop().plan(["coin"], goal, mode, each(3..13)) == :conflict(goal)
+  expect shop().plan(["coin"], goal, mode, 13) == :conflict(["tea", "bun"])
+}
+
 test "with no actions, only what holds at the start can be reached" {
   idle = Planner<Text, Text>.new([])
   expect idle.plan(["tea"], ["tea", "bun"], each(Mode.all)) == :unreachable(["bun"])

@@ -15,8 +15,12 @@ pub fn unreachable<Name: Copy + Owned, Fact: Key + Copy + Owned>(
     facts.has(fact) and is_impossible(catalog.actions, start, [fact])
   }
 
+  claim search.visits() == old budget - budget
+
   var found = List<Fact>()
   for fact in facts {
+    invariant search.visits() == old budget - budget
+
     if rules_out(catalog, start, [fact], edit budget) { found.push(fact) }
   }
 
@@ -36,12 +40,18 @@ pub fn narrow_conflict<Name: Copy + Owned, Fact: Key + Copy + Owned>(
     is_impossible(catalog.actions, start, result)
   }
 
+  claim search.visits() == old budget - budget
+
   // Large groups go first, so that a few culprits among many facts take only a few searches.
   var conflict = copy facts, group_size = facts.size
   while group_size > 1 {
+    invariant search.visits() == old budget - budget
+
     group_size = group_size.ceil_div(2)
     before = copy conflict
     for group in before.chunks(group_size) {
+      invariant search.visits() == old budget - budget
+
       rest = conflict.filter(fact => not group.has(fact))
       if rules_out(catalog, start, rest, edit budget) { conflict = rest }
     }
@@ -57,6 +67,7 @@ fn rules_out<Name: Copy + Owned, Fact: Key + Copy + Owned>(
   edit budget: Size,
 ) -> Bool {
   claim if result { is_impossible(catalog.actions, start, goal) }
+  claim search.visits() == old budget - budget
 
   search.run(catalog.task(start, goal), :quick, edit budget) is :impossible
 }

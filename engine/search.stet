@@ -43,6 +43,7 @@ pub fn run(task: Task, mode: Mode, edit budget: Size) -> Ending {
   }
 
   claim budget <= old budget and (budget == 0 or result is not :out_of_budget)
+  claim visits() == old budget - budget
 
   var search = Search { mode, guide: Guide(task, mode), nodes: Map(), queue: Heap() }
   var state = copy task.start
@@ -51,6 +52,7 @@ pub fn run(task: Task, mode: Mode, edit budget: Size) -> Ending {
     // It follows that the queue always leads to a plan if there is one, at the least cost in the
     // cheapest mode.
     invariant search.mode == mode and search.is_sound(task, none) and search.covers(task.start, 0)
+    invariant visits() == old budget - budget
 
     from = entry.node
     if task.is_goal(search.nodes.key_at(from)) {
@@ -72,6 +74,12 @@ pub fn run(task: Task, mode: Mode, edit budget: Size) -> Ending {
 
   proof there_is_no_plan(search, task)
   :impossible
+}
+
+// How many times the call that a claim is about has visited a state, in all of its searches. Only
+// the start is reached by no step, and it isn't counted.
+pub spec fn visits() -> Int {
+  Search.visit.calls.size - Search.visit(last_step: none).calls.size
 }
 
 // Returns the next operator to try at the front of the queue. If none is left, it drops that entry.
@@ -109,7 +117,12 @@ fn Search.is_worth_a_visit(self, state: State, cost: Int) -> Bool {
 // Records a way to a state, and queues the state unless it's a dead end.
 fn Search.visit(edit self, task: Task, state: State, cost: Int, last_step: Step?) {
   proved require @is_sound(task, last_step) and not @covers(state, cost) and cost >= 0
-  proved require if last_step is some(step) { @leads_to(task, step, state, cost) }
+  proved require if last_step is some(step) {
+    @leads_to(task, step, state, cost)
+  } else {
+    state == task.start
+  }
+
   claim @mode == old @mode and @is_sound(task, none)
   claim @covers(state, cost) and @covers_all_of(old self)
 
