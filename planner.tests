@@ -106,6 +106,21 @@ test "a plan has no pointless steps, even if they're free" {
   expect names(errands.plan(["home"], ["fire"], each(Mode.all))) == "light match"
 }
 
+// The quick mode used to leave another "dig" at the front.
+test "a step is dropped if removing a later detour makes it pointless" {
+  cost: u32 = each(0, 1)
+  chores = Planner<Text, Text>.new([
+    Action { name: "rest", requires: ["d"], adds: ["h"], cost },
+    Action { name: "clean", adds: ["c"], removes: ["h"], cost },
+    Action { name: "dig", requires: ["h"], adds: ["d"], cost },
+    Action { name: "arm", adds: ["a"], removes: ["d"], cost },
+    Action { name: "fight", requires: ["d", "a"], adds: ["f"], removes: ["c"], cost },
+  ])
+
+  outcome = chores.plan(["h"], ["h", "c", "f"], each(Mode.all))
+  expect names(outcome) == "arm, dig, fight, clean, rest"
+}
+
 // Forty installs that have nothing to do with each other, or with the shop. Each needs a download.
 fn shop_with_installs() -> (Planner<Text, Text>, List<Text>) {
   var actions = copy shop().actions(), installed = List<Text>()

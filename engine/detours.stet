@@ -3,8 +3,20 @@
 import ./states { State }
 import ./task { Task }
 
-// Tries to do without each step in turn, along with the later ones that then can't run.
+// Removing a detour can make an earlier step pointless, so this goes on until a pass finds none.
 pub fn remove(task: Task, take plan: List<Size>) -> List<Size> {
+  claim task.cost_of(result) <= task.cost_of(old plan)
+
+  var steps = plan
+  loop {
+    size_before = steps.size
+    steps = shorten(task, steps)
+    if steps.size == size_before { return steps }
+  }
+}
+
+// Tries to do without each step in turn, along with the later ones that then can't run.
+fn shorten(task: Task, take plan: List<Size>) -> List<Size> {
   claim task.cost_of(result) <= task.cost_of(old plan)
 
   var steps = plan, state = copy task.start, done = 0

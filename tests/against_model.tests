@@ -10,7 +10,7 @@ fn expect_the_models_answer(problem: Problem, mode: Mode) {
   unreachable = Set.of(problem.goal).keys().filter(fact => not can_hold(costs, [fact]))
   match Planner(problem.actions).plan(problem.start, problem.goal, mode) {
     :found(plan) => {
-      expect model.is_plan(problem, plan.steps)
+      expect model.is_plan(problem, plan.steps) and not model.has_detour(problem, plan.steps)
       expect plan.cost == plan.steps.sum(step => Int(step.cost))
       if mode == :cheapest { expect plan.cost == model.least_cost(costs, problem.goal) }
     }

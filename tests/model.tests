@@ -86,3 +86,17 @@ pub fn is_plan(problem: Problem, steps: [Action<Int, Int>]) -> Bool {
 
   has_all(world, problem.goal)
 }
+
+// Whether the goal is still reached without some step, and the later ones that then can't run.
+pub fn has_detour(problem: Problem, steps: [Action<Int, Int>]) -> Bool {
+  for skipped in 0..steps.size {
+    var world = world_of(problem.start)
+    for turn, step in steps {
+      if turn != skipped and after(world, step) is some(next) { world = next }
+    }
+
+    if has_all(world, problem.goal) { return true }
+  }
+
+  false
+}
