@@ -1,3 +1,5 @@
+import /tests/model
+
 fn camp() -> Catalog<Text, Text> {
   Catalog<Text, Text>.new([
     Action { name: "chop", requires: ["axe"], adds: ["wood", "blisters"], cost: 4 },
@@ -27,4 +29,14 @@ test "operators do what their actions do" {
   expect burn.can_run(state) and not task.is_goal(state)
   burn.apply(edit state)
   expect task.is_goal(state) and not burn.can_run(state)
+}
+
+// Facts that can't matter are dropped, so a wide problem could still have narrow states.
+test "the model's wide problems have states of two, three and four words" {
+  sizes = List.filled_by(300, seed => {
+    problem = model.wide_problem(u64(seed))
+    Catalog(problem.actions).task(Set.of(problem.start), problem.goal).start.size
+  })
+
+  for words in 2..=4 { expect sizes.count(size => size == words) >= 30 }
 }

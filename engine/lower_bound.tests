@@ -26,7 +26,7 @@ test "an action that serves both goals is counted, though it's the best way to n
   expect estimate(shop() + [deal], ["coin"], ["tea", "bun"]) == 4
 }
 
-// The model's facts are already numbers, so this task keeps them all, and a world is a state.
+// The model's facts are already numbers, so this task keeps them all.
 fn task_of(problem: Problem) -> Task {
   operators = problem.actions.map(action => Operator {
     action: action.name,
@@ -36,7 +36,9 @@ fn task_of(problem: Problem) -> Task {
     cost: action.cost,
   })
 
-  Task(problem.fact_count, operators, [model.world_of(problem.start)], sizes(problem.goal))
+  var start = states.empty(problem.fact_count)
+  for fact in problem.start { states.add(edit start, fact) }
+  Task(problem.fact_count, operators, start, sizes(problem.goal))
 }
 
 fn sizes(facts: [Int]) -> List<Size> { facts.map(fact => Size(fact)) }

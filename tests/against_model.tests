@@ -1,13 +1,14 @@
 import planner { Mode, Planner }
-import ./model { Problem }
+import ./model { Problem, World }
 
-fn can_hold(costs: Map<u64, Int>, facts: [Int]) -> Bool {
+fn can_hold(costs: Map<World, Int>, facts: [Int]) -> Bool {
   model.least_cost(costs, facts) is not none
 }
 
 fn expect_the_models_answer(problem: Problem, mode: Mode) {
   costs = model.least_costs(problem)
-  unreachable = Set.of(problem.goal).keys().filter(fact => not can_hold(costs, [fact]))
+  goal = Set.of(problem.goal).keys()
+  unreachable = goal.filter(fact => not can_hold(costs, [fact]))
   match Planner(problem.actions).plan(problem.start, problem.goal, mode) {
     :found(plan) => {
       expect model.is_plan(problem, plan.steps) and not model.has_detour(problem, plan.steps)
@@ -17,11 +18,10 @@ fn expect_the_models_answer(problem: Problem, mode: Mode) {
     :unreachable(facts) => expect facts == unreachable and not facts.is_empty()
     :conflict(facts) => {
       expect unreachable.is_empty() and not can_hold(costs, facts)
-      for fact in facts {
-        expect problem.goal.has(fact) and can_hold(costs, facts.filter(other => other != fact))
-      }
+      expect facts == goal.filter(fact => facts.has(fact))
+      for fact in facts { expect can_hold(costs, facts.filter(other => other != fact)) }
     }
-    :out_of_budget => panic("the default budget is plenty for 256 worlds")
+    :out_of_budget => panic("the default budget is plenty for so few worlds")
   }
 }
 
@@ -35,6 +35,18 @@ test "both modes agree with the model" {
 
 test "they agree on fresh problems too" (seed: u64, mode: Mode) {
   expect_the_models_answer(model.random_problem(seed), mode)
+}
+
+test "they agree when a state takes several words" {
+  for seed in 0..300 {
+    for mode in Mode.all {
+      expect_the_models_answer(model.wide_problem(u64(seed)), mode)
+    }
+  }
+}
+
+test "they agree on fresh wide problems too" (seed: u64, mode: Mode) {
+  expect_the_models_answer(model.wide_problem(seed), mode)
 }
 
 test "too small a budget gives out_of_budget, and never another answer" {

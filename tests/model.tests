@@ -3,7 +3,9 @@
 import planner { Action }
 import random
 
-// A world is a number whose bit n says whether fact n holds.
+// Item n says whether fact n holds.
+pub type World = List<Bool>
+
 pub data Problem {
   fact_count: Size,
   actions: List<Action<Int, Int>>,
@@ -39,23 +41,51 @@ fn some_facts(edit rng: random.Rng, fact_count: Size, least: Size, most: Size) -
   facts
 }
 
-pub fn world_of(facts: [Int]) -> u64 {
-  var world: u64 = 0
-  for fact in facts { world |= u64(1) << fact }
+// Makes a problem with 66 facts or more, but few enough worlds to try them all. Each fact of a
+// small problem becomes a bundle. Actions require and add whole bundles, but remove just one fact
+// of each, so two worlds may differ in a single fact, anywhere in the state.
+pub fn wide_problem(seed: u64) -> Problem {
+  small = random_problem(seed)
+  var rng = random.new(~seed)
+  width = 22 + rng.below(40)
+  keys = List.filled_by(small.fact_count, fact => fact * width + rng.below(width))
+  Problem {
+    fact_count: small.fact_count * width,
+    actions: small.actions.map(action => Action {
+      ..action,
+      requires: bundles(action.requires, width),
+      adds: bundles(action.adds, width),
+      removes: action.removes.map(fact => keys[fact]),
+    }),
+    start: bundles(small.start, width),
+    goal: small.goal.map(fact => keys[fact]),
+  }
+}
+
+fn bundles(facts: [Int], width: Size) -> List<Int> {
+  facts.flat_map(fact => List.filled_by(width, member => fact * width + member))
+}
+
+pub fn Problem.start_world(self) -> World {
+  var world = List.filled(@fact_count, false)
+  for fact in @start { world[fact] = true }
   world
 }
 
-pub fn has_all(world: u64, facts: [Int]) -> Bool { world_of(facts) & ~world == 0 }
+pub fn has_all(world: World, facts: [Int]) -> Bool { facts.all(fact => world[fact]) }
 
-pub fn after(world: u64, action: Action<Int, Int>) -> u64? {
+pub fn after(world: World, action: Action<Int, Int>) -> World? {
   if not has_all(world, action.requires) { return none }
-  (world & ~world_of(action.removes)) | world_of(action.adds)
+  var next = copy world
+  for fact in action.removes { next[fact] = false }
+  for fact in action.adds { next[fact] = true }
+  next
 }
 
 // Returns the least cost of every world that can be reached, by trying everything until nothing
 // gets cheaper.
-pub fn least_costs(problem: Problem) -> Map<u64, Int> {
-  var costs = Map.of_pairs([(world_of(problem.start), 0)]), has_changed = true
+pub fn least_costs(problem: Problem) -> Map<World, Int> {
+  var costs = Map.of_pairs([(problem.start_world(), 0)]), has_changed = true
   while has_changed {
     has_changed = false
     for world in costs.keys() {
@@ -73,12 +103,12 @@ pub fn least_costs(problem: Problem) -> Map<u64, Int> {
 }
 
 // Returns the least cost of making all these facts hold at once, or none if they can't.
-pub fn least_cost(costs: Map<u64, Int>, facts: [Int]) -> Int? {
+pub fn least_cost(costs: Map<World, Int>, facts: [Int]) -> Int? {
   costs.filter((world, _) => has_all(world, facts)).values().min()
 }
 
 pub fn is_plan(problem: Problem, steps: [Action<Int, Int>]) -> Bool {
-  var world = world_of(problem.start)
+  var world = problem.start_world()
   for step in steps {
     if problem.actions.get(step.name) != step { return false }
     world = after(world, step) else return false
@@ -90,7 +120,7 @@ pub fn is_plan(problem: Problem, steps: [Action<Int, Int>]) -> Bool {
 // Whether the goal is still reached without some step, and the later ones that then can't run.
 pub fn has_detour(problem: Problem, steps: [Action<Int, Int>]) -> Bool {
   for skipped in 0..steps.size {
-    var world = world_of(problem.start)
+    var world = problem.start_world()
     for turn, step in steps {
       if turn != skipped and after(world, step) is some(next) { world = next }
     }
