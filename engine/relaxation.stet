@@ -5,9 +5,9 @@ import ./task { Route, Task }
 
 const unreached = Int.max_value()
 
-// Sums can double with each action in a chain, so they stop here. They only rank ways to a fact,
-// and the cheapest mode doesn't use them.
-const farthest = 1 << 61
+// Sums can double with each action in a chain, so distances stop here, at the largest Size. One
+// that's cut short only makes an estimate less exact.
+const farthest = 1 << 56
 
 // How far off an operator is: as far as its farthest precondition, or as all of them added up.
 pub type Combine = farthest | sum
@@ -118,7 +118,7 @@ fn Relaxation.fire(edit self, task: Task, number: Size, costs: [Size]) {
     }
   }
 
-  distance += costs[number]
+  distance = min(distance + costs[number], farthest)
   for fact in operator.adds {
     if distance < @distances[fact] {
       @distances[fact] = distance

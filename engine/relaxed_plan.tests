@@ -24,13 +24,24 @@ test "a state is a dead end if a goal fact is out of reach" {
   expect estimate(shop(), ["tea"], ["tea", "bun"]) is none
 }
 
-test "sums that double 200 times don't overflow" {
-  actions = List.filled_by(200, level => Action<Text, Text> {
+fn ladder(levels: Size, cost: u32) -> List<Action<Text, Text>> {
+  List.filled_by(levels, level => Action<Text, Text> {
     name: "climb",
     requires: ["left {level}", "right {level}"],
     adds: ["left {level + 1}", "right {level + 1}"],
-    cost: 0xffff_ffff,
+    cost,
   })
+}
 
-  expect estimate(actions, ["left 0", "right 0"], ["left 200"]) == 200
+test "sums that double 200 times don't overflow" {
+  expect estimate(ladder(200, 0xffff_ffff), ["left 0", "right 0"], ["left 200"]) == 200
+}
+
+// With sums cut short, the way around the loop could seem shorter than the way into it.
+test "a loop beyond the largest sum is only followed once" {
+  var actions = ladder(70, 1)
+  actions.push(Action { name: "go in", requires: ["left 70"], adds: ["hall"], cost: 9 })
+  actions.push(Action { name: "go on", requires: ["hall"], adds: ["room"] })
+  actions.push(Action { name: "go back", requires: ["room"], adds: ["hall"] })
+  expect estimate(actions, ["left 0", "right 0"], ["room"]) == 72
 }

@@ -49,6 +49,12 @@ test "they agree on fresh wide problems too" (seed: u64, mode: Mode) {
   expect_the_models_answer(model.wide_problem(seed), mode)
 }
 
+test "they agree when the estimates' sums get too large to keep" {
+  for seed in 0..100 {
+    for mode in Mode.all { expect_the_models_answer(model.far_problem(u64(seed)), mode) }
+  }
+}
+
 test "too small a budget gives out_of_budget, and never another answer" {
   for seed in 0..1000 {
     problem = model.random_problem(u64(seed))

@@ -66,6 +66,23 @@ fn bundles(facts: [Int], width: Size) -> List<Int> {
   facts.flat_map(fact => List.filled_by(width, member => fact * width + member))
 }
 
+// Puts a small problem at the top of a ladder. Each rung needs both sides of the one below, so an
+// estimate that adds up distances doubles at each, and passes any limit that fits in an Int.
+pub fn far_problem(seed: u64) -> Problem {
+  small = random_problem(seed)
+  rungs = 50 + Int(seed % 20)
+  bottom = small.fact_count
+  top = bottom + 2 * rungs
+  var actions = small.actions.map(action => Action { ..action, requires: action.requires + [top] })
+  for left in bottom..top by 2 {
+    sides: List<Int> = [left, left + 1]
+    above: List<Int> = if left + 2 == top { small.start + [top] } else { [left + 2, left + 3] }
+    actions.push(Action { name: actions.size, requires: sides, adds: above, removes: sides })
+  }
+
+  Problem { fact_count: top + 1, actions, start: [bottom, bottom + 1], goal: small.goal }
+}
+
 pub fn Problem.start_world(self) -> World {
   var world = List.filled(@fact_count, false)
   for fact in @start { world[fact] = true }
