@@ -36,6 +36,8 @@ pub data Plan<Name: Copy + Owned, Fact: Key + Copy + Owned> {
 pub type Planner<Name: Copy + Owned, Fact: Key + Copy + Owned> { catalog: Catalog<Name, Fact> }
 
 pub fn Planner.new(take actions: List<Action<Name, Fact>>) -> Planner<Name, Fact> {
+  claim never panics
+  claim terminates
   claim identical(result.actions(), old actions)
 
   Planner { catalog: Catalog(actions) }

@@ -4,7 +4,7 @@ part proofs/catalog
 
 import ./actions { Action, are_from, cost_of, holds_after, is_impossible, is_lower_bound, is_plan }
 import ./states
-import ./task { Operator, Route, Task, has_all }
+import ./task { Operator, Route, Task, are_below, has_all }
 
 // The user's actions, indexed once so that each task takes time only for the part that it needs.
 pub type Catalog<Name: Copy + Owned, Fact: Key + Copy + Owned> {
@@ -13,16 +13,21 @@ pub type Catalog<Name: Copy + Owned, Fact: Key + Copy + Owned> {
   removable: Set<Fact>,
 }
   claim lists_adders(@adders, @actions, @actions.size)
+  claim every _, positions in @adders { are_below(positions, @actions.size) }
 
 pub fn Catalog.new(take actions: List<Action<Name, Fact>>) -> Catalog<Name, Fact> {
+  claim never panics
+  claim terminates
   claim identical(result.actions, old actions)
 
   var adders = Map<Fact, List<Size>>(), removable = Set<Fact>()
   for position, action in actions {
     invariant lists_adders(adders, actions, position)
+    invariant every _, positions in adders { are_below(positions, actions.size) }
 
     for at, fact in action.adds {
       invariant lists_adders(adders, actions, position)
+      invariant every _, positions in adders { are_below(positions, actions.size) }
       invariant every done in action.adds[..at] {
         adders.get(done) is some(list) and list.has(position)
       }
@@ -37,6 +42,9 @@ pub fn Catalog.new(take actions: List<Action<Name, Fact>>) -> Catalog<Name, Fact
 }
 
 pub fn Catalog.task(self, start: Set<Fact>, goal: [Fact]) -> Task {
+  claim never panics
+  claim terminates
+
   // Nothing that's left out could have made a plan possible, or cheaper.
   claim if result.is_dead_end(result.start) { is_impossible(@actions, start, goal) }
   claim every bound: Int {
@@ -55,9 +63,9 @@ pub fn Catalog.task(self, start: Set<Fact>, goal: [Fact]) -> Task {
 }
 
 fn Catalog.operator(self, position: Size, kept: Set<Fact>) -> Operator {
-  claim result.action == position
-    and position < @actions.size
-    and stands_for(result, @actions[position], kept)
+  proved require position < @actions.size
+  claim never panics
+  claim result.action == position and stands_for(result, @actions[position], kept)
 
   action = @actions[position]
   Operator {
@@ -73,12 +81,17 @@ fn Catalog.operator(self, position: Size, kept: Set<Fact>) -> Operator {
 // positions of the actions that add them. No other action can help, as nothing requires a fact to
 // be absent.
 fn Catalog.relevant_to(self, start: Set<Fact>, goal: [Fact]) -> (Set<Fact>, List<Size>) {
+  claim never panics
+  claim terminates
+  claim are_below(result.1, @actions.size)
   claim has_adders(result.1, @actions, result.0, result.0.size)
 
   var facts = Set<Fact>(), positions = Set<Size>(), done = 0
   @add_changeable(edit facts, goal, start)
   while done < facts.size {
     invariant 0 <= done <= facts.size and has_adders(positions.keys(), @actions, facts, done)
+    invariant are_below(positions.keys(), @actions.size)
+    decreases Size.largest() - done
 
     spec fact = facts.key_at(done)
     if @adders.get(facts.key_at(done)) is some(adders) {
@@ -86,6 +99,7 @@ fn Catalog.relevant_to(self, start: Set<Fact>, goal: [Fact]) -> (Set<Fact>, List
         invariant done < facts.size
           and facts.key_at(done) == fact
           and has_adders(positions.keys(), @actions, facts, done)
+        invariant are_below(positions.keys(), @actions.size)
         invariant every earlier in adders[..at] { positions.has(earlier) }
 
         if positions.add(position) {

@@ -4,6 +4,7 @@ pub type State = List<u64>
 
 // Returns the state in which none of that many facts holds.
 pub fn empty(fact_count: Size) -> State {
+  claim never panics
   claim fact_count <= 64 * result.size
 
   List.filled(fact_count.ceil_div(64), u64(0))

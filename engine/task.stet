@@ -23,6 +23,13 @@ pub type Task {
 }
   claim every operator in @operators { none_lasts(@is_lasting, operator.removes) }
   claim lists_adders(@adders, @operators, @operators.size)
+  claim lists_only_adders(@adders, @operators)
+  claim lists_users(@users, @operators, @operators.size)
+  // Every fact's number has a place in each of these lists, and in a state.
+  claim @users.size == @adders.size and @is_lasting.size == @adders.size
+  claim @adders.size <= 64 * @start.size
+  claim are_below(@goal, @adders.size)
+  claim every operator in @operators { operator.fits(@adders.size) }
 
 pub fn Task.new(
   fact_count: Size,
@@ -30,20 +37,71 @@ pub fn Task.new(
   take start: State,
   take goal: List<Size>,
 ) -> Task {
+  proved require fact_count <= 64 * start.size and are_below(goal, fact_count)
+  proved require every operator in operators { operator.fits(fact_count) }
+  claim never panics
   claim result.operators == old operators and result.start == old start and result.goal == old goal
 
-  var adders = List.filled(fact_count, List<Size>()), users = List.filled(fact_count, List<Size>())
-  for number, operator in operators {
-    for fact in operator.adds { adders[fact].push(number) }
-
-    for fact in operator.requires { users[fact].push(number) }
-  }
-
+  adders = find_adders(fact_count, operators)
+  users = find_users(fact_count, operators)
   is_lasting = find_lasting(fact_count, operators)
   Task { operators, start, goal, adders, users, is_lasting }
 }
 
+fn find_adders(fact_count: Size, operators: [Operator]) -> List<List<Size>> {
+  proved require every operator in operators { operator.fits(fact_count) }
+  claim never panics
+  claim result.size == fact_count
+  claim lists_adders(result, operators, operators.size) and lists_only_adders(result, operators)
+
+  var adders = List.filled(fact_count, List<Size>())
+  for number, operator in operators {
+    invariant adders.size == fact_count
+    invariant lists_adders(adders, operators, number) and lists_only_adders(adders, operators)
+
+    for at, fact in operator.adds {
+      invariant adders.size == fact_count
+      invariant lists_adders(adders, operators, number) and lists_only_adders(adders, operators)
+      invariant every done in operator.adds[..at] { adders[done].has(number) }
+
+      adders[fact].push(number)
+    }
+  }
+
+  adders
+}
+
+fn find_users(fact_count: Size, operators: [Operator]) -> List<List<Size>> {
+  proved require every operator in operators { operator.fits(fact_count) }
+  claim never panics
+  claim result.size == fact_count and lists_users(result, operators, operators.size)
+
+  var users = List.filled(fact_count, List<Size>())
+  for number, operator in operators {
+    invariant users.size == fact_count and lists_users(users, operators, number)
+
+    spec before = users
+    for at, fact in operator.requires {
+      invariant users.size == fact_count
+      invariant every other in 0..fact_count {
+        every user: Size {
+          users[other].count_of(user)
+            == before[other].count_of(user)
+              + if user == number { operator.requires[..at].count_of(other) } else { 0 }
+        }
+      }
+
+      users[fact].push(number)
+    }
+  }
+
+  users
+}
+
 fn find_lasting(fact_count: Size, operators: [Operator]) -> List<Bool> {
+  proved require every operator in operators { operator.fits(fact_count) }
+  claim never panics
+  claim result.size == fact_count
   claim every operator in operators { none_lasts(result, operator.removes) }
 
   var is_lasting = List.filled(fact_count, true)
@@ -147,4 +205,37 @@ pub spec fn lists_adders(adders: [List<Size>], operators: [Operator], count: Int
 
 pub spec fn none_lasts(is_lasting: [Bool], facts: [Size]) -> Bool {
   every fact in facts { fact < is_lasting.size and not is_lasting[fact] }
+}
+
+pub spec fn lists_only_adders(adders: [List<Size>], operators: [Operator]) -> Bool {
+  every fact, numbers in adders {
+    every number in numbers { number < operators.size and operators[number].adds.has(fact) }
+  }
+}
+
+// Whether a fact lists each of the first `count` operators as often as the operator requires it,
+// and lists no others.
+pub spec fn lists_users(users: [List<Size>], operators: [Operator], count: Int) -> Bool {
+  opaque
+
+  every fact in 0..users.size {
+    every number: Size {
+      users[fact].count_of(number)
+        == if number < count and number < operators.size {
+          operators[number].requires.count_of(fact)
+        } else {
+          0
+        }
+    }
+  }
+}
+
+pub spec fn are_below(numbers: [Size], limit: Int) -> Bool {
+  every number in numbers { number < limit }
+}
+
+pub spec fn Operator.fits(self, fact_count: Int) -> Bool {
+  are_below(@requires, fact_count)
+    and are_below(@adds, fact_count)
+    and are_below(@removes, fact_count)
 }
