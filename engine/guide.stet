@@ -38,6 +38,8 @@ pub fn Guide.choices(self, task: Task, state: [u64]) -> (List<Size>, List<Size>)
     if has_all(state, operator.requires) { result.0.has(number) or result.1.has(number) }
   }
 
+  claim task.can_all_run(state, result.0) and task.can_all_run(state, result.1)
+
   var favored = List<Size>(), others = List<Size>()
   for number, operator in task.operators {
     if not operator.can_run(state) { continue }

@@ -25,6 +25,7 @@ data Node {
   tried: Size = 0,          // How many have been tried since the last visit.
   cost: Int = 0,            // The cost of the best way here so far.
   last_step: Step? = none,  // How that way ends, or none at the start.
+  depth: ProofOnly<Depth> = proof_only(Depth { steps: 0 }),
 }
 
 data Step { from: Size, operator: Size }
@@ -38,6 +39,7 @@ type Search { mode: Mode, guide: Guide, nodes: Map<State, Node>, queue: Heap<Ent
 // the start. A state is only visited again if the cheapest mode finds a cheaper way to it.
 pub fn run(task: Task, mode: Mode, edit budget: Size) -> Ending {
   claim if result is :impossible { task.is_dead_end(task.start) }
+  claim if result is :found(steps) { task.is_plan(task.start, steps) }
   claim if result is :found(steps) and mode == :cheapest {
     task.is_lower_bound(task.start, task.cost_of(steps))
   }
@@ -89,6 +91,7 @@ fn Search.next_operator(edit self, task: Task, entry: Entry) -> Size? {
   claim @mode == old @mode and @nodes.size == old @nodes.size and @covers_all_of(old self)
   claim if result is some(operator) {
     @is_sound(task, Step { from: entry.node, operator })
+      and task.can_all_run(@nodes.key_at(entry.node), [operator])
   } else {
     @is_sound(task, none)
   }
@@ -120,12 +123,13 @@ fn Search.visit(edit self, task: Task, state: State, cost: Int, last_step: Step?
   proved require if last_step is some(step) {
     @leads_to(task, step, state, cost)
   } else {
-    state == task.start
+    state == task.start and cost == 0
   }
 
   claim @mode == old @mode and @is_sound(task, none)
   claim @covers(state, cost) and @covers_all_of(old self)
 
+  spec depth = if last_step is some(step) { @nodes.value_at(step.from).depth.steps + 1 } else { 0 }
   position = @nodes.position(state) else {
     @nodes[state] = new_node(task, edit @guide, state)
     @nodes.size - 1
@@ -134,6 +138,7 @@ fn Search.visit(edit self, task: Task, state: State, cost: Int, last_step: Step?
   edit node = @nodes.value_at(position)
   node.cost = cost
   node.last_step = last_step
+  node.depth = proof_only(Depth { steps: depth })
   node.tried = 0
   estimate = node.estimate else return
   @queue.push(entry_for(@mode, position, cost, estimate), goes_before)
@@ -165,13 +170,19 @@ fn entry_for(mode: Mode, node: Size, cost: Int, estimate: Int) -> Entry {
 fn goes_before(a: Entry, b: Entry) -> Bool { (a.priority, a.tiebreak) < (b.priority, b.tiebreak) }
 
 fn Search.path_to(self, task: Task, node: Size) -> List<Size> {
-  proved require @costs_add_up(task) and node < @nodes.size
+  proved require @costs_add_up(task) and @steps_lead_back(task) and node < @nodes.size
+  proved require has_all(@nodes.key_at(node), task.goal)
+  claim never panics
+  claim terminates
+  claim task.is_plan(task.start, result)
   claim task.cost_of(result) <= @nodes.value_at(node).cost
 
   var path = List<Size>(), at = node
   while @nodes.value_at(at).last_step is some(step) {
     invariant at < @nodes.size
       and task.cost_of(path) + @nodes.value_at(at).cost <= @nodes.value_at(node).cost
+    invariant task.is_plan(@nodes.key_at(at), path.reversed())
+    decreases (@nodes.value_at(at).cost, @nodes.value_at(at).depth.steps)
 
     path.push(step.operator)
     at = step.from

@@ -170,6 +170,13 @@ pub spec fn Task.is_plan(self, state: [u64], steps: [Size]) -> Bool {
     and @is_plan(@operators[first].after(state), steps[1..])
 }
 
+// Whether each of these operators can run in a state.
+pub spec fn Task.can_all_run(self, state: [u64], numbers: [Size]) -> Bool {
+  every number in numbers {
+    number < @operators.size and has_all(state, @operators[number].requires)
+  }
+}
+
 pub spec fn Task.cost_of(self, steps: [Size]) -> Int { steps.sum(step => @step_cost(step)) }
 
 pub spec fn Task.step_cost(self, step: Size) -> Int {

@@ -9,6 +9,7 @@ spec fn Search.is_sound(self, task: Task, pending: Step?) -> Bool {
   (@guide is :cheapest(_)) == (@mode == :cheapest)
     and @nodes_describe_states(task)
     and @costs_add_up(task)
+    and @steps_lead_back(task)
     and @tried_steps_are_covered(task, pending)
     and @unfinished_nodes_are_queued(task)
     and @entries_match_nodes()
@@ -17,13 +18,15 @@ spec fn Search.is_sound(self, task: Task, pending: Step?) -> Bool {
 
 spec fn Search.nodes_describe_states(self, task: Task) -> Bool {
   every at in 0..@nodes.size {
-    @nodes.value_at(at).describes(task, @mode == :cheapest, @nodes.key_at(at))
+    @nodes.key_at(at).size == task.start.size
+      and @nodes.value_at(at).describes(task, @mode == :cheapest, @nodes.key_at(at))
   }
 }
 
 spec fn Node.describes(self, task: Task, is_cheapest: Bool, state: [u64]) -> Bool {
-  estimate = @estimate else return task.is_dead_end(state)
+  estimate = @estimate else return task.is_dead_end(state) and @operators.size == 0
   (not is_cheapest or (estimate >= 0 and task.is_lower_bound(state, estimate)))
+    and task.can_all_run(state, @operators)
     and (lists_choices(task, state, @operators)
       or (@operators.size == 1 and is_forced(task, state, @operators[0])))
 }
@@ -46,6 +49,31 @@ spec fn Search.costs_add_up(self, task: Task) -> Bool {
           and @nodes.value_at(step.from).cost + task.step_cost(step.operator) <= node.cost
       }
   }
+}
+
+// How many steps led to a node when it was last visited.
+spec data Depth { steps: Int } where steps >= 0
+
+// Whether following the last steps back from any node ends at the start. Free steps could form a
+// circle, but each step back lowers either the cost or the depth.
+spec fn Search.steps_lead_back(self, task: Task) -> Bool {
+  every at in 0..@nodes.size {
+    node = @nodes.value_at(at)
+    if node.last_step is some(step) {
+      step.from < @nodes.size
+        and is_move(task, @nodes.key_at(step.from), step.operator, @nodes.key_at(at))
+        and (@nodes.value_at(step.from).cost < node.cost
+          or @nodes.value_at(step.from).depth.steps < node.depth.steps)
+    } else {
+      @nodes.key_at(at) == task.start
+    }
+  }
+}
+
+spec fn is_move(task: Task, from: [u64], operator: Size, to: [u64]) -> Bool {
+  operator < task.operators.size
+    and has_all(from, task.operators[operator].requires)
+    and to == task.operators[operator].after(from)
 }
 
 spec fn Search.tried_steps_are_covered(self, task: Task, pending: Step?) -> Bool {
@@ -101,8 +129,7 @@ spec fn Search.covers_all_of(self, earlier: Search) -> Bool {
 
 spec fn Search.leads_to(self, task: Task, step: Step, state: [u64], cost: Int) -> Bool {
   step.from < @nodes.size
-    and step.operator < task.operators.size
-    and state == task.operators[step.operator].after(@nodes.key_at(step.from))
+    and is_move(task, @nodes.key_at(step.from), step.operator, state)
     and cost == @nodes.value_at(step.from).cost + task.step_cost(step.operator)
 }
 
