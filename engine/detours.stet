@@ -1,50 +1,96 @@
 // Takes detours out of a plan. The quick mode makes them as it gropes for the goal, and the
 // cheapest has no reason to avoid those that cost nothing.
+part proofs/detours
+
 import ./states { State }
-import ./task { Task }
+import ./task { Route, Task, are_below, has_all }
 
 // Removing a detour can make an earlier step pointless, so this goes on until a pass finds none.
 pub fn remove(task: Task, take plan: List<Size>) -> List<Size> {
+  proved require task.is_plan(task.start, plan)
+  claim never panics
+  claim terminates
+  claim task.is_plan(task.start, result) and are_needed(task, result, result.size)
+  claim are_below(result, task.operators.size)
   claim task.cost_of(result) <= task.cost_of(old plan)
 
   var steps = plan
   loop {
+    invariant task.is_plan(task.start, steps) and task.cost_of(steps) <= task.cost_of(old plan)
+    decreases steps.size
+
     size_before = steps.size
     steps = shorten(task, steps)
+    proof a_plan_uses_operators(task, task.start, steps)
     if steps.size == size_before { return steps }
   }
 }
 
 // Tries to do without each step in turn, along with the later ones that then can't run.
 fn shorten(task: Task, take plan: List<Size>) -> List<Size> {
+  proved require task.is_plan(task.start, plan)
+  claim never panics
+  claim terminates
+  claim task.is_plan(task.start, result) and result.size <= old plan.size
+  claim if result.size == old plan.size { are_needed(task, result, result.size) }
   claim task.cost_of(result) <= task.cost_of(old plan)
 
   var steps = plan, state = copy task.start, done = 0
   while done < steps.size {
+    invariant 0 <= done <= steps.size <= old plan.size and state.size == task.start.size
+    invariant task.cost_of(steps) <= task.cost_of(old plan)
+    invariant leads_to(task, task.start, steps[..done], state)
+      and task.is_plan(state, steps[done..])
+    invariant if steps.size == old plan.size { are_needed(task, steps, done) }
+    decreases steps.size - done
+
+    proof a_plan_uses_operators(task, state, steps[done..])
     if what_still_runs(task, state, steps[done + 1..]) is some(rest) {
       steps.truncate(done)
       steps.append(rest)
     } else {
+      proof a_plan_goes_on(task, task.start, steps[..done], state, steps[done + 1..])
+      prove steps.without(done) == steps[..done] + steps[done + 1..]
+      proof a_step_leads_on(task, task.start, steps[..done], state, steps[done])
       task.operators[steps[done]].apply(edit state)
       done += 1
     }
   }
 
+  proof a_plan_goes_on(task, task.start, steps[..done], state, steps[done..])
   steps
 }
 
 // Returns the steps that can run when their turn comes, if those are enough to reach the goal.
 fn what_still_runs(task: Task, start: State, steps: [Size]) -> List<Size>? {
-  claim if result is some(rest) { task.cost_of(rest) <= task.cost_of(steps) }
+  proved require start.size == task.start.size and are_below(steps, task.operators.size)
+  claim never panics
+  claim if task.is_plan(start, steps) { result is not none }
+  claim if result is some(rest) {
+    task.is_plan(start, rest)
+      and rest.size <= steps.size
+      and task.cost_of(rest) <= task.cost_of(steps)
+  }
 
   var state = copy start, kept = List<Size>()
   for at, step in steps {
     invariant task.cost_of(kept) <= task.cost_of(steps[..at])
+    invariant state.size == start.size and kept.size <= at and leads_to(task, start, kept, state)
+    invariant if task.is_plan(start, steps) { task.is_plan(state, steps[at..]) }
 
     if not task.operators[step].can_run(state) { continue }
+    proof a_step_leads_on(task, start, kept, state, step)
     task.operators[step].apply(edit state)
     kept.push(step)
   }
 
+  proof a_plan_goes_on(task, start, kept, state, [])
   if task.is_goal(state) { kept } else { none }
+}
+
+// Whether none of the first `count` steps could be left out.
+pub spec fn are_needed(task: Task, steps: [Size], count: Int) -> Bool {
+  every turn in 0..steps.size {
+    if turn < count { not task.is_plan(task.start, steps.without(turn)) }
+  }
 }
