@@ -2,13 +2,15 @@
 
 pub module
 
-import ./engine/actions { are_from, cost_of, is_impossible, is_lower_bound, is_plan }
+import ./engine/actions {
+  are_from, cost_of, is_impossible, is_lower_bound, is_plan, needs_every_step,
+}
 import ./engine/blame
-import ./engine/catalog { Catalog }
+import ./engine/catalog { Catalog, are_actions_for }
 import ./engine/detours
 import ./engine/guide
 import ./engine/search
-import ./engine/task { Task }
+import ./engine/task { Task, are_below }
 
 // The number of states that a call may visit, unless it's given another.
 pub const default_budget: Size = 100_000
@@ -61,6 +63,7 @@ pub fn Planner.plan(
       and plan.cost == cost_of(plan.steps)
   }
 
+  claim if result is :found(plan) { needs_every_step(plan.steps, Set.of(start), goal) }
   claim if result is :found(plan) and mode == :cheapest {
     is_lower_bound(@actions(), Set.of(start), goal, plan.cost)
   }
@@ -82,7 +85,11 @@ pub fn Planner.plan(
   var budget_left = budget
   match search.run(task, mode, edit budget_left) {
     :found(operators) => {
-      steps = @actions_for(task, detours.remove(task, operators))
+      kept = detours.remove(task, operators)
+      steps = @actions_for(task, kept)
+      proof catalog.a_lean_plan_carries_over(task, @actions(), world, goal, kept, steps)
+
+      // This is proved to pass. It stays for facts of types that the proofs weren't checked for.
       if not reaches(steps, start, goal) { panic("the search found steps that aren't a plan") }
       cost = steps.sum(step => Int(step.cost))
       prove if mode == :cheapest { task.is_lower_bound(task.start, cost) }
@@ -98,6 +105,9 @@ fn Planner.actions_for(self, task: Task, operators: [Size]) -> List<Action<Name,
     operator.action < @actions().size and operator.cost == @actions()[operator.action].cost
   }
 
+  proved require are_below(operators, task.operators.size)
+  claim never panics
+  claim are_actions_for(result, operators, task, @actions())
   claim are_from(result, @actions()) and cost_of(result) == task.cost_of(operators)
 
   operators.map(number => @catalog.actions[task.operators[number].action])

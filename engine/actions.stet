@@ -124,3 +124,12 @@ pub spec fn holds_after<Name: Copy + Owned, Fact: Key + Copy + Owned>(
   last = steps[count - 1]
   last.adds.has(fact) or (holds_after(steps, count - 1, start, fact) and not last.removes.has(fact))
 }
+
+// Whether the steps stop being a plan if any one of them is left out.
+pub spec fn needs_every_step<Name: Copy + Owned, Fact: Key + Copy + Owned>(
+  steps: [Action<Name, Fact>],
+  start: Set<Fact>,
+  goal: [Fact],
+) -> Bool {
+  every turn in 0..steps.size { not is_plan(steps.without(turn), start, goal) }
+}

@@ -1,8 +1,12 @@
 // Turns the user's actions, a start and a goal into a numbered task. What can't matter to that goal
 // is left out, since each fact that's kept may double the number of states to search.
-part proofs/catalog
+part proofs/catalog, proofs/same_plans
 
-import ./actions { Action, are_from, cost_of, holds_after, is_impossible, is_lower_bound, is_plan }
+import ./actions {
+  Action, all_hold_after, are_from, cost_of, holds_after, is_impossible, is_lower_bound, is_plan,
+  needs_every_step,
+}
+import ./detours
 import ./states
 import ./task { Operator, Route, Task, are_below, has_all }
 
@@ -14,6 +18,9 @@ pub type Catalog<Name: Copy + Owned, Fact: Key + Copy + Owned> {
 }
   claim lists_adders(@adders, @actions, @actions.size)
   claim every _, positions in @adders { are_below(positions, @actions.size) }
+  claim every action in @actions {
+    every fact in action.removes { @removable.has(fact) }
+  }
 
 pub fn Catalog.new(take actions: List<Action<Name, Fact>>) -> Catalog<Name, Fact> {
   claim never panics
@@ -24,6 +31,9 @@ pub fn Catalog.new(take actions: List<Action<Name, Fact>>) -> Catalog<Name, Fact
   for position, action in actions {
     invariant lists_adders(adders, actions, position)
     invariant every _, positions in adders { are_below(positions, actions.size) }
+    invariant every done in actions[..position] {
+      every fact in done.removes { removable.has(fact) }
+    }
 
     for at, fact in action.adds {
       invariant lists_adders(adders, actions, position)
@@ -51,6 +61,8 @@ pub fn Catalog.task(self, start: Set<Fact>, goal: [Fact]) -> Task {
     if result.is_lower_bound(result.start, bound) { is_lower_bound(@actions, start, goal, bound) }
   }
 
+  // Nor could it have stopped one from working.
+  claim has_same_plans(result, @actions, start, goal)
   claim every operator in result.operators {
     operator.action < @actions.size and operator.cost == @actions[operator.action].cost
   }
@@ -59,6 +71,7 @@ pub fn Catalog.task(self, start: Set<Fact>, goal: [Fact]) -> Task {
   operators = positions.map(position => @operator(position, facts))
   task = Task(facts.size, operators, state_of(start, facts), numbers_of(goal, facts))
   proof bounds_carry_over(task, @actions, facts, start, goal)
+  proof plans_carry_over(task, @actions, facts, start, goal)
   task
 }
 
@@ -85,12 +98,16 @@ fn Catalog.relevant_to(self, start: Set<Fact>, goal: [Fact]) -> (Set<Fact>, List
   claim terminates
   claim are_below(result.1, @actions.size)
   claim has_adders(result.1, @actions, result.0, result.0.size)
+  claim are_kept_or_fixed(goal, result.0, @actions, start)
+  claim every position in result.1 {
+    are_kept_or_fixed(@actions[position].requires, result.0, @actions, start)
+  }
 
   var facts = Set<Fact>(), positions = Set<Size>(), done = 0
   @add_changeable(edit facts, goal, start)
   while done < facts.size {
     invariant 0 <= done <= facts.size and has_adders(positions.keys(), @actions, facts, done)
-    invariant are_below(positions.keys(), @actions.size)
+    invariant @has_needs_of(positions, goal, facts, start)
     decreases Size.largest() - done
 
     spec fact = facts.key_at(done)
@@ -99,7 +116,7 @@ fn Catalog.relevant_to(self, start: Set<Fact>, goal: [Fact]) -> (Set<Fact>, List
         invariant done < facts.size
           and facts.key_at(done) == fact
           and has_adders(positions.keys(), @actions, facts, done)
-        invariant are_below(positions.keys(), @actions.size)
+        invariant @has_needs_of(positions, goal, facts, start)
         invariant every earlier in adders[..at] { positions.has(earlier) }
 
         if positions.add(position) {
@@ -117,6 +134,8 @@ fn Catalog.relevant_to(self, start: Set<Fact>, goal: [Fact]) -> (Set<Fact>, List
 
 // Adds the needed facts, apart from those that hold at the start and that nothing removes.
 fn Catalog.add_changeable(self, edit facts: Set<Fact>, needed: [Fact], start: Set<Fact>) {
+  claim are_kept_or_fixed(needed, facts, @actions, start)
+  claim every fact in old facts { facts.has(fact) }
   claim facts.size >= old facts.size
   claim every number in 0..old facts.size { facts.key_at(number) == (old facts).key_at(number) }
 
@@ -140,13 +159,50 @@ fn numbers_of<Fact: Key + Copy + Owned>(facts: [Fact], kept: Set<Fact>) -> List<
 fn state_of<Fact: Key + Copy + Owned>(world: Set<Fact>, kept: Set<Fact>) -> states.State {
   claim kept.size <= 64 * result.size
   claim every number in 0..kept.size {
-    if world.has(kept.key_at(number)) { states.has(result, number) }
+    states.has(result, number) == world.has(kept.key_at(number))
   }
 
   var state = states.empty(kept.size)
   for number in 0..kept.size {
+    invariant kept.size <= 64 * state.size
+    invariant every other in 0..kept.size {
+      states.has(state, other) == (other < number and world.has(kept.key_at(other)))
+    }
+
     if world.has(kept.key_at(number)) { states.add(edit state, number) }
   }
 
   state
+}
+
+// Whether a list of the task's operators is a plan exactly when the actions that they stand for
+// are.
+pub spec fn has_same_plans<Name: Copy + Owned, Fact: Key + Copy + Owned>(
+  task: Task,
+  actions: [Action<Name, Fact>],
+  start: Set<Fact>,
+  goal: [Fact],
+) -> Bool {
+  opaque
+
+  every route: Route {
+    every steps: List<Action<Name, Fact>> {
+      if are_actions_for(steps, route.steps, task, actions) {
+        is_plan(steps, start, goal) == task.is_plan(task.start, route.steps)
+      }
+    }
+  }
+}
+
+pub spec fn are_actions_for<Name: Copy + Owned, Fact: Key + Copy + Owned>(
+  steps: [Action<Name, Fact>],
+  numbers: [Size],
+  task: Task,
+  actions: [Action<Name, Fact>],
+) -> Bool {
+  steps.size == numbers.size and every turn, number in numbers {
+    number < task.operators.size
+      and task.operators[number].action < actions.size
+      and identical(steps[turn], actions[task.operators[number].action])
+  }
 }

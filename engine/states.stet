@@ -6,6 +6,7 @@ pub type State = List<u64>
 pub fn empty(fact_count: Size) -> State {
   claim never panics
   claim fact_count <= 64 * result.size
+  claim every fact: Size { not has(result, fact) }
 
   List.filled(fact_count.ceil_div(64), u64(0))
 }
