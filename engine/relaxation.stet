@@ -3,11 +3,12 @@
 import ./states
 import ./task { Route, Task }
 
-const unreached = Int.max_value()
-
 // Sums can double with each action in a chain, so distances stop here, at the largest Size. One
 // that's cut short only makes an estimate less exact.
 const farthest = 1 << 56
+const unreached = farthest + 1
+
+pub type Distance = Int where 0 <= it <= unreached
 
 // How far off an operator is: as far as its farthest precondition, or as all of them added up.
 pub type Combine = farthest | sum
@@ -15,22 +16,25 @@ pub type Combine = farthest | sum
 // Its lists are kept from one state to the next, only to save allocating them.
 pub type Relaxation {
   combine: Combine,
-  pub readonly distances: List<Int>,
+  pub readonly distances: List<Distance>,
   pub readonly supporters: List<Size>,  // For each fact, the operator that got there most cheaply.
-  unmet: List<u32>,  // For each operator, how many of its preconditions haven't been reached.
+  // For each fact, whether the operators that require it know it's reached.
+  is_counted: List<Bool>,
+  unmet: List<Size>,  // For each operator, how many of its preconditions haven't been counted.
   queue: Heap<Reached>,
 }
 
-data Reached { distance: Int, fact: Size }
+data Reached { distance: Size, fact: Size }
 
 fn is_nearer(a: Reached, b: Reached) -> Bool { a.distance < b.distance }
 
 pub fn Relaxation.new(task: Task, combine: Combine) -> Relaxation {
   Relaxation {
     combine,
-    distances: List.filled(task.fact_count(), unreached),
+    distances: List.filled(task.fact_count(), Distance(unreached)),
     supporters: List.filled(task.fact_count(), Size(0)),
-    unmet: List.filled(task.operators.size, u32(0)),
+    is_counted: List.filled(task.fact_count(), false),
+    unmet: List.filled(task.operators.size, Size(0)),
     queue: Heap(),
   }
 }
@@ -44,8 +48,9 @@ pub fn Relaxation.explore(edit self, task: Task, state: [u64], costs: [Size]) ->
     distance = if states.holds(state, fact) { 0 } else { unreached }
   }
 
+  @is_counted.fill(false)
   for number, operator in task.operators {
-    @unmet[number] = u32(operator.requires.size)
+    @unmet[number] = operator.requires.size
     if operator.requires.is_empty() { @fire(task, number, costs) }
   }
 
@@ -53,10 +58,7 @@ pub fn Relaxation.explore(edit self, task: Task, state: [u64], costs: [Size]) ->
     if states.holds(state, fact) { @settle(task, fact, costs) }
   }
 
-  while @queue.pop(is_nearer) is some(next) {
-    if next.distance == @distances[next.fact] { @settle(task, next.fact, costs) }
-  }
-
+  @spread(task, costs)
   if task.goal.all(fact => @distances[fact] != unreached) { return true }
   if not @is_complete(task, state) { panic("a fact was missed, so this may not be a dead end") }
   prove task.is_dead_end(state) by {
@@ -91,18 +93,21 @@ pub fn Relaxation.update(edit self, task: Task, cheaper: [Size], costs: [Size]) 
     if @unmet[number] == 0 { @fire(task, number, costs) }
   }
 
+  @spread(task, costs)
+}
+
+fn Relaxation.spread(edit self, task: Task, costs: [Size]) {
   while @queue.pop(is_nearer) is some(next) {
-    if next.distance != @distances[next.fact] { continue }
-    for number in task.users[next.fact] {
-      if @unmet[number] == 0 { @fire(task, number, costs) }
-    }
+    if next.distance == @distances[next.fact] { @settle(task, next.fact, costs) }
   }
 }
 
-// Fires the operators that were only waiting for this fact.
+// Fires the operators that require this fact, unless they're still waiting for another. A fact is
+// settled again whenever it gets nearer, but it's only counted the first time.
 fn Relaxation.settle(edit self, task: Task, fact: Size, costs: [Size]) {
+  is_new = not replace(edit @is_counted[fact], true)
   for number in task.users[fact] {
-    @unmet[number] -= 1
+    if is_new { @unmet[number] -= 1 }
     if @unmet[number] == 0 { @fire(task, number, costs) }
   }
 }
@@ -128,24 +133,24 @@ fn Relaxation.fire(edit self, task: Task, number: Size, costs: [Size]) {
   }
 }
 
-spec fn is_unreached(distances: [Int], fact: Size) -> Bool {
+spec fn is_unreached(distances: [Distance], fact: Size) -> Bool {
   fact < distances.size and distances[fact] == unreached
 }
 
-spec fn is_in_reach(distances: [Int], state: [u64]) -> Bool {
+spec fn is_in_reach(distances: [Distance], state: [u64]) -> Bool {
   every fact: Size {
     not (states.has(state, fact) and is_unreached(distances, fact))
   }
 }
 
-spec fn is_closed(task: Task, distances: [Int]) -> Bool {
+spec fn is_closed(task: Task, distances: [Distance]) -> Bool {
   every operator in task.operators {
     (any fact in operator.requires { is_unreached(distances, fact) })
       or every fact in operator.adds { not is_unreached(distances, fact) }
   }
 }
 
-proof fn plans_stay_in_reach(task: Task, distances: [Int], state: [u64], steps: [Size]) {
+proof fn plans_stay_in_reach(task: Task, distances: [Distance], state: [u64], steps: [Size]) {
   require is_in_reach(distances, state), is_closed(task, distances)
   claim if task.is_plan(state, steps) {
     every fact in task.goal { not is_unreached(distances, fact) }
