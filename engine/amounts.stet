@@ -3,8 +3,11 @@
 
 pub type Amounts { pub readonly of: List<Size>, pub readonly nonzero: List<Size> }
   claim every number, amount in @of { amount == 0 or @nonzero.has(number) }
+  claim every number in @nonzero { number < @of.size and @of[number] > 0 }
 
 pub fn Amounts.new(size: Size) -> Amounts {
+  claim result.of.size == size
+
   Amounts { of: List.filled(size, Size(0)), nonzero: [] }
 }
 
@@ -20,7 +23,7 @@ pub fn Amounts.raise(edit self, number: Size, amount: Int) -> ignorable Bool {
 }
 
 pub fn Amounts.clear(edit self) {
-  claim every amount in @of { amount == 0 }
+  claim @of.size == old @of.size and every amount in @of { amount == 0 }
 
   for number in @nonzero { @of[number] = 0 }
 

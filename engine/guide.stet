@@ -9,7 +9,7 @@ pub type Mode = quick | cheapest
 pub type Guide = quick(RelaxedPlan) | cheapest(LowerBound)
 
 pub fn Guide.new(task: Task, mode: Mode) -> Guide {
-  claim (result is :cheapest(_)) == (mode == :cheapest)
+  claim result.fits(task) and (result is :cheapest(_)) == (mode == :cheapest)
 
   match mode {
     :quick => :quick(RelaxedPlan(task))
@@ -19,7 +19,8 @@ pub fn Guide.new(task: Task, mode: Mode) -> Guide {
 
 // Returns how far the goal seems from a state, or none if there's no plan from there.
 pub fn Guide.estimate(edit self, task: Task, state: [u64]) -> Int? {
-  claim (self is :cheapest(_)) == (old self is :cheapest(_))
+  proved require @fits(task) and state.size == task.start.size
+  claim @fits(task) and (self is :cheapest(_)) == (old self is :cheapest(_))
   claim if result is none { task.is_dead_end(state) }
   claim if self is :cheapest(_) and result is some(bound) {
     bound >= 0 and task.is_lower_bound(state, bound)
@@ -53,5 +54,15 @@ fn Guide.favors(self, operator: Size) -> Bool {
   match self {
     :quick(plan) => plan.favors(operator)
     :cheapest(bound) => bound.favors(operator)
+  }
+}
+
+// Whether it was made for this task.
+pub spec fn Guide.fits(self, task: Task) -> Bool {
+  opaque
+
+  match self {
+    :quick(plan) => plan.fits(task)
+    :cheapest(bound) => bound.fits(task)
   }
 }

@@ -26,9 +26,11 @@ data Lead { progress: Int, fact: Size }
 fn is_ahead(a: Lead, b: Lead) -> Bool { a.progress > b.progress }
 
 pub fn LowerBound.new(task: Task) -> LowerBound {
+  claim result.fits(task)
+
   LowerBound {
     relaxation: Relaxation(task, :farthest),
-    unspent: [],
+    unspent: List.filled(task.operators.size, Size(0)),
     progress: Amounts(task.fact_count()),
     charges: Amounts(task.operators.size),
     queue: Heap(),
@@ -37,6 +39,8 @@ pub fn LowerBound.new(task: Task) -> LowerBound {
 
 // Returns a cost that no plan from this state can beat, or none if it's a dead end.
 pub fn LowerBound.estimate(edit self, task: Task, state: [u64]) -> Int? {
+  proved require @fits(task) and state.size == task.start.size
+  claim @fits(task)
   claim if result is some(bound) { bound >= 0 and task.is_lower_bound(state, bound) }
   claim if result is none { task.is_dead_end(state) }
 
@@ -47,6 +51,7 @@ pub fn LowerBound.estimate(edit self, task: Task, state: [u64]) -> Int? {
   while @farthest_of(task.goal) is some(target) and @relaxation.distances[target] > 0 {
     // Every plan costs at least the total so far, plus what's unspent of its own steps.
     invariant total >= 0 and is_affordable(task, state, total, @unspent)
+    invariant @fits(task) and @relaxation.is_finished(task, @unspent)
 
     spec unspent = @unspent
     @measure_progress(task, target, @relaxation.distances[target])
@@ -73,6 +78,8 @@ fn LowerBound.farthest_of(self, facts: [Size]) -> Size? {
 // Works back from the target through each operator's farthest precondition. A fact's progress is
 // the target's distance, less the cost of getting from that fact to the target.
 fn LowerBound.measure_progress(edit self, task: Task, target: Size, distance: Int) {
+  claim @progress.of.size == old @progress.of.size and @queue.size == 0
+
   @progress.clear()
   @progress.raise(target, distance)
   @queue.push(Lead { progress: distance, fact: target }, is_ahead)
@@ -91,6 +98,11 @@ fn LowerBound.measure_progress(edit self, task: Task, target: Size, distance: In
 // Takes from each operator's cost the most progress that it can make. A plan starts with none, and
 // ends with the round's whole distance, so its steps are charged at least that much.
 fn LowerBound.charge_operators(edit self, task: Task, state: [u64]) {
+  claim @unspent.size == old @unspent.size and @charges.of.size == old @charges.of.size
+  claim every number in 0..@unspent.size {
+    @charges.nonzero.has(number) or @unspent[number] == (old @unspent)[number]
+  }
+
   claim progress_is_at_most(@progress.of, state, 0)
   claim charges_cover_progress(task, @progress.of, @charges.of)
   claim every number: Size {

@@ -1,7 +1,9 @@
 // Works out how far each fact is from a state, pretending that nothing is ever removed. Both modes
 // make their estimates from these distances.
+part proofs/relaxation
+
 import ./states
-import ./task { Route, Task }
+import ./task { Route, Task, are_below }
 
 // Sums can double with each action in a chain, so distances stop here, at the largest Size. One
 // that's cut short only makes an estimate less exact.
@@ -15,7 +17,8 @@ pub type Combine = farthest | sum
 
 // Its lists are kept from one state to the next, only to save allocating them.
 pub type Relaxation {
-  combine: Combine,
+  pub readonly combine: Combine,
+  pub readonly origin: ProofOnly<List<u64>>,  // The state that the distances are from.
   pub readonly distances: List<Distance>,
   pub readonly supporters: List<Size>,  // For each fact, the operator that got there most cheaply.
   // For each fact, whether the operators that require it know it's reached.
@@ -29,8 +32,12 @@ data Reached { distance: Size, fact: Size }
 fn is_nearer(a: Reached, b: Reached) -> Bool { a.distance < b.distance }
 
 pub fn Relaxation.new(task: Task, combine: Combine) -> Relaxation {
+  claim never panics
+  claim result.fits(task) and result.combine == combine
+
   Relaxation {
     combine,
+    origin: proof_only([]),
     distances: List.filled(task.fact_count(), Distance(unreached)),
     supporters: List.filled(task.fact_count(), Size(0)),
     is_counted: List.filled(task.fact_count(), false),
@@ -42,54 +49,77 @@ pub fn Relaxation.new(task: Task, combine: Combine) -> Relaxation {
 // Finds each fact's distance, by Dijkstra's algorithm with these costs for the operators. Returns
 // false if the goal is out of reach even so, which makes the state a dead end.
 pub fn Relaxation.explore(edit self, task: Task, state: [u64], costs: [Size]) -> Bool {
-  claim result or task.is_dead_end(state)
+  proved require @fits(task) and state.size == task.start.size and costs.size == task.operators.size
+  claim never panics
+  claim terminates
+  claim @combine == old @combine and @origin == state and @is_finished(task, costs)
+  claim if result { @has_reached(task.goal) } else { task.is_dead_end(state) }
 
-  for fact, edit distance in @distances {
-    distance = if states.holds(state, fact) { 0 } else { unreached }
-  }
-
-  @is_counted.fill(false)
+  @reset(task, state)
   for number, operator in task.operators {
-    @unmet[number] = operator.requires.size
+    invariant @combine == old @combine and @origin == state
+    invariant @is_sound(task) and @counts_are_right(task) and @new_facts_are_queued(none)
+    invariant every other in 0..task.operators.size {
+      other >= number or @is_handled(task, other, costs)
+    }
+
+    invariant every fact in 0..task.fact_count() { not @is_counted[fact] }
+
     if operator.requires.is_empty() { @fire(task, number, costs) }
   }
 
   for fact in 0..task.fact_count() {
+    invariant @combine == old @combine and @origin == state
+    invariant @is_spreading(task, costs)
+    invariant every earlier in 0..fact {
+      if states.has(state, earlier) { @is_counted[earlier] }
+    }
+
     if states.holds(state, fact) { @settle(task, fact, costs) }
   }
 
   @spread(task, costs)
   if task.goal.all(fact => @distances[fact] != unreached) { return true }
-  if not @is_complete(task, state) { panic("a fact was missed, so this may not be a dead end") }
-  prove task.is_dead_end(state) by {
-    prove every route: Route { not task.is_plan(state, route.steps) } by {
-      plans_stay_in_reach(task, @distances, state, route.steps)
-    }
-  }
-
+  proof it_is_a_dead_end(self, task, costs)
   false
 }
 
-// A wrong dead end could make a possible goal look impossible, so each one is checked. No fact that
-// wasn't reached may hold already, or be added by an operator whose preconditions were.
-fn Relaxation.is_complete(self, task: Task, state: [u64]) -> Bool {
-  claim if result {
-    is_in_reach(@distances, state) and is_closed(task, @distances)
+// Starts again, with just the facts of a state reached.
+fn Relaxation.reset(edit self, task: Task, state: [u64]) {
+  proved require @fits(task) and state.size == task.start.size
+  claim never panics
+  claim @combine == old @combine and @origin == state
+  claim @is_sound(task) and @counts_are_right(task) and @new_facts_are_queued(none)
+  claim every fact in 0..task.fact_count() { not @is_counted[fact] }
+
+  @origin = proof_only(state)
+  @is_counted.fill(false)
+  for fact, edit distance in @distances {
+    distance = if states.holds(state, fact) { 0 } else { unreached }
   }
 
-  for fact, distance in @distances {
-    if distance == unreached and states.holds(state, fact) { return false }
-  }
-
-  task.operators.all(operator => {
-    operator.requires.any(fact => @distances[fact] == unreached)
-      or operator.adds.all(fact => @distances[fact] != unreached)
-  })
+  for number, operator in task.operators { @unmet[number] = operator.requires.size }
 }
 
 // Brings the distances up to date after these operators got cheaper.
 pub fn Relaxation.update(edit self, task: Task, cheaper: [Size], costs: [Size]) {
-  for number in cheaper {
+  proved require @is_at_rest(task) and costs.size == task.operators.size
+  proved require are_below(cheaper, task.operators.size)
+  proved require every number in 0..task.operators.size {
+    cheaper.has(number) or @is_handled(task, number, costs)
+  }
+
+  claim never panics
+  claim terminates
+  claim @follows(old self) and @is_finished(task, costs)
+
+  for at, number in cheaper {
+    invariant @follows(old self)
+    invariant @is_sound(task) and @counts_are_right(task) and @new_facts_are_queued(none)
+    invariant every other in 0..task.operators.size {
+      cheaper[at..].has(other) or @is_handled(task, other, costs)
+    }
+
     if @unmet[number] == 0 { @fire(task, number, costs) }
   }
 
@@ -97,7 +127,15 @@ pub fn Relaxation.update(edit self, task: Task, cheaper: [Size], costs: [Size]) 
 }
 
 fn Relaxation.spread(edit self, task: Task, costs: [Size]) {
+  proved require @is_spreading(task, costs) and @origin_is_counted()
+  claim never panics
+  claim terminates
+  claim @follows(old self) and @is_finished(task, costs)
+
   while @queue.pop(is_nearer) is some(next) {
+    invariant @follows(old self) and @is_spreading(task, costs)
+    decreases @work_left()
+
     if next.distance == @distances[next.fact] { @settle(task, next.fact, costs) }
   }
 }
@@ -105,8 +143,31 @@ fn Relaxation.spread(edit self, task: Task, costs: [Size]) {
 // Fires the operators that require this fact, unless they're still waiting for another. A fact is
 // settled again whenever it gets nearer, but it's only counted the first time.
 fn Relaxation.settle(edit self, task: Task, fact: Size, costs: [Size]) {
+  proved require @is_sound(task) and @counts_are_right(task) and @new_facts_are_queued(fact)
+  proved require @has_reached([fact]) and costs.size == task.operators.size
+  proved require every number, operator in task.operators {
+    operator.requires.has(fact) or @is_handled(task, number, costs)
+  }
+
+  claim never panics
+  claim @follows(old self) and @is_spreading(task, costs) and @is_counted[fact]
+  claim @work_left() <= (old self).work_left()
+
   is_new = not replace(edit @is_counted[fact], true)
-  for number in task.users[fact] {
+  proof counting_a_fact(task, old @is_counted, fact)
+  for at, number in task.users[fact] {
+    invariant @follows(old self) and @work_left() <= (old self).work_left()
+    invariant @is_sound(task) and @new_facts_are_queued(none) and @is_counted[fact]
+    invariant every other, operator in task.operators {
+      @unmet[other]
+        == uncounted(operator.requires, @is_counted)
+          + if is_new { task.users[fact][at..].count_of(other) } else { 0 }
+    }
+
+    invariant every other in 0..task.operators.size {
+      task.users[fact][at..].has(other) or @is_handled(task, other, costs)
+    }
+
     if is_new { @unmet[number] -= 1 }
     if @unmet[number] == 0 { @fire(task, number, costs) }
   }
@@ -114,17 +175,27 @@ fn Relaxation.settle(edit self, task: Task, fact: Size, costs: [Size]) {
 
 // Offers each fact that an operator adds a way through that operator.
 fn Relaxation.fire(edit self, task: Task, number: Size, costs: [Size]) {
-  operator = task.operators[number]
-  var distance = 0
-  for fact in operator.requires {
-    distance = match @combine {
-      :farthest => max(distance, @distances[fact])
-      :sum => min(distance + @distances[fact], farthest)
+  proved require @is_sound(task) and @new_facts_are_queued(none)
+  proved require number < task.operators.size and costs.size == task.operators.size
+  proved require @has_reached(task.operators[number].requires)
+  claim never panics
+  claim @follows(old self) and @unmet == old @unmet and @is_counted == old @is_counted
+  claim @is_sound(task) and @new_facts_are_queued(none) and @work_left() <= (old self).work_left()
+  claim every other in 0..task.operators.size {
+    if other == number or (old self).is_handled(task, other, costs) {
+      @is_handled(task, other, costs)
     }
   }
 
-  distance = min(distance + costs[number], farthest)
-  for fact in operator.adds {
+  operator = task.operators[number]
+  distance = min(@distance_to_all(operator.requires) + costs[number], farthest)
+  proof an_operator_attains(task, @origin, number)
+  for at, fact in operator.adds {
+    invariant @follows(old self) and @queues_changes_since(old self)
+    invariant @unmet == old @unmet and @is_counted == old @is_counted
+    invariant @is_sound(task) and @work_left() <= (old self).work_left()
+    invariant every done in operator.adds[..at] { @distances[done] <= distance }
+
     if distance < @distances[fact] {
       @distances[fact] = distance
       @supporters[fact] = number
@@ -133,32 +204,20 @@ fn Relaxation.fire(edit self, task: Task, number: Size, costs: [Size]) {
   }
 }
 
-spec fn is_unreached(distances: [Distance], fact: Size) -> Bool {
-  fact < distances.size and distances[fact] == unreached
-}
-
-spec fn is_in_reach(distances: [Distance], state: [u64]) -> Bool {
-  every fact: Size {
-    not (states.has(state, fact) and is_unreached(distances, fact))
-  }
-}
-
-spec fn is_closed(task: Task, distances: [Distance]) -> Bool {
-  every operator in task.operators {
-    (any fact in operator.requires { is_unreached(distances, fact) })
-      or every fact in operator.adds { not is_unreached(distances, fact) }
-  }
-}
-
-proof fn plans_stay_in_reach(task: Task, distances: [Distance], state: [u64], steps: [Size]) {
-  require is_in_reach(distances, state), is_closed(task, distances)
-  claim if task.is_plan(state, steps) {
-    every fact in task.goal { not is_unreached(distances, fact) }
+fn Relaxation.distance_to_all(self, facts: [Size]) -> Distance {
+  proved require are_below(facts, @distances.size)
+  claim never panics
+  claim if @combine == :farthest {
+    result == 0 or any fact in facts { result == @distances[fact] }
   }
 
-  decreases steps.size
-
-  if steps.size > 0 and task.is_plan(state, steps) {
-    plans_stay_in_reach(task, distances, task.operators[steps[0]].after(state), steps[1..])
+  var distance: Distance = 0
+  for fact in facts {
+    distance = match @combine {
+      :farthest => max(distance, @distances[fact])
+      :sum => min(distance + @distances[fact], farthest)
+    }
   }
+
+  distance
 }

@@ -12,6 +12,8 @@ pub type RelaxedPlan {
 }
 
 pub fn RelaxedPlan.new(task: Task) -> RelaxedPlan {
+  claim result.fits(task)
+
   RelaxedPlan {
     relaxation: Relaxation(task, :sum),
     // Cheap ways are preferred, and the extra 1 prefers short ones among those that are free.
@@ -23,6 +25,8 @@ pub fn RelaxedPlan.new(task: Task) -> RelaxedPlan {
 
 // Returns the number of steps in a relaxed plan from this state, or none if it's a dead end.
 pub fn RelaxedPlan.estimate(edit self, task: Task, state: [u64]) -> Int? {
+  proved require @fits(task) and state.size == task.start.size
+  claim @fits(task)
   claim if result is none { task.is_dead_end(state) }
 
   if not @relaxation.explore(task, state, @costs) { return none }
@@ -44,3 +48,10 @@ pub fn RelaxedPlan.estimate(edit self, task: Task, state: [u64]) -> Int? {
 
 // Whether the last estimate's plan uses this operator, which makes it worth trying early.
 pub fn RelaxedPlan.favors(self, operator: Size) -> Bool { @is_chosen[operator] }
+
+// Whether it was made for this task.
+pub spec fn RelaxedPlan.fits(self, task: Task) -> Bool {
+  @relaxation.fits(task)
+    and @costs.size == task.operators.size
+    and @is_chosen.size == task.operators.size
+}

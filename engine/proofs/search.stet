@@ -6,7 +6,8 @@ part of search
 // What holds between steps. `pending` is a step that's marked as tried, but hasn't been followed
 // yet.
 spec fn Search.is_sound(self, task: Task, pending: Step?) -> Bool {
-  (@guide is :cheapest(_)) == (@mode == :cheapest)
+  @guide.fits(task)
+    and (@guide is :cheapest(_)) == (@mode == :cheapest)
     and @nodes_describe_states(task)
     and @costs_add_up(task)
     and @steps_lead_back(task)
