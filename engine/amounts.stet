@@ -4,6 +4,7 @@
 pub type Amounts { pub readonly of: List<Size>, pub readonly nonzero: List<Size> }
   claim every number, amount in @of { amount == 0 or @nonzero.has(number) }
   claim every number in @nonzero { number < @of.size and @of[number] > 0 }
+  claim every later in 0..@nonzero.size { not @nonzero[..later].has(@nonzero[later]) }
 
 pub fn Amounts.new(size: Size) -> Amounts {
   claim result.of.size == size
@@ -13,7 +14,9 @@ pub fn Amounts.new(size: Size) -> Amounts {
 
 // Makes an amount at least this large, and returns true if it wasn't already.
 pub fn Amounts.raise(edit self, number: Size, amount: Int) -> ignorable Bool {
-  claim number < @of.size
+  proved require number < @of.size and amount <= Size.largest()
+  claim never panics
+  claim result == (amount > (old @of)[number])
   claim @of == (old @of).with_item_at(number, max((old @of)[number], amount))
 
   if amount <= @of[number] { return false }
@@ -23,6 +26,7 @@ pub fn Amounts.raise(edit self, number: Size, amount: Int) -> ignorable Bool {
 }
 
 pub fn Amounts.clear(edit self) {
+  claim never panics
   claim @of.size == old @of.size and every amount in @of { amount == 0 }
 
   for number in @nonzero { @of[number] = 0 }

@@ -18,13 +18,11 @@ pub fn Guide.new(task: Task, mode: Mode) -> Guide {
 }
 
 // Returns how far the goal seems from a state, or none if there's no plan from there.
-pub fn Guide.estimate(edit self, task: Task, state: [u64]) -> Int? {
+pub fn Guide.estimate(edit self, task: Task, state: [u64]) -> Size? {
   proved require @fits(task) and state.size == task.start.size
   claim @fits(task) and (self is :cheapest(_)) == (old self is :cheapest(_))
   claim if result is none { task.is_dead_end(state) }
-  claim if self is :cheapest(_) and result is some(bound) {
-    bound >= 0 and task.is_lower_bound(state, bound)
-  }
+  claim if self is :cheapest(_) and result is some(bound) { task.is_lower_bound(state, bound) }
 
   match edit self {
     :quick(plan) => plan.estimate(task, state)

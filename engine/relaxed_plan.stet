@@ -24,14 +24,14 @@ pub fn RelaxedPlan.new(task: Task) -> RelaxedPlan {
 }
 
 // Returns the number of steps in a relaxed plan from this state, or none if it's a dead end.
-pub fn RelaxedPlan.estimate(edit self, task: Task, state: [u64]) -> Int? {
+pub fn RelaxedPlan.estimate(edit self, task: Task, state: [u64]) -> Size? {
   proved require @fits(task) and state.size == task.start.size
   claim @fits(task)
   claim if result is none { task.is_dead_end(state) }
 
   if not @relaxation.explore(task, state, @costs) { return none }
 
-  var length = 0
+  var length: Size = 0
   @is_chosen.fill(false)
   @needed.extend(task.goal)
   while @needed.pop() is some(fact) {

@@ -2,22 +2,13 @@
 // giving facts progress will do, as long as the operators can pay their charges.
 part of lower_bound
 
-// Whether it was made for this task.
-pub spec fn LowerBound.fits(self, task: Task) -> Bool {
-  @relaxation.fits(task)
-    and @relaxation.combine == :farthest
-    and @unspent.size == task.operators.size
-    and @progress.of.size == task.adders.size
-    and @charges.of.size == task.operators.size
-    and @queue.size == 0
-}
-
 spec fn at(amounts: [Size], number: Size) -> Size { amounts.get(number) else 0 }
 
 spec fn total_for(amounts: [Size], steps: [Size]) -> Int { steps.sum(step => at(amounts, step)) }
 
 spec fn most_progress(progress: [Size], facts: [Size]) -> Size {
   claim result == 0 or any fact in facts { at(progress, fact) == result }
+  claim every fact in facts { at(progress, fact) <= result }
 
   last = facts.last() else return 0
   max(most_progress(progress, facts[..facts.size - 1]), at(progress, last))

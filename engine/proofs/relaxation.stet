@@ -114,6 +114,20 @@ pub spec fn is_within(amounts: [Int], fact: Size, others: [Size], gap: Int) -> B
     })
 }
 
+// Whether no fact is farther off than any one way to it.
+pub spec fn is_consistent(task: Task, distances: [Distance], costs: [Size]) -> Bool {
+  every number, operator in task.operators {
+    number < costs.size and every fact in operator.adds {
+      is_within(distances, fact, operator.requires, costs[number])
+    }
+  }
+}
+
+pub proof fn distances_are_consistent(relaxation: Relaxation, task: Task, costs: [Size]) {
+  require relaxation.is_finished(task, costs), relaxation.combine == :farthest
+  claim is_consistent(task, relaxation.distances, costs)
+}
+
 // Whether it has only got further with the same state.
 pub spec fn Relaxation.follows(self, earlier: Relaxation) -> Bool {
   @combine == earlier.combine
