@@ -3,11 +3,14 @@
 part proofs/forced
 
 import ./states
-import ./task { Route, Task, has_all }
+import ./task { Route, Task, are_below, has_all }
 
 // Returns the first operator that can run now, that every plan has to use, and that's never worse
 // for being done early.
 pub fn forced_step(task: Task, state: [u64]) -> Size? {
+  proved require state.size == task.start.size
+  claim never panics
+  claim terminates
   claim if result is some(number) { is_forced(task, state, number) }
 
   var needed = copy task.goal, is_seen = List.filled(task.operators.size, false)
@@ -15,6 +18,8 @@ pub fn forced_step(task: Task, state: [u64]) -> Size? {
   while needed.pop() is some(fact) {
     // Each of these holds at some point in every plan, so an only way to one can't be avoided.
     invariant every other in needed { is_needed(task, state, other) }
+    invariant are_below(needed, task.fact_count()) and is_seen.size == task.operators.size
+    decreases (is_seen.count(seen => not seen), needed.size)
 
     if states.holds(state, fact) { continue }
     [number] = task.adders[fact] else continue

@@ -9,6 +9,7 @@ pub type Mode = quick | cheapest
 pub type Guide = quick(RelaxedPlan) | cheapest(LowerBound)
 
 pub fn Guide.new(task: Task, mode: Mode) -> Guide {
+  claim never panics
   claim result.fits(task) and (result is :cheapest(_)) == (mode == :cheapest)
 
   match mode {
@@ -20,6 +21,8 @@ pub fn Guide.new(task: Task, mode: Mode) -> Guide {
 // Returns how far the goal seems from a state, or none if there's no plan from there.
 pub fn Guide.estimate(edit self, task: Task, state: [u64]) -> Size? {
   proved require @fits(task) and state.size == task.start.size
+  claim never panics
+  claim terminates
   claim @fits(task) and (self is :cheapest(_)) == (old self is :cheapest(_))
   claim if result is none { task.is_dead_end(state) }
   claim if self is :cheapest(_) and result is some(bound) { task.is_lower_bound(state, bound) }
@@ -33,6 +36,8 @@ pub fn Guide.estimate(edit self, task: Task, state: [u64]) -> Size? {
 // Lists the operators that can run in the state that was last estimated: first those that the
 // estimate favored, and then the others.
 pub fn Guide.choices(self, task: Task, state: [u64]) -> (List<Size>, List<Size>) {
+  proved require @fits(task) and state.size == task.start.size
+  claim never panics
   claim every number, operator in task.operators {
     if has_all(state, operator.requires) { result.0.has(number) or result.1.has(number) }
   }

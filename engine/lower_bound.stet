@@ -26,6 +26,7 @@ data Lead { progress: Int, fact: Size }
 fn is_ahead(a: Lead, b: Lead) -> Bool { a.progress > b.progress }
 
 pub fn LowerBound.new(task: Task) -> LowerBound {
+  claim never panics
   claim result.fits(task)
 
   LowerBound {

@@ -12,6 +12,7 @@ pub type RelaxedPlan {
 }
 
 pub fn RelaxedPlan.new(task: Task) -> RelaxedPlan {
+  claim never panics
   claim result.fits(task)
 
   RelaxedPlan {
@@ -26,6 +27,8 @@ pub fn RelaxedPlan.new(task: Task) -> RelaxedPlan {
 // Returns the number of steps in a relaxed plan from this state, or none if it's a dead end.
 pub fn RelaxedPlan.estimate(edit self, task: Task, state: [u64]) -> Size? {
   proved require @fits(task) and state.size == task.start.size
+  claim never panics
+  claim terminates
   claim @fits(task)
   claim if result is none { task.is_dead_end(state) }
 
@@ -35,6 +38,10 @@ pub fn RelaxedPlan.estimate(edit self, task: Task, state: [u64]) -> Size? {
   @is_chosen.fill(false)
   @needed.extend(task.goal)
   while @needed.pop() is some(fact) {
+    invariant @is_chosen.size == task.operators.size and @relaxation.has_reached(@needed)
+    invariant length == @is_chosen.count(is_chosen => is_chosen)
+    decreases (task.operators.size - length, @needed.size)
+
     if states.holds(state, fact) { continue }
     supporter = @relaxation.supporters[fact]
     if @is_chosen[supporter] { continue }
@@ -52,6 +59,7 @@ pub fn RelaxedPlan.favors(self, operator: Size) -> Bool { @is_chosen[operator] }
 // Whether it was made for this task.
 pub spec fn RelaxedPlan.fits(self, task: Task) -> Bool {
   @relaxation.fits(task)
+    and @needed.size == 0
     and @costs.size == task.operators.size
     and @is_chosen.size == task.operators.size
 }

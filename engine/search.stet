@@ -146,6 +146,8 @@ fn Search.visit(edit self, task: Task, state: State, cost: Int, last_step: Step?
 
 fn new_node(task: Task, edit guide: Guide, state: State) -> Node {
   proved require guide.fits(task) and state.size == task.start.size
+  claim never panics
+  claim terminates
   claim guide.fits(task) and (guide is :cheapest(_)) == (old guide is :cheapest(_))
   claim result.describes(task, guide is :cheapest(_), state)
 
