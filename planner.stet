@@ -57,6 +57,11 @@ pub fn Planner.plan(
   mode: Mode,
   budget: Size = default_budget,
 ) -> Outcome<Name, Fact> {
+  // The one panic that's left is a cost that overflows, which takes over two billion steps.
+  claim never panics except [search.too_costly]
+  claim if budget <= search.safe_budget { search.too_costly never called }
+  claim terminates
+
   claim if result is :found(plan) {
     are_from(plan.steps, @actions())
       and is_plan(plan.steps, Set.of(start), goal)
@@ -91,6 +96,7 @@ pub fn Planner.plan(
 
       // This is proved to pass. It stays for facts of types that the proofs weren't checked for.
       if not reaches(steps, start, goal) { panic("the search found steps that aren't a plan") }
+      prove every count in 0..=steps.size { 0 <= cost_of(steps[..count]) <= cost_of(steps) }
       cost = steps.sum(step => Int(step.cost))
       prove if mode == :cheapest { task.is_lower_bound(task.start, cost) }
       :found(Plan { steps, cost, budget_used: budget - budget_left })
@@ -116,6 +122,9 @@ fn Planner.actions_for(self, task: Task, operators: [Size]) -> List<Action<Name,
 // Says why a goal that has been shown to be impossible is so.
 fn Planner.explain(self, start: Set<Fact>, goal: [Fact], budget: Size) -> Outcome<Name, Fact> {
   proved require is_impossible(@actions(), start, goal)
+  claim never panics except [search.too_costly]
+  claim if budget <= search.safe_budget { search.too_costly never called }
+  claim terminates
   claim result is :unreachable(_) | :conflict(_) and @blames_truly(result, start, goal)
   claim search.visits() <= budget
 
@@ -151,6 +160,8 @@ pub fn reaches<Name: Copy + Owned, Fact: Key + Copy + Owned>(
   start: [Fact],
   goal: [Fact],
 ) -> Bool {
+  claim never panics
+  claim terminates
   claim result == is_plan(steps, Set.of(start), goal)
 
   actions.reaches(steps, start, goal)

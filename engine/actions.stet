@@ -11,6 +11,8 @@ pub data Action<Name: Copy + Owned, Fact: Key + Copy + Owned> {
 }
 
 pub fn Action.can_run(self, world: Set<Fact>) -> Bool {
+  claim never panics
+  claim terminates
   claim result == every fact in @requires { world.has(fact) }
 
   @requires.all(fact => world.has(fact))
@@ -18,6 +20,8 @@ pub fn Action.can_run(self, world: Set<Fact>) -> Bool {
 
 // Makes the action's changes to the world, whether or not it can run there.
 pub fn Action.apply(self, edit world: Set<Fact>) {
+  claim never panics
+  claim terminates
   claim every fact: Fact {
     world.has(fact) == (@adds.has(fact) or ((old world).has(fact) and not @removes.has(fact)))
   }

@@ -11,15 +11,18 @@ pub fn unreachable<Name: Copy + Owned, Fact: Key + Copy + Owned>(
   facts: [Fact],
   edit budget: Size,
 ) -> List<Fact> {
+  claim never panics except [search.too_costly]
+  claim if old budget <= search.safe_budget { search.too_costly never called }
+  claim terminates
   claim every fact in result {
     facts.has(fact) and is_impossible(catalog.actions, start, [fact])
   }
 
-  claim search.visits() == old budget - budget
+  claim budget <= old budget and search.visits() == old budget - budget
 
   var found = List<Fact>()
   for fact in facts {
-    invariant search.visits() == old budget - budget
+    invariant budget <= old budget and search.visits() == old budget - budget
 
     if rules_out(catalog, start, [fact], edit budget) { found.push(fact) }
   }
@@ -35,22 +38,25 @@ pub fn narrow_conflict<Name: Copy + Owned, Fact: Key + Copy + Owned>(
   facts: [Fact],
   edit budget: Size,
 ) -> List<Fact> {
+  claim never panics except [search.too_costly]
+  claim if old budget <= search.safe_budget { search.too_costly never called }
+  claim terminates
   claim every fact in result { facts.has(fact) }
   claim if is_impossible(catalog.actions, start, facts) {
     is_impossible(catalog.actions, start, result)
   }
 
-  claim search.visits() == old budget - budget
+  claim budget <= old budget and search.visits() == old budget - budget
 
   // Large groups go first, so that a few culprits among many facts take only a few searches.
   var conflict = copy facts, group_size = facts.size
   while group_size > 1 {
-    invariant search.visits() == old budget - budget
+    invariant budget <= old budget and search.visits() == old budget - budget
 
     group_size = group_size.ceil_div(2)
     before = copy conflict
     for group in before.chunks(group_size) {
-      invariant search.visits() == old budget - budget
+      invariant budget <= old budget and search.visits() == old budget - budget
 
       rest = conflict.filter(fact => not group.has(fact))
       if rules_out(catalog, start, rest, edit budget) { conflict = rest }
@@ -66,8 +72,11 @@ fn rules_out<Name: Copy + Owned, Fact: Key + Copy + Owned>(
   goal: [Fact],
   edit budget: Size,
 ) -> Bool {
+  claim never panics except [search.too_costly]
+  claim if old budget <= search.safe_budget { search.too_costly never called }
+  claim terminates
   claim if result { is_impossible(catalog.actions, start, goal) }
-  claim search.visits() == old budget - budget
+  claim budget <= old budget and search.visits() == old budget - budget
 
   search.run(catalog.task(start, goal), :quick, edit budget) is :impossible
 }

@@ -14,16 +14,22 @@ import ./task { Route, Task, has_all }
 // 15 times fewer states.
 const delay = 10
 
+// The cost of a way to a state. It leaves room in an Int to add an estimate.
+type Cost = Int where 0 <= it < Int.max_value() - (1 << 56)
+
+// No way that's found within this budget has enough steps to cost more than that.
+pub const safe_budget: Size = 2_000_000_000
+
 // A plan is given as the numbers of its operators.
 pub type Ending = found(List<Size>) | impossible | out_of_budget
 
 // What's known of a state that has been visited.
 data Node {
-  estimate: Int?,           // How far the goal seems, or none at a dead end.
+  estimate: Size?,          // How far the goal seems, or none at a dead end.
   operators: List<Size>,    // Those that are worth trying here, in order.
   favored: Size,            // How many of them, at the front, the estimate favored.
   tried: Size = 0,          // How many have been tried since the last visit.
-  cost: Int = 0,            // The cost of the best way here so far.
+  cost: Cost = 0,           // The cost of the best way here so far.
   last_step: Step? = none,  // How that way ends, or none at the start.
   depth: ProofOnly<Depth> = proof_only(Depth { steps: 0 }),
 }
@@ -38,8 +44,14 @@ type Search { mode: Mode, guide: Guide, nodes: Map<State, Node>, queue: Heap<Ent
 // Searches for a plan, and takes one from the budget each time that it visits a state other than
 // the start. A state is only visited again if the cheapest mode finds a cheaper way to it.
 pub fn run(task: Task, mode: Mode, edit budget: Size) -> Ending {
+  claim never panics except [too_costly]
+  claim if old budget <= safe_budget { too_costly never called }
+  claim terminates
   claim if result is :impossible { task.is_dead_end(task.start) }
-  claim if result is :found(steps) { task.is_plan(task.start, steps) }
+  claim if result is :found(steps) {
+    task.is_plan(task.start, steps) and task.cost_of(steps) <= Int.max_value()
+  }
+
   claim if result is :found(steps) and mode == :cheapest {
     task.is_lower_bound(task.start, task.cost_of(steps))
   }
@@ -54,7 +66,9 @@ pub fn run(task: Task, mode: Mode, edit budget: Size) -> Ending {
     // It follows that the queue always leads to a plan if there is one, at the least cost in the
     // cheapest mode.
     invariant search.mode == mode and search.is_sound(task, none) and search.covers(task.start, 0)
-    invariant visits() == old budget - budget
+    invariant visits() == old budget - budget and budget <= old budget
+    invariant search.costs_are_at_most((old budget - budget) * u32.max_value())
+    decreases (budget, search.work_left())
 
     from = entry.node
     if task.is_goal(search.nodes.key_at(from)) {
@@ -63,7 +77,8 @@ pub fn run(task: Task, mode: Mode, edit budget: Size) -> Ending {
     }
 
     operator = search.next_operator(task, entry) else continue
-    cost = search.nodes.value_at(from).cost + task.operators[operator].cost
+    cost =
+      Cost.of(search.nodes.value_at(from).cost + task.operators[operator].cost) else too_costly()
     state.clear()
     state.extend(search.nodes.key_at(from))
     task.operators[operator].apply(edit state)
@@ -78,6 +93,8 @@ pub fn run(task: Task, mode: Mode, edit budget: Size) -> Ending {
   :impossible
 }
 
+pub fn too_costly() -> never { panic("a plan's cost doesn't fit in an Int") }
+
 // How many times the call that a claim is about has visited a state, in all of its searches. Only
 // the start is reached by no step, and it isn't counted.
 pub spec fn visits() -> Int {
@@ -88,7 +105,9 @@ pub spec fn visits() -> Int {
 fn Search.next_operator(edit self, task: Task, entry: Entry) -> Size? {
   proved require @is_sound(task, none) and @queue.size > 0 and entry == @queue.items()[0]
   proved require entry.node < @nodes.size and not has_all(@nodes.key_at(entry.node), task.goal)
+  claim never panics
   claim @mode == old @mode and @nodes.size == old @nodes.size and @covers_all_of(old self)
+  claim 0 <= @work_left() < (old self).work_left()
   claim if result is some(operator) {
     @is_sound(task, Step { from: entry.node, operator })
       and task.can_all_run(@nodes.key_at(entry.node), [operator])
@@ -104,7 +123,8 @@ fn Search.next_operator(edit self, task: Task, entry: Entry) -> Size? {
 
   node.tried += 1
   if @mode == :quick and node.tried == node.favored {
-    @queue.replace_first(Entry { ..entry, priority: entry.priority + delay }, goes_before)
+    estimate = node.estimate else never
+    @queue.replace_first(Entry { ..entry, priority: estimate + delay }, goes_before)
   }
 
   node.operators[node.tried - 1]
@@ -118,15 +138,18 @@ fn Search.is_worth_a_visit(self, state: State, cost: Int) -> Bool {
 }
 
 // Records a way to a state, and queues the state unless it's a dead end.
-fn Search.visit(edit self, task: Task, state: State, cost: Int, last_step: Step?) {
-  proved require @is_sound(task, last_step) and not @covers(state, cost) and cost >= 0
+fn Search.visit(edit self, task: Task, state: State, cost: Cost, last_step: Step?) {
+  proved require @is_sound(task, last_step) and not @covers(state, cost)
   proved require if last_step is some(step) {
     @leads_to(task, step, state, cost)
   } else {
     state == task.start and cost == 0
   }
 
+  claim never panics
+  claim terminates
   claim @mode == old @mode and @is_sound(task, none)
+  claim every at in old @nodes.size..@nodes.size { @nodes.value_at(at).cost == cost }
   claim @covers(state, cost) and @covers_all_of(old self)
 
   spec depth = if last_step is some(step) { @nodes.value_at(step.from).depth.steps + 1 } else { 0 }
@@ -161,7 +184,7 @@ fn new_node(task: Task, edit guide: Guide, state: State) -> Node {
   Node { estimate, favored: favored.size, operators: favored + others }
 }
 
-fn entry_for(mode: Mode, node: Size, cost: Int, estimate: Int) -> Entry {
+fn entry_for(mode: Mode, node: Size, cost: Cost, estimate: Size) -> Entry {
   match mode {
     // Taking the oldest of equals keeps plans short.
     :quick => Entry { node, priority: estimate, tiebreak: (0, node) }

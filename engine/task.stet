@@ -115,18 +115,24 @@ fn find_lasting(fact_count: Size, operators: [Operator]) -> List<Bool> {
 pub fn Task.fact_count(self) -> Size { @adders.size }
 
 pub fn Task.is_goal(self, state: [u64]) -> Bool {
+  proved require state.size == @start.size
+  claim never panics
   claim result == has_all(state, @goal)
 
   @goal.all(fact => states.holds(state, fact))
 }
 
 pub fn Operator.can_run(self, state: [u64]) -> Bool {
+  proved require @fits(64 * state.size)
+  claim never panics
   claim result == has_all(state, @requires)
 
   @requires.all(fact => states.holds(state, fact))
 }
 
 pub fn Operator.apply(self, edit state: State) {
+  proved require @fits(64 * state.size)
+  claim never panics
   claim state == @after(old state)
 
   for at, fact in @removes {

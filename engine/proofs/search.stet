@@ -20,13 +20,14 @@ spec fn Search.is_sound(self, task: Task, pending: Step?) -> Bool {
 spec fn Search.nodes_describe_states(self, task: Task) -> Bool {
   every at in 0..@nodes.size {
     @nodes.key_at(at).size == task.start.size
+      and @nodes.value_at(at).tried <= @nodes.value_at(at).operators.size
       and @nodes.value_at(at).describes(task, @mode == :cheapest, @nodes.key_at(at))
   }
 }
 
 spec fn Node.describes(self, task: Task, is_cheapest: Bool, state: [u64]) -> Bool {
   estimate = @estimate else return task.is_dead_end(state) and @operators.size == 0
-  (not is_cheapest or (estimate >= 0 and task.is_lower_bound(state, estimate)))
+  (not is_cheapest or task.is_lower_bound(state, estimate))
     and task.can_all_run(state, @operators)
     and (lists_choices(task, state, @operators)
       or (@operators.size == 1 and is_forced(task, state, @operators[0])))
@@ -44,11 +45,10 @@ spec fn lists_choices(task: Task, state: [u64], choices: [Size]) -> Bool {
 spec fn Search.costs_add_up(self, task: Task) -> Bool {
   every at in 0..@nodes.size {
     node = @nodes.value_at(at)
-    node.cost >= 0
-      and if node.last_step is some(step) {
-        step.from < @nodes.size
-          and @nodes.value_at(step.from).cost + task.step_cost(step.operator) <= node.cost
-      }
+    if node.last_step is some(step) {
+      step.from < @nodes.size
+        and @nodes.value_at(step.from).cost + task.step_cost(step.operator) <= node.cost
+    }
   }
 }
 
@@ -111,6 +111,15 @@ spec fn Search.entries_match_nodes(self) -> Bool {
     entry.node < @nodes.size
       and (@mode == :quick or @nodes.value_at(entry.node).cost <= entry.priority)
   }
+}
+
+spec fn Search.costs_are_at_most(self, limit: Int) -> Bool {
+  every at in 0..@nodes.size { @nodes.value_at(at).cost <= limit }
+}
+
+// Between visits, each turn either tries an operator or drops an entry.
+spec fn Search.work_left(self) -> Int {
+  @nodes.values().sum(node => max(node.operators.size - node.tried, 0)) + @queue.size
 }
 
 // Whether getting to a state at this cost would tell the search nothing new.
