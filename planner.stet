@@ -3,7 +3,7 @@
 pub module
 
 import ./engine/actions {
-  are_from, cost_of, is_impossible, is_lower_bound, is_plan, needs_every_step,
+  are_from, cost_of, is_impossible, is_lower_bound, is_possible_without, is_plan, needs_every_step,
 }
 import ./engine/blame
 import ./engine/catalog { Catalog, are_actions_for }
@@ -79,6 +79,7 @@ pub fn Planner.plan(
   }
 
   claim @blames_truly(result, Set.of(start), goal)
+  claim if search.visits() < budget { @blames_exactly(result, Set.of(start), goal) }
 
   // The budget covers the whole call, including the searches that find what's to blame.
   claim search.visits() <= budget
@@ -127,6 +128,7 @@ fn Planner.explain(self, start: Set<Fact>, goal: [Fact], budget: Size) -> Outcom
   claim terminates
   claim result is :unreachable(_) | :conflict(_) and @blames_truly(result, start, goal)
   claim search.visits() <= budget
+  claim if search.visits() < budget { @blames_exactly(result, start, goal) }
 
   facts = Set.of(goal).into_list()
   prove is_impossible(@actions(), start, facts)
@@ -149,6 +151,23 @@ spec fn Planner.blames_truly(
       and every fact in facts { goal.has(fact) and is_impossible(@actions(), start, [fact]) }
     :conflict(facts) => is_impossible(@actions(), start, facts)
       and every fact in facts { goal.has(fact) }
+    :found(_) | :out_of_budget => true
+  }
+}
+
+// Whether every unreachable fact is named, and a conflict has no fact that could be left out.
+spec fn Planner.blames_exactly(
+  self,
+  outcome: Outcome<Name, Fact>,
+  start: Set<Fact>,
+  goal: [Fact],
+) -> Bool {
+  match outcome {
+    :unreachable(facts) => every fact in goal {
+      facts.has(fact) or not is_impossible(@actions(), start, [fact])
+    }
+    :conflict(facts) => (every fact in goal { not is_impossible(@actions(), start, [fact]) })
+      and every fact in facts { is_possible_without(@actions(), start, facts, fact) }
     :found(_) | :out_of_budget => true
   }
 }

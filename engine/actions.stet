@@ -137,3 +137,15 @@ pub spec fn needs_every_step<Name: Copy + Owned, Fact: Key + Copy + Owned>(
 ) -> Bool {
   every turn in 0..steps.size { not is_plan(steps.without(turn), start, goal) }
 }
+
+// Whether some sequence of these actions reaches all of a goal but one fact.
+pub spec fn is_possible_without<Name: Copy + Owned, Fact: Key + Copy + Owned>(
+  actions: [Action<Name, Fact>],
+  start: Set<Fact>,
+  goal: [Fact],
+  left_out: Fact,
+) -> Bool {
+  opaque
+
+  not is_impossible(actions, start, goal.filter(fact => fact != left_out))
+}

@@ -28,7 +28,7 @@ proof fn a_plan_goes_on(task: Task, from: [u64], steps: [Size], to: [u64], rest:
   }
 }
 
-proof fn a_plan_uses_operators(task: Task, state: [u64], steps: [Size]) {
+pub proof fn a_plan_uses_operators(task: Task, state: [u64], steps: [Size]) {
   require task.is_plan(state, steps)
   claim are_below(steps, task.operators.size)
   decreases steps.size

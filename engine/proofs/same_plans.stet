@@ -161,3 +161,22 @@ pub proof fn a_lean_plan_carries_over<Name: Copy + Owned, Fact: Key + Copy + Own
     prove are_actions_for(steps.without(turn), shorter.steps, task, actions)
   }
 }
+
+pub proof fn a_plan_makes_it_possible<Name: Copy + Owned, Fact: Key + Copy + Owned>(
+  task: Task,
+  actions: [Action<Name, Fact>],
+  start: Set<Fact>,
+  goal: [Fact],
+  numbers: [Size],
+) {
+  require has_same_plans(task, actions, start, goal), task.is_plan(task.start, numbers)
+  require every operator in task.operators { operator.action < actions.size }
+  require numbers.size <= Size.max_items()
+  claim not is_impossible(actions, start, goal)
+
+  detours.a_plan_uses_operators(task, task.start, numbers)
+  spec route = Route { steps: numbers }
+  spec steps = numbers.map(number => actions[task.operators[number].action])
+  prove are_actions_for(steps, route.steps, task, actions)
+  prove are_from(steps, actions) and is_plan(steps, start, goal)
+}
