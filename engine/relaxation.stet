@@ -58,13 +58,14 @@ pub fn Relaxation.explore(edit self, task: Task, state: [u64], costs: [Size]) ->
   @reset(task, state)
   for number, operator in task.operators {
     invariant @combine == old @combine and @origin == state
-    invariant @is_sound(task) and @counts_are_right(task) and @new_facts_are_queued(none)
-    invariant every other in 0..task.operators.size {
-      other >= number or @is_handled(task, other, costs)
+    invariant @is_sound(task) and @new_facts_are_queued(none)
+    invariant every other in 0..number {
+      @unmet[other] == task.operators[other].requires.size and @is_handled(task, other, costs)
     }
 
     invariant every fact in 0..task.fact_count() { not @is_counted[fact] }
 
+    @unmet[number] = operator.requires.size
     if operator.requires.is_empty() { @fire(task, number, costs) }
   }
 
@@ -89,7 +90,7 @@ fn Relaxation.reset(edit self, task: Task, state: [u64]) {
   proved require @fits(task) and state.size == task.start.size
   claim never panics
   claim @combine == old @combine and @origin == state
-  claim @is_sound(task) and @counts_are_right(task) and @new_facts_are_queued(none)
+  claim @is_sound(task) and @new_facts_are_queued(none)
   claim every fact in 0..task.fact_count() { not @is_counted[fact] }
 
   @origin = proof_only(state)
@@ -97,8 +98,6 @@ fn Relaxation.reset(edit self, task: Task, state: [u64]) {
   for fact, edit distance in @distances {
     distance = if states.holds(state, fact) { 0 } else { unreached }
   }
-
-  for number, operator in task.operators { @unmet[number] = operator.requires.size }
 }
 
 // Brings the distances up to date after these operators got cheaper.
@@ -142,7 +141,7 @@ fn Relaxation.spread(edit self, task: Task, costs: [Size]) {
 
 // Fires the operators that require this fact, unless they're still waiting for another. A fact is
 // settled again whenever it gets nearer, but it's only counted the first time.
-fn Relaxation.settle(edit self, task: Task, fact: Size, costs: [Size]) {
+inline fn Relaxation.settle(edit self, task: Task, fact: Size, costs: [Size]) {
   proved require @is_sound(task) and @counts_are_right(task) and @new_facts_are_queued(fact)
   proved require @has_reached([fact]) and costs.size == task.operators.size
   proved require every number, operator in task.operators {
