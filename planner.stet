@@ -79,6 +79,8 @@ pub fn Planner.plan(
   }
 
   claim @blames_truly(result, Set.of(start), goal)
+
+  // If some budget is left over, they blame no more and no less than they should.
   claim if search.visits() < budget { @blames_exactly(result, Set.of(start), goal) }
 
   // The budget covers the whole call, including the searches that find what's to blame.
@@ -97,9 +99,7 @@ pub fn Planner.plan(
 
       // This is proved to pass. It stays for facts of types that the proofs weren't checked for.
       if not reaches(steps, start, goal) { panic("the search found steps that aren't a plan") }
-      prove every count in 0..=steps.size { 0 <= cost_of(steps[..count]) <= cost_of(steps) }
       cost = steps.sum(step => Int(step.cost))
-      prove if mode == :cheapest { task.is_lower_bound(task.start, cost) }
       :found(Plan { steps, cost, budget_used: budget - budget_left })
     }
     :impossible => @explain(world, goal, budget_left)

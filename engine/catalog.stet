@@ -165,9 +165,6 @@ fn state_of<Fact: Key + Copy + Owned>(world: Set<Fact>, kept: Set<Fact>) -> stat
   var state = states.empty(kept.size)
   for number in 0..kept.size {
     invariant kept.size <= 64 * state.size
-    invariant every other in 0..kept.size {
-      states.has(state, other) == (other < number and world.has(kept.key_at(other)))
-    }
 
     if world.has(kept.key_at(number)) { states.add(edit state, number) }
   }

@@ -16,7 +16,6 @@ pub fn remove(task: Task, take plan: List<Size>) -> List<Size> {
 
   var steps = plan
   loop {
-    invariant task.is_plan(task.start, steps) and task.cost_of(steps) <= task.cost_of(old plan)
     decreases steps.size
 
     size_before = steps.size
@@ -37,10 +36,11 @@ fn shorten(task: Task, take plan: List<Size>) -> List<Size> {
 
   var steps = plan, state = copy task.start, done = 0
   while done < steps.size {
-    invariant 0 <= done <= steps.size <= old plan.size and state.size == task.start.size
-    invariant task.cost_of(steps) <= task.cost_of(old plan)
+    // The steps that are done lead to `state`, and the rest are a plan from there.
     invariant leads_to(task, task.start, steps[..done], state)
       and task.is_plan(state, steps[done..])
+    invariant 0 <= done <= steps.size <= old plan.size and state.size == task.start.size
+    invariant task.cost_of(steps) <= task.cost_of(old plan)
     invariant if steps.size == old plan.size { are_needed(task, steps, done) }
     decreases steps.size - done
 
@@ -50,14 +50,12 @@ fn shorten(task: Task, take plan: List<Size>) -> List<Size> {
       steps.append(rest)
     } else {
       proof a_plan_goes_on(task, task.start, steps[..done], state, steps[done + 1..])
-      prove steps.without(done) == steps[..done] + steps[done + 1..]
       proof a_step_leads_on(task, task.start, steps[..done], state, steps[done])
       task.operators[steps[done]].apply(edit state)
       done += 1
     }
   }
 
-  proof a_plan_goes_on(task, task.start, steps[..done], state, steps[done..])
   steps
 }
 
@@ -75,7 +73,6 @@ fn what_still_runs(task: Task, start: State, steps: [Size]) -> List<Size>? {
   var state = copy start, kept = List<Size>()
   for at, step in steps {
     invariant task.cost_of(kept) <= task.cost_of(steps[..at])
-    invariant state.size == start.size and kept.size <= at and leads_to(task, start, kept, state)
     invariant if task.is_plan(start, steps) { task.is_plan(state, steps[at..]) }
 
     if not task.operators[step].can_run(state) { continue }

@@ -122,7 +122,6 @@ fn LowerBound.follow(edit self, task: Task, lead: Lead) {
 
   for done, number in task.adders[lead.fact] {
     invariant @is_measuring(task, lead.fact) and @work_left() <= (old self).work_left()
-    invariant every fact in 0..task.adders.size { @progress.of[fact] >= (old @progress.of)[fact] }
     invariant lead.progress == @progress.of[lead.fact]
     invariant every earlier in task.adders[lead.fact][..done] { @can_pay(task, earlier, lead.fact) }
 
@@ -159,7 +158,6 @@ fn LowerBound.charge_operators(edit self, task: Task) {
 
     spec charges = @charges.of
     for charged, number in task.adders[fact] {
-      invariant @charges.of.size == task.operators.size
       invariant every other: Size {
         at(charges, other) <= at(@charges.of, other) <= at(@unspent, other)
       }

@@ -113,8 +113,6 @@ pub fn Relaxation.update(edit self, task: Task, cheaper: [Size], costs: [Size]) 
   claim @follows(old self) and @is_finished(task, costs)
 
   for at, number in cheaper {
-    invariant @follows(old self)
-    invariant @is_sound(task) and @counts_are_right(task) and @new_facts_are_queued(none)
     invariant every other in 0..task.operators.size {
       cheaper[at..].has(other) or @is_handled(task, other, costs)
     }
@@ -191,7 +189,6 @@ fn Relaxation.fire(edit self, task: Task, number: Size, costs: [Size]) {
   proof an_operator_attains(task, @origin, number)
   for at, fact in operator.adds {
     invariant @follows(old self) and @queues_changes_since(old self)
-    invariant @unmet == old @unmet and @is_counted == old @is_counted
     invariant @is_sound(task) and @work_left() <= (old self).work_left()
     invariant every done in operator.adds[..at] { @distances[done] <= distance }
 

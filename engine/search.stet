@@ -25,13 +25,13 @@ pub type Ending = found(List<Size>) | impossible | out_of_budget
 
 // What's known of a state that has been visited.
 data Node {
-  estimate: Size?,          // How far the goal seems, or none at a dead end.
-  operators: List<Size>,    // Those that are worth trying here, in order.
-  favored: Size,            // How many of them, at the front, the estimate favored.
-  tried: Size = 0,          // How many have been tried since the last visit.
-  cost: Cost = 0,           // The cost of the best way here so far.
+  estimate: Size?,  // How far the goal seems, or none at a dead end.
+  operators: List<Size>,  // Those that are worth trying here, in order.
+  favored: Size,  // How many of them, at the front, the estimate favored.
+  tried: Size = 0,  // How many have been tried since the last visit.
+  cost: Cost = 0,  // The cost of the best way here so far.
   last_step: Step? = none,  // How that way ends, or none at the start.
-  depth: ProofOnly<Depth> = proof_only(Depth { steps: 0 }),
+  depth: ProofOnly<Depth> = proof_only(Depth { steps: 0 }),  // Shows that `path_to` ends.
 }
 
 data Step { from: Size, operator: Size }
@@ -93,6 +93,7 @@ pub fn run(task: Task, mode: Mode, edit budget: Size) -> Ending {
   :impossible
 }
 
+// This has a function of its own so that claims can allow this panic and no other.
 pub fn too_costly() -> never { panic("a plan's cost doesn't fit in an Int") }
 
 // How many times the call that a claim is about has visited a state, in all of its searches. Only

@@ -56,16 +56,7 @@ fn find_adders(fact_count: Size, operators: [Operator]) -> List<List<Size>> {
 
   var adders = List.filled(fact_count, List<Size>())
   for number, operator in operators {
-    invariant adders.size == fact_count
-    invariant lists_adders(adders, operators, number) and lists_only_adders(adders, operators)
-
-    for at, fact in operator.adds {
-      invariant adders.size == fact_count
-      invariant lists_adders(adders, operators, number) and lists_only_adders(adders, operators)
-      invariant every done in operator.adds[..at] { adders[done].has(number) }
-
-      adders[fact].push(number)
-    }
+    for fact in operator.adds { adders[fact].push(number) }
   }
 
   adders
@@ -78,11 +69,8 @@ fn find_users(fact_count: Size, operators: [Operator]) -> List<List<Size>> {
 
   var users = List.filled(fact_count, List<Size>())
   for number, operator in operators {
-    invariant users.size == fact_count and lists_users(users, operators, number)
-
     spec before = users
     for at, fact in operator.requires {
-      invariant users.size == fact_count
       invariant every other in 0..fact_count {
         every user: Size {
           users[other].count_of(user)

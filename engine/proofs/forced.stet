@@ -55,8 +55,6 @@ proof fn an_only_adder_is_used(task: Task, state: [u64], fact: Size, number: Siz
     every other in task.operators[number].requires { is_needed(task, state, other) }
   }
 
-  prove is_used(task, state, number)
-
   if number < task.operators.size {
     prove every other in task.operators[number].requires { is_needed(task, state, other) } by {
       prove every route: Route {

@@ -195,24 +195,13 @@ proof fn counting_a_fact(task: Task, is_counted: [Bool], fact: Size) {
     uncounted(operator.requires, is_counted)
       == uncounted(operator.requires, is_counted.with_item_at(fact, true))
         + if is_counted[fact] { 0 } else { operator.requires.count_of(fact) }
-  } by {
-    counting_in_one_list(operator.requires, is_counted, fact)
   }
-}
-
-proof fn counting_in_one_list(facts: [Size], is_counted: [Bool], fact: Size) {
-  require fact < is_counted.size
-  claim uncounted(facts, is_counted)
-    == uncounted(facts, is_counted.with_item_at(fact, true))
-      + if is_counted[fact] { 0 } else { facts.count_of(fact) }
 }
 
 proof fn it_is_a_dead_end(relaxation: Relaxation, task: Task, costs: [Size]) {
   require relaxation.is_finished(task, costs), not relaxation.has_reached(task.goal)
   claim task.is_dead_end(relaxation.origin)
 
-  prove is_in_reach(relaxation.distances, relaxation.origin)
-    and is_closed(task, relaxation.distances)
   prove every route: Route { not task.is_plan(relaxation.origin, route.steps) } by {
     plans_stay_in_reach(task, relaxation.distances, relaxation.origin, route.steps)
   }

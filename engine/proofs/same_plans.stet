@@ -114,15 +114,10 @@ proof fn the_rest_agrees<Name: Copy + Owned, Fact: Key + Copy + Owned>(
 
   decreases steps.size - turn
 
-  if turn == steps.size {
-    needs_agree(task.goal, goal, state, kept, actions, steps, turn, start)
-    return
-  }
+  if turn == steps.size { return }
 
   operator = task.operators[numbers[turn]]
-  prove stands_for(operator, steps[turn], kept)
   needs_agree(operator.requires, steps[turn].requires, state, kept, actions, steps, turn, start)
-  prove agrees(operator.after(state), kept, actions, steps, turn + 1, start)
   the_rest_agrees(task, actions, kept, start, goal, steps, numbers, turn + 1, operator.after(state))
 }
 
@@ -141,6 +136,7 @@ proof fn needs_agree<Name: Copy + Owned, Fact: Key + Copy + Owned>(
   claim has_all(state, numbers) == all_hold_after(steps, count, start, facts)
 }
 
+// A plan that needs each of its operators also needs each of their actions.
 pub proof fn a_lean_plan_carries_over<Name: Copy + Owned, Fact: Key + Copy + Owned>(
   task: Task,
   actions: [Action<Name, Fact>],
@@ -153,13 +149,6 @@ pub proof fn a_lean_plan_carries_over<Name: Copy + Owned, Fact: Key + Copy + Own
   require task.is_plan(task.start, numbers), detours.are_needed(task, numbers, numbers.size)
   require steps.size <= Size.max_items()
   claim is_plan(steps, start, goal) and needs_every_step(steps, start, goal)
-
-  spec whole = Route { steps: numbers }
-  prove is_plan(steps, start, goal) == task.is_plan(task.start, whole.steps)
-  prove every turn in 0..steps.size { not is_plan(steps.without(turn), start, goal) } by {
-    spec shorter = Route { steps: numbers.without(turn) }
-    prove are_actions_for(steps.without(turn), shorter.steps, task, actions)
-  }
 }
 
 pub proof fn a_plan_makes_it_possible<Name: Copy + Owned, Fact: Key + Copy + Owned>(
