@@ -10,7 +10,9 @@
 2. The cheapest mode never uses an estimate that overstates the remaining cost, so no plan costs less than the one it gives me.
 3. I'm never told that my goal is impossible when there's a plan for it, however small my budget.
 4. A fact that's named as unreachable can never hold, and facts that are named as a conflict can never hold together.
-5. The search never visits more states than my budget allows, and with enough budget it always gives an answer.
+5. A call never visits more states than my budget allows, even while it finds what's to blame, and with enough budget it always gives an answer.
+6. My plan has no step that it would work without.
+7. A call always ends, and never stops my program with a panic, unless a cost is too large for an Int.
 
 ## Other rules
 - A fact that an action both removes and adds holds afterward.

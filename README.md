@@ -54,15 +54,24 @@ It drops the actions that can't matter to the goal, and estimates distances by p
 | Installing 1,000 packages | 1,000 | cheapest | 1,000 | 1,000 | 0.35 s |
 | Crossing a 100 by 100 grid | 39,600 | cheapest | 198 | 198 | 0.9 s |
 
-Where actions undo each other, the cheapest mode's work grows exponentially, as can the work of showing that a goal is impossible. Ten blocks can already outrun the default budget. The budget doesn't limit time directly: a state takes longer when more actions matter, and removing detours grows with the square of the plan's length, to 10 s for 65,000 steps.
+Where actions undo each other, the cheapest mode's work grows exponentially, as can the work of showing that a goal is impossible. Ten blocks can already outrun the default budget. The budget doesn't limit time directly: a state takes longer when more actions matter, and each pass that looks for detours grows with the square of the plan's length, to 10 s for 65,000 steps. Passes repeat until one finds nothing.
 
 ## What's proved
-These hold for every call that returns, whatever its budget. The proofs are checked for facts and names that are Ints, Texts and the demo's variants.
-- `:unreachable` and `:conflict` are only returned if no plan exists, so running out of budget is never reported as an impossible goal. The facts that they name are from the goal, and can't hold as the table above says.
-- The cheapest mode's estimate never overstates the remaining cost, and no plan costs less than the one that it returns.
-- A plan's steps are your own actions, and its cost is their total.
+- **Calls end, and don't panic.** That's so of every call in the table above, on any input, if the budget is at most 2,000,000,000. With a larger one, the only panic is when a way of more than two billion steps costs too much for an Int.
+- **A plan works.** Its steps are your own actions, each can run at its turn, and the goal holds at the end. Its cost is their total. If any one step is left out, it's no longer a plan.
+- **The cheapest mode's plan is a cheapest one,** and its estimate never overstates the remaining cost.
+- **Running out of budget is never reported as an impossible goal.** `:unreachable` and `:conflict` are only returned if no plan exists. The facts that they name are from the goal, and can't hold as the table above says.
+- **The blame is exact if some budget is left over.** Every unreachable fact is then named, and a conflict has no fact that could be left out.
+- **A whole call keeps to its budget,** including the searches for what's to blame. Each search visits the start for free. `budget_used` is the number of other visits, and `:out_of_budget` is only returned once the whole budget is spent.
 - `reaches` is true exactly when each step's preconditions hold at its turn and the goal holds at the end.
 
-**Checked on every call.** Each plan goes through `reaches` before it's returned. The first two proofs also rest on checks as the search runs: that each dead end really is one, and that the estimate's charges fit within the actions' costs. If a bug failed one of these checks, the call would panic and not give a wrong answer.
+**Where the proofs stop.** They say nothing about how long a call takes, or about running out of memory. They're checked for facts and names that are Ints, Texts and the demo's variants. With other types they also rely on your facts comparing and hashing properly, and on a recursive one not being so deep that it uses up the stack.
 
-**Only tested.** That a call ends without a panic, keeps to its budget, and gives an answer if the budget is enough. That the blame is then as exact as it's said to be above, and that detours are removed. The answers are compared with a brute-force planner's on thousands of small random problems, and the guidance is tried on larger puzzles with tight budgets.
+**Checked on every call.** Each plan also goes through `reaches` before it's returned, and the call would panic if it didn't pass. For the types above, it's proved to pass.
+
+**Only tested.**
+- That the budget is spent well, so that a large enough one gives an answer. The guidance is tried on larger puzzles with tight budgets.
+- That a plan has no longer detour: it stops working if one step is left out along with the later ones that then can't run. It may still have several steps that could only be left out together.
+- That blamed facts come in the goal's order, once each.
+
+The answers are also compared with a brute-force planner's on thousands of small random problems, and on hundreds of wider ones, whose states take several words.
