@@ -116,3 +116,15 @@ pub fn installs(packages: Size, cost: u32) -> Puzzle {
 
   puzzle
 }
+
+// Every package has to be installed, each on top of the one before. Any can be uninstalled again.
+pub fn layers(packages: Size) -> Puzzle {
+  var puzzle = Puzzle { title: "layers, {packages} packages" }
+  for package in 0..packages {
+    puzzle.allow(if package == 0 { [] } else { ["{package - 1}"] }, [], ["{package}"])
+    puzzle.allow([], ["{package}"], ["{package} is gone"])
+    puzzle.goal.push("{package}")
+  }
+
+  puzzle
+}
