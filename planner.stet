@@ -130,6 +130,9 @@ fn Planner.explain(self, start: Set<Fact>, goal: [Fact], budget: Size) -> Outcom
   claim search.visits() <= budget
   claim if search.visits() < budget { @blames_exactly(result, start, goal) }
 
+  // Even a search that visits nothing takes time, so none starts once the budget is spent.
+  claim before search.run(budget: left) { left > 0 }
+
   facts = Set.of(goal).into_list()
   prove is_impossible(@actions(), start, facts)
   if facts.size == 1 { return :unreachable(facts) }

@@ -128,3 +128,17 @@ pub fn layers(packages: Size) -> Puzzle {
 
   puzzle
 }
+
+// Adds two servers that each take the only port, and a site that would need both.
+pub fn Puzzle.with_servers(self) -> Puzzle {
+  var puzzle = Puzzle { ..self, start: @start + ["port"] }
+  puzzle.allow([], ["port"], ["proxy"])
+  puzzle.allow([], ["port"], ["wiki"])
+  puzzle.allow(["proxy", "wiki"], [], ["site"])
+  puzzle
+}
+
+// Adds facts to the end of the goal.
+pub fn Puzzle.wanting(self, facts: List<Text>) -> Puzzle {
+  Puzzle { ..self, title: "{@title}, wanting {facts}", goal: @goal + facts }
+}

@@ -1,5 +1,5 @@
 // Times large calls against others on the same machine, to catch work that grows too fast.
-import planner { Mode, Planner }
+import planner { Action, Mode, Planner }
 import /bench/puzzles { Puzzle }
 
 fn time(puzzle: Puzzle, mode: Mode, budget: Size) -> Duration {
@@ -20,7 +20,38 @@ fn check_time(puzzle: Puzzle, mode: Mode, budget: Size, limit: Duration) {
 fn check_a_misspelled_goal() {
   setup = puzzles.layers(5000)
   one_state = time(setup, :quick, 0)
-  check_time(Puzzle { ..setup, goal: setup.goal + ["misspelled"] }, :quick, 0, one_state * 20)
+  check_time(setup.wanting(["misspelled"]), :quick, 0, one_state * 20)
 }
 
-fn main() { check_a_misspelled_goal() }
+// Makes a setup impossible in each way, and then does the same with all its packages installed.
+fn impossible_setups(setup: Puzzle) -> List<Puzzle> {
+  offline = setup.actions.map(action => Action { ..action, requires: action.requires + ["online"] })
+  fresh: List<Puzzle> = [
+    Puzzle { ..setup, title: "{setup.title}, offline", actions: offline },
+    setup.wanting(["misspelled"]),
+    setup.with_servers().wanting(["proxy", "wiki"]),
+    setup.with_servers().wanting(["site"]),
+  ]
+
+  fresh + fresh.map(puzzle => Puzzle {
+    ..puzzle,
+    title: "{puzzle.title}, installed",
+    start: puzzle.start + setup.goal,
+  })
+}
+
+// However a call spends its budget, it takes about as long as looking at that many states.
+fn check_that_a_small_budget_is_quick(setup: Puzzle) {
+  one_state = time(setup, :quick, 0)
+  for puzzle in impossible_setups(setup) {
+    for budget in [0, 2, 10] {
+      check_time(puzzle, :quick, Size(budget), one_state * (20 + budget))
+    }
+  }
+}
+
+fn main() {
+  check_a_misspelled_goal()
+  check_that_a_small_budget_is_quick(puzzles.layers(5000))
+  check_that_a_small_budget_is_quick(puzzles.installs(40_000, 1))
+}
