@@ -2,7 +2,7 @@
 // out of budget shows nothing, so it can make an answer less exact, but never wrong.
 part proofs/blame
 
-import ./actions { Action, is_impossible, is_possible_without }
+import ./actions { Action, are_from, is_impossible, is_plan, is_possible_without }
 import ./catalog { Catalog, a_plan_makes_it_possible }
 import ./search
 
@@ -28,8 +28,10 @@ pub fn unreachable<Name: Copy + Owned, Fact: Key + Copy + Owned>(
 
   claim budget <= old budget and search.visits() == old budget - budget
 
-  var found = List<Fact>()
+  // These take no search, so they're named whatever the budget.
+  var found = catalog.out_of_reach(start, facts)
   for at, fact in facts {
+    invariant every known in found { is_impossible(catalog.actions, start, [known]) }
     invariant if budget > 0 {
       every done in facts[..at] {
         found.has(done) or not is_impossible(catalog.actions, start, [done])
@@ -38,10 +40,13 @@ pub fn unreachable<Name: Copy + Owned, Fact: Key + Copy + Owned>(
 
     invariant budget <= old budget and search.visits() == old budget - budget
 
-    if rules_out(catalog, start, [fact], edit budget) { found.push(fact) }
+    if budget == 0 { break }
+    proof what_holds_is_possible(catalog.actions, start, fact)
+    if start.has(fact) or found.has(fact) { continue }
+    if rules_out(catalog, start, [fact], edit budget) { found.add(fact) }
   }
 
-  found
+  facts.filter(fact => found.has(fact))
 }
 
 // Takes facts that can't all hold at once, and leaves out each one without which the rest still
@@ -88,7 +93,9 @@ pub fn narrow_conflict<Name: Copy + Owned, Fact: Key + Copy + Owned>(
 
       invariant budget <= old budget and search.visits() == old budget - budget
 
-      rest = conflict.filter(fact => not group.has(fact))
+      if budget == 0 { return conflict }
+      left_out = Set.of(group)
+      rest = conflict.filter(fact => not left_out.has(fact))
       prove if group_size == 1 { group.size == 1 }
       proof a_culprit_stays_one(catalog.actions, start, conflict, rest)
       proof a_culprit_is_found(catalog.actions, start, conflict, group, rest)

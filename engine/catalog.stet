@@ -1,12 +1,13 @@
 // Turns the user's actions, a start and a goal into a numbered task. What can't matter to that goal
 // is left out, since each fact that's kept may double the number of states to search.
-part proofs/catalog, proofs/same_plans
+part proofs/catalog, proofs/out_of_reach, proofs/same_plans
 
 import ./actions {
   Action, all_hold_after, are_from, cost_of, holds_after, is_impossible, is_lower_bound, is_plan,
   needs_every_step,
 }
 import ./detours
+import ./relaxation { Distance, Relaxation, is_closed, is_unreached }
 import ./states
 import ./task { Operator, Route, Task, are_below, has_all }
 
@@ -67,12 +68,45 @@ pub fn Catalog.task(self, start: Set<Fact>, goal: [Fact]) -> Task {
     operator.action < @actions.size and operator.cost == @actions[operator.action].cost
   }
 
-  (facts, positions) = @relevant_to(start, goal)
-  operators = positions.map(position => @operator(position, facts))
-  task = Task(facts.size, operators, state_of(start, facts), numbers_of(goal, facts))
+  (task, facts) = @task_and_facts(start, goal)
   proof bounds_carry_over(task, @actions, facts, start, goal)
   proof plans_carry_over(task, @actions, facts, start, goal)
   task
+}
+
+// Returns the goal facts that couldn't be reached even if nothing were ever removed.
+pub fn Catalog.out_of_reach(self, start: Set<Fact>, goal: [Fact]) -> Set<Fact> {
+  claim never panics
+  claim terminates
+  claim every fact in result { is_impossible(@actions, start, [fact]) }
+
+  (task, facts) = @task_and_facts(start, goal)
+  var reach = Relaxation(task, :farthest), found = Set<Fact>()
+  _ = reach.explore(task, task.start, List.filled(task.operators.size, Size(0)))
+  for number in task.goal {
+    invariant every fact in found { is_impossible(@actions, start, [fact]) }
+
+    if reach.reaches(number) { continue }
+    proof it_never_holds(task, @actions, facts, start, goal, reach.distances, number)
+    found.add(facts.key_at(number))
+  }
+
+  found
+}
+
+// Returns a task, and the facts that its numbers stand for.
+fn Catalog.task_and_facts(self, start: Set<Fact>, goal: [Fact]) -> (Task, Set<Fact>) {
+  claim never panics
+  claim terminates
+  claim mirrors(result.0, @actions, result.1, goal)
+  claim drops_only_fixed(result.0, @actions, result.1, start, goal)
+  claim result.0.fact_count() == result.1.size and every number in 0..result.1.size {
+    states.has(result.0.start, number) == start.has(result.1.key_at(number))
+  }
+
+  (facts, positions) = @relevant_to(start, goal)
+  operators = positions.map(position => @operator(position, facts))
+  (Task(facts.size, operators, state_of(start, facts), numbers_of(goal, facts)), facts)
 }
 
 fn Catalog.operator(self, position: Size, kept: Set<Fact>) -> Operator {

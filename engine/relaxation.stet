@@ -80,10 +80,13 @@ pub fn Relaxation.explore(edit self, task: Task, state: [u64], costs: [Size]) ->
   }
 
   @spread(task, costs)
-  if task.goal.all(fact => @distances[fact] != unreached) { return true }
+  if task.goal.all(fact => @reaches(fact)) { return true }
   proof it_is_a_dead_end(self, task, costs)
   false
 }
+
+// Whether the last exploration found a way to a fact.
+pub fn Relaxation.reaches(self, fact: Size) -> Bool { @distances[fact] != unreached }
 
 // Starts again, with just the facts of a state reached.
 fn Relaxation.reset(edit self, task: Task, state: [u64]) {

@@ -1,4 +1,4 @@
-import planner { Mode, Planner }
+import planner { Action, Mode, Planner }
 import ./model { Problem, World }
 
 fn can_hold(costs: Map<World, Int>, facts: [Int]) -> Bool {
@@ -89,6 +89,21 @@ test "whatever the budget, the facts that are blamed really can't hold" {
           :out_of_budget => {}
         }
       }
+    }
+  }
+}
+
+test "with no budget, it names the facts that would be out of reach if nothing were removed" {
+  for seed in 0..1000 {
+    problem = model.random_problem(u64(seed))
+    keepers = problem.actions.map(action => Action { ..action, removes: [] })
+    costs = model.least_costs(Problem { ..problem, actions: keepers })
+    out_of_reach = Set.of(problem.goal).keys().filter(fact => not can_hold(costs, [fact]))
+    outcome = Planner(problem.actions).plan(problem.start, problem.goal, :quick, 0)
+    if out_of_reach.is_empty() {
+      expect outcome is :found(_) | :out_of_budget
+    } else {
+      expect outcome == :unreachable(out_of_reach)
     }
   }
 }

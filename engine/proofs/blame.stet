@@ -47,3 +47,14 @@ proof fn a_culprit_is_found<Name: Copy + Owned, Fact: Key + Copy + Owned>(
     fewer_facts_are_possible(actions, start, rest, conflict.filter(other => other != group[0]))
   }
 }
+
+proof fn what_holds_is_possible<Name: Copy + Owned, Fact: Key + Copy + Owned>(
+  actions: [Action<Name, Fact>],
+  start: Set<Fact>,
+  fact: Fact,
+) {
+  claim if start.has(fact) { not is_impossible(actions, start, [fact]) }
+
+  spec steps = List<Action<Name, Fact>>()
+  prove if start.has(fact) { are_from(steps, actions) and is_plan(steps, start, [fact]) }
+}

@@ -207,7 +207,7 @@ proof fn it_is_a_dead_end(relaxation: Relaxation, task: Task, costs: [Size]) {
   }
 }
 
-spec fn is_unreached(distances: [Distance], fact: Size) -> Bool {
+pub spec fn is_unreached(distances: [Distance], fact: Size) -> Bool {
   fact < distances.size and distances[fact] == unreached
 }
 
@@ -217,7 +217,7 @@ spec fn is_in_reach(distances: [Distance], state: [u64]) -> Bool {
   }
 }
 
-spec fn is_closed(task: Task, distances: [Distance]) -> Bool {
+pub spec fn is_closed(task: Task, distances: [Distance]) -> Bool {
   every operator in task.operators {
     (any fact in operator.requires { is_unreached(distances, fact) })
       or every fact in operator.adds { not is_unreached(distances, fact) }
