@@ -1,3 +1,5 @@
+import /bench/puzzles
+
 fn camp() -> Planner<Text, Text> {
   Planner<Text, Text>.new([
     Action { name: "buy wood", requires: ["coin"], adds: ["wood"], removes: ["coin"], cost: 9 },
@@ -155,4 +157,9 @@ test "two facts that conflict are found among many, on a small budget" {
   (setup, installed) = shop_with_installs()
   goal = installed[..10] + ["tea"] + installed[10..] + ["bun"]
   expect setup.plan(["coin"], goal, each(Mode.all), 600) == :conflict(["tea", "bun"])
+}
+
+test "an unreachable fact is named at the end of a long setup" {
+  setup = puzzles.layers(500).with_servers().wanting(["site"])
+  expect Planner(setup.actions).plan(setup.start, setup.goal, :quick) == :unreachable(["site"])
 }
