@@ -142,3 +142,15 @@ pub fn Puzzle.with_servers(self) -> Puzzle {
 pub fn Puzzle.wanting(self, facts: List<Text>) -> Puzzle {
   Puzzle { ..self, title: "{@title}, wanting {facts}", goal: @goal + facts }
 }
+
+// Each app needs a base system, which takes as many upgrades as there are apps.
+pub fn apps(count: Size) -> Puzzle {
+  var puzzle = Puzzle { title: "apps, {count} on one base", start: ["base 0"] }
+  for app in 0..count {
+    puzzle.allow([], ["base {app}"], ["base {app + 1}"])
+    puzzle.allow(["base {count}"], [], ["app {app}"])
+    puzzle.goal.push("app {app}")
+  }
+
+  puzzle
+}
