@@ -4,7 +4,11 @@ part proofs/blame
 
 import ./actions { Action, are_from, is_impossible, is_plan, is_possible_without }
 import ./catalog { Catalog, a_plan_makes_it_possible }
+import ./detours
 import ./search
+
+// What a search showed about a goal. A plan is given as the positions of its actions.
+type Verdict = possible(List<Size>) | impossible | unknown
 
 // Returns the facts that can't be reached even as a goal of their own.
 pub fn unreachable<Name: Copy + Owned, Fact: Key + Copy + Owned>(
@@ -30,23 +34,68 @@ pub fn unreachable<Name: Copy + Owned, Fact: Key + Copy + Owned>(
 
   // These take no search, so they're named whatever the budget.
   var found = catalog.out_of_reach(start, facts)
-  for at, fact in facts {
-    invariant every known in found { is_impossible(catalog.actions, start, [known]) }
-    invariant if budget > 0 {
-      every done in facts[..at] {
-        found.has(done) or not is_impossible(catalog.actions, start, [done])
-      }
+  doubtful = facts.filter(fact => not start.has(fact) and not found.has(fact))
+  proof what_holds_is_possible(catalog.actions, start)
+  found.extend(search_in_groups(catalog, start, doubtful, edit budget))
+  facts.filter(fact => found.has(fact))
+}
+
+// Returns the facts that a search rules out. A search for each would repeat the steps that they
+// share, so one plan clears a whole group. Groups double while their plans mostly repeat earlier
+// ones, and halve when no plan is found.
+fn search_in_groups<Name: Copy + Owned, Fact: Key + Copy + Owned>(
+  catalog: Catalog<Name, Fact>,
+  start: Set<Fact>,
+  facts: [Fact],
+  edit budget: Size,
+) -> List<Fact> {
+  claim never panics except [search.too_costly]
+  claim if old budget <= search.safe_budget { search.too_costly never called }
+  claim terminates
+  claim every fact in result { is_impossible(catalog.actions, start, [fact]) }
+  claim if budget > 0 {
+    every fact in facts {
+      result.has(fact) or not is_impossible(catalog.actions, start, [fact])
+    }
+  }
+
+  claim budget <= old budget and search.visits() == old budget - budget
+
+  var found = List<Fact>(), done = 0, group_size = 1
+  var used_actions = Set<Size>(), last_visits: Size = 0
+  while done < facts.size and budget > 0 {
+    invariant 0 <= done <= facts.size and group_size >= 1
+    invariant every fact in found { is_impossible(catalog.actions, start, [fact]) }
+    invariant every fact in facts[..done] {
+      found.has(fact) or not is_impossible(catalog.actions, start, [fact])
     }
 
     invariant budget <= old budget and search.visits() == old budget - budget
+    decreases (budget, facts.size - done, group_size)
 
-    if budget == 0 { break }
-    proof what_holds_is_possible(catalog.actions, start, fact)
-    if start.has(fact) or found.has(fact) { continue }
-    if rules_out(catalog, start, [fact], edit budget) { found.add(fact) }
+    // Facts can be far harder to get together than alone, so a group only gets about twice what
+    // the last plan took.
+    group = facts[done..].first_items(group_size)
+    allowed = if group.size == 1 { budget } else { Size(min(2 * last_visits + 1, budget)) }
+    var left = allowed
+    verdict = search_for(catalog, start, group, edit left)
+    budget -= allowed - left
+    proof each_fact_is_possible(catalog.actions, start, group)
+    if verdict is :possible(steps) {
+      done += group.size
+      repeats = steps.count(step => used_actions.has(step))
+      if 2 * repeats > steps.size { group_size = 2 * group.size }
+      used_actions.extend(steps)
+      last_visits = allowed - left
+    } else if group.size > 1 {
+      group_size = group.size / 2
+    } else if verdict is :impossible {
+      found.push(group[0])
+      done += 1
+    }
   }
 
-  facts.filter(fact => found.has(fact))
+  found
 }
 
 // Takes facts that can't all hold at once, and leaves out each one without which the rest still
@@ -99,31 +148,38 @@ pub fn narrow_conflict<Name: Copy + Owned, Fact: Key + Copy + Owned>(
       prove if group_size == 1 { group.size == 1 }
       proof a_culprit_stays_one(catalog.actions, start, conflict, rest)
       proof a_culprit_is_found(catalog.actions, start, conflict, group, rest)
-      if rules_out(catalog, start, rest, edit budget) { conflict = rest }
+      if search_for(catalog, start, rest, edit budget) is :impossible { conflict = rest }
     }
   }
 
   conflict
 }
 
-fn rules_out<Name: Copy + Owned, Fact: Key + Copy + Owned>(
+fn search_for<Name: Copy + Owned, Fact: Key + Copy + Owned>(
   catalog: Catalog<Name, Fact>,
   start: Set<Fact>,
   goal: [Fact],
   edit budget: Size,
-) -> Bool {
+) -> Verdict {
   claim never panics except [search.too_costly]
   claim if old budget <= search.safe_budget { search.too_costly never called }
   claim terminates
-  claim if result { is_impossible(catalog.actions, start, goal) }
-  claim if not result and budget > 0 { not is_impossible(catalog.actions, start, goal) }
+  claim match result {
+    :possible(_) => not is_impossible(catalog.actions, start, goal)
+    :impossible => is_impossible(catalog.actions, start, goal)
+    :unknown => budget == 0
+  }
+
   claim budget <= old budget and search.visits() == old budget - budget
 
   task = catalog.task(start, goal)
-  ending = search.run(task, :quick, edit budget)
-  proof if ending is :found(steps) {
-    a_plan_makes_it_possible(task, catalog.actions, start, goal, steps)
+  match search.run(task, :quick, edit budget) {
+    :found(steps) => {
+      proof a_plan_makes_it_possible(task, catalog.actions, start, goal, steps)
+      proof detours.a_plan_uses_operators(task, task.start, steps)
+      :possible(steps.map(step => task.operators[step].action))
+    }
+    :impossible => :impossible
+    :out_of_budget => :unknown
   }
-
-  ending is :impossible
 }

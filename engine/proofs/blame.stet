@@ -51,10 +51,21 @@ proof fn a_culprit_is_found<Name: Copy + Owned, Fact: Key + Copy + Owned>(
 proof fn what_holds_is_possible<Name: Copy + Owned, Fact: Key + Copy + Owned>(
   actions: [Action<Name, Fact>],
   start: Set<Fact>,
-  fact: Fact,
 ) {
-  claim if start.has(fact) { not is_impossible(actions, start, [fact]) }
-
   spec steps = List<Action<Name, Fact>>()
-  prove if start.has(fact) { are_from(steps, actions) and is_plan(steps, start, [fact]) }
+  claim every fact in start { not is_impossible(actions, start, [fact]) } by {
+    prove are_from(steps, actions) and is_plan(steps, start, [fact])
+  }
+}
+
+proof fn each_fact_is_possible<Name: Copy + Owned, Fact: Key + Copy + Owned>(
+  actions: [Action<Name, Fact>],
+  start: Set<Fact>,
+  group: [Fact],
+) {
+  claim every fact in group {
+    if is_impossible(actions, start, [fact]) { is_impossible(actions, start, group) }
+  } by {
+    fewer_facts_are_possible(actions, start, group, [fact])
+  }
 }
