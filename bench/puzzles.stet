@@ -154,3 +154,14 @@ pub fn apps(count: Size) -> Puzzle {
 
   puzzle
 }
+
+// Every file has to be fetched, in any order, from any one of this many mirrors.
+pub fn downloads(files: Size, mirrors: Size) -> Puzzle {
+  var puzzle = Puzzle { title: "downloads, {files} files from {mirrors} mirrors" }
+  for file in 0..files {
+    for _ in 0..mirrors { puzzle.allow([], [], ["{file}"]) }
+    puzzle.goal.push("{file}")
+  }
+
+  puzzle
+}

@@ -1,5 +1,5 @@
 // Times large calls against others on the same machine, to catch work that grows too fast.
-import planner { Action, Mode, Planner }
+import planner { Action, Mode, Planner, default_budget }
 import /bench/puzzles { Puzzle }
 
 fn time(puzzle: Puzzle, mode: Mode, budget: Size) -> Duration {
@@ -50,8 +50,14 @@ fn check_that_a_small_budget_is_quick(setup: Puzzle) {
   }
 }
 
+// Both modes go straight to this goal, so they visit the same number of states.
+fn check_that_cheapest_keeps_up(setup: Puzzle) {
+  check_time(setup, :cheapest, default_budget, time(setup, :quick, default_budget) * 15)
+}
+
 fn main() {
   check_a_misspelled_goal()
   check_that_a_small_budget_is_quick(puzzles.layers(5000))
   check_that_a_small_budget_is_quick(puzzles.installs(40_000, 1))
+  check_that_cheapest_keeps_up(puzzles.downloads(3000, 1))
 }
