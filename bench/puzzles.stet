@@ -165,3 +165,10 @@ pub fn downloads(files: Size, mirrors: Size) -> Puzzle {
 
   puzzle
 }
+
+// Replaces the goal with one last step that requires all of it.
+pub fn Puzzle.bundled(self) -> Puzzle {
+  var puzzle = Puzzle { ..self, title: "{@title}, bundled", goal: ["bundle"] }
+  puzzle.allow(@goal, [], ["bundle"])
+  puzzle
+}

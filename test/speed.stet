@@ -60,4 +60,7 @@ fn main() {
   check_that_a_small_budget_is_quick(puzzles.layers(5000))
   check_that_a_small_budget_is_quick(puzzles.installs(40_000, 1))
   check_that_cheapest_keeps_up(puzzles.downloads(3000, 1))
+  check_that_cheapest_keeps_up(puzzles.downloads(3000, 2))
+  check_that_cheapest_keeps_up(puzzles.downloads(3000, 1).bundled())
+  check_that_cheapest_keeps_up(puzzles.installs(2000, 1).bundled())
 }
