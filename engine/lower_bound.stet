@@ -9,7 +9,7 @@
 part proofs/lower_bound, proofs/rounds
 
 import ./amounts { Amounts }
-import ./relaxation { Relaxation, is_attainable, is_barrier, is_consistent, is_within }
+import ./relaxation { Distance, Relaxation, is_attainable, is_barrier, is_consistent, is_within }
 import ./states
 import ./task { Operator, Route, Task, are_below }
 
@@ -24,6 +24,11 @@ pub type LowerBound {
 data Lead { progress: Int, fact: Size }
 
 fn is_ahead(a: Lead, b: Lead) -> Bool { a.progress > b.progress }
+
+// A goal fact, by its position in the goal, and how far off it was when it was last looked at.
+data Target { distance: Distance, position: Size }
+
+fn is_farther(a: Target, b: Target) -> Bool { (b.distance, a.position) < (a.distance, b.position) }
 
 pub fn LowerBound.new(task: Task) -> LowerBound {
   claim never panics
@@ -50,12 +55,13 @@ pub fn LowerBound.estimate(edit self, task: Task, state: [u64]) -> Size? {
   @unspent = task.operators.map(operator => Size(operator.cost))
   if not @relaxation.explore(task, state, @unspent) { return none }
 
-  var total: Size = 0
-  while @farthest_of(task.goal) is some(target) and @relaxation.distances[target] > 0 {
+  var total: Size = 0, targets = @targets(task)
+  while @farthest_target(task, edit targets) is some(target) {
     // Every plan costs at least the total so far, plus what's unspent of its own steps.
     invariant is_affordable(task, state, total, @unspent)
     invariant @fits(task) and @relaxation.is_finished(task, @unspent)
     invariant @relaxation.origin == state and @relaxation.has_reached(task.goal)
+    invariant are_in_goal(targets, task)
     decreases @unspent.sum()
 
     spec unspent = @unspent
@@ -77,6 +83,48 @@ pub fn LowerBound.estimate(edit self, task: Task, state: [u64]) -> Size? {
 
 // Whether the last estimate counted all of this operator's cost, which makes it worth trying early.
 pub fn LowerBound.favors(self, operator: Size) -> Bool { @unspent[operator] == 0 }
+
+// There may be a round for each goal fact, so they're kept in a heap, and not searched each time.
+fn LowerBound.targets(self, task: Task) -> Heap<Target> {
+  proved require @fits(task)
+  claim never panics
+  claim are_in_goal(result, task)
+
+  var targets = List<Target>()
+  for position, fact in task.goal {
+    distance = @relaxation.distances[fact]
+    if distance > 0 { targets.push(Target { distance, position }) }
+  }
+
+  Heap.of(targets, is_farther)
+}
+
+// Returns the farthest goal fact, unless none has any distance left. Facts only get nearer, so the
+// first target is the farthest if it's up to date.
+fn LowerBound.farthest_target(self, task: Task, edit targets: Heap<Target>) -> Size? {
+  proved require @fits(task) and are_in_goal(targets, task)
+  claim never panics
+  claim terminates
+  claim are_in_goal(targets, task)
+  claim if result is some(fact) { task.goal.has(fact) and @relaxation.distances[fact] > 0 }
+
+  while targets.peek() is some(first) {
+    invariant are_in_goal(targets, task)
+    decreases targets.items().sum(target => target.distance + 1)
+
+    fact = task.goal[first.position]
+    distance = @relaxation.distances[fact]
+    if distance == 0 {
+      targets.pop(is_farther)
+    } else if distance < first.distance {
+      targets.replace_first(Target { ..first, distance }, is_farther)
+    } else {
+      return fact
+    }
+  }
+
+  none
+}
 
 fn LowerBound.farthest_of(self, facts: [Size]) -> Size? {
   proved require are_below(facts, @relaxation.distances.size)

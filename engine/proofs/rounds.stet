@@ -56,3 +56,7 @@ proof fn a_round_charges_something(
 
   prove if charges.nonzero.size == 0 { is_barrier(task, state, progress) }
 }
+
+spec fn are_in_goal(targets: Heap<Target>, task: Task) -> Bool {
+  every target in targets.items() { target.position < task.goal.size }
+}
