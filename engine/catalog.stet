@@ -9,7 +9,7 @@ import ./actions {
 import ./detours
 import ./relaxation { Distance, Relaxation, is_closed, is_unreached }
 import ./states
-import ./task { Operator, Route, Task, are_below, has_all }
+import ./task { Operator, Route, Task, a_step_lowers_a_bound, are_below, has_all }
 
 // The user's actions, indexed once so that each task takes time only for the part that it needs.
 pub type Catalog<Name: Copy + Owned, Fact: Key + Copy + Owned> {

@@ -7,7 +7,7 @@ part proofs/search
 import ./forced { forced_step, is_forced }
 import ./guide { Guide, Mode }
 import ./states { State }
-import ./task { Route, Task, has_all }
+import ./task { Route, Task, a_step_lowers_a_bound, has_all }
 
 // Once the quick mode has tried a state's favored operators, the rest wait as if the state were
 // this many steps farther off. They seldom help, and on towers of 20 blocks this visits at least
@@ -28,6 +28,7 @@ data Node {
   estimate: Size?,  // How far the goal seems, or none at a dead end.
   operators: List<Size>,  // Those that are worth trying here, in order.
   favored: Size,  // How many of them, at the front, the estimate favored.
+  is_forced: Bool = false,  // Whether its one operator is a forced step.
   tried: Size = 0,  // How many have been tried since the last visit.
   cost: Cost = 0,  // The cost of the best way here so far.
   last_step: Step? = none,  // How that way ends, or none at the start.
@@ -154,8 +155,9 @@ fn Search.visit(edit self, task: Task, state: State, cost: Cost, last_step: Step
   claim @covers(state, cost) and @covers_all_of(old self)
 
   spec depth = if last_step is some(step) { @nodes.value_at(step.from).depth.steps + 1 } else { 0 }
+  carried = if last_step is some(step) { @estimate_after(task, step) } else { none }
   position = @nodes.position(state) else {
-    @nodes[state] = new_node(task, edit @guide, state)
+    @nodes[state] = new_node(task, edit @guide, state, carried)
     @nodes.size - 1
   }
 
@@ -168,17 +170,39 @@ fn Search.visit(edit self, task: Task, state: State, cost: Cost, last_step: Step
   @queue.push(entry_for(@mode, position, cost, estimate), goes_before)
 }
 
-fn new_node(task: Task, edit guide: Guide, state: State) -> Node {
+// A forced step takes just its own cost off that of the cheapest plan. So along a run of them, the
+// cheapest mode can carry its estimate over, and only has to work one out at each end.
+fn Search.estimate_after(self, task: Task, step: Step) -> Size? {
+  proved require @nodes_describe_states(task) and step.from < @nodes.size
+  proved require task.can_all_run(@nodes.key_at(step.from), [step.operator])
+  claim never panics
+  claim if result is some(bound) {
+    task.is_lower_bound(task.operators[step.operator].after(@nodes.key_at(step.from)), bound)
+  }
+
+  node = @nodes.value_at(step.from)
+  if @mode == :quick or not node.is_forced { return none }
+  estimate = try node.estimate
+  proof a_step_lowers_a_bound(task, @nodes.key_at(step.from), estimate, step.operator)
+  Size(max(estimate - task.operators[step.operator].cost, 0))
+}
+
+fn new_node(task: Task, edit guide: Guide, state: State, carried: Size?) -> Node {
   proved require guide.fits(task) and state.size == task.start.size
+  proved require if carried is some(bound) { task.is_lower_bound(state, bound) }
   claim never panics
   claim terminates
   claim guide.fits(task) and (guide is :cheapest(_)) == (old guide is :cheapest(_))
   claim result.describes(task, guide is :cheapest(_), state)
 
-  estimate = guide.estimate(task, state)
+  // Where there's a choice of steps, only a new estimate can say which to favor.
+  forced = forced_step(task, state)
+  known = if forced is none { none } else { carried }
+  estimate = known
+    else guide.estimate(task, state)
     else return Node { estimate: none, operators: [], favored: 0 }
-  if forced_step(task, state) is some(step) {
-    return Node { estimate, operators: [step], favored: 1 }
+  if forced is some(step) {
+    return Node { estimate, operators: [step], favored: 1, is_forced: true }
   }
 
   (favored, others) = guide.choices(task, state)

@@ -195,6 +195,26 @@ pub spec fn Task.is_lower_bound(self, state: [u64], bound: Int) -> Bool {
   }
 }
 
+pub proof fn a_step_lowers_a_bound(task: Task, state: [u64], bound: Int, number: Size) {
+  require number < task.operators.size, has_all(state, task.operators[number].requires)
+
+  spec next = task.operators[number].after(state)
+  claim if task.is_lower_bound(state, bound) {
+    task.is_lower_bound(next, bound - task.step_cost(number))
+  }
+
+  prove every route: Route {
+    if task.is_lower_bound(state, bound) and task.is_plan(next, route.steps) {
+      bound - task.step_cost(number) <= task.cost_of(route.steps)
+    }
+  } by {
+    spec longer = Route { steps: [number] + route.steps }
+    prove longer.steps[1..] == route.steps
+    prove task.is_plan(state, longer.steps)
+    prove task.cost_of(longer.steps) == task.step_cost(number) + task.cost_of(route.steps)
+  }
+}
+
 // Whether each of the first `count` operators is listed under every fact that it adds.
 pub spec fn lists_adders(adders: [List<Size>], operators: [Operator], count: Int) -> Bool {
   every number, operator in operators {
