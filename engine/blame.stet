@@ -2,7 +2,7 @@
 // out of budget shows nothing, so it can make an answer less exact, but never wrong.
 part proofs/blame
 
-import ./actions { Action, are_from, is_impossible, is_plan, is_possible_without }
+import ./actions { Action, is_impossible, is_possible_without }
 import ./catalog { Catalog, a_plan_makes_it_possible }
 import ./detours
 import ./search
@@ -64,9 +64,8 @@ fn search_in_groups<Name: Copy + Owned, Fact: Key + Copy + Owned>(
   var found = List<Fact>(), done = 0, group_size = 1
   var used_actions = Set<Size>(), last_visits: Size = 0
   while done < facts.size and budget > 0 {
-    invariant 0 <= done <= facts.size and group_size >= 1
-    invariant every fact in found { is_impossible(catalog.actions, start, [fact]) }
-    invariant every fact in facts[..done] {
+    // A search that runs out of budget settles nothing, so its facts don't count as done.
+    invariant 0 <= done <= facts.size and every fact in facts[..done] {
       found.has(fact) or not is_impossible(catalog.actions, start, [fact])
     }
 
@@ -80,7 +79,6 @@ fn search_in_groups<Name: Copy + Owned, Fact: Key + Copy + Owned>(
     var left = allowed
     verdict = search_for(catalog, start, group, edit left)
     budget -= allowed - left
-    proof each_fact_is_possible(catalog.actions, start, group)
     if verdict is :possible(steps) {
       done += group.size
       repeats = steps.count(step => used_actions.has(step))
@@ -123,16 +121,11 @@ pub fn narrow_conflict<Name: Copy + Owned, Fact: Key + Copy + Owned>(
   // Large groups go first, so that a few culprits among many facts take only a few searches.
   var conflict = copy facts, group_size = facts.size
   while group_size > 1 {
-    invariant if budget > 0 and facts.size > 1 and group_size <= 1 {
-      every fact in conflict { is_possible_without(catalog.actions, start, conflict, fact) }
-    }
-
     invariant budget <= old budget and search.visits() == old budget - budget
 
     group_size = group_size.ceil_div(2)
     before = copy conflict
     for group in before.chunks(group_size) {
-      invariant every fact in conflict { before.has(fact) }
       invariant if budget > 0 and group_size == 1 {
         every fact in conflict {
           is_possible_without(catalog.actions, start, conflict, fact)
@@ -140,14 +133,11 @@ pub fn narrow_conflict<Name: Copy + Owned, Fact: Key + Copy + Owned>(
         }
       }
 
-      invariant budget <= old budget and search.visits() == old budget - budget
-
       if budget == 0 { return conflict }
       left_out = Set.of(group)
       rest = conflict.filter(fact => not left_out.has(fact))
       prove if group_size == 1 { group.size == 1 }
       proof a_culprit_stays_one(catalog.actions, start, conflict, rest)
-      proof a_culprit_is_found(catalog.actions, start, conflict, group, rest)
       if search_for(catalog, start, rest, edit budget) is :impossible { conflict = rest }
     }
   }

@@ -40,7 +40,6 @@ fn shorten(task: Task, take plan: List<Size>) -> List<Size> {
     invariant leads_to(task, task.start, steps[..done], state)
       and task.is_plan(state, steps[done..])
     invariant 0 <= done <= steps.size <= old plan.size and state.size == task.start.size
-    invariant task.cost_of(steps) <= task.cost_of(old plan)
     invariant if steps.size == old plan.size { are_needed(task, steps, done) }
     decreases steps.size - done
 

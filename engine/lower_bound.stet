@@ -59,9 +59,7 @@ pub fn LowerBound.estimate(edit self, task: Task, state: [u64]) -> Size? {
   while @farthest_target(task, edit targets) is some(target) {
     // Every plan costs at least the total so far, plus what's unspent of its own steps.
     invariant is_affordable(task, state, total, @unspent)
-    invariant @fits(task) and @relaxation.is_finished(task, @unspent)
     invariant @relaxation.origin == state and @relaxation.has_reached(task.goal)
-    invariant are_in_goal(targets, task)
     decreases @unspent.sum()
 
     spec unspent = @unspent
@@ -109,7 +107,6 @@ fn LowerBound.farthest_target(self, task: Task, edit targets: Heap<Target>) -> S
   claim if result is some(fact) { task.goal.has(fact) and @relaxation.distances[fact] > 0 }
 
   while targets.peek() is some(first) {
-    invariant are_in_goal(targets, task)
     decreases targets.items().sum(target => target.distance + 1)
 
     fact = task.goal[first.position]
