@@ -4,6 +4,11 @@
 - **What is named when each goal fact can be reached, but not all at once?** No single fact is unreachable then, so the answer is a separate outcome, `:conflict`, with facts that can't hold together.
 - **What does the budget count?** States that the search visits, and not time, so that the same call always gives the same answer.
 - **Does "facts of any type" include floats?** No. Facts are compared and hashed, so they can be of any type that can be a Map's key.
+- **Should an outcome say when the budget ran out before its blame was exact?** It doesn't, so a conflict that's too large looks like an exact one. A flag or another outcome would tell them apart, but would change what callers match on.
+- **Should anything but states be limited?** Nothing is, so a large problem can take minutes or gigabytes within its budget (README.md has sizes). The alternative is a budget that counts work, which would be harder to choose.
+- **Should the cheapest mode be guided among actions that cost 0?** It isn't, so delivering 10 parcels for free runs out of budget, though the quick mode takes 69 states. Breaking ties by the quick mode's estimate should help, but takes a second estimate for each state.
+- **Should a goal's unrelated parts be searched apart?** They aren't, so a plain conflict beside a dozen steps that can come in any order may give `:out_of_budget`.
+- **Should steps that can only be left out together be removed?** They aren't, and about 1 in 4,000 quick plans for small random problems has some. Finding them all would take a search of its own.
 
 ## Rules that must always hold
 1. Every action in my plan can run when its turn comes, and my goal holds at the end.

@@ -41,7 +41,7 @@ A `Planner<Name, Fact>` takes facts of any type that can be a Map's key, and nam
 | `:conflict(facts)` | There's no plan, since these goal facts can never all hold at once. |
 | `:out_of_budget` | There may or may not be a plan. |
 
-Once a goal is known to be impossible, the rest of the budget goes to finding which facts are to blame. With enough, every unreachable fact is named, and a conflict has no fact that could be left out. With less, some unreachable facts may be missed, and a conflict may have too many.
+Once a goal is known to be impossible, the rest of the budget goes to finding which facts are to blame. With enough, every unreachable fact is named, and a conflict has no fact that could be left out. With less, some unreachable facts may be missed, and a conflict may have too many, up to the whole goal. It may even be a `:conflict` when one of its facts is unreachable alone. The outcome doesn't say which you got. For a long setup, allow about 40 times the states that a plan would take.
 
 ## How it searches, and how fast
 It drops the actions that can't matter to the goal, and estimates distances by pretending that nothing is ever removed. The quick mode follows the length of such a plan. The cheapest runs A* on a lower bound that counts no cost twice. Last, it takes detours out of the plan.
@@ -51,10 +51,18 @@ It drops the actions that can't matter to the goal, and estimates distances by p
 | Restacking 20 blocks | 800 | quick | 92 | 1,429 | 35 ms |
 | Delivering 200 parcels | 6,432 | quick | 380 | 1,350 | 0.3 s |
 | Restacking 8 blocks | 128 | cheapest | 28 | 18,968 | 0.2 s |
-| Installing 1,000 packages | 1,000 | cheapest | 1,000 | 1,000 | 0.35 s |
+| Installing 1,000 packages | 1,000 | cheapest | 1,000 | 1,000 | 15 ms |
 | Crossing a 100 by 100 grid | 39,600 | cheapest | 198 | 198 | 0.9 s |
 
-Where actions undo each other, the cheapest mode's work grows exponentially, as can the work of showing that a goal is impossible. Ten blocks can already outrun the default budget. The budget doesn't limit time directly: a state takes longer when more actions matter, and each pass that looks for detours grows with the square of the plan's length, to 10 s for 65,000 steps. Passes repeat until one finds nothing.
+Some small problems outrun the default budget:
+- Where actions undo each other, the cheapest mode's work grows exponentially, and ten blocks can be too many. Actions that cost 0 give it no guidance, so use the quick mode if all are free.
+- Showing that a goal is impossible can mean trying every order of unrelated steps. Two servers that want one port aren't found out beside 20 files that each have two mirrors.
+
+The budget limits states, and not time or memory:
+- A state takes longer when more actions matter, so twice as long a setup takes about four times as long. Installing 20,000 packages takes about a minute in the quick mode.
+- In the cheapest mode it's eight times as long if one action requires thousands of facts that each have several ways to them: 12 s for 2,000. List those facts in the goal in place of that action.
+- Each state keeps a list of the actions that can run there. With thousands of those, the default budget can take over 1 GB.
+- Each pass that looks for detours grows with the square of the plan's length, to 10 s for 65,000 steps. Passes repeat until one finds nothing.
 
 ## What's proved
 - **Calls end, and don't panic.** That's so of every call in the table above, on any input, if the budget is at most 2,000,000,000. With a larger one, the only panic is when a way of more than two billion steps costs too much for an Int.
@@ -62,7 +70,7 @@ Where actions undo each other, the cheapest mode's work grows exponentially, as 
 - **The cheapest mode's plan is a cheapest one,** and its estimate never overstates the remaining cost.
 - **Running out of budget is never reported as an impossible goal.** `:unreachable` and `:conflict` are only returned if no plan exists. The facts that they name are from the goal, and can't hold as the table above says.
 - **The blame is exact if some budget is left over.** Every unreachable fact is then named, and a conflict has no fact that could be left out.
-- **A whole call keeps to its budget,** including the searches for what's to blame. Each search visits the start for free. `budget_used` is the number of other visits, and `:out_of_budget` is only returned once the whole budget is spent.
+- **A whole call keeps to its budget,** including the searches for what's to blame. Each search visits the start for free. `budget_used` is the number of other visits, and `:out_of_budget` is only returned once the whole budget is spent. No search for what's to blame starts after that.
 - `reaches` is true exactly when each step's preconditions hold at its turn and the goal holds at the end.
 
 **Where the proofs stop.** They say nothing about how long a call takes, or about running out of memory. They're checked for facts and names that are Ints, Texts and the demo's variants. With other types they also rely on your facts comparing and hashing properly, and on a recursive one not being so deep that it uses up the stack.
@@ -70,7 +78,8 @@ Where actions undo each other, the cheapest mode's work grows exponentially, as 
 **Checked on every call.** Each plan also goes through `reaches` before it's returned, and the call would panic if it didn't pass. For the types above, it's proved to pass.
 
 **Only tested.**
-- That the budget is spent well, so that a large enough one gives an answer. The guidance is tried on larger puzzles with tight budgets.
+- That the budget is spent well, so that a large enough one gives an answer. The guidance and the blame are tried on larger puzzles with tight budgets, and some large calls are timed.
+- That even a budget of 0 names every goal fact that would be out of reach if nothing were ever removed.
 - That a plan has no longer detour: it stops working if one step is left out along with the later ones that then can't run. It may still have several steps that could only be left out together.
 - That blamed facts come in the goal's order, once each.
 
