@@ -4,11 +4,6 @@
 - **What is named when each goal fact can be reached, but not all at once?** No single fact is unreachable then, so the answer is a separate outcome, `:conflict`, with facts that can't hold together.
 - **What does the budget count?** States that the search visits, and not time, so that the same call always gives the same answer.
 - **Does "facts of any type" include floats?** No. Facts are compared and hashed, so they can be of any type that can be a Map's key.
-- **Should an outcome say when the budget ran out before its blame was exact?** It doesn't, so a conflict that's too large looks like an exact one. A flag or another outcome would tell them apart, but would change what callers match on.
-- **Should anything but states be limited?** Nothing is, so a large problem can take minutes or gigabytes within its budget (README.md has sizes). The alternative is a budget that counts work, which would be harder to choose.
-- **Should the cheapest mode be guided among actions that cost 0?** It isn't, so delivering 10 parcels for free runs out of budget, though the quick mode takes 69 states. Breaking ties by the quick mode's estimate should help, but takes a second estimate for each state.
-- **Should a goal's unrelated parts be searched apart?** They aren't, so a plain conflict beside a dozen steps that can come in any order may give `:out_of_budget`.
-- **Should steps that can only be left out together be removed?** They aren't, and about 1 in 4,000 quick plans for small random problems has some. Finding them all would take a search of its own.
 
 ## Rules that must always hold
 1. Every action in my plan can run when its turn comes, and my goal holds at the end.
@@ -18,6 +13,8 @@
 5. A call never visits more states than my budget allows, even while it finds what's to blame, and with enough budget it always gives an answer.
 6. My plan has no step that it would work without.
 7. A call always ends, and never stops my program with a panic, unless a cost is too large for an Int.
+8. Blame that's marked exact is exact, and with budget left over it's always marked exact.
+9. Rules 1 to 3 hold however many parts my goal has.
 
 ## Other rules
 - A fact that an action both removes and adds holds afterward.
@@ -27,5 +24,7 @@
 - The start state takes nothing from the budget. So even a budget of 0 names the goal facts that would be out of reach if nothing were ever removed.
 - A state counts against the budget again each time that the cheapest mode finds a cheaper way to it.
 - Blamed facts come in the goal's order, once each. If there are several conflicts, one is named. If some facts are unreachable, conflicts among the rest aren't looked for.
-- The quick mode leans toward cheap actions, but its plan may cost any amount more than the cheapest.
+- Unrelated parts of a goal add to the states that a call needs, and don't multiply them. That goes for plans in both modes, for showing that a goal is impossible, and for blame.
+- The quick mode leans toward cheap actions, but its plan may cost any amount more than the cheapest. What it solves easily at equal costs, it solves at any costs.
+- Where costs give the cheapest mode nothing to choose by, it heads for the goal as the quick mode does.
 - The same call always gives the same answer, but which of two equally cheap plans it picks isn't promised.
