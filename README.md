@@ -16,8 +16,11 @@ fn main() {
 
   match camp.plan(["coin"], ["fire"], :cheapest) {
     :found(plan) => for step in plan.steps { Console.print(step.name) }
-    :unreachable(facts) => Console.print("nothing leads to {facts}")
-    :conflict(facts) => Console.print("can't have all of {facts}")
+    :unreachable(facts, :exact) => Console.print("nothing leads to {facts}")
+    :conflict(facts, :exact) => Console.print("can't have all of {facts}")
+    :unreachable(_, :inexact) | :conflict(_, :inexact) => {
+      Console.print("there's no plan, and a larger budget would say just why")
+    }
     :out_of_budget => Console.print("don't know yet, so try a larger budget")
   }
 }
@@ -37,11 +40,15 @@ A `Planner<Name, Fact>` takes facts of any type that can be a Map's key, and nam
 | Outcome | What it means |
 |-|-|
 | `:found(plan)` | `plan.steps` are the actions in order, `plan.cost` is their total, and `plan.budget_used` helps you choose a budget. |
-| `:unreachable(facts)` | There's no plan, and each of these goal facts can never hold. |
-| `:conflict(facts)` | There's no plan, since these goal facts can never all hold at once. |
+| `:unreachable(facts, precision)` | There's no plan, and each of these goal facts can never hold. |
+| `:conflict(facts, precision)` | There's no plan, since these goal facts can never all hold at once. |
 | `:out_of_budget` | There may or may not be a plan. |
 
-Once a goal is known to be impossible, the rest of the budget goes to finding which facts are to blame. With enough, every unreachable fact is named, and a conflict has no fact that could be left out. With less, some unreachable facts may be missed, and a conflict may have too many, up to the whole goal. It may even be a `:conflict` when one of its facts is unreachable alone. The outcome doesn't say which you got. For a long setup, allow about 40 times the states that a plan would take.
+Once a goal is known to be impossible, the rest of the budget goes to finding which facts are to blame. The precision says whether that was enough.
+- `:exact` means that every unreachable goal fact is named. For a conflict, it means that no goal fact is unreachable alone, and no named fact could be left out.
+- `:inexact` means that the budget ran out, so try a larger one. The blame is still true, but some unreachable facts may be missed, and a conflict may have too many, up to the whole goal. It may even be a `:conflict` when one of its facts is unreachable alone.
+
+For a long setup, allow about 40 times the states that a plan would take.
 
 ## How it searches, and how fast
 It drops the actions that can't matter to the goal, and estimates distances by pretending that nothing is ever removed. The quick mode follows the length of such a plan. The cheapest runs A* on a lower bound that counts no cost twice. Last, it takes detours out of the plan.
@@ -69,7 +76,7 @@ The budget limits states, and not time or memory:
 - **A plan works.** Its steps are your own actions, each can run at its turn, and the goal holds at the end. Its cost is their total. If any one step is left out, it's no longer a plan.
 - **The cheapest mode's plan is a cheapest one,** and its estimate never overstates the remaining cost.
 - **Running out of budget is never reported as an impossible goal.** `:unreachable` and `:conflict` are only returned if no plan exists. The facts that they name are from the goal, and can't hold as the table above says.
-- **The blame is exact if some budget is left over.** Every unreachable fact is then named, and a conflict has no fact that could be left out.
+- **Blame that's marked exact is exact,** and it's only marked inexact once the whole budget is spent.
 - **A whole call keeps to its budget,** including the searches for what's to blame. Each search visits the start for free. `budget_used` is the number of other visits, and `:out_of_budget` is only returned once the whole budget is spent. No search for what's to blame starts after that.
 - `reaches` is true exactly when each step's preconditions hold at its turn and the goal holds at the end.
 

@@ -24,9 +24,13 @@ pub type Mode = guide.Mode
 
 pub type Outcome<Name: Copy + Owned, Fact: Key + Copy + Owned> =
   | found(Plan<Name, Fact>)
-  | unreachable(List<Fact>)  // Each of these goal facts can never hold.
-  | conflict(List<Fact>)     // These goal facts can never all hold at once.
-  | out_of_budget            // There may or may not be a plan.
+  | unreachable(List<Fact>, Precision)  // Each of these goal facts can never hold.
+  | conflict(List<Fact>, Precision)     // These goal facts can never all hold at once.
+  | out_of_budget                       // There may or may not be a plan.
+
+// Blame is `:exact` if every unreachable goal fact is named, or if there's none and the conflict
+// has no fact that could be left out. `:inexact` blame is still true, but the budget ran out first.
+pub type Precision = exact | inexact
 
 pub data Plan<Name: Copy + Owned, Fact: Key + Copy + Owned> {
   steps: List<Action<Name, Fact>>,
@@ -74,14 +78,16 @@ pub fn Planner.plan(
   }
 
   // Whatever the budget, these two outcomes mean that there's no plan, and blame the right facts.
-  claim if result is :unreachable(_) | :conflict(_) {
+  claim if result is :unreachable(_, _) | :conflict(_, _) {
     is_impossible(@actions(), Set.of(start), goal)
   }
 
   claim @blames_truly(result, Set.of(start), goal)
 
-  // If some budget is left over, they blame no more and no less than they should.
-  claim if search.visits() < budget { @blames_exactly(result, Set.of(start), goal) }
+  // Blame that's marked exact is no more and no less than it should be. It's always marked so if
+  // some budget is left over.
+  claim if not is_inexact(result) { @blames_exactly(result, Set.of(start), goal) }
+  claim if is_inexact(result) { search.visits() == budget }
 
   // The budget covers the whole call, including the searches that find what's to blame.
   claim search.visits() <= budget
@@ -126,21 +132,33 @@ fn Planner.explain(self, start: Set<Fact>, goal: [Fact], budget: Size) -> Outcom
   claim never panics except [search.too_costly]
   claim if budget <= search.safe_budget { search.too_costly never called }
   claim terminates
-  claim result is :unreachable(_) | :conflict(_) and @blames_truly(result, start, goal)
+  claim result is :unreachable(_, _) | :conflict(_, _) and @blames_truly(result, start, goal)
   claim search.visits() <= budget
-  claim if search.visits() < budget { @blames_exactly(result, start, goal) }
+  claim if not is_inexact(result) { @blames_exactly(result, start, goal) }
+  claim if is_inexact(result) { search.visits() == budget }
 
   // Even a search that visits nothing takes time, so none starts once the budget is spent.
   claim before search.run(budget: left) { left > 0 }
 
   facts = Set.of(goal).into_list()
   prove is_impossible(@actions(), start, facts)
-  if facts.size == 1 { return :unreachable(facts) }
+  if facts.size == 1 { return :unreachable(facts, :exact) }
 
   var budget_left = budget
-  unreachable = blame.unreachable(@catalog, start, facts, edit budget_left)
-  if not unreachable.is_empty() { return :unreachable(unreachable) }
-  :conflict(blame.narrow_conflict(@catalog, start, facts, edit budget_left))
+  (unreachable, is_complete) = blame.unreachable(@catalog, start, facts, edit budget_left)
+  if not unreachable.is_empty() { return :unreachable(unreachable, exact_if(is_complete)) }
+  (conflict, is_minimal) = blame.narrow_conflict(@catalog, start, facts, edit budget_left)
+  :conflict(conflict, exact_if(is_complete and is_minimal))
+}
+
+fn exact_if(is_exact: Bool) -> Precision {
+  if is_exact { :exact } else { :inexact }
+}
+
+spec fn is_inexact<Name: Copy + Owned, Fact: Key + Copy + Owned>(
+  outcome: Outcome<Name, Fact>,
+) -> Bool {
+  outcome is :unreachable(_, :inexact) | :conflict(_, :inexact)
 }
 
 spec fn Planner.blames_truly(
@@ -150,9 +168,9 @@ spec fn Planner.blames_truly(
   goal: [Fact],
 ) -> Bool {
   match outcome {
-    :unreachable(facts) => facts.size > 0
+    :unreachable(facts, _) => facts.size > 0
       and every fact in facts { goal.has(fact) and is_impossible(@actions(), start, [fact]) }
-    :conflict(facts) => is_impossible(@actions(), start, facts)
+    :conflict(facts, _) => is_impossible(@actions(), start, facts)
       and every fact in facts { goal.has(fact) }
     :found(_) | :out_of_budget => true
   }
@@ -166,10 +184,10 @@ spec fn Planner.blames_exactly(
   goal: [Fact],
 ) -> Bool {
   match outcome {
-    :unreachable(facts) => every fact in goal {
+    :unreachable(facts, _) => every fact in goal {
       facts.has(fact) or not is_impossible(@actions(), start, [fact])
     }
-    :conflict(facts) => (every fact in goal { not is_impossible(@actions(), start, [fact]) })
+    :conflict(facts, _) => (every fact in goal { not is_impossible(@actions(), start, [fact]) })
       and every fact in facts { is_possible_without(@actions(), start, facts, fact) }
     :found(_) | :out_of_budget => true
   }

@@ -56,44 +56,62 @@ fn shop() -> Planner<Text, Text> {
 
 test "facts that nothing leads to are named once each, even with no budget" {
   outcome = shop().plan(["coin"], ["cake", "tea", "jam", "cake"], each(Mode.all), 0)
-  expect outcome == :unreachable(["cake", "jam"])
+  expect outcome == :unreachable(["cake", "jam"], :inexact)
 }
 
 test "a fact that's only out of reach because of what's removed is named too" {
-  expect shop().plan(["coin"], ["tea", "picnic"], each(Mode.all)) == :unreachable(["picnic"])
-  expect shop().plan(["coin"], ["cake", "picnic"], :quick) == :unreachable(["cake", "picnic"])
+  expect shop().plan(["coin"], ["tea", "picnic"], each(Mode.all))
+    == :unreachable(["picnic"], :exact)
+  expect shop().plan(["coin"], ["cake", "picnic"], :quick)
+    == :unreachable(["cake", "picnic"], :exact)
 }
 
 test "a conflict names just the facts that exclude each other" {
-  expect shop().plan(["coin"], ["tea", "cheer", "bun"], each(Mode.all)) == :conflict(["tea", "bun"])
+  expect shop().plan(["coin"], ["tea", "cheer", "bun"], each(Mode.all))
+    == :conflict(["tea", "bun"], :exact)
 }
 
 test "a goal isn't called impossible until the search has shown it" {
   mode = each(Mode.all)
   expect shop().plan(["coin"], ["picnic"], mode, 1) is :out_of_budget
-  expect shop().plan(["coin"], ["picnic"], mode, 2) == :unreachable(["picnic"])
+  expect shop().plan(["coin"], ["picnic"], mode, 2) == :unreachable(["picnic"], :exact)
 }
 
 // It takes 2 states to show that the goal is impossible, 1 to get tea, and 2 to rule out a picnic.
 test "finding an unreachable fact only gets what's left of the budget" {
   mode = each(Mode.all)
   goal: List<Text> = ["tea", "picnic"]
-  expect shop().plan(["coin"], goal, mode, each(2..5)) == :conflict(goal)
-  expect shop().plan(["coin"], goal, mode, 5) == :unreachable(["picnic"])
+  expect shop().plan(["coin"], goal, mode, each(2..5)) == :conflict(goal, :inexact)
+  expect shop().plan(["coin"], goal, mode, 5) == :unreachable(["picnic"], :exact)
 }
 
 // It takes 3 states to show that the goal is impossible, and 3 to get each fact alone. Narrowing
 // then takes 1 to get a bun, 2 each for cheer with tea and with a bun, and 2 to rule out the pair.
+// It takes 1 more to get tea, which shows that the bun can't be left out.
 test "narrowing a conflict only gets what's left of the budget" {
   mode = each(Mode.all)
   goal: List<Text> = ["tea", "cheer", "bun"]
-  expect shop().plan(["coin"], goal, mode, each(3..13)) == :conflict(goal)
-  expect shop().plan(["coin"], goal, mode, 13) == :conflict(["tea", "bun"])
+  expect shop().plan(["coin"], goal, mode, each(3..13)) == :conflict(goal, :inexact)
+  expect shop().plan(["coin"], goal, mode, 13) == :conflict(["tea", "bun"], :inexact)
+  expect shop().plan(["coin"], goal, mode, 14) == :conflict(["tea", "bun"], :exact)
+}
+
+test "blame says whether the budget ran out before it was exact" {
+  mode = each(Mode.all)
+  servers = puzzles.Puzzle { title: "servers" }.with_servers().wanting(["site", "typo"])
+  planner = Planner(servers.actions)
+  expect planner.plan(servers.start, servers.goal, mode) == :unreachable(["site", "typo"], :exact)
+  expect planner.plan(servers.start, servers.goal, mode, 0) == :unreachable(["typo"], :inexact)
+}
+
+test "blame that takes no search is exact, even with no budget" {
+  outcome = shop().plan(["coin"], ["cake", "coin", "jam"], each(Mode.all), 0)
+  expect outcome == :unreachable(["cake", "jam"], :exact)
 }
 
 test "with no actions, only what holds at the start can be reached" {
   idle = Planner<Text, Text>.new([])
-  expect idle.plan(["tea"], ["tea", "bun"], each(Mode.all)) == :unreachable(["bun"])
+  expect idle.plan(["tea"], ["tea", "bun"], each(Mode.all)) == :unreachable(["bun"], :exact)
 }
 
 test "a plan has no pointless steps, even if they're free" {
@@ -141,7 +159,7 @@ test "steps that don't affect each other aren't tried in every order" {
   (setup, installed) = shop_with_installs()
   expect setup.plan(["coin", "job"], installed + ["picnic"], mode, 100) is :found(plan)
     and plan.cost == 84
-  expect setup.plan(["coin"], installed + ["picnic"], mode, 200) == :unreachable(["picnic"])
+  expect setup.plan(["coin"], installed + ["picnic"], mode, 200) == :unreachable(["picnic"], :exact)
 }
 
 test "a step that every plan needs still waits, if doing it early would waste it" {
@@ -156,10 +174,11 @@ test "a step that every plan needs still waits, if doing it early would waste it
 test "two facts that conflict are found among many, on a small budget" {
   (setup, installed) = shop_with_installs()
   goal = installed[..10] + ["tea"] + installed[10..] + ["bun"]
-  expect setup.plan(["coin"], goal, each(Mode.all), 600) == :conflict(["tea", "bun"])
+  expect setup.plan(["coin"], goal, each(Mode.all), 600) == :conflict(["tea", "bun"], :exact)
 }
 
 test "an unreachable fact is named at the end of a long setup" {
   setup = puzzles.layers(500).with_servers().wanting(["site"])
-  expect Planner(setup.actions).plan(setup.start, setup.goal, :quick) == :unreachable(["site"])
+  expect Planner(setup.actions).plan(setup.start, setup.goal, :quick)
+    == :unreachable(["site"], :exact)
 }

@@ -62,8 +62,11 @@ fn think(
       Console.print("  For a cost of {plan.cost}: {plan.steps.map(step => step.name)}")
       return plan.steps
     }
-    :unreachable(facts) => Console.print("  Nothing she can do gives her {facts}.")
-    :conflict(facts) => Console.print("  She has to choose among {facts}.")
+    :unreachable(facts, :exact) => Console.print("  Nothing she can do gives her {facts}.")
+    :conflict(facts, :exact) => Console.print("  She has to choose among {facts}.")
+    :unreachable(_, :inexact) | :conflict(_, :inexact) => {
+      Console.print("  There's no way, but she needs longer to tell just why.")
+    }
     :out_of_budget => Console.print("  She can't tell yet whether there's a way.")
   }
 

@@ -10,23 +10,25 @@ import ./search
 // What a search showed about a goal. A plan is given as the positions of its actions.
 type Verdict = possible(List<Size>) | impossible | unknown
 
-// Returns the facts that can't be reached even as a goal of their own.
+// Returns the facts that can't be reached even as a goal of their own, and whether it has shown
+// that the others can.
 pub fn unreachable<Name: Copy + Owned, Fact: Key + Copy + Owned>(
   catalog: Catalog<Name, Fact>,
   start: Set<Fact>,
   facts: [Fact],
   edit budget: Size,
-) -> List<Fact> {
+) -> (List<Fact>, Bool) {
   claim never panics except [search.too_costly]
   claim if old budget <= search.safe_budget { search.too_costly never called }
   claim terminates
-  claim every fact in result {
+  claim every fact in result.0 {
     facts.has(fact) and is_impossible(catalog.actions, start, [fact])
   }
 
-  claim if budget > 0 {
+  claim result.1 or budget == 0
+  claim if result.1 {
     every fact in facts {
-      result.has(fact) or not is_impossible(catalog.actions, start, [fact])
+      result.0.has(fact) or not is_impossible(catalog.actions, start, [fact])
     }
   }
 
@@ -36,26 +38,28 @@ pub fn unreachable<Name: Copy + Owned, Fact: Key + Copy + Owned>(
   var found = catalog.out_of_reach(start, facts)
   doubtful = facts.filter(fact => not start.has(fact) and not found.has(fact))
   proof what_holds_is_possible(catalog.actions, start)
-  found.extend(search_in_groups(catalog, start, doubtful, edit budget))
-  facts.filter(fact => found.has(fact))
+  (ruled_out, is_complete) = search_in_groups(catalog, start, doubtful, edit budget)
+  found.extend(ruled_out)
+  (facts.filter(fact => found.has(fact)), is_complete)
 }
 
-// Returns the facts that a search rules out. A search for each would repeat the steps that they
-// share, so one plan clears a whole group. Groups double while their plans mostly repeat earlier
-// ones, and halve when no plan is found.
+// Returns the facts that a search rules out, and whether it got through them all. A search for each
+// would repeat the steps that they share, so one plan clears a whole group. Groups double while
+// their plans mostly repeat earlier ones, and halve when no plan is found.
 fn search_in_groups<Name: Copy + Owned, Fact: Key + Copy + Owned>(
   catalog: Catalog<Name, Fact>,
   start: Set<Fact>,
   facts: [Fact],
   edit budget: Size,
-) -> List<Fact> {
+) -> (List<Fact>, Bool) {
   claim never panics except [search.too_costly]
   claim if old budget <= search.safe_budget { search.too_costly never called }
   claim terminates
-  claim every fact in result { is_impossible(catalog.actions, start, [fact]) }
-  claim if budget > 0 {
+  claim every fact in result.0 { is_impossible(catalog.actions, start, [fact]) }
+  claim result.1 or budget == 0
+  claim if result.1 {
     every fact in facts {
-      result.has(fact) or not is_impossible(catalog.actions, start, [fact])
+      result.0.has(fact) or not is_impossible(catalog.actions, start, [fact])
     }
   }
 
@@ -93,27 +97,28 @@ fn search_in_groups<Name: Copy + Owned, Fact: Key + Copy + Owned>(
     }
   }
 
-  found
+  (found, done == facts.size)
 }
 
 // Takes facts that can't all hold at once, and leaves out each one without which the rest still
-// can't.
+// can't. It also returns whether it has shown that no more could be left out.
 pub fn narrow_conflict<Name: Copy + Owned, Fact: Key + Copy + Owned>(
   catalog: Catalog<Name, Fact>,
   start: Set<Fact>,
   facts: [Fact],
   edit budget: Size,
-) -> List<Fact> {
+) -> (List<Fact>, Bool) {
   claim never panics except [search.too_costly]
   claim if old budget <= search.safe_budget { search.too_costly never called }
   claim terminates
-  claim every fact in result { facts.has(fact) }
+  claim every fact in result.0 { facts.has(fact) }
   claim if is_impossible(catalog.actions, start, facts) {
-    is_impossible(catalog.actions, start, result)
+    is_impossible(catalog.actions, start, result.0)
   }
 
-  claim if budget > 0 and facts.size > 1 {
-    every fact in result { is_possible_without(catalog.actions, start, result, fact) }
+  claim result.1 or budget == 0
+  claim if result.1 and facts.size > 1 {
+    every fact in result.0 { is_possible_without(catalog.actions, start, result.0, fact) }
   }
 
   claim budget <= old budget and search.visits() == old budget - budget
@@ -126,23 +131,27 @@ pub fn narrow_conflict<Name: Copy + Owned, Fact: Key + Copy + Owned>(
     group_size = group_size.ceil_div(2)
     before = copy conflict
     for group in before.chunks(group_size) {
-      invariant if budget > 0 and group_size == 1 {
+      invariant if group_size == 1 {
         every fact in conflict {
           is_possible_without(catalog.actions, start, conflict, fact)
             or any later in _rest.remaining() { later.has(fact) }
         }
       }
 
-      if budget == 0 { return conflict }
+      if budget == 0 { return (conflict, false) }
       left_out = Set.of(group)
       rest = conflict.filter(fact => not left_out.has(fact))
       prove if group_size == 1 { group.size == 1 }
       proof a_culprit_stays_one(catalog.actions, start, conflict, rest)
-      if search_for(catalog, start, rest, edit budget) is :impossible { conflict = rest }
+      match search_for(catalog, start, rest, edit budget) {
+        :possible(_) => {}
+        :impossible => conflict = rest
+        :unknown => return (conflict, false)
+      }
     }
   }
 
-  conflict
+  (conflict, true)
 }
 
 fn search_for<Name: Copy + Owned, Fact: Key + Copy + Owned>(

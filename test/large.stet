@@ -25,9 +25,9 @@ fn check_a_long_setup(mode: Mode) {
   one = installer.plan(["port"], setup.goal + ["wiki"], mode)
   check(one is :found(plan) and plan.cost == 1001, "one server")
   both = installer.plan(["port"], setup.goal + ["proxy", "wiki"], mode)
-  check(both == :conflict(["proxy", "wiki"]), "two servers on one port")
+  check(both == :conflict(["proxy", "wiki"], :exact), "two servers on one port")
   neither = installer.plan([], setup.goal + ["proxy", "wiki"], mode)
-  check(neither == :unreachable(["proxy", "wiki"]), "no port")
+  check(neither == :unreachable(["proxy", "wiki"], :exact), "no port")
 }
 
 // There's a plan, but showing that one is the cheapest takes far more states than the default.

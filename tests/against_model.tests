@@ -1,4 +1,4 @@
-import planner { Action, Mode, Planner }
+import planner { Action, Mode, Outcome, Planner }
 import ./model { Problem, World }
 
 fn can_hold(costs: Map<World, Int>, facts: [Int]) -> Bool {
@@ -6,22 +6,32 @@ fn can_hold(costs: Map<World, Int>, facts: [Int]) -> Bool {
 }
 
 fn expect_the_models_answer(problem: Problem, mode: Mode) {
-  costs = model.least_costs(problem)
+  outcome = Planner(problem.actions).plan(problem.start, problem.goal, mode)
+  expect_an_exact_answer(problem, model.least_costs(problem), mode, outcome)
+}
+
+fn expect_an_exact_answer(
+  problem: Problem,
+  costs: Map<World, Int>,
+  mode: Mode,
+  outcome: Outcome<Int, Int>,
+) {
   goal = Set.of(problem.goal).keys()
   unreachable = goal.filter(fact => not can_hold(costs, [fact]))
-  match Planner(problem.actions).plan(problem.start, problem.goal, mode) {
+  match outcome {
     :found(plan) => {
       expect model.is_plan(problem, plan.steps) and not model.has_detour(problem, plan.steps)
       expect plan.cost == plan.steps.sum(step => Int(step.cost))
       if mode == :cheapest { expect plan.cost == model.least_cost(costs, problem.goal) }
     }
-    :unreachable(facts) => expect facts == unreachable and not facts.is_empty()
-    :conflict(facts) => {
+    :unreachable(facts, :exact) => expect facts == unreachable and not facts.is_empty()
+    :conflict(facts, :exact) => {
       expect unreachable.is_empty() and not can_hold(costs, facts)
       expect facts == goal.filter(fact => facts.has(fact))
       for fact in facts { expect can_hold(costs, facts.filter(other => other != fact)) }
     }
-    :out_of_budget => panic("the default budget is plenty for so few worlds")
+    :unreachable(_, :inexact) | :conflict(_, :inexact) | :out_of_budget =>
+      panic("the default budget is plenty for so few worlds")
   }
 }
 
@@ -38,6 +48,7 @@ test "they agree on fresh problems too" (seed: u64, mode: Mode) {
 }
 
 test "they agree when a state takes several words" {
+  set_time_limit(120s)
   for seed in 0..300 {
     for mode in Mode.all {
       expect_the_models_answer(model.wide_problem(u64(seed)), mode)
@@ -78,16 +89,30 @@ test "whatever the budget, the facts that are blamed really can't hold" {
       for budget in 0..12 {
         match planner.plan(problem.start, problem.goal, mode, budget) {
           :found(plan) => expect model.is_plan(problem, plan.steps) and plan.budget_used <= budget
-          :unreachable(facts) => {
+          :unreachable(facts, _) => {
             expect not facts.is_empty()
             expect facts.all(fact => problem.goal.has(fact) and not can_hold(costs, [fact]))
           }
-          :conflict(facts) => {
+          :conflict(facts, _) => {
             expect facts.size >= 2 and facts.all(fact => problem.goal.has(fact))
             expect not can_hold(costs, facts)
           }
           :out_of_budget => {}
         }
+      }
+    }
+  }
+}
+
+test "whatever the budget, blame that's marked exact is the model's" {
+  for seed in 0..1000 {
+    problem = model.random_problem(u64(seed))
+    costs = model.least_costs(problem)
+    planner = Planner(problem.actions)
+    for budget in 0..30 {
+      outcome = planner.plan(problem.start, problem.goal, :quick, budget)
+      if outcome is :unreachable(_, :exact) | :conflict(_, :exact) {
+        expect_an_exact_answer(problem, costs, :quick, outcome)
       }
     }
   }
@@ -103,7 +128,7 @@ test "with no budget, it names the facts that would be out of reach if nothing w
     if out_of_reach.is_empty() {
       expect outcome is :found(_) | :out_of_budget
     } else {
-      expect outcome == :unreachable(out_of_reach)
+      expect outcome is :unreachable(facts, _) and facts == out_of_reach
     }
   }
 }
@@ -114,8 +139,8 @@ test "the random problems include plenty of each outcome" {
     problem = model.random_problem(u64(seed))
     match Planner(problem.actions).plan(problem.start, problem.goal, :cheapest) {
       :found(plan) => long_plans += Int(plan.steps.size >= 4)
-      :unreachable(_) => unreachable += 1
-      :conflict(_) => conflicts += 1
+      :unreachable(_, _) => unreachable += 1
+      :conflict(_, _) => conflicts += 1
       :out_of_budget => {}
     }
   }

@@ -25,12 +25,12 @@ fn setups() -> List<Puzzle> {
 
 test "an unreachable fact is named, wherever it is in a long setup" {
   setup = each(setups()).with_servers()
-  expect blame(setup, ["site"], each(Order.all)) == :unreachable(["site"])
+  expect blame(setup, ["site"], each(Order.all)) == :unreachable(["site"], :exact)
 }
 
 test "a conflict is narrowed, wherever it is in a long setup" {
   setup = each(setups()).with_servers()
-  expect blame(setup, ["proxy", "wiki"], each(Order.all)) is :conflict(facts)
+  expect blame(setup, ["proxy", "wiki"], each(Order.all)) is :conflict(facts, :exact)
     and facts.sorted() == ["proxy", "wiki"]
 }
 
@@ -39,6 +39,6 @@ test "a conflict is narrowed, wherever it is in a long setup" {
 test "a fact that takes a search to rule out is named beside one that doesn't" {
   puzzle = each(setups() + [puzzles.gripper(20), puzzles.blocks(12, 2), puzzles.deliveries(20, 1)])
   expect blame(puzzle.with_servers(), ["misspelled", "site"], each(Order.all))
-      is :unreachable(facts)
+      is :unreachable(facts, :exact)
     and facts.sorted() == ["misspelled", "site"]
 }
