@@ -172,3 +172,10 @@ pub fn Puzzle.bundled(self) -> Puzzle {
   puzzle.allow(@goal, [], ["bundle"])
   puzzle
 }
+
+// Gives the actions these costs in turn, over and over.
+pub fn Puzzle.priced(self, costs: List<u32>) -> Puzzle {
+  var puzzle = Puzzle { ..self, title: "{@title}, at costs of {costs}" }
+  for at, edit action in puzzle.actions { action.cost = costs[at % costs.size] }
+  puzzle
+}

@@ -1,5 +1,5 @@
 // A search without good estimates would need far more states than these budgets allow.
-import planner { Mode, Planner, Plan, reaches }
+import planner { Mode, Planner, Plan, default_budget, reaches }
 import /bench/puzzles { Puzzle }
 
 fn solve(puzzle: Puzzle, mode: Mode, budget: Size) -> Plan<Text, Text> {
@@ -22,4 +22,10 @@ test "both modes go straight to a goal that nothing gets in the way of" {
 test "the cheapest mode finds the known best for the gripper" {
   balls = each(2, 4, 6)
   expect solve(puzzles.gripper(balls), :cheapest, 2000).cost == 3 * balls - 1
+}
+
+test "the quick mode restacks blocks at uneven costs" {
+  costs: List<u32> = each([3, 10, 1, 7, 2, 9, 5], [1, 10, 100], [1, 2, 3, 4, 5, 6, 7])
+  puzzle = puzzles.blocks(each(15, 20), each(1, 2, 3)).priced(costs)
+  expect reaches(solve(puzzle, :quick, default_budget).steps, puzzle.start, puzzle.goal)
 }
