@@ -1,5 +1,6 @@
 // A search without good estimates would need far more states than these budgets allow.
-import planner { Mode, Planner, Plan, default_budget, reaches }
+import planner { Action, Mode, Planner, Plan, default_budget, reaches }
+import random
 import /bench/puzzles { Puzzle }
 
 fn solve(puzzle: Puzzle, mode: Mode, budget: Size) -> Plan<Text, Text> {
@@ -28,4 +29,26 @@ test "the quick mode restacks blocks at uneven costs" {
   costs: List<u32> = each([3, 10, 1, 7, 2, 9, 5], [1, 10, 100], [1, 2, 3, 4, 5, 6, 7])
   puzzle = puzzles.blocks(each(15, 20), each(1, 2, 3)).priced(costs)
   expect reaches(solve(puzzle, :quick, default_budget).steps, puzzle.start, puzzle.goal)
+}
+
+fn hard_puzzles(seed: u64) -> List<Puzzle> {
+  [puzzles.blocks(12, seed), puzzles.gripper(20), puzzles.deliveries(10, seed), puzzles.grid(15)]
+}
+
+test "whatever the costs, the quick mode needs few more states than at equal costs" {
+  seed = u64(each(0..8))
+  highest = each(2, 10, 1000, 0xffff_ffff)
+  var rng = random.new(seed)
+  for puzzle in hard_puzzles(seed) {
+    costs = List.filled_by(1 + rng.below(40), _ => u32(rng.below(highest + 1)))
+    budget = solve(puzzle.priced([1]), :quick, default_budget).budget_used + 1000
+    expect reaches(solve(puzzle.priced(costs), :quick, budget).steps, puzzle.start, puzzle.goal)
+  }
+}
+
+test "however hard the costs make it, the quick mode takes the cheaper of two like actions" {
+  puzzle = puzzles.blocks(12, each(1, 2, 3)).priced([3, 10, 1, 7, 2, 9, 5])
+  dear = puzzle.actions.map(action => Action { ..action, cost: action.cost + 10 })
+  plan = solve(Puzzle { ..puzzle, actions: dear + puzzle.actions }, :quick, default_budget)
+  expect plan.steps.all(step => step.cost <= 10)
 }
