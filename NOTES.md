@@ -22,7 +22,7 @@
 - An action can be used any number of times. Two actions may share a name, and a list may repeat a fact.
 - A goal that's empty or already holds gets a plan with no steps.
 - The start state takes nothing from the budget. So even a budget of 0 names the goal facts that would be out of reach if nothing were ever removed.
-- A state counts against the budget again each time that the cheapest mode finds a cheaper way to it.
+- A state counts against the budget again each time that the cheapest mode finds a cheaper way to it, and each time that a search starts again.
 - Blamed facts come in the goal's order, once each. If there are several conflicts, one is named. If some facts are unreachable, conflicts among the rest aren't looked for.
 - Unrelated parts of a goal add to the states that a call needs, and don't multiply them. That goes for plans in both modes, for showing that a goal is impossible, and for blame.
 - The quick mode leans toward cheap actions, but its plan may cost any amount more than the cheapest. What it solves easily at equal costs, it solves at any costs.

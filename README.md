@@ -51,7 +51,7 @@ Once a goal is known to be impossible, the rest of the budget goes to finding wh
 For a long setup, allow about 40 times the states that a plan would take.
 
 ## How it searches, and how fast
-It drops the actions that can't matter to the goal, and estimates distances by pretending that nothing is ever removed. The quick mode follows the length of such a plan. The cheapest runs A* on a lower bound that counts no cost twice. Last, it takes detours out of the plan.
+It drops the actions that can't matter to the goal, and estimates distances by pretending that nothing is ever removed. The quick mode follows the length of such a plan, made from the cheap ways. If that goes badly it starts again as if all costs were equal, so costs add about 10 states for each step at worst, and at most 10,000. It then swaps steps for cheaper ones that would do. The cheapest runs A* on a lower bound that counts no cost twice. Last, it takes detours out of the plan.
 
 | Problem, from bench/main.stet | Actions | Mode | Steps | States | Time |
 |-|-:|-|-:|-:|-:|

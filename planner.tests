@@ -41,7 +41,9 @@ test "what's left of a plan can be checked against a changed world" {
 }
 
 test "the quick mode still prefers cheap ways to a fact" {
-  expect names(camp().plan(["coin"], ["fire"], :quick)) == "fetch axe, chop, burn"
+  outcome = camp().plan(["coin"], ["fire"], :quick)
+  expect names(outcome) == "fetch axe, chop, burn"
+  expect outcome is :found(plan) and plan.cost == 6
 }
 
 // There's one coin, and a picnic takes both things that it can buy.

@@ -1,5 +1,5 @@
-// Takes detours out of a plan. The quick mode makes them as it gropes for the goal, and the
-// cheapest has no reason to avoid those that cost nothing.
+// Takes detours and needlessly dear steps out of a plan. The quick mode makes them as it gropes for
+// the goal, and the cheapest has no reason to avoid those that cost nothing.
 part proofs/detours
 
 import ./states { State }
@@ -56,6 +56,58 @@ fn shorten(task: Task, take plan: List<Size>) -> List<Size> {
   }
 
   steps
+}
+
+// Swaps each step for a cheaper one that adds one of the same facts, where the plan still works.
+pub fn economize(task: Task, plan: [Size]) -> List<Size> {
+  proved require task.is_plan(task.start, plan)
+  claim never panics
+  claim terminates
+  claim task.is_plan(task.start, result) and task.cost_of(result) <= task.cost_of(plan)
+
+  var done = List<Size>(), state = copy task.start, rest = copy plan
+  loop {
+    invariant leads_to(task, task.start, done, state) and task.is_plan(state, rest)
+    invariant state.size == task.start.size and done.size + rest.size <= plan.size
+    invariant task.cost_of(done) + task.cost_of(rest) <= task.cost_of(plan)
+    decreases rest.size
+
+    rest = with_a_cheap_start(task, state, rest)
+    proof a_plan_goes_on(task, task.start, done, state, rest)
+    if rest.is_empty() { return done }
+    proof a_step_leads_on(task, task.start, done, state, rest[0])
+    step = rest.remove(0)
+    task.operators[step].apply(edit state)
+    done.push(step)
+  }
+}
+
+fn with_a_cheap_start(task: Task, state: State, plan: [Size]) -> List<Size> {
+  proved require state.size == task.start.size and task.is_plan(state, plan)
+  claim never panics
+  claim task.is_plan(state, result) and result.size <= plan.size
+  claim task.cost_of(result) <= task.cost_of(plan)
+
+  first = plan.first() else return []
+  proof a_plan_uses_operators(task, state, plan)
+  var best = copy plan, least_cost = task.operators[first].cost
+  for fact in task.operators[first].adds {
+    invariant task.cost_of(best) <= task.cost_of(plan)
+
+    for other in task.adders[fact] {
+      invariant task.cost_of(best) <= task.cost_of(plan)
+
+      operator = task.operators[other]
+      if operator.cost >= least_cost or not operator.can_run(state) { continue }
+      swapped = [other] + plan[1..]
+      prove task.cost_of(swapped) == operator.cost + task.cost_of(plan[1..])
+      prove task.cost_of(plan) == task.operators[first].cost + task.cost_of(plan[1..])
+      best = what_still_runs(task, state, swapped) else continue
+      least_cost = operator.cost
+    }
+  }
+
+  best
 }
 
 // Returns the steps that can run when their turn comes, if those are enough to reach the goal.

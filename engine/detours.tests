@@ -30,3 +30,19 @@ fn random_walk(task: Task, seed: u64) -> List<Size>? {
 
   none
 }
+
+test "a random walk to the goal still gets there with its steps swapped for cheaper ones" {
+  var cheapened = 0
+  for seed in 0..3000 {
+    problem = model.random_problem(u64(seed))
+    task = Catalog(problem.actions).task(Set.of(problem.start), problem.goal)
+    walk = random_walk(task, u64(seed)) else continue
+    steps = economize(task, walk).map(number => problem.actions[task.operators[number].action])
+    saving =
+      walk.sum(number => Int(task.operators[number].cost)) - steps.sum(step => Int(step.cost))
+    expect model.is_plan(problem, steps) and saving >= 0
+    cheapened += Int(saving > 0)
+  }
+
+  expect cheapened >= 500
+}

@@ -18,6 +18,14 @@ pub fn Guide.new(task: Task, mode: Mode) -> Guide {
   }
 }
 
+// The guide that the quick mode would have if all costs were equal.
+pub fn Guide.ignoring_costs(task: Task) -> Guide {
+  claim never panics
+  claim result.fits(task) and result is :quick(_)
+
+  :quick(RelaxedPlan(task, cost_weight: 0))
+}
+
 // Returns how far the goal seems from a state, or none if there's no plan from there.
 pub fn Guide.estimate(edit self, task: Task, state: [u64]) -> Size? {
   proved require @fits(task) and state.size == task.start.size

@@ -11,14 +11,14 @@ pub type RelaxedPlan {
   needed: List<Size>,
 }
 
-pub fn RelaxedPlan.new(task: Task) -> RelaxedPlan {
+// It picks the nearest way to each fact. Each step counts 1, plus `cost_weight` times its cost.
+pub fn RelaxedPlan.new(task: Task, cost_weight: u16 = 1) -> RelaxedPlan {
   claim never panics
   claim result.fits(task)
 
   RelaxedPlan {
     relaxation: Relaxation(task, :sum),
-    // Cheap ways are preferred, and the extra 1 prefers short ones among those that are free.
-    costs: task.operators.map(operator => Size(Int(operator.cost) + 1)),
+    costs: task.operators.map(operator => Size(Int(operator.cost) * cost_weight + 1)),
     is_chosen: List.filled(task.operators.size, false),
     needed: [],
   }

@@ -4,6 +4,7 @@
 // somewhere better, the states that the others lead to are never made or estimated.
 part proofs/search
 
+import ./detours
 import ./forced { forced_step, is_forced }
 import ./guide { Guide, Mode }
 import ./states { State }
@@ -43,7 +44,7 @@ data Entry { node: Size, priority: Int, tiebreak: (Int, Int) }
 type Search { mode: Mode, guide: Guide, nodes: Map<State, Node>, queue: Heap<Entry> }
 
 // Searches for a plan, and takes one from the budget each time that it visits a state other than
-// the start. A state is only visited again if the cheapest mode finds a cheaper way to it.
+// the start.
 pub fn run(task: Task, mode: Mode, edit budget: Size) -> Ending {
   claim never panics except [too_costly]
   claim if old budget <= safe_budget { too_costly never called }
@@ -60,7 +61,47 @@ pub fn run(task: Task, mode: Mode, edit budget: Size) -> Ending {
   claim budget <= old budget and (budget == 0 or result is not :out_of_budget)
   claim visits() == old budget - budget
 
-  var search = Search { mode, guide: Guide(task, mode), nodes: Map(), queue: Heap() }
+  var guide = Guide(task, mode)
+  if mode == :cheapest or task.has_equal_costs() {
+    return best_first(task, mode, guide, edit budget)
+  }
+
+  // Following the cheap ways can lead the quick mode far astray, so that only gets a short try.
+  // Then it starts again, and takes just the states that it would at equal costs.
+  estimate = guide.estimate(task, task.start) else return :impossible
+  allowed = Size(min(states_for_a_try(estimate), budget))
+  var left = allowed
+  var ending = best_first(task, mode, guide, edit left)
+  budget -= allowed - left
+  if ending is :out_of_budget and budget > 0 {
+    ending = best_first(task, mode, Guide.ignoring_costs(task), edit budget)
+  }
+
+  if ending is :found(steps) { :found(detours.economize(task, steps)) } else { ending }
+}
+
+// A search that's going well takes a few states for each step that the goal seems to need.
+fn states_for_a_try(estimate: Size) -> Size { Size(min(100 + 10 * estimate, 10_000)) }
+
+// A state is only visited again if the cheapest mode finds a cheaper way to it.
+fn best_first(task: Task, mode: Mode, take guide: Guide, edit budget: Size) -> Ending {
+  proved require guide.fits(task) and (guide is :cheapest(_)) == (mode == :cheapest)
+  claim never panics except [too_costly]
+  claim if old budget <= safe_budget { too_costly never called }
+  claim terminates
+  claim if result is :impossible { task.is_dead_end(task.start) }
+  claim if result is :found(steps) {
+    task.is_plan(task.start, steps) and task.cost_of(steps) <= Int.max_value()
+  }
+
+  claim if result is :found(steps) and mode == :cheapest {
+    task.is_lower_bound(task.start, task.cost_of(steps))
+  }
+
+  claim budget <= old budget and (budget == 0 or result is not :out_of_budget)
+  claim visits() == old budget - budget
+
+  var search = Search { mode, guide, nodes: Map(), queue: Heap() }
   var state = copy task.start
   search.visit(task, state, 0, none)
   while search.queue.peek() is some(entry) {

@@ -102,6 +102,10 @@ fn find_lasting(fact_count: Size, operators: [Operator]) -> List<Bool> {
 
 pub fn Task.fact_count(self) -> Size { @adders.size }
 
+pub fn Task.has_equal_costs(self) -> Bool {
+  @operators.all(operator => operator.cost == @operators[0].cost)
+}
+
 pub fn Task.is_goal(self, state: [u64]) -> Bool {
   proved require state.size == @start.size
   claim never panics
