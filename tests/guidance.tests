@@ -52,3 +52,7 @@ test "however hard the costs make it, the quick mode takes the cheaper of two li
   plan = solve(Puzzle { ..puzzle, actions: dear + puzzle.actions }, :quick, default_budget)
   expect plan.steps.all(step => step.cost <= 10)
 }
+
+test "the cheapest mode delivers parcels for free" {
+  expect solve(puzzles.deliveries(10, 1).priced([0]), :cheapest, default_budget).cost == 0
+}
