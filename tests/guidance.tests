@@ -56,3 +56,33 @@ test "however hard the costs make it, the quick mode takes the cheaper of two li
 test "the cheapest mode delivers parcels for free" {
   expect solve(puzzles.deliveries(10, 1).priced([0]), :cheapest, default_budget).cost == 0
 }
+
+// Ways for a puzzle's own actions to be free, while something else may have a cost.
+type Fee = nothing | to_begin | to_finish | for_shortcuts
+
+// Returns the puzzle with that fee, and the cost of its cheapest plan.
+fn charging(puzzle: Puzzle, fee: Fee) -> (Puzzle, Int) {
+  var free = puzzle.priced([0])
+  match fee {
+    :nothing => (free, 0)
+    :to_begin => {
+      for edit action in free.actions { action.requires.push("ticket") }
+      free.actions.push(Action { name: "pay", adds: ["ticket"], cost: 5 })
+      (free, 5)
+    }
+    :to_finish => (free.bundled(), 1)
+    :for_shortcuts => {
+      for fact in puzzle.goal { free.actions.push(Action { name: "pay", adds: [fact] }) }
+      (free, 0)
+    }
+  }
+}
+
+test "among free actions, the cheapest mode needs few more states than the quick one" {
+  fee = each(Fee.all)
+  for puzzle in hard_puzzles(u64(each(0..4))) {
+    budget = solve(puzzle.priced([0]), :quick, default_budget).budget_used + 10
+    (charged, least_cost) = charging(puzzle, fee)
+    expect solve(charged, :cheapest, budget).cost == least_cost
+  }
+}
