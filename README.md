@@ -51,7 +51,7 @@ Once a goal is known to be impossible, the rest of the budget goes to finding wh
 For a long setup, allow about 40 times the states that a plan would take.
 
 ## How it searches, and how fast
-It drops the actions that can't matter to the goal, and estimates distances by pretending that nothing is ever removed. The quick mode follows the length of such a plan, made from the cheap ways. If that goes badly it starts again as if all costs were equal, so costs add about 10 states for each step at worst, and at most 10,000. It then swaps steps for cheaper ones that would do. The cheapest runs A* on a lower bound that counts no cost twice. Last, it takes detours out of the plan.
+It drops the actions that can't matter to the goal, and estimates distances by pretending that nothing is ever removed. The quick mode follows the length of such a plan, made from the cheap ways. If that goes badly it starts again as if all costs were equal, so costs add about 10 states for each step at worst, and at most 10,000. It then swaps steps for cheaper ones that would do. The cheapest runs A* on a lower bound that counts no cost twice. If some actions are free, it breaks ties as the quick mode would choose. Last, it takes detours out of the plan.
 
 | Problem, from bench/main.stet | Actions | Mode | Steps | States | Time |
 |-|-:|-|-:|-:|-:|
@@ -62,7 +62,7 @@ It drops the actions that can't matter to the goal, and estimates distances by p
 | Crossing a 100 by 100 grid | 39,600 | cheapest | 198 | 198 | 0.9 s |
 
 Some small problems outrun the default budget:
-- Where actions undo each other, the cheapest mode's work grows exponentially, and ten blocks can be too many. Actions that cost 0 give it no guidance, so use the quick mode if all are free.
+- Where actions undo each other, the cheapest mode's work grows exponentially, and ten blocks can be too many. That's so too if only some of them are free.
 - Showing that a goal is impossible can mean trying every order of unrelated steps. Two servers that want one port aren't found out beside 20 files that each have two mirrors.
 
 The budget limits states, and not time or memory:

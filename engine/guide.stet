@@ -6,16 +6,23 @@ import ./task { Task, has_all }
 // The quick mode settles for any plan, and the cheapest finds one with the least total cost.
 pub type Mode = quick | cheapest
 
-pub type Guide = quick(RelaxedPlan) | cheapest(LowerBound)
+// A lower bound can't tell free actions apart, so if there are any, a relaxed plan breaks its ties.
+pub type Guide = quick(RelaxedPlan) | cheapest(LowerBound, RelaxedPlan?)
 
 pub fn Guide.new(task: Task, mode: Mode) -> Guide {
   claim never panics
-  claim result.fits(task) and (result is :cheapest(_)) == (mode == :cheapest)
+  claim result.fits(task) and (result is :cheapest(_, _)) == (mode == :cheapest)
 
   match mode {
     :quick => :quick(RelaxedPlan(task))
-    :cheapest => :cheapest(LowerBound(task))
+    :cheapest => :cheapest(LowerBound(task), tiebreaker(task))
   }
+}
+
+// Costs outweigh steps here, so that it doesn't head for a shortcut that would have to be paid for.
+fn tiebreaker(task: Task) -> RelaxedPlan? {
+  if task.operators.all(operator => operator.cost > 0) { return none }
+  RelaxedPlan(task, cost_weight: u16.max_value())
 }
 
 // The guide that the quick mode would have if all costs were equal.
@@ -31,14 +38,24 @@ pub fn Guide.estimate(edit self, task: Task, state: [u64]) -> Size? {
   proved require @fits(task) and state.size == task.start.size
   claim never panics
   claim terminates
-  claim @fits(task) and (self is :cheapest(_)) == (old self is :cheapest(_))
+  claim @fits(task) and (self is :cheapest(_, _)) == (old self is :cheapest(_, _))
   claim if result is none { task.is_dead_end(state) }
-  claim if self is :cheapest(_) and result is some(bound) { task.is_lower_bound(state, bound) }
+  claim if self is :cheapest(_, _) and result is some(bound) { task.is_lower_bound(state, bound) }
 
   match edit self {
     :quick(plan) => plan.estimate(task, state)
-    :cheapest(bound) => bound.estimate(task, state)
+    :cheapest(bound, _) => bound.estimate(task, state)
   }
+}
+
+// Returns how many steps away the goal seems, if that's needed to break the cheapest mode's ties.
+pub fn Guide.steps_left(edit self, task: Task, state: [u64]) -> Size? {
+  proved require @fits(task) and state.size == task.start.size
+  claim never panics
+  claim terminates
+  claim @fits(task) and (self is :cheapest(_, _)) == (old self is :cheapest(_, _))
+
+  if edit self is :cheapest(_, some(plan)) { plan.estimate(task, state) } else { none }
 }
 
 // Lists the operators that can run in the state that was last estimated: first those that the
@@ -63,8 +80,8 @@ pub fn Guide.choices(self, task: Task, state: [u64]) -> (List<Size>, List<Size>)
 
 fn Guide.favors(self, operator: Size) -> Bool {
   match self {
-    :quick(plan) => plan.favors(operator)
-    :cheapest(bound) => bound.favors(operator)
+    :quick(plan) | :cheapest(_, some(plan)) => plan.favors(operator)
+    :cheapest(bound, none) => bound.favors(operator)
   }
 }
 
@@ -74,6 +91,7 @@ pub spec fn Guide.fits(self, task: Task) -> Bool {
 
   match self {
     :quick(plan) => plan.fits(task)
-    :cheapest(bound) => bound.fits(task)
+    :cheapest(bound, none) => bound.fits(task)
+    :cheapest(bound, some(plan)) => bound.fits(task) and plan.fits(task)
   }
 }

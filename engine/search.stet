@@ -27,6 +27,7 @@ pub type Ending = found(List<Size>) | impossible | out_of_budget
 // What's known of a state that has been visited.
 data Node {
   estimate: Size?,  // How far the goal seems, or none at a dead end.
+  steps_left: Size? = none,  // Breaks the cheapest mode's ties among free actions.
   operators: List<Size>,  // Those that are worth trying here, in order.
   favored: Size,  // How many of them, at the front, the estimate favored.
   is_forced: Bool = false,  // Whether its one operator is a forced step.
@@ -39,7 +40,7 @@ data Node {
 data Step { from: Size, operator: Size }
 
 // A node that's waiting in the queue, by its position among the nodes.
-data Entry { node: Size, priority: Int, tiebreak: (Int, Int) }
+data Entry { node: Size, priority: Int, tiebreak: (Int, Int, Int) }
 
 type Search { mode: Mode, guide: Guide, nodes: Map<State, Node>, queue: Heap<Entry> }
 
@@ -85,7 +86,7 @@ fn states_for_a_try(estimate: Size) -> Size { Size(min(100 + 10 * estimate, 10_0
 
 // A state is only visited again if the cheapest mode finds a cheaper way to it.
 fn best_first(task: Task, mode: Mode, take guide: Guide, edit budget: Size) -> Ending {
-  proved require guide.fits(task) and (guide is :cheapest(_)) == (mode == :cheapest)
+  proved require guide.fits(task) and (guide is :cheapest(_, _)) == (mode == :cheapest)
   claim never panics except [too_costly]
   claim if old budget <= safe_budget { too_costly never called }
   claim terminates
@@ -165,9 +166,8 @@ fn Search.next_operator(edit self, task: Task, entry: Entry) -> Size? {
   }
 
   node.tried += 1
-  if @mode == :quick and node.tried == node.favored {
-    estimate = node.estimate else never
-    @queue.replace_first(Entry { ..entry, priority: estimate + delay }, goes_before)
+  if node.tried == node.favored and (@mode == :quick or node.steps_left is not none) {
+    @queue.replace_first(node.entry(@mode, entry.node, delay), goes_before)
   }
 
   node.operators[node.tried - 1]
@@ -207,8 +207,7 @@ fn Search.visit(edit self, task: Task, state: State, cost: Cost, last_step: Step
   node.last_step = last_step
   node.depth = proof_only(Depth { steps: depth })
   node.tried = 0
-  estimate = node.estimate else return
-  @queue.push(entry_for(@mode, position, cost, estimate), goes_before)
+  if node.estimate is not none { @queue.push(node.entry(@mode, position, 0), goes_before) }
 }
 
 // A forced step takes just its own cost off that of the cheapest plan. So along a run of them, the
@@ -233,8 +232,8 @@ fn new_node(task: Task, edit guide: Guide, state: State, carried: Size?) -> Node
   proved require if carried is some(bound) { task.is_lower_bound(state, bound) }
   claim never panics
   claim terminates
-  claim guide.fits(task) and (guide is :cheapest(_)) == (old guide is :cheapest(_))
-  claim result.describes(task, guide is :cheapest(_), state)
+  claim guide.fits(task) and (guide is :cheapest(_, _)) == (old guide is :cheapest(_, _))
+  claim result.describes(task, guide is :cheapest(_, _), state)
 
   // Where there's a choice of steps, only a new estimate can say which to favor.
   forced = forced_step(task, state)
@@ -242,21 +241,34 @@ fn new_node(task: Task, edit guide: Guide, state: State, carried: Size?) -> Node
   estimate = known
     else guide.estimate(task, state)
     else return Node { estimate: none, operators: [], favored: 0 }
+  steps_left = if known is none { guide.steps_left(task, state) } else { none }
   if forced is some(step) {
-    return Node { estimate, operators: [step], favored: 1, is_forced: true }
+    return Node { estimate, steps_left, operators: [step], favored: 1, is_forced: true }
   }
 
   (favored, others) = guide.choices(task, state)
-  Node { estimate, favored: favored.size, operators: favored + others }
+  Node { estimate, steps_left, favored: favored.size, operators: favored + others }
 }
 
-fn entry_for(mode: Mode, node: Size, cost: Cost, estimate: Size) -> Entry {
-  match mode {
-    // Taking the oldest of equals keeps plans short.
-    :quick => Entry { node, priority: estimate, tiebreak: (0, node) }
-    // Taking the oldest here would try the actions that cost nothing in every combination.
-    :cheapest => Entry { node, priority: cost + estimate, tiebreak: (estimate, -node) }
+// Returns its entry for the queue, as if it were `extra_steps` farther from the goal.
+fn Node.entry(self, mode: Mode, node: Size, extra_steps: u8) -> Entry {
+  proved require @estimate is not none
+
+  estimate = @estimate else never
+
+  // Taking the oldest of equals keeps plans short.
+  if mode == :quick {
+    return Entry { node, priority: estimate + extra_steps, tiebreak: (0, 0, node) }
   }
+
+  // With no count of steps to go by, it's better to carry on from the newest.
+  (steps, age) = if @steps_left is some(left) {
+    (left + extra_steps, Int(node))
+  } else {
+    (0, -node)
+  }
+
+  Entry { node, priority: @cost + estimate, tiebreak: (estimate, steps, age) }
 }
 
 fn goes_before(a: Entry, b: Entry) -> Bool { (a.priority, a.tiebreak) < (b.priority, b.tiebreak) }

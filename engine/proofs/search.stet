@@ -7,7 +7,7 @@ part of search
 // yet.
 spec fn Search.is_sound(self, task: Task, pending: Step?) -> Bool {
   @guide.fits(task)
-    and (@guide is :cheapest(_)) == (@mode == :cheapest)
+    and (@guide is :cheapest(_, _)) == (@mode == :cheapest)
     and @nodes_describe_states(task)
     and @costs_add_up(task)
     and @steps_lead_back(task)
