@@ -179,3 +179,28 @@ pub fn Puzzle.priced(self, costs: List<u32>) -> Puzzle {
   for at, edit action in puzzle.actions { action.cost = costs[at % costs.size] }
   puzzle
 }
+
+// Each service has to be stopped, upgraded and started again, at a cost of 7.
+pub fn services(count: Size) -> Puzzle {
+  var puzzle = Puzzle { title: "services, {count} to upgrade" }
+  for service in 0..count {
+    puzzle.allow([], ["{service} up"], ["{service} down"])
+    puzzle.allow([], ["{service} down"], ["{service} up"])
+    puzzle.allow(["{service} down"], ["{service} old"], ["{service} new"], 5)
+    puzzle.start += ["{service} up", "{service} old"]
+    puzzle.goal += ["{service} up", "{service} new"]
+  }
+
+  puzzle
+}
+
+// Makes each action whose name ends like this require an index, which one step adds at a cost of 2.
+pub fn Puzzle.with_index(self, ending: Str) -> Puzzle {
+  var puzzle = Puzzle { ..self, title: "{@title}, with an index" }
+  for edit action in puzzle.actions {
+    if action.name.ends_with(ending) { action.requires.push("index") }
+  }
+
+  puzzle.allow([], [], ["index"], 2)
+  puzzle
+}
