@@ -47,6 +47,19 @@ test "they agree on fresh problems too" (seed: u64, mode: Mode) {
   expect_the_models_answer(model.random_problem(seed), mode)
 }
 
+test "they agree when the goal's parts are only loosely related" {
+  set_time_limit(120s)
+  for seed in 0..2000 {
+    for mode in Mode.all {
+      expect_the_models_answer(model.loose_problem(u64(seed)), mode)
+    }
+  }
+}
+
+test "they agree on fresh loose problems too" (seed: u64, mode: Mode) {
+  expect_the_models_answer(model.loose_problem(seed), mode)
+}
+
 test "they agree when a state takes several words" {
   set_time_limit(120s)
   for seed in 0..300 {

@@ -41,6 +41,29 @@ fn some_facts(edit rng: random.Rng, fact_count: Size, least: Size, most: Size) -
   facts
 }
 
+// Makes a problem whose facts come in pairs. Most actions change just one pair, and few remove
+// anything, so the goal tends to fall into parts that may need facts from each other.
+pub fn loose_problem(seed: u64) -> Problem {
+  var rng = random.new(seed), actions = List<Action<Int, Int>>()
+  pairs = 3 + rng.below(3)
+  fact_count = 2 * pairs
+  for name in 0..fact_count + rng.below(fact_count) {
+    own = rng.below(fact_count)
+    twin = own ^ 1
+    spends: List<Int> = if rng.below(5) == 0 { [twin] } else { [] }
+    actions.push(Action {
+      name,
+      requires: spends + some_facts(edit rng, fact_count, 0, 1),
+      adds: [own] + some_facts(edit rng, fact_count, 0, Size(Int(rng.below(8) == 0))),
+      removes: spends + some_facts(edit rng, fact_count, 0, Size(Int(rng.below(4) == 0))),
+      cost: u32(rng.below(6)),
+    })
+  }
+
+  start = some_facts(edit rng, fact_count, 1, 4)
+  Problem { fact_count, actions, start, goal: some_facts(edit rng, fact_count, 2, 6) }
+}
+
 // Makes a problem with 66 facts or more, but few enough worlds to try them all. Each fact of a
 // small problem becomes a bundle. Actions require and add whole bundles, but remove just one fact
 // of each, so two worlds may differ in a single fact, anywhere in the state.

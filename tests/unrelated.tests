@@ -1,6 +1,8 @@
 // Unrelated parts of a goal add to the states that a call needs, and don't multiply them.
-import planner { Mode, Outcome, Planner, default_budget }
+import planner { Action, Mode, Outcome, Planner, default_budget }
+import random
 import /bench/puzzles { Puzzle }
+import ./model { Problem }
 
 fn ask(puzzle: Puzzle, mode: Mode, budget: Size = default_budget) -> Outcome<Text, Text> {
   Planner(puzzle.actions).plan(puzzle.start, puzzle.goal, mode, budget)
@@ -26,4 +28,149 @@ test "a conflict is found beside thirty services" {
 test "an unreachable fact is found beside thirty files that each have two mirrors" {
   setup = puzzles.downloads(30, 2).priced([1, 2]).with_servers().wanting(["site"])
   expect ask(setup, each(Mode.all)) == :unreachable(["site"], :exact)
+}
+
+// What every action of every part requires, and where that comes from.
+table Shared | facts: List<Text>             | cost: Int {
+  nothing    | []                            | 0
+  from_start | ["power"]                     | 0
+  one_step   | ["index"]                     | 2
+  two_steps  | ["index", "power", "license"] | 9
+}
+
+// The license uses something up, and there's a choice of ways to what it requires.
+fn groundwork() -> Puzzle {
+  Puzzle {
+    title: "groundwork",
+    start: ["power", "voucher"],
+    actions: [
+      Action { name: "update", adds: ["index"], cost: 2 },
+      Action { name: "dial", adds: ["online"], cost: 5 },
+      Action { name: "plug in", adds: ["online"], cost: 3 },
+      Action {
+        name: "redeem",
+        requires: ["online", "voucher"],
+        adds: ["license"],
+        removes: ["voucher"],
+        cost: 4,
+      },
+    ],
+  }
+}
+
+// Gives a problem facts of its own.
+fn as_part(problem: Problem, label: Str, shared: Shared) -> Puzzle {
+  Puzzle {
+    title: label,
+    start: labeled(problem.start, label),
+    goal: labeled(problem.goal, label),
+    actions: problem.actions.map(action => Action<Text, Text> {
+      name: "{label}: {action.name}",
+      requires: labeled(action.requires, label) + shared.facts,
+      adds: labeled(action.adds, label),
+      removes: labeled(action.removes, label),
+      cost: action.cost,
+    }),
+  }
+}
+
+fn labeled(facts: [Int], label: Str) -> List<Text> { facts.map(fact => "{label}: {fact}") }
+
+// Puts parts side by side on the groundwork, with their goal facts in any order.
+fn together(parts: [Puzzle], seed: u64) -> Puzzle {
+  var whole = groundwork(), rng = random.new(seed)
+  for part in parts {
+    whole.actions += part.actions
+    whole.start += part.start
+    whole.goal += part.goal
+  }
+
+  rng.shuffle(edit whole.goal)
+  whole
+}
+
+// Draws problems whose plans have a cost, and returns them with the least that they cost together.
+fn draw_parts(count: Size, shared: Shared, seed: u64) -> (List<Puzzle>, Int) {
+  var rng = random.new(seed), parts = List<Puzzle>(), total = shared.cost
+  while parts.size < count {
+    problem = model.random_problem(u64(rng.below(1_000_000)))
+    if model.least_cost(model.least_costs(problem), problem.goal) is some(cost) and cost > 0 {
+      parts.push(as_part(problem, "part {parts.size}", shared))
+      total += cost
+    }
+  }
+
+  (parts, total)
+}
+
+// Returns the least budget that gets a plan or exact blame.
+fn states_needed(puzzle: Puzzle, mode: Mode) -> Size {
+  var low: Size = 0, high = default_budget
+  while low < high {
+    middle = (low + high) / 2
+    is_enough =
+      ask(puzzle, mode, middle) is :found(_) | :unreachable(_, :exact) | :conflict(_, :exact)
+    if is_enough { high = middle } else { low = middle + 1 }
+  }
+
+  low
+}
+
+fn states_apart(parts: [Puzzle], mode: Mode) -> Size {
+  Size(parts.sum(part => states_needed(together([part], 0), mode)))
+}
+
+test "a plan for many drawn parts takes about the states that they take apart" {
+  (mode, shared, seed) = (each(Mode.all), each(Shared.all), u64(each(0..3)))
+  (parts, least_cost) = draw_parts(40, shared, seed)
+  outcome = ask(together(parts, seed), mode, 2 * states_apart(parts, mode))
+  expect outcome is :found(plan) and (mode == :quick or plan.cost == least_cost)
+}
+
+test "a step that they all need is shared, even if that only shows once something is removed" {
+  setup = puzzles.services(30).with_index("up")
+  expect ask(setup, :cheapest, 200) is :found(plan) and plan.cost == 212
+}
+
+test "an action that can never run doesn't tie the parts together" {
+  var setup = puzzles.services(30)
+  for service in 0..30 {
+    setup.actions.push(Action { name: "patch", requires: ["root"], adds: ["{service} new"] })
+  }
+
+  expect ask(setup, :cheapest, 200) is :found(plan) and plan.cost == 210
+}
+
+// There's one port too few, so any server could be left out.
+fn crowded(servers: Size) -> Puzzle {
+  var puzzle = Puzzle { title: "crowded", goal: List.filled_by(servers, n => "server {n}") }
+  for number in 1..servers {
+    port = "port {number}"
+    puzzle.start.push(port)
+    for server in puzzle.goal {
+      puzzle.actions.push(Action {
+        name: "bind",
+        requires: [port],
+        adds: [server],
+        removes: [port],
+      })
+    }
+  }
+
+  puzzle
+}
+
+test "blame beside many drawn parts takes a few times the states that they take apart" {
+  (mode, shared, seed) = (each(Mode.all), each(Shared.all), u64(each(0..2)))
+  (parts, _) = draw_parts(60, shared, seed)
+  states = 3 * states_apart(parts, mode)
+
+  site = Puzzle { title: "site" }.with_servers().wanting(["site"])
+  outcome = ask(together(parts + [site], seed), mode, states + 2 * states_apart([site], mode))
+  expect outcome == :unreachable(["site"], :exact)
+
+  servers = crowded(4)
+  expect ask(together(parts + [servers], seed), mode, states + 2 * states_apart([servers], mode))
+      is :conflict(facts, :exact)
+    and facts.sorted() == servers.goal
 }
