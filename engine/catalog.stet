@@ -179,7 +179,7 @@ fn Catalog.add_changeable(self, edit facts: Set<Fact>, needed: [Fact], start: Se
 }
 
 // A fact's number is its position among those that were kept. The others are dropped.
-fn numbers_of<Fact: Key + Copy + Owned>(facts: [Fact], kept: Set<Fact>) -> List<Size> {
+pub fn numbers_of<Fact: Key + Copy + Owned>(facts: [Fact], kept: Set<Fact>) -> List<Size> {
   claim are_numbers_of(result, facts, kept)
 
   var numbers = List<Size>()

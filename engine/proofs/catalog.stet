@@ -30,7 +30,7 @@ spec fn has_adders<Name: Copy + Owned, Fact: Key + Copy + Owned>(
   }
 }
 
-spec fn are_numbers_of<Fact: Key + Copy + Owned>(
+pub spec fn are_numbers_of<Fact: Key + Copy + Owned>(
   numbers: [Size],
   facts: [Fact],
   kept: Set<Fact>,

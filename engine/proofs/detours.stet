@@ -2,13 +2,13 @@
 part of detours
 
 // Whether these operators can run in turn from one state, and end at another.
-spec fn leads_to(task: Task, from: [u64], steps: [Size], to: [u64]) -> Bool {
+pub spec fn leads_to(task: Task, from: [u64], steps: [Size], to: [u64]) -> Bool {
   first = steps.first() else return from == to
   task.can_all_run(from, [first])
     and leads_to(task, task.operators[first].after(from), steps[1..], to)
 }
 
-proof fn a_step_leads_on(task: Task, from: [u64], steps: [Size], to: [u64], step: Size) {
+pub proof fn a_step_leads_on(task: Task, from: [u64], steps: [Size], to: [u64], step: Size) {
   require leads_to(task, from, steps, to), task.can_all_run(to, [step])
   claim leads_to(task, from, steps + [step], task.operators[step].after(to))
   decreases steps.size
@@ -18,7 +18,7 @@ proof fn a_step_leads_on(task: Task, from: [u64], steps: [Size], to: [u64], step
   }
 }
 
-proof fn a_plan_goes_on(task: Task, from: [u64], steps: [Size], to: [u64], rest: [Size]) {
+pub proof fn a_plan_goes_on(task: Task, from: [u64], steps: [Size], to: [u64], rest: [Size]) {
   require leads_to(task, from, steps, to)
   claim task.is_plan(from, steps + rest) == task.is_plan(to, rest)
   decreases steps.size
