@@ -9,6 +9,7 @@ import ./engine/blame
 import ./engine/catalog { Catalog, are_actions_for }
 import ./engine/detours
 import ./engine/guide
+import ./engine/in_parts
 import ./engine/search
 import ./engine/task { Task, are_below }
 
@@ -97,7 +98,7 @@ pub fn Planner.plan(
   world = Set.of(start)
   task = @catalog.task(world, goal)
   var budget_left = budget
-  match search.run(task, mode, edit budget_left) {
+  match in_parts.run(task, mode, edit budget_left) {
     :found(operators) => {
       kept = detours.remove(task, operators)
       steps = @actions_for(task, kept)
@@ -138,6 +139,7 @@ fn Planner.explain(self, start: Set<Fact>, goal: [Fact], budget: Size) -> Outcom
   claim if is_inexact(result) { search.visits() == budget }
 
   // Even a search that visits nothing takes time, so none starts once the budget is spent.
+  claim before in_parts.run(budget: left) { left > 0 }
   claim before search.run(budget: left) { left > 0 }
 
   facts = Set.of(goal).into_list()

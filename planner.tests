@@ -79,23 +79,24 @@ test "a goal isn't called impossible until the search has shown it" {
   expect shop().plan(["coin"], ["picnic"], mode, 2) == :unreachable(["picnic"], :exact)
 }
 
-// It takes 2 states to show that the goal is impossible, 1 to get tea, and 2 to rule out a picnic.
+// It takes 3 states to show that the goal is impossible, as tea is first tried without the picnic.
+// Then it takes 1 to get tea, and 2 to rule out a picnic.
 test "finding an unreachable fact only gets what's left of the budget" {
   mode = each(Mode.all)
   goal: List<Text> = ["tea", "picnic"]
-  expect shop().plan(["coin"], goal, mode, each(2..5)) == :conflict(goal, :inexact)
-  expect shop().plan(["coin"], goal, mode, 5) == :unreachable(["picnic"], :exact)
+  expect shop().plan(["coin"], goal, mode, each(3..6)) == :conflict(goal, :inexact)
+  expect shop().plan(["coin"], goal, mode, 6) == :unreachable(["picnic"], :exact)
 }
 
-// It takes 3 states to show that the goal is impossible, and 3 to get each fact alone. Narrowing
+// It takes 2 states to show that the goal is impossible, and 3 to get each fact alone. Narrowing
 // then takes 1 to get a bun, 2 each for cheer with tea and with a bun, and 2 to rule out the pair.
 // It takes 1 more to get tea, which shows that the bun can't be left out.
 test "narrowing a conflict only gets what's left of the budget" {
   mode = each(Mode.all)
   goal: List<Text> = ["tea", "cheer", "bun"]
-  expect shop().plan(["coin"], goal, mode, each(3..13)) == :conflict(goal, :inexact)
-  expect shop().plan(["coin"], goal, mode, 13) == :conflict(["tea", "bun"], :inexact)
-  expect shop().plan(["coin"], goal, mode, 14) == :conflict(["tea", "bun"], :exact)
+  expect shop().plan(["coin"], goal, mode, each(2..12)) == :conflict(goal, :inexact)
+  expect shop().plan(["coin"], goal, mode, 12) == :conflict(["tea", "bun"], :inexact)
+  expect shop().plan(["coin"], goal, mode, 13) == :conflict(["tea", "bun"], :exact)
 }
 
 test "blame says whether the budget ran out before it was exact" {

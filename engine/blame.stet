@@ -5,6 +5,7 @@ part proofs/blame
 import ./actions { Action, is_impossible, is_possible_without }
 import ./catalog { Catalog, a_plan_makes_it_possible }
 import ./detours
+import ./in_parts
 import ./search
 
 // What a search showed about a goal. A plan is given as the positions of its actions.
@@ -172,7 +173,7 @@ fn search_for<Name: Copy + Owned, Fact: Key + Copy + Owned>(
   claim budget <= old budget and search.visits() == old budget - budget
 
   task = catalog.task(start, goal)
-  match search.run(task, :quick, edit budget) {
+  match in_parts.run(task, :quick, edit budget) {
     :found(steps) => {
       proof a_plan_makes_it_possible(task, catalog.actions, start, goal, steps)
       proof detours.a_plan_uses_operators(task, task.start, steps)

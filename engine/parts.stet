@@ -3,12 +3,12 @@
 // A part has every operator that changes one of its facts, and every fact that those mention. It
 // leaves out the settled facts, which hold and will never be removed, so any number of parts can
 // require those.
-part proofs/parts
+part proofs/parts, proofs/going_first
 
 import ./catalog { are_numbers_of, numbers_of }
 import ./detours { leads_to }
 import ./states { State }
-import ./task { Operator, Task, are_below }
+import ./task { Operator, Route, Task, a_step_lowers_a_bound, are_below }
 
 // What it takes to find a task's parts, beyond the task's own lists.
 pub type Links {
@@ -53,6 +53,9 @@ pub fn Part.grow(edit self, task: Task, links: Links, world: State, numbers: [Si
   claim never panics
   claim terminates
   claim @is_closed(task, world) and @extends(old self) and @has_operators(numbers)
+  claim if any number in numbers { not (old @operators).has(number) } {
+    @operators.size > old @operators.size
+  }
 
   @add_operators(task, world, numbers)
   while @done < @facts.size {
@@ -140,6 +143,24 @@ pub fn Part.dependents(self, task: Task, world: State, after: State) -> List<Siz
   }
 
   found
+}
+
+// Adds its dependents, and theirs, until it has none.
+pub fn Part.grow_fully(edit self, task: Task, links: Links, world: State, after: State) {
+  proved require links.fits(task) and @is_closed(task, world)
+  proved require world.size == task.start.size and after.size == task.start.size
+  claim never panics
+  claim terminates
+  claim @is_closed(task, world) and @extends(old self)
+
+  loop {
+    invariant @is_closed(task, world) and @extends(old self)
+    decreases Size.largest() - @operators.size
+
+    dependents = @dependents(task, world, after)
+    if dependents.is_empty() { return }
+    @grow(task, links, world, dependents)
+  }
 }
 
 // A part as a task of its own, whose operators' `action` is their number in the whole task.

@@ -52,7 +52,8 @@ pub fn run(task: Task, mode: Mode, edit budget: Size) -> Ending {
   claim terminates
   claim if result is :impossible { task.is_dead_end(task.start) }
   claim if result is :found(steps) {
-    task.is_plan(task.start, steps) and task.cost_of(steps) <= Int.max_value()
+    task.is_plan(task.start, steps)
+      and task.cost_of(steps) <= min((old budget - budget) * u32.max_value(), Int.max_value())
   }
 
   claim if result is :found(steps) and mode == :cheapest {
@@ -92,7 +93,8 @@ fn best_first(task: Task, mode: Mode, take guide: Guide, edit budget: Size) -> E
   claim terminates
   claim if result is :impossible { task.is_dead_end(task.start) }
   claim if result is :found(steps) {
-    task.is_plan(task.start, steps) and task.cost_of(steps) <= Int.max_value()
+    task.is_plan(task.start, steps)
+      and task.cost_of(steps) <= min((old budget - budget) * u32.max_value(), Int.max_value())
   }
 
   claim if result is :found(steps) and mode == :cheapest {

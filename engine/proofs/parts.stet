@@ -1,5 +1,5 @@
-// Why a part can be planned on its own. Take any plan for the whole task. The steps that are the
-// part's make a plan for its subtask, and the others still work after any plan for the subtask.
+// Why a plan for a subtask works in the whole task. The two states agree on the part's facts after
+// each step, and any other fact that a step requires is settled.
 part of parts
 
 // Whether it was made for this task.

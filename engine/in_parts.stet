@@ -1,0 +1,146 @@
+// Searches a task one part at a time, so that unrelated parts add to the states and don't multiply
+// them. Each part starts from the world that the last one left. So a step that they all need is
+// paid for by the first, and what it adds is settled for the rest.
+part proofs/in_parts
+
+import ./detours { leads_to }
+import ./guide { Mode }
+import ./parts { Bound, Links, Part, carries_bounds }
+import ./relaxation { Relaxation }
+import ./search { Ending, safe_budget, too_costly, visits }
+import ./states { State }
+import ./task { Route, Task, are_below, has_all }
+
+// How many states a part may spend on growing a little at a time.
+const patience = 1000
+
+// Steps of the whole task, with their cost and the world that they lead to.
+data Leg { steps: List<Size>, cost: Int, after: State }
+
+type PartEnding = found(Leg) | impossible | out_of_budget
+
+// Searches for a plan, and takes one from the budget for each state that a search visits.
+pub fn run(task: Task, mode: Mode, edit budget: Size) -> Ending {
+  claim never panics except [too_costly]
+  claim if old budget <= safe_budget { too_costly never called }
+  claim terminates
+  claim if result is :impossible { task.is_dead_end(task.start) }
+  claim if result is :found(steps) {
+    task.is_plan(task.start, steps) and task.cost_of(steps) <= Int.max_value()
+  }
+
+  claim if result is :found(steps) and mode == :cheapest {
+    task.is_lower_bound(task.start, task.cost_of(steps))
+  }
+
+  claim budget <= old budget and (budget == 0 or result is not :out_of_budget)
+  claim visits() == old budget - budget
+
+  // This takes no states, so it doesn't wait for the parts that come first.
+  var reach = Relaxation(task, :farthest)
+  if not reach.explore(task, task.start, List.filled(task.operators.size, Size(0))) {
+    return :impossible
+  }
+
+  links = Links(task)
+  var way = Leg { steps: [], cost: 0, after: copy task.start }
+  proof a_way_starts(task, mode, way)
+  for at, fact in task.goal {
+    invariant way.is_a_good_start(task, mode, task.start) and has_all(way.after, task.goal[..at])
+    invariant budget <= old budget and visits() == old budget - budget
+    invariant way.cost <= (old budget - budget) * u32.max_value()
+
+    prove way.after.size == task.start.size and fact < task.fact_count()
+    if states.holds(way.after, fact) { continue }
+    match search_part(task, links, way.after, fact, mode, edit budget) {
+      :found(leg) => {
+        proof legs_join_up(task, mode, way, leg)
+        way.cost = way.cost.checked_add(leg.cost) else too_costly()
+        way.steps.extend(leg.steps)
+        way.after = leg.after
+      }
+      :impossible => {
+        proof a_dead_end_carries_back(task, mode, way)
+        return :impossible
+      }
+      :out_of_budget => return :out_of_budget
+    }
+  }
+
+  proof a_way_ends(task, mode, way)
+  :found(way.steps)
+}
+
+// Plans the part that a goal fact is in. If that leaves something undone which other operators
+// require, they aren't unrelated after all, so it takes them in and starts again.
+fn search_part(
+  task: Task,
+  links: Links,
+  world: State,
+  fact: Size,
+  mode: Mode,
+  edit budget: Size,
+) -> PartEnding {
+  proved require links.fits(task) and world.size == task.start.size and task.goal.has(fact)
+  claim never panics except [too_costly]
+  claim if old budget <= safe_budget { too_costly never called }
+  claim terminates
+  claim if result is :impossible { task.is_dead_end(world) }
+  claim if result is :found(leg) {
+    leg.is_a_good_start(task, mode, world)
+      and leg.cost <= (old budget - budget) * u32.max_value()
+      and states.has(leg.after, fact)
+      and every other in task.goal { states.has(leg.after, other) or not states.has(world, other) }
+  }
+
+  claim budget <= old budget and (budget == 0 or result is not :out_of_budget)
+  claim visits() == old budget - budget
+
+  budget_at_first = budget
+  var piece = Part(task, links, world, fact)
+  while budget > 0 {
+    invariant piece.is_closed(task, world) and piece.facts.has(fact)
+    invariant budget <= old budget and visits() == old budget - budget
+    decreases Size.largest() - piece.operators.size
+
+    subtask = piece.subtask(task, links, world)
+    ending = search.run(subtask.task, mode, edit budget)
+    proof parts.a_dead_end_carries_over(subtask, task, world)
+    :found(plan) = ending
+      else return if ending is :impossible { :impossible } else { :out_of_budget }
+    (steps, after) = subtask.carry_out(task, world, plan)
+    dependents = piece.dependents(task, world, after)
+    if dependents.is_empty() {
+      proof detours.a_plan_uses_operators(subtask.task, subtask.task.start, plan)
+      cost = total_cost(subtask.task, plan)
+      proof parts.a_part_can_go_first(subtask, task, world, after, least_cost(mode, cost))
+      return :found(Leg { steps, cost, after })
+    }
+
+    // Going further at once could take in unrelated parts, through a step that these will share
+    // with them. But a long chain of dependents mustn't take a search for each link.
+    spec size_before = piece.operators.size
+    prove not piece.operators.has(dependents[0])
+    piece.grow(task, links, world, dependents)
+    prove piece.operators.size > size_before
+    if budget_at_first - budget > patience { piece.grow_fully(task, links, world, after) }
+  }
+
+  :out_of_budget
+}
+
+fn total_cost(task: Task, steps: [Size]) -> Int {
+  proved require are_below(steps, task.operators.size) and task.cost_of(steps) <= Int.max_value()
+  claim never panics
+  claim result == task.cost_of(steps)
+
+  var cost = 0
+  for at, step in steps {
+    invariant cost == task.cost_of(steps[..at])
+
+    prove task.cost_of(steps[..at + 1]) <= task.cost_of(steps)
+    cost += task.operators[step].cost
+  }
+
+  cost
+}

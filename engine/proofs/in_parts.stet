@@ -1,0 +1,102 @@
+// Why the parts' plans join up into a plan, which in the cheapest mode is a cheapest one.
+part of in_parts
+
+spec fn least_cost(mode: Mode, cost: Int) -> Int {
+  if mode == :cheapest { cost } else { 0 }
+}
+
+// Whether it can run from a world, and gives up no plan, or in the cheapest mode no cheaper one.
+spec fn Leg.is_a_good_start(self, task: Task, mode: Mode, world: [u64]) -> Bool {
+  @after.size == task.start.size
+    and leads_to(task, world, @steps, @after)
+    and @cost == task.cost_of(@steps)
+    and carries_bounds(task, world, @after, least_cost(mode, @cost))
+}
+
+proof fn a_way_starts(task: Task, mode: Mode, way: Leg) {
+  require way.steps.size == 0, way.cost == 0, way.after == task.start
+  claim way.is_a_good_start(task, mode, task.start)
+}
+
+proof fn legs_join_up(task: Task, mode: Mode, way: Leg, leg: Leg) {
+  require way.is_a_good_start(task, mode, task.start), leg.is_a_good_start(task, mode, way.after)
+  claim leads_to(task, task.start, way.steps + leg.steps, leg.after)
+  claim task.cost_of(way.steps + leg.steps) == way.cost + leg.cost
+  claim carries_bounds(task, task.start, leg.after, least_cost(mode, way.cost + leg.cost))
+
+  steps_join_up(task, task.start, way.steps, way.after, leg.steps, leg.after)
+  bounds_join_up(
+    task,
+    task.start,
+    way.after,
+    leg.after,
+    least_cost(mode, way.cost),
+    least_cost(mode, leg.cost),
+  )
+}
+
+proof fn steps_join_up(
+  task: Task,
+  from: [u64],
+  steps: [Size],
+  via: [u64],
+  more: [Size],
+  to: [u64],
+) {
+  require leads_to(task, from, steps, via), leads_to(task, via, more, to)
+  claim leads_to(task, from, steps + more, to)
+  decreases steps.size
+
+  if steps.first() is some(first) {
+    steps_join_up(task, task.operators[first].after(from), steps[1..], via, more, to)
+  }
+}
+
+proof fn bounds_join_up(task: Task, from: [u64], via: [u64], to: [u64], first: Int, second: Int) {
+  require carries_bounds(task, from, via, first), carries_bounds(task, via, to, second)
+  claim carries_bounds(task, from, to, first + second)
+
+  prove every bound: Bound {
+    if task.is_lower_bound(to, bound.cost) {
+      task.is_lower_bound(from, bound.cost + first + second)
+    }
+  } by {
+    a_bound_is_carried(task, via, to, second, bound.cost)
+    a_bound_is_carried(task, from, via, first, bound.cost + second)
+  }
+}
+
+proof fn a_bound_is_carried(task: Task, from: [u64], to: [u64], spent: Int, cost: Int) {
+  require carries_bounds(task, from, to, spent)
+  claim if task.is_lower_bound(to, cost) { task.is_lower_bound(from, cost + spent) }
+
+  spec bound = Bound { cost }
+  prove if task.is_lower_bound(to, bound.cost) { task.is_lower_bound(from, bound.cost + spent) }
+}
+
+proof fn a_dead_end_carries_back(task: Task, mode: Mode, way: Leg) {
+  require way.is_a_good_start(task, mode, task.start), task.is_dead_end(way.after)
+  claim task.is_dead_end(task.start)
+
+  prove every route: Route {
+    if task.is_plan(task.start, route.steps) { false }
+  } by {
+    a_bound_is_carried(
+      task,
+      task.start,
+      way.after,
+      least_cost(mode, way.cost),
+      task.cost_of(route.steps) + 1,
+    )
+  }
+}
+
+proof fn a_way_ends(task: Task, mode: Mode, way: Leg) {
+  require way.is_a_good_start(task, mode, task.start), has_all(way.after, task.goal)
+  claim task.is_plan(task.start, way.steps)
+  claim task.is_lower_bound(task.start, least_cost(mode, way.cost))
+
+  detours.a_plan_goes_on(task, task.start, way.steps, way.after, [])
+  prove task.is_lower_bound(way.after, 0)
+  a_bound_is_carried(task, task.start, way.after, least_cost(mode, way.cost), 0)
+}
