@@ -109,7 +109,8 @@ pub fn Planner.plan(
       cost = steps.sum(step => Int(step.cost))
       :found(Plan { steps, cost, budget_used: budget - budget_left })
     }
-    :impossible => @explain(world, goal, budget_left)
+    :impossible(numbers) =>
+      @explain(world, goal, @catalog.goal_facts(world, goal, numbers), budget_left)
     :out_of_budget => :out_of_budget
   }
 }
@@ -127,8 +128,15 @@ fn Planner.actions_for(self, task: Task, operators: [Size]) -> List<Action<Name,
   operators.map(number => @catalog.actions[task.operators[number].action])
 }
 
-// Says why a goal that has been shown to be impossible is so.
-fn Planner.explain(self, start: Set<Fact>, goal: [Fact], budget: Size) -> Outcome<Name, Fact> {
+// Says why a goal that has been shown to be impossible is so. The suspects are the facts of
+// the part that has no plan. They're looked at first, and nothing is taken for granted about them.
+fn Planner.explain(
+  self,
+  start: Set<Fact>,
+  goal: [Fact],
+  suspects: Set<Fact>,
+  budget: Size,
+) -> Outcome<Name, Fact> {
   proved require is_impossible(@actions(), start, goal)
   claim never panics except [search.too_costly]
   claim if budget <= search.safe_budget { search.too_costly never called }
@@ -147,9 +155,9 @@ fn Planner.explain(self, start: Set<Fact>, goal: [Fact], budget: Size) -> Outcom
   if facts.size == 1 { return :unreachable(facts, :exact) }
 
   var budget_left = budget
-  (unreachable, is_complete) = blame.unreachable(@catalog, start, facts, edit budget_left)
+  (unreachable, is_complete) = blame.unreachable(@catalog, start, facts, suspects, edit budget_left)
   if not unreachable.is_empty() { return :unreachable(unreachable, exact_if(is_complete)) }
-  (conflict, is_minimal) = blame.narrow_conflict(@catalog, start, facts, edit budget_left)
+  (conflict, is_minimal) = blame.narrow_conflict(@catalog, start, facts, suspects, edit budget_left)
   :conflict(conflict, exact_if(is_complete and is_minimal))
 }
 

@@ -89,14 +89,13 @@ test "finding an unreachable fact only gets what's left of the budget" {
 }
 
 // It takes 2 states to show that the goal is impossible, and 3 to get each fact alone. Narrowing
-// then takes 1 to get a bun, 2 each for cheer with tea and with a bun, and 2 to rule out the pair.
-// It takes 1 more to get tea, which shows that the bun can't be left out.
+// then takes 2 to rule out the pair, and 1 each to show that neither could be left out.
 test "narrowing a conflict only gets what's left of the budget" {
   mode = each(Mode.all)
   goal: List<Text> = ["tea", "cheer", "bun"]
-  expect shop().plan(["coin"], goal, mode, each(2..12)) == :conflict(goal, :inexact)
-  expect shop().plan(["coin"], goal, mode, 12) == :conflict(["tea", "bun"], :inexact)
-  expect shop().plan(["coin"], goal, mode, 13) == :conflict(["tea", "bun"], :exact)
+  expect shop().plan(["coin"], goal, mode, each(2..7)) == :conflict(goal, :inexact)
+  expect shop().plan(["coin"], goal, mode, each(7..9)) == :conflict(["tea", "bun"], :inexact)
+  expect shop().plan(["coin"], goal, mode, 9) == :conflict(["tea", "bun"], :exact)
 }
 
 test "blame says whether the budget ran out before it was exact" {

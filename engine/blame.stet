@@ -17,6 +17,7 @@ pub fn unreachable<Name: Copy + Owned, Fact: Key + Copy + Owned>(
   catalog: Catalog<Name, Fact>,
   start: Set<Fact>,
   facts: [Fact],
+  suspects: Set<Fact>,
   edit budget: Size,
 ) -> (List<Fact>, Bool) {
   claim never panics except [search.too_costly]
@@ -37,8 +38,11 @@ pub fn unreachable<Name: Copy + Owned, Fact: Key + Copy + Owned>(
 
   // These take no search, so they're named whatever the budget.
   var found = catalog.out_of_reach(start, facts)
-  doubtful = facts.filter(fact => not start.has(fact) and not found.has(fact))
+  var doubtful = facts.filter(fact => not start.has(fact) and not found.has(fact))
   proof what_holds_is_possible(catalog.actions, start)
+
+  // An unreachable fact spoils any group that it's in, and the first groups are small.
+  doubtful.sort_by(fact => not suspects.has(fact))
   (ruled_out, is_complete) = search_in_groups(catalog, start, doubtful, edit budget)
   found.extend(ruled_out)
   (facts.filter(fact => found.has(fact)), is_complete)
@@ -107,6 +111,7 @@ pub fn narrow_conflict<Name: Copy + Owned, Fact: Key + Copy + Owned>(
   catalog: Catalog<Name, Fact>,
   start: Set<Fact>,
   facts: [Fact],
+  suspects: Set<Fact>,
   edit budget: Size,
 ) -> (List<Fact>, Bool) {
   claim never panics except [search.too_costly]
@@ -124,8 +129,15 @@ pub fn narrow_conflict<Name: Copy + Owned, Fact: Key + Copy + Owned>(
 
   claim budget <= old budget and search.visits() == old budget - budget
 
+  // Leaving out all the other parts at once saves planning them again in each search below.
+  var conflict = copy facts
+  likely = facts.filter(fact => suspects.has(fact))
+  if 1 < likely.size < facts.size and budget > 0 {
+    if search_for(catalog, start, likely, edit budget) is :impossible { conflict = likely }
+  }
+
   // Large groups go first, so that a few culprits among many facts take only a few searches.
-  var conflict = copy facts, group_size = facts.size
+  var group_size = conflict.size
   while group_size > 1 {
     invariant budget <= old budget and search.visits() == old budget - budget
 
@@ -179,7 +191,7 @@ fn search_for<Name: Copy + Owned, Fact: Key + Copy + Owned>(
       proof detours.a_plan_uses_operators(task, task.start, steps)
       :possible(steps.map(step => task.operators[step].action))
     }
-    :impossible => :impossible
+    :impossible(_) => :impossible
     :out_of_budget => :unknown
   }
 }

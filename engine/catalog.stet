@@ -94,6 +94,15 @@ pub fn Catalog.out_of_reach(self, start: Set<Fact>, goal: [Fact]) -> Set<Fact> {
   found
 }
 
+// Returns the goal facts that have these numbers in the goal's task.
+pub fn Catalog.goal_facts(self, start: Set<Fact>, goal: [Fact], numbers: Set<Size>) -> Set<Fact> {
+  claim never panics
+  claim terminates
+
+  (facts, _) = @relevant_to(start, goal)
+  Set.of(goal.filter(fact => facts.position(fact) is some(number) and numbers.has(number)))
+}
+
 // Returns a task, and the facts that its numbers stand for.
 fn Catalog.task_and_facts(self, start: Set<Fact>, goal: [Fact]) -> (Task, Set<Fact>) {
   claim never panics

@@ -7,7 +7,7 @@ import ./detours { leads_to }
 import ./guide { Mode }
 import ./parts { Bound, Links, Part, carries_bounds }
 import ./relaxation { Relaxation }
-import ./search { Ending, safe_budget, too_costly, visits }
+import ./search { safe_budget, too_costly, visits }
 import ./states { State }
 import ./task { Route, Task, are_below, has_all }
 
@@ -17,14 +17,18 @@ const patience = 1000
 // Steps of the whole task, with their cost and the world that they lead to.
 data Leg { steps: List<Size>, cost: Int, after: State }
 
-type PartEnding = found(Leg) | impossible | out_of_budget
+// A plan is given as the numbers of its operators. If there's none, it gives the facts of the part
+// that has none, which is where to look for what's to blame.
+pub type Ending = found(List<Size>) | impossible(Set<Size>) | out_of_budget
+
+type PartEnding = found(Leg) | impossible(Set<Size>) | out_of_budget
 
 // Searches for a plan, and takes one from the budget for each state that a search visits.
 pub fn run(task: Task, mode: Mode, edit budget: Size) -> Ending {
   claim never panics except [too_costly]
   claim if old budget <= safe_budget { too_costly never called }
   claim terminates
-  claim if result is :impossible { task.is_dead_end(task.start) }
+  claim if result is :impossible(_) { task.is_dead_end(task.start) }
   claim if result is :found(steps) {
     task.is_plan(task.start, steps) and task.cost_of(steps) <= Int.max_value()
   }
@@ -39,7 +43,7 @@ pub fn run(task: Task, mode: Mode, edit budget: Size) -> Ending {
   // This takes no states, so it doesn't wait for the parts that come first.
   var reach = Relaxation(task, :farthest)
   if not reach.explore(task, task.start, List.filled(task.operators.size, Size(0))) {
-    return :impossible
+    return :impossible(Set.of(task.goal))
   }
 
   links = Links(task)
@@ -59,9 +63,9 @@ pub fn run(task: Task, mode: Mode, edit budget: Size) -> Ending {
         way.steps.extend(leg.steps)
         way.after = leg.after
       }
-      :impossible => {
+      :impossible(facts) => {
         proof a_dead_end_carries_back(task, mode, way)
-        return :impossible
+        return :impossible(facts)
       }
       :out_of_budget => return :out_of_budget
     }
@@ -85,7 +89,7 @@ fn search_part(
   claim never panics except [too_costly]
   claim if old budget <= safe_budget { too_costly never called }
   claim terminates
-  claim if result is :impossible { task.is_dead_end(world) }
+  claim if result is :impossible(_) { task.is_dead_end(world) }
   claim if result is :found(leg) {
     leg.is_a_good_start(task, mode, world)
       and leg.cost <= (old budget - budget) * u32.max_value()
@@ -104,10 +108,13 @@ fn search_part(
     decreases Size.largest() - piece.operators.size
 
     subtask = piece.subtask(task, links, world)
-    ending = search.run(subtask.task, mode, edit budget)
     proof parts.a_dead_end_carries_over(subtask, task, world)
-    :found(plan) = ending
-      else return if ending is :impossible { :impossible } else { :out_of_budget }
+    plan = match search.run(subtask.task, mode, edit budget) {
+      :found(plan) => plan
+      :impossible => return :impossible(piece.facts)
+      :out_of_budget => return :out_of_budget
+    }
+
     (steps, after) = subtask.carry_out(task, world, plan)
     dependents = piece.dependents(task, world, after)
     if dependents.is_empty() {

@@ -30,6 +30,23 @@ fn check_a_long_setup(mode: Mode) {
   check(neither == :unreachable(["proxy", "wiki"], :exact), "no port")
 }
 
+fn check_a_long_chain() {
+  setup = puzzles.layers(5000).with_servers().wanting(["site"])
+  outcome = Planner(setup.actions).plan(setup.start, setup.goal, :quick)
+  check(outcome == :unreachable(["site"], :exact), setup.title)
+}
+
+fn check_many_services(mode: Mode) {
+  setup = puzzles.services(3000).with_index("new").with_servers()
+  planner = Planner(setup.actions)
+  check(
+    planner.plan(setup.start, setup.goal, mode) is :found(plan) and plan.cost == 21_002,
+    setup.title,
+  )
+  both = planner.plan(setup.start, setup.goal + ["proxy", "wiki"], mode)
+  check(both == :conflict(["proxy", "wiki"], :exact), "two servers beside the services")
+}
+
 // There's a plan, but showing that one is the cheapest takes far more states than the default.
 fn check_a_spent_budget() {
   puzzle = puzzles.gripper(20)
@@ -41,7 +58,9 @@ fn main() {
   for mode in Mode.all {
     check_a_huge_catalog(mode)
     check_a_long_setup(mode)
+    check_many_services(mode)
   }
 
+  check_a_long_chain()
   check_a_spent_budget()
 }
