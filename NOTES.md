@@ -25,6 +25,7 @@
 - A state counts against the budget again each time that the cheapest mode finds a cheaper way to it, and each time that a search starts again.
 - Blamed facts come in the goal's order, once each. If there are several conflicts, one is named. If some facts are unreachable, conflicts among the rest aren't looked for.
 - Unrelated parts of a goal add to the states that a call needs, and don't multiply them. That goes for plans in both modes, for showing that a goal is impossible, and for blame.
+- Parts that only might share a step are first tried apart, and the states of those tries count against the budget too.
 - The quick mode leans toward cheap actions, but its plan may cost any amount more than the cheapest. What it solves easily at equal costs, it solves at any costs.
 - Where costs give the cheapest mode nothing to choose by, it heads for the goal as the quick mode does.
 - The same call always gives the same answer, but which of two equally cheap plans it picks isn't promised.

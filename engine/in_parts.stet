@@ -11,7 +11,8 @@ import ./search { safe_budget, too_costly, visits }
 import ./states { State }
 import ./task { Route, Task, are_below, has_all }
 
-// How many states a part may spend on growing a little at a time.
+// How much effort is worth spending on plans that are thrown away. A try's effort is its states,
+// plus its operators, which take time to set up.
 const patience = 1000
 
 // Steps of the whole task, with their cost and the world that they lead to.
@@ -21,7 +22,7 @@ data Leg { steps: List<Size>, cost: Int, after: State }
 // that has none, which is where to look for what's to blame.
 pub type Ending = found(List<Size>) | impossible(Set<Size>) | out_of_budget
 
-type PartEnding = found(Leg) | impossible(Set<Size>) | out_of_budget
+type PartEnding = found(Leg) | put_off(Int) | impossible(Set<Size>) | out_of_budget
 
 // Searches for a plan, and takes one from the budget for each state that a search visits.
 pub fn run(task: Task, mode: Mode, edit budget: Size) -> Ending {
@@ -49,20 +50,28 @@ pub fn run(task: Task, mode: Mode, edit budget: Size) -> Ending {
   links = Links(task)
   var way = Leg { steps: [], cost: 0, after: copy task.start }
   proof a_way_starts(task, mode, way)
-  for at, fact in task.goal {
-    invariant way.is_a_good_start(task, mode, task.start) and has_all(way.after, task.goal[..at])
+
+  // Each goal fact gets a second turn. On its first, a part with dependents can be put off, since
+  // one of those may settle what they share.
+  turns = task.goal + task.goal
+  var spare = task.operators.size + patience
+  for turn, fact in turns {
+    invariant way.is_a_good_start(task, mode, task.start)
+    invariant every earlier in task.goal.size..turn { states.has(way.after, turns[earlier]) }
     invariant budget <= old budget and visits() == old budget - budget
     invariant way.cost <= (old budget - budget) * u32.max_value()
 
     prove way.after.size == task.start.size and fact < task.fact_count()
     if states.holds(way.after, fact) { continue }
-    match search_part(task, links, way.after, fact, mode, edit budget) {
+    if turn >= task.goal.size { spare = 0 }
+    match search_part(task, links, way.after, fact, mode, spare, edit budget) {
       :found(leg) => {
         proof legs_join_up(task, mode, way, leg)
         way.cost = way.cost.checked_add(leg.cost) else too_costly()
         way.steps.extend(leg.steps)
         way.after = leg.after
       }
+      :put_off(effort) => spare -= effort
       :impossible(facts) => {
         proof a_dead_end_carries_back(task, mode, way)
         return :impossible(facts)
@@ -71,18 +80,24 @@ pub fn run(task: Task, mode: Mode, edit budget: Size) -> Ending {
     }
   }
 
+  prove every at, fact in task.goal {
+    turns[task.goal.size + at] == fact and states.has(way.after, fact)
+  }
+
   proof a_way_ends(task, mode, way)
   :found(way.steps)
 }
 
 // Plans the part that a goal fact is in. If that leaves something undone which other operators
-// require, they aren't unrelated after all, so it takes them in and starts again.
+// require, they aren't unrelated after all, so it takes them in and starts again. But if that took
+// less effort than `spare`, it's put off instead.
 fn search_part(
   task: Task,
   links: Links,
   world: State,
   fact: Size,
   mode: Mode,
+  spare: Int,
   edit budget: Size,
 ) -> PartEnding {
   proved require links.fits(task) and world.size == task.start.size and task.goal.has(fact)
@@ -90,6 +105,7 @@ fn search_part(
   claim if old budget <= safe_budget { too_costly never called }
   claim terminates
   claim if result is :impossible(_) { task.is_dead_end(world) }
+  claim if result is :put_off(effort) { 0 <= effort < spare }
   claim if result is :found(leg) {
     leg.is_a_good_start(task, mode, world)
       and leg.cost <= (old budget - budget) * u32.max_value()
@@ -124,13 +140,16 @@ fn search_part(
       return :found(Leg { steps, cost, after })
     }
 
+    effort = budget_at_first - budget + piece.operators.size
+    if effort < spare { return :put_off(effort) }
+
     // Going further at once could take in unrelated parts, through a step that these will share
     // with them. But a long chain of dependents mustn't take a search for each link.
     spec size_before = piece.operators.size
     prove not piece.operators.has(dependents[0])
     piece.grow(task, links, world, dependents)
     prove piece.operators.size > size_before
-    if budget_at_first - budget > patience { piece.grow_fully(task, links, world, after) }
+    if effort > patience { piece.grow_fully(task, links, world, after) }
   }
 
   :out_of_budget

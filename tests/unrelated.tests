@@ -141,6 +141,47 @@ test "an action that can never run doesn't tie the parts together" {
   expect ask(setup, :cheapest, 200) is :found(plan) and plan.cost == 210
 }
 
+// A file can be had with the index or without, so alone it doesn't get the index.
+test "a part that could do without a shared step doesn't tie together those that need it" {
+  var setup = puzzles.services(30).with_index("new")
+  files = List.filled_by(each(1, 30), n => "file {n}")
+  for file in files {
+    setup.actions.push(Action { name: "look up", requires: ["index"], adds: [file], cost: 1 })
+    setup.actions.push(Action { name: "hunt down", adds: [file], cost: 2 })
+  }
+
+  setup.goal = files + setup.goal
+  expect ask(setup, :cheapest, 400) is :found(plan) and plan.cost == 212 + files.size
+}
+
+// Each job costs 5 by hand, or 1 with any of its tools. A tool costs 6, so it only pays if shared.
+fn workshop(jobs: Size, tools_for: fn(Int) -> List<Int>) -> Puzzle {
+  var puzzle = Puzzle { title: "workshop" }, tools = Set<Int>()
+  for job in 0..jobs {
+    done = "job {job}"
+    puzzle.goal.push(done)
+    puzzle.actions.push(Action { name: "by hand", adds: [done], cost: 5 })
+    for tool in tools_for(job) {
+      puzzle.actions.push(Action { name: "by tool", requires: ["tool {tool}"], adds: [done] })
+      if tools.add(tool) {
+        puzzle.actions.push(Action { name: "buy", adds: ["tool {tool}"], cost: 6 })
+      }
+    }
+  }
+
+  puzzle
+}
+
+test "jobs that could share a tool are planned together, and apart from the other pairs" {
+  pairs = workshop(60, job => [job / 2])
+  expect ask(pairs, :cheapest, 1500) is :found(plan) and plan.cost == 30 * 8
+}
+
+test "a long chain of related jobs isn't searched again for each link" {
+  chain = workshop(500, job => [job, job + 1])
+  expect ask(chain, :quick, 6000) is :found(_)
+}
+
 // There's one port too few, so any server could be left out.
 fn crowded(servers: Size) -> Puzzle {
   var puzzle = Puzzle { title: "crowded", goal: List.filled_by(servers, n => "server {n}") }
