@@ -123,7 +123,8 @@ fn can_ever_hold(task: Task, world: State, fact: Size) -> Bool {
 }
 
 // Returns the other operators that require one of its facts, which its plan has left unsettled.
-// Another plan might have suited them better, so they belong with it after all.
+// Another plan might have suited them better, so they belong with it after all. It picks the fact
+// with the fewest, since a larger part's plan may settle one that's widely shared.
 pub fn Part.dependents(self, task: Task, world: State, after: State) -> List<Size> {
   proved require @is_closed(task, world)
   proved require world.size == task.start.size and after.size == task.start.size
@@ -139,7 +140,8 @@ pub fn Part.dependents(self, task: Task, world: State, after: State) -> List<Siz
 
     if is_settled(task, after, fact) or not can_ever_hold(task, world, fact) { continue }
     proof users_are_listed(task, fact)
-    found.extend(task.users[fact].filter(number => not @operators.has(number)))
+    others = task.users[fact].filter(number => not @operators.has(number))
+    if found.is_empty() or 0 < others.size < found.size { found = others }
   }
 
   found

@@ -177,6 +177,27 @@ test "jobs that could share a tool are planned together, and apart from the othe
   expect ask(pairs, :cheapest, 1500) is :found(plan) and plan.cost == 30 * 8
 }
 
+// Each pair needs the index for its second job. The first could use it too, but wouldn't pay for
+// it.
+test "a pair is planned together before it's tied to others by the step that they all need" {
+  var pairs = workshop(60, job => [job / 2])
+  pairs.actions.push(Action { name: "update", adds: ["index"], cost: 2 })
+  for job in 0..60 by 2 {
+    for edit action in pairs.actions {
+      if action.adds.has("job {job + 1}") { action.requires.push("index") }
+    }
+
+    pairs.actions.push(Action {
+      name: "look up",
+      requires: ["index"],
+      adds: ["job {job}"],
+      cost: 4,
+    })
+  }
+
+  expect ask(pairs, :cheapest, 1500) is :found(plan) and plan.cost == 30 * 8 + 2
+}
+
 test "a long chain of related jobs isn't searched again for each link" {
   chain = workshop(500, job => [job, job + 1])
   expect ask(chain, :quick, 6000) is :found(_)
