@@ -1,5 +1,6 @@
 import ./actions { Action }
 import ./catalog { Catalog }
+import /tests/model
 
 // Tea and cake both need the stove. Making tea uses up the leaves.
 fn kitchen(goal: List<Text>, with_leaf_cake: Bool = false) -> Task {
@@ -37,4 +38,18 @@ test "a part has dependents until its plan settles what they require" {
   (steps, after) = subtask.carry_out(task, task.start, [0, 1])
   expect steps == [0, 1] and tea.dependents(task, task.start, after).is_empty()
   expect Part(task, Links(task), after, task.goal[1]).operators == Set<Size>.of([2])
+}
+
+test "the model's loose problems often have several parts, and often dependents" {
+  var split = 0, with_dependents = 0
+  for seed in 0..1000 {
+    problem = model.loose_problem(u64(seed))
+    task = Catalog(problem.actions).task(Set.of(problem.start), problem.goal)
+    if task.goal.is_empty() { continue }
+    first = first_part(task)
+    split += Int(first.operators.size < task.operators.size)
+    with_dependents += Int(not first.dependents(task, task.start, task.start).is_empty())
+  }
+
+  expect split >= 300 and with_dependents >= 150
 }

@@ -48,14 +48,15 @@ pub fn loose_problem(seed: u64) -> Problem {
   pairs = 3 + rng.below(3)
   fact_count = 2 * pairs
   for name in 0..fact_count + rng.below(fact_count) {
-    own = rng.below(fact_count)
+    own = name % fact_count
     twin = own ^ 1
-    spends: List<Int> = if rng.below(5) == 0 { [twin] } else { [] }
+    spends: List<Int> = if rng.below(8) == 0 { [twin] } else { [] }
+    needs = some_facts(edit rng, fact_count, 0, 2).filter(fact => fact < own or name >= fact_count)
     actions.push(Action {
       name,
-      requires: spends + some_facts(edit rng, fact_count, 0, 1),
+      requires: spends + needs,
       adds: [own] + some_facts(edit rng, fact_count, 0, Size(Int(rng.below(8) == 0))),
-      removes: spends + some_facts(edit rng, fact_count, 0, Size(Int(rng.below(4) == 0))),
+      removes: spends + some_facts(edit rng, fact_count, 0, Size(Int(rng.below(6) == 0))),
       cost: u32(rng.below(6)),
     })
   }
