@@ -48,33 +48,40 @@ Once a goal is known to be impossible, the rest of the budget goes to finding wh
 - `:exact` means that every unreachable goal fact is named. For a conflict, it means that no goal fact is unreachable alone, and no named fact could be left out.
 - `:inexact` means that the budget ran out, so try a larger one. The blame is still true, but some unreachable facts may be missed, and a conflict may have too many, up to the whole goal. It may even be a `:conflict` when one of its facts is unreachable alone.
 
-For a long setup, allow about 40 times the states that a plan would take.
+Beside unrelated parts, blame takes about three times the states of their plan. For a long setup whose steps build on each other, allow about 40 times.
 
 ## How it searches, and how fast
-It drops the actions that can't matter to the goal, and estimates distances by pretending that nothing is ever removed. The quick mode follows the length of such a plan, made from the cheap ways. If that goes badly it starts again as if all costs were equal, so costs add about 10 states for each step at worst, and at most 10,000. It then swaps steps for cheaper ones that would do. The cheapest runs A* on a lower bound that counts no cost twice. If some actions are free, it breaks ties as the quick mode would choose. Last, it takes detours out of the plan.
+It drops the actions that can't matter to the goal, and searches the goal's unrelated parts one at a time, so their states add up and don't multiply. Two parts are unrelated when no action that serves one adds or removes a fact that the other's actions or goal facts mention. They may all require the same facts, if nothing removes those, and each holds at the start or comes from one earlier step that they all need. Parts that turn out to be related are searched again together, which can double their states.
+
+It estimates distances by pretending that nothing is ever removed.
+- The quick mode follows the length of such a plan, made from the cheap ways. If that goes badly, it starts again as if all costs were equal, and then swaps steps for cheaper ones that would do. So uneven costs add at most 100 states to a search, and 10 for each step that it seems to need, up to 10,000 in all.
+- The cheapest runs A* on a lower bound that counts no cost twice. Among free actions, it heads for the goal as the quick mode does.
+
+Last, it takes detours out of the plan.
 
 | Problem, from bench/main.stet | Actions | Mode | Steps | States | Time |
 |-|-:|-|-:|-:|-:|
 | Restacking 20 blocks | 800 | quick | 92 | 1,429 | 35 ms |
 | Delivering 200 parcels | 6,432 | quick | 380 | 1,350 | 0.3 s |
 | Restacking 8 blocks | 128 | cheapest | 28 | 18,968 | 0.2 s |
-| Installing 1,000 packages | 1,000 | cheapest | 1,000 | 1,000 | 15 ms |
+| Installing 1,000 packages | 1,000 | cheapest | 1,000 | 1,000 | 5 ms |
 | Crossing a 100 by 100 grid | 39,600 | cheapest | 198 | 198 | 0.9 s |
 
 Some small problems outrun the default budget:
-- Where actions undo each other, the cheapest mode's work grows exponentially, and ten blocks can be too many. That's so too if only some of them are free.
-- Showing that a goal is impossible can mean trying every order of unrelated steps. Two servers that want one port aren't found out beside 20 files that each have two mirrors.
+- Where actions undo each other within one part, the cheapest mode's work grows exponentially, and ten blocks can be too many. That's so even if some of the actions are free. Such a part can also use up the budget before a later one is found to be impossible, which the quick mode would show.
+- Showing that a part is impossible can mean visiting all of its states. A tower of eight blocks whose bottom one should also be on top isn't found out.
+- An action that requires many facts makes them all one part. Upgrading nine services for one last step is too much for the cheapest mode, and two servers that want one port aren't found out if that step also requires 20 files that each have two mirrors. List those facts in the goal in place of that action.
 
 The budget limits states, and not time or memory:
-- A state takes longer when more actions matter, so twice as long a setup takes about four times as long. Installing 20,000 packages takes about a minute in the quick mode.
-- In the cheapest mode it's eight times as long if one action requires thousands of facts that each have several ways to them: 12 s for 2,000. List those facts in the goal in place of that action.
-- Each state keeps a list of the actions that can run there. With thousands of those, the default budget can take over 1 GB.
-- Each pass that looks for detours grows with the square of the plan's length, to 10 s for 65,000 steps. Passes repeat until one finds nothing.
+- A state takes longer when its part has more actions, so twice as long a part takes about four times as long. Installing 20,000 packages for one last step takes minutes in the quick mode, and 3 s if they're listed in the goal.
+- In the cheapest mode it's eight times as long if one action requires thousands of facts that each have several ways to them: 12 s for 2,000.
+- Each state keeps a list of its part's actions that can run there. With thousands of those, the default budget can take over 1 GB.
+- Each pass that looks for detours grows with the square of the plan's length, to 40 s for 60,000 installs. Passes repeat until one finds nothing.
 
 ## What's proved
 - **Calls end, and don't panic.** That's so of every call in the table above, on any input, if the budget is at most 2,000,000,000. With a larger one, the only panic is when a way of more than two billion steps costs too much for an Int.
 - **A plan works.** Its steps are your own actions, each can run at its turn, and the goal holds at the end. Its cost is their total. If any one step is left out, it's no longer a plan.
-- **The cheapest mode's plan is a cheapest one,** and its estimate never overstates the remaining cost.
+- **The cheapest mode's plan is a cheapest one,** however many parts the goal has, and its estimate never overstates the remaining cost.
 - **Running out of budget is never reported as an impossible goal.** `:unreachable` and `:conflict` are only returned if no plan exists. The facts that they name are from the goal, and can't hold as the table above says.
 - **Blame that's marked exact is exact,** and it's only marked inexact once the whole budget is spent.
 - **A whole call keeps to its budget,** including the searches for what's to blame. Each search visits the start for free. `budget_used` is the number of other visits, and `:out_of_budget` is only returned once the whole budget is spent. No search for what's to blame starts after that.
@@ -86,8 +93,9 @@ The budget limits states, and not time or memory:
 
 **Only tested.**
 - That the budget is spent well, so that a large enough one gives an answer. The guidance and the blame are tried on larger puzzles with tight budgets, and some large calls are timed.
+- That unrelated parts only add to the states, that the quick mode copes with any costs and leans toward cheap actions, and that free actions don't hold up the cheapest mode.
 - That even a budget of 0 names every goal fact that would be out of reach if nothing were ever removed.
 - That a plan has no longer detour: it stops working if one step is left out along with the later ones that then can't run. It may still have several steps that could only be left out together.
 - That blamed facts come in the goal's order, once each.
 
-The answers are also compared with a brute-force planner's on thousands of small random problems, and on hundreds of wider ones, whose states take several words.
+The answers are also compared with a brute-force planner's on thousands of small random problems, some with loosely related parts, and on hundreds of wider ones, whose states take several words.
