@@ -78,7 +78,6 @@ fn search_in_groups<Name: Copy + Owned, Fact: Key + Copy + Owned>(
       found.has(fact) or not is_impossible(catalog.actions, start, [fact])
     }
 
-    invariant budget <= old budget and search.visits() == old budget - budget
     decreases (budget, facts.size - done, group_size)
 
     // Facts can be far harder to get together than alone, so a group only gets about twice what

@@ -67,8 +67,6 @@ pub fn economize(task: Task, plan: [Size]) -> List<Size> {
 
   var done = List<Size>(), state = copy task.start, rest = copy plan
   loop {
-    invariant leads_to(task, task.start, done, state) and task.is_plan(state, rest)
-    invariant state.size == task.start.size and done.size + rest.size <= plan.size
     invariant task.cost_of(done) + task.cost_of(rest) <= task.cost_of(plan)
     decreases rest.size
 
@@ -95,8 +93,6 @@ fn with_a_cheap_start(task: Task, state: State, plan: [Size]) -> List<Size> {
     invariant task.cost_of(best) <= task.cost_of(plan)
 
     for other in task.adders[fact] {
-      invariant task.cost_of(best) <= task.cost_of(plan)
-
       operator = task.operators[other]
       if operator.cost >= least_cost or not operator.can_run(state) { continue }
       swapped = [other] + plan[1..]

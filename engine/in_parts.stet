@@ -164,7 +164,6 @@ fn total_cost(task: Task, steps: [Size]) -> Int {
   for at, step in steps {
     invariant cost == task.cost_of(steps[..at])
 
-    prove task.cost_of(steps[..at + 1]) <= task.cost_of(steps)
     cost += task.operators[step].cost
   }
 

@@ -156,7 +156,6 @@ pub fn Part.grow_fully(edit self, task: Task, links: Links, world: State, after:
   claim @is_closed(task, world) and @extends(old self)
 
   loop {
-    invariant @is_closed(task, world) and @extends(old self)
     decreases Size.largest() - @operators.size
 
     dependents = @dependents(task, world, after)

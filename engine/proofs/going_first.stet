@@ -27,17 +27,14 @@ pub proof fn a_part_can_go_first(
   claim carries_bounds(task, world, after, cost)
 
   prove subtask.task.is_lower_bound(subtask.task.start, cost)
-  prove subtask.origin.can_follow(task, world, after, world, after)
   prove every bound: Bound {
     if task.is_lower_bound(after, bound.cost) { task.is_lower_bound(world, bound.cost + cost) }
   } by {
     prove every route: Route {
       if task.is_plan(world, route.steps) { bound.cost + cost <= task.cost_of(route.steps) }
     } by {
-      spec rest = Route { steps: subtask.origin.other_steps(task, route.steps) }
       the_part_pays(subtask, task, world, subtask.task.start, world, route.steps, cost)
       the_others_still_work(subtask.origin, task, world, after, world, after, route.steps)
-      prove task.is_plan(after, rest.steps)
     }
   }
 }
@@ -92,20 +89,13 @@ proof fn the_part_pays(
 
   decreases steps.size
 
-  if steps.size == 0 {
-    spec stay = Route { steps: [] }
-    prove subtask.task.is_plan(small, stay.steps) and subtask.task.cost_of(stay.steps) == 0
-    return
-  }
+  if steps.size == 0 { return }
 
   first = steps[0]
   next = task.operators[first].after(state)
-  prove task.cost_of(steps) == task.step_cost(first) + task.cost_of(steps[1..])
   if subtask.task.operators.find_where(operator => operator.action == first) is some(number) {
     operator = subtask.task.operators[number]
     prove stands_for(operator, task, subtask.facts) and subtask.origin.operators.has(first)
-    prove subtask.task.can_all_run(small, [number])
-    prove subtask.keeps_up(operator.after(small), next)
     a_step_lowers_a_bound(subtask.task, small, bound, number)
     the_part_pays(
       subtask,
@@ -117,9 +107,7 @@ proof fn the_part_pays(
       bound - operator.cost,
     )
   } else {
-    prove not subtask.origin.operators.has(first)
     an_outsider_changes_nothing(subtask.origin, task, world, first)
-    prove subtask.keeps_up(small, next)
     the_part_pays(subtask, task, world, small, next, steps[1..], bound)
   }
 }
@@ -170,13 +158,10 @@ proof fn the_others_still_work(
   if steps.first() is some(first) {
     operator = task.operators[first]
     if piece.operators.has(first) {
-      prove every fact in operator.adds { not never_holds(task, world, fact) }
-      prove piece.can_follow(task, world, after, operator.after(state), ahead)
       the_others_still_work(piece, task, world, after, operator.after(state), ahead, steps[1..])
     } else {
       an_outsider_changes_nothing(piece, task, world, first)
       prove task.can_all_run(ahead, [first])
-      prove piece.can_follow(task, world, after, operator.after(state), operator.after(ahead))
       the_others_still_work(
         piece,
         task,

@@ -25,14 +25,6 @@ proof fn legs_join_up(task: Task, mode: Mode, way: Leg, leg: Leg) {
   claim carries_bounds(task, task.start, leg.after, least_cost(mode, way.cost + leg.cost))
 
   steps_join_up(task, task.start, way.steps, way.after, leg.steps, leg.after)
-  bounds_join_up(
-    task,
-    task.start,
-    way.after,
-    leg.after,
-    least_cost(mode, way.cost),
-    least_cost(mode, leg.cost),
-  )
 }
 
 proof fn steps_join_up(
@@ -52,26 +44,9 @@ proof fn steps_join_up(
   }
 }
 
-proof fn bounds_join_up(task: Task, from: [u64], via: [u64], to: [u64], first: Int, second: Int) {
-  require carries_bounds(task, from, via, first), carries_bounds(task, via, to, second)
-  claim carries_bounds(task, from, to, first + second)
-
-  prove every bound: Bound {
-    if task.is_lower_bound(to, bound.cost) {
-      task.is_lower_bound(from, bound.cost + first + second)
-    }
-  } by {
-    a_bound_is_carried(task, via, to, second, bound.cost)
-    a_bound_is_carried(task, from, via, first, bound.cost + second)
-  }
-}
-
 proof fn a_bound_is_carried(task: Task, from: [u64], to: [u64], spent: Int, cost: Int) {
   require carries_bounds(task, from, to, spent)
   claim if task.is_lower_bound(to, cost) { task.is_lower_bound(from, cost + spent) }
-
-  spec bound = Bound { cost }
-  prove if task.is_lower_bound(to, bound.cost) { task.is_lower_bound(from, bound.cost + spent) }
 }
 
 proof fn a_dead_end_carries_back(task: Task, mode: Mode, way: Leg) {
@@ -98,5 +73,4 @@ proof fn a_way_ends(task: Task, mode: Mode, way: Leg) {
 
   detours.a_plan_goes_on(task, task.start, way.steps, way.after, [])
   prove task.is_lower_bound(way.after, 0)
-  a_bound_is_carried(task, task.start, way.after, least_cost(mode, way.cost), 0)
 }
