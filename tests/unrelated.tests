@@ -58,33 +58,54 @@ fn groundwork() -> Puzzle {
   }
 }
 
-// Gives a problem facts of its own.
-fn as_part(problem: Problem, label: Str, shared: Shared) -> Puzzle {
+fn as_puzzle(problem: Problem, shared: Shared) -> Puzzle {
   Puzzle {
-    title: label,
-    start: labeled(problem.start, label),
-    goal: labeled(problem.goal, label),
+    title: "drawn",
+    start: named(problem.start),
+    goal: named(problem.goal),
     actions: problem.actions.map(action => Action<Text, Text> {
-      name: "{label}: {action.name}",
-      requires: labeled(action.requires, label) + shared.facts,
-      adds: labeled(action.adds, label),
-      removes: labeled(action.removes, label),
+      name: "{action.name}",
+      requires: named(action.requires) + shared.facts,
+      adds: named(action.adds),
+      removes: named(action.removes),
       cost: action.cost,
     }),
   }
 }
 
-fn labeled(facts: [Int], label: Str) -> List<Text> { facts.map(fact => "{label}: {fact}") }
+fn named(facts: [Int]) -> List<Text> { facts.map(fact => "{fact}") }
+
+// Gives a puzzle facts of its own, other than those that the groundwork provides.
+fn apart(puzzle: Puzzle, label: Str) -> Puzzle {
+  Puzzle {
+    title: label,
+    start: labeled(puzzle.start, label),
+    goal: labeled(puzzle.goal, label),
+    actions: puzzle.actions.map(action => Action {
+      ..action,
+      requires: labeled(action.requires, label),
+      adds: labeled(action.adds, label),
+      removes: labeled(action.removes, label),
+    }),
+  }
+}
+
+fn labeled(facts: [Text], label: Str) -> List<Text> {
+  facts.map(fact => if Shared.two_steps.facts.has(fact) { fact } else { "{label}: {fact}" })
+}
+
+fn side_by_side(parts: [Puzzle]) -> Puzzle {
+  Puzzle {
+    title: "{parts.size} parts",
+    actions: parts.flat_map(part => part.actions),
+    start: parts.flat_map(part => part.start),
+    goal: parts.flat_map(part => part.goal),
+  }
+}
 
 // Puts parts side by side on the groundwork, with their goal facts in any order.
 fn together(parts: [Puzzle], seed: u64) -> Puzzle {
-  var whole = groundwork(), rng = random.new(seed)
-  for part in parts {
-    whole.actions += part.actions
-    whole.start += part.start
-    whole.goal += part.goal
-  }
-
+  var whole = side_by_side([groundwork()] + parts), rng = random.new(seed)
   rng.shuffle(edit whole.goal)
   whole
 }
@@ -95,7 +116,7 @@ fn draw_parts(count: Size, shared: Shared, seed: u64) -> (List<Puzzle>, Int) {
   while parts.size < count {
     problem = model.random_problem(u64(rng.below(1_000_000)))
     if model.least_cost(model.least_costs(problem), problem.goal) is some(cost) and cost > 0 {
-      parts.push(as_part(problem, "part {parts.size}", shared))
+      parts.push(apart(as_puzzle(problem, shared), "part {parts.size}"))
       total += cost
     }
   }
@@ -114,6 +135,11 @@ fn states_needed(puzzle: Puzzle, mode: Mode) -> Size {
   }
 
   low
+}
+
+fn states_for_a_plan(puzzle: Puzzle) -> Size {
+  :found(plan) = ask(puzzle, :cheapest) else panic("no plan for {puzzle.title}")
+  plan.budget_used
 }
 
 fn states_apart(parts: [Puzzle], mode: Mode) -> Size {
@@ -152,6 +178,20 @@ test "a part that could do without a shared step doesn't tie together those that
 
   setup.goal = files + setup.goal
   expect ask(setup, :cheapest, 400) is :found(plan) and plan.cost == 212 + files.size
+}
+
+// Each yard restacks its blocks for a bundle, which takes the cheapest mode about 2,000 states.
+// Shipping that needs the index. A crane could use the index too, but costs too much.
+fn yards(count: Size) -> Puzzle {
+  var yard = puzzles.blocks(7, 1).bundled().wanting(["shipped"])
+  yard.actions.push(Action { name: "crane by index", adds: ["bundle"], cost: 100 })
+  yard.actions.push(Action { name: "ship by index", requires: ["bundle"], adds: ["shipped"] })
+  side_by_side(List.filled_by(count, n => apart(yard, "yard {n}"))).with_index("by index")
+}
+
+test "parts that take a long search before they need the shared step aren't tied together" {
+  budget = 3 * states_for_a_plan(yards(1))
+  expect ask(yards(3), :cheapest, budget) is :found(plan) and plan.cost == 3 * 26 + 2
 }
 
 // Each job costs 5 by hand, or 1 with any of its tools. A tool costs 6, so it only pays if shared.
