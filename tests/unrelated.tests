@@ -194,6 +194,46 @@ test "parts that take a long search before they need the shared step aren't tied
   expect ask(yards(3), :cheapest, budget) is :found(plan) and plan.cost == 3 * 26 + 2
 }
 
+// Draws a problem that needs the index, though only some of its actions require it. All of them
+// wait for a robot, whose work takes a long search. It also returns the least cost, less the
+// index's.
+fn draw_hard_part(edit rng: random.Rng) -> (Puzzle, Int) {
+  loop {
+    problem = model.loose_problem(u64(rng.below(1_000_000)))
+    is_indexed = List.filled_by(problem.actions.size, _ => rng.below(3) == 0)
+    offline = Problem {
+      ..problem,
+      actions: problem.actions.filter(step => not is_indexed[step.name]),
+    }
+
+    if model.least_cost(model.least_costs(offline), problem.goal) is not none { continue }
+    cost = model.least_cost(model.least_costs(problem), problem.goal) else continue
+
+    var part = as_puzzle(problem, :nothing)
+    for at, edit action in part.actions {
+      action.requires.push("bundle")
+      if is_indexed[at] { action.requires.push("index") }
+    }
+
+    robot = Puzzle { ..puzzles.gripper(6).bundled(), goal: [] }
+    return (side_by_side([robot, part]), 18 + cost)
+  }
+}
+
+test "a plan for hard drawn parts, which each need the index somewhere, takes about their states" {
+  seed = u64(each(0..12))
+  var rng = random.new(seed), parts = List<Puzzle>(), least_cost = 2
+  for number in 0..4 {
+    (part, cost) = draw_hard_part(edit rng)
+    parts.push(apart(part, "part {number}"))
+    least_cost += cost
+  }
+
+  states = Size(parts.sum(part => states_for_a_plan(together([part], 0))))
+  expect ask(together(parts, seed), :cheapest, 2 * states) is :found(plan)
+    and plan.cost == least_cost
+}
+
 // Each job costs 5 by hand, or 1 with any of its tools. A tool costs 6, so it only pays if shared.
 fn workshop(jobs: Size, tools_for: fn(Int) -> List<Int>) -> Puzzle {
   var puzzle = Puzzle { title: "workshop" }, tools = Set<Int>()
