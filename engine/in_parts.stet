@@ -5,6 +5,7 @@ part proofs/in_parts
 
 import ./detours { leads_to }
 import ./guide { Mode }
+import ./milestones
 import ./parts { Bound, Links, Part, carries_bounds }
 import ./relaxation { Relaxation }
 import ./search { safe_budget, too_costly, visits }
@@ -46,6 +47,32 @@ pub fn run(task: Task, mode: Mode, edit budget: Size) -> Ending {
   if not reach.explore(task, task.start, List.filled(task.operators.size, Size(0))) {
     return :impossible(Set.of(task.goal))
   }
+
+  fuller = milestones.add_to_goal(task)
+  ending = search_parts(fuller, mode, edit budget)
+  proof milestones.a_dead_end_is_shared(task, fuller)
+  if ending is :found(steps) {
+    proof milestones.a_plan_is_shared(task, fuller, steps)
+  }
+
+  ending
+}
+
+fn search_parts(task: Task, mode: Mode, edit budget: Size) -> Ending {
+  claim never panics except [too_costly]
+  claim if old budget <= safe_budget { too_costly never called }
+  claim terminates
+  claim if result is :impossible(_) { task.is_dead_end(task.start) }
+  claim if result is :found(steps) {
+    task.is_plan(task.start, steps) and task.cost_of(steps) <= Int.max_value()
+  }
+
+  claim if result is :found(steps) and mode == :cheapest {
+    task.is_lower_bound(task.start, task.cost_of(steps))
+  }
+
+  claim budget <= old budget and (budget == 0 or result is not :out_of_budget)
+  claim visits() == old budget - budget
 
   links = Links(task)
   var way = Leg { steps: [], cost: 0, after: copy task.start }

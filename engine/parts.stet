@@ -155,10 +155,14 @@ pub fn Part.grow_fully(edit self, task: Task, links: Links, world: State, after:
   claim terminates
   claim @is_closed(task, world) and @extends(old self)
 
+  // Its next plan will reach every goal fact that it has taken in by then.
+  var expected = copy after
+  for fact in task.goal { states.add(edit expected, fact) }
+
   loop {
     decreases Size.largest() - @operators.size
 
-    dependents = @dependents(task, world, after)
+    dependents = @dependents(task, world, expected)
     if dependents.is_empty() { return }
     @grow(task, links, world, dependents)
   }

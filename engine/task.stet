@@ -100,6 +100,15 @@ fn find_lasting(fact_count: Size, operators: [Operator]) -> List<Bool> {
   is_lasting
 }
 
+// Returns a copy with these facts at the end of its goal.
+pub fn Task.wanting(self, facts: [Size]) -> Task {
+  proved require are_below(facts, @fact_count())
+  claim never panics
+  claim result.operators == @operators and result.start == @start and result.goal == @goal + facts
+
+  Task { ..self, goal: @goal + facts }
+}
+
 pub fn Task.fact_count(self) -> Size { @adders.size }
 
 pub fn Task.has_equal_costs(self) -> Bool {
