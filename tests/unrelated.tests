@@ -180,18 +180,35 @@ test "a part that could do without a shared step doesn't tie together those that
   expect ask(setup, :cheapest, 400) is :found(plan) and plan.cost == 212 + files.size
 }
 
-// Each yard restacks its blocks for a bundle, which takes the cheapest mode about 2,000 states.
-// Shipping that needs the index. A crane could use the index too, but costs too much.
-fn yards(count: Size) -> Puzzle {
-  var yard = puzzles.blocks(7, 1).bundled().wanting(["shipped"])
+// A yard restacks its blocks for a bundle, which takes the cheapest mode about 2,000 states. A
+// crane could use the index for that, but costs too much. Then it ships the bundle.
+fn yards(count: Size, shipping: List<Action<Text, Text>>) -> Puzzle {
+  var yard = puzzles.blocks(7, 1).bundled().wanting(["shipped", "open"])
+  yard.start.push("open")
   yard.actions.push(Action { name: "crane by index", adds: ["bundle"], cost: 100 })
-  yard.actions.push(Action { name: "ship by index", requires: ["bundle"], adds: ["shipped"] })
+  yard.actions += shipping
   side_by_side(List.filled_by(count, n => apart(yard, "yard {n}"))).with_index("by index")
 }
 
 test "parts that take a long search before they need the shared step aren't tied together" {
-  budget = 3 * states_for_a_plan(yards(1))
-  expect ask(yards(3), :cheapest, budget) is :found(plan) and plan.cost == 3 * 26 + 2
+  shipping: List<Action<Text, Text>> = [
+    Action { name: "ship by index", requires: ["bundle"], adds: ["shipped"] },
+  ]
+
+  budget = 3 * states_for_a_plan(yards(1, shipping))
+  expect ask(yards(3, shipping), :cheapest, budget) is :found(plan) and plan.cost == 3 * 26 + 2
+}
+
+test "nor are they if that need only shows once something is removed" {
+  shipping: List<Action<Text, Text>> = [
+    Action { name: "ship", requires: ["bundle"], adds: ["shipped"], removes: ["open"] },
+    Action { name: "reopen by index", adds: ["open"] },
+  ]
+
+  var three = yards(3, shipping), rng = random.new(u64(each(0..4)))
+  rng.shuffle(edit three.goal)
+  budget = 3 * states_for_a_plan(yards(1, shipping))
+  expect ask(three, :cheapest, budget) is :found(plan) and plan.cost == 3 * 27 + 2
 }
 
 // Draws a problem that needs the index, though only some of its actions require it. All of them
