@@ -19,11 +19,14 @@ const patience = 1000
 // Steps of the whole task, with their cost and the world that they lead to.
 data Leg { steps: List<Size>, cost: Int, after: State }
 
+// The facts of the parts that have been put off, and the effort that's left for trying those again.
+data Waiting { facts: Set<Size>, spare: Int, is_over: Bool = false }
+
 // A plan is given as the numbers of its operators. If there's none, it gives the facts of the part
 // that has none, which is where to look for what's to blame.
 pub type Ending = found(List<Size>) | impossible(Set<Size>) | out_of_budget
 
-type PartEnding = found(Leg) | put_off(Int) | impossible(Set<Size>) | out_of_budget
+type PartEnding = found(Leg) | put_off | impossible(Set<Size>) | out_of_budget
 
 // Searches for a plan, and takes one from the budget for each state that a search visits.
 pub fn run(task: Task, mode: Mode, edit budget: Size) -> Ending {
@@ -81,7 +84,7 @@ fn search_parts(task: Task, mode: Mode, edit budget: Size) -> Ending {
   // Each goal fact gets a second turn. On its first, a part with dependents can be put off, since
   // one of those may settle what they share.
   turns = task.goal + task.goal
-  var spare = task.operators.size + patience
+  var waiting = Waiting { facts: Set(), spare: task.operators.size + patience }
   for turn, fact in turns {
     invariant way.is_a_good_start(task, mode, task.start)
     invariant every earlier in task.goal.size..turn { states.has(way.after, turns[earlier]) }
@@ -90,15 +93,16 @@ fn search_parts(task: Task, mode: Mode, edit budget: Size) -> Ending {
 
     prove way.after.size == task.start.size and fact < task.fact_count()
     if states.holds(way.after, fact) { continue }
-    if turn >= task.goal.size { spare = 0 }
-    match search_part(task, links, way.after, fact, mode, spare, edit budget) {
+    if turn >= task.goal.size { waiting.is_over = true }
+    if waiting.facts.has(fact) and not waiting.is_over { continue }
+    match search_part(task, links, way.after, fact, mode, edit waiting, edit budget) {
       :found(leg) => {
         proof legs_join_up(task, mode, way, leg)
         way.cost = way.cost.checked_add(leg.cost) else too_costly()
         way.steps.extend(leg.steps)
         way.after = leg.after
       }
-      :put_off(effort) => spare -= effort
+      :put_off => {}
       :impossible(facts) => {
         proof a_dead_end_carries_back(task, mode, way)
         return :impossible(facts)
@@ -116,15 +120,15 @@ fn search_parts(task: Task, mode: Mode, edit budget: Size) -> Ending {
 }
 
 // Plans the part that a goal fact is in. If that leaves something undone which other operators
-// require, they aren't unrelated after all, so it takes them in and starts again. But if that took
-// less effort than `spare`, it's put off instead.
+// require, they aren't unrelated after all, so it takes them in and starts again. But if it can
+// wait, it's put off instead.
 fn search_part(
   task: Task,
   links: Links,
   world: State,
   fact: Size,
   mode: Mode,
-  spare: Int,
+  edit waiting: Waiting,
   edit budget: Size,
 ) -> PartEnding {
   proved require links.fits(task) and world.size == task.start.size and task.goal.has(fact)
@@ -132,7 +136,7 @@ fn search_part(
   claim if old budget <= safe_budget { too_costly never called }
   claim terminates
   claim if result is :impossible(_) { task.is_dead_end(world) }
-  claim if result is :put_off(effort) { 0 <= effort < spare }
+  claim if result is :put_off { not old waiting.is_over }
   claim if result is :found(leg) {
     leg.is_a_good_start(task, mode, world)
       and leg.cost <= (old budget - budget) * u32.max_value()
@@ -168,7 +172,7 @@ fn search_part(
     }
 
     effort = budget_at_first - budget + piece.operators.size
-    if effort < spare { return :put_off(effort) }
+    if waiting.admit(piece, effort) { return :put_off }
 
     // Going further at once could take in unrelated parts, through a step that these will share
     // with them. But a long chain of dependents mustn't take a search for each link.
@@ -180,6 +184,23 @@ fn search_part(
   }
 
   :out_of_budget
+}
+
+// Puts off a part if it can. One that's mostly new only adds its own states, but many that share
+// one hard search would each repeat it, so their effort is limited.
+fn Waiting.admit(edit self, piece: Part, effort: Int) -> Bool {
+  proved require effort >= 0
+  claim never panics
+  claim @is_over == old @is_over and not (result and @is_over)
+
+  if @is_over { return false }
+  if 2 * piece.facts.count(fact => @facts.has(fact)) > piece.facts.size {
+    if effort >= @spare { return false }
+    @spare -= effort
+  }
+
+  @facts.add_all(piece.facts)
+  true
 }
 
 fn total_cost(task: Task, steps: [Size]) -> Int {

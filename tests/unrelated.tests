@@ -295,6 +295,14 @@ test "a pair is planned together before it's tied to others by the step that the
   expect ask(pairs, :cheapest, 1500) is :found(plan) and plan.cost == 30 * 8 + 2
 }
 
+test "related jobs that all wait for one long search don't each repeat it" {
+  var jobs = workshop(50, job => [job, job + 1])
+  for edit action in jobs.actions { action.requires.push("bundle") }
+  tower = puzzles.blocks(20, 1).bundled()
+  setup = side_by_side([Puzzle { ..tower, goal: [] }, jobs]).priced([1])
+  expect ask(setup, :quick, 6000) is :found(_)
+}
+
 test "a long chain of related jobs isn't searched again for each link" {
   chain = workshop(500, job => [job, job + 1])
   expect ask(chain, :quick, 6000) is :found(_)
