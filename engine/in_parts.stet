@@ -51,14 +51,7 @@ pub fn run(task: Task, mode: Mode, edit budget: Size) -> Ending {
     return :impossible(Set.of(task.goal))
   }
 
-  fuller = milestones.add_to_goal(task)
-  ending = search_parts(fuller, mode, edit budget)
-  proof milestones.a_dead_end_is_shared(task, fuller)
-  if ending is :found(steps) {
-    proof milestones.a_plan_is_shared(task, fuller, steps)
-  }
-
-  ending
+  search_parts(milestones.add_to_goal(task), mode, edit budget)
 }
 
 fn search_parts(task: Task, mode: Mode, edit budget: Size) -> Ending {

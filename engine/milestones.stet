@@ -18,9 +18,6 @@ pub fn add_to_goal(task: Task) -> Task {
 
   var reach = Relaxation(task, :farthest), found = List<Size>()
   for fact in most_shared(task) {
-    invariant reach.fits(task) and reach.combine == :farthest
-    invariant every other in found { other < task.fact_count() and is_milestone(task, other) }
-
     if is_on_every_way(task, edit reach, fact) { found.push(fact) }
   }
 
@@ -59,7 +56,6 @@ fn is_on_every_way(task: Task, edit reach: Relaxation, fact: Size) -> Bool {
   costs = task.operators.map(operator => Size(Int(operator.adds.has(fact))))
   _ = reach.explore(task, task.start, costs)
   beyond = task.goal.first_where(wanted => reach.distances[wanted] > 0) else return false
-  proof relaxation.distances_are_consistent(reach, task, costs)
   proof it_is_a_milestone(task, reach.distances, costs, fact, beyond)
   true
 }

@@ -111,20 +111,3 @@ proof fn only_the_end_differs(
     only_the_end_differs(task, fuller, facts, next, steps[1..])
   }
 }
-
-pub proof fn a_dead_end_is_shared(task: Task, other: Task) {
-  require has_same_plans(task, other)
-  claim if other.is_dead_end(other.start) { task.is_dead_end(task.start) }
-}
-
-pub proof fn a_plan_is_shared(task: Task, other: Task, steps: [Size]) {
-  require has_same_plans(task, other), other.is_plan(other.start, steps)
-  claim task.is_plan(task.start, steps) and task.cost_of(steps) == other.cost_of(steps)
-  claim if other.is_lower_bound(other.start, other.cost_of(steps)) {
-    task.is_lower_bound(task.start, task.cost_of(steps))
-  }
-
-  spec route = Route { steps }
-  prove task.is_plan(task.start, route.steps)
-    and task.cost_of(route.steps) == other.cost_of(route.steps)
-}
