@@ -1,6 +1,7 @@
 # Notes
 
 ## Open questions about the spec
+- **How hard should it look for a step that all parts need?** Being sure would take a search of its own for each shared fact. So it checks the 16 most widely required as if nothing were removed, and otherwise tries other parts first, within a limit. If both miss the step, the parts are searched as one and their states multiply, which falls short of the rule on unrelated parts below. Listing the shared fact in the goal avoids that.
 - **What is named when each goal fact can be reached, but not all at once?** No single fact is unreachable then, so the answer is a separate outcome, `:conflict`, with facts that can't hold together.
 - **What does the budget count?** States that the search visits, and not time, so that the same call always gives the same answer.
 - **Does "facts of any type" include floats?** No. Facts are compared and hashed, so they can be of any type that can be a Map's key.

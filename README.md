@@ -51,7 +51,7 @@ Once a goal is known to be impossible, the rest of the budget goes to finding wh
 Beside unrelated parts, blame takes about three times the states of their plan. For a long setup whose steps build on each other, allow about 40 times.
 
 ## How it searches, and how fast
-It drops the actions that can't matter to the goal, and searches the goal's unrelated parts one at a time, so their states add up and don't multiply. Two parts are unrelated when no action that serves one adds or removes a fact that the other's actions or goal facts mention. They may all require the same facts, if nothing removes those, and each holds at the start or comes from one earlier step that they all need. Parts that turn out to be related are searched again together, which can double their states.
+It drops the actions that can't matter to the goal, and searches the goal's unrelated parts one at a time, so their states add up and don't multiply. Two parts are unrelated when no action that serves one adds or removes a fact that the other's actions or goal facts mention. They may all require the same facts, if nothing removes those, and each holds at the start or comes from one earlier step that they all need. Parts that turn out to be related are searched again together, which can take a few times their states.
 
 It estimates distances by pretending that nothing is ever removed.
 - The quick mode follows the length of such a plan, made from the cheap ways. If that goes badly, it starts again as if all costs were equal, and then swaps steps for cheaper ones that would do. So uneven costs add at most 100 states to a search, and 10 for each step that it seems to need, up to 10,000 in all.
@@ -71,6 +71,7 @@ Some small problems outrun the default budget:
 - Where actions undo each other within one part, the cheapest mode's work grows exponentially, and ten blocks can be too many. That's so even if some of the actions are free. Such a part can also use up the budget before a later one is found to be impossible, which the quick mode would show.
 - Showing that a part is impossible can mean visiting all of its states. A tower of eight blocks whose bottom one should also be on top isn't found out.
 - An action that requires many facts makes them all one part. Upgrading nine services for one last step is too much for the cheapest mode, and two servers that want one port aren't found out if that step also requires 20 files that each have two mirrors. List those facts in the goal in place of that action.
+- Hard parts can still be searched as one, if the planner doesn't see that they all need their shared step. That can happen when the need only shows once something is removed, or 16 other facts are as widely required, and much of each part could do without the step. Three towers of seven blocks can then be too much for the cheapest mode. List the shared fact in the goal.
 
 The budget limits states, and not time or memory:
 - A state takes longer when its part has more actions, so twice as long a part takes about four times as long. Installing 20,000 packages for one last step takes minutes in the quick mode, and 3 s if they're listed in the goal.
