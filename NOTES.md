@@ -1,10 +1,7 @@
 # Notes
 
 ## Open questions about the spec
-- **How hard should it look for a step that all parts need?** Being sure would take a search of its own for each shared fact. So it checks the 16 most widely required as if nothing were removed, and otherwise tries other parts first, within a limit. If both miss the step, the parts are searched as one and their states multiply, which falls short of the rule on unrelated parts below. Listing the shared fact in the goal avoids that.
-- **What is named when each goal fact can be reached, but not all at once?** No single fact is unreachable then, so the answer is a separate outcome, `:conflict`, with facts that can't hold together.
-- **What does the budget count?** States that the search visits, and not time, so that the same call always gives the same answer.
-- **Does "facts of any type" include floats?** No. Facts are compared and hashed, so they can be of any type that can be a Map's key.
+None.
 
 ## Rules that must always hold
 1. Every action in my plan can run when its turn comes, and my goal holds at the end.
@@ -16,17 +13,28 @@
 7. A call always ends, and never stops my program with a panic, unless a cost is too large for an Int.
 8. Blame that's marked exact is exact, and with budget left over it's always marked exact.
 9. Rules 1 to 3 hold however many parts my goal has.
+10. No plan for my goal costs less than the floor that I'm given, in any mode and at any budget.
+11. If the best mode gives a plan with budget left over, its cost is within my margin of its floor.
+12. The best mode never does worse than the quick mode at the same budget, or than itself at a smaller one.
 
 ## Other rules
+- Facts are compared and hashed, so they can be of any type that can be a Map's key, and can't be floats.
 - A fact that an action both removes and adds holds afterward.
 - Nothing can require a fact to be absent. Declare its opposite as a fact, such as `door_closed`.
 - An action can be used any number of times. Two actions may share a name, and a list may repeat a fact.
 - A goal that's empty or already holds gets a plan with no steps.
+- The budget counts states that the search visits, and not time, so that the same call always gives the same answer.
 - The start state takes nothing from the budget. So even a budget of 0 names the goal facts that would be out of reach if nothing were ever removed.
-- A state counts against the budget again each time that the cheapest mode finds a cheaper way to it, and each time that a search starts again.
+- A state counts against the budget again each time that a search in the cheapest or the best mode finds a cheaper way to it, and each time that another search visits it.
+- When each goal fact can be reached, but not all at once, the answer is `:conflict`, with facts that can't hold together.
 - Blamed facts come in the goal's order, once each. If there are several conflicts, one is named. If some facts are unreachable, conflicts among the rest aren't looked for.
-- Unrelated parts of a goal add to the states that a call needs, and don't multiply them. That goes for plans in both modes, for showing that a goal is impossible, and for blame.
+- Unrelated parts of a goal add to the states that a call needs, and don't multiply them. That goes for plans in every mode, for showing that a goal is impossible, and for blame. The exception is a shared step that the planner misses. It checks the 16 most widely required facts as if nothing were removed, and otherwise tries other parts first, within a limit. If both miss the step, the parts are searched as one and their states multiply. Listing the shared fact in the goal avoids that.
 - Parts that only might share a step are first tried apart, and the states of those tries count against the budget too.
 - The quick mode leans toward cheap actions, but its plan may cost any amount more than the cheapest. What it solves easily at equal costs, it solves at any costs.
 - Where costs give the cheapest mode nothing to choose by, it heads for the goal as the quick mode does.
+- The best mode first does just what the quick mode does. If that finds no plan, it gives the same answer, with the same blame.
+- It then improves the plan early, and not only once it can show which is cheapest. What the cheapest mode solves, it solves as cheaply within a few times the states, and a state takes about as long.
+- Once it has a plan, it only stops when the budget ends, or when 100 × cost is at most (100 + margin) × floor for the whole plan. The other modes ignore the margin.
+- In the best mode, every part gets a plan before any is improved, and a hard part doesn't keep an easy one from getting its cheapest plan, wherever they come in the goal.
+- The floor is the cost in the cheapest mode, and may be 0 in the quick mode. In the best mode it starts from the cheapest mode's estimate, and counts every part, and a shared step only once.
 - The same call always gives the same answer, but which of two equally cheap plans it picks isn't promised.
