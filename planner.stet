@@ -36,6 +36,7 @@ pub type Precision = exact | inexact
 pub data Plan<Name: Copy + Owned, Fact: Key + Copy + Owned> {
   steps: List<Action<Name, Fact>>,
   cost: Int,
+  floor: Int = 0,  // No plan for the goal costs less than this.
   budget_used: Size,
 }
 
@@ -74,9 +75,8 @@ pub fn Planner.plan(
   }
 
   claim if result is :found(plan) { needs_every_step(plan.steps, Set.of(start), goal) }
-  claim if result is :found(plan) and mode == :cheapest {
-    is_lower_bound(@actions(), Set.of(start), goal, plan.cost)
-  }
+  claim if result is :found(plan) { is_lower_bound(@actions(), Set.of(start), goal, plan.floor) }
+  claim if result is :found(plan) and mode == :cheapest { plan.floor == plan.cost }
 
   // Whatever the budget, these two outcomes mean that there's no plan, and blame the right facts.
   claim if result is :unreachable(_, _) | :conflict(_, _) {
@@ -107,7 +107,8 @@ pub fn Planner.plan(
       // This is proved to pass. It stays for facts of types that the proofs weren't checked for.
       if not reaches(steps, start, goal) { panic("the search found steps that aren't a plan") }
       cost = steps.sum(step => Int(step.cost))
-      :found(Plan { steps, cost, budget_used: budget - budget_left })
+      floor = if mode == :cheapest { cost } else { 0 }
+      :found(Plan { steps, cost, floor, budget_used: budget - budget_left })
     }
     :impossible(numbers) =>
       @explain(world, goal, @catalog.goal_facts(world, goal, numbers), budget_left)

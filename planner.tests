@@ -20,13 +20,24 @@ test "the cheapest plan needn't be the shortest" {
   expect outcome is :found(plan) and plan.cost == 6
 }
 
+test "a plan's floor is its cost in the cheapest mode, and no higher in the quick one" {
+  (items, least) = each((8, 148), (10, 168))
+  round = puzzles.round(Size(items))
+  walker = Planner(round.actions)
+  expect walker.plan(round.start, round.goal, :cheapest) is :found(plan)
+    and plan.cost == least
+    and plan.floor == least
+  expect walker.plan(round.start, round.goal, :quick) is :found(plan) and plan.floor <= least
+}
+
 test "an action can be used more than once" {
   expect names(camp().plan(["axe"], ["fire", "wood"], :cheapest)) == "chop, burn, chop"
 }
 
 test "a goal that's empty or already holds takes no steps and no budget" {
   mode = each(Mode.all)
-  expect camp().plan([], [], mode, 0) == :found(Plan { steps: [], cost: 0, budget_used: 0 })
+  expect camp().plan([], [], mode, 0)
+    == :found(Plan { steps: [], cost: 0, floor: 0, budget_used: 0 })
   expect names(camp().plan(["wood"], ["wood"], mode, 0)) == ""
 }
 

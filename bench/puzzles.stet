@@ -105,6 +105,27 @@ pub fn grid(side: Size) -> Puzzle {
   puzzle
 }
 
+// A character fetches an item from each of this many places, and comes home. The least costs are
+// 148 for 8 items, 168 for 10 and 232 for 20.
+pub fn round(items: Size) -> Puzzle {
+  var puzzle = Puzzle { title: "round, {items} items", start: ["at 0"] }
+  places = List.filled_by(items + 1, n => (17 * n % 50, 7 * n * n % 47))
+  for from, (x, y) in places {
+    for to, (to_x, to_y) in places {
+      if to == from { continue }
+      puzzle.allow([], ["at {from}"], ["at {to}"], u32((x - to_x).abs() + (y - to_y).abs()))
+    }
+  }
+
+  for place in 1..=items {
+    puzzle.allow(["at {place}"], [], ["item {place}"])
+    puzzle.goal.push("item {place}")
+  }
+
+  puzzle.goal.push("at 0")
+  puzzle
+}
+
 // Every package has to be installed, each after up to three others. That takes a step for each.
 pub fn installs(packages: Size, cost: u32) -> Puzzle {
   var rng = random.new(1), puzzle = Puzzle { title: "installs, {packages} packages" }

@@ -22,7 +22,9 @@ fn expect_an_exact_answer(
     :found(plan) => {
       expect model.is_plan(problem, plan.steps) and not model.has_detour(problem, plan.steps)
       expect plan.cost == plan.steps.sum(step => Int(step.cost))
-      if mode == :cheapest { expect plan.cost == model.least_cost(costs, problem.goal) }
+      least = model.least_cost(costs, problem.goal) else panic("the model has no plan")
+      expect plan.floor <= least
+      if mode == :cheapest { expect plan.cost == least and plan.floor == least }
     }
     :unreachable(facts, :exact) => expect facts == unreachable and not facts.is_empty()
     :conflict(facts, :exact) => {
