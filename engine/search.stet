@@ -39,6 +39,11 @@ data Node {
 
 data Step { from: Size, operator: Size }
 
+// A step to a state that's worth a visit, with the cost of that way and its place in the queue.
+data Move { step: Step, cost: Int, priority: Int }
+
+type Next = move(Move) | found(List<Size>) | impossible
+
 // A node that's waiting in the queue, by its position among the nodes.
 data Entry { node: Size, priority: Int, tiebreak: (Int, Int, Int) }
 
@@ -107,34 +112,55 @@ fn best_first(task: Task, mode: Mode, take guide: Guide, edit budget: Size) -> E
   var search = Search { mode, guide, nodes: Map(), queue: Heap() }
   var state = copy task.start
   search.visit(task, state, 0, none)
-  while search.queue.peek() is some(entry) {
-    // It follows that the queue always leads to a plan if there is one, at the least cost in the
-    // cheapest mode.
+  loop {
     invariant search.mode == mode and search.is_sound(task, none) and search.covers(task.start, 0)
     invariant visits() == old budget - budget and budget <= old budget
     invariant search.costs_are_at_most((old budget - budget) * u32.max_value())
-    decreases (budget, search.work_left())
+    decreases budget
 
-    from = entry.node
-    if task.is_goal(search.nodes.key_at(from)) {
-      proof no_plan_is_cheaper(search, task)
-      return :found(search.path_to(task, from))
+    match search.next(task, edit state) {
+      :move(move) => {
+        cost = Cost.of(move.cost) else too_costly()
+        if budget == 0 { return :out_of_budget }
+        budget -= 1
+        search.visit(task, state, cost, move.step)
+      }
+      :found(steps) => return :found(steps)
+      :impossible => return :impossible
     }
+  }
+}
 
-    operator = search.next_operator(task, entry) else continue
-    cost =
-      Cost.of(search.nodes.value_at(from).cost + task.operators[operator].cost) else too_costly()
+// Does all that it can without visiting a state. If it needs to visit one, that's left in `state`.
+fn Search.next(edit self, task: Task, edit state: State) -> Next {
+  proved require @is_sound(task, none) and @covers(task.start, 0)
+  claim never panics
+  claim terminates
+  claim @mode == old @mode and @nodes.size == old @nodes.size and @covers_all_of(old self)
+  claim @awaits(task, result, state)
+
+  while @queue.peek() is some(entry) {
+    // It follows that the queue always leads to a plan if there is one, at the least cost in the
+    // cheapest mode.
+    invariant @is_sound(task, none) and @covers(task.start, 0)
+    invariant @mode == old @mode and @nodes.size == old @nodes.size and @covers_all_of(old self)
+    decreases @work_left()
+
+    proof no_plan_is_cheaper(self, task)
+    from = entry.node
+    if task.is_goal(@nodes.key_at(from)) { return :found(@path_to(task, from)) }
+
+    operator = @next_operator(task, entry) else continue
+    cost = @nodes.value_at(from).cost + task.operators[operator].cost
     state.clear()
-    state.extend(search.nodes.key_at(from))
+    state.extend(@nodes.key_at(from))
     task.operators[operator].apply(edit state)
-    if not search.is_worth_a_visit(state, cost) { continue }
-
-    if budget == 0 { return :out_of_budget }
-    budget -= 1
-    search.visit(task, state, cost, Step { from, operator })
+    if @is_worth_a_visit(state, cost) {
+      return :move(Move { step: Step { from, operator }, cost, priority: entry.priority })
+    }
   }
 
-  proof there_is_no_plan(search, task)
+  proof there_is_no_plan(self, task)
   :impossible
 }
 

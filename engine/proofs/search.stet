@@ -143,6 +143,22 @@ spec fn Search.leads_to(self, task: Task, step: Step, state: [u64], cost: Int) -
     and cost == @nodes.value_at(step.from).cost + task.step_cost(step.operator)
 }
 
+// Whether this is what the search has come to. A move leads to `state`.
+spec fn Search.awaits(self, task: Task, next: Next, state: [u64]) -> Bool {
+  match next {
+    :move(move) => @is_sound(task, move.step)
+      and @leads_to(task, move.step, state, move.cost)
+      and not @covers(state, move.cost)
+      and (@mode == :quick
+        or (task.is_lower_bound(task.start, move.priority)
+          and move.cost <= move.priority + u32.max_value()))
+    :found(steps) => task.is_plan(task.start, steps)
+      and (any at in 0..@nodes.size { task.cost_of(steps) <= @nodes.value_at(at).cost })
+      and (@mode == :quick or task.is_lower_bound(task.start, task.cost_of(steps)))
+    :impossible => task.is_dead_end(task.start)
+  }
+}
+
 proof fn every_plan_is_queued(search: Search, task: Task, state: [u64], cost: Int, steps: [Size]) {
   require search.is_sound(task, none), search.covers(state, cost), task.is_plan(state, steps)
   claim any entry in search.queue.items() {
