@@ -5,10 +5,10 @@ pub module
 import ./engine/actions {
   are_from, cost_of, is_impossible, is_lower_bound, is_possible_without, is_plan, needs_every_step,
 }
+import ./engine/best
 import ./engine/blame
 import ./engine/catalog { Catalog, are_actions_for }
 import ./engine/detours
-import ./engine/guide
 import ./engine/in_parts
 import ./engine/search
 import ./engine/task { Task, are_below }
@@ -20,8 +20,12 @@ pub const default_budget: Size = 100_000
 // `Fact` is any type that can be a Map's key.
 pub type Action<Name: Copy + Owned, Fact: Key + Copy + Owned> = actions.Action<Name, Fact>
 
-// `:quick` settles for any plan, and `:cheapest` finds one with the least total cost.
-pub type Mode = guide.Mode
+// `:quick` settles for any plan, and `:cheapest` finds one with the least total cost. `:best` finds
+// the quick mode's plan, and spends the rest of the budget on finding cheaper ones.
+pub type Mode = quick | cheapest | best
+
+// How far over its floor a plan's cost may be for the best mode to stop, as a whole percentage.
+pub type Margin = best.Margin
 
 pub type Outcome<Name: Copy + Owned, Fact: Key + Copy + Owned> =
   | found(Plan<Name, Fact>)
@@ -55,13 +59,15 @@ pub fn Planner.actions(self) -> [Action<Name, Fact>] { @catalog.actions }
 
 // Looks for steps that make every fact in `goal` hold, from a world in which just the facts in
 // `start` do. It visits at most `budget` states besides the start. If the goal turns out to be
-// impossible, what's left of the budget goes to finding which of its facts are to blame.
+// impossible, what's left of the budget goes to finding which of its facts are to blame. Only the
+// best mode looks at `margin`.
 pub fn Planner.plan(
   self,
   start: [Fact],
   goal: [Fact],
   mode: Mode,
   budget: Size = default_budget,
+  margin: Margin = 0,
 ) -> Outcome<Name, Fact> {
   // The one panic that's left is a cost that overflows, which takes over two billion steps.
   claim never panics except [search.too_costly]
@@ -77,6 +83,9 @@ pub fn Planner.plan(
   claim if result is :found(plan) { needs_every_step(plan.steps, Set.of(start), goal) }
   claim if result is :found(plan) { is_lower_bound(@actions(), Set.of(start), goal, plan.floor) }
   claim if result is :found(plan) and mode == :cheapest { plan.floor == plan.cost }
+  claim if result is :found(plan) and mode == :best and plan.budget_used < budget {
+    100 * plan.cost <= (100 + margin) * plan.floor
+  }
 
   // Whatever the budget, these two outcomes mean that there's no plan, and blame the right facts.
   claim if result is :unreachable(_, _) | :conflict(_, _) {
@@ -98,16 +107,22 @@ pub fn Planner.plan(
   world = Set.of(start)
   task = @catalog.task(world, goal)
   var budget_left = budget
-  match in_parts.run(task, mode, edit budget_left) {
+  match in_parts.run(task, if mode == :cheapest { :cheapest } else { :quick }, edit budget_left) {
     :found(operators) => {
-      kept = detours.remove(task, operators)
+      var kept = detours.remove(task, operators)
+      bound = if mode == :best {
+        best.improve(task, edit kept, margin, edit budget_left)
+      } else {
+        0
+      }
+
       steps = @actions_for(task, kept)
       proof catalog.a_lean_plan_carries_over(task, @actions(), world, goal, kept, steps)
 
       // This is proved to pass. It stays for facts of types that the proofs weren't checked for.
       if not reaches(steps, start, goal) { panic("the search found steps that aren't a plan") }
       cost = steps.sum(step => Int(step.cost))
-      floor = if mode == :cheapest { cost } else { 0 }
+      floor = if mode == :cheapest { cost } else { bound }
       :found(Plan { steps, cost, floor, budget_used: budget - budget_left })
     }
     :impossible(numbers) =>

@@ -15,9 +15,9 @@ fn names(outcome: Outcome<Text, Text>) -> Text {
 }
 
 test "the cheapest plan needn't be the shortest" {
-  outcome = camp().plan(["coin"], ["fire"], :cheapest)
+  outcome = camp().plan(["coin"], ["fire"], each(:cheapest, :best))
   expect names(outcome) == "fetch axe, chop, burn"
-  expect outcome is :found(plan) and plan.cost == 6
+  expect outcome is :found(plan) and plan.cost == 6 and plan.floor == 6
 }
 
 test "a plan's floor is its cost in the cheapest mode, and no higher in the quick one" {

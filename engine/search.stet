@@ -2,7 +2,7 @@
 //
 // It tries one operator at a time, and not all of a state's at once. So if the first leads
 // somewhere better, the states that the others lead to are never made or estimated.
-part proofs/search
+part resumable, proofs/search
 
 import ./detours
 import ./forced { forced_step, is_forced }

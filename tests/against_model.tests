@@ -1,4 +1,4 @@
-import planner { Action, Mode, Outcome, Planner }
+import planner { Action, Mode, Outcome, Plan, Planner, default_budget }
 import ./model { Problem, World }
 
 fn can_hold(costs: Map<World, Int>, facts: [Int]) -> Bool {
@@ -24,7 +24,7 @@ fn expect_an_exact_answer(
       expect plan.cost == plan.steps.sum(step => Int(step.cost))
       least = model.least_cost(costs, problem.goal) else panic("the model has no plan")
       expect plan.floor <= least
-      if mode == :cheapest { expect plan.cost == least and plan.floor == least }
+      if mode != :quick { expect plan.cost == least and plan.floor == least }
     }
     :unreachable(facts, :exact) => expect facts == unreachable and not facts.is_empty()
     :conflict(facts, :exact) => {
@@ -37,7 +37,7 @@ fn expect_an_exact_answer(
   }
 }
 
-test "both modes agree with the model" {
+test "every mode agrees with the model" {
   for seed in 0..3000 {
     for mode in Mode.all {
       expect_the_models_answer(model.random_problem(u64(seed)), mode)
@@ -88,11 +88,63 @@ test "too small a budget gives out_of_budget, and never another answer" {
     for mode in Mode.all {
       :found(plan) = planner.plan(problem.start, problem.goal, mode) else continue
       expect planner.plan(problem.start, problem.goal, mode, plan.budget_used) == :found(plan)
-      for budget in 0..plan.budget_used {
+
+      // The best mode has a plan as soon as the quick mode has.
+      first_mode = if mode == :best { Mode.quick } else { mode }
+      :found(first) = planner.plan(problem.start, problem.goal, first_mode) else panic("no plan")
+      for budget in 0..first.budget_used {
         expect planner.plan(problem.start, problem.goal, mode, budget) is :out_of_budget
       }
     }
   }
+}
+
+// Tries every budget up to the one that the best mode needs, and on to exact blame if there's no
+// plan.
+fn expect_steady_progress(problem: Problem, margin: Int) {
+  planner = Planner(problem.actions)
+  least = model.least_cost(model.least_costs(problem), problem.goal)
+  var last: Plan<Int, Int>? = none
+  for budget in 0..default_budget {
+    outcome = planner.plan(problem.start, problem.goal, :best, budget, margin)
+    quick = planner.plan(problem.start, problem.goal, :quick, budget)
+    :found(first) = quick else {
+      expect outcome == quick
+      if quick is :unreachable(_, :exact) | :conflict(_, :exact) { return }
+      continue
+    }
+
+    :found(plan) = outcome else panic("the quick mode has a plan")
+    expect model.is_plan(problem, plan.steps) and not model.has_detour(problem, plan.steps)
+    expect plan.cost <= first.cost and least is some(cost) and plan.floor <= cost
+    if last is some(earlier) {
+      expect plan.cost <= earlier.cost and plan.floor >= earlier.floor
+    }
+
+    expect plan.budget_used == budget
+    if 100 * plan.cost <= (100 + margin) * plan.floor {
+      expect planner.plan(problem.start, problem.goal, :best, default_budget, margin) == outcome
+      return
+    }
+
+    last = plan
+  }
+
+  panic("the default budget is plenty for so few worlds")
+}
+
+test "each state leaves the best mode no worse off, and it stops just when it's within the margin" {
+  set_time_limit(120s)
+  margin = each(0, 25)
+  for seed in 0..500 {
+    expect_steady_progress(model.random_problem(u64(seed)), margin)
+    expect_steady_progress(model.loose_problem(u64(seed)), margin)
+  }
+}
+
+test "that's so of fresh problems too" (seed: u64, margin: u8) {
+  expect_steady_progress(model.random_problem(seed), margin)
+  expect_steady_progress(model.loose_problem(seed), margin)
 }
 
 test "whatever the budget, the facts that are blamed really can't hold" {

@@ -147,7 +147,7 @@ fn states_apart(parts: [Puzzle], mode: Mode) -> Size {
 }
 
 test "a plan for many drawn parts takes about the states that they take apart" {
-  (mode, shared, seed) = (each(Mode.all), each(Shared.all), u64(each(0..3)))
+  (mode, shared, seed) = (each(Mode.quick, Mode.cheapest), each(Shared.all), u64(each(0..3)))
   (parts, least_cost) = draw_parts(40, shared, seed)
   outcome = ask(together(parts, seed), mode, 2 * states_apart(parts, mode))
   expect outcome is :found(plan) and (mode == :quick or plan.cost == least_cost)

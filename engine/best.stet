@@ -1,0 +1,41 @@
+// The best mode, from the point where the quick mode has found it a plan.
+import ./detours
+import ./milestones
+import ./refiner { Refiner, price }
+import ./search { safe_budget, too_costly, visits }
+import ./task { Route, Task }
+
+// How far over its floor a plan's cost may be, as a percentage.
+pub type Margin = Int where it >= 0
+
+pub fn is_good_enough(cost: Int, floor: Int, margin: Margin) -> Bool {
+  claim never panics
+  claim result == (100 * cost <= (100 + margin) * floor)
+
+  100 * i128(cost) <= (100 + i128(margin)) * i128(floor)
+}
+
+// Looks for cheaper plans until one is good enough or the budget ends. It leaves the cheapest in
+// `plan`, and returns a floor.
+pub fn improve(task: Task, edit plan: List<Size>, margin: Margin, edit budget: Size) -> Int {
+  proved require task.is_plan(task.start, plan) and detours.are_needed(task, plan, plan.size)
+  claim never panics except [too_costly]
+  claim if task.cost_of(old plan) <= safe_budget * u32.max_value() { too_costly never called }
+  claim terminates
+  claim task.is_plan(task.start, plan) and detours.are_needed(task, plan, plan.size)
+  claim task.cost_of(plan) <= task.cost_of(old plan) and task.is_lower_bound(task.start, result)
+  claim budget == 0 or 100 * task.cost_of(plan) <= (100 + margin) * result
+  claim budget <= old budget and visits() == old budget - budget
+
+  first_cost = price(task, plan) else too_costly()
+  var whole = Refiner(milestones.add_to_goal(task), plan, first_cost)
+  while budget > 0 and not is_good_enough(whole.cost, whole.floor, margin) {
+    invariant budget <= old budget and visits() == old budget - budget
+
+    budget -= 1
+    whole.advance()
+  }
+
+  if whole.cost < first_cost { plan = detours.remove(task, whole.plan) }
+  whole.floor
+}

@@ -1,0 +1,84 @@
+// Holds a task's cheapest known plan and a floor under its cost, and brings them together a state
+// at a time. It never looks at the budget, so a larger one only carries on where a smaller one
+// stops.
+import ./detours
+import ./search { Price, Resumable, visits }
+import ./task { Route, Task, are_below }
+
+pub type Refiner {
+  pub readonly task: Task,
+  pub readonly plan: List<Size>,
+  pub readonly cost: Price,
+  pub readonly floor: Price,
+  cheapest: Resumable,
+}
+  claim @task.is_plan(@task.start, @plan) and @cost == @task.cost_of(@plan)
+  claim @task.is_lower_bound(@task.start, @floor) and @floor <= @cost
+  claim @cheapest.fits(@task)
+  claim if @cheapest.floor() is some(floor) { floor <= @floor } else { @floor == @cost }
+
+pub fn Refiner.new(take task: Task, take plan: List<Size>, cost: Price) -> Refiner {
+  proved require task.is_plan(task.start, plan) and cost == task.cost_of(plan)
+  claim never panics
+  claim terminates
+  claim result.task == old task and result.cost <= cost and visits() == 0
+
+  cheapest = Resumable(task)
+  var best = plan, least: Price = cost
+  floor = catch_up(task, cheapest, edit best, edit least)
+  Refiner { task, plan: best, cost: least, floor, cheapest }
+}
+
+// Whether the cheapest mode's search has ended, so that there's nothing more to learn.
+pub fn Refiner.is_finished(self) -> Bool { @cheapest.floor() is none }
+
+// Visits one state.
+pub fn Refiner.advance(edit self) {
+  proved require not @is_finished()
+  claim never panics
+  claim terminates
+  claim @is_no_worse_than(old self) and visits() == 1
+
+  @cheapest.advance(@task)
+  @floor = max(@floor, catch_up(@task, @cheapest, edit @plan, edit @cost))
+}
+
+// Takes the search's plan if it has ended, and returns the floor that it has come to.
+fn catch_up(task: Task, cheapest: Resumable, edit plan: List<Size>, edit cost: Price) -> Price {
+  proved require cheapest.fits(task)
+    and task.is_plan(task.start, plan)
+    and cost == task.cost_of(plan)
+  claim never panics
+  claim terminates
+  claim task.is_plan(task.start, plan) and cost == task.cost_of(plan) and cost <= old cost
+  claim task.is_lower_bound(task.start, result) and result == (cheapest.floor() else cost)
+
+  if cheapest.floor() is some(floor) { return Price(floor) }
+  plan = detours.remove(task, cheapest.plan() else never)
+  cost = price(task, plan) else never
+  cost
+}
+
+// Returns what these steps cost, unless that's too much for a Price.
+pub fn price(task: Task, steps: [Size]) -> Price? {
+  proved require are_below(steps, task.operators.size)
+  claim never panics
+  claim if result is some(cost) {
+    cost == task.cost_of(steps)
+  } else {
+    task.cost_of(steps) > search.safe_budget * u32.max_value()
+  }
+
+  var cost: Price = 0
+  for at, step in steps {
+    invariant cost == task.cost_of(steps[..at])
+
+    cost = try Price.of(cost + task.operators[step].cost)
+  }
+
+  cost
+}
+
+pub spec fn Refiner.is_no_worse_than(self, earlier: Refiner) -> Bool {
+  @task == earlier.task and @cost <= earlier.cost and @floor >= earlier.floor
+}
