@@ -25,6 +25,14 @@ fn tiebreaker(task: Task) -> RelaxedPlan? {
   RelaxedPlan(task, cost_weight: u16.max_value())
 }
 
+// The cheapest mode's estimate, with the operators of a cheap relaxed plan as the favored ones.
+pub fn Guide.favoring_a_plan(task: Task) -> Guide {
+  claim never panics
+  claim result.fits(task) and result is :cheapest(_, _)
+
+  :cheapest(LowerBound(task), RelaxedPlan(task, cost_weight: u16.max_value()))
+}
+
 // The guide that the quick mode would have if all costs were equal.
 pub fn Guide.ignoring_costs(task: Task) -> Guide {
   claim never panics

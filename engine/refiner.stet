@@ -2,7 +2,7 @@
 // at a time. It never looks at the budget, so a larger one only carries on where a smaller one
 // stops.
 import ./detours
-import ./search { Price, Resumable, visits }
+import ./search { Price, Resumable, Sweep, visits }
 import ./task { Route, Task, are_below }
 
 pub type Refiner {
@@ -10,11 +10,13 @@ pub type Refiner {
   pub readonly plan: List<Size>,
   pub readonly cost: Price,
   pub readonly floor: Price,
-  cheapest: Resumable,
+  cheapest: Resumable,   // Raises the floor, and ends with a cheapest plan.
+  sweep: Sweep? = none,  // Finds cheaper plans meanwhile. It's only made if it gets a turn.
+  is_sweeps_turn: Bool = false,
 }
   claim @task.is_plan(@task.start, @plan) and @cost == @task.cost_of(@plan)
   claim @task.is_lower_bound(@task.start, @floor) and @floor <= @cost
-  claim @cheapest.fits(@task)
+  claim @cheapest.fits(@task) and if @sweep is some(sweep) { sweep.fits(@task) }
   claim if @cheapest.floor() is some(floor) { floor <= @floor } else { @floor == @cost }
 
 pub fn Refiner.new(take task: Task, take plan: List<Size>, cost: Price) -> Refiner {
@@ -32,15 +34,37 @@ pub fn Refiner.new(take task: Task, take plan: List<Size>, cost: Price) -> Refin
 // Whether the cheapest mode's search has ended, so that there's nothing more to learn.
 pub fn Refiner.is_finished(self) -> Bool { @cheapest.floor() is none }
 
-// Visits one state.
+// Visits one state. The two searches take turns, unless the sweep has nothing left to find.
 pub fn Refiner.advance(edit self) {
   proved require not @is_finished()
   claim never panics
   claim terminates
   claim @is_no_worse_than(old self) and visits() == 1
 
+  if replace(edit @is_sweeps_turn, not @is_sweeps_turn) and @floor < @cost {
+    if @sweep is none { @sweep = Sweep(@task) }
+    edit sweep = @sweep else never
+    match sweep.advance(@task, @cost) {
+      :plan(steps) => return @offer(detours.remove(@task, steps))
+      :nothing => return
+      :exhausted => {}
+    }
+  }
+
   @cheapest.advance(@task)
   @floor = max(@floor, catch_up(@task, @cheapest, edit @plan, edit @cost))
+}
+
+// Takes a plan in place of its own, if that's cheaper.
+pub fn Refiner.offer(edit self, take plan: List<Size>) {
+  proved require @task.is_plan(@task.start, plan)
+  claim never panics
+  claim @is_no_worse_than(old self)
+
+  if price(@task, plan) is some(cost) and cost < @cost {
+    @plan = plan
+    @cost = cost
+  }
 }
 
 // Takes the search's plan if it has ended, and returns the floor that it has come to.

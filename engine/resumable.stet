@@ -13,15 +13,7 @@ pub fn Resumable.new(task: Task) -> Resumable {
   claim terminates
   claim result.fits(task) and visits() == 0
 
-  var search = Search {
-    mode: :cheapest,
-    guide: Guide(task, :cheapest),
-    nodes: Map(),
-    queue: Heap(),
-  }
-
-  var state = copy task.start
-  search.visit(task, state, 0, none)
+  var search = Search(task, :cheapest, Guide(task, :cheapest)), state = State()
   next = search.next(task, edit state)
   Resumable { search, next, state }
 }

@@ -2,7 +2,7 @@
 //
 // It tries one operator at a time, and not all of a state's at once. So if the first leads
 // somewhere better, the states that the others lead to are never made or estimated.
-part resumable, proofs/search
+part resumable, sweep, proofs/search
 
 import ./detours
 import ./forced { forced_step, is_forced }
@@ -109,9 +109,7 @@ fn best_first(task: Task, mode: Mode, take guide: Guide, edit budget: Size) -> E
   claim budget <= old budget and (budget == 0 or result is not :out_of_budget)
   claim visits() == old budget - budget
 
-  var search = Search { mode, guide, nodes: Map(), queue: Heap() }
-  var state = copy task.start
-  search.visit(task, state, 0, none)
+  var search = Search(task, mode, guide), state = State()
   loop {
     invariant search.mode == mode and search.is_sound(task, none) and search.covers(task.start, 0)
     invariant visits() == old budget - budget and budget <= old budget
@@ -129,6 +127,19 @@ fn best_first(task: Task, mode: Mode, take guide: Guide, edit budget: Size) -> E
       :impossible => return :impossible
     }
   }
+}
+
+// Returns a search that has visited the start.
+fn Search.new(task: Task, mode: Mode, take guide: Guide) -> Search {
+  proved require guide.fits(task) and (guide is :cheapest(_, _)) == (mode == :cheapest)
+  claim never panics
+  claim terminates
+  claim result.mode == mode and result.is_sound(task, none) and result.covers(task.start, 0)
+  claim result.costs_are_at_most(0) and visits() == 0
+
+  var search = Search { mode, guide, nodes: Map(), queue: Heap() }
+  search.visit(task, task.start, 0, none)
+  search
 }
 
 // Does all that it can without visiting a state. If it needs to visit one, that's left in `state`.

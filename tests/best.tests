@@ -32,6 +32,36 @@ test "the other modes ignore the margin" {
   expect solve(round, mode, margin: 200) == solve(round, mode)
 }
 
+test "a large round gets a good plan long before the cheapest is known" {
+  set_time_limit(120s)
+  plan = solve(puzzles.round(20), :best, 20_000)
+  expect plan.cost <= 290 and 100 <= plan.floor <= 232
+}
+
+test "other puzzles get cheaper plans early too" {
+  set_time_limit(120s)
+  puzzle = each(puzzles.round(30), puzzles.gripper(20), puzzles.deliveries(20, 2))
+  expect 10 * solve(puzzle, :best, 3000).cost <= 9 * solve(puzzle, :quick).cost
+}
+
+test "what the cheapest mode solves takes the quick mode's states, and at most twice its own" {
+  set_time_limit(120s)
+  puzzle =
+    each(puzzles.round(8), puzzles.gripper(6), puzzles.blocks(7, 1), puzzles.deliveries(4, 1))
+  priced = puzzle.priced(each([1], [3, 10, 1, 7, 2, 9, 5], [0, 1, 4]))
+  cheapest = solve(priced, :cheapest)
+  plan = solve(priced, :best, solve(priced, :quick).budget_used + 2 * cheapest.budget_used)
+  expect plan.cost == cheapest.cost and plan.floor == cheapest.cost
+}
+
+test "a margin stops it early" {
+  plan = solve(puzzles.round(20), :best, margin: 200)
+  expect plan.budget_used < 20_000 and plan.cost <= 3 * plan.floor
+
+  short = solve(puzzles.round(20), :best, Size(plan.budget_used - 1), 200)
+  expect short.cost > 3 * short.floor
+}
+
 test "a larger budget never gives a costlier plan or a lower floor" {
   set_time_limit(120s)
   round = puzzles.round(20)
