@@ -107,7 +107,7 @@ fn with_a_cheap_start(task: Task, state: State, plan: [Size]) -> List<Size> {
 }
 
 // Returns the steps that can run when their turn comes, if those are enough to reach the goal.
-fn what_still_runs(task: Task, start: State, steps: [Size]) -> List<Size>? {
+pub fn what_still_runs(task: Task, start: State, steps: [Size]) -> List<Size>? {
   proved require start.size == task.start.size and are_below(steps, task.operators.size)
   claim never panics
   claim if task.is_plan(start, steps) { result is not none }

@@ -147,6 +147,18 @@ pub fn Part.dependents(self, task: Task, world: State, after: State) -> List<Siz
   found
 }
 
+// Returns its facts that other operators require. It has dependents unless its plan settles them
+// all.
+pub fn Part.shared_facts(self, task: Task, world: State) -> List<Size> {
+  proved require @is_closed(task, world) and world.size == task.start.size
+  claim never panics
+
+  @facts.keys().filter(
+    fact => can_ever_hold(task, world, fact)
+      and task.users[fact].any(number => not @operators.has(number))
+  )
+}
+
 // Adds its dependents, and theirs, until it has none.
 pub fn Part.grow_fully(edit self, task: Task, links: Links, world: State, after: State) {
   proved require links.fits(task) and @is_closed(task, world)
