@@ -10,6 +10,7 @@ import ./engine/blame
 import ./engine/catalog { Catalog, are_actions_for }
 import ./engine/detours
 import ./engine/in_parts
+import ./engine/margins
 import ./engine/search
 import ./engine/task { Task, are_below }
 
@@ -25,7 +26,7 @@ pub type Action<Name: Copy + Owned, Fact: Key + Copy + Owned> = actions.Action<N
 pub type Mode = quick | cheapest | best
 
 // How far over its floor a plan's cost may be for the best mode to stop, as a whole percentage.
-pub type Margin = best.Margin
+pub type Margin = margins.Margin
 
 pub type Outcome<Name: Copy + Owned, Fact: Key + Copy + Owned> =
   | found(Plan<Name, Fact>)

@@ -1,19 +1,11 @@
 // The best mode, from the point where the quick mode has found it a plan.
 import ./detours
+import ./margins { Margin, is_good_enough }
 import ./milestones
 import ./refiner { Refiner, price }
 import ./search { safe_budget, too_costly, visits }
+import ./sharing
 import ./task { Route, Task }
-
-// How far over its floor a plan's cost may be, as a percentage.
-pub type Margin = Int where it >= 0
-
-pub fn is_good_enough(cost: Int, floor: Int, margin: Margin) -> Bool {
-  claim never panics
-  claim result == (100 * cost <= (100 + margin) * floor)
-
-  100 * i128(cost) <= (100 + i128(margin)) * i128(floor)
-}
 
 // Looks for cheaper plans until one is good enough or the budget ends. It leaves the cheapest in
 // `plan`, and returns a floor.
@@ -29,6 +21,9 @@ pub fn improve(task: Task, edit plan: List<Size>, margin: Margin, edit budget: S
 
   first_cost = price(task, plan) else too_costly()
   var whole = Refiner(milestones.add_to_goal(task), plan, first_cost)
+  sharing.improve(edit whole, margin, edit budget)
+
+  // That leaves this nothing to do, unless the task wasn't split.
   while budget > 0 and not is_good_enough(whole.cost, whole.floor, margin) {
     invariant budget <= old budget and visits() == old budget - budget
 

@@ -14,13 +14,13 @@ import ./task { Route, Task, are_below, has_all }
 
 // How much effort is worth spending on plans that are thrown away. A try's effort is its states,
 // plus its operators, which take time to set up.
-const patience = 1000
+pub const patience = 1000
 
 // Steps of the whole task, with their cost and the world that they lead to.
 data Leg { steps: List<Size>, cost: Int, after: State }
 
 // The facts of the parts that have been put off, and the effort that's left for trying those again.
-data Waiting { facts: Set<Size>, spare: Int, is_over: Bool = false }
+pub data Waiting { facts: Set<Size>, spare: Int, is_over: Bool = false }
 
 // A plan is given as the numbers of its operators. If there's none, it gives the facts of the part
 // that has none, which is where to look for what's to blame.
@@ -77,7 +77,7 @@ fn search_parts(task: Task, mode: Mode, edit budget: Size) -> Ending {
   // Each goal fact gets a second turn. On its first, a part with dependents can be put off, since
   // one of those may settle what they share.
   turns = task.goal + task.goal
-  var waiting = Waiting { facts: Set(), spare: task.operators.size + patience }
+  var waiting = Waiting(task)
   for turn, fact in turns {
     invariant way.is_a_good_start(task, mode, task.start)
     invariant every earlier in task.goal.size..turn { states.has(way.after, turns[earlier]) }
@@ -179,9 +179,13 @@ fn search_part(
   :out_of_budget
 }
 
+pub fn Waiting.new(task: Task) -> Waiting {
+  Waiting { facts: Set(), spare: task.operators.size + patience }
+}
+
 // Puts off a part if it can. One that's mostly new only adds its own states, but many that share
 // one hard search would each repeat it, so their effort is limited.
-fn Waiting.admit(edit self, piece: Part, effort: Int) -> Bool {
+pub fn Waiting.admit(edit self, piece: Part, effort: Int) -> Bool {
   proved require effort >= 0
   claim never panics
   claim @is_over == old @is_over and not (result and @is_over)

@@ -67,6 +67,15 @@ pub fn Refiner.offer(edit self, take plan: List<Size>) {
   }
 }
 
+// Takes a floor that was found some other way, if that's higher.
+pub fn Refiner.raise_floor(edit self, floor: Price) {
+  proved require @task.is_lower_bound(@task.start, floor)
+  claim never panics
+  claim @is_no_worse_than(old self)
+
+  @floor = max(@floor, floor)
+}
+
 // Takes the search's plan if it has ended, and returns the floor that it has come to.
 fn catch_up(task: Task, cheapest: Resumable, edit plan: List<Size>, edit cost: Price) -> Price {
   proved require cheapest.fits(task)

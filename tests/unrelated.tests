@@ -1,5 +1,5 @@
 // Unrelated parts of a goal add to the states that a call needs, and don't multiply them.
-import planner { Action, Mode, Outcome, Planner, default_budget }
+import planner { Action, Mode, Outcome, Plan, Planner, default_budget }
 import random
 import /bench/puzzles { Puzzle }
 import ./model { Problem }
@@ -124,13 +124,17 @@ fn draw_parts(count: Size, shared: Shared, seed: u64) -> (List<Puzzle>, Int) {
   (parts, total)
 }
 
-// Returns the least budget that gets a plan or exact blame.
+// Returns the least budget that gets exact blame or a plan, which in the best mode is a cheapest.
 fn states_needed(puzzle: Puzzle, mode: Mode) -> Size {
   var low: Size = 0, high = default_budget
   while low < high {
     middle = (low + high) / 2
-    is_enough =
-      ask(puzzle, mode, middle) is :found(_) | :unreachable(_, :exact) | :conflict(_, :exact)
+    is_enough = match ask(puzzle, mode, middle) {
+      :found(plan) => mode != :best or plan.floor == plan.cost
+      :unreachable(_, precision) | :conflict(_, precision) => precision == :exact
+      :out_of_budget => false
+    }
+
     if is_enough { high = middle } else { low = middle + 1 }
   }
 
@@ -147,7 +151,7 @@ fn states_apart(parts: [Puzzle], mode: Mode) -> Size {
 }
 
 test "a plan for many drawn parts takes about the states that they take apart" {
-  (mode, shared, seed) = (each(Mode.quick, Mode.cheapest), each(Shared.all), u64(each(0..3)))
+  (mode, shared, seed) = (each(Mode.all), each(Shared.all), u64(each(0..3)))
   (parts, least_cost) = draw_parts(40, shared, seed)
   outcome = ask(together(parts, seed), mode, 2 * states_apart(parts, mode))
   expect outcome is :found(plan) and (mode == :quick or plan.cost == least_cost)
@@ -340,4 +344,47 @@ test "blame beside many drawn parts takes a few times the states that they take 
   expect ask(together(parts + [servers], seed), mode, states + 2 * states_apart([servers], mode))
       is :conflict(facts, :exact)
     and facts.sorted() == servers.goal
+}
+
+fn best_plan(puzzle: Puzzle, budget: Size, margin: Int = 0) -> Plan<Text, Text> {
+  outcome = Planner(puzzle.actions).plan(puzzle.start, puzzle.goal, :best, budget, margin)
+  :found(plan) = outcome else panic("no plan for {puzzle.title}")
+  plan
+}
+
+fn cost_within(plan: Plan<Text, Text>, label: Str) -> Int {
+  plan.steps.filter(step => step.adds[0].starts_with(label)).sum(step => Int(step.cost))
+}
+
+// One character has a round of 20 and another a round of 8. All that they do requires these facts.
+fn two_rounds(is_hard_first: Bool, shared: Shared = :nothing) -> Puzzle {
+  var rounds: List<Puzzle> = [apart(puzzles.round(20), "hard"), apart(puzzles.round(8), "easy")]
+  if not is_hard_first { rounds.reverse() }
+  var both = side_by_side(rounds)
+  for edit action in both.actions { action.requires += shared.facts }
+  side_by_side([groundwork(), both])
+}
+
+test "in the best mode, a hard part doesn't keep an easy one from its cheapest plan" {
+  set_time_limit(120s)
+  shared = each(Shared.nothing, Shared.two_steps)
+  plan = best_plan(two_rounds(each(true, false), shared), 20_000)
+  expect cost_within(plan, "easy") == 148
+  expect plan.cost - shared.cost <= 438 and 248 <= plan.floor - shared.cost <= 380
+}
+
+test "every part gets a plan before any is improved" {
+  rounds = two_rounds(each(true, false))
+  :found(quick) = ask(rounds, :quick) else panic("there's a plan")
+  expect best_plan(rounds, quick.budget_used).cost == quick.cost
+}
+
+test "the margin is for the whole plan, and not for each part" {
+  plan = best_plan(side_by_side([puzzles.round(20), puzzles.services(200)]), default_budget, 20)
+  expect plan.budget_used < 5000 and 100 * plan.cost <= 120 * plan.floor
+}
+
+test "the best mode's floor counts every service, and their index once" {
+  plan = best_plan(puzzles.services(30).with_index(each("new", "up")), 2000)
+  expect plan.steps.size == 91 and plan.cost == 212 and plan.floor == 212
 }

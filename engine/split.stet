@@ -1,0 +1,129 @@
+// Splits a task that has a plan into parts that can be improved apart. It goes as `in_parts` does,
+// but by each part's best known plan, so it visits no states.
+part proofs/split
+
+import ./detours
+import ./in_parts { Waiting, patience }
+import ./jobs { Jobs, Turns }
+import ./parts { Bound, Links, Part, carries_bounds }
+import ./search { Price, visits }
+import ./states { State }
+import ./task { Route, Task, are_below }
+
+// A part's share of the whole plan and of its floor. Its steps settle what later parts require, so
+// a shared step is counted by the first part that has it, and by no other.
+pub data Share {
+  job: Size,
+  steps: List<Size>,
+  cost: Price,
+  floor: Price,
+  from: ProofOnly<State>,
+  to: ProofOnly<State>,
+}
+
+// A share comes with the world that it leads to.
+type Finding = found(Share, State) | put_off | no_split
+
+// Returns the shares in the order of their steps, or none if the task is better taken whole.
+pub fn into_shares(task: Task, plan: [Size], edit known: Jobs) -> List<Share>? {
+  proved require task.is_plan(task.start, plan) and jobs.are_for(known, task)
+  claim never panics
+  claim terminates
+  claim jobs.are_for(known, task) and visits() == 0
+  claim if result is some(shares) { are_sound(shares, task, known) }
+
+  proof detours.a_plan_uses_operators(task, task.start, plan)
+  links = Links(task)
+  turns = jobs.turns_in(task, plan)
+  var shares = List<Share>(), world = copy task.start
+  var waiting = Waiting(task)
+  facts = goal_in_order(task, plan)
+  for turn, fact in facts + facts {
+    invariant jobs.are_for(known, task) and visits() == 0 and world.size == task.start.size
+    invariant are_sound(shares, task, known) and world == world_before(shares, shares.size, task)
+
+    if states.holds(world, fact) { continue }
+    if turn >= facts.size { waiting.is_over = true }
+    if waiting.facts.has(fact) and not waiting.is_over { continue }
+    match find_share(task, links, turns, world, fact, edit waiting, edit known) {
+      :found(share, after) => {
+        shares.push(share)
+        world = after
+      }
+      :put_off => {}
+      :no_split => return none
+    }
+  }
+
+  shares
+}
+
+// Returns the goal facts that a plan adds, in its order. That already has the parts which can do
+// without a shared step after one that can't.
+fn goal_in_order(task: Task, plan: [Size]) -> List<Size> {
+  proved require are_below(plan, task.operators.size)
+  claim never panics
+  claim are_below(result, task.fact_count())
+
+  goal = Set.of(task.goal)
+  Set.of(plan.flat_map(step => task.operators[step].adds)).keys().filter(fact => goal.has(fact))
+}
+
+// Finds the part that a goal fact is in, and grows it until its plan leaves it no dependents.
+fn find_share(
+  task: Task,
+  links: Links,
+  turns: Turns,
+  world: State,
+  fact: Size,
+  edit waiting: Waiting,
+  edit known: Jobs,
+) -> Finding {
+  proved require links.fits(task)
+    and turns.size == task.operators.size
+    and jobs.are_for(known, task)
+  proved require world.size == task.start.size and fact < task.fact_count()
+  claim never panics
+  claim terminates
+  claim jobs.are_for(known, task) and jobs.extend(known, old known) and visits() == 0
+  claim if result is :found(share, after) {
+    share.is_sound(task, known)
+      and share.from == world
+      and share.to == after
+      and after.size == world.size
+  }
+
+  var piece = Part(task, links, world, fact), steps_tried: Size = 0
+  if known.is_empty() and piece.operators.size == task.operators.size { return :no_split }
+  loop {
+    invariant piece.is_closed(task, world)
+    invariant jobs.are_for(known, task) and jobs.extend(known, old known) and visits() == 0
+    decreases Size.largest() - piece.operators.size
+
+    subtask = piece.subtask(task, links, world)
+    job = jobs.find(edit known, task, turns, world, piece, subtask) else return :no_split
+    refiner = known.value_at(job).refiner
+    (steps, after) = subtask.carry_out(task, world, refiner.plan)
+    dependents = piece.dependents(task, world, after)
+    if dependents.is_empty() {
+      share = Share {
+        job,
+        steps,
+        cost: refiner.cost,
+        floor: refiner.floor,
+        from: proof_only(world),
+        to: proof_only(after),
+      }
+
+      return :found(share, after)
+    }
+
+    // A search would have taken at least a state for each step.
+    steps_tried.add_capped(steps.size)
+    effort = steps_tried + piece.operators.size
+    if waiting.admit(piece, effort) { return :put_off }
+
+    piece.grow(task, links, world, dependents)
+    if effort > patience { piece.grow_fully(task, links, world, after) }
+  }
+}
