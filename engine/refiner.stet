@@ -31,6 +31,9 @@ pub fn Refiner.new(take task: Task, take plan: List<Size>, cost: Price) -> Refin
   Refiner { task, plan: best, cost: least, floor, cheapest }
 }
 
+// Whether there may be a cheaper plan than its own.
+pub fn Refiner.has_a_gap(self) -> Bool { @floor < @cost }
+
 // Whether the cheapest mode's search has ended, so that there's nothing more to learn.
 pub fn Refiner.is_finished(self) -> Bool { @cheapest.floor() is none }
 
@@ -41,7 +44,7 @@ pub fn Refiner.advance(edit self) {
   claim terminates
   claim @is_no_worse_than(old self) and visits() == 1
 
-  if replace(edit @is_sweeps_turn, not @is_sweeps_turn) and @floor < @cost {
+  if replace(edit @is_sweeps_turn, not @is_sweeps_turn) and @has_a_gap() {
     if @sweep is none { @sweep = Sweep(@task) }
     edit sweep = @sweep else never
     match sweep.advance(@task, @cost) {

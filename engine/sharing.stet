@@ -8,8 +8,13 @@ import ./search { Price, visits }
 import ./split { Share }
 import ./task { Task, are_below }
 
-// The sums are kept so that the margin can be checked after each state.
-type Team { known: Jobs, shares: List<Share>, cost: Price, floor: Price }
+type Team {
+  shares: List<Share>,
+  // The shares' sums are kept, so that the margin can be checked after each state.
+  cost: Price,
+  floor: Price,
+  is_outdated: Bool = false,  // Whether a new plan for some part calls for another split.
+}
 
 // Improves the plan and the floor of a whole task, a part at a time.
 pub fn improve(edit whole: Refiner, margin: Margin, edit budget: Size) {
@@ -18,51 +23,68 @@ pub fn improve(edit whole: Refiner, margin: Margin, edit budget: Size) {
   claim whole.is_no_worse_than(old whole)
   claim budget <= old budget and visits() == old budget - budget
 
-  if is_good_enough(whole.cost, whole.floor, margin) { return }
   var known = Jobs()
-  shares = split.into_shares(whole.task, whole.plan, edit known) else return
-  var team = Team.of(known, shares) else return
-  team.work(whole, margin, edit budget)
-  team.report(edit whole)
-}
+  while not is_good_enough(whole.cost, whole.floor, margin) {
+    invariant whole.is_no_worse_than(old whole) and jobs.are_for(known, whole.task)
+    invariant budget <= old budget and visits() == old budget - budget
+    decreases budget
 
-fn Team.of(take known: Jobs, take shares: List<Share>) -> Team? {
-  cost = try Price.of(shares.sum(share => i128(share.cost)))
-  floor = shares.sum(share => Int(share.floor))
-  Team { known, shares, cost, floor }
-}
-
-fn Team.work(edit self, whole: Refiner, margin: Margin, edit budget: Size) {
-  var open = List.filled_by(@shares.size, at => Size(at))
-  loop {
-    open.retain(at => @is_open(at))
-    if open.is_empty() { return }
-    for at in open {
-      if budget == 0 or is_good_enough(@cost, max(@floor, whole.floor), margin) { return }
-      budget -= 1
-      @take_turn(whole.task, at)
-    }
+    shares = split.into_shares(whole.task, whole.plan, edit known) else return
+    var team = Team.of(shares) else return
+    needs_a_split = team.work(whole, edit known, margin, edit budget)
+    team.report(edit whole)
+    if not needs_a_split { return }
   }
 }
 
-fn Team.is_open(self, at: Size) -> Bool {
-  refiner = @known.value_at(@shares[at].job).refiner
-  refiner.floor < refiner.cost
+fn Team.of(take shares: List<Share>) -> Team? {
+  cost = try Price.of(shares.sum(share => i128(share.cost)))
+  floor = shares.sum(share => Int(share.floor))
+  Team { shares, cost, floor }
+}
+
+// Gives turns to the shares that could still be cheaper. Returns true if it stopped for a new
+// split. That takes time for every part, so it waits for the end of a round. It mustn't come any
+// sooner when the budget ends, or a smaller budget could do better than a larger one.
+fn Team.work(
+  edit self,
+  whole: Refiner,
+  edit known: Jobs,
+  margin: Margin,
+  edit budget: Size,
+) -> Bool {
+  var open = List.filled_by(@shares.size, at => Size(at))
+  while not @is_outdated {
+    open.retain(at => known.value_at(@shares[at].job).refiner.has_a_gap())
+    if open.is_empty() { return false }
+    for at in open {
+      if budget == 0 or is_good_enough(@cost, max(@floor, whole.floor), margin) { return false }
+      budget -= 1
+      @take_turn(whole.task, edit known, at)
+    }
+  }
+
+  true
 }
 
 // Visits one state for a share.
-fn Team.take_turn(edit self, task: Task, at: Size) {
+fn Team.take_turn(edit self, task: Task, edit known: Jobs, at: Size) {
   edit share = @shares[at]
-  edit job = @known.value_at(share.job)
-  cost_before = job.refiner.cost
+  edit job = known.value_at(share.job)
   job.refiner.advance()
   @floor += job.refiner.floor - share.floor
   share.floor = job.refiner.floor
-  if job.refiner.cost < cost_before and job.stands_alone(task) {
-    @cost -= share.cost - job.refiner.cost
-    share.cost = job.refiner.cost
-    share.steps = job.steps(task)
+  if job.refiner.cost >= share.cost { return }
+
+  // Later parts rely on its old steps, so those stay until the next split.
+  if not job.stands_alone(task) {
+    @is_outdated = true
+    return
   }
+
+  @cost -= share.cost - job.refiner.cost
+  share.cost = job.refiner.cost
+  share.steps = job.steps(task)
 }
 
 // The shares' steps should join up into a plan. That's checked and not proved.

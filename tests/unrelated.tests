@@ -388,3 +388,28 @@ test "the best mode's floor counts every service, and their index once" {
   plan = best_plan(puzzles.services(30).with_index(each("new", "up")), 2000)
   expect plan.steps.size == 91 and plan.cost == 212 and plan.floor == 212
 }
+
+// Adds a way to a fact that ends with this cost, after free steps that put the quick mode off it.
+fn Puzzle.allow_slowly(edit self, fact: Text, cost: u32) {
+  var needs = List<Text>()
+  for stage in 0..5 {
+    @actions.push(Action { name: "prepare", requires: needs, adds: ["{fact} {stage}"], cost: 0 })
+    needs = ["{fact} {stage}"]
+  }
+
+  @actions.push(Action { name: "finish", requires: needs, adds: [fact], cost })
+}
+
+// The quick mode gets the index for the first file, but a file's cheapest plan does without.
+test "parts aren't tied together when a cheaper plan for one drops the step that they share" {
+  var setup = puzzles.services(30).with_index("up")
+  files = List.filled_by(each(1, 10), n => "file {n}")
+  for file in files {
+    setup.actions.push(Action { name: "look up", requires: ["index"], adds: [file], cost: 1 })
+    setup.allow_slowly(file, 2)
+  }
+
+  setup.goal = files + setup.goal
+  plan = best_plan(setup, 4 * states_for_a_plan(setup))
+  expect plan.cost == 212 + files.size and plan.floor == plan.cost
+}
