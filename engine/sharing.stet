@@ -13,7 +13,8 @@ type Team {
   // The shares' sums are kept, so that the margin can be checked after each state.
   cost: Price,
   floor: Price,
-  is_outdated: Bool = false,  // Whether a new plan for some part calls for another split.
+  is_seeds_round: Bool = false,  // Shares give every other turn to their seeds.
+  is_outdated: Bool = false,     // Whether a new plan for some part calls for another split.
 }
 
 // Improves the plan and the floor of a whole task, a part at a time.
@@ -60,11 +61,35 @@ fn Team.work(
     for at in open {
       if budget == 0 or is_good_enough(@cost, max(@floor, whole.floor), margin) { return false }
       budget -= 1
-      @take_turn(whole.task, edit known, at)
+      if @is_seeds_round and @next_seed(known, at) is some(seed) {
+        @tend_seed(whole.task, edit known, seed)
+      } else {
+        @take_turn(whole.task, edit known, at)
+      }
     }
+
+    @is_seeds_round = not @is_seeds_round
   }
 
   true
+}
+
+// A share's seeds are searched to the end one after another, as the cheapest mode would.
+fn Team.next_seed(edit self, known: Jobs, at: Size) -> Size? {
+  edit seeds = @shares[at].seeds
+  while seeds.last() is some(seed) {
+    if not known.value_at(seed).refiner.is_finished() { return seed }
+    seeds.pop()
+  }
+
+  none
+}
+
+// Visits one state for a seed.
+fn Team.tend_seed(edit self, task: Task, edit known: Jobs, seed: Size) {
+  edit job = known.value_at(seed)
+  job.refiner.advance()
+  if job.stands_alone(task) { @is_outdated = true }
 }
 
 // Visits one state for a share.

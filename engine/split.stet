@@ -17,9 +17,15 @@ pub data Share {
   steps: List<Size>,
   cost: Price,
   floor: Price,
+  // The jobs of the smaller parts that it grew from, with the first at the end. A cheaper plan for
+  // one of those may stand alone, and spare the search of this part.
+  seeds: List<Size>,
   from: ProofOnly<State>,
   to: ProofOnly<State>,
 }
+
+// For each goal fact, the jobs that were found for it but didn't stand alone.
+type Tried = Map<Size, List<Size>>
 
 // A share comes with the world that it leads to.
 type Finding = found(Share, State) | put_off | no_split
@@ -36,7 +42,7 @@ pub fn into_shares(task: Task, plan: [Size], edit known: Jobs) -> List<Share>? {
   links = Links(task)
   turns = jobs.turns_in(task, plan)
   var shares = List<Share>(), world = copy task.start
-  var waiting = Waiting(task)
+  var waiting = Waiting(task), tried = Tried()
   facts = goal_in_order(task, plan)
   for turn, fact in facts + facts {
     invariant jobs.are_for(known, task) and visits() == 0 and world.size == task.start.size
@@ -45,7 +51,7 @@ pub fn into_shares(task: Task, plan: [Size], edit known: Jobs) -> List<Share>? {
     if states.holds(world, fact) { continue }
     if turn >= facts.size { waiting.is_over = true }
     if waiting.facts.has(fact) and not waiting.is_over { continue }
-    match find_share(task, links, turns, world, fact, edit waiting, edit known) {
+    match find_share(task, links, turns, world, fact, edit waiting, edit tried, edit known) {
       :found(share, after) => {
         shares.push(share)
         world = after
@@ -77,6 +83,7 @@ fn find_share(
   world: State,
   fact: Size,
   edit waiting: Waiting,
+  edit tried: Tried,
   edit known: Jobs,
 ) -> Finding {
   proved require links.fits(task)
@@ -93,7 +100,7 @@ fn find_share(
       and after.size == world.size
   }
 
-  var piece = Part(task, links, world, fact), steps_tried: Size = 0
+  var piece = Part(task, links, world, fact), steps_tried: Size = 0, has_grown = false
   if known.is_empty() and piece.operators.size == task.operators.size { return :no_split }
   loop {
     invariant piece.is_closed(task, world)
@@ -111,6 +118,7 @@ fn find_share(
         steps,
         cost: refiner.cost,
         floor: refiner.floor,
+        seeds: if has_grown { seeds_of(piece, tried) } else { [] },
         from: proof_only(world),
         to: proof_only(after),
       }
@@ -118,12 +126,26 @@ fn find_share(
       return :found(share, after)
     }
 
+    tried.get_or_insert(fact, []).push(job)
+
     // A search would have taken at least a state for each step.
     steps_tried.add_capped(steps.size)
     effort = steps_tried + piece.operators.size
     if waiting.admit(piece, effort) { return :put_off }
 
+    has_grown = true
     piece.grow(task, links, world, dependents)
     if effort > patience { piece.grow_fully(task, links, world, after) }
   }
+}
+
+fn seeds_of(piece: Part, tried: Tried) -> List<Size> {
+  claim never panics
+
+  var seeds = List<Size>()
+  for fact in piece.facts {
+    if tried.get(fact) is some(found) { seeds.extend(found) }
+  }
+
+  seeds.sorted().reversed()
 }

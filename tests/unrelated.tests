@@ -413,3 +413,19 @@ test "parts aren't tied together when a cheaper plan for one drops the step that
   plan = best_plan(setup, 4 * states_for_a_plan(setup))
   expect plan.cost == 212 + files.size and plan.floor == plan.cost
 }
+
+// The quick mode upgrades each service by hand, but a service's cheapest plan gets the index.
+test "parts that the quick mode ties together come apart when a cheaper plan settles what they share" {
+  var setup = puzzles.services(30)
+  for action in puzzles.services(30).actions {
+    if action.cost == 5 {
+      setup.actions.push(Action { ..action, requires: action.requires + ["index"], cost: 2 })
+    }
+  }
+
+  setup.allow_slowly("index", each(1, 2))
+  :found(quick) = ask(setup, :quick) else panic("there's a plan")
+  :found(cheapest) = ask(setup, :cheapest) else panic("there's a plan")
+  plan = best_plan(setup, quick.budget_used + 4 * cheapest.budget_used)
+  expect quick.cost == 210 and plan.cost == cheapest.cost and plan.floor == plan.cost
+}
