@@ -49,12 +49,12 @@ pub fn find(
 
   small = subtask.task
   plan = try detours.what_still_runs(small, small.start, steps_within(small, turns))
+  lean = detours.remove(small, plan)
   if jobs.position(small) is some(at) {
-    jobs.value_at(at).refiner.offer(plan)
+    jobs.value_at(at).refiner.offer(lean)
     return at
   }
 
-  lean = detours.remove(small, plan)
   refiner = Refiner(small, lean, try price(small, lean))
   jobs[small] = Job { refiner, shared: piece.shared_facts(task, world) }
   jobs.size - 1
@@ -83,13 +83,20 @@ pub fn Job.steps(self, task: Task) -> List<Size> {
   @refiner.plan.map(step => @refiner.task.operators[step].action)
 }
 
-// Whether its plan settles all that other parts require of it.
-pub fn Job.stands_alone(self, task: Task) -> Bool {
+// Returns the shared facts that its plan leaves unsettled.
+pub fn Job.unsettled(self, task: Task) -> List<Size> {
   proved require is_part_of(@refiner.task, task)
   claim never panics
 
   added = Set.of(@steps(task).flat_map(step => task.operators[step].adds))
-  @shared.all(fact => added.has(fact))
+  @shared.filter(fact => not added.has(fact))
+}
+
+pub fn Job.stands_alone(self, task: Task) -> Bool {
+  proved require is_part_of(@refiner.task, task)
+  claim never panics
+
+  @unsettled(task).is_empty()
 }
 
 pub spec fn is_part_of(small: Task, task: Task) -> Bool {

@@ -90,7 +90,9 @@ fn catch_up(task: Task, cheapest: Resumable, edit plan: List<Size>, edit cost: P
   claim task.is_lower_bound(task.start, result) and result == (cheapest.floor() else cost)
 
   if cheapest.floor() is some(floor) { return Price(floor) }
-  plan = detours.remove(task, cheapest.plan() else never)
+
+  // Even a needless free step stays, since it may settle something that other parts require.
+  plan = cheapest.plan() else never
   cost = price(task, plan) else never
   cost
 }

@@ -88,8 +88,9 @@ fn Team.next_seed(edit self, known: Jobs, at: Size) -> Size? {
 // Visits one state for a seed.
 fn Team.tend_seed(edit self, task: Task, edit known: Jobs, seed: Size) {
   edit job = known.value_at(seed)
+  unsettled = job.unsettled(task)
   job.refiner.advance()
-  if job.stands_alone(task) { @is_outdated = true }
+  if job.unsettled(task) != unsettled { @is_outdated = true }
 }
 
 // Visits one state for a share.

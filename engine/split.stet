@@ -17,14 +17,14 @@ pub data Share {
   steps: List<Size>,
   cost: Price,
   floor: Price,
-  // The jobs of the smaller parts that it grew from, with the first at the end. A cheaper plan for
-  // one of those may stand alone, and spare the search of this part.
+  // If it had to grow, the jobs that left its facts unsettled, with the first at the end. A cheaper
+  // plan for one of those may settle more, and spare the search of so large a part.
   seeds: List<Size>,
   from: ProofOnly<State>,
   to: ProofOnly<State>,
 }
 
-// For each goal fact, the jobs that were found for it but didn't stand alone.
+// For each shared fact, the jobs that have it but didn't stand alone.
 type Tried = Map<Size, List<Size>>
 
 // A share comes with the world that it leads to.
@@ -43,13 +43,12 @@ pub fn into_shares(task: Task, plan: [Size], edit known: Jobs) -> List<Share>? {
   turns = jobs.turns_in(task, plan)
   var shares = List<Share>(), world = copy task.start
   var waiting = Waiting(task), tried = Tried()
-  facts = goal_in_order(task, plan)
-  for turn, fact in facts + facts {
+  for turn, fact in task.goal + task.goal {
     invariant jobs.are_for(known, task) and visits() == 0 and world.size == task.start.size
     invariant are_sound(shares, task, known) and world == world_before(shares, shares.size, task)
 
     if states.holds(world, fact) { continue }
-    if turn >= facts.size { waiting.is_over = true }
+    if turn >= task.goal.size { waiting.is_over = true }
     if waiting.facts.has(fact) and not waiting.is_over { continue }
     match find_share(task, links, turns, world, fact, edit waiting, edit tried, edit known) {
       :found(share, after) => {
@@ -62,17 +61,6 @@ pub fn into_shares(task: Task, plan: [Size], edit known: Jobs) -> List<Share>? {
   }
 
   shares
-}
-
-// Returns the goal facts that a plan adds, in its order. That already has the parts which can do
-// without a shared step after one that can't.
-fn goal_in_order(task: Task, plan: [Size]) -> List<Size> {
-  proved require are_below(plan, task.operators.size)
-  claim never panics
-  claim are_below(result, task.fact_count())
-
-  goal = Set.of(task.goal)
-  Set.of(plan.flat_map(step => task.operators[step].adds)).keys().filter(fact => goal.has(fact))
 }
 
 // Finds the part that a goal fact is in, and grows it until its plan leaves it no dependents.
@@ -126,7 +114,7 @@ fn find_share(
       return :found(share, after)
     }
 
-    tried.get_or_insert(fact, []).push(job)
+    for shared in known.value_at(job).shared { tried.get_or_insert(shared, []).push(job) }
 
     // A search would have taken at least a state for each step.
     steps_tried.add_capped(steps.size)
@@ -142,10 +130,10 @@ fn find_share(
 fn seeds_of(piece: Part, tried: Tried) -> List<Size> {
   claim never panics
 
-  var seeds = List<Size>()
+  var seeds = Set<Size>()
   for fact in piece.facts {
     if tried.get(fact) is some(found) { seeds.extend(found) }
   }
 
-  seeds.sorted().reversed()
+  seeds.keys().sorted().reversed()
 }

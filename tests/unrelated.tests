@@ -429,3 +429,37 @@ test "parts that the quick mode ties together come apart when a cheaper plan set
   plan = best_plan(setup, quick.budget_used + 4 * cheapest.budget_used)
   expect quick.cost == 210 and plan.cost == cheapest.cost and plan.floor == plan.cost
 }
+
+// Draws a few parts, some of whose actions require one of some tools, or are cheaper with it. A
+// tool may be free.
+fn draw_parts_with_tools(seed: u64) -> Puzzle {
+  var rng = random.new(seed), tools = Puzzle { title: "tools" }
+  tool_count = 1 + rng.below(3)
+  for tool in 0..tool_count { tools.allow_slowly("tool {tool}", u32(rng.below(4))) }
+
+  (drawn, _) = draw_parts(Size(1 + rng.below(4)), :nothing, seed)
+  var whole = side_by_side(drawn + [puzzles.round(3), puzzles.services(2), puzzles.blocks(4, seed)])
+  rarity = 2 + rng.below(10)
+  for edit action in whole.actions {
+    if rng.below(rarity) > 0 { continue }
+    if rng.below(2) == 0 {
+      tools.actions.push(Action { ..action, cost: u32(rng.below(12)) })
+    }
+
+    action.requires.push("tool {rng.below(tool_count)}")
+  }
+
+  rng.shuffle(edit whole.goal)
+  side_by_side([tools, whole])
+}
+
+test "however parts are tied by tools, the best mode needs a few times the cheapest one's states" {
+  set_time_limit(120s)
+  for seed in 0..200 {
+    puzzle = draw_parts_with_tools(u64(seed))
+    :found(cheapest) = ask(puzzle, :cheapest, 500) else continue
+    :found(quick) = ask(puzzle, :quick) else panic("there's a plan")
+    plan = best_plan(puzzle, quick.budget_used + 4 * cheapest.budget_used + 50)
+    expect plan.cost == cheapest.cost and plan.floor == cheapest.cost
+  }
+}
