@@ -74,6 +74,28 @@ fn steps_within(small: Task, turns: Turns) -> List<Size> {
   taken.map(((_, number)) => number)
 }
 
+// Visits up to this many states for a job that has shared facts. Returns false if the budget ends
+// first.
+pub fn Job.try_out(edit self, allowed: Size, edit budget: Size) -> Bool {
+  claim never panics
+  claim terminates
+  claim @refiner.task == old @refiner.task
+  claim budget <= old budget and visits() == old budget - budget
+
+  if @shared.is_empty() { return true }
+  for _ in 0..allowed {
+    invariant @refiner.task == old @refiner.task
+    invariant budget <= old budget and visits() == old budget - budget
+
+    if not @refiner.has_a_gap() { break }
+    if budget == 0 { return false }
+    budget -= 1
+    @refiner.advance()
+  }
+
+  true
+}
+
 // Returns its plan, as steps of the whole task.
 pub fn Job.steps(self, task: Task) -> List<Size> {
   proved require is_part_of(@refiner.task, task)

@@ -30,7 +30,7 @@ pub fn improve(edit whole: Refiner, margin: Margin, edit budget: Size) {
     invariant budget <= old budget and visits() == old budget - budget
     decreases budget
 
-    shares = split.into_shares(whole.task, whole.plan, edit known) else return
+    shares = split.into_shares(whole.task, whole.plan, edit known, edit budget) else return
     var team = Team.of(shares) else return
     needs_a_split = team.work(whole, edit known, margin, edit budget)
     team.report(edit whole)

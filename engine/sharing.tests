@@ -13,7 +13,7 @@ test "a task that's split gets its cheapest plan from its parts alone" {
     var budget: Size = 100_000, known = Jobs()
     :found(steps) = in_parts.run(task, :quick, edit budget) else continue
     plan = detours.remove(task, steps)
-    if split.into_shares(task, plan, edit known) is none {
+    if split.into_shares(task, plan, edit known, edit budget) is none {
       expect known.is_empty()
       continue
     }

@@ -1,5 +1,5 @@
 // Splits a task that has a plan into parts that can be improved apart. It goes as `in_parts` does,
-// but by each part's best known plan, so it visits no states.
+// but by each part's best known plan, so it needn't wait for a hard one.
 part proofs/split
 
 import ./detours
@@ -9,6 +9,11 @@ import ./parts { Bound, Links, Part, carries_bounds }
 import ./search { Price, visits }
 import ./states { State }
 import ./task { Route, Task, are_below }
+
+// When a part drops a shared step, the next one that has it often does too. So after the first
+// split, a new part gets this many states before its plan is gone by. Otherwise each would take a
+// split.
+const head_start = 100
 
 // A part's share of the whole plan and of its floor. Its steps settle what later parts require, so
 // a shared step is counted by the first part that has it, and by no other.
@@ -24,33 +29,47 @@ pub data Share {
   to: ProofOnly<State>,
 }
 
-// For each shared fact, the jobs that have it but didn't stand alone.
-type Tried = Map<Size, List<Size>>
+type Splitter {
+  links: Links,
+  turns: Turns,
+  is_first: Bool,  // Whether the task hasn't been split before.
+  waiting: Waiting,
+  // For each shared fact, the jobs that have it but didn't stand alone.
+  tried: Map<Size, List<Size>>,
+}
 
 // A share comes with the world that it leads to.
 type Finding = found(Share, State) | put_off | no_split
 
-// Returns the shares in the order of their steps, or none if the task is better taken whole.
-pub fn into_shares(task: Task, plan: [Size], edit known: Jobs) -> List<Share>? {
+// Returns the shares in the order of their steps, or none if the task is better taken whole or the
+// budget ends.
+pub fn into_shares(task: Task, plan: [Size], edit known: Jobs, edit budget: Size) -> List<Share>? {
   proved require task.is_plan(task.start, plan) and jobs.are_for(known, task)
   claim never panics
   claim terminates
-  claim jobs.are_for(known, task) and visits() == 0
+  claim jobs.are_for(known, task)
+  claim budget <= old budget and visits() == old budget - budget
   claim if result is some(shares) { are_sound(shares, task, known) }
 
   proof detours.a_plan_uses_operators(task, task.start, plan)
-  links = Links(task)
-  turns = jobs.turns_in(task, plan)
+  var splitter = Splitter {
+    links: Links(task),
+    turns: jobs.turns_in(task, plan),
+    is_first: known.is_empty(),
+    waiting: Waiting(task),
+    tried: Map(),
+  }
+
   var shares = List<Share>(), world = copy task.start
-  var waiting = Waiting(task), tried = Tried()
   for turn, fact in task.goal + task.goal {
-    invariant jobs.are_for(known, task) and visits() == 0 and world.size == task.start.size
+    invariant splitter.fits(task) and jobs.are_for(known, task) and world.size == task.start.size
+    invariant budget <= old budget and visits() == old budget - budget
     invariant are_sound(shares, task, known) and world == world_before(shares, shares.size, task)
 
     if states.holds(world, fact) { continue }
-    if turn >= task.goal.size { waiting.is_over = true }
-    if waiting.facts.has(fact) and not waiting.is_over { continue }
-    match find_share(task, links, turns, world, fact, edit waiting, edit tried, edit known) {
+    if turn >= task.goal.size { splitter.waiting.is_over = true }
+    if splitter.waiting.facts.has(fact) and not splitter.waiting.is_over { continue }
+    match splitter.find_share(task, world, fact, edit known, edit budget) {
       :found(share, after) => {
         shares.push(share)
         world = after
@@ -64,23 +83,20 @@ pub fn into_shares(task: Task, plan: [Size], edit known: Jobs) -> List<Share>? {
 }
 
 // Finds the part that a goal fact is in, and grows it until its plan leaves it no dependents.
-fn find_share(
+fn Splitter.find_share(
+  edit self,
   task: Task,
-  links: Links,
-  turns: Turns,
   world: State,
   fact: Size,
-  edit waiting: Waiting,
-  edit tried: Tried,
   edit known: Jobs,
+  edit budget: Size,
 ) -> Finding {
-  proved require links.fits(task)
-    and turns.size == task.operators.size
-    and jobs.are_for(known, task)
+  proved require @fits(task) and jobs.are_for(known, task)
   proved require world.size == task.start.size and fact < task.fact_count()
   claim never panics
   claim terminates
-  claim jobs.are_for(known, task) and jobs.extend(known, old known) and visits() == 0
+  claim @fits(task) and jobs.are_for(known, task) and jobs.extend(known, old known)
+  claim budget <= old budget and visits() == old budget - budget
   claim if result is :found(share, after) {
     share.is_sound(task, known)
       and share.from == world
@@ -88,15 +104,21 @@ fn find_share(
       and after.size == world.size
   }
 
-  var piece = Part(task, links, world, fact), steps_tried: Size = 0, has_grown = false
+  var piece = Part(task, @links, world, fact), steps_tried: Size = 0, has_grown = false
   if known.is_empty() and piece.operators.size == task.operators.size { return :no_split }
   loop {
     invariant piece.is_closed(task, world)
-    invariant jobs.are_for(known, task) and jobs.extend(known, old known) and visits() == 0
+    invariant @fits(task) and jobs.are_for(known, task) and jobs.extend(known, old known)
+    invariant budget <= old budget and visits() == old budget - budget
     decreases Size.largest() - piece.operators.size
 
-    subtask = piece.subtask(task, links, world)
-    job = jobs.find(edit known, task, turns, world, piece, subtask) else return :no_split
+    subtask = piece.subtask(task, @links, world)
+    known_before = known.size
+    job = jobs.find(edit known, task, @turns, world, piece, subtask) else return :no_split
+    if job == known_before and not @is_first {
+      if not known.value_at(job).try_out(head_start, edit budget) { return :no_split }
+    }
+
     refiner = known.value_at(job).refiner
     (steps, after) = subtask.carry_out(task, world, refiner.plan)
     dependents = piece.dependents(task, world, after)
@@ -106,7 +128,7 @@ fn find_share(
         steps,
         cost: refiner.cost,
         floor: refiner.floor,
-        seeds: if has_grown { seeds_of(piece, tried) } else { [] },
+        seeds: if has_grown { @seeds_of(piece) } else { [] },
         from: proof_only(world),
         to: proof_only(after),
       }
@@ -114,25 +136,25 @@ fn find_share(
       return :found(share, after)
     }
 
-    for shared in known.value_at(job).shared { tried.get_or_insert(shared, []).push(job) }
+    for shared in known.value_at(job).shared { @tried.get_or_insert(shared, []).push(job) }
 
     // A search would have taken at least a state for each step.
     steps_tried.add_capped(steps.size)
     effort = steps_tried + piece.operators.size
-    if waiting.admit(piece, effort) { return :put_off }
+    if @waiting.admit(piece, effort) { return :put_off }
 
     has_grown = true
-    piece.grow(task, links, world, dependents)
-    if effort > patience { piece.grow_fully(task, links, world, after) }
+    piece.grow(task, @links, world, dependents)
+    if effort > patience { piece.grow_fully(task, @links, world, after) }
   }
 }
 
-fn seeds_of(piece: Part, tried: Tried) -> List<Size> {
+fn Splitter.seeds_of(self, piece: Part) -> List<Size> {
   claim never panics
 
   var seeds = Set<Size>()
   for fact in piece.facts {
-    if tried.get(fact) is some(found) { seeds.extend(found) }
+    if @tried.get(fact) is some(found) { seeds.extend(found) }
   }
 
   seeds.keys().sorted().reversed()

@@ -55,6 +55,24 @@ fn check_that_cheapest_keeps_up(setup: Puzzle) {
   check_time(setup, :cheapest, default_budget, time(setup, :quick, default_budget) * 15)
 }
 
+// Each file's cheapest plan does without the index, which the quick mode's plan has for the
+// services.
+fn files_and_services(count: Size) -> Puzzle {
+  var setup = puzzles.services(count).with_index("up")
+  files = List.filled_by(count, n => "file {n}")
+  for file in files {
+    setup.actions.push(Action { name: "look up", requires: ["index"], adds: [file], cost: 1 })
+    setup.actions.push(Action { name: "hunt down", adds: [file], cost: 2 })
+  }
+
+  Puzzle { ..setup, goal: files + setup.goal }
+}
+
+// The best mode visits up to a few times the states, and each takes about as long.
+fn check_that_best_keeps_up(puzzle: Puzzle, budget: Size = default_budget) {
+  check_time(puzzle, :best, budget, time(puzzle, :cheapest, budget) * 8)
+}
+
 fn main() {
   check_a_misspelled_goal()
   check_that_a_small_budget_is_quick(puzzles.layers(5000))
@@ -63,4 +81,7 @@ fn main() {
   check_that_cheapest_keeps_up(puzzles.downloads(3000, 2))
   check_that_cheapest_keeps_up(puzzles.downloads(3000, 1).bundled())
   check_that_cheapest_keeps_up(puzzles.installs(2000, 1).bundled())
+  check_that_best_keeps_up(puzzles.round(20), 10_000)
+  check_that_best_keeps_up(puzzles.services(2000).with_index("new"))
+  check_that_best_keeps_up(files_and_services(1000))
 }

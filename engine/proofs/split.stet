@@ -1,6 +1,10 @@
 // Why the parts' floors add up to a floor for the whole task.
 part of split
 
+spec fn Splitter.fits(self, task: Task) -> Bool {
+  @links.fits(task) and @turns.size == task.operators.size
+}
+
 // Whether plans from one world cost more than the cheapest from another, by any floor of a part.
 spec fn passes_on(task: Task, from: [u64], to: [u64], small: Task) -> Bool {
   opaque
