@@ -122,6 +122,7 @@ pub fn Planner.plan(
 
       // This is proved to pass. It stays for facts of types that the proofs weren't checked for.
       if not reaches(steps, start, goal) { panic("the search found steps that aren't a plan") }
+      prove cost_of(steps) <= Int.max_value()
       cost = steps.sum(step => Int(step.cost))
       floor = if mode == :cheapest { cost } else { bound }
       :found(Plan { steps, cost, floor, budget_used: budget - budget_left })

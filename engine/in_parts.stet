@@ -35,7 +35,8 @@ pub fn run(task: Task, mode: Mode, edit budget: Size) -> Ending {
   claim terminates
   claim if result is :impossible(_) { task.is_dead_end(task.start) }
   claim if result is :found(steps) {
-    task.is_plan(task.start, steps) and task.cost_of(steps) <= Int.max_value()
+    task.is_plan(task.start, steps)
+      and task.cost_of(steps) <= min((old budget - budget) * u32.max_value(), Int.max_value())
   }
 
   claim if result is :found(steps) and mode == :cheapest {
@@ -60,7 +61,8 @@ fn search_parts(task: Task, mode: Mode, edit budget: Size) -> Ending {
   claim terminates
   claim if result is :impossible(_) { task.is_dead_end(task.start) }
   claim if result is :found(steps) {
-    task.is_plan(task.start, steps) and task.cost_of(steps) <= Int.max_value()
+    task.is_plan(task.start, steps)
+      and task.cost_of(steps) <= min((old budget - budget) * u32.max_value(), Int.max_value())
   }
 
   claim if result is :found(steps) and mode == :cheapest {

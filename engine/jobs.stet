@@ -67,9 +67,12 @@ fn steps_within(small: Task, turns: Turns) -> List<Size> {
 
   var taken = List<(Size, Size)>()
   for number, operator in small.operators {
-    for turn in turns[operator.action] { taken.push((turn, number)) }
+    invariant every pair in taken { pair.1 < small.operators.size }
+
+    taken += turns[operator.action].map(turn => (turn, Size(number)))
   }
 
+  prove every pair in taken { pair.1 < small.operators.size }
   taken.sort()
   taken.map(((_, number)) => number)
 }
@@ -79,12 +82,12 @@ fn steps_within(small: Task, turns: Turns) -> List<Size> {
 pub fn Job.try_out(edit self, allowed: Size, edit budget: Size) -> Bool {
   claim never panics
   claim terminates
-  claim @refiner.task == old @refiner.task
+  claim @refiner.is_no_worse_than(old @refiner)
   claim budget <= old budget and visits() == old budget - budget
 
   if @shared.is_empty() { return true }
   for _ in 0..allowed {
-    invariant @refiner.task == old @refiner.task
+    invariant @refiner.is_no_worse_than(old @refiner)
     invariant budget <= old budget and visits() == old budget - budget
 
     if not @refiner.has_a_gap() { break }
@@ -102,6 +105,7 @@ pub fn Job.steps(self, task: Task) -> List<Size> {
   claim never panics
   claim are_below(result, task.operators.size)
 
+  proof detours.a_plan_uses_operators(@refiner.task, @refiner.task.start, @refiner.plan)
   @refiner.plan.map(step => @refiner.task.operators[step].action)
 }
 
@@ -132,5 +136,8 @@ pub spec fn are_for(jobs: Jobs, task: Task) -> Bool {
 }
 
 pub spec fn extend(jobs: Jobs, earlier: Jobs) -> Bool {
-  every at in 0..earlier.size { at < jobs.size and jobs.key_at(at) == earlier.key_at(at) }
+  jobs.size >= earlier.size and every at in 0..earlier.size {
+    jobs.key_at(at) == earlier.key_at(at)
+      and jobs.value_at(at).refiner.is_no_worse_than(earlier.value_at(at).refiner)
+  }
 }

@@ -3,7 +3,7 @@
 // stops.
 import ./detours
 import ./search { Price, Resumable, Sweep, visits }
-import ./task { Route, Task, are_below }
+import ./task { Route, Task }
 
 pub type Refiner {
   pub readonly task: Task,
@@ -89,6 +89,8 @@ fn catch_up(task: Task, cheapest: Resumable, edit plan: List<Size>, edit cost: P
   claim task.is_plan(task.start, plan) and cost == task.cost_of(plan) and cost <= old cost
   claim task.is_lower_bound(task.start, result) and result == (cheapest.floor() else cost)
 
+  spec route = Route { steps: plan }
+  prove task.is_plan(task.start, route.steps)
   if cheapest.floor() is some(floor) { return Price(floor) }
 
   // Even a needless free step stays, since it may settle something that other parts require.
@@ -97,9 +99,9 @@ fn catch_up(task: Task, cheapest: Resumable, edit plan: List<Size>, edit cost: P
   cost
 }
 
-// Returns what these steps cost, unless that's too much for a Price.
+// Returns what a plan costs, unless that's too much for a Price.
 pub fn price(task: Task, steps: [Size]) -> Price? {
-  proved require are_below(steps, task.operators.size)
+  proved require task.is_plan(task.start, steps)
   claim never panics
   claim if result is some(cost) {
     cost == task.cost_of(steps)
@@ -107,6 +109,7 @@ pub fn price(task: Task, steps: [Size]) -> Price? {
     task.cost_of(steps) > search.safe_budget * u32.max_value()
   }
 
+  proof detours.a_plan_uses_operators(task, task.start, steps)
   var cost: Price = 0
   for at, step in steps {
     invariant cost == task.cost_of(steps[..at])

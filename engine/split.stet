@@ -5,7 +5,7 @@ part proofs/split
 import ./detours
 import ./in_parts { Waiting, patience }
 import ./jobs { Jobs, Turns }
-import ./parts { Bound, Links, Part, carries_bounds }
+import ./parts { Bound, Links, Part, Subtask, carries_bounds }
 import ./search { Price, visits }
 import ./states { State }
 import ./task { Route, Task, are_below }
@@ -62,10 +62,11 @@ pub fn into_shares(task: Task, plan: [Size], edit known: Jobs, edit budget: Size
 
   var shares = List<Share>(), world = copy task.start
   for turn, fact in task.goal + task.goal {
-    invariant splitter.fits(task) and jobs.are_for(known, task) and world.size == task.start.size
+    invariant splitter.fits(task, known) and world.size == task.start.size
     invariant budget <= old budget and visits() == old budget - budget
     invariant are_sound(shares, task, known) and world == world_before(shares, shares.size, task)
 
+    prove world.size == task.start.size and fact < task.fact_count()
     if states.holds(world, fact) { continue }
     if turn >= task.goal.size { splitter.waiting.is_over = true }
     if splitter.waiting.facts.has(fact) and not splitter.waiting.is_over { continue }
@@ -91,11 +92,11 @@ fn Splitter.find_share(
   edit known: Jobs,
   edit budget: Size,
 ) -> Finding {
-  proved require @fits(task) and jobs.are_for(known, task)
+  proved require @fits(task, known)
   proved require world.size == task.start.size and fact < task.fact_count()
   claim never panics
   claim terminates
-  claim @fits(task) and jobs.are_for(known, task) and jobs.extend(known, old known)
+  claim @fits(task, known) and jobs.extend(known, old known)
   claim budget <= old budget and visits() == old budget - budget
   claim if result is :found(share, after) {
     share.is_sound(task, known)
@@ -108,7 +109,7 @@ fn Splitter.find_share(
   if known.is_empty() and piece.operators.size == task.operators.size { return :no_split }
   loop {
     invariant piece.is_closed(task, world)
-    invariant @fits(task) and jobs.are_for(known, task) and jobs.extend(known, old known)
+    invariant @fits(task, known) and jobs.extend(known, old known)
     invariant budget <= old budget and visits() == old budget - budget
     decreases Size.largest() - piece.operators.size
 
@@ -123,6 +124,8 @@ fn Splitter.find_share(
     (steps, after) = subtask.carry_out(task, world, refiner.plan)
     dependents = piece.dependents(task, world, after)
     if dependents.is_empty() {
+      proof a_part_passes_on(subtask, task, world, after)
+      proof detours.a_way_uses_operators(task, world, steps, after)
       share = Share {
         job,
         steps,
@@ -144,13 +147,19 @@ fn Splitter.find_share(
     if @waiting.admit(piece, effort) { return :put_off }
 
     has_grown = true
+    spec size_before = piece.operators.size
+    prove not piece.operators.has(dependents[0])
     piece.grow(task, @links, world, dependents)
+    prove piece.operators.size > size_before
     if effort > patience { piece.grow_fully(task, @links, world, after) }
   }
 }
 
 fn Splitter.seeds_of(self, piece: Part) -> List<Size> {
   claim never panics
+  claim every seed in result {
+    any _, found in @tried { found.has(seed) }
+  }
 
   var seeds = Set<Size>()
   for fact in piece.facts {

@@ -102,7 +102,10 @@ fn Sweep.take_candidate(edit self, task: Task, limit: Price) -> Bool {
 }
 
 fn Sweep.enqueue(edit self, position: Size, depth: Size) {
+  proved require position < @search.nodes.size and depth <= @layers.size and @has_known_candidates()
   claim never panics
+  claim identical(self, Sweep { ..old self, layers: @layers })
+  claim @layers.size == max(old @layers.size, depth + 1) and @has_known_candidates()
 
   if depth == @layers.size { @layers.push(Heap()) }
   node = @search.nodes.value_at(position)
@@ -124,7 +127,11 @@ pub spec fn Sweep.fits(self, task: Task) -> Bool {
     and @from_depth < @layers.size
     and @from < @search.nodes.size
     and task.can_all_run(@search.nodes.key_at(@from), @untried)
-    and every layer in @layers {
-      every candidate in layer.items() { candidate.node < @search.nodes.size }
-    }
+    and @has_known_candidates()
+}
+
+spec fn Sweep.has_known_candidates(self) -> Bool {
+  every layer in @layers {
+    every candidate in layer.items() { candidate.node < @search.nodes.size }
+  }
 }

@@ -37,3 +37,13 @@ pub proof fn a_plan_uses_operators(task: Task, state: [u64], steps: [Size]) {
     a_plan_uses_operators(task, task.operators[first].after(state), steps[1..])
   }
 }
+
+pub proof fn a_way_uses_operators(task: Task, from: [u64], steps: [Size], to: [u64]) {
+  require leads_to(task, from, steps, to)
+  claim are_below(steps, task.operators.size)
+  decreases steps.size
+
+  if steps.first() is some(first) {
+    a_way_uses_operators(task, task.operators[first].after(from), steps[1..], to)
+  }
+}

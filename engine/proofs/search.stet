@@ -151,6 +151,7 @@ spec fn Search.awaits(self, task: Task, next: Next, state: [u64]) -> Bool {
       and not @covers(state, move.cost)
       and (@mode == :quick
         or (task.is_lower_bound(task.start, move.priority)
+          and 0 <= move.priority
           and move.cost <= move.priority + u32.max_value()))
     :found(steps) => task.is_plan(task.start, steps)
       and (any at in 0..@nodes.size { task.cost_of(steps) <= @nodes.value_at(at).cost })
