@@ -133,6 +133,25 @@ pub fn Planner.plan(
   }
 }
 
+// At the same budget, the best mode has a plan that's no costlier than the quick mode's, or else
+// the same answer.
+pub proof fn best_is_no_worse_than_quick<Name: Copy + Owned, Fact: Key + Copy + Owned>(
+  planner: Planner<Name, Fact>,
+  start: [Fact],
+  goal: [Fact],
+  budget: Size,
+  margin: Margin,
+) {
+  claim if planner.plan(start, goal, :quick, budget) returns quick
+      and planner.plan(start, goal, :best, budget, margin) returns outcome {
+    if quick is :found(first) {
+      outcome is :found(plan) and plan.cost <= first.cost
+    } else {
+      identical(outcome, quick)
+    }
+  }
+}
+
 fn Planner.actions_for(self, task: Task, operators: [Size]) -> List<Action<Name, Fact>> {
   proved require every operator in task.operators {
     operator.action < @actions().size and operator.cost == @actions()[operator.action].cost
