@@ -1,13 +1,14 @@
-// Times both modes on large problems. Build it with optimizations first.
-import planner { Mode, Planner }
+// Times each mode on large problems. Build it with optimizations first.
+import planner { Mode, Planner, default_budget }
 import ./puzzles { Puzzle }
 
-fn time(puzzle: Puzzle, mode: Mode) {
+fn time(puzzle: Puzzle, mode: Mode, budget: Size = default_budget) {
   began = Clock.monotonic()
-  outcome = Planner(puzzle.actions).plan(puzzle.start, puzzle.goal, mode)
+  outcome = Planner(puzzle.actions).plan(puzzle.start, puzzle.goal, mode, budget)
   took = Clock.monotonic() - began
   answer = match outcome {
-    :found(plan) => "{plan.steps.size} steps, cost {plan.cost}, {plan.budget_used} states"
+    :found(plan) =>
+      "{plan.steps.size} steps, cost {plan.cost}, floor {plan.floor}, {plan.budget_used} states"
     :out_of_budget => "out of budget"
     else => panic("every puzzle has a plan")
   }
@@ -28,4 +29,9 @@ fn main() {
   time(puzzles.deliveries(5, 1), :cheapest)
   time(puzzles.grid(100), :cheapest)
   time(puzzles.installs(1000, 1), :cheapest)
+  for puzzle in [puzzles.round(10), puzzles.round(20), puzzles.deliveries(50, 1)] {
+    time(puzzle, :quick)
+    for budget in [1000, 5000, 20_000, 100_000] { time(puzzle, :best, Size(budget)) }
+    time(puzzle, :cheapest)
+  }
 }

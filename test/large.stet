@@ -1,5 +1,5 @@
-// Runs large problems through a built program, and one that uses up the whole default budget.
-import planner { Action, Mode, Planner }
+// Runs large problems through a built program, and two that use up the whole default budget.
+import planner { Action, Mode, Planner, default_budget }
 import /bench/puzzles
 
 fn check(is_right: Bool, what: Str) {
@@ -54,6 +54,20 @@ fn check_a_spent_budget() {
   check(outcome is :out_of_budget, puzzle.title)
 }
 
+// The round is too hard to finish, so it takes all of the budget that the services leave.
+fn check_the_best_of_a_spent_budget() {
+  (round, setup) = (puzzles.round(20), puzzles.services(3000).with_index("new"))
+  planner = Planner(round.actions + setup.actions)
+  outcome = planner.plan(round.start + setup.start, round.goal + setup.goal, :best)
+  check(
+    outcome is :found(plan)
+      and plan.budget_used == default_budget
+      and plan.cost <= 21_002 + 250
+      and 21_002 + 150 <= plan.floor <= 21_002 + 232,
+    "a round beside the services",
+  )
+}
+
 fn main() {
   for mode in Mode.all {
     check_a_huge_catalog(mode)
@@ -63,4 +77,5 @@ fn main() {
 
   check_a_long_chain()
   check_a_spent_budget()
+  check_the_best_of_a_spent_budget()
 }

@@ -463,3 +463,18 @@ test "however parts are tied by tools, the best mode needs a few times the cheap
     expect plan.cost == cheapest.cost and plan.floor == cheapest.cost
   }
 }
+
+test "no budget does worse than a smaller one, though the parts are split again on the way" {
+  set_time_limit(120s)
+  for seed in 0..40 {
+    puzzle = draw_parts_with_tools(u64(seed))
+    :found(quick) = ask(puzzle, :quick) else continue
+    var last = quick
+    for budget in quick.budget_used..quick.budget_used + 150 {
+      plan = best_plan(puzzle, Size(budget))
+      expect plan.cost <= last.cost and plan.floor >= last.floor and plan.budget_used == budget
+      if plan.cost == plan.floor { break }
+      last = plan
+    }
+  }
+}
