@@ -27,19 +27,49 @@ fn main() {
 ```
 This prints `fetch axe`, `chop` and `burn`. demo/main.stet is a longer example, with variants for its facts and names, that replans when the world changes.
 
+## Choosing a mode
+| Mode | What you get | Its floor | Use it when |
+|-|-|-|-|
+| `:quick` | Any plan, in the fewest states. It may cost many times the least. | 0 | Costs hardly matter. |
+| `:best` | The cheapest plan that it finds within the budget. | Rises with the budget | Costs matter, and you need a plan either way. |
+| `:cheapest` | A cheapest plan, or none if the budget ends first. | The cost | Nothing but the least cost will do. It gets there in about half the states of `:best`. |
+
+No plan for your goal costs less than `plan.floor`. So the gap between that and `plan.cost` is the most that a larger budget could save, and if they're equal, your plan is a cheapest one.
+
+```stet
+// Spends up to 20,000 states, but stops once the cost is at most 50% over the floor.
+if camp.plan(["coin"], ["fire"], :best, budget: 20_000, margin: 50) is :found(plan) {
+  Console.print("This costs {plan.cost}, and no plan costs less than {plan.floor}.")
+}
+```
+The best mode has a plan whenever the quick mode has, at no greater cost, and otherwise gives the same answer. It then goes on until the budget ends, or 100 × cost is at most (100 + margin) × floor. So with no margin, a hard goal takes the whole budget, and budget left over means a cheapest plan. A larger budget never gives a costlier plan or a lower floor.
+
+These are costs and floors from bench/main.stet. In a round, a character fetches an item from each of several places and comes home.
+
+| Mode and budget | A round of 10 | A round of 20 | Delivering 50 parcels |
+|-|-|-|-|
+| `:quick` | 788, in 75 states | 1,560, in 250 states | 292, in 445 states |
+| `:best`, 1,000 | 196, floor 143 | 270, floor 149 | 292, floor 95 |
+| `:best`, 5,000 | 168, floor 168, in 3,492 states | 244, floor 170 | 171, floor 95 |
+| `:best`, 20,000 | The same | 232, floor 178 | 171, floor 95 |
+| `:best`, 100,000 | The same | 232, floor 188, in 2.6 s | 171, floor 96, in 19 s |
+| `:cheapest`, 100,000 | 168, in 1,709 states | Out of budget, in 2.3 s | Out of budget, in 21 s |
+
+The floor rises far more slowly than the cost falls, so a plan is often better than its floor suggests. The least for a round of 20 is 232. With a margin of 50, that round stops at 246 after 3,725 states.
+
 ## Calls
 A `Planner<Name, Fact>` takes facts of any type that can be a Map's key, and names of any type that can be copied and doesn't borrow. A fact that isn't listed doesn't hold. A cost is a `u32`, which is 1 by default and may be 0.
 
 | Call | What it does |
 |-|-|
 | `Planner(actions)` | Indexes the actions. Make one, and ask it for any number of plans. `actions()` gives them back. |
-| `planner.plan(start, goal, mode, budget)` | Looks for a plan. `:quick` settles for any, and `:cheapest` finds one with the least total cost. `budget` is how many states it may visit, and is 100,000 if it's left out. |
+| `planner.plan(start, goal, mode, budget, margin)` | Looks for a plan. `budget` is how many states it may visit, and is 100,000 if it's left out. `margin` is a whole percentage from 0 up, and is 0 if it's left out. Only `:best` looks at it. |
 | `reaches(steps, start, goal)` | Says whether some steps, such as the rest of a plan, work from a given world. |
 | `action.can_run(world)`, `action.apply(edit world)` | Tests an action, or makes its changes, on a Set of facts. |
 
 | Outcome | What it means |
 |-|-|
-| `:found(plan)` | `plan.steps` are the actions in order, `plan.cost` is their total, and `plan.budget_used` helps you choose a budget. |
+| `:found(plan)` | `plan.steps` are the actions in order, `plan.cost` is their total, `plan.floor` is a cost that no plan can go under, and `plan.budget_used` helps you choose a budget. |
 | `:unreachable(facts, precision)` | There's no plan, and each of these goal facts can never hold. |
 | `:conflict(facts, precision)` | There's no plan, since these goal facts can never all hold at once. |
 | `:out_of_budget` | There may or may not be a plan. |
@@ -56,6 +86,7 @@ It drops the actions that can't matter to the goal, and searches the goal's unre
 It estimates distances by pretending that nothing is ever removed.
 - The quick mode follows the length of such a plan, made from the cheap ways. If that goes badly, it starts again as if all costs were equal, and then swaps steps for cheaper ones that would do. So uneven costs add at most 100 states to a search, and 10 for each step that it seems to need, up to 10,000 in all.
 - The cheapest runs A* on a lower bound that counts no cost twice. Among free actions, it heads for the goal as the quick mode does.
+- The best mode starts from the quick mode's plan for the whole goal. Then the parts that could be cheaper take a state each in turn, so a hard one doesn't hold up an easy one. Half of a part's states go to the cheapest mode's search, which raises the floor, and half to one that dives for cheaper plans. So beyond the quick mode's states, it shows a plan to be the cheapest in about twice the cheapest mode's, or about four times where parts might share a step.
 
 Last, it takes detours out of the plan.
 
@@ -67,7 +98,7 @@ Last, it takes detours out of the plan.
 | Installing 1,000 packages | 1,000 | cheapest | 1,000 | 1,000 | 5 ms |
 | Crossing a 100 by 100 grid | 39,600 | cheapest | 198 | 198 | 0.9 s |
 
-Some small problems outrun the default budget:
+Some small problems outrun the default budget. Where that's only so in the cheapest mode, the best mode still gives a plan, with a floor under its cost.
 - Where actions undo each other within one part, the cheapest mode's work grows exponentially, and ten blocks can be too many. That's so even if some of the actions are free. Such a part can also use up the budget before a later one is found to be impossible, which the quick mode would show.
 - Showing that a part is impossible can mean visiting all of its states. A tower of eight blocks whose bottom one should also be on top isn't found out.
 - An action that requires many facts makes them all one part. Upgrading nine services for one last step is too much for the cheapest mode, and two servers that want one port aren't found out if that step also requires 20 files that each have two mirrors. List those facts in the goal in place of that action.
@@ -77,24 +108,29 @@ The budget limits states, and not time or memory:
 - A state takes longer when its part has more actions, so twice as long a part takes about four times as long. Installing 20,000 packages for one last step takes minutes in the quick mode, and 3 s if they're listed in the goal.
 - In the cheapest mode it's eight times as long if one action requires thousands of facts that each have several ways to them: 12 s for 2,000.
 - Each state keeps a list of its part's actions that can run there. With thousands of those, the default budget can take over 1 GB.
-- Each pass that looks for detours grows with the square of the plan's length, to 40 s for 60,000 installs. Passes repeat until one finds nothing.
+- Each pass that looks for detours grows with the square of the plan's length, to 40 s for 60,000 installs. Passes repeat until one finds nothing, and the best mode makes them again if it finds a cheaper plan.
 
 ## What's proved
-- **Calls end, and don't panic.** That's so of every call in the table above, on any input, if the budget is at most 2,000,000,000. With a larger one, the only panic is when a way of more than two billion steps costs too much for an Int.
+- **Calls end, and don't panic.** That's so of every call in the table above, on any input, if the budget is at most 2,000,000,000. With a larger one, the only panic is when a way of more than two billion steps costs about as much as an Int can hold.
 - **A plan works.** Its steps are your own actions, each can run at its turn, and the goal holds at the end. Its cost is their total. If any one step is left out, it's no longer a plan.
 - **The cheapest mode's plan is a cheapest one,** however many parts the goal has, and its estimate never overstates the remaining cost.
+- **No plan costs less than the floor,** in any mode and at any budget. In the cheapest mode the floor is the cost.
+- **If the best mode gives a plan with budget left over, its cost is within the margin of its floor.**
+- **The best mode does no worse than the quick mode at the same budget.** If that has a plan, the best mode has one at no greater cost. If not, they give the same answer.
 - **Running out of budget is never reported as an impossible goal.** `:unreachable` and `:conflict` are only returned if no plan exists. The facts that they name are from the goal, and can't hold as the table above says.
 - **Blame that's marked exact is exact,** and it's only marked inexact once the whole budget is spent.
-- **A whole call keeps to its budget,** including the searches for what's to blame. Each search visits the start for free. `budget_used` is the number of other visits, and `:out_of_budget` is only returned once the whole budget is spent. No search for what's to blame starts after that.
+- **A whole call keeps to its budget,** including the searches for cheaper plans and for what's to blame. Each search visits the start for free. `budget_used` is the number of other visits, and `:out_of_budget` is only returned once the whole budget is spent. No search for what's to blame starts after that.
 - `reaches` is true exactly when each step's preconditions hold at its turn and the goal holds at the end.
 
 **Where the proofs stop.** They say nothing about how long a call takes, or about running out of memory. They're checked for facts and names that are Ints, Texts and the demo's variants. With other types they also rely on your facts comparing and hashing properly, and on a recursive one not being so deep that it uses up the stack.
 
-**Checked on every call.** Each plan also goes through `reaches` before it's returned, and the call would panic if it didn't pass. For the types above, it's proved to pass.
+**Checked on every call.** Each plan also goes through `reaches` before it's returned, and the call would panic if it didn't pass. For the types above, it's proved to pass. The best mode also checks the plans that it cuts into parts or joins from them. If one didn't pass, it would go on with the goal as a single part. That they always pass is only tested.
 
 **Only tested.**
 - That the budget is spent well, so that a large enough one gives an answer. The guidance and the blame are tried on larger puzzles with tight budgets, and some large calls are timed.
 - That unrelated parts only add to the states, that the quick mode copes with any costs and leans toward cheap actions, and that free actions don't hold up the cheapest mode.
+- That a larger budget never gives the best mode a costlier plan or a lower floor, and that it stops as soon as it's within the margin. Those are tried at every budget on hundreds of small problems.
+- That the best mode improves its plan early, that its floor starts from the cheapest mode's estimate and rises, that it keeps within a few times that mode's states, and that a hard part doesn't hold up an easy one.
 - That even a budget of 0 names every goal fact that would be out of reach if nothing were ever removed.
 - That a plan has no longer detour: it stops working if one step is left out along with the later ones that then can't run. It may still have several steps that could only be left out together.
 - That blamed facts come in the goal's order, once each.

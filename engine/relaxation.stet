@@ -1,4 +1,4 @@
-// Works out how far each fact is from a state, pretending that nothing is ever removed. Both modes
+// Works out how far each fact is from a state, pretending that nothing is ever removed. All modes
 // make their estimates from these distances.
 part proofs/relaxation
 
