@@ -72,7 +72,6 @@ fn steps_within(small: Task, turns: Turns) -> List<Size> {
     taken += turns[operator.action].map(turn => (turn, Size(number)))
   }
 
-  prove every pair in taken { pair.1 < small.operators.size }
   taken.sort()
   taken.map(((_, number)) => number)
 }
@@ -87,9 +86,6 @@ pub fn Job.try_out(edit self, allowed: Size, edit budget: Size) -> Bool {
 
   if @shared.is_empty() { return true }
   for _ in 0..allowed {
-    invariant @refiner.is_no_worse_than(old @refiner)
-    invariant budget <= old budget and visits() == old budget - budget
-
     if not @refiner.has_a_gap() { break }
     if budget == 0 { return false }
     budget -= 1

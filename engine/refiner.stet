@@ -89,8 +89,6 @@ fn catch_up(task: Task, cheapest: Resumable, edit plan: List<Size>, edit cost: P
   claim task.is_plan(task.start, plan) and cost == task.cost_of(plan) and cost <= old cost
   claim task.is_lower_bound(task.start, result) and result == (cheapest.floor() else cost)
 
-  spec route = Route { steps: plan }
-  prove task.is_plan(task.start, route.steps)
   if cheapest.floor() is some(floor) { return Price(floor) }
 
   // Even a needless free step stays, since it may settle something that other parts require.

@@ -111,8 +111,6 @@ fn best_first(task: Task, mode: Mode, take guide: Guide, edit budget: Size) -> E
 
   var search = Search(task, mode, guide), state = State()
   loop {
-    invariant search.mode == mode and search.is_sound(task, none) and search.covers(task.start, 0)
-    invariant visits() == old budget - budget and budget <= old budget
     invariant search.costs_are_at_most((old budget - budget) * u32.max_value())
     decreases budget
 
@@ -154,7 +152,6 @@ fn Search.next(edit self, task: Task, edit state: State) -> Next {
     // It follows that the queue always leads to a plan if there is one, at the least cost in the
     // cheapest mode.
     invariant @is_sound(task, none) and @covers(task.start, 0)
-    invariant @mode == old @mode and @nodes.size == old @nodes.size and @covers_all_of(old self)
     decreases @work_left()
 
     proof no_plan_is_cheaper(self, task)

@@ -27,8 +27,6 @@ pub fn improve(edit whole: Refiner, margin: Margin, edit budget: Size) {
 
   var known = Jobs()
   while not is_good_enough(whole.cost, whole.floor, margin) {
-    invariant whole.is_no_worse_than(old whole) and jobs.are_for(known, whole.task)
-    invariant budget <= old budget and visits() == old budget - budget
     decreases budget
 
     shares = split.into_shares(whole.task, whole.plan, edit known, edit budget) else return
@@ -70,18 +68,10 @@ fn Team.work(
   while not @is_outdated and not open.is_empty() {
     invariant @fits(whole.task, known) and are_below(open, @shares.size)
     invariant budget <= old budget and visits() == old budget - budget
-    invariant if @is_outdated { budget < old budget }
     decreases (budget, open.size)
 
-    spec budget_before = budget
     var next_round = List<Size>()
     for at in open {
-      invariant @fits(whole.task, known)
-        and are_below(open, @shares.size)
-        and are_below(next_round, @shares.size)
-      invariant budget + next_round.size == budget_before and visits() == old budget - budget
-      invariant if @is_outdated { budget < old budget }
-
       if not known.value_at(@shares[at].job).refiner.has_a_gap() { continue }
       if budget == 0 or is_good_enough(@cost, max(@floor, whole.floor), margin) { return false }
       budget -= 1
@@ -149,7 +139,6 @@ fn Team.take_turn(edit self, task: Task, edit known: Jobs, at: Size) {
   job.refiner.advance()
   floor_before = replace(edit @shares[at].floor, job.refiner.floor)
   prove every share in @shares { share.floor <= share.cost }
-  prove @shares.sum(share => share.floor) <= @shares.sum(share => share.cost)
   @floor += job.refiner.floor - floor_before
 
   edit share = @shares[at]

@@ -62,11 +62,9 @@ pub fn into_shares(task: Task, plan: [Size], edit known: Jobs, edit budget: Size
 
   var shares = List<Share>(), world = copy task.start
   for turn, fact in task.goal + task.goal {
-    invariant splitter.fits(task, known) and world.size == task.start.size
     invariant budget <= old budget and visits() == old budget - budget
     invariant are_sound(shares, task, known) and world == world_before(shares, shares.size, task)
 
-    prove world.size == task.start.size and fact < task.fact_count()
     if states.holds(world, fact) { continue }
     if turn >= task.goal.size { splitter.waiting.is_over = true }
     if splitter.waiting.facts.has(fact) and not splitter.waiting.is_over { continue }

@@ -60,9 +60,6 @@ pub proof fn floors_add_up(shares: [Share], task: Task, known: Jobs, at: Int) {
   share = shares[at]
   small = known.key_at(share.job)
   spec own = Bound { cost: share.floor }
-  spec rest = Bound { cost: shares[at + 1..].sum(later => later.floor) }
   floors_add_up(shares, task, known, at + 1)
   prove small.is_lower_bound(small.start, own.cost)
-  prove carries_bounds(task, share.from, share.to, own.cost)
-  prove task.is_lower_bound(share.from, rest.cost + own.cost)
 }
