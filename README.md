@@ -122,7 +122,7 @@ The budget limits states, and not time or memory:
 - **A whole call keeps to its budget,** including the searches for cheaper plans and for what's to blame. Each search visits the start for free. `budget_used` is the number of other visits, and `:out_of_budget` is only returned once the whole budget is spent. No search for what's to blame starts after that.
 - `reaches` is true exactly when each step's preconditions hold at its turn and the goal holds at the end.
 
-**Where the proofs stop.** They say nothing about how long a call takes, or about running out of memory. They're checked for facts and names that are Ints, Texts and the demo's variants. With other types they also rely on your facts comparing and hashing properly, and on a recursive one not being so deep that it uses up the stack.
+**Where the proofs stop.** They say nothing about how long a call takes, or about running out of memory. They're checked for facts and names that are Ints, Texts and the demo's variants, though the comparison with the quick mode is checked for Ints alone. With other types they also rely on your facts comparing and hashing properly, and on a recursive one not being so deep that it uses up the stack.
 
 **Checked on every call.** Each plan also goes through `reaches` before it's returned, and the call would panic if it didn't pass. For the types above, it's proved to pass. The best mode also checks the plans that it cuts into parts or joins from them. If one didn't pass, it would go on with the goal as a single part. That they always pass is only tested.
 
