@@ -1,7 +1,8 @@
 # Notes
 
 ## Open questions about the spec
-None.
+1. Should a current step match an action that lists the same facts in another order, or with a repeat? The ticket says "the same three lists", so for now it doesn't, and the steps are then ignored.
+2. Is "strictly cheaper" about the whole plan, or about each part? For now it's the whole plan. Once one part gets cheaper, the others' steps may be regrouped part by part, or swapped for equally cheap ones.
 
 ## Rules that must always hold
 1. Every action in my plan can run when its turn comes, and my goal holds at the end.
@@ -15,7 +16,9 @@ None.
 9. Rules 1 to 3 hold however many parts my goal has.
 10. No plan for my goal costs less than the floor that I'm given, in any mode and at any budget.
 11. If the best mode gives a plan with budget left over, its cost is within my margin of its floor.
-12. The best mode never does worse than the quick mode at the same budget, or than itself at a smaller one.
+12. Given the same current steps, the best mode never does worse than the quick mode at the same budget, or than itself at a smaller one.
+13. If my current steps still work, the quick and best modes give me a plan that costs no more than they do, at any budget.
+14. Steps that don't work change nothing in the answer.
 
 ## Other rules
 - Facts are compared and hashed, so they can be of any type that can be a Map's key, and can't be floats.
@@ -30,11 +33,14 @@ None.
 - Blamed facts come in the goal's order, once each. If there are several conflicts, one is named. If some facts are unreachable, conflicts among the rest aren't looked for.
 - Unrelated parts of a goal add to the states that a call needs, and don't multiply them. That goes for plans in every mode, for showing that a goal is impossible, and for blame. The exception is a shared step that the planner misses. It checks the 16 most widely required facts as if nothing were removed, and otherwise tries other parts first, within a limit. If both miss the step, the parts are searched as one and their states multiply. Listing the shared fact in the goal avoids that.
 - Parts that only might share a step are first tried apart, and the states of those tries count against the budget too.
-- The quick mode leans toward cheap actions, but its plan may cost any amount more than the cheapest. What it solves easily at equal costs, it solves at any costs.
+- Each current step stands for the first action with the same cost and the same three lists of facts, and the plan has that action, with its name. The steps still work if each has such an action, each can run at its turn, and the goal holds at the end. That goes even for a step that has nothing to do with the goal. Checking them takes nothing from the budget, and the cheapest mode ignores them.
+- If my current steps still work, the quick mode doesn't search, and gives them back in their order. By rule 6 it leaves out any that the plan works without, even free ones.
+- When it searches, the quick mode leans toward cheap actions, but its plan may cost any amount more than the cheapest. What it solves easily at equal costs, it solves at any costs.
 - Where costs give the cheapest mode nothing to choose by, it heads for the goal as the quick mode does.
 - The best mode first does just what the quick mode does. If that finds no plan, it gives the same answer, with the same blame.
-- It then improves the plan early, and not only once it can show which is cheapest. What the cheapest mode solves, it solves as cheaply within a few times the states, and a state takes about as long.
+- It only leaves that plan for a strictly cheaper one. If that plan came from my current steps, the whole budget goes to improving it, so a small budget may leave it costlier than a fresh plan would be.
+- It improves the plan early, and not only once it can show which is cheapest. What the cheapest mode solves, it solves as cheaply within a few times the states, and a state takes about as long.
 - Once it has a plan, it only stops when the budget ends, or when 100 × cost is at most (100 + margin) × floor for the whole plan. The other modes ignore the margin.
 - In the best mode, every part gets a plan before any is improved, and a hard part doesn't keep an easy one from getting its cheapest plan, wherever they come in the goal.
 - The floor is the cost in the cheapest mode, and may be 0 in the quick mode. In the best mode it starts from the cheapest mode's estimate, and counts every part, and a shared step only once.
-- The same call always gives the same answer, but which of two equally cheap plans it picks isn't promised.
+- The same call always gives the same answer, but which of two equally cheap new plans it picks isn't promised.
