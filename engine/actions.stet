@@ -30,6 +30,14 @@ pub fn Action.apply(self, edit world: Set<Fact>) {
   for fact in @adds { world.add(fact) }
 }
 
+// Whether two actions are the same in all but their names, which can't always be compared.
+pub fn are_alike<Name: Copy + Owned, Fact: Key + Copy + Owned>(
+  a: Action<Name, Fact>,
+  b: Action<Name, Fact>,
+) -> Bool {
+  a.cost == b.cost and a.requires == b.requires and a.adds == b.adds and a.removes == b.removes
+}
+
 // Returns true if each step can run when its turn comes, and the goal holds after the last one.
 pub fn reaches<Name: Copy + Owned, Fact: Key + Copy + Owned>(
   steps: [Action<Name, Fact>],

@@ -1,10 +1,10 @@
 // Turns the user's actions, a start and a goal into a numbered task. What can't matter to that goal
 // is left out, since each fact that's kept may double the number of states to search.
-part proofs/catalog, proofs/out_of_reach, proofs/same_plans
+part current, proofs/catalog, proofs/out_of_reach, proofs/same_plans
 
 import ./actions {
-  Action, all_hold_after, are_from, cost_of, holds_after, is_impossible, is_lower_bound, is_plan,
-  needs_every_step,
+  Action, all_hold_after, are_alike, are_from, cost_of, holds_after, is_impossible, is_lower_bound,
+  is_plan, needs_every_step,
 }
 import ./detours
 import ./relaxation { Distance, Relaxation, is_closed, is_unreached }

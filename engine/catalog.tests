@@ -40,3 +40,31 @@ test "the model's wide problems have states of two, three and four words" {
 
   for words in 2..=4 { expect sizes.count(size => size == words) >= 30 }
 }
+
+test "a step stands for the first action that's like it, whatever its name" {
+  adds: List<Text> = each([], ["wood"], ["wood", "blisters"])
+  step = Action<Text, Text> { name: "mine", requires: ["axe"], adds }
+  others: List<Action<Text, Text>> = [
+    Action { ..step, cost: 2 },
+    Action { ..step, name: "first" },
+    Action { ..step, name: "second" },
+    step,
+  ]
+
+  expect Catalog(camp().actions + others).position_of(step) == 4
+}
+
+test "a step that differs in its cost or in any list stands for no action" {
+  chop = camp().actions[0]
+  step = each(
+    Action { ..chop, cost: 3 },
+    Action { ..chop, requires: [] },
+    Action { ..chop, requires: ["axe", "axe"] },
+    Action { ..chop, adds: [] },
+    Action { ..chop, adds: ["blisters", "wood"] },
+    Action { ..chop, adds: ["wood", "gold"] },
+    Action { ..chop, removes: ["axe"] },
+  )
+
+  expect camp().position_of(chop) == 0 and camp().position_of(step) is none
+}
