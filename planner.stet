@@ -62,6 +62,10 @@ pub fn Planner.actions(self) -> [Action<Name, Fact>] { @catalog.actions }
 // `start` do. It visits at most `budget` states besides the start. If the goal turns out to be
 // impossible, what's left of the budget goes to finding which of its facts are to blame. Only the
 // best mode looks at `margin`.
+//
+// `current` is what's left of an earlier plan. If those steps still work, the quick mode gives them
+// back without a search, and the best mode starts from them. Otherwise they're ignored, as they
+// always are in the cheapest mode.
 pub fn Planner.plan(
   self,
   start: [Fact],
@@ -69,6 +73,7 @@ pub fn Planner.plan(
   mode: Mode,
   budget: Size = default_budget,
   margin: Margin = 0,
+  current: [Action<Name, Fact>] = [],
 ) -> Outcome<Name, Fact> {
   // The one panic that's left is a cost that overflows, which takes over two billion steps.
   claim never panics except [search.too_costly]
@@ -108,7 +113,13 @@ pub fn Planner.plan(
   world = Set.of(start)
   task = @catalog.task(world, goal)
   var budget_left = budget
-  match in_parts.run(task, if mode == :cheapest { :cheapest } else { :quick }, edit budget_left) {
+  ending = if mode == :cheapest {
+    in_parts.run(task, :cheapest, edit budget_left)
+  } else {
+    any_plan(task, @catalog.positions_if_working(current, start, goal), edit budget_left)
+  }
+
+  match ending {
     :found(operators) => {
       var kept = detours.remove(task, operators)
       bound = if mode == :best {
@@ -150,6 +161,13 @@ pub proof fn best_is_no_worse_than_quick<Name: Copy + Owned, Fact: Key + Copy + 
       identical(outcome, quick)
     }
   }
+}
+
+// Only searches if the actions at these positions aren't a plan already.
+fn any_plan(task: Task, positions: [Size], edit budget: Size) -> in_parts.Ending {
+  steps = catalog.operators_for(task, positions)
+  if detours.what_still_runs(task, task.start, steps) is some(plan) { return :found(plan) }
+  in_parts.run(task, :quick, edit budget)
 }
 
 fn Planner.actions_for(self, task: Task, operators: [Size]) -> List<Action<Name, Fact>> {

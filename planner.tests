@@ -57,6 +57,65 @@ test "the quick mode still prefers cheap ways to a fact" {
   expect outcome is :found(plan) and plan.cost == 6
 }
 
+fn buy_and_burn() -> List<Action<Text, Text>> { [camp().actions()[0], camp().actions()[3]] }
+
+test "current steps that still work are the quick mode's plan, and the others find a cheaper one" {
+  current = buy_and_burn()
+  expect camp().plan(["coin"], ["fire"], :quick, current: current)
+    == :found(Plan { steps: current, cost: 10, floor: 0, budget_used: 0 })
+
+  outcome = camp().plan(["coin"], ["fire"], each(:best, :cheapest), current: current)
+  expect names(outcome) == "fetch axe, chop, burn"
+  expect outcome is :found(plan) and plan.cost == 6 and plan.floor == 6
+  expect camp().plan(["coin"], ["fire"], :cheapest, 0, current: current) is :out_of_budget
+}
+
+fn expect_to_be_ignored(current: [Action<Text, Text>], start: [Text], mode: Mode) {
+  outcome = camp().plan(start, ["fire"], mode, current: current)
+  expect names(outcome) == "fetch axe, chop, burn"
+  expect outcome is :found(plan) and plan.budget_used == 3
+  expect camp().plan(start, ["fire"], mode, 0, current: current) is :out_of_budget
+}
+
+test "current steps that can't run are ignored" {
+  expect_to_be_ignored(buy_and_burn(), [], each(Mode.all))
+}
+
+test "so are those that the planner has no action for" {
+  var current = buy_and_burn()
+  current[0].cost = 2
+  expect_to_be_ignored(current, ["coin"], each(Mode.all))
+}
+
+test "so are those that stop short of the goal" {
+  expect_to_be_ignored(buy_and_burn()[..1], ["coin"], each(Mode.all))
+}
+
+test "so are those with one such step, even if the rest would work without it" {
+  extra = each(camp().actions()[2], Action<Text, Text> { name: "whistle", adds: ["tune"] })
+  expect_to_be_ignored([extra] + buy_and_burn(), ["coin"], each(Mode.all))
+}
+
+test "a current step comes back as the planner's own action" {
+  var current = buy_and_burn()
+  current[0].name = "haggle"
+  outcome = camp().plan(["coin"], ["fire"], :quick, current: current)
+  expect names(outcome) == "buy wood, burn" and outcome is :found(plan) and plan.cost == 10
+}
+
+test "current steps that the plan works without are left out, even free ones" {
+  extras: List<Action<Text, Text>> = [
+    Action { name: "wait", cost: 0 },
+    Action { name: "whistle", adds: ["tune"], cost: 0 },
+  ]
+
+  idler = Planner(camp().actions() + extras)
+  current = extras + [camp().actions()[1]] + buy_and_burn() + extras
+  mode = each(Mode.quick, Mode.best)
+  expect names(idler.plan(["coin"], ["fire"], mode, 0, current: current)) == "buy wood, burn"
+  expect names(idler.plan(["coin", "fire"], ["fire"], mode, 0, current: current)) == ""
+}
+
 // There's one coin, and a picnic takes both things that it can buy.
 fn shop() -> Planner<Text, Text> {
   Planner<Text, Text>.new([

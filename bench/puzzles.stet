@@ -126,6 +126,23 @@ pub fn round(items: Size) -> Puzzle {
   puzzle
 }
 
+// Returns the steps of a round that walk from a place to each of these in turn, take its item, and
+// then walk home.
+pub fn Puzzle.tour(self, from: Int, places: [Int]) -> List<Action<Text, Text>> {
+  var steps = List<Action<Text, Text>>(), at = from
+  for place in places {
+    steps += [@action_at(at, "at {place}"), @action_at(place, "item {place}")]
+    at = place
+  }
+
+  steps + [@action_at(at, "at 0")]
+}
+
+fn Puzzle.action_at(self, place: Int, name: Str) -> Action<Text, Text> {
+  @actions.first_where(action => action.name == name and action.requires.has("at {place}"))
+    else panic("a round has no {name} at {place}")
+}
+
 // Every package has to be installed, each after up to three others. That takes a step for each.
 pub fn installs(packages: Size, cost: u32) -> Puzzle {
   var rng = random.new(1), puzzle = Puzzle { title: "installs, {packages} packages" }

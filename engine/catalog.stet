@@ -4,7 +4,7 @@ part current, proofs/catalog, proofs/out_of_reach, proofs/same_plans
 
 import ./actions {
   Action, all_hold_after, are_alike, are_from, cost_of, holds_after, is_impossible, is_lower_bound,
-  is_plan, needs_every_step,
+  is_plan, needs_every_step, reaches,
 }
 import ./detours
 import ./relaxation { Distance, Relaxation, is_closed, is_unreached }

@@ -1,5 +1,21 @@
-// Finds the actions that a caller's current steps stand for.
+// Turns the steps that a caller has left into a plan for a task, if they still work.
 part of catalog
+
+// Returns the positions of the actions that the steps stand for. If the steps don't work, it's as
+// if there were no steps.
+pub fn Catalog.positions_if_working(
+  self,
+  steps: [Action<Name, Fact>],
+  start: [Fact],
+  goal: [Fact],
+) -> List<Size> {
+  // Most calls have none, and shouldn't pay for another copy of the world.
+  if steps.is_empty() or not reaches(steps, start, goal) { return [] }
+
+  var positions = List<Size>()
+  for step in steps { positions.push(@position_of(step) else return []) }
+  positions
+}
 
 // Returns the position of the first action that's like a step in all but its name.
 fn Catalog.position_of(self, step: Action<Name, Fact>) -> Size? {
@@ -9,4 +25,16 @@ fn Catalog.position_of(self, step: Action<Name, Fact>) -> Size? {
 
   adders = try @adders.get(rarest)
   adders.first_where(position => are_alike(@actions[position], step))
+}
+
+// Returns a task's operators for the actions at these positions. It skips the actions that the task
+// has left out, since no plan needs those.
+pub fn operators_for(task: Task, positions: [Size]) -> List<Size> {
+  positions.filter_map(position => operator_for(task, position))
+}
+
+// The operators are in the order of their actions.
+fn operator_for(task: Task, position: Size) -> Size? {
+  number = task.operators.partition_point(operator => operator.action < position)
+  if task.operators.get(number)?.action == position { number } else { none }
 }

@@ -1,0 +1,60 @@
+// A caller hands back the steps that are left of a plan, when it plans again.
+import planner { Action, Mode, Plan, Planner, default_budget }
+import /bench/puzzles { Puzzle }
+
+fn replan(
+  puzzle: Puzzle,
+  current: [Action<Text, Text>],
+  mode: Mode,
+  budget: Size = default_budget,
+  margin: Int = 0,
+) -> Plan<Text, Text> {
+  outcome = Planner(puzzle.actions).plan(puzzle.start, puzzle.goal, mode, budget, margin, current)
+  :found(plan) = outcome else panic("no plan for {puzzle.title}")
+  plan
+}
+
+fn two_steps_in() -> (Puzzle, List<Action<Text, Text>>) {
+  round = Puzzle { ..puzzles.round(20), start: ["at 3", "item 3"] }
+  (round, round.tour(3, [6, 12, 15, 10, 19, 5, 2, 20, 8, 14, 17, 11, 16, 13, 1, 7, 4, 18, 9]))
+}
+
+test "two steps into a round, the quick mode gives the rest back without a search" {
+  (round, current) = two_steps_in()
+  plan = replan(round, current, :quick, each(0, default_budget))
+  expect plan.steps == current and plan.steps.size == 39
+  expect plan.cost == 214 and plan.budget_used == 0
+}
+
+test "the best mode keeps them on a small budget, and spends that on the floor" {
+  (round, current) = two_steps_in()
+  budget: Size = each(0, 100, 500)
+  plan = replan(round, current, :best, budget)
+  expect plan.steps == current and plan.cost == 214
+  expect 100 <= plan.floor <= 214 and plan.budget_used == budget
+}
+
+test "it spends nothing if they're within the margin" {
+  (round, current) = two_steps_in()
+  plan = replan(round, current, :best, margin: 114)
+  expect plan.steps == current and plan.budget_used == 0
+}
+
+test "a poor tour is only improved by the best mode, given a budget" {
+  round = puzzles.round(8)
+  current = round.tour(0, [1, 2, 3, 4, 5, 6, 7, 8])
+  quick = replan(round, current, :quick)
+  expect quick.steps == current and quick.steps.size == 17 and quick.cost == 326
+  expect replan(round, current, :best, 0).steps == current
+
+  best = replan(round, current, :best)
+  expect best.cost == 148 and best.floor == 148
+}
+
+test "she doesn't turn round for a plan that's just as cheap" {
+  round = puzzles.round(8)
+  places: List<Int> = [3, 6, 4, 8, 5, 2, 7, 1]
+  current = round.tour(0, each(places, places.reversed()))
+  plan = replan(round, current, :best)
+  expect plan.steps == current and plan.cost == 148 and plan.floor == 148
+}
