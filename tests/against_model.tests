@@ -1,4 +1,5 @@
 import planner { Action, Mode, Outcome, Plan, Planner, default_budget }
+import random
 import ./model { Problem, World }
 
 fn can_hold(costs: Map<World, Int>, facts: [Int]) -> Bool {
@@ -101,13 +102,13 @@ test "too small a budget gives out_of_budget, and never another answer" {
 
 // Tries every budget up to the one that the best mode needs, and on to exact blame if there's no
 // plan.
-fn expect_steady_progress(problem: Problem, margin: Int) {
+fn expect_steady_progress(problem: Problem, margin: Int, current: [Action<Int, Int>] = []) {
   planner = Planner(problem.actions)
   least = model.least_cost(model.least_costs(problem), problem.goal)
   var last: Plan<Int, Int>? = none
   for budget in 0..default_budget {
-    outcome = planner.plan(problem.start, problem.goal, :best, budget, margin)
-    quick = planner.plan(problem.start, problem.goal, :quick, budget)
+    outcome = planner.plan(problem.start, problem.goal, :best, budget, margin, current)
+    quick = planner.plan(problem.start, problem.goal, :quick, budget, current: current)
     :found(first) = quick else {
       expect outcome == quick
       if quick is :unreachable(_, :exact) | :conflict(_, :exact) { return }
@@ -117,13 +118,15 @@ fn expect_steady_progress(problem: Problem, margin: Int) {
     :found(plan) = outcome else panic("the quick mode has a plan")
     expect model.is_plan(problem, plan.steps) and not model.has_detour(problem, plan.steps)
     expect plan.cost <= first.cost and least is some(cost) and plan.floor <= cost
+    expect plan.cost < first.cost or plan.steps == first.steps
     if last is some(earlier) {
       expect plan.cost <= earlier.cost and plan.floor >= earlier.floor
     }
 
     expect plan.budget_used == budget
     if 100 * plan.cost <= (100 + margin) * plan.floor {
-      expect planner.plan(problem.start, problem.goal, :best, default_budget, margin) == outcome
+      expect planner.plan(problem.start, problem.goal, :best, default_budget, margin, current)
+        == outcome
       return
     }
 
@@ -145,6 +148,82 @@ test "each state leaves the best mode no worse off, and it stops just when it's 
 test "that's so of fresh problems too" (seed: u64, margin: u8) {
   expect_steady_progress(model.random_problem(seed), margin)
   expect_steady_progress(model.loose_problem(seed), margin)
+}
+
+// Gives one action a later twin, and adds one that does nothing. Then it draws a walk, renames its
+// steps, and may spoil one.
+fn with_current_steps(drawn: Problem, seed: u64) -> (Problem, List<Action<Int, Int>>) {
+  var rng = random.new(~seed), problem = drawn
+  twin = drawn.actions[rng.below(drawn.actions.size)]
+  problem.actions.push(Action { ..twin, name: problem.actions.size })
+  problem.actions.push(Action { name: problem.actions.size, cost: u32(rng.below(2)) })
+
+  var current = model.wander(problem, seed).map(step => Action { ..step, name: -1 })
+  if current.is_empty() { return (problem, current) }
+  at = rng.below(current.size)
+  match rng.below(12) {
+    0 => current[at].cost ^= 1
+    1 => current[at].requires.reverse()
+    2 => current[at].adds += problem.goal
+    3 => current[at].removes.clear()
+    4 => _ = current.remove(at)
+    5 => current.swap(0, at)
+    else => {}
+  }
+
+  (problem, current)
+}
+
+fn expect_the_models_use_of_steps(drawn: Problem, seed: u64) {
+  (problem, current) = with_current_steps(drawn, seed)
+  planner = Planner(problem.actions)
+  working = model.still_working(problem, current)
+  for mode in Mode.all {
+    for budget in [0, 3, default_budget] {
+      outcome = planner.plan(problem.start, problem.goal, mode, Size(budget), current: current)
+      if mode != :cheapest and working is some(steps) {
+        :found(plan) = outcome else panic("the current steps are a plan")
+        expect model.is_plan(problem, plan.steps) and not model.has_detour(problem, plan.steps)
+        expect plan.cost <= steps.sum(step => Int(step.cost))
+        if mode == :quick {
+          expect model.is_made_of(plan.steps, steps) and plan.budget_used == 0
+          expect plan.steps == steps or model.has_detour(problem, steps)
+        }
+      } else {
+        expect outcome == planner.plan(problem.start, problem.goal, mode, Size(budget))
+      }
+    }
+  }
+
+  if working is not none { expect_steady_progress(problem, 25 * Int(seed % 2), current) }
+}
+
+test "current steps are used just when the model says that they still work" {
+  set_time_limit(120s)
+  for seed in 0..1500 {
+    expect_the_models_use_of_steps(model.random_problem(u64(seed)), u64(seed))
+    expect_the_models_use_of_steps(model.loose_problem(u64(seed)), u64(seed))
+  }
+}
+
+test "that's so of fresh steps too" (seed: u64) {
+  expect_the_models_use_of_steps(model.random_problem(seed), seed)
+  expect_the_models_use_of_steps(model.loose_problem(seed), seed)
+  expect_the_models_use_of_steps(model.wide_problem(seed), seed)
+}
+
+test "the drawn steps include plenty that work, that have detours, and that are spoiled" {
+  var lean = 0, roundabout = 0, spoiled = 0
+  for seed in 0..1500 {
+    (problem, current) = with_current_steps(model.loose_problem(u64(seed)), u64(seed))
+    if model.still_working(problem, current) is some(steps) {
+      if model.has_detour(problem, steps) { roundabout += 1 } else { lean += Int(steps.size > 0) }
+    } else {
+      spoiled += Int(model.is_plan(problem, model.wander(problem, u64(seed))))
+    }
+  }
+
+  expect lean >= 10 and roundabout >= 300 and spoiled >= 100
 }
 
 test "whatever the budget, the facts that are blamed really can't hold" {

@@ -171,3 +171,38 @@ pub fn has_detour(problem: Problem, steps: [Action<Int, Int>]) -> Bool {
 
   false
 }
+
+// Returns the actions that some current steps stand for, if those still work.
+pub fn still_working(problem: Problem, current: [Action<Int, Int>]) -> List<Action<Int, Int>>? {
+  var steps = List<Action<Int, Int>>()
+  for step in current {
+    steps.push(
+      try problem.actions.first_where(action => Action { ..action, name: step.name } == step)
+    )
+  }
+
+  if is_plan(problem, steps) { steps } else { none }
+}
+
+// Whether some of the steps, in their order, make up this plan.
+pub fn is_made_of(plan: [Action<Int, Int>], steps: [Action<Int, Int>]) -> Bool {
+  var matched = 0
+  for step in steps {
+    if plan.get(matched) == step { matched += 1 }
+  }
+
+  matched == plan.size
+}
+
+// Takes any steps that can run, and tends to stop at the goal.
+pub fn wander(problem: Problem, seed: u64) -> List<Action<Int, Int>> {
+  var rng = random.new(seed), world = problem.start_world(), steps = List<Action<Int, Int>>()
+  while steps.size < 40 and not (has_all(world, problem.goal) and rng.below(3) > 0) {
+    choices = problem.actions.filter(action => has_all(world, action.requires))
+    step = rng.choice(choices) else break
+    world = after(world, step) else panic("it can run")
+    steps.push(step)
+  }
+
+  steps
+}
