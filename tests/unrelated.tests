@@ -346,8 +346,13 @@ test "blame beside many drawn parts takes a few times the states that they take 
     and facts.sorted() == servers.goal
 }
 
-fn best_plan(puzzle: Puzzle, budget: Size, margin: Int = 0) -> Plan<Text, Text> {
-  outcome = Planner(puzzle.actions).plan(puzzle.start, puzzle.goal, :best, budget, margin)
+fn best_plan(
+  puzzle: Puzzle,
+  budget: Size,
+  margin: Int = 0,
+  current: [Action<Text, Text>] = [],
+) -> Plan<Text, Text> {
+  outcome = Planner(puzzle.actions).plan(puzzle.start, puzzle.goal, :best, budget, margin, current)
   :found(plan) = outcome else panic("no plan for {puzzle.title}")
   plan
 }
@@ -477,4 +482,74 @@ test "no budget does worse than a smaller one, though the parts are split again 
       last = plan
     }
   }
+}
+
+// Two characters go on tours, and take a step each in turn.
+fn tours_in_turn(first: List<Int>, second: List<Int>) -> (Puzzle, List<Action<Text, Text>>) {
+  var rounds = List<Puzzle>(), turns = List<(Int, Action<Text, Text>)>()
+  for (label, places) in [("first", first), ("second", second)] {
+    round = puzzles.round(places.size)
+    rounds.push(apart(round, label))
+    tour = apart(Puzzle { title: label, actions: round.tour(0, places) }, label)
+    for turn, step in tour.actions { turns.push((turn, step)) }
+  }
+
+  turns.sort_by(((turn, _)) => turn)
+  (side_by_side(rounds), turns.map(((_, step)) => step))
+}
+
+test "current steps aren't regrouped by part when there's nothing cheaper" {
+  places: List<Int> = [3, 6, 4, 8, 5, 2, 7, 1]
+  (rounds, current) = tours_in_turn(places, places.reversed())
+  plan = best_plan(rounds, default_budget, current: current)
+  expect plan.steps == current and plan.cost == 296 and plan.floor == 296
+}
+
+test "an easy part of the current steps gets its cheapest plan beside a hard one" {
+  (rounds, current) = tours_in_turn(List.filled_by(20, n => n + 1), List.filled_by(8, n => n + 1))
+  plan = best_plan(rounds, 3000, current: current)
+  expect cost_within(plan, "second") == 148 and cost_within(plan, "first") <= 290
+  expect 248 <= plan.floor <= 380 and plan.budget_used == 3000
+}
+
+// Returns the quick mode's plan for when the costs are all mixed up. Some mixes lead it astray, so
+// it's given another if it takes long.
+fn poor_plan(puzzle: Puzzle, seed: u64) -> List<Action<Text, Text>> {
+  var rng = random.new(seed)
+  for _ in 0..20 {
+    var actions = List<Action<Size, Text>>()
+    for name, Action { requires, adds, removes, .. } in puzzle.actions {
+      actions.push(Action { name, requires, adds, removes, cost: u32(rng.below(20)) })
+    }
+
+    if Planner(actions).plan(puzzle.start, puzzle.goal, :quick, 10_000) is :found(plan) {
+      return plan.steps.map(step => puzzle.actions[step.name])
+    }
+  }
+
+  panic("no plan for {puzzle.title}")
+}
+
+test "from poor current steps too, the best mode needs a few times the cheapest one's states" {
+  set_time_limit(120s)
+  for seed in 0..200 {
+    puzzle = draw_parts_with_tools(u64(seed))
+    :found(cheapest) = ask(puzzle, :cheapest, 500) else continue
+    plan = best_plan(puzzle, 4 * cheapest.budget_used + 50, current: poor_plan(puzzle, u64(seed)))
+    expect plan.cost == cheapest.cost and plan.floor == cheapest.cost
+  }
+}
+
+test "current steps that do without a shared step don't tie together the parts that could use it" {
+  by_hand = puzzles.services(30)
+  var setup = copy by_hand
+  setup.actions.push(Action { name: "update", adds: ["index"], cost: 2 })
+  for action in by_hand.actions {
+    if action.cost == 5 {
+      setup.actions.push(Action { ..action, requires: action.requires + ["index"], cost: 2 })
+    }
+  }
+
+  plan = best_plan(setup, 4 * states_for_a_plan(setup), current: poor_plan(by_hand, 0))
+  expect plan.cost == 122 and plan.floor == 122
 }
