@@ -10,8 +10,16 @@ fn check(is_right: Bool, what: Str) {
 fn check_a_huge_catalog(mode: Mode) {
   actions =
     List.filled_by(1_000_000, n => Action<Int, Int> { name: n, requires: [n / 2], adds: [n] })
-  outcome = Planner(actions).plan([0], [999_999, 777_777], mode)
+  planner = Planner(actions)
+  outcome = planner.plan([0], [999_999, 777_777], mode)
   check(outcome is :found(plan) and plan.cost == 39, "the huge catalog")
+
+  // Taking every one of them in turn works too.
+  again = planner.plan([0], [999_999, 777_777], mode, current: actions)
+  check(
+    again is :found(plan) and plan.cost == 39 and (mode != :quick or plan.budget_used == 0),
+    "a million current steps",
+  )
 }
 
 fn check_a_long_setup(mode: Mode) {
@@ -68,6 +76,14 @@ fn check_the_best_of_a_spent_budget() {
   )
 }
 
+// She has planned to go round and round, when once would do.
+fn check_a_long_detour() {
+  round = puzzles.round(8)
+  current = round.tour(0, List.filled_by(20_000, n => n % 8 + 1))
+  outcome = Planner(round.actions).plan(round.start, round.goal, :quick, 0, current: current)
+  check(outcome is :found(plan) and plan.cost == 326, "a long detour")
+}
+
 fn main() {
   for mode in Mode.all {
     check_a_huge_catalog(mode)
@@ -76,6 +92,7 @@ fn main() {
   }
 
   check_a_long_chain()
+  check_a_long_detour()
   check_a_spent_budget()
   check_the_best_of_a_spent_budget()
 }

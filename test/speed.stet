@@ -2,16 +2,22 @@
 import planner { Action, Mode, Planner, default_budget }
 import /bench/puzzles { Puzzle }
 
-fn time(puzzle: Puzzle, mode: Mode, budget: Size) -> Duration {
+fn time(puzzle: Puzzle, mode: Mode, budget: Size, current: [Action<Text, Text>] = []) -> Duration {
   began = Clock.monotonic()
-  _ = Planner(puzzle.actions).plan(puzzle.start, puzzle.goal, mode, budget)
+  _ = Planner(puzzle.actions).plan(puzzle.start, puzzle.goal, mode, budget, current: current)
   Clock.monotonic() - began
 }
 
 // A busy machine can hold up any one run, so a call gets three tries.
-fn check_time(puzzle: Puzzle, mode: Mode, budget: Size, limit: Duration) {
+fn check_time(
+  puzzle: Puzzle,
+  mode: Mode,
+  budget: Size,
+  limit: Duration,
+  current: [Action<Text, Text>] = [],
+) {
   for _ in 0..3 {
-    if time(puzzle, mode, budget) <= limit { return }
+    if time(puzzle, mode, budget, current) <= limit { return }
   }
 
   panic("{puzzle.title} took over {limit} in the {mode.name} mode, with a budget of {budget}")
@@ -73,6 +79,13 @@ fn check_that_best_keeps_up(puzzle: Puzzle, budget: Size = default_budget) {
   check_time(puzzle, :best, budget, time(puzzle, :cheapest, budget) * 8)
 }
 
+// No step is compared with all the actions, though each adds the same fact first.
+fn check_that_current_steps_are_matched_quickly() {
+  var setup = Puzzle { ..puzzles.downloads(100_000, 1), goal: ["0"] }
+  for edit action in setup.actions { action.adds.insert(0, "busy") }
+  check_time(setup, :quick, 0, time(setup, :quick, 0) * 20, setup.actions)
+}
+
 fn main() {
   check_a_misspelled_goal()
   check_that_a_small_budget_is_quick(puzzles.layers(5000))
@@ -84,4 +97,5 @@ fn main() {
   check_that_best_keeps_up(puzzles.round(20), 10_000)
   check_that_best_keeps_up(puzzles.services(2000).with_index("new"))
   check_that_best_keeps_up(files_and_services(1000))
+  check_that_current_steps_are_matched_quickly()
 }
