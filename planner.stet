@@ -4,6 +4,7 @@ pub module
 
 import ./engine/actions {
   are_from, cost_of, is_impossible, is_lower_bound, is_possible_without, is_plan, needs_every_step,
+  still_work,
 }
 import ./engine/best
 import ./engine/blame
@@ -11,6 +12,7 @@ import ./engine/catalog { Catalog, are_actions_for }
 import ./engine/detours
 import ./engine/in_parts
 import ./engine/margins
+import ./engine/refiner
 import ./engine/search
 import ./engine/task { Task, are_below }
 
@@ -77,7 +79,7 @@ pub fn Planner.plan(
 ) -> Outcome<Name, Fact> {
   // The one panic that's left is a cost that overflows, which takes over two billion steps.
   claim never panics except [search.too_costly]
-  claim if budget <= search.safe_budget { search.too_costly never called }
+  claim if max(budget, current.size) <= search.safe_budget { search.too_costly never called }
   claim terminates
 
   claim if result is :found(plan) {
@@ -91,6 +93,13 @@ pub fn Planner.plan(
   claim if result is :found(plan) and mode == :cheapest { plan.floor == plan.cost }
   claim if result is :found(plan) and mode == :best and plan.budget_used < budget {
     100 * plan.cost <= (100 + margin) * plan.floor
+  }
+
+  // Steps that still work are never lost for a costlier plan or for none, whatever the budget.
+  claim if mode != :cheapest and still_work(current, @actions(), Set.of(start), goal) {
+    result is :found(plan)
+      and plan.cost <= cost_of(current)
+      and (mode == :best or plan.budget_used == 0)
   }
 
   // Whatever the budget, these two outcomes mean that there's no plan, and blame the right facts.
@@ -144,7 +153,7 @@ pub fn Planner.plan(
   }
 }
 
-// At the same budget, the best mode has a plan that's no costlier than the quick mode's, or else
+// At the same budget, the best mode has the quick mode's steps or strictly cheaper ones, or else
 // the same answer.
 pub proof fn best_is_no_worse_than_quick<Name: Copy + Owned, Fact: Key + Copy + Owned>(
   planner: Planner<Name, Fact>,
@@ -152,21 +161,65 @@ pub proof fn best_is_no_worse_than_quick<Name: Copy + Owned, Fact: Key + Copy + 
   goal: [Fact],
   budget: Size,
   margin: Margin,
+  current: [Action<Name, Fact>],
 ) {
-  claim if planner.plan(start, goal, :quick, budget) returns quick
-      and planner.plan(start, goal, :best, budget, margin) returns outcome {
+  claim if planner.plan(start, goal, :quick, budget, 0, current) returns quick
+      and planner.plan(start, goal, :best, budget, margin, current) returns outcome {
     if quick is :found(first) {
-      outcome is :found(plan) and plan.cost <= first.cost
+      outcome is :found(plan)
+        and plan.cost <= first.cost
+        and (plan.cost < first.cost or identical(plan.steps, first.steps))
     } else {
       identical(outcome, quick)
     }
   }
 }
 
+// Steps that don't work change nothing in the answer, and nor do any steps in the cheapest mode.
+pub proof fn ignored_steps_change_nothing<Name: Copy + Owned, Fact: Key + Copy + Owned>(
+  planner: Planner<Name, Fact>,
+  start: [Fact],
+  goal: [Fact],
+  mode: Mode,
+  budget: Size,
+  margin: Margin,
+  current: [Action<Name, Fact>],
+) {
+  require mode == :cheapest or not still_work(current, planner.actions(), Set.of(start), goal)
+  claim if planner.plan(start, goal, mode, budget, margin) returns fresh
+      and planner.plan(start, goal, mode, budget, margin, current) returns outcome {
+    identical(outcome, fresh)
+  }
+}
+
 // Only searches if the actions at these positions aren't a plan already.
 fn any_plan(task: Task, positions: [Size], edit budget: Size) -> in_parts.Ending {
-  steps = catalog.operators_for(task, positions)
-  if detours.what_still_runs(task, task.start, steps) is some(plan) { return :found(plan) }
+  proved require catalog.is_in_order(task)
+
+  spec held = catalog.numbers_for(task, positions)
+  spec most_steps = max(old budget, positions.size)
+  claim never panics except [search.too_costly]
+  claim if most_steps <= search.safe_budget { search.too_costly never called }
+  claim terminates
+  claim if result is :impossible(_) { task.is_dead_end(task.start) }
+  claim if result is :found(steps) {
+    task.is_plan(task.start, steps)
+      and task.cost_of(steps) <= min(most_steps * u32.max_value(), Int.max_value())
+  }
+
+  claim if task.is_plan(task.start, held) {
+    result is :found(steps) and task.cost_of(steps) <= task.cost_of(held) and budget == old budget
+  }
+
+  claim budget <= old budget and (budget == 0 or result is not :out_of_budget)
+  claim search.visits() == old budget - budget
+
+  operators = catalog.operators_for(task, positions)
+  if detours.what_still_runs(task, task.start, operators) is some(plan) {
+    if refiner.price(task, plan) is none { search.too_costly() }
+    return :found(plan)
+  }
+
   in_parts.run(task, :quick, edit budget)
 }
 

@@ -35,6 +35,10 @@ pub fn are_alike<Name: Copy + Owned, Fact: Key + Copy + Owned>(
   a: Action<Name, Fact>,
   b: Action<Name, Fact>,
 ) -> Bool {
+  claim never panics
+  claim terminates
+  claim result == differ_only_in_name(a, b)
+
   a.cost == b.cost and a.requires == b.requires and a.adds == b.adds and a.removes == b.removes
 }
 
@@ -99,6 +103,25 @@ pub spec fn are_from<Name: Copy + Owned, Fact: Key + Copy + Owned>(
   every step in steps {
     any action in actions { identical(action, step) }
   }
+}
+
+// Whether some steps reach the goal, and each has an action to stand for.
+pub spec fn still_work<Name: Copy + Owned, Fact: Key + Copy + Owned>(
+  steps: [Action<Name, Fact>],
+  actions: [Action<Name, Fact>],
+  start: Set<Fact>,
+  goal: [Fact],
+) -> Bool {
+  is_plan(steps, start, goal) and every step in steps {
+    any action in actions { differ_only_in_name(action, step) }
+  }
+}
+
+pub spec fn differ_only_in_name<Name: Copy + Owned, Fact: Key + Copy + Owned>(
+  action: Action<Name, Fact>,
+  step: Action<Name, Fact>,
+) -> Bool {
+  identical(Action { ..action, name: step.name }, step)
 }
 
 pub spec fn cost_of<Name: Copy + Owned, Fact: Key + Copy + Owned>(

@@ -16,6 +16,7 @@ pub fn improve(task: Task, edit plan: List<Size>, margin: Margin, edit budget: S
   claim terminates
   claim task.is_plan(task.start, plan) and detours.are_needed(task, plan, plan.size)
   claim task.cost_of(plan) <= task.cost_of(old plan) and task.is_lower_bound(task.start, result)
+  claim task.cost_of(plan) < task.cost_of(old plan) or plan == old plan
   claim budget == 0 or 100 * task.cost_of(plan) <= (100 + margin) * result
   claim budget <= old budget and visits() == old budget - budget
 

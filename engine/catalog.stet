@@ -1,10 +1,10 @@
 // Turns the user's actions, a start and a goal into a numbered task. What can't matter to that goal
 // is left out, since each fact that's kept may double the number of states to search.
-part current, proofs/catalog, proofs/out_of_reach, proofs/same_plans
+part current, proofs/catalog, proofs/current, proofs/out_of_reach, proofs/same_plans
 
 import ./actions {
-  Action, all_hold_after, are_alike, are_from, cost_of, holds_after, is_impossible, is_lower_bound,
-  is_plan, needs_every_step, reaches,
+  Action, all_hold_after, are_alike, are_from, cost_of, differ_only_in_name, holds_after,
+  is_impossible, is_lower_bound, is_plan, needs_every_step, reaches, still_work,
 }
 import ./detours
 import ./relaxation { Distance, Relaxation, is_closed, is_unreached }
@@ -62,6 +62,8 @@ pub fn Catalog.task(self, start: Set<Fact>, goal: [Fact]) -> Task {
     if result.is_lower_bound(result.start, bound) { is_lower_bound(@actions, start, goal, bound) }
   }
 
+  claim keeps_plans(result, @actions, start, goal) and is_in_order(result)
+
   // Nor could it have stopped one from working.
   claim has_same_plans(result, @actions, start, goal)
   claim every operator in result.operators {
@@ -71,6 +73,7 @@ pub fn Catalog.task(self, start: Set<Fact>, goal: [Fact]) -> Task {
   (task, facts) = @task_and_facts(start, goal)
   proof bounds_carry_over(task, @actions, facts, start, goal)
   proof plans_carry_over(task, @actions, facts, start, goal)
+  proof working_steps_carry_over(task, @actions, facts, start, goal)
   task
 }
 
@@ -107,7 +110,7 @@ pub fn Catalog.goal_facts(self, start: Set<Fact>, goal: [Fact], numbers: Set<Siz
 fn Catalog.task_and_facts(self, start: Set<Fact>, goal: [Fact]) -> (Task, Set<Fact>) {
   claim never panics
   claim terminates
-  claim mirrors(result.0, @actions, result.1, goal)
+  claim mirrors(result.0, @actions, result.1, goal) and is_in_order(result.0)
   claim drops_only_fixed(result.0, @actions, result.1, start, goal)
   claim result.0.fact_count() == result.1.size and every number in 0..result.1.size {
     states.has(result.0.start, number) == start.has(result.1.key_at(number))
@@ -139,7 +142,7 @@ fn Catalog.operator(self, position: Size, kept: Set<Fact>) -> Operator {
 fn Catalog.relevant_to(self, start: Set<Fact>, goal: [Fact]) -> (Set<Fact>, List<Size>) {
   claim never panics
   claim terminates
-  claim are_below(result.1, @actions.size)
+  claim are_below(result.1, @actions.size) and result.1.is_sorted()
   claim has_adders(result.1, @actions, result.0, result.0.size)
   claim are_kept_or_fixed(goal, result.0, @actions, start)
   claim every position in result.1 {
@@ -171,7 +174,8 @@ fn Catalog.relevant_to(self, start: Set<Fact>, goal: [Fact]) -> (Set<Fact>, List
     done += 1
   }
 
-  // The user's order is kept, so that ties tend to go to the action that was declared first.
+  // The user's order is kept, so that ties tend to go to the action that was declared first, and
+  // an action's operator can be found by halving.
   (facts, positions.into_list().sorted())
 }
 

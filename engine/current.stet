@@ -9,16 +9,37 @@ pub fn Catalog.positions_if_working(
   start: [Fact],
   goal: [Fact],
 ) -> List<Size> {
+  claim never panics
+  claim terminates
+  claim if still_work(steps, @actions, Set.of(start), goal) {
+    are_positions_for(result, steps, @actions)
+  } else {
+    result.is_empty()
+  }
+
   // Most calls have none, and shouldn't pay for another copy of the world.
   if steps.is_empty() or not reaches(steps, start, goal) { return [] }
 
   var positions = List<Size>()
-  for step in steps { positions.push(@position_of(step) else return []) }
+  for turn, step in steps {
+    invariant are_positions_for(positions, steps[..turn], @actions)
+
+    positions.push(@position_of(step) else return [])
+  }
+
   positions
 }
 
 // Returns the position of the first action that's like a step in all but its name.
 fn Catalog.position_of(self, step: Action<Name, Fact>) -> Size? {
+  claim never panics
+  claim terminates
+  claim if result is some(position) {
+    position < @actions.size and differ_only_in_name(@actions[position], step)
+  } else {
+    every action in @actions { not differ_only_in_name(action, step) }
+  }
+
   // Such an action is listed under each fact that it adds, so the shortest of those lists will do.
   rarest = step.adds.min_by(fact => @adders.get(fact)?.size else 0)
     else return @actions.find_where(action => are_alike(action, step))
@@ -30,11 +51,20 @@ fn Catalog.position_of(self, step: Action<Name, Fact>) -> Size? {
 // Returns a task's operators for the actions at these positions. It skips the actions that the task
 // has left out, since no plan needs those.
 pub fn operators_for(task: Task, positions: [Size]) -> List<Size> {
+  proved require is_in_order(task)
+  claim never panics
+  claim terminates
+  claim result == numbers_for(task, positions) and are_below(result, task.operators.size)
+
   positions.filter_map(position => operator_for(task, position))
 }
 
-// The operators are in the order of their actions.
 fn operator_for(task: Task, position: Size) -> Size? {
+  proved require is_in_order(task)
+  claim never panics
+  claim terminates
+  claim result == number_for(task, position)
+
   number = task.operators.partition_point(operator => operator.action < position)
   if task.operators.get(number)?.action == position { number } else { none }
 }

@@ -1,0 +1,128 @@
+// Why steps that still work give a plan for the task, at no greater cost. The actions that were
+// left out add no fact that was kept, so the task's state keeps up with the user's world without
+// them.
+part of catalog
+
+// Whether a task's operators are in the order of their actions.
+pub spec fn is_in_order(task: Task) -> Bool {
+  opaque
+
+  every later in 0..task.operators.size {
+    every earlier in 0..later {
+      task.operators[earlier].action <= task.operators[later].action
+    }
+  }
+}
+
+pub spec fn are_positions_for<Name: Copy + Owned, Fact: Key + Copy + Owned>(
+  positions: [Size],
+  steps: [Action<Name, Fact>],
+  actions: [Action<Name, Fact>],
+) -> Bool {
+  positions.size == steps.size and every turn, position in positions {
+    position < actions.size and differ_only_in_name(actions[position], steps[turn])
+  }
+}
+
+spec fn number_for(task: Task, position: Size) -> Size? {
+  Size.of(try task.operators.find_where(operator => operator.action == position))
+}
+
+pub spec fn numbers_for(task: Task, positions: [Size]) -> [Size] {
+  positions.filter_map(position => number_for(task, position))
+}
+
+// Whether each of the user's plans is one for the task too, once it skips what was left out.
+pub spec fn keeps_plans<Name: Copy + Owned, Fact: Key + Copy + Owned>(
+  task: Task,
+  actions: [Action<Name, Fact>],
+  start: Set<Fact>,
+  goal: [Fact],
+) -> Bool {
+  opaque
+
+  every positions: List<Size> {
+    every steps: List<Action<Name, Fact>> {
+      if are_positions_for(positions, steps, actions) and is_plan(steps, start, goal) {
+        task.is_plan(task.start, numbers_for(task, positions))
+          and task.cost_of(numbers_for(task, positions)) <= cost_of(steps)
+      }
+    }
+  }
+}
+
+proof fn working_steps_carry_over<Name: Copy + Owned, Fact: Key + Copy + Owned>(
+  task: Task,
+  actions: [Action<Name, Fact>],
+  kept: Set<Fact>,
+  start: Set<Fact>,
+  goal: [Fact],
+) {
+  require mirrors(task, actions, kept, goal), kept.size <= 64 * task.start.size
+  require every number in 0..kept.size {
+    if start.has(kept.key_at(number)) { states.has(task.start, number) }
+  }
+
+  claim keeps_plans(task, actions, start, goal)
+
+  prove every positions: List<Size> {
+    every steps: List<Action<Name, Fact>> {
+      if are_positions_for(positions, steps, actions) and is_plan(steps, start, goal) {
+        task.is_plan(task.start, numbers_for(task, positions))
+          and task.cost_of(numbers_for(task, positions)) <= cost_of(steps)
+      }
+    }
+  } by {
+    the_rest_works(task, actions, kept, start, goal, steps, positions, 0, task.start)
+  }
+}
+
+proof fn the_rest_works<Name: Copy + Owned, Fact: Key + Copy + Owned>(
+  task: Task,
+  actions: [Action<Name, Fact>],
+  kept: Set<Fact>,
+  start: Set<Fact>,
+  goal: [Fact],
+  steps: [Action<Name, Fact>],
+  positions: [Size],
+  turn: Int,
+  state: [u64],
+) {
+  require mirrors(task, actions, kept, goal), are_positions_for(positions, steps, actions)
+  require is_plan(steps, start, goal)
+  require 0 <= turn <= steps.size, keeps_up(state, kept, steps, turn, start)
+
+  spec rest = numbers_for(task, positions[turn..])
+  claim task.is_plan(state, rest) and task.cost_of(rest) <= cost_of(steps[turn..])
+
+  decreases steps.size - turn
+
+  if turn == steps.size { return }
+
+  step = steps[turn]
+  spec later = numbers_for(task, positions[turn + 1..])
+  prove cost_of(steps[turn..]) == step.cost + cost_of(steps[turn + 1..])
+  if number_for(task, positions[turn]) is some(number) {
+    operator = task.operators[number]
+    prove rest == [number] + later
+    prove rest[1..] == later
+    prove stands_for(operator, step, kept)
+    prove has_all(state, operator.requires)
+    prove keeps_up(operator.after(state), kept, steps, turn + 1, start)
+    the_rest_works(
+      task,
+      actions,
+      kept,
+      start,
+      goal,
+      steps,
+      positions,
+      turn + 1,
+      operator.after(state),
+    )
+  } else {
+    prove rest == later
+    prove every number in 0..kept.size { not step.adds.has(kept.key_at(number)) }
+    the_rest_works(task, actions, kept, start, goal, steps, positions, turn + 1, state)
+  }
+}
