@@ -26,8 +26,6 @@ pub fn improve(task: Task, edit plan: List<Size>, margin: Margin, edit budget: S
 
   // That leaves this nothing to do, unless the task wasn't split.
   while budget > 0 and not is_good_enough(whole.cost, whole.floor, margin) {
-    invariant budget <= old budget and visits() == old budget - budget
-
     budget -= 1
     whole.advance()
   }

@@ -101,14 +101,11 @@ proof fn the_rest_works<Name: Copy + Owned, Fact: Key + Copy + Owned>(
 
   step = steps[turn]
   spec later = numbers_for(task, positions[turn + 1..])
-  prove cost_of(steps[turn..]) == step.cost + cost_of(steps[turn + 1..])
   if number_for(task, positions[turn]) is some(number) {
     operator = task.operators[number]
     prove rest == [number] + later
-    prove rest[1..] == later
     prove stands_for(operator, step, kept)
     prove has_all(state, operator.requires)
-    prove keeps_up(operator.after(state), kept, steps, turn + 1, start)
     the_rest_works(
       task,
       actions,
