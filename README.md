@@ -57,13 +57,35 @@ These are costs and floors from bench/main.stet. In a round, a character fetches
 
 The floor rises far more slowly than the cost falls, so a plan is often better than its floor suggests. The least for a round of 20 is 232. With a margin of 50, that round stops at 246 after 3,725 states.
 
+## Planning again
+When the world changes, hand back the steps that you have left as `current`, with the world as it is now.
+
+```stet
+:found(first) = camp.plan([], ["fire"], :best) else return
+
+// She has fetched the axe, and has just found a coin. There's only time for a few states.
+left = first.steps[1..]
+if camp.plan(["axe", "coin"], ["fire"], :best, budget: 100, current: left) is :found(plan) {
+  for step in plan.steps { Console.print(step.name) }
+}
+```
+This prints `chop` and `burn`. Names can't always be compared, so each step stands for the first of the planner's actions with the same cost and the same three lists of facts, in the same order. The steps *still work* if each has such an action, each can run at its turn from this call's start, and this call's goal holds at the end. Checking that takes nothing from the budget.
+
+| Mode | If they still work |
+|-|-|
+| `:quick` | Gives them back in their order, less any that the plan works without. It doesn't search, and `budget_used` is 0. |
+| `:best` | Starts from that plan, and spends the whole budget on it as usual. It only turns to other steps, or another order, for a plan that's strictly cheaper. |
+| `:cheapest` | Ignores them. |
+
+If they don't work, every mode ignores them, so you needn't check first. Two steps into a round of 20, with 214 left to pay, the best mode keeps that plan with a budget of 100 or 500. Without `current`, it's out of budget at 100, and gives 1,542 at 500. But poor steps are kept too, until something cheaper is found, so ask without them if you'd rather start afresh.
+
 ## Calls
 A `Planner<Name, Fact>` takes facts of any type that can be a Map's key, and names of any type that can be copied and doesn't borrow. A fact that isn't listed doesn't hold. A cost is a `u32`, which is 1 by default and may be 0.
 
 | Call | What it does |
 |-|-|
 | `Planner(actions)` | Indexes the actions. Make one, and ask it for any number of plans. `actions()` gives them back. |
-| `planner.plan(start, goal, mode, budget, margin)` | Looks for a plan. `budget` is how many states it may visit, and is 100,000 if it's left out. `margin` is a whole percentage from 0 up, and is 0 if it's left out. Only `:best` looks at it. |
+| `planner.plan(start, goal, mode, budget, margin, current)` | Looks for a plan. `budget` is how many states it may visit, and is 100,000 if it's left out. `margin` is a whole percentage from 0 up, and is 0 if it's left out. Only `:best` looks at it. `current` is the steps that you have left, and is empty if it's left out. |
 | `reaches(steps, start, goal)` | Says whether some steps, such as the rest of a plan, work from a given world. |
 | `action.can_run(world)`, `action.apply(edit world)` | Tests an action, or makes its changes, on a Set of facts. |
 
@@ -108,21 +130,24 @@ The budget limits states, and not time or memory:
 - A state takes longer when its part has more actions, so twice as long a part takes about four times as long. Installing 20,000 packages for one last step takes minutes in the quick mode, and 3 s if they're listed in the goal.
 - In the cheapest mode it's eight times as long if one action requires thousands of facts that each have several ways to them: 12 s for 2,000.
 - Each state keeps a list of its part's actions that can run there. With thousands of those, the default budget can take over 1 GB.
-- Each pass that looks for detours grows with the square of the plan's length, to 40 s for 60,000 installs. Passes repeat until one finds nothing, and the best mode makes them again if it finds a cheaper plan.
+- Each pass that looks for detours grows with the square of the plan's length, to 40 s for 60,000 installs. Passes repeat until one finds nothing, and the best mode makes them again if it finds a cheaper plan. Current steps that still work get them too.
+- A current step is only compared with the actions that add one of its facts, and a million take 0.4 s. One that adds nothing is compared with them all, which takes 10 ms if there are a million.
 
 ## What's proved
-- **Calls end, and don't panic.** That's so of every call in the table above, on any input, if the budget is at most 2,000,000,000. With a larger one, the only panic is when a way of more than two billion steps costs about as much as an Int can hold.
+- **Calls end, and don't panic.** That's so of every call in the table above, on any input, if the budget and the number of current steps are each at most 2,000,000,000. Beyond that, the only panic is when a way of more than two billion steps costs about as much as an Int can hold.
 - **A plan works.** Its steps are your own actions, each can run at its turn, and the goal holds at the end. Its cost is their total. If any one step is left out, it's no longer a plan.
 - **The cheapest mode's plan is a cheapest one,** however many parts the goal has, and its estimate never overstates the remaining cost.
 - **No plan costs less than the floor,** in any mode and at any budget. In the cheapest mode the floor is the cost.
 - **If the best mode gives a plan with budget left over, its cost is within the margin of its floor.**
-- **The best mode does no worse than the quick mode at the same budget.** If that has a plan, the best mode has one at no greater cost. If not, they give the same answer.
+- **The best mode does no worse than the quick mode, with the same budget and current steps.** If that has a plan, the best mode has the same steps or strictly cheaper ones. If not, they give the same answer.
+- **If your current steps still work, the quick and best modes give a plan that costs no more than they do,** at any budget. The quick mode visits no states for it.
+- **Steps that don't work change nothing in the answer,** and nor do any steps in the cheapest mode.
 - **Running out of budget is never reported as an impossible goal.** `:unreachable` and `:conflict` are only returned if no plan exists. The facts that they name are from the goal, and can't hold as the table above says.
 - **Blame that's marked exact is exact,** and it's only marked inexact once the whole budget is spent.
 - **A whole call keeps to its budget,** including the searches for cheaper plans and for what's to blame. Each search visits the start for free. `budget_used` is the number of other visits, and `:out_of_budget` is only returned once the whole budget is spent. No search for what's to blame starts after that.
 - `reaches` is true exactly when each step's preconditions hold at its turn and the goal holds at the end.
 
-**Where the proofs stop.** They say nothing about how long a call takes, or about running out of memory. They're checked for facts and names that are Ints, Texts and the demo's variants, though the comparison with the quick mode is checked for Ints alone. With other types they also rely on your facts comparing and hashing properly, and on a recursive one not being so deep that it uses up the stack.
+**Where the proofs stop.** They say nothing about how long a call takes, or about running out of memory. They're checked for facts and names that are Ints, Texts and the demo's variants, though the comparison with the quick mode, and that ignored steps change nothing, are checked for Ints alone. With other types they also rely on your facts comparing and hashing properly, and on a recursive one not being so deep that it uses up the stack.
 
 **Checked on every call.** Each plan also goes through `reaches` before it's returned, and the call would panic if it didn't pass. For the types above, it's proved to pass. The best mode also checks the plans that it cuts into parts or joins from them. If one didn't pass, it would go on with the goal as a single part. That they always pass is only tested.
 
@@ -131,8 +156,9 @@ The budget limits states, and not time or memory:
 - That unrelated parts only add to the states, that the quick mode copes with any costs and leans toward cheap actions, and that free actions don't hold up the cheapest mode.
 - That a larger budget never gives the best mode a costlier plan or a lower floor, and that it stops as soon as it's within the margin. Those are tried at every budget on hundreds of small problems.
 - That the best mode improves its plan early, that its floor starts from the cheapest mode's estimate and rises, that it keeps within a few times that mode's states, and that a hard part doesn't hold up an easy one.
+- That the quick mode's plan is made of your current steps in their order, with only detours left out, and that each is the first action that it could stand for.
 - That even a budget of 0 names every goal fact that would be out of reach if nothing were ever removed.
 - That a plan has no longer detour: it stops working if one step is left out along with the later ones that then can't run. It may still have several steps that could only be left out together.
 - That blamed facts come in the goal's order, once each.
 
-The answers are also compared with a brute-force planner's on thousands of small random problems, some with loosely related parts, and on hundreds of wider ones, whose states take several words.
+The answers are also compared with a brute-force planner's on thousands of small random problems, some with loosely related parts, and on hundreds of wider ones, whose states take several words. Current steps are tried there as random walks, some of them spoiled.

@@ -70,6 +70,13 @@ test "current steps that still work are the quick mode's plan, and the others fi
   expect camp().plan(["coin"], ["fire"], :cheapest, 0, current: current) is :out_of_budget
 }
 
+test "the rest of a plan can be handed back when the world changes" {
+  :found(first) = camp().plan([], ["fire"], :best) else panic("there's a plan")
+  left = first.steps[1..]
+  outcome = camp().plan(["axe", "coin"], ["fire"], :best, budget: each(0, 100), current: left)
+  expect names(outcome) == "chop, burn"
+}
+
 fn expect_to_be_ignored(current: [Action<Text, Text>], start: [Text], mode: Mode) {
   outcome = camp().plan(start, ["fire"], mode, current: current)
   expect names(outcome) == "fetch axe, chop, burn"
