@@ -1,0 +1,49 @@
+# Reviews
+
+## 2027-01-07, at 269932c
+Three bugs. None is a plan that doesn't work, a wrong floor or false blame. Budgets are the default, and costs are 1, unless they're given.
+
+Tried, through callers that aren't committed:
+- The best mode at each of up to 250 budgets, with margins, and with and without poor current steps, on about 60,000 drawn problems whose parts share tools, and on 500 from `draw_parts_with_tools`. A larger budget never did worse, and it never stopped late.
+- Equal costs against drawn ones, and the best mode against the cheapest, on 3,000 from `draw_parts_with_tools`, and on setups with a known answer where only one price changes.
+- Current steps for a goal that already holds, or with their facts reordered. The largest budget and margin. The benchmark, README.md's example of planning again from another package, and the limits below.
+
+### Bugs
+The first two use this setup of 500 services. Each service i starts with `i up`, and the goal lists `i up` and `i new` for each in turn. The actions that make `tool` come first, and then these for each service:
+
+| Action | Requires | Adds | Removes |
+|-|-|-|-|
+| stop | `i up` | `i down` | `i up` |
+| start | `i down` | `i up` | `i down` |
+| fetch | | `i fetched` | |
+| unpack | `i fetched` | `i unpacked` | |
+| by hand | `i down`, `i unpacked` | `i new` | |
+| by tool | `i down`, `tool` | `i new` | |
+
+**1. Raising the price of one optional tool takes the quick and best modes from a plan in milliseconds to none.**
+- Input: the setup, with one action that requires nothing and adds `tool` at a cost of 5.
+- Right answer: a plan, in a few thousand states. NOTES.md says of the quick mode, "What it solves easily at equal costs, it solves at any costs." With the tool at a cost of 1 it takes 1,501 states and 27 ms, and with no way to the tool it takes 3,500. README.md says that searching related parts together "can take a few times their states".
+- What it did: `:out_of_budget` in both modes, after 100,000 states and 22 s. With 100 services, the quick mode goes from 301 states to 10,058.
+- It also happens with 15 parts. Take 15 copies of `blocks(6, 1).bundled()`, each with its own facts, and make the goal that each bundle is shipped. That takes one step which also requires `crane`, or a chain of three that don't, and nothing in either is removed. With the crane at a cost of 1 to 3, the quick mode needs 842 states. At 4 or 5 it's `:out_of_budget`.
+
+**2. The best mode gives no plan where the cheapest mode finds one at once.**
+- Input: the setup, with `tool` added by the last of a chain of five free actions, each of which requires what the one before adds.
+- Right answer: a plan that costs 1,500, which the cheapest mode finds in 3,013 states and 30 ms. NOTES.md says of the best mode, "What the cheapest mode solves, it solves as cheaply within a few times the states". README.md offers it for when "you need a plan either way", and says that the quick mode takes "the fewest states".
+- What it did: `:out_of_budget` in the best and quick modes, after 100,000 states and 22 s. That does keep NOTES.md's other rule, that the best mode answers as the quick mode does if that finds no plan.
+- Small problems show it too. `draw_parts_with_tools` in tests/unrelated.tests gives these, of 120 to 144 actions, with seeds 1411, 1929, 2027, 2188, 2252 and 2889. The cheapest mode needs 412 to 2,047 states, and the best mode is `:out_of_budget`. With seed 1506, they need 82 and 60,987.
+
+**3. With current steps, a goal that already holds can get a plan that undoes it and does it again.**
+- Input: `stop db` requires and removes `db up`, and adds `db down`. `stop web` does the same for `web`. `start both` requires and removes `db down` and `web down`, and adds `db up` and `web up`. The start and the goal are both `db up` and `web up`, and `current` is those three steps.
+- Right answer: no steps. NOTES.md says, "A goal that's empty or already holds gets a plan with no steps", and that plan would meet the ticket too. Every mode gives it without `current`.
+- What it did: the quick mode gives all three steps, at a cost of 3. If they're free, so does the best mode.
+- A user gets there by planning again. Add `patch`, which requires both to be down, and put `patched` in the goal. If someone else patches first, handing back the four steps gives a plan that stops and starts both servers for nothing.
+
+### For the owner to decide
+README.md or NOTES.md names each of these gaps. Each was tried, and could hurt a user.
+- **A budget of 0 doesn't make a call quick.** Handing back the 60,000 steps of `installs(60_000, 1)` takes the quick mode 38 s, with no state visited.
+- **One last step that requires everything is slow.** `installs(20_000, 1).bundled()` takes the quick mode 144 s, and `downloads(2000, 2).bundled()` takes the cheapest mode 11 s.
+- **It can also leave a small problem unanswered.** `services(9).bundled()` is `:out_of_budget` in the cheapest mode. So is the quick mode on two servers that want one port, bundled with 20 files. With 100 mirrors for each file, the run took about 500 MB.
+- **An optional tool can do the same to the cheapest mode.** Just six of bug 1's services are `:out_of_budget`, and take 39 states with the tool at a cost of 1.
+- **A plainly impossible goal may never be called so.** `blocks(8, 1).wanting(["0 on 7"])` is `:out_of_budget` in every mode.
+- **Current steps are dropped without a word if their facts come in another order** (NOTES.md, question 1). A plan for `gripper(2)` with each `requires` reversed gives `:out_of_budget` at a budget of 0.
+- **Improving one part reorders another** (NOTES.md, question 2). Two characters' tours took a step each in turn. Once the second's got cheaper, all of her steps came after all of the first's.
