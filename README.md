@@ -134,31 +134,35 @@ The budget limits states, and not time or memory:
 - A current step is only compared with the actions that add one of its facts, and a million take 0.4 s. One that adds nothing is compared with them all, which takes 10 ms if there are a million.
 
 ## What's proved
-- **Calls end, and don't panic.** That's so of every call in the table above, on any input, if the budget and the number of current steps are each at most 2,000,000,000. Beyond that, the only panic is when a way of more than two billion steps costs about as much as an Int can hold.
+- **Calls end, and don't panic.** That's so of every call under "Calls", with a budget of up to two billion and up to two billion current steps. Beyond that, a call can only panic if a cost grows too large for an Int. But a negative budget or margin stops your program at the call, so check one that you work out.
 - **A plan works.** Its steps are your own actions, each can run at its turn, and the goal holds at the end. Its cost is their total. If any one step is left out, it's no longer a plan.
 - **The cheapest mode's plan is a cheapest one,** however many parts the goal has, and its estimate never overstates the remaining cost.
 - **No plan costs less than the floor,** in any mode and at any budget. In the cheapest mode the floor is the cost.
 - **If the best mode gives a plan with budget left over, its cost is within the margin of its floor.**
-- **The best mode does no worse than the quick mode, with the same budget and current steps.** If that has a plan, the best mode has the same steps or strictly cheaper ones. If not, they give the same answer.
+- **The best mode does no worse than the quick mode, with the same budget and current steps.** If the quick mode has a plan, the best mode has the same steps or strictly cheaper ones. If not, they give the same answer, even where the cheapest mode would find a plan.
 - **If your current steps still work, the quick and best modes give a plan that costs no more than they do,** at any budget. The quick mode visits no states for it.
 - **Steps that don't work change nothing in the answer,** and nor do any steps in the cheapest mode.
-- **Running out of budget is never reported as an impossible goal.** `:unreachable` and `:conflict` are only returned if no plan exists. The facts that they name are from the goal, and can't hold as the table above says.
+- **Running out of budget is never reported as an impossible goal.** `:unreachable` and `:conflict` are only returned if no plan exists. The facts that they name are from the goal, and each unreachable one can never hold, while those of a conflict can never hold together.
 - **Blame that's marked exact is exact,** and it's only marked inexact once the whole budget is spent.
 - **A whole call keeps to its budget,** including the searches for cheaper plans and for what's to blame. Each search visits the start for free. `budget_used` is the number of other visits, and `:out_of_budget` is only returned once the whole budget is spent. No search for what's to blame starts after that.
 - `reaches` is true exactly when each step's preconditions hold at its turn and the goal holds at the end.
 
-**Where the proofs stop.** They say nothing about how long a call takes, or about running out of memory. They're checked for facts and names that are Ints, Texts and the demo's variants, though the comparison with the quick mode, and that ignored steps change nothing, are checked for Ints alone. With other types they also rely on your facts comparing and hashing properly, and on a recursive one not being so deep that it uses up the stack.
+**Where the proofs stop.**
+- They don't say that any budget is enough. Unless your current steps are used, a call may spend it all and give `:out_of_budget`, even for an easy goal.
+- They say nothing about how long a call takes, or about running out of memory.
+- They're checked for facts and names that are Ints, Texts and the demo's variants. Two rules are checked for Ints alone: that the best mode does no worse than the quick mode, and that ignored steps change nothing.
+- With other types they also rely on your facts comparing and hashing properly, and on a recursive one not being so deep that it uses up the stack.
 
 **Checked on every call.** Each plan also goes through `reaches` before it's returned, and the call would panic if it didn't pass. For the types above, it's proved to pass. The best mode also checks the plans that it cuts into parts or joins from them. If one didn't pass, it would go on with the goal as a single part. That they always pass is only tested.
 
 **Only tested.**
 - That the budget is spent well, so that a large enough one gives an answer. The guidance and the blame are tried on larger puzzles with tight budgets, and some large calls are timed.
-- That unrelated parts only add to the states, that the quick mode copes with any costs and leans toward cheap actions, and that free actions don't hold up the cheapest mode.
+- That unrelated parts only add to the states, that the quick mode copes with any costs and leans toward cheap actions, and that free actions don't hold up the cheapest mode. The quick mode doesn't always cope when many parts could share a step that's optional (REVIEWS.md, bug 1).
 - That a larger budget never gives the best mode a costlier plan or a lower floor, and that it stops as soon as it's within the margin. Those are tried at every budget on hundreds of small problems.
-- That the best mode improves its plan early, that its floor starts from the cheapest mode's estimate and rises, that it keeps within a few times that mode's states, and that a hard part doesn't hold up an easy one.
+- That the best mode improves its plan early, that its floor starts from the cheapest mode's estimate and rises, that it keeps within a few times that mode's states, and that a hard part doesn't hold up an easy one. It can need far more states when the quick mode is slow to find the first plan (REVIEWS.md, bug 2).
 - That the quick mode's plan is made of your current steps in their order, with only detours left out, and that each is the first action that it could stand for.
 - That even a budget of 0 names every goal fact that would be out of reach if nothing were ever removed.
-- That a plan has no longer detour: it stops working if one step is left out along with the later ones that then can't run. It may still have several steps that could only be left out together.
+- That a plan has no longer detour: it stops working if one step is left out along with the later ones that then can't run. It may still have several steps that could only be left out together, so current steps can come back even when the goal already holds (REVIEWS.md, bug 3).
 - That blamed facts come in the goal's order, once each.
 
 The answers are also compared with a brute-force planner's on thousands of small random problems, some with loosely related parts, and on hundreds of wider ones, whose states take several words. Current steps are tried there as random walks, some of them spoiled.
