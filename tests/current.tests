@@ -58,3 +58,40 @@ test "she doesn't turn round for a plan that's just as cheap" {
   plan = replan(round, current, :best)
   expect plan.steps == current and plan.cost == 148 and plan.floor == 148
 }
+
+// Both servers have to be stopped for a patch, and start together. These are the steps for that.
+fn patching() -> List<Action<Text, Text>> {
+  stopped: List<Text> = ["db down", "web down"]
+  [
+    Action { name: "stop db", requires: ["db up"], adds: ["db down"], removes: ["db up"] },
+    Action { name: "stop web", requires: ["web up"], adds: ["web down"], removes: ["web up"] },
+    Action { name: "patch", requires: stopped, adds: ["patched"] },
+    Action { name: "start both", requires: stopped, adds: ["db up", "web up"], removes: stopped },
+  ]
+}
+
+const write_docs: Action<Text, Text> = Action { name: "write docs", adds: ["docs"] }
+
+fn patched_servers() -> Puzzle {
+  facts: List<Text> = ["db up", "web up", "patched"]
+  Puzzle { title: "servers", actions: patching() + [write_docs], start: facts, goal: facts }
+}
+
+test "servers that someone else has patched aren't restarted" {
+  servers = patched_servers().priced([each(0, 1)])
+  plan = replan(servers, servers.actions[..4], each(Mode.all), each(0, default_budget))
+  expect plan == Plan { steps: [], cost: 0, floor: 0, budget_used: 0 }
+}
+
+test "nor are they when there's something else left to do" {
+  current = each(patching() + [write_docs], [write_docs] + patching())
+  plan = replan(patched_servers().wanting(["docs"]), current, each(Mode.quick, Mode.best), 0)
+  expect plan.steps == [write_docs] and plan.cost == 1
+}
+
+test "they still are if they need the patch" {
+  servers = Puzzle { ..patched_servers(), start: ["db up", "web up"] }.wanting(["docs"])
+  current = each(patching() + [write_docs], [write_docs] + patching())
+  plan = replan(servers, current, each(Mode.quick, Mode.best), 0)
+  expect plan.steps == current and plan.cost == 5
+}
