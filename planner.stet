@@ -4,7 +4,7 @@ pub module
 
 import ./engine/actions {
   are_from, cost_of, is_impossible, is_lower_bound, is_possible_without, is_plan, needs_every_step,
-  still_work,
+  still_work, stops_at_the_goal,
 }
 import ./engine/best
 import ./engine/blame
@@ -89,10 +89,16 @@ pub fn Planner.plan(
   }
 
   claim if result is :found(plan) { needs_every_step(plan.steps, Set.of(start), goal) }
+  claim if result is :found(plan) { stops_at_the_goal(plan.steps, Set.of(start), goal) }
   claim if result is :found(plan) { is_lower_bound(@actions(), Set.of(start), goal, plan.floor) }
   claim if result is :found(plan) and mode == :cheapest { plan.floor == plan.cost }
   claim if result is :found(plan) and mode == :best and plan.budget_used < budget {
     100 * plan.cost <= (100 + margin) * plan.floor
+  }
+
+  // A goal that already holds gets no steps, whatever the mode, the budget and the current steps.
+  claim if every fact in goal { start.has(fact) } {
+    result is :found(plan) and plan.steps.size == 0 and plan.floor == 0 and plan.budget_used == 0
   }
 
   // Steps that still work are never lost for a costlier plan or for none, whatever the budget.

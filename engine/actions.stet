@@ -169,6 +169,15 @@ pub spec fn needs_every_step<Name: Copy + Owned, Fact: Key + Copy + Owned>(
   every turn in 0..steps.size { not is_plan(steps.without(turn), start, goal) }
 }
 
+// Whether the steps don't go on once they've reached the goal.
+pub spec fn stops_at_the_goal<Name: Copy + Owned, Fact: Key + Copy + Owned>(
+  steps: [Action<Name, Fact>],
+  start: Set<Fact>,
+  goal: [Fact],
+) -> Bool {
+  every count in 0..steps.size { not is_plan(steps[..count], start, goal) }
+}
+
 // Whether some sequence of these actions reaches all of a goal but one fact.
 pub spec fn is_possible_without<Name: Copy + Owned, Fact: Key + Copy + Owned>(
   actions: [Action<Name, Fact>],

@@ -206,7 +206,21 @@ test "current steps are used just when the model says that they still work" {
   }
 }
 
+test "that's so of steps that undo each other, which come back with no loop or overrun" {
+  set_time_limit(120s)
+  var tangled = 0
+  for seed in 0..1500 {
+    problem = model.switch_problem(u64(seed))
+    expect_the_models_use_of_steps(problem, u64(seed))
+    walk = model.wander(problem, u64(seed))
+    tangled += Int(model.is_plan(problem, walk) and model.goes_too_far(problem, walk))
+  }
+
+  expect tangled >= 300
+}
+
 test "that's so of fresh steps too" (seed: u64) {
+  expect_the_models_use_of_steps(model.switch_problem(seed), seed)
   expect_the_models_use_of_steps(model.random_problem(seed), seed)
   expect_the_models_use_of_steps(model.loose_problem(seed), seed)
   expect_the_models_use_of_steps(model.wide_problem(seed), seed)

@@ -107,6 +107,30 @@ pub fn far_problem(seed: u64) -> Problem {
   Problem { fact_count: top + 1, actions, start: [bottom, bottom + 1], goal: small.goal }
 }
 
+// Makes a problem of a few switches, each of which is a pair of facts. An action flips one or more,
+// so steps are often undone together, and can then only be left out together.
+pub fn switch_problem(seed: u64) -> Problem {
+  var rng = random.new(seed), actions = List<Action<Int, Int>>()
+  switches = 2 + rng.below(3)
+  for name in 0..4 * switches {
+    flipped = Set.of(some_facts(edit rng, switches, 1, 3)).map(switch => 2 * switch + rng.below(2))
+    actions.push(Action {
+      name,
+      requires: flipped,
+      adds: flipped.map(fact => fact ^ 1),
+      removes: flipped,
+      cost: u32(rng.below(3)),
+    })
+  }
+
+  Problem {
+    fact_count: 2 * switches,
+    actions,
+    start: List.filled_by(switches, switch => 2 * switch),
+    goal: List.filled_by(switches, switch => 2 * switch + Int(rng.below(3) == 0)),
+  }
+}
+
 pub fn Problem.start_world(self) -> World {
   var world = List.filled(@fact_count, false)
   for fact in @start { world[fact] = true }
@@ -158,8 +182,26 @@ pub fn is_plan(problem: Problem, steps: [Action<Int, Int>]) -> Bool {
   has_all(world, problem.goal)
 }
 
-// Whether the goal is still reached without some step, and the later ones that then can't run.
+// Whether the steps go on once the goal holds, or come back to a world that they've been in.
+pub fn goes_too_far(problem: Problem, steps: [Action<Int, Int>]) -> Bool {
+  var world = problem.start_world(), earlier = List<World>()
+  for step in steps {
+    if has_all(world, problem.goal) { return true }
+    earlier.push(world)
+    world = after(world, step) else panic("a plan's steps can run")
+    if earlier.has(world) { return true }
+  }
+
+  false
+}
+
+// Whether a plan goes too far, or has a step to spare.
 pub fn has_detour(problem: Problem, steps: [Action<Int, Int>]) -> Bool {
+  goes_too_far(problem, steps) or has_a_spare_step(problem, steps)
+}
+
+// Whether the goal is still reached without some step, and the later ones that then can't run.
+pub fn has_a_spare_step(problem: Problem, steps: [Action<Int, Int>]) -> Bool {
   for skipped in 0..steps.size {
     var world = problem.start_world()
     for turn, step in steps {
