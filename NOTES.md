@@ -19,13 +19,13 @@
 12. Given the same current steps, the best mode never does worse than the quick mode at the same budget, or than itself at a smaller one.
 13. If my current steps still work, the quick and best modes give me a plan that costs no more than they do, at any budget.
 14. Steps that don't work change nothing in the answer.
+15. A goal that's empty or already holds gets a plan with no steps, in every mode, at any budget and with any current steps.
 
 ## Other rules
 - Facts are compared and hashed, so they can be of any type that can be a Map's key, and can't be floats.
 - A fact that an action both removes and adds holds afterward.
 - Nothing can require a fact to be absent. Declare its opposite as a fact, such as `door_closed`.
 - An action can be used any number of times. Two actions may share a name, and a list may repeat a fact.
-- A goal that's empty or already holds gets a plan with no steps.
 - The budget counts states that the search visits, and not time, so that the same call always gives the same answer.
 - The start state takes nothing from the budget. So even a budget of 0 names the goal facts that would be out of reach if nothing were ever removed.
 - A state counts against the budget again each time that a search in the cheapest or the best mode finds a cheaper way to it, and each time that another search visits it.
@@ -35,6 +35,7 @@
 - Parts that only might share a step are first tried apart, and the states of those tries count against the budget too.
 - Each current step stands for the first action with the same cost and the same three lists of facts, and the plan has that action, with its name. The steps still work if each has such an action, each can run at its turn, and the goal holds at the end. That goes even for a step that has nothing to do with the goal. Checking them takes nothing from the budget, and the cheapest mode ignores them.
 - If my current steps still work, the quick mode doesn't search, and gives them back in their order. By rule 6 it leaves out any that the plan works without, even free ones.
+- No plan goes on once the goal holds, or comes back to a world that it's been in, even one that's made of my current steps.
 - When it searches, the quick mode leans toward cheap actions, but its plan may cost any amount more than the cheapest. What it solves easily at equal costs, it solves at any costs.
 - Where costs give the cheapest mode nothing to choose by, it heads for the goal as the quick mode does.
 - The best mode first does just what the quick mode does. If that finds no plan, it gives the same answer, with the same blame.

@@ -126,6 +126,10 @@ pub fn Planner.plan(
   claim if result is :out_of_budget { search.visits() == budget }
 
   world = Set.of(start)
+  if goal.all(fact => world.has(fact)) {
+    return :found(Plan { steps: [], cost: 0, budget_used: 0 })
+  }
+
   task = @catalog.task(world, goal)
   var budget_left = budget
   ending = if mode == :cheapest {

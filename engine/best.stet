@@ -10,11 +10,11 @@ import ./task { Route, Task }
 // Looks for cheaper plans until one is good enough or the budget ends. It leaves the cheapest in
 // `plan`, and returns a floor.
 pub fn improve(task: Task, edit plan: List<Size>, margin: Margin, edit budget: Size) -> Int {
-  proved require task.is_plan(task.start, plan) and detours.are_needed(task, plan, plan.size)
+  proved require task.is_plan(task.start, plan) and detours.is_lean(task, plan)
   claim never panics except [too_costly]
   claim if task.cost_of(old plan) <= safe_budget * u32.max_value() { too_costly never called }
   claim terminates
-  claim task.is_plan(task.start, plan) and detours.are_needed(task, plan, plan.size)
+  claim task.is_plan(task.start, plan) and detours.is_lean(task, plan)
   claim task.cost_of(plan) <= task.cost_of(old plan) and task.is_lower_bound(task.start, result)
   claim task.cost_of(plan) < task.cost_of(old plan) or plan == old plan
   claim budget == 0 or 100 * task.cost_of(plan) <= (100 + margin) * result

@@ -4,7 +4,7 @@ part current, proofs/catalog, proofs/current, proofs/out_of_reach, proofs/same_p
 
 import ./actions {
   Action, all_hold_after, are_alike, are_from, cost_of, differ_only_in_name, holds_after,
-  is_impossible, is_lower_bound, is_plan, needs_every_step, reaches, still_work,
+  is_impossible, is_lower_bound, is_plan, needs_every_step, reaches, still_work, stops_at_the_goal,
 }
 import ./detours
 import ./relaxation { Distance, Relaxation, is_closed, is_unreached }

@@ -10,7 +10,7 @@ pub fn remove(task: Task, take plan: List<Size>) -> List<Size> {
   proved require task.is_plan(task.start, plan)
   claim never panics
   claim terminates
-  claim task.is_plan(task.start, result) and are_needed(task, result, result.size)
+  claim task.is_plan(task.start, result) and is_lean(task, result)
   claim are_below(result, task.operators.size)
   claim task.cost_of(result) <= task.cost_of(old plan)
 
@@ -19,10 +19,75 @@ pub fn remove(task: Task, take plan: List<Size>) -> List<Size> {
     decreases steps.size
 
     size_before = steps.size
-    steps = shorten(task, steps)
+    steps = shorten(task, straighten(task, steps))
     proof a_plan_uses_operators(task, task.start, steps)
     if steps.size == size_before { return steps }
   }
+}
+
+// Stops as soon as the goal holds, and drops the steps that only come back to an earlier state.
+// Those may be impossible to leave out one at a time, as when one step undoes two others.
+fn straighten(task: Task, plan: [Size]) -> List<Size> {
+  proved require task.is_plan(task.start, plan)
+  claim never panics
+  claim terminates
+  claim task.is_plan(task.start, result) and result.size <= plan.size
+  claim ends_at_the_goal(task, result) and task.cost_of(result) <= task.cost_of(plan)
+
+  // A long plan's states would take too much memory, so only their hashes are kept.
+  var kept = List<Size>(), state = copy task.start, seen = Set<u64>.of([states.hash(task.start)])
+  var unmet = List<Size>()
+  for at, step in plan {
+    invariant leads_to(task, task.start, kept, state) and task.is_plan(state, plan[at..])
+    invariant state.size == task.start.size and every fact in unmet { task.goal.has(fact) }
+    invariant kept.size <= at and task.cost_of(kept) <= task.cost_of(plan[..at])
+    invariant ends_at_the_goal(task, kept)
+
+    proof a_plan_goes_on(task, task.start, kept, state, [])
+    if is_goal_yet(task, state, edit unmet) { return kept }
+    proof a_step_leads_on(task, task.start, kept, state, step)
+    task.operators[step].apply(edit state)
+    kept.push(step)
+    if not seen.add(states.hash(state)) { kept.truncate(steps_until(task, kept, state)) }
+  }
+
+  proof a_plan_goes_on(task, task.start, kept, state, [])
+  kept
+}
+
+// It keeps the goal facts that it's waiting for, to save going through the whole goal at each step.
+fn is_goal_yet(task: Task, state: State, edit unmet: List<Size>) -> Bool {
+  proved require state.size == task.start.size and every fact in unmet { task.goal.has(fact) }
+  claim never panics
+  claim terminates
+  claim result == has_all(state, task.goal) and every fact in unmet { task.goal.has(fact) }
+
+  while unmet.last() is some(fact) {
+    if not states.holds(state, fact) { return false }
+    unmet.pop()
+  }
+
+  unmet = task.goal.filter(fact => not states.holds(state, fact))
+  unmet.is_empty()
+}
+
+// Returns how many of the steps it takes to first get to the state that they end at.
+fn steps_until(task: Task, steps: [Size], end: State) -> Size {
+  proved require leads_to(task, task.start, steps, end)
+  claim never panics
+  claim result <= steps.size and leads_to(task, task.start, steps[..result], end)
+
+  var state = copy task.start
+  for at, step in steps {
+    invariant leads_to(task, task.start, steps[..at], state)
+    invariant leads_to(task, state, steps[at..], end) and state.size == task.start.size
+
+    if state == end { return at }
+    proof a_step_leads_on(task, task.start, steps[..at], state, step)
+    task.operators[step].apply(edit state)
+  }
+
+  steps.size
 }
 
 // Tries to do without each step in turn, along with the later ones that then can't run.
@@ -31,7 +96,10 @@ fn shorten(task: Task, take plan: List<Size>) -> List<Size> {
   claim never panics
   claim terminates
   claim task.is_plan(task.start, result) and result.size <= old plan.size
-  claim if result.size == old plan.size { are_needed(task, result, result.size) }
+  claim if result.size == old plan.size {
+    result == old plan and are_needed(task, result, result.size)
+  }
+
   claim task.cost_of(result) <= task.cost_of(old plan)
 
   var steps = plan, state = copy task.start, done = 0
@@ -40,7 +108,7 @@ fn shorten(task: Task, take plan: List<Size>) -> List<Size> {
     invariant leads_to(task, task.start, steps[..done], state)
       and task.is_plan(state, steps[done..])
     invariant 0 <= done <= steps.size <= old plan.size and state.size == task.start.size
-    invariant if steps.size == old plan.size { are_needed(task, steps, done) }
+    invariant if steps.size == old plan.size { steps == old plan and are_needed(task, steps, done) }
     decreases steps.size - done
 
     proof a_plan_uses_operators(task, state, steps[done..])
@@ -132,8 +200,17 @@ pub fn what_still_runs(task: Task, start: State, steps: [Size]) -> List<Size>? {
   if task.is_goal(state) { kept } else { none }
 }
 
+pub spec fn is_lean(task: Task, steps: [Size]) -> Bool {
+  are_needed(task, steps, steps.size) and ends_at_the_goal(task, steps)
+}
+
+// Whether the steps don't go on once they've reached the goal.
+spec fn ends_at_the_goal(task: Task, steps: [Size]) -> Bool {
+  every count in 0..steps.size { not task.is_plan(task.start, steps[..count]) }
+}
+
 // Whether none of the first `count` steps could be left out.
-pub spec fn are_needed(task: Task, steps: [Size], count: Int) -> Bool {
+spec fn are_needed(task: Task, steps: [Size], count: Int) -> Bool {
   every turn in 0..steps.size {
     if turn < count { not task.is_plan(task.start, steps.without(turn)) }
   }

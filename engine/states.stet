@@ -29,6 +29,19 @@ pub fn remove(edit state: State, fact: Size) {
   state[fact / 64] &= ~(u64(1) << (fact % 64))
 }
 
+// Equal states have equal hashes, and others seldom do.
+pub fn hash(state: [u64]) -> u64 {
+  claim never panics
+
+  var mixed: u64 = 0
+  for word in state {
+    mixed = (mixed ^ word) *% 0x9e37_79b9_7f4a_7c15
+    mixed ^= mixed >> 32
+  }
+
+  mixed
+}
+
 pub spec fn has(state: [u64], fact: Size) -> Bool {
   opaque
 

@@ -136,7 +136,7 @@ proof fn needs_agree<Name: Copy + Owned, Fact: Key + Copy + Owned>(
   claim has_all(state, numbers) == all_hold_after(steps, count, start, facts)
 }
 
-// A plan that needs each of its operators also needs each of their actions.
+// A plan that has no operator to spare has no action to spare either.
 pub proof fn a_lean_plan_carries_over<Name: Copy + Owned, Fact: Key + Copy + Owned>(
   task: Task,
   actions: [Action<Name, Fact>],
@@ -146,9 +146,15 @@ pub proof fn a_lean_plan_carries_over<Name: Copy + Owned, Fact: Key + Copy + Own
   steps: List<Action<Name, Fact>>,
 ) {
   require has_same_plans(task, actions, start, goal), are_actions_for(steps, numbers, task, actions)
-  require task.is_plan(task.start, numbers), detours.are_needed(task, numbers, numbers.size)
+  require task.is_plan(task.start, numbers), detours.is_lean(task, numbers)
   require steps.size <= Size.max_items()
   claim is_plan(steps, start, goal) and needs_every_step(steps, start, goal)
+  claim stops_at_the_goal(steps, start, goal)
+
+  prove every count in 0..steps.size { not is_plan(steps[..count], start, goal) } by {
+    spec route = Route { steps: numbers[..count] }
+    prove are_actions_for(steps[..count], route.steps, task, actions)
+  }
 }
 
 pub proof fn a_plan_makes_it_possible<Name: Copy + Owned, Fact: Key + Copy + Owned>(
