@@ -242,3 +242,13 @@ pub fn Puzzle.with_index(self, ending: Str) -> Puzzle {
   puzzle.allow([], [], ["index"], 2)
   puzzle
 }
+
+// Has every action list what it adds this many times over.
+pub fn Puzzle.repeating_adds(self, times: Size) -> Puzzle {
+  var puzzle = Puzzle { ..self, title: "{@title}, with what's added listed {times} times" }
+  for edit action in puzzle.actions {
+    action.adds = List.filled(times, action.adds).flat_map(facts => facts)
+  }
+
+  puzzle
+}

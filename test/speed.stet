@@ -86,6 +86,17 @@ fn check_that_current_steps_are_matched_quickly() {
   check_time(setup, :quick, 0, time(setup, :quick, 0) * 20, setup.actions)
 }
 
+// A repeated fact takes no time beyond reading it.
+fn check_that_repeats_are_quick() {
+  setup = puzzles.downloads(2000, 1).bundled()
+  twice = setup.repeating_adds(2)
+  check_time(twice, :cheapest, 2001, time(setup, :cheapest, 2001) * 3)
+  outcome = Planner(twice.actions).plan(twice.start, twice.goal, :cheapest)
+  if not (outcome is :found(plan) and plan.cost == 2001 and plan.budget_used == 2001) {
+    panic("wrong answer for {twice.title}")
+  }
+}
+
 fn main() {
   check_a_misspelled_goal()
   check_that_a_small_budget_is_quick(puzzles.layers(5000))
@@ -98,4 +109,5 @@ fn main() {
   check_that_best_keeps_up(puzzles.services(2000).with_index("new"))
   check_that_best_keeps_up(files_and_services(1000))
   check_that_current_steps_are_matched_quickly()
+  check_that_repeats_are_quick()
 }
