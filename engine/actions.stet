@@ -37,7 +37,7 @@ pub fn are_alike<Name: Copy + Owned, Fact: Key + Copy + Owned>(
 ) -> Bool {
   claim never panics
   claim terminates
-  claim result == differ_only_in_name(a, b)
+  claim result == mean_the_same(a, b)
 
   a.cost == b.cost and a.requires == b.requires and a.adds == b.adds and a.removes == b.removes
 }
@@ -113,15 +113,23 @@ pub spec fn still_work<Name: Copy + Owned, Fact: Key + Copy + Owned>(
   goal: [Fact],
 ) -> Bool {
   is_plan(steps, start, goal) and every step in steps {
-    any action in actions { differ_only_in_name(action, step) }
+    any action in actions { mean_the_same(action, step) }
   }
 }
 
-pub spec fn differ_only_in_name<Name: Copy + Owned, Fact: Key + Copy + Owned>(
+// Whether they have the same cost and the same facts in each list, whatever their order or repeats.
+pub spec fn mean_the_same<Name: Copy + Owned, Fact: Key + Copy + Owned>(
   action: Action<Name, Fact>,
   step: Action<Name, Fact>,
 ) -> Bool {
-  identical(Action { ..action, name: step.name }, step)
+  action.cost == step.cost
+    and have_same_facts(action.requires, step.requires)
+    and have_same_facts(action.adds, step.adds)
+    and have_same_facts(action.removes, step.removes)
+}
+
+spec fn have_same_facts<Fact: Key + Copy + Owned>(a: [Fact], b: [Fact]) -> Bool {
+  (every fact in a { b.has(fact) }) and every fact in b { a.has(fact) }
 }
 
 pub spec fn cost_of<Name: Copy + Owned, Fact: Key + Copy + Owned>(

@@ -3,8 +3,8 @@
 part current, proofs/catalog, proofs/current, proofs/out_of_reach, proofs/same_plans
 
 import ./actions {
-  Action, all_hold_after, are_alike, are_from, cost_of, differ_only_in_name, holds_after,
-  is_impossible, is_lower_bound, is_plan, needs_every_step, reaches, still_work, stops_at_the_goal,
+  Action, all_hold_after, are_alike, are_from, cost_of, mean_the_same, holds_after, is_impossible,
+  is_lower_bound, is_plan, needs_every_step, reaches, still_work, stops_at_the_goal,
 }
 import ./detours
 import ./relaxation { Distance, Relaxation, is_closed, is_unreached }

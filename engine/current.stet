@@ -35,9 +35,9 @@ fn Catalog.position_of(self, step: Action<Name, Fact>) -> Size? {
   claim never panics
   claim terminates
   claim if result is some(position) {
-    position < @actions.size and differ_only_in_name(@actions[position], step)
+    position < @actions.size and mean_the_same(@actions[position], step)
   } else {
-    every action in @actions { not differ_only_in_name(action, step) }
+    every action in @actions { not mean_the_same(action, step) }
   }
 
   // Such an action is listed under each fact that it adds, so the shortest of those lists will do.

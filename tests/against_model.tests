@@ -151,7 +151,7 @@ test "that's so of fresh problems too" (seed: u64, margin: u8) {
 }
 
 // Gives one action a later twin, and adds one that does nothing. Then it draws a walk, renames its
-// steps, and may spoil one.
+// steps, and may spoil one or list its facts another way.
 fn with_current_steps(drawn: Problem, seed: u64) -> (Problem, List<Action<Int, Int>>) {
   var rng = random.new(~seed), problem = drawn
   twin = drawn.actions[rng.below(drawn.actions.size)]
@@ -168,6 +168,7 @@ fn with_current_steps(drawn: Problem, seed: u64) -> (Problem, List<Action<Int, I
     3 => current[at].removes.clear()
     4 => _ = current.remove(at)
     5 => current.swap(0, at)
+    6 => current[at].adds += current[at].adds.reversed()
     else => {}
   }
 

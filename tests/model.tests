@@ -218,12 +218,14 @@ pub fn has_a_spare_step(problem: Problem, steps: [Action<Int, Int>]) -> Bool {
 pub fn still_working(problem: Problem, current: [Action<Int, Int>]) -> List<Action<Int, Int>>? {
   var steps = List<Action<Int, Int>>()
   for step in current {
-    steps.push(
-      try problem.actions.first_where(action => Action { ..action, name: step.name } == step)
-    )
+    steps.push(try problem.actions.first_where(action => meaning(action) == meaning(step)))
   }
 
   if is_plan(problem, steps) { steps } else { none }
+}
+
+fn meaning(action: Action<Int, Int>) -> (u32, Set<Int>, Set<Int>, Set<Int>) {
+  (action.cost, Set.of(action.requires), Set.of(action.adds), Set.of(action.removes))
 }
 
 // Whether some of the steps, in their order, make up this plan.

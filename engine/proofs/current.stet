@@ -20,7 +20,7 @@ pub spec fn are_positions_for<Name: Copy + Owned, Fact: Key + Copy + Owned>(
   actions: [Action<Name, Fact>],
 ) -> Bool {
   positions.size == steps.size and every turn, position in positions {
-    position < actions.size and differ_only_in_name(actions[position], steps[turn])
+    position < actions.size and mean_the_same(actions[position], steps[turn])
   }
 }
 
