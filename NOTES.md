@@ -1,8 +1,7 @@
 # Notes
 
 ## Open questions about the spec
-1. Should a current step match an action that lists the same facts in another order, or with a repeat? The ticket says "the same three lists", so for now it doesn't, and the steps are then ignored.
-2. Is "strictly cheaper" about the whole plan, or about each part? For now it's the whole plan. Once one part gets cheaper, the others' steps may be regrouped part by part, or swapped for equally cheap ones.
+None.
 
 ## Rules that must always hold
 1. Every action in my plan can run when its turn comes, and my goal holds at the end.
@@ -20,12 +19,14 @@
 13. If my current steps still work, the quick and best modes give me a plan that costs no more than they do, at any budget.
 14. Steps that don't work change nothing in the answer.
 15. A goal that's empty or already holds gets a plan with no steps, in every mode, at any budget and with any current steps.
+16. Repeating a fact in a list changes nothing in the answer.
 
 ## Other rules
 - Facts are compared and hashed, so they can be of any type that can be a Map's key, and can't be floats.
 - A fact that an action both removes and adds holds afterward.
 - Nothing can require a fact to be absent. Declare its opposite as a fact, such as `door_closed`.
-- An action can be used any number of times. Two actions may share a name, and a list may repeat a fact.
+- An action can be used any number of times. Two actions may share a name.
+- Any list may repeat a fact. That adds no states, and no time beyond reading it.
 - The budget counts states that the search visits, and not time, so that the same call always gives the same answer.
 - The start state takes nothing from the budget. So even a budget of 0 names the goal facts that would be out of reach if nothing were ever removed.
 - A state counts against the budget again each time that a search in the cheapest or the best mode finds a cheaper way to it, and each time that another search visits it.
@@ -33,13 +34,13 @@
 - Blamed facts come in the goal's order, once each. If there are several conflicts, one is named. If some facts are unreachable, conflicts among the rest aren't looked for.
 - Unrelated parts of a goal add to the states that a call needs, and don't multiply them. That goes for plans in every mode, for showing that a goal is impossible, and for blame. The exception is a shared step that the planner misses. It checks the 16 most widely required facts as if nothing were removed, and otherwise tries other parts first, within a limit. If both miss the step, the parts are searched as one and their states multiply. Listing the shared fact in the goal avoids that.
 - Parts that only might share a step are first tried apart, and the states of those tries count against the budget too.
-- Each current step stands for the first action with the same cost and the same three lists of facts, and the plan has that action, with its name. The steps still work if each has such an action, each can run at its turn, and the goal holds at the end. That goes even for a step that has nothing to do with the goal. Checking them takes nothing from the budget, and the cheapest mode ignores them.
+- Each current step stands for the first action with the same cost and the same facts in each of its three lists, whatever their order or repeats, and the plan has that action, with its name. The steps still work if each has such an action, each can run at its turn, and the goal holds at the end. That goes even for a step that has nothing to do with the goal. Checking them takes nothing from the budget, and the cheapest mode ignores them.
 - If my current steps still work, the quick mode doesn't search, and gives them back in their order. By rule 6 it leaves out any that the plan works without, even free ones.
 - No plan goes on once the goal holds, or comes back to a world that it's been in, even one that's made of my current steps.
 - When it searches, the quick mode leans toward cheap actions, but its plan may cost any amount more than the cheapest. What it solves easily at equal costs, it solves at any costs.
 - Where costs give the cheapest mode nothing to choose by, it heads for the goal as the quick mode does.
 - The best mode first does just what the quick mode does. If that finds no plan, it gives the same answer, with the same blame.
-- It only leaves that plan for a strictly cheaper one. If that plan came from my current steps, the whole budget goes to improving it, so a small budget may leave it costlier than a fresh plan would be.
+- It only leaves that plan for one that's strictly cheaper as a whole. So once one part gets cheaper, the others' steps may be regrouped, or swapped for equally cheap ones. If that plan came from my current steps, the whole budget goes to improving it, so a small budget may leave it costlier than a fresh plan would be.
 - It improves the plan early, and not only once it can show which is cheapest. What the cheapest mode solves, it solves as cheaply within a few times the states, and a state takes about as long.
 - Once it has a plan, it only stops when the budget ends, or when 100 × cost is at most (100 + margin) × floor for the whole plan. The other modes ignore the margin.
 - In the best mode, every part gets a plan before any is improved, and a hard part doesn't keep an easy one from getting its cheapest plan, wherever they come in the goal.

@@ -1,5 +1,8 @@
 // What an action is, and what it means for a sequence of them to reach a goal.
 
+// Looking through a list of up to this size is quicker than making a Set of it.
+pub const short_list = 16
+
 // Something that can be done once all the facts in `requires` hold. It takes away `removes` and
 // then makes `adds` hold, so a fact that's in both lists holds afterward.
 pub data Action<Name: Copy + Owned, Fact: Key + Copy + Owned> {
@@ -30,16 +33,54 @@ pub fn Action.apply(self, edit world: Set<Fact>) {
   for fact in @adds { world.add(fact) }
 }
 
-// Whether two actions are the same in all but their names, which can't always be compared.
-pub fn are_alike<Name: Copy + Owned, Fact: Key + Copy + Owned>(
-  a: Action<Name, Fact>,
-  b: Action<Name, Fact>,
+// What an action means, which leaves out its name, and the order and repeats in its lists.
+pub data Meaning<Fact: Key + Copy + Owned> {
+  requires: Set<Fact>,
+  adds: Set<Fact>,
+  removes: Set<Fact>,
+  cost: u32,
+}
+
+pub fn meaning_of<Name: Copy + Owned, Fact: Key + Copy + Owned>(
+  action: Action<Name, Fact>,
+) -> Meaning<Fact> {
+  claim never panics
+  claim result.is_of(action)
+
+  Meaning {
+    requires: Set.of(action.requires),
+    adds: Set.of(action.adds),
+    removes: Set.of(action.removes),
+    cost: action.cost,
+  }
+}
+
+pub fn Meaning.fits<Fact: Key + Copy + Owned, Name: Copy + Owned>(
+  self,
+  action: Action<Name, Fact>,
 ) -> Bool {
   claim never panics
   claim terminates
-  claim result == mean_the_same(a, b)
+  claim result == @is_of(action)
 
-  a.cost == b.cost and a.requires == b.requires and a.adds == b.adds and a.removes == b.removes
+  @cost == action.cost
+    and lists_just(action.requires, @requires)
+    and lists_just(action.adds, @adds)
+    and lists_just(action.removes, @removes)
+}
+
+fn lists_just<Fact: Key + Copy + Owned>(list: [Fact], facts: Set<Fact>) -> Bool {
+  claim never panics
+  claim terminates
+  claim result == has_just(list, facts)
+
+  if facts.is_empty() { return list.is_empty() }
+  if not list.all(fact => facts.has(fact)) { return false }
+  if facts.size > short_list {
+    Set.of(list).has_all(facts)
+  } else {
+    facts.all(fact => list.has(fact))
+  }
 }
 
 // Returns true if each step can run when its turn comes, and the goal holds after the last one.
@@ -129,7 +170,21 @@ pub spec fn mean_the_same<Name: Copy + Owned, Fact: Key + Copy + Owned>(
 }
 
 spec fn have_same_facts<Fact: Key + Copy + Owned>(a: [Fact], b: [Fact]) -> Bool {
-  (every fact in a { b.has(fact) }) and every fact in b { a.has(fact) }
+  every fact: Fact { a.has(fact) == b.has(fact) }
+}
+
+pub spec fn Meaning.is_of<Fact: Key + Copy + Owned, Name: Copy + Owned>(
+  self,
+  action: Action<Name, Fact>,
+) -> Bool {
+  @cost == action.cost
+    and has_just(action.requires, @requires)
+    and has_just(action.adds, @adds)
+    and has_just(action.removes, @removes)
+}
+
+spec fn has_just<Fact: Key + Copy + Owned>(list: [Fact], facts: Set<Fact>) -> Bool {
+  every fact: Fact { list.has(fact) == facts.has(fact) }
 }
 
 pub spec fn cost_of<Name: Copy + Owned, Fact: Key + Copy + Owned>(

@@ -3,8 +3,9 @@
 part current, proofs/catalog, proofs/current, proofs/out_of_reach, proofs/same_plans
 
 import ./actions {
-  Action, all_hold_after, are_alike, are_from, cost_of, mean_the_same, holds_after, is_impossible,
-  is_lower_bound, is_plan, needs_every_step, reaches, still_work, stops_at_the_goal,
+  Action, all_hold_after, are_from, cost_of, mean_the_same, holds_after, is_impossible,
+  is_lower_bound, is_plan, meaning_of, needs_every_step, reaches, short_list, still_work,
+  stops_at_the_goal,
 }
 import ./detours
 import ./relaxation { Distance, Relaxation, is_closed, is_unreached }
@@ -43,7 +44,8 @@ pub fn Catalog.new(take actions: List<Action<Name, Fact>>) -> Catalog<Name, Fact
         adders.get(done) is some(list) and list.has(position)
       }
 
-      adders.get_or_insert(fact, []).push(position)
+      edit listed = adders.get_or_insert(fact, [])
+      if listed.last() != position { listed.push(position) }
     }
 
     removable.extend(action.removes)
@@ -118,7 +120,7 @@ fn Catalog.task_and_facts(self, start: Set<Fact>, goal: [Fact]) -> (Task, Set<Fa
 
   (facts, positions) = @relevant_to(start, goal)
   operators = positions.map(position => @operator(position, facts))
-  (Task(facts.size, operators, state_of(start, facts), numbers_of(goal, facts)), facts)
+  (Task(facts.size, operators, state_of(start, facts), distinct_numbers_of(goal, facts)), facts)
 }
 
 fn Catalog.operator(self, position: Size, kept: Set<Fact>) -> Operator {
@@ -129,9 +131,9 @@ fn Catalog.operator(self, position: Size, kept: Set<Fact>) -> Operator {
   action = @actions[position]
   Operator {
     action: position,
-    requires: numbers_of(action.requires, kept),
-    adds: numbers_of(action.adds, kept),
-    removes: numbers_of(action.removes, kept),
+    requires: distinct_numbers_of(action.requires, kept),
+    adds: distinct_numbers_of(action.adds, kept),
+    removes: distinct_numbers_of(action.removes, kept),
     cost: action.cost,
   }
 }
@@ -189,6 +191,21 @@ fn Catalog.add_changeable(self, edit facts: Set<Fact>, needed: [Fact], start: Se
   for fact in needed {
     if @removable.has(fact) or not start.has(fact) { facts.add(fact) }
   }
+}
+
+// The search goes by how many actions add a fact, and how many facts an action requires, so each
+// number is only listed once.
+fn distinct_numbers_of<Fact: Key + Copy + Owned>(facts: [Fact], kept: Set<Fact>) -> List<Size> {
+  claim are_numbers_of(result, facts, kept)
+  claim every later in 0..result.size { not result[..later].has(result[later]) }
+
+  numbers = numbers_of(facts, kept)
+  if numbers.size > short_list { return Set.of(numbers).into_list() }
+  for at, number in numbers {
+    if numbers[..at].has(number) { return Set.of(numbers).into_list() }
+  }
+
+  numbers
 }
 
 // A fact's number is its position among those that were kept. The others are dropped.

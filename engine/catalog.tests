@@ -59,12 +59,19 @@ test "a step that differs in its cost or in any list stands for no action" {
   step = each(
     Action { ..chop, cost: 3 },
     Action { ..chop, requires: [] },
-    Action { ..chop, requires: ["axe", "axe"] },
     Action { ..chop, adds: [] },
-    Action { ..chop, adds: ["blisters", "wood"] },
+    Action { ..chop, adds: ["wood", "wood"] },
     Action { ..chop, adds: ["wood", "gold"] },
     Action { ..chop, removes: ["axe"] },
   )
 
   expect camp().position_of(chop) == 0 and camp().position_of(step) is none
+}
+
+test "the order of a step's facts doesn't matter, and nor do repeats" {
+  chop = camp().actions[0]
+  step =
+    each(Action { ..chop, requires: ["axe", "axe"] }, Action { ..chop, adds: ["blisters", "wood"] })
+
+  expect camp().position_of(step) == 0
 }

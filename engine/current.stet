@@ -30,7 +30,7 @@ pub fn Catalog.positions_if_working(
   positions
 }
 
-// Returns the position of the first action that's like a step in all but its name.
+// Returns the position of the first action that means the same as a step.
 fn Catalog.position_of(self, step: Action<Name, Fact>) -> Size? {
   claim never panics
   claim terminates
@@ -40,12 +40,16 @@ fn Catalog.position_of(self, step: Action<Name, Fact>) -> Size? {
     every action in @actions { not mean_the_same(action, step) }
   }
 
+  meaning = meaning_of(step)
+  prove every action in @actions { meaning.is_of(action) == mean_the_same(action, step) }
+
   // Such an action is listed under each fact that it adds, so the shortest of those lists will do.
   rarest = step.adds.min_by(fact => @adders.get(fact)?.size else 0)
-    else return @actions.find_where(action => are_alike(action, step))
+    else return @actions.find_where(action => meaning.fits(action))
 
+  prove every action in @actions { action.adds.has(rarest) or not mean_the_same(action, step) }
   adders = try @adders.get(rarest)
-  adders.first_where(position => are_alike(@actions[position], step))
+  adders.first_where(position => meaning.fits(@actions[position]))
 }
 
 // Returns a task's operators for the actions at these positions. It skips the actions that the task
