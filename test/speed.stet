@@ -1,5 +1,5 @@
 // Times large calls against others on the same machine, to catch work that grows too fast.
-import planner { Action, Mode, Planner, default_budget }
+import planner { Action, Mode, Outcome, Planner, default_budget }
 import /bench/puzzles { Puzzle }
 
 fn time(puzzle: Puzzle, mode: Mode, budget: Size, current: [Action<Text, Text>] = []) -> Duration {
@@ -27,6 +27,33 @@ fn check_a_misspelled_goal() {
   setup = puzzles.layers(5000)
   one_state = time(setup, :quick, 0)
   check_time(setup.wanting(["misspelled"]), :quick, 0, one_state * 20)
+}
+
+// Adds apps that each require a fact, and makes them the goal.
+fn with_apps(setup: Puzzle, count: Size, base: Text) -> Puzzle {
+  apps = List.filled_by(count, n => "app {n}")
+  installs = apps.map(app => Action<Text, Text> { name: app, requires: [base], adds: [app] })
+  Puzzle { ..setup, title: "apps on {setup.title}", actions: setup.actions + installs, goal: apps }
+}
+
+fn installed_layers(count: Size) -> Puzzle {
+  setup = puzzles.layers(count)
+  Puzzle { ..setup, start: setup.goal }
+}
+
+fn check_blame(puzzle: Puzzle, mode: Mode, expected: Outcome<Text, Text>, limit: Duration) {
+  check_time(puzzle, mode, default_budget, limit)
+  if Planner(puzzle.actions).plan(puzzle.start, puzzle.goal, mode) != expected {
+    panic("wrong blame for {puzzle.title}")
+  }
+}
+
+fn check_a_typo_among_many_apps() {
+  setup = with_apps(installed_layers(20_000), 20_000, "19999")
+  plan_time = time(setup, :quick, default_budget)
+  for mode in Mode.all {
+    check_blame(setup.wanting(["typo"]), mode, :unreachable(["typo"], :exact), plan_time * 2)
+  }
 }
 
 // Makes a setup impossible in each way, and then does the same with all its packages installed.
@@ -99,6 +126,7 @@ fn check_that_repeats_are_quick() {
 
 fn main() {
   check_a_misspelled_goal()
+  check_a_typo_among_many_apps()
   check_that_a_small_budget_is_quick(puzzles.layers(5000))
   check_that_a_small_budget_is_quick(puzzles.installs(40_000, 1))
   check_that_cheapest_keeps_up(puzzles.downloads(3000, 1))
