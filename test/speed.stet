@@ -1,5 +1,6 @@
 // Times large calls against others on the same machine, to catch work that grows too fast.
 import planner { Action, Mode, Outcome, Planner, default_budget }
+import random
 import /bench/puzzles { Puzzle }
 
 fn time(puzzle: Puzzle, mode: Mode, budget: Size, current: [Action<Text, Text>] = []) -> Duration {
@@ -54,6 +55,41 @@ fn check_a_typo_among_many_apps() {
   for mode in Mode.all {
     check_blame(setup.wanting(["typo"]), mode, :unreachable(["typo"], :exact), plan_time * 2)
   }
+}
+
+// Each of these is quick to get, but has a great deal behind it that a search has to read.
+fn large_bases(size: Size) -> List<Puzzle> {
+  var from_source = puzzles.layers(size).bundled()
+  from_source.actions.push(Action { name: "download", adds: ["bundle"] })
+
+  mirrors = List.filled(size, Action<Text, Text> { name: "download", adds: ["bundle"] })
+  installed = installed_layers(size)
+  [
+    installed.bundled(),
+    Puzzle { ..installed, title: "fixed packages", actions: [] }.bundled(),
+    Puzzle { ..installed, goal: ["{size - 1}"] }.bundled(),
+    from_source,
+    Puzzle { title: "mirrors", actions: mirrors },
+  ]
+}
+
+// Whatever the apps share, and whatever is wrong with the goal, blame takes about as long as a
+// plan.
+fn check_that_blame_keeps_up(base: Puzzle) {
+  var setup = with_apps(base, 6000, "bundle").with_servers(), rng = random.new(1)
+
+  // Some apps take two steps, so that groups of them take uneven numbers of states.
+  for app in 0..6000 {
+    if rng.below(2) == 0 { continue }
+    setup.actions[base.actions.size + app].requires.push("file {app}")
+    setup.actions.push(Action { name: "fetch", adds: ["file {app}"] })
+  }
+
+  limit = time(setup, :quick, default_budget) * 4
+  check_blame(setup.wanting(["typo"]), :quick, :unreachable(["typo"], :exact), limit)
+  check_blame(setup.wanting(["site"]), :quick, :unreachable(["site"], :exact), limit)
+  both: List<Text> = ["proxy", "wiki"]
+  check_blame(setup.wanting(both), :quick, :conflict(both, :exact), limit)
 }
 
 // Makes a setup impossible in each way, and then does the same with all its packages installed.
@@ -127,6 +163,7 @@ fn check_that_repeats_are_quick() {
 fn main() {
   check_a_misspelled_goal()
   check_a_typo_among_many_apps()
+  for base in large_bases(4000) { check_that_blame_keeps_up(base) }
   check_that_a_small_budget_is_quick(puzzles.layers(5000))
   check_that_a_small_budget_is_quick(puzzles.installs(40_000, 1))
   check_that_cheapest_keeps_up(puzzles.downloads(3000, 1))
