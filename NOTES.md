@@ -31,6 +31,7 @@ None.
 - The start state takes nothing from the budget. So even a budget of 0 names the goal facts that would be out of reach if nothing were ever removed.
 - A state counts against the budget again each time that a search in the cheapest or the best mode finds a cheaper way to it, and each time that another search visits it.
 - When each goal fact can be reached, but not all at once, the answer is `:conflict`, with facts that can't hold together.
+- A misspelled goal fact takes about as long to report as a plan for the rest would take, however much the goal's facts share.
 - Blamed facts come in the goal's order, once each. If there are several conflicts, one is named. If some facts are unreachable, conflicts among the rest aren't looked for.
 - Unrelated parts of a goal add to the states that a call needs, and don't multiply them. That goes for plans in every mode, for showing that a goal is impossible, and for blame. The exception is a shared step that the planner misses. It checks the 16 most widely required facts as if nothing were removed, and otherwise tries other parts first, within a limit. If both miss the step, the parts are searched as one and their states multiply. Listing the shared fact in the goal avoids that.
 - Parts that only might share a step are first tried apart, and the states of those tries count against the budget too.

@@ -2,14 +2,24 @@
 // out of budget shows nothing, so it can make an answer less exact, but never wrong.
 part proofs/blame
 
-import ./actions { Action, is_impossible, is_possible_without }
+import ./actions { Action, is_impossible, is_possible_without, meaning_of }
 import ./catalog { Catalog, a_plan_makes_it_possible }
 import ./detours
 import ./in_parts
 import ./search
+import ./task { are_below }
 
-// What a search showed about a goal. A plan is given as the positions of its actions.
-type Verdict = possible(List<Size>) | impossible | unknown
+// What a search showed about a goal. A plan is given as the positions of its actions, and comes
+// with those of all the actions that could have mattered.
+type Verdict = possible(List<Size>, List<Size>) | impossible | unknown
+
+// A group that gets no plan wastes states, so it's only worth risking that for time once this many
+// facts have been read again. They take a few hundredths of a second.
+const free_rereading = 300_000
+
+// The actions that the searches have read so far, each with its size, and the sizes that they've
+// read again.
+type Reading { sizes: Map<Size, Size> = Map(), reread: Size = 0 }
 
 // Returns the facts that can't be reached even as a goal of their own, and whether it has shown
 // that the others can.
@@ -50,7 +60,7 @@ pub fn unreachable<Name: Copy + Owned, Fact: Key + Copy + Owned>(
 
 // Returns the facts that a search rules out, and whether it got through them all. A search for each
 // would repeat the steps that they share, so one plan clears a whole group. Groups double while
-// their plans mostly repeat earlier ones, and halve when no plan is found.
+// their plans or their reading mostly repeat earlier ones, and halve when no plan is found.
 fn search_in_groups<Name: Copy + Owned, Fact: Key + Copy + Owned>(
   catalog: Catalog<Name, Fact>,
   start: Set<Fact>,
@@ -71,7 +81,7 @@ fn search_in_groups<Name: Copy + Owned, Fact: Key + Copy + Owned>(
   claim budget <= old budget and search.visits() == old budget - budget
 
   var found = List<Fact>(), done = 0, group_size = 1
-  var used_actions = Set<Size>(), last_visits: Size = 0
+  var used_actions = Set<Size>(), last_visits: Size = 0, reading = Reading {}
   while done < facts.size and budget > 0 {
     // A search that runs out of budget settles nothing, so its facts don't count as done.
     invariant 0 <= done <= facts.size and every fact in facts[..done] {
@@ -87,10 +97,11 @@ fn search_in_groups<Name: Copy + Owned, Fact: Key + Copy + Owned>(
     var left = allowed
     verdict = search_for(catalog, start, group, edit left)
     budget -= allowed - left
-    if verdict is :possible(steps) {
+    if verdict is :possible(steps, relevant) {
       done += group.size
       repeats = steps.count(step => used_actions.has(step))
-      if 2 * repeats > steps.size { group_size = 2 * group.size }
+      is_rereading = reading.record(catalog.actions, relevant)
+      if 2 * repeats > steps.size or is_rereading { group_size = 2 * group.size }
       used_actions.extend(steps)
       last_visits = allowed - left
     } else if group.size > 1 {
@@ -102,6 +113,33 @@ fn search_in_groups<Name: Copy + Owned, Fact: Key + Copy + Owned>(
   }
 
   (found, done == facts.size)
+}
+
+// Notes that a search has read the actions at these positions, and returns true if nearly all of
+// that was reading again. A search takes time for each, however few states it visits.
+fn Reading.record<Name: Copy + Owned, Fact: Key + Copy + Owned>(
+  edit self,
+  actions: [Action<Name, Fact>],
+  positions: [Size],
+) -> Bool {
+  proved require are_below(positions, actions.size)
+  claim never panics
+  claim terminates
+
+  var new: Size = 0, again: Size = 0
+  for position in positions {
+    if @sizes.get(position) is some(size) {
+      again.add_capped(size)
+    } else {
+      action = meaning_of(actions[position])
+      size = Size(action.requires.size + action.adds.size + action.removes.size)
+      @sizes[position] = size
+      new.add_capped(size)
+    }
+  }
+
+  @reread.add_capped(again)
+  @reread > free_rereading and again > 8 * new
 }
 
 // Takes facts that can't all hold at once, and leaves out each one without which the rest still
@@ -156,7 +194,7 @@ pub fn narrow_conflict<Name: Copy + Owned, Fact: Key + Copy + Owned>(
       prove if group_size == 1 { group.size == 1 }
       proof a_culprit_stays_one(catalog.actions, start, conflict, rest)
       match search_for(catalog, start, rest, edit budget) {
-        :possible(_) => {}
+        :possible(_, _) => {}
         :impossible => conflict = rest
         :unknown => return (conflict, false)
       }
@@ -176,7 +214,8 @@ fn search_for<Name: Copy + Owned, Fact: Key + Copy + Owned>(
   claim if old budget <= search.safe_budget { search.too_costly never called }
   claim terminates
   claim match result {
-    :possible(_) => not is_impossible(catalog.actions, start, goal)
+    :possible(_, relevant) =>
+      not is_impossible(catalog.actions, start, goal) and are_below(relevant, catalog.actions.size)
     :impossible => is_impossible(catalog.actions, start, goal)
     :unknown => budget == 0
   }
@@ -188,7 +227,8 @@ fn search_for<Name: Copy + Owned, Fact: Key + Copy + Owned>(
     :found(steps) => {
       proof a_plan_makes_it_possible(task, catalog.actions, start, goal, steps)
       proof detours.a_plan_uses_operators(task, task.start, steps)
-      :possible(steps.map(step => task.operators[step].action))
+      relevant = task.operators.map(operator => operator.action)
+      :possible(steps.map(step => relevant[step]), relevant)
     }
     :impossible(_) => :impossible
     :out_of_budget => :unknown
