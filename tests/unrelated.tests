@@ -171,6 +171,56 @@ test "an action that can never run doesn't tie the parts together" {
   expect ask(setup, :cheapest, 200) is :found(plan) and plan.cost == 210
 }
 
+fn patchable_services() -> Puzzle {
+  var setup = puzzles.services(9)
+  for service in 0..9 {
+    setup.actions.push(Action { name: "patch", requires: ["root"], adds: ["{service} new"] })
+  }
+
+  setup.actions.push(Action { name: "sudo", requires: ["password"], adds: ["root"] })
+  setup
+}
+
+test "nor does one whose way to run is closed further back, or that adds to every part" {
+  var restorable = puzzles.services(9)
+  all_up = List.filled_by(9, service => "{service} up")
+  restorable.actions.push(Action { name: "restore", requires: ["backup"], adds: all_up })
+  expect ask(each(patchable_services(), restorable), each(Mode.cheapest, Mode.best), 100)
+      is :found(plan)
+    and plan.steps.size == 27
+    and plan.cost == 63
+    and plan.floor == 63
+}
+
+test "the same planner uses those actions in a world where they can run" {
+  setup = patchable_services()
+  planner = Planner(setup.actions)
+  mode = each(Mode.cheapest, Mode.best)
+  expect planner.plan(setup.start, setup.goal, mode, 100) is :found(plan) and plan.cost == 63
+  expect planner.plan(setup.start + ["password"], setup.goal, mode, 100) is :found(plan)
+    and plan.steps.map(step => step.name) == ["sudo"] + List.filled(9, Text("patch"))
+    and plan.cost == 10
+}
+
+fn small_tower() -> Puzzle {
+  stack: List<Text> = ["0 on table", "2 on 0", "4 on 2", "1 on 4", "3 on 1", "5 on 3"]
+  Puzzle { ..puzzles.blocks(6, 1), start: stack + ["clear 5", "free"] }
+}
+
+fn copies(count: Size, part: Puzzle) -> Puzzle {
+  side_by_side(List.filled_by(count, n => apart(part, "part {n}")))
+}
+
+test "a crane that can never be had doesn't tie towers together" {
+  var site = copies(15, small_tower())
+  for facts in site.goal.chunks(5) {
+    site.actions.push(Action { name: "lift", requires: ["crane"], adds: facts })
+  }
+
+  site.actions.push(Action { name: "hire", requires: ["permit"], adds: ["crane"] })
+  expect ask(site, each(Mode.quick, Mode.best), 2000) is :found(_)
+}
+
 // A file can be had with the index or without, so alone it doesn't get the index.
 test "a part that could do without a shared step doesn't tie together those that need it" {
   var setup = puzzles.services(30).with_index("new")
