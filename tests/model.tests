@@ -35,7 +35,7 @@ pub fn random_problem(seed: u64) -> Problem {
   Problem { fact_count, actions, start, goal: some_facts(edit rng, fact_count, 1, 5) }
 }
 
-fn some_facts(edit rng: random.Rng, fact_count: Size, least: Size, most: Size) -> List<Int> {
+pub fn some_facts(edit rng: random.Rng, fact_count: Size, least: Size, most: Size) -> List<Int> {
   var facts = List<Int>()
   for _ in 0..least + rng.below(most - least + 1) { facts.push(rng.below(fact_count)) }
   facts
@@ -170,6 +170,18 @@ pub fn least_costs(problem: Problem) -> Map<World, Int> {
 // Returns the least cost of making all these facts hold at once, or none if they can't.
 pub fn least_cost(costs: Map<World, Int>, facts: [Int]) -> Int? {
   costs.filter((world, _) => has_all(world, facts)).values().min()
+}
+
+// Returns the actions that could run if nothing were ever removed.
+pub fn could_ever_run(problem: Problem) -> List<Action<Int, Int>> {
+  var world = problem.start_world()
+  for _ in problem.actions {
+    for action in problem.actions {
+      if after(world, Action { ..action, removes: [] }) is some(next) { world = next }
+    }
+  }
+
+  problem.actions.filter(action => has_all(world, action.requires))
 }
 
 pub fn is_plan(problem: Problem, steps: [Action<Int, Int>]) -> Bool {
