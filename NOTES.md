@@ -20,11 +20,13 @@ None.
 14. Steps that don't work change nothing in the answer.
 15. A goal that's empty or already holds gets a plan with no steps, in every mode, at any budget and with any current steps.
 16. Repeating a fact in a list changes nothing in the answer.
+17. An action that could never run, even if nothing were removed, doesn't make unrelated parts multiply their states.
 
 ## Other rules
 - Facts are compared and hashed, so they can be of any type that can be a Map's key, and can't be floats.
 - A fact that an action both removes and adds holds afterward.
 - Nothing can require a fact to be absent. Declare its opposite as a fact, such as `door_closed`.
+- An action that couldn't run from this call's start, even if nothing were ever removed, counts as if it weren't declared, in every mode and for blame.
 - An action can be used any number of times. Two actions may share a name.
 - Any list may repeat a fact. That adds no states, and no time beyond reading it.
 - The budget counts states that the search visits, and not time, so that the same call always gives the same answer.

@@ -157,8 +157,7 @@ pub fn Planner.plan(
       floor = if mode == :cheapest { cost } else { bound }
       :found(Plan { steps, cost, floor, budget_used: budget - budget_left })
     }
-    :impossible(numbers) =>
-      @explain(world, goal, @catalog.goal_facts(world, goal, numbers), budget_left)
+    :impossible(numbers) => @explain(world, goal, numbers, budget_left)
     :out_of_budget => :out_of_budget
   }
 }
@@ -246,13 +245,14 @@ fn Planner.actions_for(self, task: Task, operators: [Size]) -> List<Action<Name,
   operators.map(number => @catalog.actions[task.operators[number].action])
 }
 
-// Says why a goal that has been shown to be impossible is so. The suspects are the facts of
-// the part that has no plan. They're looked at first, and nothing is taken for granted about them.
+// Says why a goal that has been shown to be impossible is so. The numbers are those of the facts
+// in the part that has no plan. They're looked at first, and nothing is taken for granted about
+// them.
 fn Planner.explain(
   self,
   start: Set<Fact>,
   goal: [Fact],
-  suspects: Set<Fact>,
+  numbers: Set<Size>,
   budget: Size,
 ) -> Outcome<Name, Fact> {
   proved require is_impossible(@actions(), start, goal)
@@ -272,10 +272,12 @@ fn Planner.explain(
   prove is_impossible(@actions(), start, facts)
   if facts.size == 1 { return :unreachable(facts, :exact) }
 
-  var budget_left = budget
-  (unreachable, is_complete) = blame.unreachable(@catalog, start, facts, suspects, edit budget_left)
+  (_, scope) = @catalog.task_and_scope(start, goal)
+  suspects = Set.of(facts.filter(fact => scope.facts.position(fact) is some(n) and numbers.has(n)))
+  var left = budget
+  (unreachable, is_complete) = blame.unreachable(@catalog, scope, start, facts, suspects, edit left)
   if not unreachable.is_empty() { return :unreachable(unreachable, exact_if(is_complete)) }
-  (conflict, is_minimal) = blame.narrow_conflict(@catalog, start, facts, suspects, edit budget_left)
+  (conflict, is_minimal) = blame.narrow_conflict(@catalog, scope, start, facts, suspects, edit left)
   :conflict(conflict, exact_if(is_complete and is_minimal))
 }
 

@@ -3,7 +3,7 @@
 part proofs/blame
 
 import ./actions { Action, is_impossible, is_possible_without, meaning_of }
-import ./catalog { Catalog, a_plan_makes_it_possible }
+import ./catalog { Catalog, Scope, a_plan_makes_it_possible, it_is_unreachable }
 import ./detours
 import ./in_parts
 import ./search
@@ -25,11 +25,13 @@ type Reading { sizes: Map<Size, Size> = Map(), reread: Size = 0 }
 // that the others can.
 pub fn unreachable<Name: Copy + Owned, Fact: Key + Copy + Owned>(
   catalog: Catalog<Name, Fact>,
+  scope: Scope<Fact>,
   start: Set<Fact>,
   facts: [Fact],
   suspects: Set<Fact>,
   edit budget: Size,
 ) -> (List<Fact>, Bool) {
+  proved require scope.out_of_reach.is_true_of(catalog.actions, start)
   claim never panics except [search.too_costly]
   claim if old budget <= search.safe_budget { search.too_costly never called }
   claim terminates
@@ -47,13 +49,14 @@ pub fn unreachable<Name: Copy + Owned, Fact: Key + Copy + Owned>(
   claim budget <= old budget and search.visits() == old budget - budget
 
   // These take no search, so they're named whatever the budget.
-  var found = catalog.out_of_reach(start, facts)
+  var found = Set.of(facts.filter(fact => scope.out_of_reach.facts.has(fact)))
+  proof it_is_unreachable(scope.out_of_reach, catalog.actions, start)
   var doubtful = facts.filter(fact => not start.has(fact) and not found.has(fact))
   proof what_holds_is_possible(catalog.actions, start)
 
   // An unreachable fact spoils any group that it's in, and the first groups are small.
   doubtful.sort_by(fact => not suspects.has(fact))
-  (ruled_out, is_complete) = search_in_groups(catalog, start, doubtful, edit budget)
+  (ruled_out, is_complete) = search_in_groups(catalog, scope, start, doubtful, edit budget)
   found.extend(ruled_out)
   (facts.filter(fact => found.has(fact)), is_complete)
 }
@@ -63,10 +66,12 @@ pub fn unreachable<Name: Copy + Owned, Fact: Key + Copy + Owned>(
 // their plans or their reading mostly repeat earlier ones, and halve when no plan is found.
 fn search_in_groups<Name: Copy + Owned, Fact: Key + Copy + Owned>(
   catalog: Catalog<Name, Fact>,
+  scope: Scope<Fact>,
   start: Set<Fact>,
   facts: [Fact],
   edit budget: Size,
 ) -> (List<Fact>, Bool) {
+  proved require scope.out_of_reach.is_true_of(catalog.actions, start)
   claim never panics except [search.too_costly]
   claim if old budget <= search.safe_budget { search.too_costly never called }
   claim terminates
@@ -95,7 +100,7 @@ fn search_in_groups<Name: Copy + Owned, Fact: Key + Copy + Owned>(
     group = facts[done..].first_items(group_size)
     allowed = if group.size == 1 { budget } else { Size(min(2 * last_visits + 1, budget)) }
     var left = allowed
-    verdict = search_for(catalog, start, group, edit left)
+    verdict = search_for(catalog, scope, start, group, edit left)
     budget -= allowed - left
     if verdict is :possible(steps, relevant) {
       done += group.size
@@ -146,11 +151,13 @@ fn Reading.record<Name: Copy + Owned, Fact: Key + Copy + Owned>(
 // can't. It also returns whether it has shown that no more could be left out.
 pub fn narrow_conflict<Name: Copy + Owned, Fact: Key + Copy + Owned>(
   catalog: Catalog<Name, Fact>,
+  scope: Scope<Fact>,
   start: Set<Fact>,
   facts: [Fact],
   suspects: Set<Fact>,
   edit budget: Size,
 ) -> (List<Fact>, Bool) {
+  proved require scope.out_of_reach.is_true_of(catalog.actions, start)
   claim never panics except [search.too_costly]
   claim if old budget <= search.safe_budget { search.too_costly never called }
   claim terminates
@@ -170,7 +177,7 @@ pub fn narrow_conflict<Name: Copy + Owned, Fact: Key + Copy + Owned>(
   var conflict = copy facts
   likely = facts.filter(fact => suspects.has(fact))
   if 1 < likely.size < facts.size and budget > 0 {
-    if search_for(catalog, start, likely, edit budget) is :impossible { conflict = likely }
+    if search_for(catalog, scope, start, likely, edit budget) is :impossible { conflict = likely }
   }
 
   // Large groups go first, so that a few culprits among many facts take only a few searches.
@@ -193,7 +200,7 @@ pub fn narrow_conflict<Name: Copy + Owned, Fact: Key + Copy + Owned>(
       rest = conflict.filter(fact => not left_out.has(fact))
       prove if group_size == 1 { group.size == 1 }
       proof a_culprit_stays_one(catalog.actions, start, conflict, rest)
-      match search_for(catalog, start, rest, edit budget) {
+      match search_for(catalog, scope, start, rest, edit budget) {
         :possible(_, _) => {}
         :impossible => conflict = rest
         :unknown => return (conflict, false)
@@ -206,10 +213,12 @@ pub fn narrow_conflict<Name: Copy + Owned, Fact: Key + Copy + Owned>(
 
 fn search_for<Name: Copy + Owned, Fact: Key + Copy + Owned>(
   catalog: Catalog<Name, Fact>,
+  scope: Scope<Fact>,
   start: Set<Fact>,
   goal: [Fact],
   edit budget: Size,
 ) -> Verdict {
+  proved require scope.out_of_reach.is_true_of(catalog.actions, start)
   claim never panics except [search.too_costly]
   claim if old budget <= search.safe_budget { search.too_costly never called }
   claim terminates
@@ -222,7 +231,7 @@ fn search_for<Name: Copy + Owned, Fact: Key + Copy + Owned>(
 
   claim budget <= old budget and search.visits() == old budget - budget
 
-  task = catalog.task(start, goal)
+  task = catalog.task_within(scope, start, goal)
   match in_parts.run(task, :quick, edit budget) {
     :found(steps) => {
       proof a_plan_makes_it_possible(task, catalog.actions, start, goal, steps)

@@ -1,6 +1,6 @@
 // Turns the user's actions, a start and a goal into a numbered task. What can't matter to that goal
 // is left out, since each fact that's kept may double the number of states to search.
-part current, proofs/catalog, proofs/current, proofs/out_of_reach, proofs/same_plans
+part current, relevance, proofs/catalog, proofs/current, proofs/out_of_reach, proofs/same_plans
 
 import ./actions {
   Action, all_hold_after, are_from, cost_of, mean_the_same, holds_after, is_impossible,
@@ -20,9 +20,20 @@ pub type Catalog<Name: Copy + Owned, Fact: Key + Copy + Owned> {
 }
   claim lists_adders(@adders, @actions, @actions.size)
   claim every _, positions in @adders { are_below(positions, @actions.size) }
-  claim every action in @actions {
-    every fact in action.removes { @removable.has(fact) }
-  }
+
+// Facts that couldn't hold from some start even if nothing were ever removed, and the positions of
+// actions that couldn't run.
+pub data OutOfReach<Fact: Key + Copy + Owned> {
+  facts: Set<Fact> = Set(),
+  actions: Set<Size> = Set(),
+}
+
+// What was learned in making a goal's task, which saves working it out for each part of that goal.
+pub data Scope<Fact: Key + Copy + Owned> {
+  facts: Set<Fact>,    // What the task's numbers stand for.
+  removed: Set<Fact>,  // The facts of the start that its actions remove.
+  out_of_reach: OutOfReach<Fact>,
+}
 
 pub fn Catalog.new(take actions: List<Action<Name, Fact>>) -> Catalog<Name, Fact> {
   claim never panics
@@ -33,9 +44,6 @@ pub fn Catalog.new(take actions: List<Action<Name, Fact>>) -> Catalog<Name, Fact
   for position, action in actions {
     invariant lists_adders(adders, actions, position)
     invariant every _, positions in adders { are_below(positions, actions.size) }
-    invariant every done in actions[..position] {
-      every fact in done.removes { removable.has(fact) }
-    }
 
     for at, fact in action.adds {
       invariant lists_adders(adders, actions, position)
@@ -54,73 +62,101 @@ pub fn Catalog.new(take actions: List<Action<Name, Fact>>) -> Catalog<Name, Fact
   Catalog { actions, adders, removable }
 }
 
+// Returns just the task that there would be if the actions that can never run weren't declared.
 pub fn Catalog.task(self, start: Set<Fact>, goal: [Fact]) -> Task {
   claim never panics
   claim terminates
+  claim is_task_for(result, @actions, start, goal)
 
-  // Nothing that's left out could have made a plan possible, or cheaper.
-  claim if result.is_dead_end(result.start) { is_impossible(@actions, start, goal) }
-  claim every bound: Int {
-    if result.is_lower_bound(result.start, bound) { is_lower_bound(@actions, start, goal, bound) }
-  }
-
-  claim keeps_plans(result, @actions, start, goal) and is_in_order(result)
-
-  // Nor could it have stopped one from working.
-  claim has_same_plans(result, @actions, start, goal)
-  claim every operator in result.operators {
-    operator.action < @actions.size and operator.cost == @actions[operator.action].cost
-  }
-
-  (task, facts) = @task_and_facts(start, goal)
-  proof bounds_carry_over(task, @actions, facts, start, goal)
-  proof plans_carry_over(task, @actions, facts, start, goal)
-  proof working_steps_carry_over(task, @actions, facts, start, goal)
-  task
+  @task_and_scope(start, goal).0
 }
 
-// Returns the goal facts that couldn't be reached even if nothing were ever removed.
-pub fn Catalog.out_of_reach(self, start: Set<Fact>, goal: [Fact]) -> Set<Fact> {
+pub fn Catalog.task_and_scope(self, start: Set<Fact>, goal: [Fact]) -> (Task, Scope<Fact>) {
   claim never panics
   claim terminates
-  claim every fact in result { is_impossible(@actions, start, [fact]) }
+  claim is_task_for(result.0, @actions, start, goal)
+  claim result.1.out_of_reach.is_true_of(@actions, start)
 
-  (task, facts) = @task_and_facts(start, goal)
-  var reach = Relaxation(task, :farthest), found = Set<Fact>()
-  _ = reach.explore(task, task.start, List.filled(task.operators.size, Size(0)))
-  for number in task.goal {
-    invariant every fact in found { is_impossible(@actions, start, [fact]) }
-
-    if reach.reaches(number) { continue }
-    proof it_never_holds(task, @actions, facts, start, goal, reach.distances, number)
-    found.add(facts.key_at(number))
+  var relevant = @relevant_to(start, goal, Set(), @removable)
+  var task = @task_of(relevant, start, goal, OutOfReach {})
+  out_of_reach = @out_of_reach_in(task, relevant.facts, start, goal)
+  if not out_of_reach.actions.is_empty() {
+    relevant = @relevant_to(start, goal, out_of_reach.actions, relevant.removed)
+    task = @task_of(relevant, start, goal, out_of_reach)
   }
 
+  Relevant { facts, removed, .. } = take relevant
+  (task, Scope { facts, removed, out_of_reach })
+}
+
+// Returns the task for some of the goal that a scope was made for.
+pub fn Catalog.task_within(self, scope: Scope<Fact>, start: Set<Fact>, goal: [Fact]) -> Task {
+  proved require scope.out_of_reach.is_true_of(@actions, start)
+  claim never panics
+  claim terminates
+  claim is_task_for(result, @actions, start, goal)
+
+  relevant = @work_back(start, goal, scope.out_of_reach.actions, scope.removed)
+  @task_of(relevant, start, goal, scope.out_of_reach)
+}
+
+fn Catalog.out_of_reach_in(
+  self,
+  task: Task,
+  facts: Set<Fact>,
+  start: Set<Fact>,
+  goal: [Fact],
+) -> OutOfReach<Fact> {
+  proved require mirrors(task, @actions, facts, goal, Set<Size>()) and starts_at(task, facts, start)
+  claim never panics
+  claim terminates
+  claim result.is_true_of(@actions, start)
+
+  var reach = Relaxation(task, :farthest), found = OutOfReach<Fact> {}
+  _ = reach.explore(task, task.start, List.filled(task.operators.size, Size(0)))
+  for number in 0..facts.size {
+    invariant lists_unreached(found.facts, facts, reach.distances, number)
+
+    if not reach.reaches(number) { found.facts.add(facts.key_at(number)) }
+  }
+
+  for at, operator in task.operators {
+    invariant lists_unreached(found.facts, facts, reach.distances, facts.size)
+    invariant lists_stuck(found.actions, task, reach.distances, at)
+
+    if not operator.requires.all(number => reach.reaches(number)) {
+      found.actions.add(operator.action)
+    }
+  }
+
+  proof it_is_out_of_reach(found, task, @actions, facts, start, goal, reach.distances)
   found
 }
 
-// Returns the goal facts that have these numbers in the goal's task.
-pub fn Catalog.goal_facts(self, start: Set<Fact>, goal: [Fact], numbers: Set<Size>) -> Set<Fact> {
+fn Catalog.task_of(
+  self,
+  relevant: Relevant<Fact>,
+  start: Set<Fact>,
+  goal: [Fact],
+  out: OutOfReach<Fact>,
+) -> Task {
+  proved require out.is_true_of(@actions, start)
+  proved require relevant.is_complete(@actions, start, goal, out.actions)
   claim never panics
   claim terminates
+  claim mirrors(result, @actions, relevant.facts, goal, out.actions)
+  claim starts_at(result, relevant.facts, start) and is_task_for(result, @actions, start, goal)
 
-  (facts, _) = @relevant_to(start, goal)
-  Set.of(goal.filter(fact => facts.position(fact) is some(number) and numbers.has(number)))
-}
+  Relevant { facts, positions, removed, .. } = relevant
 
-// Returns a task, and the facts that its numbers stand for.
-fn Catalog.task_and_facts(self, start: Set<Fact>, goal: [Fact]) -> (Task, Set<Fact>) {
-  claim never panics
-  claim terminates
-  claim mirrors(result.0, @actions, result.1, goal) and is_in_order(result.0)
-  claim drops_only_fixed(result.0, @actions, result.1, start, goal)
-  claim result.0.fact_count() == result.1.size and every number in 0..result.1.size {
-    states.has(result.0.start, number) == start.has(result.1.key_at(number))
-  }
-
-  (facts, positions) = @relevant_to(start, goal)
-  operators = positions.map(position => @operator(position, facts))
-  (Task(facts.size, operators, state_of(start, facts), distinct_numbers_of(goal, facts)), facts)
+  // The user's order is kept, so that ties tend to go to the action that was declared first, and
+  // an action's operator can be found by halving.
+  operators = positions.keys().sorted().map(position => @operator(position, facts))
+  task = Task(facts.size, operators, state_of(start, facts), distinct_numbers_of(goal, facts))
+  proof bounds_carry_over(task, @actions, facts, start, goal, out)
+  proof plans_carry_over(task, @actions, facts, start, goal, out.actions, removed)
+  proof working_steps_carry_over(task, @actions, facts, start, goal, out)
+  task
 }
 
 fn Catalog.operator(self, position: Size, kept: Set<Fact>) -> Operator {
@@ -135,61 +171,6 @@ fn Catalog.operator(self, position: Size, kept: Set<Fact>) -> Operator {
     adds: distinct_numbers_of(action.adds, kept),
     removes: distinct_numbers_of(action.removes, kept),
     cost: action.cost,
-  }
-}
-
-// Works back from the goal, and returns the facts that may have to be brought about, with the
-// positions of the actions that add them. No other action can help, as nothing requires a fact to
-// be absent.
-fn Catalog.relevant_to(self, start: Set<Fact>, goal: [Fact]) -> (Set<Fact>, List<Size>) {
-  claim never panics
-  claim terminates
-  claim are_below(result.1, @actions.size) and result.1.is_sorted()
-  claim has_adders(result.1, @actions, result.0, result.0.size)
-  claim are_kept_or_fixed(goal, result.0, @actions, start)
-  claim every position in result.1 {
-    are_kept_or_fixed(@actions[position].requires, result.0, @actions, start)
-  }
-
-  var facts = Set<Fact>(), positions = Set<Size>(), done = 0
-  @add_changeable(edit facts, goal, start)
-  while done < facts.size {
-    invariant 0 <= done <= facts.size and has_adders(positions.keys(), @actions, facts, done)
-    invariant @has_needs_of(positions, goal, facts, start)
-    decreases Size.largest() - done
-
-    spec fact = facts.key_at(done)
-    if @adders.get(facts.key_at(done)) is some(adders) {
-      for at, position in adders {
-        invariant done < facts.size
-          and facts.key_at(done) == fact
-          and has_adders(positions.keys(), @actions, facts, done)
-        invariant @has_needs_of(positions, goal, facts, start)
-        invariant every earlier in adders[..at] { positions.has(earlier) }
-
-        if positions.add(position) {
-          @add_changeable(edit facts, @actions[position].requires, start)
-        }
-      }
-    }
-
-    done += 1
-  }
-
-  // The user's order is kept, so that ties tend to go to the action that was declared first, and
-  // an action's operator can be found by halving.
-  (facts, positions.into_list().sorted())
-}
-
-// Adds the needed facts, apart from those that hold at the start and that nothing removes.
-fn Catalog.add_changeable(self, edit facts: Set<Fact>, needed: [Fact], start: Set<Fact>) {
-  claim are_kept_or_fixed(needed, facts, @actions, start)
-  claim every fact in old facts { facts.has(fact) }
-  claim facts.size >= old facts.size
-  claim every number in 0..old facts.size { facts.key_at(number) == (old facts).key_at(number) }
-
-  for fact in needed {
-    if @removable.has(fact) or not start.has(fact) { facts.add(fact) }
   }
 }
 
@@ -234,6 +215,26 @@ fn state_of<Fact: Key + Copy + Owned>(world: Set<Fact>, kept: Set<Fact>) -> stat
   }
 
   state
+}
+
+pub spec fn is_task_for<Name: Copy + Owned, Fact: Key + Copy + Owned>(
+  task: Task,
+  actions: [Action<Name, Fact>],
+  start: Set<Fact>,
+  goal: [Fact],
+) -> Bool {
+  // Nothing that's left out could have made a plan possible, or cheaper.
+  (if task.is_dead_end(task.start) { is_impossible(actions, start, goal) })
+    and (every bound: Int {
+      if task.is_lower_bound(task.start, bound) { is_lower_bound(actions, start, goal, bound) }
+    })
+    and keeps_plans(task, actions, start, goal)
+    and is_in_order(task)
+    // Nor could it have stopped one from working.
+    and has_same_plans(task, actions, start, goal)
+    and every operator in task.operators {
+      operator.action < actions.size and operator.cost == actions[operator.action].cost
+    }
 }
 
 // Whether a list of the task's operators is a plan exactly when the actions that they stand for

@@ -9,9 +9,23 @@ fn camp() -> Catalog<Text, Text> {
 }
 
 test "a task has only the actions and facts that can matter to its goal" {
-  task = camp().task(Set(), ["fire"])
+  task = camp().task(Set<Text>.of(["axe"]), ["fire"])
   expect task.operators.map(operator => operator.action) == [0, 2]
-  expect task.fact_count() == 3
+  expect task.fact_count() == 2
+}
+
+test "it has no action that can never run, nor a fact that only such an action needs" {
+  task = camp().task(Set(), ["fire"])
+  expect task.operators.is_empty() and task.fact_count() == 1
+}
+
+// Each fact is only removed by the way to the one before it, and the first by a needless action.
+test "facts that nothing relevant removes are left out, however long it takes to see that" {
+  count = each(1, most_rounds, 10 * most_rounds)
+  actions =
+    List.filled_by(count + 1, n => Action<Int, Int> { name: n, adds: [n], removes: [n + 1] })
+  facts = List.filled_by(count, n => n + 1)
+  expect Catalog(actions).task(Set.of(facts), facts).operators.is_empty()
 }
 
 test "a fact that holds from the start is left out, unless something removes it" {
@@ -33,7 +47,7 @@ test "operators do what their actions do" {
 
 // Facts that can't matter are dropped, so a wide problem could still have narrow states.
 test "the model's wide problems have states of two, three and four words" {
-  sizes = List.filled_by(300, seed => {
+  sizes = List.filled_by(400, seed => {
     problem = model.wide_problem(u64(seed))
     Catalog(problem.actions).task(Set.of(problem.start), problem.goal).start.size
   })

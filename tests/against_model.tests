@@ -65,7 +65,7 @@ test "they agree on fresh loose problems too" (seed: u64, mode: Mode) {
 
 test "they agree when a state takes several words" {
   set_time_limit(120s)
-  for seed in 0..300 {
+  for seed in 0..400 {
     for mode in Mode.all {
       expect_the_models_answer(model.wide_problem(u64(seed)), mode)
     }

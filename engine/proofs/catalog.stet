@@ -1,6 +1,6 @@
 // Why a task has a plan whenever the user's problem does, at no greater cost. Take the user's plan,
-// and skip the actions that were left out. They add no fact that was kept, so each kept fact that
-// holds in the user's world also holds in the task's state.
+// and skip the actions that were left out. Those that can run add no fact that was kept, so each
+// kept fact that holds in the user's world also holds in the task's state.
 part of catalog
 
 // Whether each of the first `count` actions is listed under every fact that it adds.
@@ -16,16 +16,20 @@ spec fn lists_adders<Name: Copy + Owned, Fact: Key + Copy + Owned>(
   }
 }
 
-// Whether the positions include each action that adds one of the first `count` facts.
+// Whether the positions include each action that adds one of the first `count` facts, unless
+// it's skipped.
 spec fn has_adders<Name: Copy + Owned, Fact: Key + Copy + Owned>(
   positions: [Size],
+  skipped: Set<Size>,
   actions: [Action<Name, Fact>],
   kept: Set<Fact>,
   count: Int,
 ) -> Bool {
   every position, action in actions {
     every number in 0..kept.size {
-      if number < count and action.adds.has(kept.key_at(number)) { positions.has(position) }
+      if number < count and action.adds.has(kept.key_at(number)) {
+        positions.has(position) or skipped.has(position)
+      }
     }
   }
 }
@@ -57,12 +61,25 @@ spec fn mirrors<Name: Copy + Owned, Fact: Key + Copy + Owned>(
   actions: [Action<Name, Fact>],
   kept: Set<Fact>,
   goal: [Fact],
+  skipped: Set<Size>,
 ) -> Bool {
   are_numbers_of(task.goal, goal, kept)
     and (every operator in task.operators {
       operator.action < actions.size and stands_for(operator, actions[operator.action], kept)
     })
-    and has_adders(task.operators.map(operator => operator.action), actions, kept, kept.size)
+    and has_adders(
+      task.operators.map(operator => operator.action),
+      skipped,
+      actions,
+      kept,
+      kept.size,
+    )
+}
+
+spec fn starts_at<Fact: Key + Copy + Owned>(task: Task, kept: Set<Fact>, start: Set<Fact>) -> Bool {
+  task.fact_count() == kept.size and every number in 0..kept.size {
+    states.has(task.start, number) == start.has(kept.key_at(number))
+  }
 }
 
 // Whether a state has every kept fact that holds after the first `count` steps.
@@ -84,12 +101,10 @@ proof fn bounds_carry_over<Name: Copy + Owned, Fact: Key + Copy + Owned>(
   kept: Set<Fact>,
   start: Set<Fact>,
   goal: [Fact],
+  out: OutOfReach<Fact>,
 ) {
-  require mirrors(task, actions, kept, goal), kept.size <= 64 * task.start.size
-  require every number in 0..kept.size {
-    if start.has(kept.key_at(number)) { states.has(task.start, number) }
-  }
-
+  require mirrors(task, actions, kept, goal, out.actions), out.is_true_of(actions, start)
+  require starts_at(task, kept, start)
   claim if task.is_dead_end(task.start) { is_impossible(actions, start, goal) }
   claim every bound: Int {
     if task.is_lower_bound(task.start, bound) { is_lower_bound(actions, start, goal, bound) }
@@ -98,7 +113,18 @@ proof fn bounds_carry_over<Name: Copy + Owned, Fact: Key + Copy + Owned>(
   prove every steps: List<Action<Name, Fact>> {
     if are_from(steps, actions) and is_plan(steps, start, goal) { not task.is_dead_end(task.start) }
   } by {
-    the_rest_is_bounded(task, actions, kept, start, goal, steps, 0, task.start, cost_of(steps) + 1)
+    the_rest_is_bounded(
+      task,
+      actions,
+      kept,
+      start,
+      goal,
+      out,
+      steps,
+      0,
+      task.start,
+      cost_of(steps) + 1,
+    )
   }
 
   prove every bound: Int {
@@ -116,12 +142,14 @@ proof fn the_rest_is_bounded<Name: Copy + Owned, Fact: Key + Copy + Owned>(
   kept: Set<Fact>,
   start: Set<Fact>,
   goal: [Fact],
+  out: OutOfReach<Fact>,
   steps: [Action<Name, Fact>],
   turn: Int,
   state: [u64],
   bound: Int,
 ) {
-  require mirrors(task, actions, kept, goal), are_from(steps, actions), is_plan(steps, start, goal)
+  require mirrors(task, actions, kept, goal, out.actions), out.is_true_of(actions, start)
+  require are_from(steps, actions), is_plan(steps, start, goal)
   require 0 <= turn <= steps.size, keeps_up(state, kept, steps, turn, start)
   claim if task.is_lower_bound(state, bound) { bound <= cost_of(steps[turn..]) }
   decreases steps.size - turn
@@ -147,13 +175,15 @@ proof fn the_rest_is_bounded<Name: Copy + Owned, Fact: Key + Copy + Owned>(
       kept,
       start,
       goal,
+      out,
       steps,
       turn + 1,
       operator.after(state),
       bound - step.cost,
     )
   } else {
+    it_never_holds(out, actions, start, goal, steps, turn)
     prove every number in 0..kept.size { not step.adds.has(kept.key_at(number)) }
-    the_rest_is_bounded(task, actions, kept, start, goal, steps, turn + 1, state, bound)
+    the_rest_is_bounded(task, actions, kept, start, goal, out, steps, turn + 1, state, bound)
   }
 }

@@ -1,6 +1,5 @@
-// Why steps that still work give a plan for the task, at no greater cost. The actions that were
-// left out add no fact that was kept, so the task's state keeps up with the user's world without
-// them.
+// Why steps that still work give a plan for the task, at no greater cost. Those that were left
+// out add no fact that was kept, so the task's state keeps up with the user's world without them.
 part of catalog
 
 // Whether a task's operators are in the order of their actions.
@@ -57,12 +56,10 @@ proof fn working_steps_carry_over<Name: Copy + Owned, Fact: Key + Copy + Owned>(
   kept: Set<Fact>,
   start: Set<Fact>,
   goal: [Fact],
+  out: OutOfReach<Fact>,
 ) {
-  require mirrors(task, actions, kept, goal), kept.size <= 64 * task.start.size
-  require every number in 0..kept.size {
-    if start.has(kept.key_at(number)) { states.has(task.start, number) }
-  }
-
+  require mirrors(task, actions, kept, goal, out.actions), out.is_true_of(actions, start)
+  require starts_at(task, kept, start)
   claim keeps_plans(task, actions, start, goal)
 
   prove every positions: List<Size> {
@@ -73,7 +70,7 @@ proof fn working_steps_carry_over<Name: Copy + Owned, Fact: Key + Copy + Owned>(
       }
     }
   } by {
-    the_rest_works(task, actions, kept, start, goal, steps, positions, 0, task.start)
+    the_rest_works(task, actions, kept, start, goal, out, steps, positions, 0, task.start)
   }
 }
 
@@ -83,13 +80,14 @@ proof fn the_rest_works<Name: Copy + Owned, Fact: Key + Copy + Owned>(
   kept: Set<Fact>,
   start: Set<Fact>,
   goal: [Fact],
+  out: OutOfReach<Fact>,
   steps: [Action<Name, Fact>],
   positions: [Size],
   turn: Int,
   state: [u64],
 ) {
-  require mirrors(task, actions, kept, goal), are_positions_for(positions, steps, actions)
-  require is_plan(steps, start, goal)
+  require mirrors(task, actions, kept, goal, out.actions), out.is_true_of(actions, start)
+  require are_positions_for(positions, steps, actions), is_plan(steps, start, goal)
   require 0 <= turn <= steps.size, keeps_up(state, kept, steps, turn, start)
 
   spec rest = numbers_for(task, positions[turn..])
@@ -112,6 +110,7 @@ proof fn the_rest_works<Name: Copy + Owned, Fact: Key + Copy + Owned>(
       kept,
       start,
       goal,
+      out,
       steps,
       positions,
       turn + 1,
@@ -119,7 +118,8 @@ proof fn the_rest_works<Name: Copy + Owned, Fact: Key + Copy + Owned>(
     )
   } else {
     prove rest == later
+    it_never_holds(out, actions, start, goal, steps, turn)
     prove every number in 0..kept.size { not step.adds.has(kept.key_at(number)) }
-    the_rest_works(task, actions, kept, start, goal, steps, positions, turn + 1, state)
+    the_rest_works(task, actions, kept, start, goal, out, steps, positions, turn + 1, state)
   }
 }

@@ -2,49 +2,39 @@
 // and the user's world agree on the facts that were kept, and any other that's needed always holds.
 part of catalog
 
-// Whether each fact either was kept, or holds at the start and is removed by no action.
-spec fn are_kept_or_fixed<Name: Copy + Owned, Fact: Key + Copy + Owned>(
+// Whether each fact either was kept, or holds at the start and isn't among those that are removed.
+spec fn are_kept_or_fixed<Fact: Key + Copy + Owned>(
   facts: [Fact],
   kept: Set<Fact>,
-  actions: [Action<Name, Fact>],
+  removed: Set<Fact>,
   start: Set<Fact>,
 ) -> Bool {
   every fact in facts {
-    kept.has(fact) or (start.has(fact) and is_never_removed(fact, actions))
+    kept.has(fact) or (start.has(fact) and not removed.has(fact))
   }
 }
 
-spec fn is_never_removed<Name: Copy + Owned, Fact: Key + Copy + Owned>(
-  fact: Fact,
-  actions: [Action<Name, Fact>],
-) -> Bool {
-  every action in actions { not action.removes.has(fact) }
-}
-
-// Whether that's so of the goal, and of what these actions require.
-spec fn Catalog.has_needs_of(
-  self,
-  positions: Set<Size>,
-  goal: [Fact],
-  kept: Set<Fact>,
+// Whether `removed` has each of these facts that holds at the start.
+spec fn are_noted<Fact: Key + Copy + Owned>(
+  facts: [Fact],
+  removed: Set<Fact>,
   start: Set<Fact>,
 ) -> Bool {
-  are_kept_or_fixed(goal, kept, @actions, start) and every position in positions {
-    position < @actions.size
-      and are_kept_or_fixed(@actions[position].requires, kept, @actions, start)
-  }
+  every fact in facts { removed.has(fact) or not start.has(fact) }
 }
 
 spec fn drops_only_fixed<Name: Copy + Owned, Fact: Key + Copy + Owned>(
   task: Task,
   actions: [Action<Name, Fact>],
   kept: Set<Fact>,
+  removed: Set<Fact>,
   start: Set<Fact>,
   goal: [Fact],
 ) -> Bool {
-  are_kept_or_fixed(goal, kept, actions, start) and every operator in task.operators {
+  are_kept_or_fixed(goal, kept, removed, start) and every operator in task.operators {
     operator.action < actions.size
-      and are_kept_or_fixed(actions[operator.action].requires, kept, actions, start)
+      and are_kept_or_fixed(actions[operator.action].requires, kept, removed, start)
+      and are_noted(actions[operator.action].removes, removed, start)
   }
 }
 
@@ -53,7 +43,7 @@ spec fn drops_only_fixed<Name: Copy + Owned, Fact: Key + Copy + Owned>(
 spec fn agrees<Name: Copy + Owned, Fact: Key + Copy + Owned>(
   state: [u64],
   kept: Set<Fact>,
-  actions: [Action<Name, Fact>],
+  removed: Set<Fact>,
   steps: [Action<Name, Fact>],
   count: Int,
   start: Set<Fact>,
@@ -62,9 +52,7 @@ spec fn agrees<Name: Copy + Owned, Fact: Key + Copy + Owned>(
     and (every number in 0..kept.size {
       states.has(state, number) == holds_after(steps, count, start, kept.key_at(number))
     })
-    and every fact in start {
-      if is_never_removed(fact, actions) { holds_after(steps, count, start, fact) }
-    }
+    and every fact in start { removed.has(fact) or holds_after(steps, count, start, fact) }
 }
 
 proof fn plans_carry_over<Name: Copy + Owned, Fact: Key + Copy + Owned>(
@@ -73,13 +61,11 @@ proof fn plans_carry_over<Name: Copy + Owned, Fact: Key + Copy + Owned>(
   kept: Set<Fact>,
   start: Set<Fact>,
   goal: [Fact],
+  skipped: Set<Size>,
+  removed: Set<Fact>,
 ) {
-  require mirrors(task, actions, kept, goal), drops_only_fixed(task, actions, kept, start, goal)
-  require kept.size <= 64 * task.start.size
-  require every number in 0..kept.size {
-    states.has(task.start, number) == start.has(kept.key_at(number))
-  }
-
+  require mirrors(task, actions, kept, goal, skipped), starts_at(task, kept, start)
+  require drops_only_fixed(task, actions, kept, removed, start, goal)
   claim has_same_plans(task, actions, start, goal)
 
   prove every route: Route {
@@ -89,7 +75,19 @@ proof fn plans_carry_over<Name: Copy + Owned, Fact: Key + Copy + Owned>(
       }
     }
   } by {
-    the_rest_agrees(task, actions, kept, start, goal, steps, route.steps, 0, task.start)
+    the_rest_agrees(
+      task,
+      actions,
+      kept,
+      start,
+      goal,
+      skipped,
+      removed,
+      steps,
+      route.steps,
+      0,
+      task.start,
+    )
   }
 }
 
@@ -99,14 +97,17 @@ proof fn the_rest_agrees<Name: Copy + Owned, Fact: Key + Copy + Owned>(
   kept: Set<Fact>,
   start: Set<Fact>,
   goal: [Fact],
+  skipped: Set<Size>,
+  removed: Set<Fact>,
   steps: [Action<Name, Fact>],
   numbers: [Size],
   turn: Int,
   state: [u64],
 ) {
-  require mirrors(task, actions, kept, goal), drops_only_fixed(task, actions, kept, start, goal)
+  require mirrors(task, actions, kept, goal, skipped)
+  require drops_only_fixed(task, actions, kept, removed, start, goal)
   require are_actions_for(steps, numbers, task, actions), 0 <= turn <= steps.size
-  require agrees(state, kept, actions, steps, turn, start)
+  require agrees(state, kept, removed, steps, turn, start)
   claim task.is_plan(state, numbers[turn..])
     == (all_hold_after(steps, steps.size, start, goal) and every later in turn..steps.size {
       all_hold_after(steps, later, start, steps[later].requires)
@@ -117,8 +118,20 @@ proof fn the_rest_agrees<Name: Copy + Owned, Fact: Key + Copy + Owned>(
   if turn == steps.size { return }
 
   operator = task.operators[numbers[turn]]
-  needs_agree(operator.requires, steps[turn].requires, state, kept, actions, steps, turn, start)
-  the_rest_agrees(task, actions, kept, start, goal, steps, numbers, turn + 1, operator.after(state))
+  needs_agree(operator.requires, steps[turn].requires, state, kept, removed, steps, turn, start)
+  the_rest_agrees(
+    task,
+    actions,
+    kept,
+    start,
+    goal,
+    skipped,
+    removed,
+    steps,
+    numbers,
+    turn + 1,
+    operator.after(state),
+  )
 }
 
 proof fn needs_agree<Name: Copy + Owned, Fact: Key + Copy + Owned>(
@@ -126,13 +139,13 @@ proof fn needs_agree<Name: Copy + Owned, Fact: Key + Copy + Owned>(
   facts: [Fact],
   state: [u64],
   kept: Set<Fact>,
-  actions: [Action<Name, Fact>],
+  removed: Set<Fact>,
   steps: [Action<Name, Fact>],
   count: Int,
   start: Set<Fact>,
 ) {
-  require are_numbers_of(numbers, facts, kept), are_kept_or_fixed(facts, kept, actions, start)
-  require agrees(state, kept, actions, steps, count, start)
+  require are_numbers_of(numbers, facts, kept), are_kept_or_fixed(facts, kept, removed, start)
+  require agrees(state, kept, removed, steps, count, start)
   claim has_all(state, numbers) == all_hold_after(steps, count, start, facts)
 }
 
