@@ -232,6 +232,30 @@ pub fn services(count: Size) -> Puzzle {
   puzzle
 }
 
+// Each service is upgraded by hand, which takes two more steps first, or with a tool that they
+// share.
+pub fn services_by_hand_or_tool(count: Size) -> Puzzle {
+  var puzzle = Puzzle { title: "services, {count} to upgrade by hand or tool" }
+  for service in 0..count {
+    puzzle.allow([], ["{service} up"], ["{service} down"])
+    puzzle.allow([], ["{service} down"], ["{service} up"])
+    puzzle.allow([], [], ["{service} fetched"])
+    puzzle.allow(["{service} fetched"], [], ["{service} unpacked"])
+    puzzle.allow(["{service} down", "{service} unpacked"], [], ["{service} new"])
+    puzzle.allow(["{service} down", "tool"], [], ["{service} new"])
+    puzzle.start.push("{service} up")
+    puzzle.goal += ["{service} up", "{service} new"]
+  }
+
+  puzzle
+}
+
+// Puts an action first that adds the tool at this cost.
+pub fn Puzzle.with_tool(self, cost: u32) -> Puzzle {
+  buy = Action<Text, Text> { name: "buy", adds: ["tool"], cost }
+  Puzzle { ..self, title: "{@title}, with a tool for {cost}", actions: [buy] + @actions }
+}
+
 // Makes each action whose name ends like this require an index, which one step adds at a cost of 2.
 pub fn Puzzle.with_index(self, ending: Str) -> Puzzle {
   var puzzle = Puzzle { ..self, title: "{@title}, with an index" }

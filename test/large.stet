@@ -55,6 +55,14 @@ fn check_many_services(mode: Mode) {
   check(both == :conflict(["proxy", "wiki"], :exact), "two servers beside the services")
 }
 
+fn check_an_optional_tool(cost: u32) {
+  setup = puzzles.services_by_hand_or_tool(500).with_tool(cost)
+  check(
+    Planner(setup.actions).plan(setup.start, setup.goal, :best, 15_000) is :found(_),
+    setup.title,
+  )
+}
+
 // There's a plan, but showing that one is the cheapest takes far more states than the default.
 fn check_a_spent_budget() {
   puzzle = puzzles.gripper(20)
@@ -91,6 +99,7 @@ fn main() {
     check_many_services(mode)
   }
 
+  for cost in [1, 4, 5, 1000] { check_an_optional_tool(u32(cost)) }
   check_a_long_chain()
   check_a_long_detour()
   check_a_spent_budget()

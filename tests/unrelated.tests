@@ -75,7 +75,7 @@ fn as_puzzle(problem: Problem, shared: Shared) -> Puzzle {
 
 fn named(facts: [Int]) -> List<Text> { facts.map(fact => "{fact}") }
 
-// Gives a puzzle facts of its own, other than those that the groundwork provides.
+// Gives a puzzle facts of its own, other than the tool and those that the groundwork provides.
 fn apart(puzzle: Puzzle, label: Str) -> Puzzle {
   Puzzle {
     title: label,
@@ -91,7 +91,8 @@ fn apart(puzzle: Puzzle, label: Str) -> Puzzle {
 }
 
 fn labeled(facts: [Text], label: Str) -> List<Text> {
-  facts.map(fact => if Shared.two_steps.facts.has(fact) { fact } else { "{label}: {fact}" })
+  shared = Shared.two_steps.facts + ["tool"]
+  facts.map(fact => if shared.has(fact) { fact } else { "{label}: {fact}" })
 }
 
 fn side_by_side(parts: [Puzzle]) -> Puzzle {
@@ -360,6 +361,31 @@ test "related jobs that all wait for one long search don't each repeat it" {
 test "a long chain of related jobs isn't searched again for each link" {
   chain = workshop(500, job => [job, job + 1])
   expect ask(chain, :quick, 6000) is :found(_)
+}
+
+test "services that could share a tool get a plan, whatever it costs" {
+  set_time_limit(120s)
+  setup = puzzles.services_by_hand_or_tool(500).with_tool(each(1, 4, 5, 1000))
+  expect ask(setup, :quick, 15_000) is :found(_)
+}
+
+// Bundles a part's goal. The bundle is shipped in one step with the tool, or in three without.
+fn shipped(part: Puzzle) -> Puzzle {
+  var puzzle = Puzzle { ..part.bundled(), goal: ["shipped"] }
+  puzzle.actions += [
+    Action { name: "hoist", requires: ["bundle", "tool"], adds: ["shipped"] },
+    Action { name: "wrap", requires: ["bundle"], adds: ["wrapped"] },
+    Action { name: "drag", requires: ["wrapped"], adds: ["dragged"] },
+    Action { name: "heave", requires: ["dragged"], adds: ["shipped"] },
+  ]
+
+  puzzle
+}
+
+test "so do towers that could share a crane" {
+  set_time_limit(120s)
+  site = copies(15, shipped(small_tower())).with_tool(5)
+  expect ask(site, each(Mode.quick, Mode.best), 5000) is :found(_)
 }
 
 // There's one port too few, so any server could be left out.
