@@ -388,6 +388,84 @@ test "so do towers that could share a crane" {
   expect ask(site, each(Mode.quick, Mode.best), 5000) is :found(_)
 }
 
+// The ways that an optional tool may be had. The last only seems to be a way.
+type Supply = bought | slowly | for_a_coin | after_a_tower | both_servers
+
+fn tool_supply(supply: Supply, cost: u32) -> Puzzle {
+  var shop = Puzzle { title: "shop" }, needs = List<Text>()
+  match supply {
+    :bought => {}
+    :slowly => {
+      shop.allow_slowly("kit", 0)
+      needs = ["kit"]
+    }
+    :for_a_coin => {
+      shop.start = ["coin"]
+      shop.actions = [
+        Action { name: "order", requires: ["coin"], adds: ["kit"], removes: ["coin"] },
+      ]
+      needs = ["kit"]
+    }
+    :after_a_tower => {
+      shop = Puzzle { ..puzzles.blocks(3, 1).bundled(), goal: [] }
+      needs = ["bundle"]
+    }
+    :both_servers => {
+      shop = shop.with_servers()
+      needs = ["site"]
+    }
+  }
+
+  shop.actions.push(Action { name: "buy", requires: needs, adds: ["tool"], cost })
+  shop
+}
+
+// Draws parts of several kinds, in which the tool is one more way to a goal fact.
+fn draw_parts_for_a_tool(seed: u64) -> List<Puzzle> {
+  var rng = random.new(seed), (parts, _) = draw_parts(20, :nothing, seed)
+  for edit part in parts {
+    fact = rng.choice(part.goal) else panic("it has a goal")
+    part.actions.push(Action { name: "by tool", requires: ["tool"], adds: [fact] })
+  }
+
+  for number in 0..10 {
+    tower = puzzles.blocks(5, seed + u64(number))
+    parts.push(apart(shipped(tower).wanting(tower.goal[..rng.below(3)]), "tower {number}"))
+    parts.push(apart(puzzles.services_by_hand_or_tool(1), "service {number}"))
+  }
+
+  parts
+}
+
+test "however an optional tool is had, and whatever it costs, its parts' states add up" {
+  set_time_limit(120s)
+  (seed, cost) = (u64(each(0..2)), u32(each(0, 7, 0xffff_ffff)))
+  (shop, parts) = (tool_supply(each(Supply.all), cost), draw_parts_for_a_tool(seed))
+  states = 4 * Size(parts.sum(part => quick_states(side_by_side([shop, part]))))
+  var whole = side_by_side([shop] + parts), rng = random.new(seed)
+  rng.shuffle(edit whole.goal)
+  expect ask(whole, :quick, states) is :found(_)
+
+  // So do those that it takes to find a conflict beside them.
+  servers = crowded(2)
+  expect ask(side_by_side([whole, servers]), :quick, 3 * states) == :conflict(servers.goal, :exact)
+}
+
+fn quick_states(puzzle: Puzzle) -> Size {
+  :found(plan) = ask(puzzle, :quick) else panic("no plan for {puzzle.title}")
+  plan.budget_used
+}
+
+// A part like this takes in all its dependents at once, to save repeating its search.
+test "hard parts aren't tied by a tool when they take in the steps that depend on them" {
+  set_time_limit(120s)
+  robot = puzzles.gripper(40)
+  var part = Puzzle { ..shipped(robot), goal: robot.goal + ["shipped"] }
+  part.actions.push(Action { name: "replace", adds: ["shipped"], cost: 10_000 })
+  states = quick_states(part.with_tool(50))
+  expect ask(copies(10, part).with_tool(50), :quick, 15 * states) is :found(_)
+}
+
 // There's one port too few, so any server could be left out.
 fn crowded(servers: Size) -> Puzzle {
   var puzzle = Puzzle { title: "crowded", goal: List.filled_by(servers, n => "server {n}") }
