@@ -36,6 +36,7 @@ None.
 - A misspelled goal fact takes about as long to report as a plan for the rest would take, however much the goal's facts share.
 - Blamed facts come in the goal's order, once each. If there are several conflicts, one is named. If some facts are unreachable, conflicts among the rest aren't looked for.
 - Unrelated parts of a goal add to the states that a call needs, and don't multiply them. That goes for plans in every mode, for showing that a goal is impossible, and for blame. The exception is a shared step that the planner misses. It checks the 16 most widely required facts as if nothing were removed, and otherwise tries other parts first, within a limit. If both miss the step, the parts are searched as one and their states multiply. Listing the shared fact in the goal avoids that.
+- Where parts share only an optional tool that nothing removes, their states to a first plan add up too, in the quick and best modes, whatever the tool costs. That needs the way to the tool to be its own: if a part's plan uses up something on that way, or several parts can each make the tool, they're searched as one. So they are in the cheapest mode, and while the best mode improves its plan, unless one part's cheapest plan gets the tool.
 - Parts that only might share a step are first tried apart, and the states of those tries count against the budget too.
 - Each current step stands for the first action with the same cost and the same facts in each of its three lists, whatever their order or repeats, and the plan has that action, with its name. The steps still work if each has such an action, each can run at its turn, and the goal holds at the end. That goes even for a step that has nothing to do with the goal. Checking them takes nothing from the budget, and the cheapest mode ignores them.
 - If my current steps still work, the quick mode doesn't search, and gives them back in their order. By rule 6 it leaves out any that the plan works without, even free ones.

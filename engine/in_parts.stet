@@ -6,7 +6,7 @@ part proofs/in_parts
 import ./detours { leads_to }
 import ./guide { Mode }
 import ./milestones
-import ./parts { Bound, Links, Part, carries_bounds }
+import ./parts { Bound, Harm, Links, Part, Subtask, carries_bounds }
 import ./relaxation { Relaxation }
 import ./search { safe_budget, too_costly, visits }
 import ./states { State }
@@ -79,8 +79,9 @@ fn search_parts(task: Task, mode: Mode, edit budget: Size) -> Ending {
   // Each goal fact gets a second turn. On its first, a part with dependents can be put off, since
   // one of those may settle what they share.
   turns = task.goal + task.goal
-  var waiting = Waiting(task)
+  var waiting = Waiting(task), spared = Set<Size>()
   for turn, fact in turns {
+    invariant every shared in spared { shared < task.fact_count() }
     invariant way.is_a_good_start(task, mode, task.start)
     invariant every earlier in task.goal.size..turn { states.has(way.after, turns[earlier]) }
     invariant budget <= old budget and visits() == old budget - budget
@@ -90,7 +91,7 @@ fn search_parts(task: Task, mode: Mode, edit budget: Size) -> Ending {
     if states.holds(way.after, fact) { continue }
     if turn >= task.goal.size { waiting.is_over = true }
     if waiting.facts.has(fact) and not waiting.is_over { continue }
-    match search_part(task, links, way.after, fact, mode, edit waiting, edit budget) {
+    match search_part(task, links, way.after, fact, mode, edit waiting, edit spared, edit budget) {
       :found(leg) => {
         proof legs_join_up(task, mode, way, leg)
         way.cost = way.cost.checked_add(leg.cost) else too_costly()
@@ -116,7 +117,7 @@ fn search_parts(task: Task, mode: Mode, edit budget: Size) -> Ending {
 
 // Plans the part that a goal fact is in. If that leaves something undone which other operators
 // require, they aren't unrelated after all, so it takes them in and starts again. But if it can
-// wait, it's put off instead.
+// wait, it's put off instead. In the quick mode, it only takes in those that its plan has harmed.
 fn search_part(
   task: Task,
   links: Links,
@@ -124,14 +125,17 @@ fn search_part(
   fact: Size,
   mode: Mode,
   edit waiting: Waiting,
+  edit spared: Set<Size>,
   edit budget: Size,
 ) -> PartEnding {
+  proved require every shared in spared { shared < task.fact_count() }
   proved require links.fits(task) and world.size == task.start.size and task.goal.has(fact)
   claim never panics except [too_costly]
   claim if old budget <= safe_budget { too_costly never called }
   claim terminates
   claim if result is :impossible(_) { task.is_dead_end(world) }
   claim if result is :put_off { not old waiting.is_over }
+  claim every shared in spared { shared < task.fact_count() }
   claim if result is :found(leg) {
     leg.is_a_good_start(task, mode, world)
       and leg.cost <= (old budget - budget) * u32.max_value()
@@ -146,6 +150,7 @@ fn search_part(
   var piece = Part(task, links, world, fact)
   while budget > 0 {
     invariant piece.is_closed(task, world) and piece.facts.has(fact)
+    invariant every shared in spared { shared < task.fact_count() }
     invariant budget <= old budget and visits() == old budget - budget
     decreases Size.largest() - piece.operators.size
 
@@ -157,17 +162,29 @@ fn search_part(
       :out_of_budget => return :out_of_budget
     }
 
-    (steps, after) = subtask.carry_out(task, world, plan)
-    dependents = piece.dependents(task, world, after)
+    var leg = leg_for(subtask, task, world, plan)
+    var dependents = piece.dependents(task, world, leg.after)
     if dependents.is_empty() {
-      proof detours.a_plan_uses_operators(subtask.task, subtask.task.start, plan)
-      cost = total_cost(subtask.task, plan)
-      proof parts.a_part_can_go_first(subtask, task, world, after, least_cost(mode, cost))
-      return :found(Leg { steps, cost, after })
+      proof parts.a_part_can_go_first(subtask, task, world, leg.after, least_cost(mode, leg.cost))
+      return :found(leg)
     }
 
+    // The quick mode needn't make the most of what's shared, so long as it leaves the others a way.
+    if mode == :quick {
+      // A detour might use up something that they need.
+      leg = leg_for(subtask, task, world, detours.remove(subtask.task, plan))
+      harm = Harm(piece, task, links, world, leg.after)
+      spared.add_all(piece.facts.filter(own => task.is_lasting[own] and not harm.facts.has(own)))
+      dependents = piece.dependents_on(harm.facts, task, world, leg.after)
+      prove if dependents.is_empty() { carries_bounds(task, world, leg.after, 0) } by {
+        parts.a_harmless_part_can_go_first(harm, subtask, task, world, leg.after)
+      }
+    }
+
+    // Even a harmless part waits if it can, as another may get what would make it cheaper.
     effort = budget_at_first - budget + piece.operators.size
     if waiting.admit(piece, effort) { return :put_off }
+    if dependents.is_empty() { return :found(leg) }
 
     // Going further at once could take in unrelated parts, through a step that these will share
     // with them. But a long chain of dependents mustn't take a search for each link.
@@ -175,10 +192,24 @@ fn search_part(
     prove not piece.operators.has(dependents[0])
     piece.grow(task, links, world, dependents)
     prove piece.operators.size > size_before
-    if effort > patience { piece.grow_fully(task, links, world, after) }
+    if effort > patience { piece.grow_fully(task, links, world, leg.after, spared) }
   }
 
   :out_of_budget
+}
+
+fn leg_for(subtask: Subtask, task: Task, world: State, plan: [Size]) -> Leg {
+  proved require world.size == task.start.size and subtask.mirrors(task, world)
+  proved require subtask.task.is_plan(subtask.task.start, plan)
+  proved require subtask.task.cost_of(plan) <= Int.max_value()
+  claim never panics
+  claim leads_to(task, world, result.steps, result.after) and result.after.size == world.size
+  claim result.cost == task.cost_of(result.steps) and result.cost == subtask.task.cost_of(plan)
+  claim subtask.finishes(task, world, result.after)
+
+  (steps, after) = subtask.carry_out(task, world, plan)
+  proof detours.a_plan_uses_operators(subtask.task, subtask.task.start, plan)
+  Leg { steps, cost: total_cost(subtask.task, plan), after }
 }
 
 pub fn Waiting.new(task: Task) -> Waiting {

@@ -3,7 +3,7 @@
 // A part has every operator that changes one of its facts, and every fact that those mention. It
 // leaves out the settled facts, which hold and will never be removed, so any number of parts can
 // require those.
-part proofs/parts, proofs/going_first
+part harm, proofs/parts, proofs/going_first, proofs/harm
 
 import ./catalog { are_numbers_of, numbers_of }
 import ./detours { leads_to }
@@ -99,7 +99,9 @@ fn add_unsettled(edit kept: Set<Size>, task: Task, world: State, facts: [Size]) 
   proved require world.size == task.start.size and are_below(facts, task.fact_count())
   claim never panics
   claim are_kept_or_settled(facts, kept, task, world) and starts_with(kept, old kept)
-  claim every fact in kept { (old kept).has(fact) or facts.has(fact) }
+  claim every fact in kept {
+    (old kept).has(fact) or (facts.has(fact) and not always_holds(task, world, fact))
+  }
 
   for fact in facts {
     if not is_settled(task, world, fact) { kept.add(fact) }
@@ -123,8 +125,7 @@ fn can_ever_hold(task: Task, world: State, fact: Size) -> Bool {
 }
 
 // Returns the other operators that require one of its facts, which its plan has left unsettled.
-// Another plan might have suited them better, so they belong with it after all. It picks the fact
-// with the fewest, since a larger part's plan may settle one that's widely shared.
+// Another plan might have suited them better, so they belong with it after all.
 pub fn Part.dependents(self, task: Task, world: State, after: State) -> List<Size> {
   proved require @is_closed(task, world)
   proved require world.size == task.start.size and after.size == task.start.size
@@ -132,10 +133,30 @@ pub fn Part.dependents(self, task: Task, world: State, after: State) -> List<Siz
   claim every number in result { number < task.operators.size and not @operators.has(number) }
   claim if result.is_empty() { @stands_alone(task, world, after) }
 
+  @dependents_on(@facts, task, world, after)
+}
+
+// It picks the fact with the fewest, since a larger part's plan may settle one that's widely
+// shared.
+pub fn Part.dependents_on(
+  self,
+  facts: Set<Size>,
+  task: Task,
+  world: State,
+  after: State,
+) -> List<Size> {
+  proved require every fact in facts { fact < task.fact_count() }
+  proved require world.size == task.start.size and after.size == task.start.size
+  claim never panics
+  claim every number in result { number < task.operators.size and not @operators.has(number) }
+  claim if result.is_empty() {
+    every fact in facts { @has_users(task, world, after, fact) }
+  }
+
   var found = List<Size>()
-  for fact in @facts {
+  for fact in facts {
     invariant if found.is_empty() {
-      every done in @facts { _rest.has(done) or @has_users(task, world, after, done) }
+      every done in facts { _rest.has(done) or @has_users(task, world, after, done) }
     }
 
     if is_settled(task, after, fact) or not can_ever_hold(task, world, fact) { continue }
@@ -159,8 +180,16 @@ pub fn Part.shared_facts(self, task: Task, world: State) -> List<Size> {
   )
 }
 
-// Adds its dependents, and theirs, until it has none.
-pub fn Part.grow_fully(edit self, task: Task, links: Links, world: State, after: State) {
+// Adds its dependents, and theirs, until it has none but those on the `spared` facts.
+pub fn Part.grow_fully(
+  edit self,
+  task: Task,
+  links: Links,
+  world: State,
+  after: State,
+  spared: Set<Size> = Set(),
+) {
+  proved require every fact in spared { fact < task.fact_count() }
   proved require links.fits(task) and @is_closed(task, world)
   proved require world.size == task.start.size and after.size == task.start.size
   claim never panics
@@ -170,6 +199,7 @@ pub fn Part.grow_fully(edit self, task: Task, links: Links, world: State, after:
   // Its next plan will reach every goal fact that it has taken in by then.
   var expected = copy after
   for fact in task.goal { states.add(edit expected, fact) }
+  for fact in spared { states.add(edit expected, fact) }
 
   loop {
     decreases Size.largest() - @operators.size

@@ -66,7 +66,7 @@ pub spec fn Part.stands_alone(self, task: Task, world: [u64], after: [u64]) -> B
   every fact in @facts { @has_users(task, world, after, fact) }
 }
 
-spec fn Part.has_users(self, task: Task, world: [u64], after: [u64], fact: Size) -> Bool {
+pub spec fn Part.has_users(self, task: Task, world: [u64], after: [u64], fact: Size) -> Bool {
   always_holds(task, after, fact)
     or never_holds(task, world, fact)
     or every number, operator in task.operators {
