@@ -160,6 +160,14 @@ fn check_that_repeats_are_quick() {
   }
 }
 
+// Nor is it read again by each search for what's to blame.
+fn check_that_repeats_are_read_once() {
+  base = puzzles.downloads(1, 1)
+  (once, often) = (with_apps(base, 2000, "0"), with_apps(base.repeating_adds(200_000), 2000, "0"))
+  limit = (time(once.wanting(["typo"]), :quick, default_budget) + time(often, :quick, 0)) * 5
+  check_blame(often.wanting(["typo"]), :quick, :unreachable(["typo"], :exact), limit)
+}
+
 fn main() {
   check_a_misspelled_goal()
   check_a_typo_among_many_apps()
@@ -175,4 +183,5 @@ fn main() {
   check_that_best_keeps_up(files_and_services(1000))
   check_that_current_steps_are_matched_quickly()
   check_that_repeats_are_quick()
+  check_that_repeats_are_read_once()
 }
