@@ -1,7 +1,7 @@
 // What an action is, and what it means for a sequence of them to reach a goal.
 
 // Looking through a list of up to this size is quicker than making a Set of it.
-pub const short_list = 16
+const short_list = 16
 
 // Something that can be done once all the facts in `requires` hold. It takes away `removes` and
 // then makes `adds` hold, so a fact that's in both lists holds afterward.
@@ -31,6 +31,40 @@ pub fn Action.apply(self, edit world: Set<Fact>) {
 
   for fact in @removes { world.swap_remove(fact) }
   for fact in @adds { world.add(fact) }
+}
+
+// Returns a copy that lists each fact just where it first comes, unless that would be no different.
+pub fn without_repeats<Name: Copy + Owned, Fact: Key + Copy + Owned>(
+  action: Action<Name, Fact>,
+) -> Action<Name, Fact>? {
+  claim never panics
+  claim terminates
+  claim if result is some(tidy) { mean_the_same(tidy, action) }
+
+  if not (has_repeats(action.requires) or has_repeats(action.adds) or has_repeats(action.removes)) {
+    return none
+  }
+
+  Meaning { requires, adds, removes, cost } = meaning_of(action)
+  Action {
+    name: action.name,
+    requires: requires.keys(),
+    adds: adds.keys(),
+    removes: removes.keys(),
+    cost,
+  }
+}
+
+fn has_repeats<Fact: Key + Copy + Owned>(facts: [Fact]) -> Bool {
+  claim never panics
+  claim terminates
+
+  if facts.size > short_list { return Set.of(facts).size < facts.size }
+  for at, fact in facts {
+    if facts[..at].has(fact) { return true }
+  }
+
+  false
 }
 
 // What an action means, which leaves out its name, and the order and repeats in its lists.
@@ -64,8 +98,8 @@ pub fn Meaning.fits<Fact: Key + Copy + Owned, Name: Copy + Owned>(
   claim result == @is_of(action)
 
   @cost == action.cost
-    and lists_just(action.requires, @requires)
     and lists_just(action.adds, @adds)
+    and lists_just(action.requires, @requires)
     and lists_just(action.removes, @removes)
 }
 

@@ -2,7 +2,7 @@
 // out of budget shows nothing, so it can make an answer less exact, but never wrong.
 part proofs/blame
 
-import ./actions { Action, is_impossible, is_possible_without, meaning_of }
+import ./actions { Action, is_impossible, is_possible_without }
 import ./catalog { Catalog, Scope, a_plan_makes_it_possible, it_is_unreachable }
 import ./detours
 import ./in_parts
@@ -17,9 +17,8 @@ type Verdict = possible(List<Size>, List<Size>) | impossible | unknown
 // facts have been read again. They take a few hundredths of a second.
 const free_rereading = 300_000
 
-// The actions that the searches have read so far, each with its size, and the sizes that they've
-// read again.
-type Reading { sizes: Map<Size, Size> = Map(), reread: Size = 0 }
+// The actions that the searches have read so far, and how many of their facts they've read again.
+type Reading { positions: Set<Size> = Set(), reread: Size = 0 }
 
 // Returns the facts that can't be reached even as a goal of their own, and whether it has shown
 // that the others can.
@@ -105,7 +104,7 @@ fn search_in_groups<Name: Copy + Owned, Fact: Key + Copy + Owned>(
     if verdict is :possible(steps, relevant) {
       done += group.size
       repeats = steps.count(step => used_actions.has(step))
-      is_rereading = reading.record(catalog.actions, relevant)
+      is_rereading = reading.record(catalog, relevant)
       if 2 * repeats > steps.size or is_rereading { group_size = 2 * group.size }
       used_actions.extend(steps)
       last_visits = allowed - left
@@ -124,23 +123,18 @@ fn search_in_groups<Name: Copy + Owned, Fact: Key + Copy + Owned>(
 // that was reading again. A search takes time for each, however few states it visits.
 fn Reading.record<Name: Copy + Owned, Fact: Key + Copy + Owned>(
   edit self,
-  actions: [Action<Name, Fact>],
+  catalog: Catalog<Name, Fact>,
   positions: [Size],
 ) -> Bool {
-  proved require are_below(positions, actions.size)
+  proved require are_below(positions, catalog.actions.size)
   claim never panics
   claim terminates
 
   var new: Size = 0, again: Size = 0
   for position in positions {
-    if @sizes.get(position) is some(size) {
-      again.add_capped(size)
-    } else {
-      action = meaning_of(actions[position])
-      size = Size(action.requires.size + action.adds.size + action.removes.size)
-      @sizes[position] = size
-      new.add_capped(size)
-    }
+    action = catalog.tidy_action(position)
+    size = Size(action.requires.size + action.adds.size + action.removes.size)
+    if @positions.add(position) { new.add_capped(size) } else { again.add_capped(size) }
   }
 
   @reread.add_capped(again)

@@ -3,9 +3,9 @@
 part current, relevance, proofs/catalog, proofs/current, proofs/out_of_reach, proofs/same_plans
 
 import ./actions {
-  Action, all_hold_after, are_from, cost_of, mean_the_same, holds_after, is_impossible,
-  is_lower_bound, is_plan, meaning_of, needs_every_step, reaches, short_list, still_work,
-  stops_at_the_goal,
+  Action, all_hold_after, are_from, cost_of, holds_after, is_impossible, is_lower_bound, is_plan,
+  mean_the_same, meaning_of, needs_every_step, reaches, still_work, stops_at_the_goal,
+  without_repeats,
 }
 import ./detours
 import ./relaxation { Distance, Relaxation, is_closed, is_unreached }
@@ -17,7 +17,10 @@ pub type Catalog<Name: Copy + Owned, Fact: Key + Copy + Owned> {
   pub readonly actions: List<Action<Name, Fact>>,
   adders: Map<Fact, List<Size>>,
   removable: Set<Fact>,
+  // Copies of just the actions that repeat a fact, by their positions, with the repeats left out.
+  tidied: Map<Size, Action<Name, Fact>>,
 }
+  claim stand_in_for(@tidied, @actions)
   claim lists_adders(@adders, @actions, @actions.size)
   claim every _, positions in @adders { are_below(positions, @actions.size) }
 
@@ -59,7 +62,35 @@ pub fn Catalog.new(take actions: List<Action<Name, Fact>>) -> Catalog<Name, Fact
     removable.extend(action.removes)
   }
 
-  Catalog { actions, adders, removable }
+  tidied = tidy(actions)
+  Catalog { actions, adders, removable, tidied }
+}
+
+fn tidy<Name: Copy + Owned, Fact: Key + Copy + Owned>(
+  actions: [Action<Name, Fact>],
+) -> Map<Size, Action<Name, Fact>> {
+  claim never panics
+  claim terminates
+  claim stand_in_for(result, actions)
+
+  var tidied = Map<Size, Action<Name, Fact>>()
+  for position, action in actions {
+    invariant stand_in_for(tidied, actions)
+
+    tidied[position] = without_repeats(action) else continue
+  }
+
+  tidied
+}
+
+// Returns an action with each fact listed once. A repeat would take time whenever it was read, and
+// would mislead the search, which counts the facts of an action and the ways to a fact.
+pub fn Catalog.tidy_action(self, position: Size) -> read Action<Name, Fact> {
+  proved require position < @actions.size
+  claim never panics
+  claim mean_the_same(result, @actions[position])
+
+  @tidied.get(position) else @actions[position]
 }
 
 // Returns just the task that there would be if the actions that can never run weren't declared.
@@ -152,7 +183,10 @@ fn Catalog.task_of(
   // The user's order is kept, so that ties tend to go to the action that was declared first, and
   // an action's operator can be found by halving.
   operators = positions.keys().sorted().map(position => @operator(position, facts))
-  task = Task(facts.size, operators, state_of(start, facts), distinct_numbers_of(goal, facts))
+  task =
+    Task(facts.size, operators, state_of(start, facts), numbers_of(Set.of(goal).into_list(), facts))
+  prove every operator in task.operators { positions.has(operator.action) }
+  proof only_fixed_facts_are_dropped(relevant, task, @actions, start, goal)
   proof bounds_carry_over(task, @actions, facts, start, goal, out)
   proof plans_carry_over(task, @actions, facts, start, goal, out.actions, removed)
   proof working_steps_carry_over(task, @actions, facts, start, goal, out)
@@ -164,29 +198,14 @@ fn Catalog.operator(self, position: Size, kept: Set<Fact>) -> Operator {
   claim never panics
   claim result.action == position and stands_for(result, @actions[position], kept)
 
-  action = @actions[position]
+  action = @tidy_action(position)
   Operator {
     action: position,
-    requires: distinct_numbers_of(action.requires, kept),
-    adds: distinct_numbers_of(action.adds, kept),
-    removes: distinct_numbers_of(action.removes, kept),
+    requires: numbers_of(action.requires, kept),
+    adds: numbers_of(action.adds, kept),
+    removes: numbers_of(action.removes, kept),
     cost: action.cost,
   }
-}
-
-// The search goes by how many actions add a fact, and how many facts an action requires, so each
-// number is only listed once.
-fn distinct_numbers_of<Fact: Key + Copy + Owned>(facts: [Fact], kept: Set<Fact>) -> List<Size> {
-  claim are_numbers_of(result, facts, kept)
-  claim every later in 0..result.size { not result[..later].has(result[later]) }
-
-  numbers = numbers_of(facts, kept)
-  if numbers.size > short_list { return Set.of(numbers).into_list() }
-  for at, number in numbers {
-    if numbers[..at].has(number) { return Set.of(numbers).into_list() }
-  }
-
-  numbers
 }
 
 // A fact's number is its position among those that were kept. The others are dropped.

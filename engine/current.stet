@@ -49,7 +49,7 @@ fn Catalog.position_of(self, step: Action<Name, Fact>) -> Size? {
 
   prove every action in @actions { action.adds.has(rarest) or not mean_the_same(action, step) }
   adders = try @adders.get(rarest)
-  adders.first_where(position => meaning.fits(@actions[position]))
+  adders.first_where(position => meaning.fits(@tidy_action(position)))
 }
 
 // Returns a task's operators for the actions at these positions. It skips the actions that the task

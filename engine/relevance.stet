@@ -68,8 +68,9 @@ fn Catalog.work_back(
         }
 
         if skipped.has(position) or not found.positions.add(position) { continue }
-        found.note_removal(@actions[position].removes, start)
-        found.need(@actions[position].requires, start, removable)
+        action = @tidy_action(position)
+        found.note_removal(action.removes, start)
+        found.need(action.requires, start, removable)
       }
     }
 

@@ -16,6 +16,17 @@ spec fn lists_adders<Name: Copy + Owned, Fact: Key + Copy + Owned>(
   }
 }
 
+spec fn stand_in_for<Name: Copy + Owned, Fact: Key + Copy + Owned>(
+  copies: Map<Size, Action<Name, Fact>>,
+  actions: [Action<Name, Fact>],
+) -> Bool {
+  opaque
+
+  every position, action in copies {
+    position < actions.size and mean_the_same(action, actions[position])
+  }
+}
+
 // Whether the positions include each action that adds one of the first `count` facts, unless
 // it's skipped.
 spec fn has_adders<Name: Copy + Owned, Fact: Key + Copy + Owned>(

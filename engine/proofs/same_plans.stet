@@ -38,6 +38,18 @@ spec fn drops_only_fixed<Name: Copy + Owned, Fact: Key + Copy + Owned>(
   }
 }
 
+proof fn only_fixed_facts_are_dropped<Name: Copy + Owned, Fact: Key + Copy + Owned>(
+  relevant: Relevant<Fact>,
+  task: Task,
+  actions: [Action<Name, Fact>],
+  start: Set<Fact>,
+  goal: [Fact],
+) {
+  require relevant.covers(actions, start, goal)
+  require every operator in task.operators { relevant.positions.has(operator.action) }
+  claim drops_only_fixed(task, actions, relevant.facts, relevant.removed, start, goal)
+}
+
 // Whether a state has just those kept facts that hold after the first `count` steps, and the fixed
 // facts still hold too.
 spec fn agrees<Name: Copy + Owned, Fact: Key + Copy + Owned>(
