@@ -1,7 +1,7 @@
 # Notes
 
 ## Open questions about the spec
-None.
+1. Do parts "share only an optional tool" if one of them uses up something on the way to it, such as a coin that could have bought it, or if several can each make it? For now they don't, so they're searched as one, and their states can multiply in every mode.
 
 ## Rules that must always hold
 1. Every action in my plan can run when its turn comes, and my goal holds at the end.
@@ -35,17 +35,17 @@ None.
 - When each goal fact can be reached, but not all at once, the answer is `:conflict`, with facts that can't hold together.
 - A misspelled goal fact takes about as long to report as a plan for the rest would take, however much the goal's facts share.
 - Blamed facts come in the goal's order, once each. If there are several conflicts, one is named. If some facts are unreachable, conflicts among the rest aren't looked for.
-- Unrelated parts of a goal add to the states that a call needs, and don't multiply them. That goes for plans in every mode, for showing that a goal is impossible, and for blame. The exception is a shared step that the planner misses. It checks the 16 most widely required facts as if nothing were removed, and otherwise tries other parts first, within a limit. If both miss the step, the parts are searched as one and their states multiply. Listing the shared fact in the goal avoids that.
-- Where parts share only an optional tool that nothing removes, their states to a first plan add up too, in the quick and best modes, whatever the tool costs. That needs the way to the tool to be its own: if a part's plan uses up something on that way, or several parts can each make the tool, they're searched as one. So they are in the cheapest mode, and while the best mode improves its plan, unless one part's cheapest plan gets the tool.
+- Unrelated parts of a goal add to the states that a call needs, and don't multiply them. That goes for plans in every mode, for showing that a goal is impossible, and for blame. One exception is exact blame behind a long shared step, which may repeat that step's search for each goal fact. The other is a shared step that the planner misses. It checks the 16 most widely required facts as if nothing were removed, and otherwise tries other parts first, within a limit. If both miss the step, the parts may be searched as one, and their states then multiply. Listing the shared fact in the goal avoids that.
+- Where parts share only an optional tool that nothing removes, their states to a first plan add up too, in the quick and best modes, whatever the tool costs. They may still multiply in the cheapest mode, and while the best mode improves its plan.
 - Parts that only might share a step are first tried apart, and the states of those tries count against the budget too.
 - Each current step stands for the first action with the same cost and the same facts in each of its three lists, whatever their order or repeats, and the plan has that action, with its name. The steps still work if each has such an action, each can run at its turn, and the goal holds at the end. That goes even for a step that has nothing to do with the goal. Checking them takes nothing from the budget, and the cheapest mode ignores them.
 - If my current steps still work, the quick mode doesn't search, and gives them back in their order. By rule 6 it leaves out any that the plan works without, even free ones.
 - No plan goes on once the goal holds, or comes back to a world that it's been in, even one that's made of my current steps.
-- When it searches, the quick mode leans toward cheap actions, but its plan may cost any amount more than the cheapest. What it solves easily at equal costs, it solves at any costs.
+- When it searches, the quick mode leans toward cheap actions, but its plan may cost any amount more than the cheapest. Uneven costs add up to 10,000 states to each search of a part, so over many parts they can use up a budget that's plenty at equal costs.
 - Where costs give the cheapest mode nothing to choose by, it heads for the goal as the quick mode does.
-- The best mode first does just what the quick mode does. If that finds no plan, it gives the same answer, with the same blame.
+- The best mode first does just what the quick mode does. If that finds no plan, it gives the same answer, with the same blame, even where the cheapest mode would find one.
 - It only leaves that plan for one that's strictly cheaper as a whole. So once one part gets cheaper, the others' steps may be regrouped, or swapped for equally cheap ones. If that plan came from my current steps, the whole budget goes to improving it, so a small budget may leave it costlier than a fresh plan would be.
-- It improves the plan early, and not only once it can show which is cheapest. What the cheapest mode solves, it solves as cheaply within a few times the states, and a state takes about as long.
+- It improves the plan early, and not only once it can show which is cheapest. Once it has a first plan, what the cheapest mode solves, it solves as cheaply within a few times the states, and a state takes about as long.
 - Once it has a plan, it only stops when the budget ends, or when 100 × cost is at most (100 + margin) × floor for the whole plan. The other modes ignore the margin.
 - In the best mode, every part gets a plan before any is improved, and a hard part doesn't keep an easy one from getting its cheapest plan, wherever they come in the goal.
 - The floor is the cost in the cheapest mode, and may be 0 in the quick mode. In the best mode it starts from the cheapest mode's estimate, and counts every part, and a shared step only once.

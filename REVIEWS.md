@@ -1,4 +1,5 @@
 # Reviews
+These describe the commits that they name. Bugs 1, 3, 4, 6 and 7 have since been fixed, as have the inputs of bug 2. README.md gives the limits behind bugs 2, 5 and 8.
 
 ## 2027-01-07, at 269932c
 Three bugs. None is a plan that doesn't work, a wrong floor or false blame. Budgets are the default, and costs are 1, unless they're given.
