@@ -74,11 +74,7 @@ fn tidy<Name: Copy + Owned, Fact: Key + Copy + Owned>(
   claim stand_in_for(result, actions)
 
   var tidied = Map<Size, Action<Name, Fact>>()
-  for position, action in actions {
-    invariant stand_in_for(tidied, actions)
-
-    tidied[position] = without_repeats(action) else continue
-  }
+  for position, action in actions { tidied[position] = without_repeats(action) else continue }
 
   tidied
 }

@@ -39,8 +39,9 @@ fn straighten(task: Task, plan: [Size]) -> List<Size> {
   var unmet = List<Size>()
   for at, step in plan {
     invariant leads_to(task, task.start, kept, state) and task.is_plan(state, plan[at..])
-    invariant state.size == task.start.size and every fact in unmet { task.goal.has(fact) }
     invariant kept.size <= at and task.cost_of(kept) <= task.cost_of(plan[..at])
+
+    // The goal didn't hold before any step that was kept, and cutting out a loop can't change that.
     invariant ends_at_the_goal(task, kept)
 
     proof a_plan_goes_on(task, task.start, kept, state, [])
@@ -51,7 +52,6 @@ fn straighten(task: Task, plan: [Size]) -> List<Size> {
     if not seen.add(states.hash(state)) { kept.truncate(steps_until(task, kept, state)) }
   }
 
-  proof a_plan_goes_on(task, task.start, kept, state, [])
   kept
 }
 
@@ -79,9 +79,6 @@ fn steps_until(task: Task, steps: [Size], end: State) -> Size {
 
   var state = copy task.start
   for at, step in steps {
-    invariant leads_to(task, task.start, steps[..at], state)
-    invariant leads_to(task, state, steps[at..], end) and state.size == task.start.size
-
     if state == end { return at }
     proof a_step_leads_on(task, task.start, steps[..at], state, step)
     task.operators[step].apply(edit state)

@@ -27,8 +27,6 @@ fn Catalog.relevant_to(
 
   var found = @work_back(start, goal, skipped, removable)
   for _ in 0..most_rounds {
-    invariant found.is_complete(@actions, start, goal, skipped)
-
     if found.facts.all(fact => not start.has(fact) or found.removed.has(fact)) { return found }
     found = @work_back(start, goal, skipped, found.removed)
   }

@@ -98,12 +98,9 @@ proof fn the_rest_works<Name: Copy + Owned, Fact: Key + Copy + Owned>(
   if turn == steps.size { return }
 
   step = steps[turn]
-  spec later = numbers_for(task, positions[turn + 1..])
   if number_for(task, positions[turn]) is some(number) {
     operator = task.operators[number]
-    prove rest == [number] + later
     prove stands_for(operator, step, kept)
-    prove has_all(state, operator.requires)
     the_rest_works(
       task,
       actions,
@@ -117,7 +114,6 @@ proof fn the_rest_works<Name: Copy + Owned, Fact: Key + Copy + Owned>(
       operator.after(state),
     )
   } else {
-    prove rest == later
     it_never_holds(out, actions, start, goal, steps, turn)
     prove every number in 0..kept.size { not step.adds.has(kept.key_at(number)) }
     the_rest_works(task, actions, kept, start, goal, out, steps, positions, turn + 1, state)

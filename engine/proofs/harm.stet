@@ -82,7 +82,6 @@ pub proof fn a_harmless_part_can_go_first(
 
   prove every fact in harm.facts { subtask.origin.facts.has(fact) }
   prove harm.is_contained(task, after)
-  prove harm.can_follow(task, after, world, after)
   prove every bound: Bound {
     if task.is_lower_bound(after, bound.cost) { task.is_lower_bound(world, bound.cost) }
   } by {
@@ -90,8 +89,6 @@ pub proof fn a_harmless_part_can_go_first(
       if task.is_plan(world, route.steps) { bound.cost <= task.cost_of(route.steps) }
     } by {
       the_rest_still_works(harm, task, after, world, after, route.steps)
-      spec rest = Route { steps: harm.other_steps(task, route.steps) }
-      prove task.is_plan(after, rest.steps)
     }
   }
 }
@@ -113,7 +110,6 @@ proof fn the_rest_still_works(
     operator = task.operators[first]
     next = if harm.operators.has(first) { ahead } else { operator.after(ahead) }
     prove harm.operators.has(first) or task.can_all_run(ahead, [first])
-    prove harm.can_follow(task, after, operator.after(state), next)
     the_rest_still_works(harm, task, after, operator.after(state), next, steps[1..])
   }
 }

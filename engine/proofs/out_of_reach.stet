@@ -64,18 +64,9 @@ proof fn it_is_out_of_reach<Name: Copy + Owned, Fact: Key + Copy + Owned>(
   require lists_stuck(out.actions, task, distances, task.operators.size)
   claim out.is_true_of(actions, start)
 
-  prove every fact in out.facts { not start.has(fact) }
   prove every position, action in actions {
     if out.actions.has(position) {
       any fact in action.requires { out.facts.has(fact) }
-    }
-  }
-
-  prove every position, action in actions {
-    every number in 0..kept.size {
-      if action.adds.has(kept.key_at(number)) and is_unreached(distances, number) {
-        out.actions.has(position)
-      }
     }
   }
 }

@@ -175,11 +175,6 @@ pub proof fn a_lean_plan_carries_over<Name: Copy + Owned, Fact: Key + Copy + Own
   require steps.size <= Size.max_items()
   claim is_plan(steps, start, goal) and needs_every_step(steps, start, goal)
   claim stops_at_the_goal(steps, start, goal)
-
-  prove every count in 0..steps.size { not is_plan(steps[..count], start, goal) } by {
-    spec route = Route { steps: numbers[..count] }
-    prove are_actions_for(steps[..count], route.steps, task, actions)
-  }
 }
 
 pub proof fn a_plan_makes_it_possible<Name: Copy + Owned, Fact: Key + Copy + Owned>(
