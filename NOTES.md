@@ -33,7 +33,7 @@
 - The start state takes nothing from the budget. So even a budget of 0 names the goal facts that would be out of reach if nothing were ever removed.
 - A state counts against the budget again each time that a search in the cheapest or the best mode finds a cheaper way to it, and each time that another search visits it.
 - When each goal fact can be reached, but not all at once, the answer is `:conflict`, with facts that can't hold together.
-- A misspelled goal fact takes about as long to report as a plan for the rest would take, however much the goal's facts share.
+- A misspelled goal fact takes about as long to report as a plan for the rest would take, however many actions are behind what they share. The exception is a long shared step, as below.
 - Blamed facts come in the goal's order, once each. If there are several conflicts, one is named. If some facts are unreachable, conflicts among the rest aren't looked for.
 - Unrelated parts of a goal add to the states that a call needs, and don't multiply them. That goes for plans in every mode, for showing that a goal is impossible, and for blame. One exception is exact blame behind a long shared step, which may repeat that step's search for each goal fact. The other is a shared step that the planner misses. It checks the 16 most widely required facts as if nothing were removed, and otherwise tries other parts first, within a limit. If both miss the step, the parts may be searched as one, and their states then multiply. Listing the shared fact in the goal avoids that.
 - Where parts share only an optional tool that nothing removes, their states to a first plan add up too, in the quick and best modes, whatever the tool costs. They may still multiply in the cheapest mode, and while the best mode improves its plan.

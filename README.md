@@ -127,7 +127,7 @@ Some small problems outrun the default budget. Where that's only so in the cheap
 - Showing that a part is impossible can mean visiting all of its states. A tower of eight blocks whose bottom one should also be on top isn't found out.
 - An action that requires many facts makes them all one part. Upgrading nine services for one last step is too much for the cheapest mode, and two servers that want one port aren't found out if that step also requires 20 files that each have two mirrors. List those facts in the goal in place of that action.
 - To weigh an optional tool, the cheapest mode searches all the parts that could use it as one, unless one of them alone would get it. Six such services can be too many. The best mode does the same once it has a plan, so it may spend its whole budget and save nothing.
-- Every mode searches those parts as one if several can each make the tool, or if one part's plan uses up something on the way to it, such as a coin that could have bought it. A hundred services can then be too many. If the tool is worth having, list it in the goal.
+- Every mode searches those parts as one if several can each make the tool, or if one part's plan uses up something on the way to it, such as a coin that could have bought it. A hundred services can then be too many.
 - Hard parts can still be searched as one, if the planner doesn't see that they all need their shared step. That can happen when the need only shows once something is removed, or 16 other facts are as widely required, and much of each part could do without the step. Three towers of seven blocks can then be too much for the cheapest mode. List the shared fact in the goal.
 
 The budget limits states, and not time or memory:
@@ -164,7 +164,7 @@ The budget limits states, and not time or memory:
 **Only tested.**
 - That the budget is spent well, so that a large enough one gives an answer. The guidance and the blame are tried on larger puzzles with tight budgets, and some large calls are timed.
 - That unrelated parts only add to the states, that the quick mode copes with any costs and leans toward cheap actions, and that free actions don't hold up the cheapest mode.
-- That an optional tool doesn't multiply the states of a first plan, and that a misspelled goal fact is reported about as fast as a plan is made.
+- That an optional tool doesn't multiply the states of a first plan, and that a misspelled fact among thousands of easy ones is reported about as fast as they're planned.
 - That repeats in a list, and actions that can never run, change neither the answer nor the states. Drawn problems are compared with and without them.
 - That a larger budget never gives the best mode a costlier plan or a lower floor, and that it stops as soon as it's within the margin. Those are tried at every budget on hundreds of small problems.
 - That the best mode improves its plan early, that its floor starts from the cheapest mode's estimate and rises, that after its first plan it keeps within a few times that mode's states, and that a hard part doesn't hold up an easy one.
