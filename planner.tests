@@ -258,6 +258,5 @@ test "two facts that conflict are found among many, on a small budget" {
 
 test "an unreachable fact is named at the end of a long setup" {
   setup = puzzles.layers(500).with_servers().wanting(["site"])
-  expect Planner(setup.actions).plan(setup.start, setup.goal, :quick)
-    == :unreachable(["site"], :exact)
+  expect setup.ask(:quick) == :unreachable(["site"], :exact)
 }

@@ -1,10 +1,10 @@
 // Times each mode on large problems. Build it with optimizations first.
-import planner { Mode, Planner, default_budget }
+import planner { Mode, default_budget }
 import ./puzzles { Puzzle }
 
 fn time(puzzle: Puzzle, mode: Mode, budget: Size = default_budget) {
   began = Clock.monotonic()
-  outcome = Planner(puzzle.actions).plan(puzzle.start, puzzle.goal, mode, budget)
+  outcome = puzzle.ask(mode, budget)
   took = Clock.monotonic() - began
   answer = match outcome {
     :found(plan) =>

@@ -1,5 +1,5 @@
 // Well-known planning problems of any size, for the tests and the benchmark.
-import planner { Action }
+import planner { Action, Margin, Mode, Outcome, Plan, Planner, default_budget }
 import random
 
 pub data Puzzle {
@@ -7,6 +7,29 @@ pub data Puzzle {
   actions: List<Action<Text, Text>> = [],
   start: List<Text> = [],
   goal: List<Text> = [],
+}
+
+// Makes a planner for its actions, and asks that for its goal.
+pub fn Puzzle.ask(
+  self,
+  mode: Mode,
+  budget: Size = default_budget,
+  margin: Margin = 0,
+  current: [Action<Text, Text>] = [],
+) -> Outcome<Text, Text> {
+  Planner(@actions).plan(@start, @goal, mode, budget, margin, current)
+}
+
+// Asks for a plan, and panics if it gets any other answer.
+pub fn Puzzle.solve(
+  self,
+  mode: Mode,
+  budget: Size = default_budget,
+  margin: Margin = 0,
+  current: [Action<Text, Text>] = [],
+) -> Plan<Text, Text> {
+  :found(plan) = @ask(mode, budget, margin, current) else panic("no plan for {@title}")
+  plan
 }
 
 // Adds an action that keeps some of the facts that it requires, and uses up the rest.

@@ -40,7 +40,7 @@ fn check_a_long_setup(mode: Mode) {
 
 fn check_a_long_chain() {
   setup = puzzles.layers(5000).with_servers().wanting(["site"])
-  outcome = Planner(setup.actions).plan(setup.start, setup.goal, :quick)
+  outcome = setup.ask(:quick)
   check(outcome == :unreachable(["site"], :exact), setup.title)
 }
 
@@ -57,16 +57,13 @@ fn check_many_services(mode: Mode) {
 
 fn check_an_optional_tool(cost: u32) {
   setup = puzzles.services_by_hand_or_tool(500).with_tool(cost)
-  check(
-    Planner(setup.actions).plan(setup.start, setup.goal, :best, 15_000) is :found(_),
-    setup.title,
-  )
+  check(setup.ask(:best, 15_000) is :found(_), setup.title)
 }
 
 // There's a plan, but showing that one is the cheapest takes far more states than the default.
 fn check_a_spent_budget() {
   puzzle = puzzles.gripper(20)
-  outcome = Planner(puzzle.actions).plan(puzzle.start, puzzle.goal, :cheapest)
+  outcome = puzzle.ask(:cheapest)
   check(outcome is :out_of_budget, puzzle.title)
 }
 
@@ -88,7 +85,7 @@ fn check_the_best_of_a_spent_budget() {
 fn check_a_long_detour() {
   round = puzzles.round(8)
   current = round.tour(0, List.filled_by(20_000, n => n % 8 + 1))
-  outcome = Planner(round.actions).plan(round.start, round.goal, :quick, 0, current: current)
+  outcome = round.ask(:quick, 0, current: current)
   check(outcome is :found(plan) and plan.cost == 326, "a long detour")
 }
 

@@ -1,11 +1,11 @@
 // Times large calls against others on the same machine, to catch work that grows too fast.
-import planner { Action, Mode, Outcome, Planner, default_budget }
+import planner { Action, Mode, Outcome, default_budget }
 import random
 import /bench/puzzles { Puzzle }
 
 fn time(puzzle: Puzzle, mode: Mode, budget: Size, current: [Action<Text, Text>] = []) -> Duration {
   began = Clock.monotonic()
-  _ = Planner(puzzle.actions).plan(puzzle.start, puzzle.goal, mode, budget, current: current)
+  _ = puzzle.ask(mode, budget, current: current)
   Clock.monotonic() - began
 }
 
@@ -44,9 +44,7 @@ fn installed_layers(count: Size) -> Puzzle {
 
 fn check_blame(puzzle: Puzzle, mode: Mode, expected: Outcome<Text, Text>, limit: Duration) {
   check_time(puzzle, mode, default_budget, limit)
-  if Planner(puzzle.actions).plan(puzzle.start, puzzle.goal, mode) != expected {
-    panic("wrong blame for {puzzle.title}")
-  }
+  if puzzle.ask(mode) != expected { panic("wrong blame for {puzzle.title}") }
 }
 
 fn check_a_typo_among_many_apps() {
@@ -154,7 +152,7 @@ fn check_that_repeats_are_quick() {
   setup = puzzles.downloads(2000, 1).bundled()
   twice = setup.repeating_adds(2)
   check_time(twice, :cheapest, 2001, time(setup, :cheapest, 2001) * 3)
-  outcome = Planner(twice.actions).plan(twice.start, twice.goal, :cheapest)
+  outcome = twice.ask(:cheapest)
   if not (outcome is :found(plan) and plan.cost == 2001 and plan.budget_used == 2001) {
     panic("wrong answer for {twice.title}")
   }

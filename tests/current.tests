@@ -1,18 +1,6 @@
 // A caller hands back the steps that are left of a plan, when it plans again.
-import planner { Action, Mode, Plan, Planner, default_budget }
+import planner { Action, Mode, Plan, default_budget }
 import /bench/puzzles { Puzzle }
-
-fn replan(
-  puzzle: Puzzle,
-  current: [Action<Text, Text>],
-  mode: Mode,
-  budget: Size = default_budget,
-  margin: Int = 0,
-) -> Plan<Text, Text> {
-  outcome = Planner(puzzle.actions).plan(puzzle.start, puzzle.goal, mode, budget, margin, current)
-  :found(plan) = outcome else panic("no plan for {puzzle.title}")
-  plan
-}
 
 fn two_steps_in() -> (Puzzle, List<Action<Text, Text>>) {
   round = Puzzle { ..puzzles.round(20), start: ["at 3", "item 3"] }
@@ -21,7 +9,7 @@ fn two_steps_in() -> (Puzzle, List<Action<Text, Text>>) {
 
 test "two steps into a round, the quick mode gives the rest back without a search" {
   (round, current) = two_steps_in()
-  plan = replan(round, current, :quick, each(0, default_budget))
+  plan = round.solve(:quick, each(0, default_budget), current: current)
   expect plan.steps == current and plan.steps.size == 39
   expect plan.cost == 214 and plan.budget_used == 0
 }
@@ -29,25 +17,25 @@ test "two steps into a round, the quick mode gives the rest back without a searc
 test "the best mode keeps them on a small budget, and spends that on the floor" {
   (round, current) = two_steps_in()
   budget: Size = each(0, 100, 500)
-  plan = replan(round, current, :best, budget)
+  plan = round.solve(:best, budget, current: current)
   expect plan.steps == current and plan.cost == 214
   expect 100 <= plan.floor <= 214 and plan.budget_used == budget
 }
 
 test "it spends nothing if they're within the margin" {
   (round, current) = two_steps_in()
-  plan = replan(round, current, :best, margin: 114)
+  plan = round.solve(:best, margin: 114, current: current)
   expect plan.steps == current and plan.budget_used == 0
 }
 
 test "a poor tour is only improved by the best mode, given a budget" {
   round = puzzles.round(8)
   current = round.tour(0, [1, 2, 3, 4, 5, 6, 7, 8])
-  quick = replan(round, current, :quick)
+  quick = round.solve(:quick, current: current)
   expect quick.steps == current and quick.steps.size == 17 and quick.cost == 326
-  expect replan(round, current, :best, 0).steps == current
+  expect round.solve(:best, 0, current: current).steps == current
 
-  best = replan(round, current, :best)
+  best = round.solve(:best, current: current)
   expect best.cost == 148 and best.floor == 148
 }
 
@@ -55,7 +43,7 @@ test "she doesn't turn round for a plan that's just as cheap" {
   round = puzzles.round(8)
   places: List<Int> = [3, 6, 4, 8, 5, 2, 7, 1]
   current = round.tour(0, each(places, places.reversed()))
-  plan = replan(round, current, :best)
+  plan = round.solve(:best, current: current)
   expect plan.steps == current and plan.cost == 148 and plan.floor == 148
 }
 
@@ -79,19 +67,19 @@ fn patched_servers() -> Puzzle {
 
 test "servers that someone else has patched aren't restarted" {
   servers = patched_servers().priced([each(0, 1)])
-  plan = replan(servers, servers.actions[..4], each(Mode.all), each(0, default_budget))
+  plan = servers.solve(each(Mode.all), each(0, default_budget), current: servers.actions[..4])
   expect plan == Plan { steps: [], cost: 0, floor: 0, budget_used: 0 }
 }
 
 test "nor are they when there's something else left to do" {
   current = each(patching() + [write_docs], [write_docs] + patching())
-  plan = replan(patched_servers().wanting(["docs"]), current, each(Mode.quick, Mode.best), 0)
+  plan = patched_servers().wanting(["docs"]).solve(each(Mode.quick, Mode.best), 0, current: current)
   expect plan.steps == [write_docs] and plan.cost == 1
 }
 
 test "they still are if they need the patch" {
   servers = Puzzle { ..patched_servers(), start: ["db up", "web up"] }.wanting(["docs"])
   current = each(patching() + [write_docs], [write_docs] + patching())
-  plan = replan(servers, current, each(Mode.quick, Mode.best), 0)
+  plan = servers.solve(each(Mode.quick, Mode.best), 0, current: current)
   expect plan.steps == current and plan.cost == 5
 }

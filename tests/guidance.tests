@@ -1,34 +1,28 @@
 // A search without good estimates would need far more states than these budgets allow.
-import planner { Action, Mode, Planner, Plan, default_budget, reaches }
+import planner { Action, Mode, default_budget, reaches }
 import random
 import /bench/puzzles { Puzzle }
 
-fn solve(puzzle: Puzzle, mode: Mode, budget: Size) -> Plan<Text, Text> {
-  outcome = Planner(puzzle.actions).plan(puzzle.start, puzzle.goal, mode, budget)
-  :found(plan) = outcome else panic("no plan for {puzzle.title}")
-  plan
-}
-
 test "the quick mode solves large puzzles in few states" {
   puzzle = each(puzzles.gripper(20), puzzles.blocks(12, 2), puzzles.deliveries(20, 1))
-  expect reaches(solve(puzzle, :quick, 400).steps, puzzle.start, puzzle.goal)
+  expect reaches(puzzle.solve(:quick, 400).steps, puzzle.start, puzzle.goal)
 }
 
 test "both modes go straight to a goal that nothing gets in the way of" {
   mode = each(Mode.all)
-  expect solve(puzzles.grid(20), mode, 38).cost == 38
-  expect solve(puzzles.installs(200, each(0, 1)), mode, 200).steps.size == 200
+  expect puzzles.grid(20).solve(mode, 38).cost == 38
+  expect puzzles.installs(200, each(0, 1)).solve(mode, 200).steps.size == 200
 }
 
 test "the cheapest mode finds the known best for the gripper" {
   balls = each(2, 4, 6)
-  expect solve(puzzles.gripper(balls), :cheapest, 2000).cost == 3 * balls - 1
+  expect puzzles.gripper(balls).solve(:cheapest, 2000).cost == 3 * balls - 1
 }
 
 test "the quick mode restacks blocks at uneven costs" {
   costs: List<u32> = each([3, 10, 1, 7, 2, 9, 5], [1, 10, 100], [1, 2, 3, 4, 5, 6, 7])
   puzzle = puzzles.blocks(each(15, 20), each(1, 2, 3)).priced(costs)
-  expect reaches(solve(puzzle, :quick, default_budget).steps, puzzle.start, puzzle.goal)
+  expect reaches(puzzle.solve(:quick, default_budget).steps, puzzle.start, puzzle.goal)
 }
 
 fn hard_puzzles(seed: u64) -> List<Puzzle> {
@@ -41,20 +35,20 @@ test "whatever the costs, the quick mode needs few more states than at equal cos
   var rng = random.new(seed)
   for puzzle in hard_puzzles(seed) {
     costs = List.filled_by(1 + rng.below(40), _ => u32(rng.below(highest + 1)))
-    budget = solve(puzzle.priced([1]), :quick, default_budget).budget_used + 1000
-    expect reaches(solve(puzzle.priced(costs), :quick, budget).steps, puzzle.start, puzzle.goal)
+    budget = puzzle.priced([1]).solve(:quick, default_budget).budget_used + 1000
+    expect reaches(puzzle.priced(costs).solve(:quick, budget).steps, puzzle.start, puzzle.goal)
   }
 }
 
 test "however hard the costs make it, the quick mode takes the cheaper of two like actions" {
   puzzle = puzzles.blocks(12, each(1, 2, 3)).priced([3, 10, 1, 7, 2, 9, 5])
   dear = puzzle.actions.map(action => Action { ..action, cost: action.cost + 10 })
-  plan = solve(Puzzle { ..puzzle, actions: dear + puzzle.actions }, :quick, default_budget)
+  plan = Puzzle { ..puzzle, actions: dear + puzzle.actions }.solve(:quick, default_budget)
   expect plan.steps.all(step => step.cost <= 10)
 }
 
 test "the cheapest mode delivers parcels for free" {
-  expect solve(puzzles.deliveries(10, 1).priced([0]), :cheapest, default_budget).cost == 0
+  expect puzzles.deliveries(10, 1).priced([0]).solve(:cheapest, default_budget).cost == 0
 }
 
 // Ways for a puzzle's own actions to be free, while something else may have a cost.
@@ -81,8 +75,8 @@ fn charging(puzzle: Puzzle, fee: Fee) -> (Puzzle, Int) {
 test "among free actions, the cheapest mode needs few more states than the quick one" {
   fee = each(Fee.all)
   for puzzle in hard_puzzles(u64(each(0..4))) {
-    budget = solve(puzzle.priced([0]), :quick, default_budget).budget_used + 10
+    budget = puzzle.priced([0]).solve(:quick, default_budget).budget_used + 10
     (charged, least_cost) = charging(puzzle, fee)
-    expect solve(charged, :cheapest, budget).cost == least_cost
+    expect charged.solve(:cheapest, budget).cost == least_cost
   }
 }

@@ -7,8 +7,7 @@ import ./model { Problem }
 test "a bundle is ruled out at once, though each added fact is listed twice" {
   servers = puzzles.downloads(30, 1).with_servers().wanting(["proxy", "wiki"])
   setup = servers.bundled().repeating_adds(2)
-  expect Planner(setup.actions).plan(setup.start, setup.goal, each(Mode.all), 1000)
-    == :unreachable(["bundle"], :exact)
+  expect setup.ask(each(Mode.all), 1000) == :unreachable(["bundle"], :exact)
 }
 
 test "a current step stands for an action with the same facts, whatever their order or repeats" {

@@ -1,33 +1,29 @@
 // Unrelated parts of a goal add to the states that a call needs, and don't multiply them.
-import planner { Action, Mode, Outcome, Plan, Planner, default_budget }
+import planner { Action, Mode, Plan, Planner, default_budget }
 import random
 import /bench/puzzles { Puzzle }
 import ./model { Problem }
 
-fn ask(puzzle: Puzzle, mode: Mode, budget: Size = default_budget) -> Outcome<Text, Text> {
-  Planner(puzzle.actions).plan(puzzle.start, puzzle.goal, mode, budget)
-}
-
 test "thirty services are upgraded at the least cost" {
-  expect ask(puzzles.services(30), :cheapest) is :found(plan)
+  expect puzzles.services(30).ask(:cheapest) is :found(plan)
     and plan.steps.size == 90
     and plan.cost == 210
 }
 
 test "a step that they all need is taken once" {
-  expect ask(puzzles.services(30).with_index("new"), :cheapest) is :found(plan)
+  expect puzzles.services(30).with_index("new").ask(:cheapest) is :found(plan)
     and plan.steps.size == 91
     and plan.cost == 212
 }
 
 test "a conflict is found beside thirty services" {
   setup = puzzles.services(30).with_index("new").with_servers().wanting(["proxy", "wiki"])
-  expect ask(setup, each(Mode.all)) == :conflict(["proxy", "wiki"], :exact)
+  expect setup.ask(each(Mode.all)) == :conflict(["proxy", "wiki"], :exact)
 }
 
 test "an unreachable fact is found beside thirty files that each have two mirrors" {
   setup = puzzles.downloads(30, 2).priced([1, 2]).with_servers().wanting(["site"])
-  expect ask(setup, each(Mode.all)) == :unreachable(["site"], :exact)
+  expect setup.ask(each(Mode.all)) == :unreachable(["site"], :exact)
 }
 
 // What every action of every part requires, and where that comes from.
@@ -130,7 +126,7 @@ fn states_needed(puzzle: Puzzle, mode: Mode) -> Size {
   var low: Size = 0, high = default_budget
   while low < high {
     middle = (low + high) / 2
-    is_enough = match ask(puzzle, mode, middle) {
+    is_enough = match puzzle.ask(mode, middle) {
       :found(plan) => mode != :best or plan.floor == plan.cost
       :unreachable(_, precision) | :conflict(_, precision) => precision == :exact
       :out_of_budget => false
@@ -142,11 +138,6 @@ fn states_needed(puzzle: Puzzle, mode: Mode) -> Size {
   low
 }
 
-fn states_for_a_plan(puzzle: Puzzle) -> Size {
-  :found(plan) = ask(puzzle, :cheapest) else panic("no plan for {puzzle.title}")
-  plan.budget_used
-}
-
 fn states_apart(parts: [Puzzle], mode: Mode) -> Size {
   Size(parts.sum(part => states_needed(together([part], 0), mode)))
 }
@@ -154,13 +145,13 @@ fn states_apart(parts: [Puzzle], mode: Mode) -> Size {
 test "a plan for many drawn parts takes about the states that they take apart" {
   (mode, shared, seed) = (each(Mode.all), each(Shared.all), u64(each(0..3)))
   (parts, least_cost) = draw_parts(40, shared, seed)
-  outcome = ask(together(parts, seed), mode, 2 * states_apart(parts, mode))
+  outcome = together(parts, seed).ask(mode, 2 * states_apart(parts, mode))
   expect outcome is :found(plan) and (mode == :quick or plan.cost == least_cost)
 }
 
 test "a step that they all need is shared, even if that only shows once something is removed" {
   setup = puzzles.services(30).with_index("up")
-  expect ask(setup, :cheapest, 200) is :found(plan) and plan.cost == 212
+  expect setup.ask(:cheapest, 200) is :found(plan) and plan.cost == 212
 }
 
 test "an action that can never run doesn't tie the parts together" {
@@ -169,7 +160,7 @@ test "an action that can never run doesn't tie the parts together" {
     setup.actions.push(Action { name: "patch", requires: ["root"], adds: ["{service} new"] })
   }
 
-  expect ask(setup, :cheapest, 200) is :found(plan) and plan.cost == 210
+  expect setup.ask(:cheapest, 200) is :found(plan) and plan.cost == 210
 }
 
 fn patchable_services() -> Puzzle {
@@ -186,7 +177,7 @@ test "nor does one whose way to run is closed further back, or that adds to ever
   var restorable = puzzles.services(9)
   all_up = List.filled_by(9, service => "{service} up")
   restorable.actions.push(Action { name: "restore", requires: ["backup"], adds: all_up })
-  expect ask(each(patchable_services(), restorable), each(Mode.cheapest, Mode.best), 100)
+  expect each(patchable_services(), restorable).ask(each(Mode.cheapest, Mode.best), 100)
       is :found(plan)
     and plan.steps.size == 27
     and plan.cost == 63
@@ -219,7 +210,7 @@ test "a crane that can never be had doesn't tie towers together" {
   }
 
   site.actions.push(Action { name: "hire", requires: ["permit"], adds: ["crane"] })
-  expect ask(site, each(Mode.quick, Mode.best), 2000) is :found(_)
+  expect site.ask(each(Mode.quick, Mode.best), 2000) is :found(_)
 }
 
 // A file can be had with the index or without, so alone it doesn't get the index.
@@ -232,7 +223,7 @@ test "a part that could do without a shared step doesn't tie together those that
   }
 
   setup.goal = files + setup.goal
-  expect ask(setup, :cheapest, 400) is :found(plan) and plan.cost == 212 + files.size
+  expect setup.ask(:cheapest, 400) is :found(plan) and plan.cost == 212 + files.size
 }
 
 // A yard restacks its blocks for a bundle, which takes the cheapest mode about 2,000 states. A
@@ -250,8 +241,8 @@ test "parts that take a long search before they need the shared step aren't tied
     Action { name: "ship by index", requires: ["bundle"], adds: ["shipped"] },
   ]
 
-  budget = 3 * states_for_a_plan(yards(1, shipping))
-  expect ask(yards(3, shipping), :cheapest, budget) is :found(plan) and plan.cost == 3 * 26 + 2
+  budget = 3 * yards(1, shipping).solve(:cheapest).budget_used
+  expect yards(3, shipping).ask(:cheapest, budget) is :found(plan) and plan.cost == 3 * 26 + 2
 }
 
 test "nor are they if that need only shows once something is removed" {
@@ -262,8 +253,8 @@ test "nor are they if that need only shows once something is removed" {
 
   var three = yards(3, shipping), rng = random.new(u64(each(0..4)))
   rng.shuffle(edit three.goal)
-  budget = 3 * states_for_a_plan(yards(1, shipping))
-  expect ask(three, :cheapest, budget) is :found(plan) and plan.cost == 3 * 27 + 2
+  budget = 3 * yards(1, shipping).solve(:cheapest).budget_used
+  expect three.ask(:cheapest, budget) is :found(plan) and plan.cost == 3 * 27 + 2
 }
 
 // Draws a problem that needs the index, though only some of its actions require it. All of them
@@ -301,8 +292,8 @@ test "a plan for hard drawn parts, which each need the index somewhere, takes ab
     least_cost += cost
   }
 
-  states = Size(parts.sum(part => states_for_a_plan(together([part], 0))))
-  expect ask(together(parts, seed), :cheapest, 2 * states) is :found(plan)
+  states = Size(parts.sum(part => together([part], 0).solve(:cheapest).budget_used))
+  expect together(parts, seed).ask(:cheapest, 2 * states) is :found(plan)
     and plan.cost == least_cost
 }
 
@@ -326,7 +317,7 @@ fn workshop(jobs: Size, tools_for: fn(Int) -> List<Int>) -> Puzzle {
 
 test "jobs that could share a tool are planned together, and apart from the other pairs" {
   pairs = workshop(60, job => [job / 2])
-  expect ask(pairs, :cheapest, 1500) is :found(plan) and plan.cost == 30 * 8
+  expect pairs.ask(:cheapest, 1500) is :found(plan) and plan.cost == 30 * 8
 }
 
 // Each pair needs the index for its second job. The first could use it too, but wouldn't pay for
@@ -347,7 +338,7 @@ test "a pair is planned together before it's tied to others by the step that the
     })
   }
 
-  expect ask(pairs, :cheapest, 1500) is :found(plan) and plan.cost == 30 * 8 + 2
+  expect pairs.ask(:cheapest, 1500) is :found(plan) and plan.cost == 30 * 8 + 2
 }
 
 test "related jobs that all wait for one long search don't each repeat it" {
@@ -355,18 +346,18 @@ test "related jobs that all wait for one long search don't each repeat it" {
   for edit action in jobs.actions { action.requires.push("bundle") }
   tower = puzzles.blocks(20, 1).bundled()
   setup = side_by_side([Puzzle { ..tower, goal: [] }, jobs]).priced([1])
-  expect ask(setup, :quick, 6000) is :found(_)
+  expect setup.ask(:quick, 6000) is :found(_)
 }
 
 test "a long chain of related jobs isn't searched again for each link" {
   chain = workshop(500, job => [job, job + 1])
-  expect ask(chain, :quick, 6000) is :found(_)
+  expect chain.ask(:quick, 6000) is :found(_)
 }
 
 test "services that could share a tool get a plan, whatever it costs" {
   set_time_limit(120s)
   setup = puzzles.services_by_hand_or_tool(500).with_tool(each(1, 4, 5, 1000))
-  expect ask(setup, :quick, 15_000) is :found(_)
+  expect setup.ask(:quick, 15_000) is :found(_)
 }
 
 // Bundles a part's goal. The bundle is shipped in one step with the tool, or in three without.
@@ -385,7 +376,7 @@ fn shipped(part: Puzzle) -> Puzzle {
 test "so do towers that could share a crane" {
   set_time_limit(120s)
   site = copies(15, shipped(small_tower())).with_tool(5)
-  expect ask(site, each(Mode.quick, Mode.best), 5000) is :found(_)
+  expect site.ask(each(Mode.quick, Mode.best), 5000) is :found(_)
 }
 
 // The ways that an optional tool may be had. The last only seems to be a way.
@@ -441,19 +432,14 @@ test "however an optional tool is had, and whatever it costs, its parts' states 
   set_time_limit(120s)
   (seed, cost) = (u64(each(0..2)), u32(each(0, 7, 0xffff_ffff)))
   (shop, parts) = (tool_supply(each(Supply.all), cost), draw_parts_for_a_tool(seed))
-  states = 4 * Size(parts.sum(part => quick_states(side_by_side([shop, part]))))
+  states = 4 * Size(parts.sum(part => side_by_side([shop, part]).solve(:quick).budget_used))
   var whole = side_by_side([shop] + parts), rng = random.new(seed)
   rng.shuffle(edit whole.goal)
-  expect ask(whole, :quick, states) is :found(_)
+  expect whole.ask(:quick, states) is :found(_)
 
   // So do those that it takes to find a conflict beside them.
   servers = crowded(2)
-  expect ask(side_by_side([whole, servers]), :quick, 3 * states) == :conflict(servers.goal, :exact)
-}
-
-fn quick_states(puzzle: Puzzle) -> Size {
-  :found(plan) = ask(puzzle, :quick) else panic("no plan for {puzzle.title}")
-  plan.budget_used
+  expect side_by_side([whole, servers]).ask(:quick, 3 * states) == :conflict(servers.goal, :exact)
 }
 
 // A part like this takes in all its dependents at once, to save repeating its search.
@@ -462,8 +448,8 @@ test "hard parts aren't tied by a tool when they take in the steps that depend o
   robot = puzzles.gripper(40)
   var part = Puzzle { ..shipped(robot), goal: robot.goal + ["shipped"] }
   part.actions.push(Action { name: "replace", adds: ["shipped"], cost: 10_000 })
-  states = quick_states(part.with_tool(50))
-  expect ask(copies(10, part).with_tool(50), :quick, 15 * states) is :found(_)
+  states = part.with_tool(50).solve(:quick).budget_used
+  expect copies(10, part).with_tool(50).ask(:quick, 15 * states) is :found(_)
 }
 
 // There's one port too few, so any server could be left out.
@@ -491,24 +477,13 @@ test "blame beside many drawn parts takes a few times the states that they take 
   states = 3 * states_apart(parts, mode)
 
   site = Puzzle { title: "site" }.with_servers().wanting(["site"])
-  outcome = ask(together(parts + [site], seed), mode, states + 2 * states_apart([site], mode))
+  outcome = together(parts + [site], seed).ask(mode, states + 2 * states_apart([site], mode))
   expect outcome == :unreachable(["site"], :exact)
 
   servers = crowded(4)
-  expect ask(together(parts + [servers], seed), mode, states + 2 * states_apart([servers], mode))
+  expect together(parts + [servers], seed).ask(mode, states + 2 * states_apart([servers], mode))
       is :conflict(facts, :exact)
     and facts.sorted() == servers.goal
-}
-
-fn best_plan(
-  puzzle: Puzzle,
-  budget: Size,
-  margin: Int = 0,
-  current: [Action<Text, Text>] = [],
-) -> Plan<Text, Text> {
-  outcome = Planner(puzzle.actions).plan(puzzle.start, puzzle.goal, :best, budget, margin, current)
-  :found(plan) = outcome else panic("no plan for {puzzle.title}")
-  plan
 }
 
 fn cost_within(plan: Plan<Text, Text>, label: Str) -> Int {
@@ -527,24 +502,24 @@ fn two_rounds(is_hard_first: Bool, shared: Shared = :nothing) -> Puzzle {
 test "in the best mode, a hard part doesn't keep an easy one from its cheapest plan" {
   set_time_limit(120s)
   shared = each(Shared.nothing, Shared.two_steps)
-  plan = best_plan(two_rounds(each(true, false), shared), 20_000)
+  plan = two_rounds(each(true, false), shared).solve(:best, 20_000)
   expect cost_within(plan, "easy") == 148
   expect plan.cost - shared.cost <= 438 and 248 <= plan.floor - shared.cost <= 380
 }
 
 test "every part gets a plan before any is improved" {
   rounds = two_rounds(each(true, false))
-  :found(quick) = ask(rounds, :quick) else panic("there's a plan")
-  expect best_plan(rounds, quick.budget_used).cost == quick.cost
+  quick = rounds.solve(:quick)
+  expect rounds.solve(:best, quick.budget_used).cost == quick.cost
 }
 
 test "the margin is for the whole plan, and not for each part" {
-  plan = best_plan(side_by_side([puzzles.round(20), puzzles.services(200)]), default_budget, 20)
+  plan = side_by_side([puzzles.round(20), puzzles.services(200)]).solve(:best, default_budget, 20)
   expect plan.budget_used < 5000 and 100 * plan.cost <= 120 * plan.floor
 }
 
 test "the best mode's floor counts every service, and their index once" {
-  plan = best_plan(puzzles.services(30).with_index(each("new", "up")), 2000)
+  plan = puzzles.services(30).with_index(each("new", "up")).solve(:best, 2000)
   expect plan.steps.size == 91 and plan.cost == 212 and plan.floor == 212
 }
 
@@ -569,7 +544,7 @@ test "parts aren't tied together when a cheaper plan for one drops the step that
   }
 
   setup.goal = files + setup.goal
-  plan = best_plan(setup, 4 * states_for_a_plan(setup))
+  plan = setup.solve(:best, 4 * setup.solve(:cheapest).budget_used)
   expect plan.cost == 212 + files.size and plan.floor == plan.cost
 }
 
@@ -583,9 +558,9 @@ test "parts that the quick mode ties together come apart when a cheaper plan set
   }
 
   setup.allow_slowly("index", each(1, 2))
-  :found(quick) = ask(setup, :quick) else panic("there's a plan")
-  :found(cheapest) = ask(setup, :cheapest) else panic("there's a plan")
-  plan = best_plan(setup, quick.budget_used + 4 * cheapest.budget_used)
+  quick = setup.solve(:quick)
+  cheapest = setup.solve(:cheapest)
+  plan = setup.solve(:best, quick.budget_used + 4 * cheapest.budget_used)
   expect quick.cost == 210 and plan.cost == cheapest.cost and plan.floor == plan.cost
 }
 
@@ -616,9 +591,9 @@ test "however parts are tied by tools, the best mode needs a few times the cheap
   set_time_limit(120s)
   for seed in 0..200 {
     puzzle = draw_parts_with_tools(u64(seed))
-    :found(cheapest) = ask(puzzle, :cheapest, 500) else continue
-    :found(quick) = ask(puzzle, :quick) else panic("there's a plan")
-    plan = best_plan(puzzle, quick.budget_used + 4 * cheapest.budget_used + 50)
+    :found(cheapest) = puzzle.ask(:cheapest, 500) else continue
+    quick = puzzle.solve(:quick)
+    plan = puzzle.solve(:best, quick.budget_used + 4 * cheapest.budget_used + 50)
     expect plan.cost == cheapest.cost and plan.floor == cheapest.cost
   }
 }
@@ -627,10 +602,10 @@ test "no budget does worse than a smaller one, though the parts are split again 
   set_time_limit(120s)
   for seed in 0..40 {
     puzzle = draw_parts_with_tools(u64(seed))
-    :found(quick) = ask(puzzle, :quick) else continue
+    :found(quick) = puzzle.ask(:quick) else continue
     var last = quick
     for budget in quick.budget_used..quick.budget_used + 150 {
-      plan = best_plan(puzzle, Size(budget))
+      plan = puzzle.solve(:best, Size(budget))
       expect plan.cost <= last.cost and plan.floor >= last.floor and plan.budget_used == budget
       if plan.cost == plan.floor { break }
       last = plan
@@ -655,13 +630,13 @@ fn tours_in_turn(first: List<Int>, second: List<Int>) -> (Puzzle, List<Action<Te
 test "current steps aren't regrouped by part when there's nothing cheaper" {
   places: List<Int> = [3, 6, 4, 8, 5, 2, 7, 1]
   (rounds, current) = tours_in_turn(places, places.reversed())
-  plan = best_plan(rounds, default_budget, current: current)
+  plan = rounds.solve(:best, default_budget, current: current)
   expect plan.steps == current and plan.cost == 296 and plan.floor == 296
 }
 
 test "an easy part of the current steps gets its cheapest plan beside a hard one" {
   (rounds, current) = tours_in_turn(List.filled_by(20, n => n + 1), List.filled_by(8, n => n + 1))
-  plan = best_plan(rounds, 3000, current: current)
+  plan = rounds.solve(:best, 3000, current: current)
   expect cost_within(plan, "second") == 148 and cost_within(plan, "first") <= 290
   expect 248 <= plan.floor <= 380 and plan.budget_used == 3000
 }
@@ -688,8 +663,8 @@ test "from poor current steps too, the best mode needs a few times the cheapest 
   set_time_limit(120s)
   for seed in 0..200 {
     puzzle = draw_parts_with_tools(u64(seed))
-    :found(cheapest) = ask(puzzle, :cheapest, 500) else continue
-    plan = best_plan(puzzle, 4 * cheapest.budget_used + 50, current: poor_plan(puzzle, u64(seed)))
+    :found(cheapest) = puzzle.ask(:cheapest, 500) else continue
+    plan = puzzle.solve(:best, 4 * cheapest.budget_used + 50, current: poor_plan(puzzle, u64(seed)))
     expect plan.cost == cheapest.cost and plan.floor == cheapest.cost
   }
 }
@@ -704,6 +679,6 @@ test "current steps that do without a shared step don't tie together the parts t
     }
   }
 
-  plan = best_plan(setup, 4 * states_for_a_plan(setup), current: poor_plan(by_hand, 0))
+  plan = setup.solve(:best, 4 * setup.solve(:cheapest).budget_used, current: poor_plan(by_hand, 0))
   expect plan.cost == 122 and plan.floor == 122
 }
