@@ -290,6 +290,30 @@ pub fn Puzzle.with_index(self, ending: Str) -> Puzzle {
   puzzle
 }
 
+// Adds a way to a fact that ends with this cost, after free steps that put the quick mode off it.
+pub fn Puzzle.allow_slowly(edit self, fact: Text, cost: u32, free_steps: Size = 5) {
+  var needs = List<Text>()
+  for stage in 0..free_steps {
+    @actions.push(Action { name: "prepare", requires: needs, adds: ["{fact} {stage}"], cost: 0 })
+    needs = ["{fact} {stage}"]
+  }
+
+  @actions.push(Action { name: "finish", requires: needs, adds: [fact], cost })
+}
+
+// Puts files at the front of the goal. Each costs 1 with the index, or 2 without it, after this
+// many free steps. So a file's cheapest plan does without the index, unless something else gets it.
+pub fn Puzzle.with_files(self, count: Size, free_steps: Size = 0) -> Puzzle {
+  files = List.filled_by(count, n => "file {n}")
+  var puzzle = Puzzle { ..self, title: "{@title}, with {count} files", goal: files + @goal }
+  for file in files {
+    puzzle.allow(["index"], [], [file])
+    puzzle.allow_slowly(file, 2, free_steps)
+  }
+
+  puzzle
+}
+
 // Has every action list what it adds this many times over.
 pub fn Puzzle.repeating_adds(self, times: Size) -> Puzzle {
   var puzzle = Puzzle { ..self, title: "{@title}, with what's added listed {times} times" }

@@ -23,16 +23,11 @@ fn check_a_huge_catalog(mode: Mode) {
 }
 
 fn check_a_long_setup(mode: Mode) {
-  setup = puzzles.installs(1000, 1)
-  servers: List<Action<Text, Text>> = [
-    Action { name: "proxy", requires: ["port"], adds: ["proxy"], removes: ["port"] },
-    Action { name: "wiki", requires: ["port"], adds: ["wiki"], removes: ["port"] },
-  ]
-
-  installer = Planner(setup.actions + servers)
-  one = installer.plan(["port"], setup.goal + ["wiki"], mode)
+  setup = puzzles.installs(1000, 1).with_servers()
+  installer = Planner(setup.actions)
+  one = installer.plan(setup.start, setup.goal + ["wiki"], mode)
   check(one is :found(plan) and plan.cost == 1001, "one server")
-  both = installer.plan(["port"], setup.goal + ["proxy", "wiki"], mode)
+  both = installer.plan(setup.start, setup.goal + ["proxy", "wiki"], mode)
   check(both == :conflict(["proxy", "wiki"], :exact), "two servers on one port")
   neither = installer.plan([], setup.goal + ["proxy", "wiki"], mode)
   check(neither == :unreachable(["proxy", "wiki"], :exact), "no port")

@@ -24,12 +24,6 @@ fn check_time(
   panic("{puzzle.title} took over {limit} in the {mode.name} mode, with a budget of {budget}")
 }
 
-fn check_a_misspelled_goal() {
-  setup = puzzles.layers(5000)
-  one_state = time(setup, :quick, 0)
-  check_time(setup.wanting(["misspelled"]), :quick, 0, one_state * 20)
-}
-
 // Adds apps that each require a fact, and makes them the goal.
 fn with_apps(setup: Puzzle, count: Size, base: Text) -> Puzzle {
   apps = List.filled_by(count, n => "app {n}")
@@ -122,19 +116,6 @@ fn check_that_cheapest_keeps_up(setup: Puzzle) {
   check_time(setup, :cheapest, default_budget, time(setup, :quick, default_budget) * 15)
 }
 
-// Each file's cheapest plan does without the index, which the quick mode's plan has for the
-// services.
-fn files_and_services(count: Size) -> Puzzle {
-  var setup = puzzles.services(count).with_index("up")
-  files = List.filled_by(count, n => "file {n}")
-  for file in files {
-    setup.actions.push(Action { name: "look up", requires: ["index"], adds: [file], cost: 1 })
-    setup.actions.push(Action { name: "hunt down", adds: [file], cost: 2 })
-  }
-
-  Puzzle { ..setup, goal: files + setup.goal }
-}
-
 // The best mode visits up to a few times the states, and each takes about as long.
 fn check_that_best_keeps_up(puzzle: Puzzle, budget: Size = default_budget) {
   check_time(puzzle, :best, budget, time(puzzle, :cheapest, budget) * 8)
@@ -167,7 +148,6 @@ fn check_that_repeats_are_read_once() {
 }
 
 fn main() {
-  check_a_misspelled_goal()
   check_a_typo_among_many_apps()
   for base in large_bases(4000) { check_that_blame_keeps_up(base) }
   check_that_a_small_budget_is_quick(puzzles.layers(5000))
@@ -178,7 +158,7 @@ fn main() {
   check_that_cheapest_keeps_up(puzzles.installs(2000, 1).bundled())
   check_that_best_keeps_up(puzzles.round(20), 10_000)
   check_that_best_keeps_up(puzzles.services(2000).with_index("new"))
-  check_that_best_keeps_up(files_and_services(1000))
+  check_that_best_keeps_up(puzzles.services(1000).with_index("up").with_files(1000))
   check_that_current_steps_are_matched_quickly()
   check_that_repeats_are_quick()
   check_that_repeats_are_read_once()

@@ -213,17 +213,10 @@ test "a crane that can never be had doesn't tie towers together" {
   expect site.ask(each(Mode.quick, Mode.best), 2000) is :found(_)
 }
 
-// A file can be had with the index or without, so alone it doesn't get the index.
 test "a part that could do without a shared step doesn't tie together those that need it" {
-  var setup = puzzles.services(30).with_index("new")
-  files = List.filled_by(each(1, 30), n => "file {n}")
-  for file in files {
-    setup.actions.push(Action { name: "look up", requires: ["index"], adds: [file], cost: 1 })
-    setup.actions.push(Action { name: "hunt down", adds: [file], cost: 2 })
-  }
-
-  setup.goal = files + setup.goal
-  expect setup.ask(:cheapest, 400) is :found(plan) and plan.cost == 212 + files.size
+  files: Size = each(1, 30)
+  setup = puzzles.services(30).with_index("new").with_files(files)
+  expect setup.ask(:cheapest, 400) is :found(plan) and plan.cost == 212 + files
 }
 
 // A yard restacks its blocks for a bundle, which takes the cheapest mode about 2,000 states. A
@@ -523,29 +516,12 @@ test "the best mode's floor counts every service, and their index once" {
   expect plan.steps.size == 91 and plan.cost == 212 and plan.floor == 212
 }
 
-// Adds a way to a fact that ends with this cost, after free steps that put the quick mode off it.
-fn Puzzle.allow_slowly(edit self, fact: Text, cost: u32) {
-  var needs = List<Text>()
-  for stage in 0..5 {
-    @actions.push(Action { name: "prepare", requires: needs, adds: ["{fact} {stage}"], cost: 0 })
-    needs = ["{fact} {stage}"]
-  }
-
-  @actions.push(Action { name: "finish", requires: needs, adds: [fact], cost })
-}
-
 // The quick mode gets the index for the first file, but a file's cheapest plan does without.
 test "parts aren't tied together when a cheaper plan for one drops the step that they share" {
-  var setup = puzzles.services(30).with_index("up")
-  files = List.filled_by(each(1, 10), n => "file {n}")
-  for file in files {
-    setup.actions.push(Action { name: "look up", requires: ["index"], adds: [file], cost: 1 })
-    setup.allow_slowly(file, 2)
-  }
-
-  setup.goal = files + setup.goal
+  files: Size = each(1, 10)
+  setup = puzzles.services(30).with_index("up").with_files(files, free_steps: 5)
   plan = setup.solve(:best, 4 * setup.solve(:cheapest).budget_used)
-  expect plan.cost == 212 + files.size and plan.floor == plan.cost
+  expect plan.cost == 212 + files and plan.floor == plan.cost
 }
 
 // The quick mode upgrades each service by hand, but a service's cheapest plan gets the index.
