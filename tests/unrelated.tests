@@ -2,6 +2,10 @@
 import planner { Action, Mode, Plan, Planner, default_budget }
 import random
 import /bench/puzzles { Puzzle }
+import ./builders {
+  Shared, apart, as_puzzle, copies, cost_within, crowded, draw_parts, draw_parts_with_tools,
+  groundwork, side_by_side, small_tower, together,
+}
 import ./model { Problem }
 
 test "thirty services are upgraded at the least cost" {
@@ -24,101 +28,6 @@ test "a conflict is found beside thirty services" {
 test "an unreachable fact is found beside thirty files that each have two mirrors" {
   setup = puzzles.downloads(30, 2).priced([1, 2]).with_servers().wanting(["site"])
   expect setup.ask(each(Mode.all)) == :unreachable(["site"], :exact)
-}
-
-// What every action of every part requires, and where that comes from.
-table Shared | facts: List<Text>             | cost: Int {
-  nothing    | []                            | 0
-  from_start | ["power"]                     | 0
-  one_step   | ["index"]                     | 2
-  two_steps  | ["index", "power", "license"] | 9
-}
-
-// The license uses something up, and there's a choice of ways to what it requires.
-fn groundwork() -> Puzzle {
-  Puzzle {
-    title: "groundwork",
-    start: ["power", "voucher"],
-    actions: [
-      Action { name: "update", adds: ["index"], cost: 2 },
-      Action { name: "dial", adds: ["online"], cost: 5 },
-      Action { name: "plug in", adds: ["online"], cost: 3 },
-      Action {
-        name: "redeem",
-        requires: ["online", "voucher"],
-        adds: ["license"],
-        removes: ["voucher"],
-        cost: 4,
-      },
-    ],
-  }
-}
-
-fn as_puzzle(problem: Problem, shared: Shared) -> Puzzle {
-  Puzzle {
-    title: "drawn",
-    start: named(problem.start),
-    goal: named(problem.goal),
-    actions: problem.actions.map(action => Action<Text, Text> {
-      name: "{action.name}",
-      requires: named(action.requires) + shared.facts,
-      adds: named(action.adds),
-      removes: named(action.removes),
-      cost: action.cost,
-    }),
-  }
-}
-
-fn named(facts: [Int]) -> List<Text> { facts.map(fact => "{fact}") }
-
-// Gives a puzzle facts of its own, other than the tool and those that the groundwork provides.
-fn apart(puzzle: Puzzle, label: Str) -> Puzzle {
-  Puzzle {
-    title: label,
-    start: labeled(puzzle.start, label),
-    goal: labeled(puzzle.goal, label),
-    actions: puzzle.actions.map(action => Action {
-      ..action,
-      requires: labeled(action.requires, label),
-      adds: labeled(action.adds, label),
-      removes: labeled(action.removes, label),
-    }),
-  }
-}
-
-fn labeled(facts: [Text], label: Str) -> List<Text> {
-  shared = Shared.two_steps.facts + ["tool"]
-  facts.map(fact => if shared.has(fact) { fact } else { "{label}: {fact}" })
-}
-
-fn side_by_side(parts: [Puzzle]) -> Puzzle {
-  Puzzle {
-    title: "{parts.size} parts",
-    actions: parts.flat_map(part => part.actions),
-    start: parts.flat_map(part => part.start),
-    goal: parts.flat_map(part => part.goal),
-  }
-}
-
-// Puts parts side by side on the groundwork, with their goal facts in any order.
-fn together(parts: [Puzzle], seed: u64) -> Puzzle {
-  var whole = side_by_side([groundwork()] + parts), rng = random.new(seed)
-  rng.shuffle(edit whole.goal)
-  whole
-}
-
-// Draws problems whose plans have a cost, and returns them with the least that they cost together.
-fn draw_parts(count: Size, shared: Shared, seed: u64) -> (List<Puzzle>, Int) {
-  var rng = random.new(seed), parts = List<Puzzle>(), total = shared.cost
-  while parts.size < count {
-    problem = model.random_problem(u64(rng.below(1_000_000)))
-    if model.least_cost(model.least_costs(problem), problem.goal) is some(cost) and cost > 0 {
-      parts.push(apart(as_puzzle(problem, shared), "part {parts.size}"))
-      total += cost
-    }
-  }
-
-  (parts, total)
 }
 
 // Returns the least budget that gets exact blame or a plan, which in the best mode is a cheapest.
@@ -192,15 +101,6 @@ test "the same planner uses those actions in a world where they can run" {
   expect planner.plan(setup.start + ["password"], setup.goal, mode, 100) is :found(plan)
     and plan.steps.map(step => step.name) == ["sudo"] + List.filled(9, Text("patch"))
     and plan.cost == 10
-}
-
-fn small_tower() -> Puzzle {
-  stack: List<Text> = ["0 on table", "2 on 0", "4 on 2", "1 on 4", "3 on 1", "5 on 3"]
-  Puzzle { ..puzzles.blocks(6, 1), start: stack + ["clear 5", "free"] }
-}
-
-fn copies(count: Size, part: Puzzle) -> Puzzle {
-  side_by_side(List.filled_by(count, n => apart(part, "part {n}")))
 }
 
 test "a crane that can never be had doesn't tie towers together" {
@@ -445,25 +345,6 @@ test "hard parts aren't tied by a tool when they take in the steps that depend o
   expect copies(10, part).with_tool(50).ask(:quick, 15 * states) is :found(_)
 }
 
-// There's one port too few, so any server could be left out.
-fn crowded(servers: Size) -> Puzzle {
-  var puzzle = Puzzle { title: "crowded", goal: List.filled_by(servers, n => "server {n}") }
-  for number in 1..servers {
-    port = "port {number}"
-    puzzle.start.push(port)
-    for server in puzzle.goal {
-      puzzle.actions.push(Action {
-        name: "bind",
-        requires: [port],
-        adds: [server],
-        removes: [port],
-      })
-    }
-  }
-
-  puzzle
-}
-
 test "blame beside many drawn parts takes a few times the states that they take apart" {
   (mode, shared, seed) = (each(Mode.all), each(Shared.all), u64(each(0..2)))
   (parts, _) = draw_parts(60, shared, seed)
@@ -477,10 +358,6 @@ test "blame beside many drawn parts takes a few times the states that they take 
   expect together(parts + [servers], seed).ask(mode, states + 2 * states_apart([servers], mode))
       is :conflict(facts, :exact)
     and facts.sorted() == servers.goal
-}
-
-fn cost_within(plan: Plan<Text, Text>, label: Str) -> Int {
-  plan.steps.filter(step => step.adds[0].starts_with(label)).sum(step => Int(step.cost))
 }
 
 // One character has a round of 20 and another a round of 8. All that they do requires these facts.
@@ -538,29 +415,6 @@ test "parts that the quick mode ties together come apart when a cheaper plan set
   cheapest = setup.solve(:cheapest)
   plan = setup.solve(:best, quick.budget_used + 4 * cheapest.budget_used)
   expect quick.cost == 210 and plan.cost == cheapest.cost and plan.floor == plan.cost
-}
-
-// Draws a few parts, some of whose actions require one of some tools, or are cheaper with it. A
-// tool may be free.
-fn draw_parts_with_tools(seed: u64) -> Puzzle {
-  var rng = random.new(seed), tools = Puzzle { title: "tools" }
-  tool_count = 1 + rng.below(3)
-  for tool in 0..tool_count { tools.allow_slowly("tool {tool}", u32(rng.below(4))) }
-
-  (drawn, _) = draw_parts(Size(1 + rng.below(4)), :nothing, seed)
-  var whole = side_by_side(drawn + [puzzles.round(3), puzzles.services(2), puzzles.blocks(4, seed)])
-  rarity = 2 + rng.below(10)
-  for edit action in whole.actions {
-    if rng.below(rarity) > 0 { continue }
-    if rng.below(2) == 0 {
-      tools.actions.push(Action { ..action, cost: u32(rng.below(12)) })
-    }
-
-    action.requires.push("tool {rng.below(tool_count)}")
-  }
-
-  rng.shuffle(edit whole.goal)
-  side_by_side([tools, whole])
 }
 
 test "however parts are tied by tools, the best mode needs a few times the cheapest one's states" {
