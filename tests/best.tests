@@ -1,6 +1,16 @@
 // The best mode gives the best plan that a budget allows, and a floor under its cost.
-import planner { Mode, default_budget }
-import /bench/puzzles
+import planner { Action, Mode, default_budget }
+import /bench/puzzles { Puzzle }
+import ./builders { Shared, apart, cost_within, draw_parts_with_tools, groundwork, side_by_side }
+
+// One character has a round of 20 and another a round of 8. All that they do requires these facts.
+fn two_rounds(is_hard_first: Bool, shared: Shared = :nothing) -> Puzzle {
+  var rounds: List<Puzzle> = [apart(puzzles.round(20), "hard"), apart(puzzles.round(8), "easy")]
+  if not is_hard_first { rounds.reverse() }
+  var both = side_by_side(rounds)
+  for edit action in both.actions { action.requires += shared.facts }
+  side_by_side([groundwork(), both])
+}
 
 test "a small round gets its cheapest plan, with budget left over" {
   (items, least) = each((8, 148), (10, 168))
@@ -67,4 +77,78 @@ test "the widest margin settles for the quick mode's plan" {
 test "a conflict is named beside a round" {
   puzzle = puzzles.round(20).with_servers().wanting(["proxy", "wiki"])
   expect puzzle.ask(:best) == :conflict(["proxy", "wiki"], :exact)
+}
+
+test "in the best mode, a hard part doesn't keep an easy one from its cheapest plan" {
+  set_time_limit(120s)
+  shared = each(Shared.nothing, Shared.two_steps)
+  plan = two_rounds(each(true, false), shared).solve(:best, 20_000)
+  expect cost_within(plan, "easy") == 148
+  expect plan.cost - shared.cost <= 438 and 248 <= plan.floor - shared.cost <= 380
+}
+
+test "every part gets a plan before any is improved" {
+  rounds = two_rounds(each(true, false))
+  quick = rounds.solve(:quick)
+  expect rounds.solve(:best, quick.budget_used).cost == quick.cost
+}
+
+test "the margin is for the whole plan, and not for each part" {
+  plan = side_by_side([puzzles.round(20), puzzles.services(200)]).solve(:best, default_budget, 20)
+  expect plan.budget_used < 5000 and 100 * plan.cost <= 120 * plan.floor
+}
+
+test "the best mode's floor counts every service, and their index once" {
+  plan = puzzles.services(30).with_index(each("new", "up")).solve(:best, 2000)
+  expect plan.steps.size == 91 and plan.cost == 212 and plan.floor == 212
+}
+
+// The quick mode gets the index for the first file, but a file's cheapest plan does without.
+test "parts aren't tied together when a cheaper plan for one drops the step that they share" {
+  files: Size = each(1, 10)
+  setup = puzzles.services(30).with_index("up").with_files(files, free_steps: 5)
+  plan = setup.solve(:best, 4 * setup.solve(:cheapest).budget_used)
+  expect plan.cost == 212 + files and plan.floor == plan.cost
+}
+
+// The quick mode upgrades each service by hand, but a service's cheapest plan gets the index.
+test "parts that the quick mode ties together come apart when a cheaper plan settles what they share" {
+  var setup = puzzles.services(30)
+  for action in puzzles.services(30).actions {
+    if action.cost == 5 {
+      setup.actions.push(Action { ..action, requires: action.requires + ["index"], cost: 2 })
+    }
+  }
+
+  setup.allow_slowly("index", each(1, 2))
+  quick = setup.solve(:quick)
+  cheapest = setup.solve(:cheapest)
+  plan = setup.solve(:best, quick.budget_used + 4 * cheapest.budget_used)
+  expect quick.cost == 210 and plan.cost == cheapest.cost and plan.floor == plan.cost
+}
+
+test "however parts are tied by tools, the best mode needs a few times the cheapest one's states" {
+  set_time_limit(120s)
+  for seed in 0..200 {
+    puzzle = draw_parts_with_tools(u64(seed))
+    :found(cheapest) = puzzle.ask(:cheapest, 500) else continue
+    quick = puzzle.solve(:quick)
+    plan = puzzle.solve(:best, quick.budget_used + 4 * cheapest.budget_used + 50)
+    expect plan.cost == cheapest.cost and plan.floor == cheapest.cost
+  }
+}
+
+test "no budget does worse than a smaller one, though the parts are split again on the way" {
+  set_time_limit(120s)
+  for seed in 0..40 {
+    puzzle = draw_parts_with_tools(u64(seed))
+    :found(quick) = puzzle.ask(:quick) else continue
+    var last = quick
+    for budget in quick.budget_used..quick.budget_used + 150 {
+      plan = puzzle.solve(:best, Size(budget))
+      expect plan.cost <= last.cost and plan.floor >= last.floor and plan.budget_used == budget
+      if plan.cost == plan.floor { break }
+      last = plan
+    }
+  }
 }
