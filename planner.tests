@@ -88,17 +88,17 @@ test "current steps that can't run are ignored" {
   expect_to_be_ignored(buy_and_burn(), [], each(Mode.all))
 }
 
-test "so are those that the planner has no action for" {
+test "current steps that the planner has no action for are ignored" {
   var current = buy_and_burn()
   current[0].cost = 2
   expect_to_be_ignored(current, ["coin"], each(Mode.all))
 }
 
-test "so are those that stop short of the goal" {
+test "current steps that stop short of the goal are ignored" {
   expect_to_be_ignored(buy_and_burn()[..1], ["coin"], each(Mode.all))
 }
 
-test "so are those with one such step, even if the rest would work without it" {
+test "one bad step has all the current steps ignored, even if the rest would work without it" {
   extra = each(camp().actions()[2], Action<Text, Text> { name: "whistle", adds: ["tune"] })
   expect_to_be_ignored([extra] + buy_and_burn(), ["coin"], each(Mode.all))
 }

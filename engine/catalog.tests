@@ -14,7 +14,7 @@ test "a task has only the actions and facts that can matter to its goal" {
   expect task.fact_count() == 2
 }
 
-test "it has no action that can never run, nor a fact that only such an action needs" {
+test "a task has no action that can never run, nor a fact that only such an action needs" {
   task = camp().task(Set(), ["fire"])
   expect task.operators.is_empty() and task.fact_count() == 1
 }

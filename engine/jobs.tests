@@ -34,7 +34,7 @@ test "a job starts from the steps that the whole plan takes in its part" {
   expect jobs.value_at(0).steps(kitchen()) == [0, 1] and jobs.value_at(0).stands_alone(kitchen())
 }
 
-test "it leaves out a step that only other parts need, and then doesn't stand alone" {
+test "a job leaves out a step that only other parts need, and then doesn't stand alone" {
   var jobs = Jobs()
   expect find_tea(edit jobs, [0, 2, 3]) == 0
   expect jobs.value_at(0).steps(kitchen()) == [3] and not jobs.value_at(0).stands_alone(kitchen())

@@ -22,7 +22,7 @@ test "a shared fact is a milestone if every way to some goal fact takes it" {
   expect count_milestones(["salad", "tea"]) == 1
 }
 
-test "it isn't one if the goal can do without it, already lists it, or may use it up" {
+test "a fact isn't a milestone if the goal can do without it, lists it, or may use it up" {
   expect count_milestones(["salad"]) == 0
   expect count_milestones(["salad", "tea", "stove"]) == 0
   expect count_milestones(["salad", "tea"], stove_goes_out: true) == 0

@@ -37,7 +37,7 @@ test "a task that's split gets its cheapest plan from its parts alone" {
 }
 
 // A caller's own steps can mix up the parts, and go ways that the quick mode wouldn't.
-test "so it does from any walk to the goal" {
+test "a task that's split by any walk to the goal gets its cheapest plan from its parts alone" {
   set_time_limit(120s)
   var split_count = 0
   for seed in 0..4000 {

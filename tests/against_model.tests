@@ -46,11 +46,11 @@ test "every mode agrees with the model" {
   }
 }
 
-test "they agree on fresh problems too" (seed: u64, mode: Mode) {
+test "every mode agrees with the model on fresh problems" (seed: u64, mode: Mode) {
   expect_the_models_answer(model.random_problem(seed), mode)
 }
 
-test "they agree when the goal's parts are only loosely related" {
+test "every mode agrees with the model when the goal's parts are only loosely related" {
   set_time_limit(120s)
   for seed in 0..2000 {
     for mode in Mode.all {
@@ -59,11 +59,11 @@ test "they agree when the goal's parts are only loosely related" {
   }
 }
 
-test "they agree on fresh loose problems too" (seed: u64, mode: Mode) {
+test "every mode agrees with the model on fresh loose problems" (seed: u64, mode: Mode) {
   expect_the_models_answer(model.loose_problem(seed), mode)
 }
 
-test "they agree when a state takes several words" {
+test "every mode agrees with the model when a state takes several words" {
   set_time_limit(120s)
   for seed in 0..400 {
     for mode in Mode.all {
@@ -72,11 +72,11 @@ test "they agree when a state takes several words" {
   }
 }
 
-test "they agree on fresh wide problems too" (seed: u64, mode: Mode) {
+test "every mode agrees with the model on fresh wide problems" (seed: u64, mode: Mode) {
   expect_the_models_answer(model.wide_problem(seed), mode)
 }
 
-test "they agree when the estimates' sums get too large to keep" {
+test "every mode agrees with the model when the estimates' sums get too large to keep" {
   for seed in 0..100 {
     for mode in Mode.all { expect_the_models_answer(model.far_problem(u64(seed)), mode) }
   }
@@ -145,7 +145,7 @@ test "each state leaves the best mode no worse off, and it stops just when it's 
   }
 }
 
-test "that's so of fresh problems too" (seed: u64, margin: u8) {
+test "on fresh problems, each state leaves the best mode no worse off" (seed: u64, margin: u8) {
   expect_steady_progress(model.random_problem(seed), margin)
   expect_steady_progress(model.loose_problem(seed), margin)
 }
@@ -207,7 +207,7 @@ test "current steps are used just when the model says that they still work" {
   }
 }
 
-test "that's so of steps that undo each other, which come back with no loop or overrun" {
+test "current steps that undo each other come back with no loop or overrun" {
   set_time_limit(120s)
   var tangled = 0
   for seed in 0..1500 {
@@ -220,7 +220,7 @@ test "that's so of steps that undo each other, which come back with no loop or o
   expect tangled >= 300
 }
 
-test "that's so of fresh steps too" (seed: u64) {
+test "fresh current steps are used just when the model says that they still work" (seed: u64) {
   expect_the_models_use_of_steps(model.switch_problem(seed), seed)
   expect_the_models_use_of_steps(model.random_problem(seed), seed)
   expect_the_models_use_of_steps(model.loose_problem(seed), seed)
@@ -279,7 +279,7 @@ test "whatever the budget, blame that's marked exact is the model's" {
   }
 }
 
-test "with no budget, it names the facts that would be out of reach if nothing were removed" {
+test "a budget of 0 names the facts that would be out of reach if nothing were removed" {
   for seed in 0..1000 {
     problem = model.random_problem(u64(seed))
     keepers = problem.actions.map(action => Action { ..action, removes: [] })

@@ -18,7 +18,7 @@ test "a small round gets its cheapest plan, with budget left over" {
   expect plan.cost == least and plan.floor == least and plan.budget_used < default_budget
 }
 
-test "the other modes ignore the margin" {
+test "the quick and cheapest modes ignore the margin" {
   (round, mode) = (puzzles.round(each(8, 10)), each(Mode.quick, Mode.cheapest))
   expect round.solve(mode, margin: 200) == round.solve(mode)
 }
@@ -29,7 +29,7 @@ test "a large round gets a good plan long before the cheapest is known" {
   expect plan.cost <= 290 and 100 <= plan.floor <= 232
 }
 
-test "other puzzles get cheaper plans early too" {
+test "the best mode cuts a tenth off the quick mode's cost early, on several kinds of puzzle" {
   set_time_limit(120s)
   puzzle = each(puzzles.round(30), puzzles.gripper(20), puzzles.deliveries(20, 2))
   expect 10 * puzzle.solve(:best, 3000).cost <= 9 * puzzle.solve(:quick).cost
@@ -45,7 +45,7 @@ test "what the cheapest mode solves takes the quick mode's states, and at most t
   expect plan.cost == cheapest.cost and plan.floor == cheapest.cost
 }
 
-test "a margin stops it early" {
+test "a margin stops the best mode early" {
   plan = puzzles.round(20).solve(:best, margin: 200)
   expect plan.budget_used < 20_000 and plan.cost <= 3 * plan.floor
 

@@ -66,7 +66,7 @@ test "two steps into a round, the quick mode gives the rest back without a searc
   expect plan.cost == 214 and plan.budget_used == 0
 }
 
-test "the best mode keeps them on a small budget, and spends that on the floor" {
+test "the best mode keeps good current steps on a small budget, and spends that on the floor" {
   (round, current) = two_steps_in()
   budget: Size = each(0, 100, 500)
   plan = round.solve(:best, budget, current: current)
@@ -74,7 +74,7 @@ test "the best mode keeps them on a small budget, and spends that on the floor" 
   expect 100 <= plan.floor <= 214 and plan.budget_used == budget
 }
 
-test "it spends nothing if they're within the margin" {
+test "the best mode spends nothing if the current steps are within the margin" {
   (round, current) = two_steps_in()
   plan = round.solve(:best, margin: 114, current: current)
   expect plan.steps == current and plan.budget_used == 0
@@ -91,7 +91,7 @@ test "a poor tour is only improved by the best mode, given a budget" {
   expect best.cost == 148 and best.floor == 148
 }
 
-test "she doesn't turn round for a plan that's just as cheap" {
+test "a tour isn't turned round for a plan that's just as cheap" {
   round = puzzles.round(8)
   places: List<Int> = [3, 6, 4, 8, 5, 2, 7, 1]
   current = round.tour(0, each(places, places.reversed()))
@@ -105,13 +105,13 @@ test "servers that someone else has patched aren't restarted" {
   expect plan == Plan { steps: [], cost: 0, floor: 0, budget_used: 0 }
 }
 
-test "nor are they when there's something else left to do" {
+test "patched servers aren't restarted when there's something else left to do" {
   current = each(patching() + [write_docs], [write_docs] + patching())
   plan = patched_servers().wanting(["docs"]).solve(each(Mode.quick, Mode.best), 0, current: current)
   expect plan.steps == [write_docs] and plan.cost == 1
 }
 
-test "they still are if they need the patch" {
+test "servers that still need the patch are restarted" {
   servers = Puzzle { ..patched_servers(), start: ["db up", "web up"] }.wanting(["docs"])
   current = each(patching() + [write_docs], [write_docs] + patching())
   plan = servers.solve(each(Mode.quick, Mode.best), 0, current: current)
@@ -132,7 +132,7 @@ test "an easy part of the current steps gets its cheapest plan beside a hard one
   expect 248 <= plan.floor <= 380 and plan.budget_used == 3000
 }
 
-test "from poor current steps too, the best mode needs a few times the cheapest one's states" {
+test "from poor current steps, the best mode needs a few times the cheapest one's states" {
   set_time_limit(120s)
   for seed in 0..200 {
     puzzle = draw_parts_with_tools(u64(seed))

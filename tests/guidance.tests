@@ -8,7 +8,7 @@ test "the quick mode solves large puzzles in few states" {
   expect reaches(puzzle.solve(:quick, 400).steps, puzzle.start, puzzle.goal)
 }
 
-test "both modes go straight to a goal that nothing gets in the way of" {
+test "every mode goes straight to a goal that nothing gets in the way of" {
   mode = each(Mode.all)
   expect puzzles.grid(20).solve(mode, 38).cost == 38
   expect puzzles.installs(200, each(0, 1)).solve(mode, 200).steps.size == 200

@@ -91,7 +91,7 @@ test "jobs that could share a tool are planned together, and apart from the othe
 
 // Each pair needs the index for its second job. The first could use it too, but wouldn't pay for
 // it.
-test "a pair is planned together before it's tied to others by the step that they all need" {
+test "two jobs are planned together before they're tied to others by a step that all need" {
   var pairs = workshop(60, job => [job / 2])
   pairs.actions.push(Action { name: "update", adds: ["index"], cost: 2 })
   for job in 0..60 by 2 {
@@ -129,7 +129,7 @@ test "services that could share a tool get a plan, whatever it costs" {
   expect setup.ask(:quick, 15_000) is :found(_)
 }
 
-test "so do towers that could share a crane" {
+test "towers that could share a crane get a plan on a small budget" {
   set_time_limit(120s)
   site = copies(15, shipped(small_tower())).with_tool(5)
   expect site.ask(each(Mode.quick, Mode.best), 5000) is :found(_)

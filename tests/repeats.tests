@@ -80,7 +80,7 @@ test "repeats in any list change nothing in the answer, at any budget" {
   }
 }
 
-test "that's so of fresh problems too, and of long lists" (seed: u64) {
+test "repeats change nothing in fresh problems, even in long lists" (seed: u64) {
   expect_repeats_to_change_nothing(model.loose_problem(seed), seed)
   expect_repeats_to_change_nothing(model.wide_problem(seed), seed)
 }

@@ -68,7 +68,7 @@ test "thirty services are upgraded at the least cost" {
     and plan.cost == 210
 }
 
-test "a step that they all need is taken once" {
+test "a step that all the services need is taken once" {
   expect puzzles.services(30).with_index("new").ask(:cheapest) is :found(plan)
     and plan.steps.size == 91
     and plan.cost == 212
@@ -91,7 +91,7 @@ test "a plan for many drawn parts takes about the states that they take apart" {
   expect outcome is :found(plan) and (mode == :quick or plan.cost == least_cost)
 }
 
-test "a step that they all need is shared, even if that only shows once something is removed" {
+test "a step that all parts need is shared, even if that only shows once something is removed" {
   setup = puzzles.services(30).with_index("up")
   expect setup.ask(:cheapest, 200) is :found(plan) and plan.cost == 212
 }
@@ -111,7 +111,7 @@ test "parts that take a long search before they need the shared step aren't tied
   expect yards(3, shipping).ask(:cheapest, budget) is :found(plan) and plan.cost == 3 * 26 + 2
 }
 
-test "nor are they if that need only shows once something is removed" {
+test "hard parts aren't tied by a shared step whose need only shows once something is removed" {
   shipping: List<Action<Text, Text>> = [
     Action { name: "ship", requires: ["bundle"], adds: ["shipped"], removes: ["open"] },
     Action { name: "reopen by index", adds: ["open"] },

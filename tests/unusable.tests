@@ -58,7 +58,7 @@ test "actions that can never run change no plan, no blame and no count of states
   }
 }
 
-test "that's so of fresh problems too" (seed: u64) {
+test "actions that can never run change nothing in fresh problems" (seed: u64) {
   expect_the_answer_without_them(model.random_problem(seed), seed)
   expect_the_answer_without_them(model.loose_problem(seed), seed)
 }
@@ -72,7 +72,7 @@ test "an action that can never run doesn't tie the parts together" {
   expect setup.ask(:cheapest, 200) is :found(plan) and plan.cost == 210
 }
 
-test "nor does one whose way to run is closed further back, or that adds to every part" {
+test "an action that's blocked further back, or that adds to every part, doesn't tie the parts" {
   var restorable = puzzles.services(9)
   all_up = List.filled_by(9, service => "{service} up")
   restorable.actions.push(Action { name: "restore", requires: ["backup"], adds: all_up })
@@ -83,7 +83,7 @@ test "nor does one whose way to run is closed further back, or that adds to ever
     and plan.floor == 63
 }
 
-test "the same planner uses those actions in a world where they can run" {
+test "a planner that left actions out for one world uses them in another, where they can run" {
   setup = patchable_services()
   planner = Planner(setup.actions)
   mode = each(Mode.cheapest, Mode.best)
