@@ -202,7 +202,7 @@ pub proof fn ignored_steps_change_nothing<Name: Copy + Owned, Fact: Key + Copy +
 }
 
 // Only searches if the actions at these positions aren't a plan already.
-fn any_plan(task: Task, positions: [Size], edit budget: Size) -> in_parts.Ending {
+fn any_plan(task: Task, positions: [Size], edit budget: Size) -> in_parts.TaskEnding {
   proved require catalog.is_in_order(task)
 
   spec held = catalog.numbers_for(task, positions)
@@ -234,7 +234,7 @@ fn any_plan(task: Task, positions: [Size], edit budget: Size) -> in_parts.Ending
 
 fn Planner.actions_for(self, task: Task, operators: [Size]) -> List<Action<Name, Fact>> {
   proved require every operator in task.operators {
-    operator.action < @actions().size and operator.cost == @actions()[operator.action].cost
+    operator.source < @actions().size and operator.cost == @actions()[operator.source].cost
   }
 
   proved require are_below(operators, task.operators.size)
@@ -242,7 +242,7 @@ fn Planner.actions_for(self, task: Task, operators: [Size]) -> List<Action<Name,
   claim are_actions_for(result, operators, task, @actions())
   claim are_from(result, @actions()) and cost_of(result) == task.cost_of(operators)
 
-  operators.map(number => @catalog.actions[task.operators[number].action])
+  operators.map(number => @catalog.actions[task.operators[number].source])
 }
 
 // Says why a goal that has been shown to be impossible is so. The numbers are those of the facts

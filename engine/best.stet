@@ -24,7 +24,8 @@ pub fn improve(task: Task, edit plan: List<Size>, margin: Margin, edit budget: S
   var whole = Refiner(milestones.add_to_goal(task), plan, first_cost)
   sharing.improve(edit whole, margin, edit budget)
 
-  // That leaves this nothing to do, unless the task wasn't split.
+  // A task that couldn't be split is improved here, as a single part. If it was split, its parts
+  // have already spent the budget or met the margin, and this loop doesn't run.
   while budget > 0 and not is_good_enough(whole.cost, whole.floor, margin) {
     budget -= 1
     whole.advance()

@@ -230,7 +230,7 @@ fn search_for<Name: Copy + Owned, Fact: Key + Copy + Owned>(
     :found(steps) => {
       proof a_plan_makes_it_possible(task, catalog.actions, start, goal, steps)
       proof detours.a_plan_uses_operators(task, task.start, steps)
-      relevant = task.operators.map(operator => operator.action)
+      relevant = task.operators.map(operator => operator.source)
       :possible(steps.map(step => relevant[step]), relevant)
     }
     :impossible(_) => :impossible

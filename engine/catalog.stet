@@ -152,7 +152,7 @@ fn Catalog.out_of_reach_in(
     invariant lists_stuck(found.actions, task, reach.distances, at)
 
     if not operator.requires.all(number => reach.reaches(number)) {
-      found.actions.add(operator.action)
+      found.actions.add(operator.source)
     }
   }
 
@@ -181,7 +181,7 @@ fn Catalog.task_of(
   operators = positions.keys().sorted().map(position => @operator(position, facts))
   task =
     Task(facts.size, operators, state_of(start, facts), numbers_of(Set.of(goal).into_list(), facts))
-  prove every operator in task.operators { positions.has(operator.action) }
+  prove every operator in task.operators { positions.has(operator.source) }
   proof only_fixed_facts_are_dropped(relevant, task, @actions, start, goal)
   proof bounds_carry_over(task, @actions, facts, start, goal, out)
   proof plans_carry_over(task, @actions, facts, start, goal, out.actions, removed)
@@ -192,11 +192,11 @@ fn Catalog.task_of(
 fn Catalog.operator(self, position: Size, kept: Set<Fact>) -> Operator {
   proved require position < @actions.size
   claim never panics
-  claim result.action == position and stands_for(result, @actions[position], kept)
+  claim result.source == position and stands_for(result, @actions[position], kept)
 
   action = @tidy_action(position)
   Operator {
-    action: position,
+    source: position,
     requires: numbers_of(action.requires, kept),
     adds: numbers_of(action.adds, kept),
     removes: numbers_of(action.removes, kept),
@@ -246,15 +246,15 @@ pub spec fn is_task_for<Name: Copy + Owned, Fact: Key + Copy + Owned>(
     and keeps_plans(task, actions, start, goal)
     and is_in_order(task)
     // Nor could it have stopped one from working.
-    and has_same_plans(task, actions, start, goal)
+    and plans_match_actions(task, actions, start, goal)
     and every operator in task.operators {
-      operator.action < actions.size and operator.cost == actions[operator.action].cost
+      operator.source < actions.size and operator.cost == actions[operator.source].cost
     }
 }
 
 // Whether a list of the task's operators is a plan exactly when the actions that they stand for
 // are.
-pub spec fn has_same_plans<Name: Copy + Owned, Fact: Key + Copy + Owned>(
+pub spec fn plans_match_actions<Name: Copy + Owned, Fact: Key + Copy + Owned>(
   task: Task,
   actions: [Action<Name, Fact>],
   start: Set<Fact>,
@@ -279,7 +279,7 @@ pub spec fn are_actions_for<Name: Copy + Owned, Fact: Key + Copy + Owned>(
 ) -> Bool {
   steps.size == numbers.size and every turn, number in numbers {
     number < task.operators.size
-      and task.operators[number].action < actions.size
-      and identical(steps[turn], actions[task.operators[number].action])
+      and task.operators[number].source < actions.size
+      and identical(steps[turn], actions[task.operators[number].source])
   }
 }

@@ -10,7 +10,7 @@ fn camp() -> Catalog<Text, Text> {
 
 test "a task has only the actions and facts that can matter to its goal" {
   task = camp().task(Set<Text>.of(["axe"]), ["fire"])
-  expect task.operators.map(operator => operator.action) == [0, 2]
+  expect task.operators.map(operator => operator.source) == [0, 2]
   expect task.fact_count() == 2
 }
 

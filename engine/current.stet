@@ -69,6 +69,6 @@ fn operator_for(task: Task, position: Size) -> Size? {
   claim terminates
   claim result == number_for(task, position)
 
-  number = task.operators.partition_point(operator => operator.action < position)
-  if task.operators.get(number)?.action == position { number } else { none }
+  number = task.operators.partition_point(operator => operator.source < position)
+  if task.operators.get(number)?.source == position { number } else { none }
 }

@@ -9,7 +9,7 @@ test "no detour is left in a random walk to the goal" {
     problem = model.random_problem(u64(seed))
     task = Catalog(problem.actions).task(Set.of(problem.start), problem.goal)
     walk = random_walk(task, u64(seed)) else continue
-    steps = remove(task, walk).map(number => problem.actions[task.operators[number].action])
+    steps = remove(task, walk).map(number => problem.actions[task.operators[number].source])
     expect model.is_plan(problem, steps) and not model.has_detour(problem, steps)
     shortened += Int(steps.size < walk.size)
   }
@@ -37,7 +37,7 @@ test "a random walk to the goal still gets there with its steps swapped for chea
     problem = model.random_problem(u64(seed))
     task = Catalog(problem.actions).task(Set.of(problem.start), problem.goal)
     walk = random_walk(task, u64(seed)) else continue
-    steps = economize(task, walk).map(number => problem.actions[task.operators[number].action])
+    steps = economize(task, walk).map(number => problem.actions[task.operators[number].source])
     saving =
       walk.sum(number => Int(task.operators[number].cost)) - steps.sum(step => Int(step.cost))
     expect model.is_plan(problem, steps) and saving >= 0

@@ -24,12 +24,12 @@ pub data Waiting { facts: Set<Size>, spare: Int, is_over: Bool = false }
 
 // A plan is given as the numbers of its operators. If there's none, it gives the facts of the part
 // that has none, which is where to look for what's to blame.
-pub type Ending = found(List<Size>) | impossible(Set<Size>) | out_of_budget
+pub type TaskEnding = found(List<Size>) | impossible(Set<Size>) | out_of_budget
 
 type PartEnding = found(Leg) | put_off | impossible(Set<Size>) | out_of_budget
 
 // Searches for a plan, and takes one from the budget for each state that a search visits.
-pub fn run(task: Task, mode: Mode, edit budget: Size) -> Ending {
+pub fn run(task: Task, mode: Mode, edit budget: Size) -> TaskEnding {
   claim never panics except [too_costly]
   claim if old budget <= safe_budget { too_costly never called }
   claim terminates
@@ -55,7 +55,7 @@ pub fn run(task: Task, mode: Mode, edit budget: Size) -> Ending {
   search_parts(milestones.add_to_goal(task), mode, edit budget)
 }
 
-fn search_parts(task: Task, mode: Mode, edit budget: Size) -> Ending {
+fn search_parts(task: Task, mode: Mode, edit budget: Size) -> TaskEnding {
   claim never panics except [too_costly]
   claim if old budget <= safe_budget { too_costly never called }
   claim terminates

@@ -61,7 +61,7 @@ pub fn find(
 }
 
 fn steps_within(small: Task, turns: Turns) -> List<Size> {
-  proved require every operator in small.operators { operator.action < turns.size }
+  proved require every operator in small.operators { operator.source < turns.size }
   claim never panics
   claim are_below(result, small.operators.size)
 
@@ -69,7 +69,7 @@ fn steps_within(small: Task, turns: Turns) -> List<Size> {
   for number, operator in small.operators {
     invariant every pair in taken { pair.1 < small.operators.size }
 
-    taken += turns[operator.action].map(turn => (turn, Size(number)))
+    taken += turns[operator.source].map(turn => (turn, Size(number)))
   }
 
   taken.sort()
@@ -102,7 +102,7 @@ pub fn Job.steps(self, task: Task) -> List<Size> {
   claim are_below(result, task.operators.size)
 
   proof detours.a_plan_uses_operators(@refiner.task, @refiner.task.start, @refiner.plan)
-  @refiner.plan.map(step => @refiner.task.operators[step].action)
+  @refiner.plan.map(step => @refiner.task.operators[step].source)
 }
 
 // Returns the shared facts that its plan leaves unsettled.
@@ -122,7 +122,7 @@ pub fn Job.stands_alone(self, task: Task) -> Bool {
 }
 
 pub spec fn is_part_of(small: Task, task: Task) -> Bool {
-  every operator in small.operators { operator.action < task.operators.size }
+  every operator in small.operators { operator.source < task.operators.size }
 }
 
 pub spec fn are_for(jobs: Jobs, task: Task) -> Bool {

@@ -29,7 +29,7 @@ test "an action that serves both goals is counted, though it's the best way to n
 // The model's facts are already numbers, so this task keeps them all.
 fn task_of(problem: Problem) -> Task {
   operators = problem.actions.map(action => Operator {
-    action: action.name,
+    source: action.name,
     requires: sizes(action.requires),
     adds: sizes(action.adds),
     removes: sizes(action.removes),

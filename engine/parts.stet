@@ -124,8 +124,8 @@ fn can_ever_hold(task: Task, world: State, fact: Size) -> Bool {
   states.holds(world, fact) or not task.adders[fact].is_empty()
 }
 
-// Returns the other operators that require one of its facts, which its plan has left unsettled.
-// Another plan might have suited them better, so they belong with it after all.
+// Returns some of the other operators that require a fact which its plan has left unsettled, if
+// there are any. Another plan might have suited them better, so they belong with it after all.
 pub fn Part.dependents(self, task: Task, world: State, after: State) -> List<Size> {
   proved require @is_closed(task, world)
   proved require world.size == task.start.size and after.size == task.start.size
@@ -136,8 +136,9 @@ pub fn Part.dependents(self, task: Task, world: State, after: State) -> List<Siz
   @dependents_on(@facts, task, world, after)
 }
 
-// It picks the fact with the fewest, since a larger part's plan may settle one that's widely
-// shared.
+// Returns the other operators that require one of these facts, which its plan has left unsettled.
+// If several facts have such dependents, it returns just those of the fact with the fewest, since a
+// larger part's plan may settle one that's widely shared. If no fact has any, the list is empty.
 pub fn Part.dependents_on(
   self,
   facts: Set<Size>,
@@ -210,7 +211,7 @@ pub fn Part.grow_fully(
   }
 }
 
-// A part as a task of its own, whose operators' `action` is their number in the whole task.
+// A part as a task of its own, whose operators' `source` is their number in the whole task.
 pub type Subtask {
   pub readonly task: Task,
   facts: ProofOnly<Set<Size>>,  // What its facts' numbers stand for.
@@ -249,11 +250,11 @@ pub fn Part.subtask(self, task: Task, links: Links, world: State) -> Subtask {
 fn renumbered(task: Task, number: Size, facts: Set<Size>) -> Operator {
   proved require number < task.operators.size
   claim never panics
-  claim result.action == number and stands_for(result, task, facts)
+  claim result.source == number and stands_for(result, task, facts)
 
   operator = task.operators[number]
   Operator {
-    action: number,
+    source: number,
     requires: numbers_of(operator.requires, facts),
     adds: numbers_of(operator.adds, facts),
     removes: numbers_of(operator.removes, facts),
@@ -279,7 +280,7 @@ pub fn Subtask.carry_out(self, task: Task, world: State, plan: [Size]) -> (List<
     invariant task.cost_of(steps) == @task.cost_of(plan[..at])
 
     proof a_step_carries_over(self, task, world, small, after, step)
-    number = @task.operators[step].action
+    number = @task.operators[step].source
     proof detours.a_step_leads_on(task, world, steps, after, number)
     spec small = @task.operators[step].after(small)
     task.operators[number].apply(edit after)

@@ -7,8 +7,8 @@ import ./task { Route, Task, are_below }
 
 // Sums can double with each action in a chain, so distances stop here, at the largest Size. One
 // that's cut short only makes an estimate less exact.
-const farthest = 1 << 56
-const unreached = farthest + 1
+const max_distance = 1 << 56
+const unreached = max_distance + 1
 
 pub type Distance = Int where 0 <= it <= unreached
 
@@ -188,7 +188,7 @@ fn Relaxation.fire(edit self, task: Task, number: Size, costs: [Size]) {
   }
 
   operator = task.operators[number]
-  distance = min(@distance_to_all(operator.requires) + costs[number], farthest)
+  distance = min(@distance_to_all(operator.requires) + costs[number], max_distance)
   proof an_operator_attains(task, @origin, number)
   for at, fact in operator.adds {
     invariant @follows(old self) and @queues_changes_since(old self)
@@ -214,7 +214,7 @@ fn Relaxation.distance_to_all(self, facts: [Size]) -> Distance {
   for fact in facts {
     distance = match @combine {
       :farthest => max(distance, @distances[fact])
-      :sum => min(distance + @distances[fact], farthest)
+      :sum => min(distance + @distances[fact], max_distance)
     }
   }
 

@@ -2,9 +2,11 @@
 // estimates work on this, and never see the user's own types.
 import ./states { State }
 
-// An action whose facts are numbers. `action` is its position in the user's list.
+// An action whose facts are numbers.
 pub data Operator {
-  action: Size,
+  // Where it came from: the position of one of the user's actions, or in a `Subtask`, the number of
+  // one of the whole task's operators.
+  source: Size,
   requires: List<Size>,
   adds: List<Size>,
   removes: List<Size>,

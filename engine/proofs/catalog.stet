@@ -76,10 +76,10 @@ spec fn mirrors<Name: Copy + Owned, Fact: Key + Copy + Owned>(
 ) -> Bool {
   are_numbers_of(task.goal, goal, kept)
     and (every operator in task.operators {
-      operator.action < actions.size and stands_for(operator, actions[operator.action], kept)
+      operator.source < actions.size and stands_for(operator, actions[operator.source], kept)
     })
     and has_adders(
-      task.operators.map(operator => operator.action),
+      task.operators.map(operator => operator.source),
       skipped,
       actions,
       kept,
@@ -173,7 +173,7 @@ proof fn the_rest_is_bounded<Name: Copy + Owned, Fact: Key + Copy + Owned>(
 
   step = steps[turn]
   prove cost_of(steps[turn..]) == step.cost + cost_of(steps[turn + 1..])
-  if task.operators.find_where(operator => identical(actions[operator.action], step))
+  if task.operators.find_where(operator => identical(actions[operator.source], step))
       is some(number) {
     operator = task.operators[number]
     prove stands_for(operator, step, kept)

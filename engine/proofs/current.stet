@@ -8,7 +8,7 @@ pub spec fn is_in_order(task: Task) -> Bool {
 
   every later in 0..task.operators.size {
     every earlier in 0..later {
-      task.operators[earlier].action <= task.operators[later].action
+      task.operators[earlier].source <= task.operators[later].source
     }
   }
 }
@@ -24,7 +24,7 @@ pub spec fn are_positions_for<Name: Copy + Owned, Fact: Key + Copy + Owned>(
 }
 
 spec fn number_for(task: Task, position: Size) -> Size? {
-  Size.of(try task.operators.find_where(operator => operator.action == position))
+  Size.of(try task.operators.find_where(operator => operator.source == position))
 }
 
 pub spec fn numbers_for(task: Task, positions: [Size]) -> [Size] {

@@ -93,7 +93,7 @@ proof fn the_part_pays(
 
   first = steps[0]
   next = task.operators[first].after(state)
-  if subtask.task.operators.find_where(operator => operator.action == first) is some(number) {
+  if subtask.task.operators.find_where(operator => operator.source == first) is some(number) {
     operator = subtask.task.operators[number]
     prove stands_for(operator, task, subtask.facts) and subtask.origin.operators.has(first)
     a_step_lowers_a_bound(subtask.task, small, bound, number)

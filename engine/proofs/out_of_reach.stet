@@ -34,11 +34,11 @@ spec fn lists_unreached<Fact: Key + Copy + Owned>(
 spec fn lists_stuck(found: Set<Size>, task: Task, distances: [Distance], count: Int) -> Bool {
   (every position in found {
     any operator in task.operators {
-      operator.action == position and is_stuck(operator, distances)
+      operator.source == position and is_stuck(operator, distances)
     }
   })
     and every at, operator in task.operators {
-      if at < count and is_stuck(operator, distances) { found.has(operator.action) }
+      if at < count and is_stuck(operator, distances) { found.has(operator.source) }
     }
 }
 

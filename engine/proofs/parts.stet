@@ -83,11 +83,11 @@ proof fn users_are_listed(task: Task, fact: Size) {
 }
 
 spec fn stands_for(small: Operator, task: Task, facts: Set<Size>) -> Bool {
-  small.action < task.operators.size
-    and small.cost == task.operators[small.action].cost
-    and are_numbers_of(small.requires, task.operators[small.action].requires, facts)
-    and are_numbers_of(small.adds, task.operators[small.action].adds, facts)
-    and are_numbers_of(small.removes, task.operators[small.action].removes, facts)
+  small.source < task.operators.size
+    and small.cost == task.operators[small.source].cost
+    and are_numbers_of(small.requires, task.operators[small.source].requires, facts)
+    and are_numbers_of(small.adds, task.operators[small.source].adds, facts)
+    and are_numbers_of(small.removes, task.operators[small.source].removes, facts)
 }
 
 // Whether a state of the subtask has just the facts that a state of the whole task does.
@@ -101,10 +101,10 @@ pub spec fn Subtask.mirrors(self, task: Task, world: [u64]) -> Bool {
   @origin.is_closed(task, world)
     and (every fact: Size { @facts.has(fact) == @origin.facts.has(fact) })
     and (every small in @task.operators {
-      @origin.operators.has(small.action) and stands_for(small, task, @facts)
+      @origin.operators.has(small.source) and stands_for(small, task, @facts)
     })
     and (every number in @origin.operators {
-      any small in @task.operators { small.action == number }
+      any small in @task.operators { small.source == number }
     })
     and are_numbers_of(@task.goal, task.goal, @facts)
     and @agrees(@task.start, world)
@@ -136,7 +136,7 @@ proof fn a_step_carries_over(
   require subtask.keeps_the_rest(task, world, state), subtask.task.can_all_run(small, [step])
 
   spec operator = subtask.task.operators[step]
-  claim task.can_all_run(state, [operator.action])
-  claim subtask.agrees(operator.after(small), task.operators[operator.action].after(state))
-  claim subtask.keeps_the_rest(task, world, task.operators[operator.action].after(state))
+  claim task.can_all_run(state, [operator.source])
+  claim subtask.agrees(operator.after(small), task.operators[operator.source].after(state))
+  claim subtask.keeps_the_rest(task, world, task.operators[operator.source].after(state))
 }

@@ -32,9 +32,9 @@ spec fn drops_only_fixed<Name: Copy + Owned, Fact: Key + Copy + Owned>(
   goal: [Fact],
 ) -> Bool {
   are_kept_or_fixed(goal, kept, removed, start) and every operator in task.operators {
-    operator.action < actions.size
-      and are_kept_or_fixed(actions[operator.action].requires, kept, removed, start)
-      and are_noted(actions[operator.action].removes, removed, start)
+    operator.source < actions.size
+      and are_kept_or_fixed(actions[operator.source].requires, kept, removed, start)
+      and are_noted(actions[operator.source].removes, removed, start)
   }
 }
 
@@ -46,7 +46,7 @@ proof fn only_fixed_facts_are_dropped<Name: Copy + Owned, Fact: Key + Copy + Own
   goal: [Fact],
 ) {
   require relevant.covers(actions, start, goal)
-  require every operator in task.operators { relevant.positions.has(operator.action) }
+  require every operator in task.operators { relevant.positions.has(operator.source) }
   claim drops_only_fixed(task, actions, relevant.facts, relevant.removed, start, goal)
 }
 
@@ -78,7 +78,7 @@ proof fn plans_carry_over<Name: Copy + Owned, Fact: Key + Copy + Owned>(
 ) {
   require mirrors(task, actions, kept, goal, skipped), starts_at(task, kept, start)
   require drops_only_fixed(task, actions, kept, removed, start, goal)
-  claim has_same_plans(task, actions, start, goal)
+  claim plans_match_actions(task, actions, start, goal)
 
   prove every route: Route {
     every steps: List<Action<Name, Fact>> {
@@ -170,7 +170,8 @@ pub proof fn a_lean_plan_carries_over<Name: Copy + Owned, Fact: Key + Copy + Own
   numbers: [Size],
   steps: List<Action<Name, Fact>>,
 ) {
-  require has_same_plans(task, actions, start, goal), are_actions_for(steps, numbers, task, actions)
+  require plans_match_actions(task, actions, start, goal),
+    are_actions_for(steps, numbers, task, actions)
   require task.is_plan(task.start, numbers), detours.is_lean(task, numbers)
   require steps.size <= Size.max_items()
   claim is_plan(steps, start, goal) and needs_every_step(steps, start, goal)
@@ -184,14 +185,14 @@ pub proof fn a_plan_makes_it_possible<Name: Copy + Owned, Fact: Key + Copy + Own
   goal: [Fact],
   numbers: [Size],
 ) {
-  require has_same_plans(task, actions, start, goal), task.is_plan(task.start, numbers)
-  require every operator in task.operators { operator.action < actions.size }
+  require plans_match_actions(task, actions, start, goal), task.is_plan(task.start, numbers)
+  require every operator in task.operators { operator.source < actions.size }
   require numbers.size <= Size.max_items()
   claim not is_impossible(actions, start, goal)
 
   detours.a_plan_uses_operators(task, task.start, numbers)
   spec route = Route { steps: numbers }
-  spec steps = numbers.map(number => actions[task.operators[number].action])
+  spec steps = numbers.map(number => actions[task.operators[number].source])
   prove are_actions_for(steps, route.steps, task, actions)
   prove are_from(steps, actions) and is_plan(steps, start, goal)
 }
