@@ -12,7 +12,6 @@ import ./engine/catalog { Catalog, are_actions_for }
 import ./engine/detours
 import ./engine/in_parts
 import ./engine/margins
-import ./engine/refiner
 import ./engine/search
 import ./engine/task { Task, are_below }
 
@@ -225,7 +224,7 @@ fn any_plan(task: Task, positions: [Size], edit budget: Size) -> in_parts.TaskEn
 
   operators = catalog.operators_for(task, positions)
   if detours.what_still_runs(task, task.start, operators) is some(plan) {
-    if refiner.price(task, plan) is none { search.too_costly() }
+    if search.price(task, plan) is none { search.too_costly() }
     return :found(plan)
   }
 

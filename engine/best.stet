@@ -2,8 +2,8 @@
 import ./detours
 import ./margins { Margin, is_good_enough }
 import ./milestones
-import ./refiner { Refiner, price }
-import ./search { safe_budget, too_costly, visits }
+import ./refiner { Refiner }
+import ./search { price, safe_budget, too_costly, visits }
 import ./sharing
 import ./task { Route, Task }
 

@@ -209,7 +209,7 @@ fn leg_for(subtask: Subtask, task: Task, world: State, plan: [Size]) -> Leg {
 
   (steps, after) = subtask.carry_out(task, world, plan)
   proof detours.a_plan_uses_operators(subtask.task, subtask.task.start, plan)
-  Leg { steps, cost: total_cost(subtask.task, plan), after }
+  Leg { steps, cost: Int(subtask.task.total_cost(plan)), after }
 }
 
 pub fn Waiting.new(task: Task) -> Waiting {
@@ -231,19 +231,4 @@ pub fn Waiting.admit(edit self, piece: Part, effort: Int) -> Bool {
 
   @facts.add_all(piece.facts)
   true
-}
-
-fn total_cost(task: Task, steps: [Size]) -> Int {
-  proved require are_below(steps, task.operators.size) and task.cost_of(steps) <= Int.max_value()
-  claim never panics
-  claim result == task.cost_of(steps)
-
-  var cost = 0
-  for at, step in steps {
-    invariant cost == task.cost_of(steps[..at])
-
-    cost += task.operators[step].cost
-  }
-
-  cost
 }

@@ -1,8 +1,8 @@
 // The parts that the best mode has met, each with all that its searches have found so far.
 import ./detours
 import ./parts { Part, Subtask }
-import ./refiner { Refiner, price }
-import ./search { visits }
+import ./refiner { Refiner }
+import ./search { price, visits }
 import ./states { State }
 import ./task { Task, are_below }
 

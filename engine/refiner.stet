@@ -2,7 +2,7 @@
 // at a time. It never looks at the budget, so a larger one only carries on where a smaller one
 // stops.
 import ./detours
-import ./search { Price, Resumable, Sweep, visits }
+import ./search { Price, Resumable, Sweep, price, visits }
 import ./task { Route, Task }
 
 pub type Refiner {
@@ -94,27 +94,6 @@ fn catch_up(task: Task, cheapest: Resumable, edit plan: List<Size>, edit cost: P
   // Even a needless free step stays, since it may settle something that other parts require.
   plan = cheapest.plan() else never
   cost = price(task, plan) else never
-  cost
-}
-
-// Returns what a plan costs, unless that's too much for a Price.
-pub fn price(task: Task, steps: [Size]) -> Price? {
-  proved require task.is_plan(task.start, steps)
-  claim never panics
-  claim if result is some(cost) {
-    cost == task.cost_of(steps)
-  } else {
-    task.cost_of(steps) > search.safe_budget * u32.max_value()
-  }
-
-  proof detours.a_plan_uses_operators(task, task.start, steps)
-  var cost: Price = 0
-  for at, step in steps {
-    invariant cost == task.cost_of(steps[..at])
-
-    cost = try Price.of(cost + task.operators[step].cost)
-  }
-
   cost
 }
 

@@ -4,10 +4,6 @@ part of search
 
 pub type Resumable { search: Search, next: Next, state: State }
 
-// The most that a plan found within a safe budget can cost. There's room in a Cost for another
-// step.
-pub type Price = Int where 0 <= it <= safe_budget * 0xffff_ffff
-
 pub fn Resumable.new(task: Task) -> Resumable {
   claim never panics
   claim terminates

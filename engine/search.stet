@@ -21,6 +21,10 @@ type Cost = Int where 0 <= it < Int.max_value() - (1 << 56)
 // No way that's found within this budget has enough steps to cost more than that.
 pub const safe_budget: Size = 2_000_000_000
 
+// The most that a plan found within a safe budget can cost. There's room in a Cost for another
+// step.
+pub type Price = Int where 0 <= it <= safe_budget * 0xffff_ffff
+
 // A plan is given as the numbers of its operators.
 pub type Ending = found(List<Size>) | impossible | out_of_budget
 
@@ -170,6 +174,20 @@ fn Search.next(edit self, task: Task, edit state: State) -> Next {
 
   proof there_is_no_plan(self, task)
   :impossible
+}
+
+// Returns what a plan costs, unless that's too much for a Price.
+pub fn price(task: Task, steps: [Size]) -> Price? {
+  proved require task.is_plan(task.start, steps)
+  claim never panics
+  claim if result is some(cost) {
+    cost == task.cost_of(steps)
+  } else {
+    task.cost_of(steps) > safe_budget * u32.max_value()
+  }
+
+  proof detours.a_plan_uses_operators(task, task.start, steps)
+  Price.of(task.total_cost(steps))
 }
 
 // This has a function of its own so that claims can allow this panic and no other.

@@ -1,6 +1,6 @@
 import ./catalog { Catalog, operators_for }
 import ./in_parts
-import ./refiner { price }
+import ./search { price }
 import /tests/model
 
 // Returns none if the task isn't split. If a check in here failed, the best mode would quietly go

@@ -117,6 +117,15 @@ pub fn Task.has_equal_costs(self) -> Bool {
   @operators.all(operator => operator.cost == @operators[0].cost)
 }
 
+// No list of steps is long enough for its cost to overflow an i128.
+pub fn Task.total_cost(self, steps: [Size]) -> i128 {
+  proved require are_below(steps, @operators.size)
+  claim never panics
+  claim result == @cost_of(steps)
+
+  steps.sum(step => i128(@operators[step].cost))
+}
+
 pub fn Task.is_goal(self, state: [u64]) -> Bool {
   proved require state.size == @start.size
   claim never panics
