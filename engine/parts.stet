@@ -181,16 +181,16 @@ pub fn Part.shared_facts(self, task: Task, world: State) -> List<Size> {
   )
 }
 
-// Adds its dependents, and theirs, until it has none but those on the `spared` facts.
+// Adds its dependents, and theirs, until it has none but those on the `optional` facts.
 pub fn Part.grow_fully(
   edit self,
   task: Task,
   links: Links,
   world: State,
   after: State,
-  spared: Set<Size> = Set(),
+  optional: Set<Size>,
 ) {
-  proved require every fact in spared { fact < task.fact_count() }
+  proved require every fact in optional { fact < task.fact_count() }
   proved require links.fits(task) and @is_closed(task, world)
   proved require world.size == task.start.size and after.size == task.start.size
   claim never panics
@@ -200,7 +200,7 @@ pub fn Part.grow_fully(
   // Its next plan will reach every goal fact that it has taken in by then.
   var expected = copy after
   for fact in task.goal { states.add(edit expected, fact) }
-  for fact in spared { states.add(edit expected, fact) }
+  for fact in optional { states.add(edit expected, fact) }
 
   loop {
     decreases Size.largest() - @operators.size

@@ -1,14 +1,14 @@
-// Splits a task that has a plan into parts that can be improved apart. It goes as `in_parts` does,
-// but by each part's best known plan, so it needn't wait for a hard one.
+// Splits a task that has a plan into parts that can be improved apart. It takes the same walk as
+// `in_parts`, but goes by each part's best known plan, so it needn't wait for a hard one.
 part proofs/split
 
 import ./detours
-import ./in_parts { Waiting, patience }
 import ./jobs { Jobs, Turns }
-import ./parts { Bound, Links, Part, Subtask, carries_bounds }
+import ./parts { Bound, Part, Subtask, carries_bounds }
 import ./search { Price, visits }
 import ./states { State }
 import ./task { Route, Task, are_below }
+import ./walk { Tie, Walk }
 
 // When a part drops a shared step, the next one that has it often does too. So after the first
 // split, a new part gets this many states before its plan is gone by. Otherwise each would take a
@@ -30,10 +30,9 @@ pub data Share {
 }
 
 type Splitter {
-  links: Links,
+  walk: Walk,
   turns: Turns,
   is_first: Bool,  // Whether the task hasn't been split before.
-  waiting: Waiting,
   // For each shared fact, the jobs that have it but didn't stand alone.
   tried: Map<Size, List<Size>>,
 }
@@ -53,21 +52,20 @@ pub fn into_shares(task: Task, plan: [Size], edit known: Jobs, edit budget: Size
 
   proof detours.a_plan_uses_operators(task, task.start, plan)
   var splitter = Splitter {
-    links: Links(task),
+    walk: Walk(task),
     turns: jobs.turns_in(task, plan),
     is_first: known.is_empty(),
-    waiting: Waiting(task),
     tried: Map(),
   }
 
   var shares = List<Share>(), world = copy task.start
-  for turn, fact in task.goal + task.goal {
+  loop {
+    invariant splitter.fits(task, known) and world.size == task.start.size
     invariant budget <= old budget and visits() == old budget - budget
     invariant are_sound(shares, task, known) and world == world_before(shares, shares.size, task)
+    decreases splitter.walk.turns_left(task)
 
-    if states.holds(world, fact) { continue }
-    if turn >= task.goal.size { splitter.waiting.is_over = true }
-    if splitter.waiting.facts.has(fact) and not splitter.waiting.is_over { continue }
+    fact = splitter.walk.next_fact(task, world) else break
     match splitter.find_share(task, world, fact, edit known, edit budget) {
       :found(share, after) => {
         shares.push(share)
@@ -94,7 +92,7 @@ fn Splitter.find_share(
   proved require world.size == task.start.size and fact < task.fact_count()
   claim never panics
   claim terminates
-  claim @fits(task, known) and jobs.extend(known, old known)
+  claim @fits(task, known) and jobs.extend(known, old known) and @walk.is_in_step_with(old @walk)
   claim budget <= old budget and visits() == old budget - budget
   claim if result is :found(share, after) {
     share.is_sound(task, known)
@@ -103,15 +101,16 @@ fn Splitter.find_share(
       and after.size == world.size
   }
 
-  var piece = Part(task, @links, world, fact), steps_tried: Size = 0, has_grown = false
+  var piece = Part(task, @walk.links, world, fact), steps_tried: Size = 0, has_grown = false
   if known.is_empty() and piece.operators.size == task.operators.size { return :no_split }
   loop {
     invariant piece.is_closed(task, world)
     invariant @fits(task, known) and jobs.extend(known, old known)
+    invariant @walk.is_in_step_with(old @walk)
     invariant budget <= old budget and visits() == old budget - budget
     decreases Size.largest() - piece.operators.size
 
-    subtask = piece.subtask(task, @links, world)
+    subtask = piece.subtask(task, @walk.links, world)
     known_before = known.size
     job = jobs.find(edit known, task, @turns, world, piece, subtask) else return :no_split
     if job == known_before and not @is_first {
@@ -142,14 +141,9 @@ fn Splitter.find_share(
     // A search would have taken at least a state for each step.
     steps_tried.add_capped(steps.size)
     effort = steps_tried + piece.operators.size
-    if @waiting.admit(piece, effort) { return :put_off }
-
+    tie = Tie { dependents, after }
+    if @walk.put_off_or_grow(task, world, edit piece, tie, effort) is :put_off { return :put_off }
     has_grown = true
-    spec size_before = piece.operators.size
-    prove not piece.operators.has(dependents[0])
-    piece.grow(task, @links, world, dependents)
-    prove piece.operators.size > size_before
-    if effort > patience { piece.grow_fully(task, @links, world, after) }
   }
 }
 

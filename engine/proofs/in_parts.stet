@@ -13,6 +13,29 @@ spec fn Leg.is_a_good_start(self, task: Task, mode: Mode, world: [u64]) -> Bool 
     and carries_bounds(task, world, @after, least_cost(mode, @cost))
 }
 
+// Whether it can run from a world, and reaches the goal facts of a subtask's part.
+spec fn Leg.finishes(self, subtask: Subtask, task: Task, world: [u64]) -> Bool {
+  @after.size == world.size
+    and leads_to(task, world, @steps, @after)
+    and @cost == task.cost_of(@steps)
+    and subtask.finishes(task, world, @after)
+}
+
+// Whether it's a plan for a subtask, and that was made from this part in this world.
+spec fn is_a_parts_plan(
+  plan: [Size],
+  subtask: Subtask,
+  piece: Part,
+  task: Task,
+  world: [u64],
+) -> Bool {
+  world.size == task.start.size
+    and subtask.mirrors(task, world)
+    and identical(subtask.origin, piece)
+    and subtask.task.is_plan(subtask.task.start, plan)
+    and subtask.task.cost_of(plan) <= Int.max_value()
+}
+
 proof fn a_way_starts(task: Task, mode: Mode, way: Leg) {
   require way.steps.size == 0, way.cost == 0, way.after == task.start
   claim way.is_a_good_start(task, mode, task.start)

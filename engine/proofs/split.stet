@@ -2,7 +2,7 @@
 part of split
 
 spec fn Splitter.fits(self, task: Task, known: Jobs) -> Bool {
-  @links.fits(task)
+  @walk.fits(task)
     and @turns.size == task.operators.size
     and jobs.are_for(known, task)
     and every _, found in @tried { are_below(found, known.size) }
