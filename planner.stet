@@ -8,7 +8,7 @@ import ./engine/actions {
 }
 import ./engine/best
 import ./engine/blame
-import ./engine/catalog { Catalog, are_actions_for }
+import ./engine/catalog { Catalog, Scope, are_actions_for }
 import ./engine/detours
 import ./engine/in_parts
 import ./engine/margins
@@ -129,7 +129,8 @@ pub fn Planner.plan(
     return :found(Plan { steps: [], cost: 0, budget_used: 0 })
   }
 
-  task = @catalog.task(world, goal)
+  scope = Scope(@catalog, world, goal)
+  task = scope.task
   var budget_left = budget
   ending = if mode == :cheapest {
     in_parts.run(task, :cheapest, edit budget_left)
@@ -156,7 +157,7 @@ pub fn Planner.plan(
       floor = if mode == :cheapest { cost } else { bound }
       :found(Plan { steps, cost, floor, budget_used: budget - budget_left })
     }
-    :impossible(numbers) => @explain(world, goal, numbers, budget_left)
+    :impossible(numbers) => @explain(scope, goal, numbers, budget_left)
     :out_of_budget => :out_of_budget
   }
 }
@@ -249,18 +250,18 @@ fn Planner.actions_for(self, task: Task, operators: [Size]) -> List<Action<Name,
 // them.
 fn Planner.explain(
   self,
-  start: Set<Fact>,
+  scope: Scope<Name, Fact>,
   goal: [Fact],
   numbers: Set<Size>,
   budget: Size,
 ) -> Outcome<Name, Fact> {
-  proved require is_impossible(@actions(), start, goal)
+  proved require identical(scope.catalog, @catalog) and scope.rules_out(goal)
   claim never panics except [search.too_costly]
   claim if budget <= search.safe_budget { search.too_costly never called }
   claim terminates
-  claim result is :unreachable(_, _) | :conflict(_, _) and @blames_truly(result, start, goal)
+  claim result is :unreachable(_, _) | :conflict(_, _) and @blames_truly(result, scope.start, goal)
   claim search.visits() <= budget
-  claim if not is_inexact(result) { @blames_exactly(result, start, goal) }
+  claim if not is_inexact(result) { @blames_exactly(result, scope.start, goal) }
   claim if is_inexact(result) { search.visits() == budget }
 
   // Even a search that visits nothing takes time, so none starts once the budget is spent.
@@ -268,15 +269,14 @@ fn Planner.explain(
   claim before search.run(budget: left) { left > 0 }
 
   facts = Set.of(goal).into_list()
-  prove is_impossible(@actions(), start, facts)
+  prove scope.rules_out(facts)
   if facts.size == 1 { return :unreachable(facts, :exact) }
 
-  (_, scope) = @catalog.task_and_scope(start, goal)
-  suspects = Set.of(facts.filter(fact => scope.facts.position(fact) is some(n) and numbers.has(n)))
+  suspects = Set.of(facts.filter(fact => scope.number_of(fact) is some(n) and numbers.has(n)))
   var left = budget
-  (unreachable, is_complete) = blame.unreachable(@catalog, scope, start, facts, suspects, edit left)
+  (unreachable, is_complete) = blame.unreachable(scope, facts, suspects, edit left)
   if not unreachable.is_empty() { return :unreachable(unreachable, exact_if(is_complete)) }
-  (conflict, is_minimal) = blame.narrow_conflict(@catalog, scope, start, facts, suspects, edit left)
+  (conflict, is_minimal) = blame.narrow_conflict(scope, facts, suspects, edit left)
   :conflict(conflict, exact_if(is_complete and is_minimal))
 }
 

@@ -3,7 +3,7 @@
 part proofs/blame
 
 import ./actions { Action, is_impossible, is_possible_without }
-import ./catalog { Catalog, Scope, a_plan_makes_it_possible, it_is_unreachable }
+import ./catalog { Catalog, Scope, a_plan_makes_it_possible }
 import ./detours
 import ./in_parts
 import ./search
@@ -23,39 +23,31 @@ type Reading { positions: Set<Size> = Set(), reread: Size = 0 }
 // Returns the facts that can't be reached even as a goal of their own, and whether it has shown
 // that the others can.
 pub fn unreachable<Name: Copy + Owned, Fact: Key + Copy + Owned>(
-  catalog: Catalog<Name, Fact>,
-  scope: Scope<Fact>,
-  start: Set<Fact>,
+  scope: Scope<Name, Fact>,
   facts: [Fact],
   suspects: Set<Fact>,
   edit budget: Size,
 ) -> (List<Fact>, Bool) {
-  proved require scope.out_of_reach.is_true_of(catalog.actions, start)
   claim never panics except [search.too_costly]
   claim if old budget <= search.safe_budget { search.too_costly never called }
   claim terminates
-  claim every fact in result.0 {
-    facts.has(fact) and is_impossible(catalog.actions, start, [fact])
-  }
+  claim every fact in result.0 { facts.has(fact) and scope.rules_out([fact]) }
 
   claim result.1 or budget == 0
   claim if result.1 {
-    every fact in facts {
-      result.0.has(fact) or not is_impossible(catalog.actions, start, [fact])
-    }
+    every fact in facts { result.0.has(fact) or not scope.rules_out([fact]) }
   }
 
   claim budget <= old budget and search.visits() == old budget - budget
 
   // These take no search, so they're named whatever the budget.
-  var found = Set.of(facts.filter(fact => scope.out_of_reach.facts.has(fact)))
-  proof it_is_unreachable(scope.out_of_reach, catalog.actions, start)
-  var doubtful = facts.filter(fact => not start.has(fact) and not found.has(fact))
-  proof what_holds_is_possible(catalog.actions, start)
+  var found = Set.of(facts.filter(fact => scope.is_out_of_reach(fact)))
+  var doubtful = facts.filter(fact => not scope.start.has(fact) and not found.has(fact))
+  proof what_holds_is_possible(scope.catalog.actions, scope.start)
 
   // An unreachable fact spoils any group that it's in, and the first groups are small.
   doubtful.sort_by(fact => not suspects.has(fact))
-  (ruled_out, is_complete) = search_in_groups(catalog, scope, start, doubtful, edit budget)
+  (ruled_out, is_complete) = search_in_groups(scope, doubtful, edit budget)
   found.extend(ruled_out)
   (facts.filter(fact => found.has(fact)), is_complete)
 }
@@ -64,22 +56,17 @@ pub fn unreachable<Name: Copy + Owned, Fact: Key + Copy + Owned>(
 // would repeat the steps that they share, so one plan clears a whole group. Groups double while
 // their plans or their reading mostly repeat earlier ones, and halve when no plan is found.
 fn search_in_groups<Name: Copy + Owned, Fact: Key + Copy + Owned>(
-  catalog: Catalog<Name, Fact>,
-  scope: Scope<Fact>,
-  start: Set<Fact>,
+  scope: Scope<Name, Fact>,
   facts: [Fact],
   edit budget: Size,
 ) -> (List<Fact>, Bool) {
-  proved require scope.out_of_reach.is_true_of(catalog.actions, start)
   claim never panics except [search.too_costly]
   claim if old budget <= search.safe_budget { search.too_costly never called }
   claim terminates
-  claim every fact in result.0 { is_impossible(catalog.actions, start, [fact]) }
+  claim every fact in result.0 { scope.rules_out([fact]) }
   claim result.1 or budget == 0
   claim if result.1 {
-    every fact in facts {
-      result.0.has(fact) or not is_impossible(catalog.actions, start, [fact])
-    }
+    every fact in facts { result.0.has(fact) or not scope.rules_out([fact]) }
   }
 
   claim budget <= old budget and search.visits() == old budget - budget
@@ -88,9 +75,8 @@ fn search_in_groups<Name: Copy + Owned, Fact: Key + Copy + Owned>(
   var used_actions = Set<Size>(), last_visits: Size = 0, reading = Reading {}
   while done < facts.size and budget > 0 {
     // A search that runs out of budget settles nothing, so its facts don't count as done.
-    invariant 0 <= done <= facts.size and every fact in facts[..done] {
-      found.has(fact) or not is_impossible(catalog.actions, start, [fact])
-    }
+    invariant 0 <= done <= facts.size
+      and every fact in facts[..done] { found.has(fact) or not scope.rules_out([fact]) }
 
     decreases (budget, facts.size - done, group_size)
 
@@ -99,12 +85,12 @@ fn search_in_groups<Name: Copy + Owned, Fact: Key + Copy + Owned>(
     group = facts[done..].first_items(group_size)
     allowed = if group.size == 1 { budget } else { Size(min(2 * last_visits + 1, budget)) }
     var left = allowed
-    verdict = search_for(catalog, scope, start, group, edit left)
+    verdict = search_for(scope, group, edit left)
     budget -= allowed - left
     if verdict is :possible(steps, relevant) {
       done += group.size
       repeats = steps.count(step => used_actions.has(step))
-      is_rereading = reading.record(catalog, relevant)
+      is_rereading = reading.record(scope.catalog, relevant)
       if 2 * repeats > steps.size or is_rereading { group_size = 2 * group.size }
       used_actions.extend(steps)
       last_visits = allowed - left
@@ -144,25 +130,22 @@ fn Reading.record<Name: Copy + Owned, Fact: Key + Copy + Owned>(
 // Takes facts that can't all hold at once, and leaves out each one without which the rest still
 // can't. It also returns whether it has shown that no more could be left out.
 pub fn narrow_conflict<Name: Copy + Owned, Fact: Key + Copy + Owned>(
-  catalog: Catalog<Name, Fact>,
-  scope: Scope<Fact>,
-  start: Set<Fact>,
+  scope: Scope<Name, Fact>,
   facts: [Fact],
   suspects: Set<Fact>,
   edit budget: Size,
 ) -> (List<Fact>, Bool) {
-  proved require scope.out_of_reach.is_true_of(catalog.actions, start)
   claim never panics except [search.too_costly]
   claim if old budget <= search.safe_budget { search.too_costly never called }
   claim terminates
   claim every fact in result.0 { facts.has(fact) }
-  claim if is_impossible(catalog.actions, start, facts) {
-    is_impossible(catalog.actions, start, result.0)
-  }
+  claim if scope.rules_out(facts) { scope.rules_out(result.0) }
 
   claim result.1 or budget == 0
   claim if result.1 and facts.size > 1 {
-    every fact in result.0 { is_possible_without(catalog.actions, start, result.0, fact) }
+    every fact in result.0 {
+      is_possible_without(scope.catalog.actions, scope.start, result.0, fact)
+    }
   }
 
   claim budget <= old budget and search.visits() == old budget - budget
@@ -171,7 +154,7 @@ pub fn narrow_conflict<Name: Copy + Owned, Fact: Key + Copy + Owned>(
   var conflict = copy facts
   likely = facts.filter(fact => suspects.has(fact))
   if 1 < likely.size < facts.size and budget > 0 {
-    if search_for(catalog, scope, start, likely, edit budget) is :impossible { conflict = likely }
+    if search_for(scope, likely, edit budget) is :impossible { conflict = likely }
   }
 
   // Large groups go first, so that a few culprits among many facts take only a few searches.
@@ -184,7 +167,7 @@ pub fn narrow_conflict<Name: Copy + Owned, Fact: Key + Copy + Owned>(
     for group in before.chunks(group_size) {
       invariant if group_size == 1 {
         every fact in conflict {
-          is_possible_without(catalog.actions, start, conflict, fact)
+          is_possible_without(scope.catalog.actions, scope.start, conflict, fact)
             or any later in _rest.remaining() { later.has(fact) }
         }
       }
@@ -193,8 +176,8 @@ pub fn narrow_conflict<Name: Copy + Owned, Fact: Key + Copy + Owned>(
       left_out = Set.of(group)
       rest = conflict.filter(fact => not left_out.has(fact))
       prove if group_size == 1 { group.size == 1 }
-      proof a_culprit_stays_one(catalog.actions, start, conflict, rest)
-      match search_for(catalog, scope, start, rest, edit budget) {
+      proof a_culprit_stays_one(scope.catalog.actions, scope.start, conflict, rest)
+      match search_for(scope, rest, edit budget) {
         :possible(_, _) => {}
         :impossible => conflict = rest
         :unknown => return (conflict, false)
@@ -206,29 +189,26 @@ pub fn narrow_conflict<Name: Copy + Owned, Fact: Key + Copy + Owned>(
 }
 
 fn search_for<Name: Copy + Owned, Fact: Key + Copy + Owned>(
-  catalog: Catalog<Name, Fact>,
-  scope: Scope<Fact>,
-  start: Set<Fact>,
+  scope: Scope<Name, Fact>,
   goal: [Fact],
   edit budget: Size,
 ) -> Verdict {
-  proved require scope.out_of_reach.is_true_of(catalog.actions, start)
   claim never panics except [search.too_costly]
   claim if old budget <= search.safe_budget { search.too_costly never called }
   claim terminates
   claim match result {
     :possible(_, relevant) =>
-      not is_impossible(catalog.actions, start, goal) and are_below(relevant, catalog.actions.size)
-    :impossible => is_impossible(catalog.actions, start, goal)
+      not scope.rules_out(goal) and are_below(relevant, scope.catalog.actions.size)
+    :impossible => scope.rules_out(goal)
     :unknown => budget == 0
   }
 
   claim budget <= old budget and search.visits() == old budget - budget
 
-  task = catalog.task_within(scope, start, goal)
+  task = scope.task_for(goal)
   match in_parts.run(task, :quick, edit budget) {
     :found(steps) => {
-      proof a_plan_makes_it_possible(task, catalog.actions, start, goal, steps)
+      proof a_plan_makes_it_possible(task, scope.catalog.actions, scope.start, goal, steps)
       proof detours.a_plan_uses_operators(task, task.start, steps)
       relevant = task.operators.map(operator => operator.source)
       :possible(steps.map(step => relevant[step]), relevant)

@@ -1,6 +1,7 @@
 // Turns the user's actions, a start and a goal into a numbered task. What can't matter to that goal
 // is left out, since each fact that's kept may double the number of states to search.
-part current, relevance, proofs/catalog, proofs/current, proofs/out_of_reach, proofs/same_plans
+part current, relevance, scope
+part proofs/catalog, proofs/current, proofs/out_of_reach, proofs/same_plans
 
 import ./actions {
   Action, all_hold_after, are_from, cost_of, holds_after, is_impossible, is_lower_bound, is_plan,
@@ -16,27 +17,13 @@ import ./task { Operator, Route, Task, a_step_lowers_a_bound, are_below, has_all
 pub type Catalog<Name: Copy + Owned, Fact: Key + Copy + Owned> {
   pub readonly actions: List<Action<Name, Fact>>,
   adders: Map<Fact, List<Size>>,
-  removable: Set<Fact>,
+  removable: Set<Fact>,  // The facts that any action removes.
   // Copies of just the actions that repeat a fact, by their positions, with the repeats left out.
   tidied: Map<Size, Action<Name, Fact>>,
 }
   claim stand_in_for(@tidied, @actions)
   claim lists_adders(@adders, @actions, @actions.size)
   claim every _, positions in @adders { are_below(positions, @actions.size) }
-
-// Facts that couldn't hold from some start even if nothing were ever removed, and the positions of
-// actions that couldn't run.
-pub data OutOfReach<Fact: Key + Copy + Owned> {
-  facts: Set<Fact> = Set(),
-  actions: Set<Size> = Set(),
-}
-
-// What was learned in making a goal's task, which saves working it out for each part of that goal.
-pub data Scope<Fact: Key + Copy + Owned> {
-  facts: Set<Fact>,    // What the task's numbers stand for.
-  removed: Set<Fact>,  // The facts of the start that its actions remove.
-  out_of_reach: OutOfReach<Fact>,
-}
 
 pub fn Catalog.new(take actions: List<Action<Name, Fact>>) -> Catalog<Name, Fact> {
   claim never panics
@@ -87,77 +74,6 @@ pub fn Catalog.tidy_action(self, position: Size) -> read Action<Name, Fact> {
   claim mean_the_same(result, @actions[position])
 
   @tidied.get(position) else @actions[position]
-}
-
-// Returns just the task that there would be if the actions that can never run weren't declared.
-pub fn Catalog.task(self, start: Set<Fact>, goal: [Fact]) -> Task {
-  claim never panics
-  claim terminates
-  claim is_task_for(result, @actions, start, goal)
-
-  @task_and_scope(start, goal).0
-}
-
-pub fn Catalog.task_and_scope(self, start: Set<Fact>, goal: [Fact]) -> (Task, Scope<Fact>) {
-  claim never panics
-  claim terminates
-  claim is_task_for(result.0, @actions, start, goal)
-  claim result.1.out_of_reach.is_true_of(@actions, start)
-
-  var relevant = @relevant_to(start, goal, Set(), @removable)
-  var task = @task_of(relevant, start, goal, OutOfReach {})
-  out_of_reach = @out_of_reach_in(task, relevant.facts, start, goal)
-  if not out_of_reach.actions.is_empty() {
-    relevant = @relevant_to(start, goal, out_of_reach.actions, relevant.removed)
-    task = @task_of(relevant, start, goal, out_of_reach)
-  }
-
-  Relevant { facts, removed, .. } = take relevant
-  (task, Scope { facts, removed, out_of_reach })
-}
-
-// Returns the task for some of the goal that a scope was made for.
-pub fn Catalog.task_within(self, scope: Scope<Fact>, start: Set<Fact>, goal: [Fact]) -> Task {
-  proved require scope.out_of_reach.is_true_of(@actions, start)
-  claim never panics
-  claim terminates
-  claim is_task_for(result, @actions, start, goal)
-
-  relevant = @work_back(start, goal, scope.out_of_reach.actions, scope.removed)
-  @task_of(relevant, start, goal, scope.out_of_reach)
-}
-
-fn Catalog.out_of_reach_in(
-  self,
-  task: Task,
-  facts: Set<Fact>,
-  start: Set<Fact>,
-  goal: [Fact],
-) -> OutOfReach<Fact> {
-  proved require mirrors(task, @actions, facts, goal, Set<Size>()) and starts_at(task, facts, start)
-  claim never panics
-  claim terminates
-  claim result.is_true_of(@actions, start)
-
-  var reach = Relaxation(task, :farthest), found = OutOfReach<Fact> {}
-  _ = reach.explore(task, task.start, List.filled(task.operators.size, Size(0)))
-  for number in 0..facts.size {
-    invariant lists_unreached(found.facts, facts, reach.distances, number)
-
-    if not reach.reaches(number) { found.facts.add(facts.key_at(number)) }
-  }
-
-  for at, operator in task.operators {
-    invariant lists_unreached(found.facts, facts, reach.distances, facts.size)
-    invariant lists_stuck(found.actions, task, reach.distances, at)
-
-    if not operator.requires.all(number => reach.reaches(number)) {
-      found.actions.add(operator.source)
-    }
-  }
-
-  proof it_is_out_of_reach(found, task, @actions, facts, start, goal, reach.distances)
-  found
 }
 
 fn Catalog.task_of(

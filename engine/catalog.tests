@@ -1,4 +1,6 @@
+import /bench/puzzles
 import /tests/model
+import /tests/numbering { task_for }
 
 fn camp() -> Catalog<Text, Text> {
   Catalog<Text, Text>.new([
@@ -9,13 +11,13 @@ fn camp() -> Catalog<Text, Text> {
 }
 
 test "a task has only the actions and facts that can matter to its goal" {
-  task = camp().task(Set<Text>.of(["axe"]), ["fire"])
+  task = task_for(camp().actions, ["axe"], ["fire"])
   expect task.operators.map(operator => operator.source) == [0, 2]
   expect task.fact_count() == 2
 }
 
 test "a task has no action that can never run, nor a fact that only such an action needs" {
-  task = camp().task(Set(), ["fire"])
+  task = task_for(camp().actions, [], ["fire"])
   expect task.operators.is_empty() and task.fact_count() == 1
 }
 
@@ -25,17 +27,24 @@ test "facts that nothing relevant removes are left out, however long it takes to
   actions =
     List.filled_by(count + 1, n => Action<Int, Int> { name: n, adds: [n], removes: [n + 1] })
   facts = List.filled_by(count, n => n + 1)
-  expect Catalog(actions).task(Set.of(facts), facts).operators.is_empty()
+  expect task_for(actions, facts, facts).operators.is_empty()
+}
+
+// Without the rounds in `relevant_to`, this task would be empty.
+test "a fact of the start is kept if it's only removed on the way to getting it again" {
+  service = puzzles.services(1)
+  up: List<Text> = ["0 up"]
+  expect task_for(service.actions, up, up).operators.size == 2
 }
 
 test "a fact that holds from the start is left out, unless something removes it" {
-  expect camp().task(Set<Text>.of(["axe"]), ["fire"]).fact_count() == 2
-  expect camp().task(Set<Text>.of(["axe", "wood"]), ["fire"]).fact_count() == 2
-  expect camp().task(Set<Text>.of(["fire"]), ["fire"]).operators.is_empty()
+  expect task_for(camp().actions, ["axe"], ["fire"]).fact_count() == 2
+  expect task_for(camp().actions, ["axe", "wood"], ["fire"]).fact_count() == 2
+  expect task_for(camp().actions, ["fire"], ["fire"]).operators.is_empty()
 }
 
 test "operators do what their actions do" {
-  task = camp().task(Set<Text>.of(["axe"]), ["fire"])
+  task = task_for(camp().actions, ["axe"], ["fire"])
   [chop, burn] = task.operators else panic("there are two")
   var state = copy task.start
   expect chop.cost == 4 and chop.can_run(state) and not burn.can_run(state)
@@ -49,7 +58,7 @@ test "operators do what their actions do" {
 test "the model's wide problems have states of two, three and four words" {
   sizes = List.filled_by(400, seed => {
     problem = model.wide_problem(u64(seed))
-    Catalog(problem.actions).task(Set.of(problem.start), problem.goal).start.size
+    task_for(problem.actions, problem.start, problem.goal).start.size
   })
 
   for words in 2..=4 { expect sizes.count(size => size == words) >= 30 }

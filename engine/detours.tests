@@ -1,13 +1,13 @@
 import random
-import ./catalog { Catalog }
 import /tests/model
+import /tests/numbering { task_for }
 
 // The search seldom makes a detour on a small problem, but a random walk makes many.
 test "no detour is left in a random walk to the goal" {
   var shortened = 0
   for seed in 0..3000 {
     problem = model.random_problem(u64(seed))
-    task = Catalog(problem.actions).task(Set.of(problem.start), problem.goal)
+    task = task_for(problem.actions, problem.start, problem.goal)
     walk = random_walk(task, u64(seed)) else continue
     steps = remove(task, walk).map(number => problem.actions[task.operators[number].source])
     expect model.is_plan(problem, steps) and not model.has_detour(problem, steps)
@@ -35,7 +35,7 @@ test "a random walk to the goal still gets there with its steps swapped for chea
   var cheapened = 0
   for seed in 0..3000 {
     problem = model.random_problem(u64(seed))
-    task = Catalog(problem.actions).task(Set.of(problem.start), problem.goal)
+    task = task_for(problem.actions, problem.start, problem.goal)
     walk = random_walk(task, u64(seed)) else continue
     steps = economize(task, walk).map(number => problem.actions[task.operators[number].source])
     saving =

@@ -1,6 +1,6 @@
 import ./actions { Action }
-import ./catalog { Catalog }
 import ./parts { Links }
+import /tests/numbering { task_for }
 
 // Tea can be had without the stove, but cake can't.
 fn kitchen() -> Task {
@@ -12,7 +12,7 @@ fn kitchen() -> Task {
   ]
 
   goal: List<Text> = ["tea", "cake"]
-  Catalog(actions).task(Set<Text>(), goal)
+  task_for(actions, [], goal)
 }
 
 fn find_tea(edit jobs: Jobs, plan: List<Size>) -> Size? {

@@ -1,9 +1,9 @@
 import ./actions { Action }
-import ./catalog { Catalog }
 import /tests/model { Problem }
+import /tests/numbering { task_for }
 
 fn estimate(actions: List<Action<Text, Text>>, start: List<Text>, goal: List<Text>) -> Int? {
-  task = Catalog(actions).task(Set.of(start), goal)
+  task = task_for(actions, start, goal)
   var bound = LowerBound(task)
   bound.estimate(task, task.start)
 }

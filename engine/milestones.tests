@@ -1,5 +1,5 @@
 import ./actions { Action }
-import ./catalog { Catalog }
+import /tests/numbering { task_for }
 
 // Tea can be made in two ways, which both take the stove in the end. Salad can do without.
 fn count_milestones(goal: List<Text>, stove_goes_out: Bool = false) -> Int {
@@ -14,7 +14,7 @@ fn count_milestones(goal: List<Text>, stove_goes_out: Bool = false) -> Int {
     Action { name: "toss", adds: ["salad"], cost: 9 },
   ]
 
-  task = Catalog(actions).task(Set(), goal)
+  task = task_for(actions, [], goal)
   add_to_goal(task).goal.size - task.goal.size
 }
 

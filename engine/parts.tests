@@ -1,6 +1,6 @@
 import ./actions { Action }
-import ./catalog { Catalog }
 import /tests/model
+import /tests/numbering { task_for }
 
 // Tea and cake both need the stove. Making tea uses up the leaves.
 fn kitchen(goal: List<Text>, with_leaf_cake: Bool = false) -> Task {
@@ -14,7 +14,7 @@ fn kitchen(goal: List<Text>, with_leaf_cake: Bool = false) -> Task {
     actions.push(Action { name: "steep", requires: ["leaves"], adds: ["cake"] })
   }
 
-  Catalog(actions).task(Set<Text>.of(["leaves"]), goal)
+  task_for(actions, ["leaves"], goal)
 }
 
 fn first_part(task: Task) -> Part { Part(task, Links(task), task.start, task.goal[0]) }
@@ -44,7 +44,7 @@ test "the model's loose problems often have several parts, and often dependents"
   var split = 0, with_dependents = 0
   for seed in 0..1000 {
     problem = model.loose_problem(u64(seed))
-    task = Catalog(problem.actions).task(Set.of(problem.start), problem.goal)
+    task = task_for(problem.actions, problem.start, problem.goal)
     if task.goal.is_empty() { continue }
     first = first_part(task)
     split += Int(first.operators.size < task.operators.size)

@@ -1,8 +1,8 @@
 import ./actions { Action }
-import ./catalog { Catalog }
+import /tests/numbering { task_for }
 
 fn estimate(actions: List<Action<Text, Text>>, start: List<Text>, goal: List<Text>) -> Int? {
-  task = Catalog(actions).task(Set.of(start), goal)
+  task = task_for(actions, start, goal)
   var plan = RelaxedPlan(task)
   plan.estimate(task, task.start)
 }

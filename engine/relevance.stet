@@ -2,7 +2,8 @@
 // that add them. No other action can help, as nothing requires a fact to be absent.
 part of catalog
 
-// Actions that drop out can leave more facts that nothing removes, for up to this many rounds.
+// Each round can drop actions, and so leave more facts that nothing removes. It reads all the
+// relevant actions again, so there's a limit.
 const most_rounds = 8
 
 data Relevant<Fact: Key + Copy + Owned> {
@@ -14,42 +15,47 @@ data Relevant<Fact: Key + Copy + Owned> {
 
 // A fact that holds at the start only stays if one of the actions that are found removes it. So an
 // action that's skipped, or that doesn't matter, can't make others matter.
+//
+// The first round keeps every needed fact that's `at_risk`, and each later one keeps just those
+// that the last round's actions remove. Starting with none at risk would be right at once, but
+// gives another task. It numbers the facts in another order, and drops any that are only removed on
+// the way to getting them again. That changes which plan a caller gets, and in how many states, so
+// it's only the last resort, for when the rounds would take too long.
 fn Catalog.relevant_to(
   self,
   start: Set<Fact>,
   goal: [Fact],
   skipped: Set<Size>,
-  removable: Set<Fact>,
+  at_risk: Set<Fact>,
 ) -> Relevant<Fact> {
   claim never panics
   claim terminates
   claim result.is_complete(@actions, start, goal, skipped)
 
-  var found = @work_back(start, goal, skipped, removable)
+  var found = @work_back(start, goal, skipped, at_risk)
   for _ in 0..most_rounds {
     if found.facts.all(fact => not start.has(fact) or found.removed.has(fact)) { return found }
     found = @work_back(start, goal, skipped, found.removed)
   }
 
-  // This needs no more rounds. But it can drop more than they would, and so break ties differently.
   @work_back(start, goal, skipped, Set())
 }
 
 // It leaves out the actions at the `skipped` positions. It takes a fact of the start to hold for
-// good, unless that's `removable` or it finds an action that removes it.
+// good, unless that's `at_risk` or it finds an action that removes it.
 fn Catalog.work_back(
   self,
   start: Set<Fact>,
   goal: [Fact],
   skipped: Set<Size>,
-  removable: Set<Fact>,
+  at_risk: Set<Fact>,
 ) -> Relevant<Fact> {
   claim never panics
   claim terminates
   claim result.is_complete(@actions, start, goal, skipped)
 
   var found = Relevant<Fact> {}, done = 0
-  found.need(goal, start, removable)
+  found.need(goal, start, at_risk)
   while done < found.facts.size {
     invariant 0 <= done <= found.facts.size and found.covers(@actions, start, goal)
     invariant has_adders(found.positions.keys(), skipped, @actions, found.facts, done)
@@ -68,7 +74,7 @@ fn Catalog.work_back(
         if skipped.has(position) or not found.positions.add(position) { continue }
         action = @tidy_action(position)
         found.note_removal(action.removes, start)
-        found.need(action.requires, start, removable)
+        found.need(action.requires, start, at_risk)
       }
     }
 
@@ -78,13 +84,13 @@ fn Catalog.work_back(
   found
 }
 
-fn Relevant.need(edit self, needed: [Fact], start: Set<Fact>, removable: Set<Fact>) {
+fn Relevant.need(edit self, needed: [Fact], start: Set<Fact>, at_risk: Set<Fact>) {
   proved require @is_consistent(start)
   claim never panics
   claim @is_consistent(start) and @extends(old self) and @has_all(needed)
 
   for fact in needed {
-    if not start.has(fact) or removable.has(fact) or @removed.has(fact) {
+    if not start.has(fact) or at_risk.has(fact) or @removed.has(fact) {
       @facts.add(fact)
     } else {
       @assumed.add(fact)

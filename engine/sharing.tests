@@ -1,7 +1,8 @@
-import ./catalog { Catalog, operators_for }
+import ./catalog { operators_for }
 import ./in_parts
 import ./search { price }
 import /tests/model
+import /tests/numbering { task_for }
 
 // Returns none if the task isn't split. If a check in here failed, the best mode would quietly go
 // on with the whole task as one part.
@@ -24,7 +25,7 @@ test "a task that's split gets its cheapest plan from its parts alone" {
   var split_count = 0, improved = 0
   for seed in 0..4000 {
     problem = model.loose_problem(u64(seed))
-    task = Catalog(problem.actions).task(Set.of(problem.start), problem.goal)
+    task = task_for(problem.actions, problem.start, problem.goal)
     var budget: Size = 100_000
     :found(steps) = in_parts.run(task, :quick, edit budget) else continue
     plan = detours.remove(task, steps)
@@ -44,7 +45,7 @@ test "a task that's split by any walk to the goal gets its cheapest plan from it
     problem = model.loose_problem(u64(seed))
     walk = model.wander(problem, u64(seed))
     if not model.is_plan(problem, walk) { continue }
-    task = Catalog(problem.actions).task(Set.of(problem.start), problem.goal)
+    task = task_for(problem.actions, problem.start, problem.goal)
     plan = detours.remove(task, operators_for(task, walk.map(step => Size(step.name))))
     split_count += Int(cost_by_parts(problem, task, plan) is not none)
   }

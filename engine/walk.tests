@@ -1,5 +1,5 @@
 import ./actions { Action }
-import ./catalog { Catalog }
+import /tests/numbering { task_for }
 
 // Tea and cake can each be bought, or made on the stove.
 fn kitchen() -> Task {
@@ -12,7 +12,7 @@ fn kitchen() -> Task {
   ]
 
   goal: List<Text> = ["tea", "cake"]
-  Catalog(actions).task(Set<Text>(), goal)
+  task_for(actions, [], goal)
 }
 
 test "a walk gives each goal fact that doesn't hold a turn in each of two rounds" {

@@ -2,7 +2,7 @@
 // action that adds one requires another.
 part of catalog
 
-pub spec fn OutOfReach.is_true_of<Fact: Key + Copy + Owned, Name: Copy + Owned>(
+spec fn OutOfReach.is_true_of<Fact: Key + Copy + Owned, Name: Copy + Owned>(
   self,
   actions: [Action<Name, Fact>],
   start: Set<Fact>,
@@ -91,7 +91,7 @@ proof fn it_never_holds<Name: Copy + Owned, Fact: Key + Copy + Owned>(
   if count > 0 { it_never_holds(out, actions, start, goal, steps, count - 1) }
 }
 
-pub proof fn it_is_unreachable<Name: Copy + Owned, Fact: Key + Copy + Owned>(
+proof fn it_is_unreachable<Name: Copy + Owned, Fact: Key + Copy + Owned>(
   out: OutOfReach<Fact>,
   actions: [Action<Name, Fact>],
   start: Set<Fact>,
