@@ -274,10 +274,10 @@ fn Planner.explain(
 
   suspects = Set.of(facts.filter(fact => scope.number_of(fact) is some(n) and numbers.has(n)))
   var left = budget
-  (unreachable, is_complete) = blame.unreachable(scope, facts, suspects, edit left)
-  if not unreachable.is_empty() { return :unreachable(unreachable, exact_if(is_complete)) }
-  (conflict, is_minimal) = blame.narrow_conflict(scope, facts, suspects, edit left)
-  :conflict(conflict, exact_if(is_complete and is_minimal))
+  alone = blame.unreachable(scope, facts, suspects, edit left)
+  if not alone.facts.is_empty() { return :unreachable(alone.facts, exact_if(alone.is_exact)) }
+  together = blame.narrow_conflict(scope, facts, suspects, edit left)
+  :conflict(together.facts, exact_if(alone.is_exact and together.is_exact))
 }
 
 fn exact_if(is_exact: Bool) -> Precision {
