@@ -72,14 +72,13 @@ fn search_parts(task: Task, mode: Mode, edit budget: Size) -> TaskEnding {
 
   var walk = Walk(task), way = Leg { steps: [], cost: 0, after: copy task.start }
   proof a_way_starts(task, mode, way)
-  loop {
+  for turn in 0..walk.turn_count {
     invariant walk.fits(task) and way.is_a_good_start(task, mode, task.start)
-    invariant every at in 0..walk.passed() { states.has(way.after, task.goal[at]) }
+    invariant every at in 0..turn - task.goal.size { states.has(way.after, task.goal[at]) }
     invariant budget <= old budget and visits() == old budget - budget
     invariant way.cost <= (old budget - budget) * u32.max_value()
-    decreases walk.turns_left(task)
 
-    fact = walk.next_fact(task, way.after) else break
+    fact = walk.begin_turn(task, way.after, turn) else continue
     match search_part(task, mode, way.after, fact, edit walk, edit budget) {
       :found(leg) => {
         proof legs_join_up(task, mode, way, leg)
@@ -114,7 +113,7 @@ fn search_part(
   claim never panics except [too_costly]
   claim if old budget <= safe_budget { too_costly never called }
   claim terminates
-  claim walk.fits(task) and walk.is_in_step_with(old walk)
+  claim walk.fits(task) and walk.is_last_round == old walk.is_last_round
   claim if result is :impossible(_) { task.is_dead_end(world) }
   claim if result is :put_off { not walk.is_last_round }
   claim if result is :found(leg) {
@@ -131,7 +130,7 @@ fn search_part(
   var piece = Part(task, walk.links, world, fact)
   while budget > 0 {
     invariant piece.is_closed(task, world) and piece.facts.has(fact)
-    invariant walk.fits(task) and walk.is_in_step_with(old walk)
+    invariant walk.fits(task) and walk.is_last_round == old walk.is_last_round
     invariant budget <= old budget and visits() == old budget - budget
     decreases Size.largest() - piece.operators.size
 
@@ -197,7 +196,7 @@ fn standing_by_harm(
   proved require walk.fits(task) and is_a_parts_plan(plan, subtask, piece, task, world)
   claim never panics
   claim terminates
-  claim walk.fits(task) and walk.is_in_step_with(old walk)
+  claim walk.fits(task) and walk.is_last_round == old walk.is_last_round
   claim match result {
     :alone(_) => false
     :harmless(leg) => leg.finishes(subtask, task, world)

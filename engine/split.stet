@@ -59,13 +59,12 @@ pub fn into_shares(task: Task, plan: [Size], edit known: Jobs, edit budget: Size
   }
 
   var shares = List<Share>(), world = copy task.start
-  loop {
+  for turn in 0..splitter.walk.turn_count {
     invariant splitter.fits(task, known) and world.size == task.start.size
     invariant budget <= old budget and visits() == old budget - budget
     invariant are_sound(shares, task, known) and world == world_before(shares, shares.size, task)
-    decreases splitter.walk.turns_left(task)
 
-    fact = splitter.walk.next_fact(task, world) else break
+    fact = splitter.walk.begin_turn(task, world, turn) else continue
     match splitter.find_share(task, world, fact, edit known, edit budget) {
       :found(share, after) => {
         shares.push(share)
@@ -92,7 +91,7 @@ fn Splitter.find_share(
   proved require world.size == task.start.size and fact < task.fact_count()
   claim never panics
   claim terminates
-  claim @fits(task, known) and jobs.extend(known, old known) and @walk.is_in_step_with(old @walk)
+  claim @fits(task, known) and jobs.extend(known, old known)
   claim budget <= old budget and visits() == old budget - budget
   claim if result is :found(share, after) {
     share.is_sound(task, known)
@@ -106,7 +105,6 @@ fn Splitter.find_share(
   loop {
     invariant piece.is_closed(task, world)
     invariant @fits(task, known) and jobs.extend(known, old known)
-    invariant @walk.is_in_step_with(old @walk)
     invariant budget <= old budget and visits() == old budget - budget
     decreases Size.largest() - piece.operators.size
 

@@ -14,8 +14,8 @@ const patience = 1000
 
 pub type Walk {
   pub readonly links: Links,
+  pub readonly turn_count: Int,
   pub readonly is_last_round: Bool = false,
-  next: Size = 0,              // The position in the goal of the fact whose turn comes next.
   waiting: Set<Size> = Set(),  // The facts of the parts that have been put off.
   effort_left: Int,            // For putting off parts that mostly repeat those.
   // Lasting facts that the other parts can still get for themselves, such as a tool. A part doesn't
@@ -30,45 +30,30 @@ pub type Resolution = put_off | grown
 
 pub fn Walk.new(task: Task) -> Walk {
   claim never panics
-  claim result.fits(task) and result.passed() == 0
+  claim result.fits(task)
 
-  Walk { links: Links(task), effort_left: task.operators.size + patience }
+  Walk {
+    links: Links(task),
+    turn_count: 2 * task.goal.size,
+    effort_left: task.operators.size + patience,
+  }
 }
 
-// Returns the goal fact whose turn it is, or none once the last round is over.
-pub fn Walk.next_fact(edit self, task: Task, world: State) -> Size? {
-  proved require @fits(task) and world.size == task.start.size
+// Begins a turn, and returns its goal fact, unless that holds already or is waiting for the last
+// round.
+pub fn Walk.begin_turn(edit self, task: Task, world: State, turn: Int) -> Size? {
+  proved require @fits(task) and world.size == task.start.size and 0 <= turn < @turn_count
   claim never panics
-  claim terminates
-  claim @fits(task)
-  claim if result is some(fact) {
-    task.goal.has(fact) and 0 <= @turns_left(task) < (old self).turns_left(task)
-  } else {
-    @passed() == task.goal.size
+  claim @fits(task) and @is_last_round == (turn >= task.goal.size)
+  claim if result is some(fact) { task.goal.has(fact) }
+  claim if @is_last_round {
+    states.has(world, task.goal[turn - task.goal.size])
+      or result == task.goal[turn - task.goal.size]
   }
 
-  claim every at in (old self).passed()..@passed() {
-    states.has(world, task.goal[at]) or result == task.goal[at]
-  }
-
-  while @next < task.goal.size or not @is_last_round {
-    invariant @fits(task) and @turns_left(task) <= (old self).turns_left(task)
-    invariant every at in (old self).passed()..@passed() { states.has(world, task.goal[at]) }
-    decreases @turns_left(task)
-
-    if @next == task.goal.size {
-      @next = 0
-      @is_last_round = true
-      continue
-    }
-
-    fact = task.goal[@next]
-    @next += 1
-    if states.holds(world, fact) { continue }
-    if @is_last_round or not @waiting.has(fact) { return fact }
-  }
-
-  none
+  @is_last_round = turn >= task.goal.size
+  fact = task.goal[if @is_last_round { turn - task.goal.size } else { turn }]
+  if states.holds(world, fact) or (not @is_last_round and @waiting.has(fact)) { none } else { fact }
 }
 
 // Puts off a part if it can, and returns true if it did. One that's mostly new only adds its own
@@ -76,7 +61,7 @@ pub fn Walk.next_fact(edit self, task: Task, world: State) -> Size? {
 pub fn Walk.put_off(edit self, piece: Part, effort: Int) -> Bool {
   proved require effort >= 0
   claim never panics
-  claim @is_in_step_with(old self) and not (result and @is_last_round)
+  claim @is_last_round == old @is_last_round and not (result and @is_last_round)
 
   if @is_last_round { return false }
   if 2 * piece.facts.count(fact => @waiting.has(fact)) > piece.facts.size {
@@ -101,7 +86,7 @@ pub fn Walk.put_off_or_grow(
   proved require piece.is_closed(task, world) and tie.binds(piece, task)
   claim never panics
   claim terminates
-  claim @fits(task) and @is_in_step_with(old self)
+  claim @fits(task) and @is_last_round == old @is_last_round
   claim piece.is_closed(task, world) and piece.extends(old piece)
   claim match result {
     :put_off => not @is_last_round
@@ -127,23 +112,8 @@ pub fn Walk.note_optional(edit self, facts: Set<Size>) {
 // Whether it was made for this task.
 pub spec fn Walk.fits(self, task: Task) -> Bool {
   @links.fits(task)
-    and @next <= task.goal.size
+    and @turn_count == 2 * task.goal.size
     and every fact in @optional { fact < task.fact_count() }
-}
-
-// How many facts, from the front of the goal, have had their last turn.
-pub spec fn Walk.passed(self) -> Int {
-  if @is_last_round { @next } else { 0 }
-}
-
-// Going from one round to the next counts as a turn.
-pub spec fn Walk.turns_left(self, task: Task) -> Int {
-  task.goal.size - @next + if @is_last_round { 0 } else { task.goal.size + 1 }
-}
-
-// Whether they're at the same turn.
-pub spec fn Walk.is_in_step_with(self, other: Walk) -> Bool {
-  @next == other.next and @is_last_round == other.is_last_round
 }
 
 // Whether it has dependents, none of which the part has yet.
