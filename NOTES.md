@@ -18,9 +18,6 @@
 15. An action that couldn't run from this call's start, even if nothing were ever removed, counts as if it weren't declared, in every mode and for blame. So it doesn't make unrelated parts multiply their states.
 
 ## Other rules
-- Facts are compared and hashed, so they can't be floats.
-- A fact that an action both removes and adds holds afterward.
-- Nothing can require a fact to be absent. Declare its opposite as a fact, such as `door_closed`.
 - An action can be used any number of times. Two actions may share a name.
 - The same call always gives the same answer, but which of two equally cheap new plans it picks isn't promised.
 - A state counts against the budget again each time that a search in the cheapest or the best mode finds a cheaper way to it, and each time that another search visits it. That includes the tries in which parts that only might share a step are first searched apart.
